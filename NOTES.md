@@ -1,0 +1,18 @@
+# Notes
+
+## Open questions about the spec
+- **What is a special fare?** The spec gives no separate list of them, so it's any fare in the table
+  that differs from its distance band.
+- **How many reads is "the stated number", and what is a read?** The spec states neither. We state
+  10 reads, each of 16 adjacent bytes. The gate gets station numbers from the ticket, and loads the
+  header and checks the checksum once, when it starts, so those aren't counted.
+- **What is a station's "line"?** The map has only tracks, so it's the stretch of track between two
+  junctions, or from a junction to a dead end.
+
+## Rules that must always hold
+1. The gate charges exactly the fare in the table, to the yen, for every trip and in each direction.
+2. A special fare always overrides the distance band.
+3. No lookup takes more than 10 reads.
+4. A damaged image is refused, and no image can crash the gate.
+5. An explanation shows the reads that the gate really makes, and the fare that it really charges.
+6. A build that fails or is interrupted leaves the old image, and never overwrites its inputs.
