@@ -1,0 +1,17 @@
+// The quantities that every module shares. Their limits come from the image's field widths.
+
+pub const max_stations = (1 << 16) - 1
+pub const max_yen = (1 << 24) - 1
+pub const max_distance = (1 << 24) - 1
+
+pub type Yen = u32 where it <= max_yen
+
+// A length of track in tenths of a kilometer, which is the unit of Japanese tariffs.
+pub type Distance = u32 where it <= max_distance
+
+pub fn yen_text(fare: Int) -> Text { "¥{fare.with_commas()}" }
+
+pub fn km_text(distance: Size) -> Text { "{distance / 10}.{distance % 10}" }
+
+expect yen_text(12_340) == "¥12,340"
+expect km_text(5) == "0.5" and km_text(1230) == "123.0"
