@@ -1,0 +1,36 @@
+const names: List<Text> = ["A", "B", "C, Old"]
+
+fn refusal(text: Str) -> Text {
+  _ = parse(text, names) catch e { return "{e.line else 0}: {e.message}" }
+  "accepted"
+}
+
+test "tracks are read in tenths of a kilometer" {
+  expect parse("from,to,km\r\nB,A,2.4\r\n\r\nB,\"C, Old\",7\nA,B,0", names) == [
+    Track { from: 1, to: 0, length: 24 },
+    Track { from: 1, to: 2, length: 70 },
+    Track { from: 0, to: 1, length: 0 },
+  ]
+}
+
+test "the map and the fare table have to name the same stations" {
+  expect refusal("from,to,km\nA,D,1") == "2: the fare table has no station \"D\""
+  expect refusal("from,to,km\na,B,1") == "2: the fare table has no station \"a\""
+  expect refusal("from,to,km\nA,B,1") == "0: no track reaches C, Old"
+  expect refusal("") == "0: no track reaches A"
+}
+
+test "a malformed map is refused" {
+  expect refusal("A,B,1") == "1: expected the header from,to,km"
+  expect refusal("from,to,km\nA,B") == "2: expected two stations and a length"
+  expect refusal("from,to,km\nA,A,1") == "2: the track joins A to itself"
+  expect refusal("from,to,km\nA,B,{each("", "-1", "1.25", "far")}")
+    == "2: expected a length such as 2.4, to a tenth of a kilometer"
+}
+
+test "the tracks may be as long as an image holds, and no longer" {
+  too_much = "an image holds at most 1677721.5 km of track"
+  expect refusal("from,to,km\nA,B,1677721.4\nA,\"C, Old\",0.1") == "accepted"
+  expect refusal("from,to,km\nA,B,1677721.4\nA,\"C, Old\",0.2") == "3: {too_much}"
+  expect refusal("from,to,km\nA,B,1677721.6") == "2: {too_much}"
+}
