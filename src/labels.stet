@@ -1,0 +1,169 @@
+// Turns the map into a label for each station and a table of the distances between junctions.
+//
+// A junction is a station where three or more tracks meet, and a line is a run of other stations
+// between two junctions, or from a junction to a dead end. A route either stays on one line, or
+// leaves it by one of its ends, so two labels and four entries of the table give any distance.
+import graph
+import parallel
+import ./tracks { Track }
+import ./units { Distance }
+
+// Stands for the distance between places that no track connects. It's more than any real distance,
+// and leaves room in a u32 to add two of them.
+pub const no_route: u32 = 1 << 30
+
+pub data End { junction: u16, distance: Distance }
+
+pub data Label {
+  // The station's position when all are listed line by line, which keeps neighbors together.
+  slot: u16,
+  line: u16,
+
+  // A junction is a line of its own, and is at both of its ends. On a line that has a dead end, the
+  // second end repeats the first, which keeps terminals out of the junction table.
+  first: End,
+  second: End,
+}
+
+pub data Railway {
+  labels: List<Label>,  // Indexed by station.
+  junction_stations: List<Size>,
+  junction_distances: List<List<u32>>,
+}
+
+pub fn Railway.new(station_count: Size, tracks: [Track]) -> Railway {
+  var survey = Survey.new(station_count, tracks)
+  for station in 0..station_count {
+    if survey.tracks_at[station].size >= 3 { survey.explore_from(station) }
+  }
+
+  // What's left are plain lines and rings that meet nothing, where any one station will do.
+  for station in 0..station_count { survey.explore_from(station) }
+
+  Railway {
+    labels: survey.labels.map(label => label else panic("every station has been explored")),
+    junction_distances: shortest_distances(survey.junction_stations.size, survey.links),
+    junction_stations: survey.junction_stations,
+  }
+}
+
+// Returns the shortest distance from the origin to each station, or `no_route`.
+pub fn Railway.distances_from(self, origin: Size) -> List<u32> {
+  from = @labels[origin]
+  by_first = @junction_distances[from.first.junction]
+  by_second = @junction_distances[from.second.junction]
+  to_junction = List.filled_by(by_first.size, junction => {
+    min(by_first[junction] + from.first.distance, by_second[junction] + from.second.distance)
+  })
+
+  @labels.map(to => {
+    by_junctions = min(
+      to_junction[to.first.junction] + to.first.distance,
+      to_junction[to.second.junction] + to.second.distance,
+    )
+
+    direct = if to.line == from.line { distance_along_line(from, to) } else { no_route }
+    min(by_junctions, direct)
+  })
+}
+
+pub fn distance_along_line(a: Label, b: Label) -> Distance {
+  max(a.first.distance, b.first.distance) - min(a.first.distance, b.first.distance)
+}
+
+// The state of a walk over the whole map, which travels each track once.
+type Survey {
+  tracks: [Track],
+  tracks_at: List<List<Size>>,
+  is_traveled: List<Bool>,
+  labels: List<Label?>,
+  junction_stations: List<Size> = [],
+  links: List<Track> = [],  // Whole lines, whose ends are junction numbers.
+  slot_count: Size = 0,
+  line_count: Size = 0,
+}
+
+fn Survey.new(station_count: Size, tracks: [Track]) -> Survey {
+  var tracks_at = List.filled(station_count, List<Size>())
+  for index, track in tracks {
+    tracks_at[track.from].push(index)
+    tracks_at[track.to].push(index)
+  }
+
+  Survey {
+    tracks,
+    tracks_at,
+    is_traveled: List.filled(tracks.size, false),
+    labels: List.filled(station_count, none),
+  }
+}
+
+// Makes the station a junction and labels all that can be reached from it, unless that's been done.
+fn Survey.explore_from(edit self, station: Size) {
+  if @labels[station] is not none { return }
+
+  // Each new junction joins the end of the list, so this goes on until there are no more.
+  var junction = Int(@junction_at(station))
+  while junction < @junction_stations.size {
+    while @leave(@junction_stations[junction]) is some((next, length)) {
+      @follow_line(u16(junction), next, length)
+    }
+
+    junction += 1
+  }
+}
+
+// Labels a line that leaves the junction, given its first station and the distance to that.
+fn Survey.follow_line(edit self, junction: u16, first_station: Size, first_distance: Distance) {
+  var stops = List<(Size, Distance)>(), station = first_station, distance = first_distance
+  while @labels[station] is none and @tracks_at[station].size < 3 {
+    stops.push((station, distance))
+    (next, length) = @leave(station) else return @label_line(stops, junction, none)
+    station = next
+    distance += length
+  }
+
+  far_junction = @junction_at(station)
+  @links.push(Track { from: junction, to: far_junction, length: distance })
+  @label_line(stops, junction, End { junction: far_junction, distance })
+}
+
+// The distances of the stops, and of the far end, are from the junction where the line starts.
+fn Survey.label_line(edit self, stops: [(Size, Distance)], junction: u16, far_end: End?) {
+  if stops.is_empty() { return }
+  for (station, distance) in stops {
+    first = End { junction, distance }
+    second = far_end.map(end => End { ..end, distance: end.distance - distance }) else first
+    @labels[station] = Label { slot: u16(@slot_count), line: u16(@line_count), first, second }
+    @slot_count += 1
+  }
+
+  @line_count += 1
+}
+
+// Returns the station's junction number, giving it the next one if it has none.
+fn Survey.junction_at(edit self, station: Size) -> u16 {
+  if @labels[station] is some(label) { return label.first.junction }
+  junction = u16(@junction_stations.size)
+  @junction_stations.push(station)
+  @label_line([(station, 0)], junction, none)
+  junction
+}
+
+// Travels a new track from the station, and returns the station at its other end and its length.
+fn Survey.leave(edit self, station: Size) -> (Size, Distance)? {
+  index = try @tracks_at[station].first_where(index => not @is_traveled[index])
+  @is_traveled[index] = true
+  track = @tracks[index]
+  (if track.from == station { track.to } else { track.from }, track.length)
+}
+
+fn shortest_distances(junction_count: Size, links: [Track]) -> List<List<u32>> {
+  network = graph.Network.undirected(junction_count, links.map(link => (link.from, link.to)))
+    else panic("links join junctions")
+  lengths = links.map(link => u32(link.length))
+  parallel.filled_by(junction_count, from => {
+    paths = network.shortest_paths([from], lengths)
+    List.filled_by(junction_count, to => u32(paths.cost(to) else no_route))
+  })
+}
