@@ -1,0 +1,89 @@
+// Learns the distance bands that predict the most fares. A poor choice makes the image larger, but
+// never wrong, since every fare that the bands miss is stored as a special fare.
+import ./fares { FareTable }
+import ./labels { Railway, no_route }
+import ./units { Distance, Yen }
+
+// A band has to predict more than a fare and a half to be worth having. So the two trips between
+// one pair of stations can add a band at the end, but can't split a band in two.
+const points_per_fare = 2
+const points_per_band = 3
+
+// A band covers the distances from its start up to the next band's.
+pub data Band { start: Distance, fare: Yen }
+
+pub data Tariff {
+  bands: List<Band>,     // In order, starting at 0.
+  distance_count: Size,  // One more than the longest trip's distance.
+}
+
+pub fn learn(table: FareTable, railway: Railway) -> Tariff {
+  tallies = tally_by_distance(table, railway)
+  Tariff { bands: best_bands(tallies), distance_count: tallies.size }
+}
+
+// Returns the band's fare for each distance.
+pub fn Tariff.fares_by_distance(self) -> List<Yen> {
+  var by_distance = List<Yen>()
+  for index, band in @bands {
+    end = @bands.get(index + 1).map(next => Int(next.start)) else @distance_count
+    by_distance.grow_to(end, band.fare)
+  }
+
+  by_distance
+}
+
+data Tally { fare: Yen, trips: u32 }
+
+// Returns the fares that are charged at each distance. Only repeats that come one after another are
+// merged, which takes no search and catches most, so a fare can have several tallies.
+fn tally_by_distance(table: FareTable, railway: Railway) -> List<List<Tally>> {
+  var tallies = List<List<Tally>>()
+  for origin, row in table.rows {
+    for destination, distance in railway.distances_from(origin) {
+      if distance == no_route { continue }
+      if distance >= tallies.size { tallies.grow_to(Int(distance) + 1, []) }
+      fare = row[destination]
+      edit seen = tallies[distance]
+      if not seen.is_empty() and seen[seen.size - 1].fare == fare {
+        seen[seen.size - 1].trips += 1
+      } else {
+        seen.push(Tally { fare, trips: 1 })
+      }
+    }
+  }
+
+  tallies
+}
+
+// A series of bands: its last one, and the position among the leaders of the series before that.
+data Series { points: Int, last: Band, earlier: Size? }
+
+// Returns the bands with the most points, by the Viterbi algorithm. The best series that ends in a
+// given fare either extends the previous such series, or adds a band to the leader, which is the
+// best series for the shorter distances.
+fn best_bands(tallies: [List<Tally>]) -> List<Band> {
+  var ending_in = Map<Yen, Series>(), leaders = List<Series>()
+  for distance, seen in tallies {
+    earlier = Size.of(leaders.size - 1)
+    points = (leaders.last()?.points else 0) - points_per_band
+    var leader = leaders.last()
+    for tally in seen {
+      fresh = Series { points, last: Band { start: u32(distance), fare: tally.fare }, earlier }
+      edit series = ending_in.get_or_insert(tally.fare, fresh)
+      if series.points < fresh.points { series = fresh }
+      series.points += Int(tally.trips) * points_per_fare
+      if leader is none or leader is some(best) and series.points > best.points { leader = series }
+    }
+
+    if not seen.is_empty() and leader is some(best) { leaders.push(best) }
+  }
+
+  var bands = List<Band>(), next = Size.of(leaders.size - 1)
+  while next is some(index) {
+    bands.push(leaders[index].last)
+    next = leaders[index].earlier
+  }
+
+  bands.reversed()
+}
