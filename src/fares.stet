@@ -60,7 +60,7 @@ fn Reader.add_header(edit self, cells: [Text]) {
   }
 
   for number, name in names {
-    if name.is_blank() or name.char_list().any(char => char.is_unsafe_to_print()) {
+    if not units.is_station_name(name) {
       fail @error("the name in column {number + 2} is blank or has a control character")
     }
 
