@@ -1,21 +1,17 @@
-// Writes the sections of an image, as FORMAT.md lays them out.
+// Writes an image, as FORMAT.md lays it out.
+import crc
 import cursor/low_bits
 import ./bands { Tariff }
 import ./fares { FareTable }
-import ./image { JunctionWidth }
-import ./labels { Label, Railway, no_route }
+import ./labels { Railway, no_route }
+import ./layout {
+  JunctionWidth, Label, Section, checksum_size, code_width_bits, lowest_code_bits, magic, tile_side,
+  trailer_size,
+}
 import ./rank
-import ./specials { Block, tile_side }
+import ./specials { Block }
 import ./tracks { Track }
 import ./units { Yen }
-
-pub const block_size = 16
-pub const band_size = 8
-pub const special_fare_size = 4
-
-// A block's second word has its lowest code, then its codes' width, and then their byte offset.
-pub const lowest_code_bits = 24
-pub const code_width_bits = 5
 
 pub fn encode(table: FareTable, map: [Track]) -> List<u8> {
   railway = Railway.new(table.names.size, map)
@@ -25,7 +21,7 @@ pub fn encode(table: FareTable, map: [Track]) -> List<u8> {
   width = junction_width(railway)
   tiles_across = table.names.size.ceil_div(tile_side)
 
-  image.assemble(width, section => match section {
+  assemble(width, section => match section {
     :labels => encode_labels(railway.labels)
     :tile_index => rank.encode(blocks.map(block => block.tile), tiles_across * tiles_across)
     :blocks => packed.records
@@ -37,6 +33,17 @@ pub fn encode(table: FareTable, map: [Track]) -> List<u8> {
     :junction_stations => railway.junction_stations.flat_map(at => copy u16(at).le_bytes()[..])
     :names => table.names.flat_map(name => concat([name, "\n"]))
   })
+}
+
+pub fn assemble(junction_width: JunctionWidth, contents: fn(Section) -> List<u8>) -> List<u8> {
+  sections = Section.all.map(section => contents(section))
+  var bytes = copy magic.bytes
+  bytes.put_le64(u64(junction_width))
+  for section in sections { bytes.put_le64(u64(section.size)) }
+  for section in sections { bytes.extend(section) }
+  bytes.grow_by(trailer_size - checksum_size, 0)
+  bytes.put_le32(crc.crc32(0, bytes))
+  bytes
 }
 
 fn encode_labels(all: [Label]) -> List<u8> {

@@ -1,5 +1,5 @@
 import codec
-import ./image { Section }
+import ./image
 
 fn section_hex(bytes: [u8], section: Section) -> Text {
   extent = image.open(bytes).extent(section)

@@ -1,44 +1,22 @@
-// The image's container: a header, the sections and a checksum. FORMAT.md describes it.
+// Opens an image, by checking its checksum and finding its sections. FORMAT.md describes them.
 //
 // An open image's bytes are private to this module, so `read` is a lookup's only way to reach them.
 must not panic
 
 import crc
+import ./layout {
+  JunctionWidth, Section, checksum_size, label_size, magic, read_size, section_count, trailer_size,
+}
 import ./units { max_stations }
 
-pub const read_size = 16
-pub const label_size = 16
-
-const magic = "FAREIMG1"
-const section_count = 10
 const sizes_at = 16
 const header_size = sizes_at + 8 * section_count
-
-// Zeros and then the checksum, so that a read from any section's last byte is inside the image.
-const trailer_size = read_size
-const checksum_size = 4
-
-pub table Section    | title: Str {
-  labels             | "station labels"
-  tile_index         | "tile index"
-  blocks             | "exception blocks"
-  codes              | "exception codes"
-  special_fares      | "special fares"
-  junction_distances | "junction table"
-  band_index         | "band index"
-  bands              | "bands"
-  junction_stations  | "junction list"
-  names              | "station names"
-}
 
 pub table Damaged | message: Str {
   not_an_image    | "it isn't a fare image"
   bad_checksum    | "the image is damaged: its checksum is wrong"
   inconsistent    | "the image is damaged: its parts don't agree"
 }
-
-// The number of bits in an entry of the junction table.
-pub type JunctionWidth = Int where 1 <= it <= 25
 
 pub data Extent { start: Size, size: Size }
 
@@ -50,18 +28,7 @@ pub type Image {
   // These are for people. A gate knows stations only by their numbers.
   pub readonly names: List<Str>,
   pub readonly junction_names: List<Str>,
-}
-
-pub fn assemble(junction_width: JunctionWidth, contents: fn(Section) -> List<u8>) -> List<u8> {
-  sections = Section.all.map(section => contents(section))
-  var bytes = copy magic.bytes
-  bytes.put_le64(u64(junction_width))
-  for section in sections { bytes.put_le64(u64(section.size)) }
-  for section in sections { bytes.extend(section) }
-  bytes.grow_by(trailer_size - checksum_size, 0)
-  bytes.put_le32(crc.crc32(0, bytes))
-  bytes
-}
+} where names.size <= max_stations
 
 pub fn open(bytes: [u8]) -> Image fails Damaged {
   claim if succeeds { has_right_checksum(bytes) }

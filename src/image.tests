@@ -1,5 +1,7 @@
+import ./encoder
+
 fn sample(names: Str = "Aoi\n東\n", junction: u8 = 1) -> List<u8> {
-  assemble(9, section => match section {
+  encoder.assemble(9, section => match section {
     :labels => List.filled_by(32, at => u8(at))
     :bands => [7, 8, 9]
     :junction_stations => [junction, 0]

@@ -5,25 +5,13 @@
 // leaves it by one of its ends, so two labels and four entries of the table give any distance.
 import graph
 import parallel
+import ./layout { End, Label, distance_along_line }
 import ./tracks { Track }
 import ./units { Distance }
 
 // Stands for the distance between places that no track connects. It's more than any real distance,
 // and leaves room in a u32 to add two of them.
 pub const no_route: u32 = 1 << 30
-
-pub data End { junction: u16, distance: Distance }
-
-pub data Label {
-  // The station's position when all are listed line by line, which keeps neighbors together.
-  slot: u16,
-  line: u16,
-
-  // A junction is a line of its own, and is at both of its ends. On a line that has a dead end, the
-  // second end repeats the first, which keeps terminals out of the junction table.
-  first: End,
-  second: End,
-}
 
 pub data Railway {
   labels: List<Label>,  // Indexed by station.
@@ -65,10 +53,6 @@ pub fn Railway.distances_from(self, origin: Size) -> List<u32> {
     direct = if to.line == from.line { distance_along_line(from, to) } else { no_route }
     min(by_junctions, direct)
   })
-}
-
-pub fn distance_along_line(a: Label, b: Label) -> Distance {
-  max(a.first.distance, b.first.distance) - min(a.first.distance, b.first.distance)
 }
 
 // The state of a walk over the whole map, which travels each track once.

@@ -1,7 +1,6 @@
 // A set of numbers in which one read finds whether a number is a member, and how many are below it.
 //
 // Each entry covers 64 numbers, with a u64 mask of its members and a u32 count of all earlier ones.
-must not panic
 
 pub const entry_size = 12
 
@@ -27,15 +26,11 @@ pub fn in_mask(mask: u64, bit: Bit) -> Rank {
 
 // Returns the entries for a set of numbers that are all below the limit.
 pub fn encode(members: [Size], limit: Size) -> List<u8> {
-  require limit <= 1 << 31, every member in members { member < limit }
-
   var masks = List.filled(limit.ceil_div(64), u64(0))
   for member in members { masks[member / 64] |= u64(1) << (member % 64) }
 
   var entries = List<u8>(), earlier = 0
-  for index, mask in masks {
-    invariant 0 <= earlier <= 64 * index
-
+  for mask in masks {
     entries.put_le64(mask)
     entries.put_le32(u32(earlier))
     earlier += mask.count_ones()

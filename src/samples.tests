@@ -1,5 +1,7 @@
 // Small railways for the tests of several modules, and a plain way to measure them.
+import ./fares { FareTable }
 import ./tracks { Track }
+import ./units { Yen }
 
 pub const station_count = 12
 
@@ -36,4 +38,26 @@ pub fn plain_distances(count: Size, tracks: [Track]) -> List<List<Int?>> {
   }
 
   best
+}
+
+pub data Special { from: Station, to: Station, fare: Yen }
+
+// Returns a table that charges by distance, except for the special fares.
+pub fn table_of(tracks: [Track], specials: [Special]) -> FareTable {
+  var rows = plain_distances(station_count, tracks).map(row => {
+    row.map(distance => Yen(distance.map(tenths => 140 + tenths / 50 * 30) else 2000))
+  })
+
+  for special in specials { rows[special.from][special.to] = special.fare }
+  FareTable { names: List.filled_by(station_count, number => "S{number}"), rows }
+}
+
+// Two lines run between S0 and S3, and two more between S6 and S9. Those pairs are joined at both
+// ends, so a trip such as S1 to S7 has four ways through the junctions.
+pub fn ladder() -> List<Track> {
+  tracks_of(
+    [(0, 1), (1, 2), (2, 3), (0, 4), (4, 3), (6, 7), (7, 8), (8, 9), (6, 10), (10, 9), (0, 5)].map(
+      ((from, to)) => Link { from, to, length: 20 + from }
+    ) + [(5, 6), (3, 9), (9, 11)].map(((from, to)) => Link { from, to, length: 45 })
+  )
 }

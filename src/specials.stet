@@ -7,9 +7,8 @@ import parallel
 import ./bands { Tariff }
 import ./fares { FareTable }
 import ./labels { Railway, no_route }
+import ./layout { tile_side }
 import ./units { Yen }
-
-pub const tile_side = 8
 
 // The mask has a bit for each of the tile's trips, and there's a fare for each bit that's set.
 pub data Block { tile: Size, mask: u64, fares: List<Yen> }

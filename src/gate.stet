@@ -1,0 +1,182 @@
+// What a ticket gate runs: it prices one trip from an open image. FORMAT.md lists the steps.
+//
+// Nothing here trusts the image, so a number that points outside its section is a failure.
+
+import ./image { Damaged, Image }
+import ./layout {
+  End, Label, Section, band_size, block_size, code_width_bits, label_size, lowest_code_bits,
+  special_fare_size, tile_side,
+}
+import ./rank { Rank }
+import ./units { Distance, Yen }
+
+pub const max_reads = 10
+
+// What a lookup does, in order. Each read is followed by what was found there.
+pub type Step =
+  | read(section: Section, offset: Int)
+  | label(station: u16, Label)
+  | tile(has_block: Bool)
+  | block(is_special: Bool)
+  | code(Int)
+  | special_fare(Yen)
+  | along_line(Distance)
+  | by_junctions(from: End, to: End, between: Size?)
+  | band_number(distance: Size, band: Int)
+  | band(start: u32, next_start: u32?, fare: Yen)
+
+// Returns the fare between two stations, or none if the image doesn't have it.
+pub fn fare(image: Image, from: u16, to: u16) -> Yen? {
+  claim Image.read.calls.size <= max_reads
+  claim never panics
+  claim never allocates
+  claim terminates
+
+  look_up(image, from, to, _ => {}) catch _ { return none }
+}
+
+// Returns the fare, and passes each step to `watch`.
+pub fn look_up(image: Image, from: u16, to: u16, watch: fn(Step)) -> Yen fails Damaged {
+  claim Image.read.calls.size <= max_reads except [watch]
+
+  // A special fare is the answer, and a band is used only once it's known that there's none.
+  claim if succeeds {
+    every special_fare returned found {
+      if found is some(special) { result == special }
+    }
+  } except [watch]
+
+  claim before band_fare(_, _, _, _) { special_fare returned none } except [watch]
+
+  origin = read_label(image, from, watch)
+  destination = read_label(image, to, watch)
+  if special_fare(image, origin, destination, watch) is some(special) { return special }
+  band_fare(image, origin, destination, watch)
+}
+
+fn special_fare(image: Image, from: Label, to: Label, watch: fn(Step)) -> Yen? fails Damaged {
+  tiles_across = image.names.size.ceil_div(tile_side)
+  tile = Int(from.slot) / tile_side * tiles_across + Int(to.slot) / tile_side
+  in_index = read_rank(image, :tile_index, tile, watch)
+  watch(:tile(in_index.is_member))
+  if not in_index.is_member { return none }
+
+  block = fetch(image, :blocks, in_index.members_below * block_size, watch)
+  trip = Int(from.slot) % tile_side * tile_side + Int(to.slot) % tile_side
+  in_block = rank.in_mask(block.load_le64(0), trip)
+  watch(:block(in_block.is_member))
+  if not in_block.is_member { return none }
+
+  code = read_code(image, block.load_le64(8), in_block.members_below, watch)
+  record = fetch(image, :special_fares, code * special_fare_size, watch)
+  special = Yen.of(record.load_le32(0)) else fail :inconsistent
+  watch(:special_fare(special))
+  special
+}
+
+// Returns the code at a position in a block, given the block's second word.
+fn read_code(image: Image, word: u64, position: Size, watch: fn(Step)) -> Size fails Damaged {
+  require position <= 64
+
+  lowest = Int(word % (1 << lowest_code_bits))
+  width = Int((word >> lowest_code_bits) % (1 << code_width_bits))
+  if width == 0 { return lowest }
+
+  offset = Int(word >> (lowest_code_bits + code_width_bits))
+  code = lowest + Int(read_bits(image, :codes, 8 * offset + position * width, width, watch))
+  watch(:code(code))
+  code
+}
+
+fn band_fare(image: Image, from: Label, to: Label, watch: fn(Step)) -> Yen fails Damaged {
+  // A trip with no route always has a special fare.
+  distance = shortest_distance(image, from, to, watch) else fail :inconsistent
+  in_index = read_rank(image, :band_index, distance, watch)
+  band = in_index.members_below + Int(in_index.is_member) - 1
+  watch(:band_number(distance, band))
+
+  record = fetch(image, :bands, band * band_size, watch)
+  charged = Yen.of(record.load_le32(4)) else fail :inconsistent
+  has_next = (band + 1) * band_size < image.extent(:bands).size
+  watch(:band(record.load_le32(0), if has_next { record.load_le32(8) } else { none }, charged))
+  charged
+}
+
+fn shortest_distance(image: Image, from: Label, to: Label, watch: fn(Step)) -> Size? fails Damaged {
+  (exit, other_exit) = ways_out(from)
+  var best = distance_from_end(image, exit, to, watch)
+  if other_exit is some(end) {
+    best = shorter(best, distance_from_end(image, end, to, watch))
+  }
+
+  if from.line != to.line { return best }
+
+  direct = layout.distance_along_line(from, to)
+  watch(:along_line(direct))
+  shorter(best, Size(direct))
+}
+
+fn distance_from_end(image: Image, exit: End, to: Label, watch: fn(Step)) -> Size? fails Damaged {
+  (entry, other_entry) = ways_out(to)
+  best = distance_by_junctions(image, exit, entry, watch)
+  end = other_entry else return best
+  shorter(best, distance_by_junctions(image, exit, end, watch))
+}
+
+fn distance_by_junctions(image: Image, from: End, to: End, watch: fn(Step)) -> Size? fails Damaged {
+  high = Int(max(from.junction, to.junction))
+  low = Int(min(from.junction, to.junction))
+  var between: u32? = 0
+  if high != low {
+    width = image.junction_width
+    entry =
+      read_bits(image, :junction_distances, (high * (high - 1) / 2 + low) * width, width, watch)
+    between = if Int(entry) == (1 << width) - 1 { none } else { entry }
+  }
+
+  watch(:by_junctions(from, to, between.map(distance => Size(distance))))
+  Int(from.distance) + Int(try between) + Int(to.distance)
+}
+
+// If both ends of a line are at one junction, only the nearer is worth a read.
+fn ways_out(label: Label) -> (End, End?) {
+  if label.first.junction != label.second.junction { return (label.first, label.second) }
+  (if label.first.distance <= label.second.distance { label.first } else { label.second }, none)
+}
+
+fn shorter(a: Size?, b: Size?) -> Size? {
+  if a is some(x) and b is some(y) { min(x, y) } else { a else b }
+}
+
+fn read_label(image: Image, station: u16, watch: fn(Step)) -> Label fails Damaged {
+  record = fetch(image, :labels, Int(station) * label_size, watch)
+  to_first = Distance.of(record.load_le32(8)) else fail :inconsistent
+  to_second = Distance.of(record.load_le32(12)) else fail :inconsistent
+  label = Label {
+    slot: record.load_le16(0),
+    line: record.load_le16(2),
+    first: End { junction: record.load_le16(4), distance: to_first },
+    second: End { junction: record.load_le16(6), distance: to_second },
+  }
+
+  watch(:label(station, label))
+  label
+}
+
+fn read_rank(image: Image, index: Section, number: Size, watch: fn(Step)) -> Rank fails Damaged {
+  rank.in_entry(fetch(image, index, rank.entry_offset(number), watch), number)
+}
+
+fn read_bits(image: Image, section: Section, first_bit: Size, width: Int, watch: fn(Step)) -> u32
+    fails Damaged {
+  require 0 <= width < 32
+
+  word = fetch(image, section, first_bit / 8, watch).load_le64(0)
+  u32((word >> (first_bit % 8)) & ((u64(1) << width) - 1))
+}
+
+inline fn fetch(image: Image, section: Section, offset: Int, watch: fn(Step)) -> [u8]
+    fails Damaged {
+  watch(:read(section, offset))
+  image.read(section, offset) else fail :inconsistent
+}

@@ -1,0 +1,76 @@
+import crc
+import ./encoder
+import ./image as images
+import ./samples { Link, Special, station_count }
+
+const ladder_specials: List<Special> = [
+  Special { from: 1, to: 2, fare: 90 },
+  Special { from: 2, to: 1, fare: 555 },
+  Special { from: 1, to: 8, fare: 300 },
+]
+
+fn ladder_image() -> List<u8> {
+  encoder.encode(samples.table_of(samples.ladder(), ladder_specials), samples.ladder())
+}
+
+// Returns the section and offset of each read.
+fn reads_of(image: Image, from: u16, to: u16) -> List<(Section, Int)> {
+  var reads = List<(Section, Int)>()
+  _ = look_up(image, from, to, step => {
+    if step is :read(section, offset) { reads.push((section, offset)) }
+  })
+
+  reads
+}
+
+fn resealed(take bytes: List<u8>) -> List<u8> {
+  bytes.store_le32(bytes.size - 4, crc.crc32(0, bytes[..bytes.size - 4]))
+  bytes
+}
+
+test "every fare is the table's" (links: List<Link>, specials: List<Special>, is_ladder: Bool) {
+  map = samples.tracks_of(links) + if is_ladder { samples.ladder() } else { [] }
+  table = samples.table_of(map, specials)
+  bytes = encoder.encode(table, map)
+  image = images.open(bytes)
+  for from, row in table.rows {
+    for to, expected in row {
+      expect fare(image, u16(from), u16(to)) == expected
+      expect reads_of(image, u16(from), u16(to)).size <= 10
+    }
+  }
+}
+
+test "a special fare is found without the bands, and applies in its own direction" {
+  bytes = ladder_image()
+  image = images.open(bytes)
+  expect fare(image, 1, 2) == 90 and fare(image, 2, 1) == 555 and fare(image, 2, 3) == 140
+  expect reads_of(image, 1, 2).map(read => read.0)
+    == [:labels, :labels, :tile_index, :blocks, :codes, :special_fares]
+}
+
+test "the longest lookup takes all ten reads" {
+  bytes = ladder_image()
+  expect reads_of(images.open(bytes), 1, 7).size == max_reads
+}
+
+test "a fare depends only on the reads that are reported" {
+  whole = ladder_image()
+  image = images.open(whole)
+  (from, to) = (u16(each(0..station_count)), u16(each(0..station_count)))
+  var erased = copy whole
+  erased[image.extent(:labels).start..image.extent(:junction_stations).start].fill(0xff)
+  for (section, offset) in reads_of(image, from, to) {
+    at = image.extent(section).start + offset
+    erased[at..at + 16].copy_from(whole[at..at + 16])
+  }
+
+  bytes = resealed(erased)
+  expect fare(images.open(bytes), from, to) == fare(image, from, to)
+}
+
+test "a station that the image doesn't have has no fare" {
+  bytes = ladder_image()
+  expect fare(images.open(bytes), 0, station_count) is none
+  expect fare(images.open(bytes), 65_535, 0) is none
+}

@@ -1,0 +1,53 @@
+// What the builder and the gate agree on: the image's sections and records, as in FORMAT.md.
+import ./units { Distance }
+
+pub const magic = "FAREIMG1"
+pub const section_count = 10
+pub const read_size = 16
+
+// Zeros and then the checksum, so that a read from any section's last byte is inside the image.
+pub const trailer_size = read_size
+pub const checksum_size = 4
+
+pub const label_size = 16
+pub const block_size = 16
+pub const band_size = 8
+pub const special_fare_size = 4
+pub const tile_side = 8
+
+// A block's second word has its lowest code, then its codes' width, and then their byte offset.
+pub const lowest_code_bits = 24
+pub const code_width_bits = 5
+
+// The number of bits in an entry of the junction table.
+pub type JunctionWidth = Int where 1 <= it <= 25
+
+pub table Section    | title: Str {
+  labels             | "station labels"
+  tile_index         | "tile index"
+  blocks             | "exception blocks"
+  codes              | "exception codes"
+  special_fares      | "special fares"
+  junction_distances | "junction table"
+  band_index         | "band index"
+  bands              | "bands"
+  junction_stations  | "junction list"
+  names              | "station names"
+}
+
+pub data End { junction: u16, distance: Distance }
+
+pub data Label {
+  // The station's position when all are listed line by line, which keeps neighbors together.
+  slot: u16,
+  line: u16,
+
+  // A junction is a line of its own, and is at both of its ends. On a line that has a dead end, the
+  // second end repeats the first, which keeps terminals out of the junction table.
+  first: End,
+  second: End,
+}
+
+pub fn distance_along_line(a: Label, b: Label) -> Distance {
+  max(a.first.distance, b.first.distance) - min(a.first.distance, b.first.distance)
+}
