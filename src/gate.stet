@@ -15,7 +15,7 @@ pub const max_reads = 10
 // What a lookup does, in order. Each read is followed by what was found there.
 pub type Step =
   | read(section: Section, offset: Int)
-  | label(station: u16, Label)
+  | label(station: Size, Label)
   | tile(has_block: Bool)
   | block(is_special: Bool)
   | code(Int)
@@ -26,7 +26,7 @@ pub type Step =
   | band(start: u32, next_start: u32?, fare: Yen)
 
 // Returns the fare between two stations, or none if the image doesn't have it.
-pub fn fare(image: Image, from: u16, to: u16) -> Yen? {
+pub fn fare(image: Image, from: Size, to: Size) -> Yen? {
   claim Image.read.calls.size <= max_reads
   claim never panics
   claim never allocates
@@ -36,7 +36,7 @@ pub fn fare(image: Image, from: u16, to: u16) -> Yen? {
 }
 
 // Returns the fare, and passes each step to `watch`.
-pub fn look_up(image: Image, from: u16, to: u16, watch: fn(Step)) -> Yen fails Damaged {
+pub fn look_up(image: Image, from: Size, to: Size, watch: fn(Step)) -> Yen fails Damaged {
   claim Image.read.calls.size <= max_reads except [watch]
 
   // A special fare is the answer, and a band is used only once it's known that there's none.
@@ -148,8 +148,8 @@ fn shorter(a: Size?, b: Size?) -> Size? {
   if a is some(x) and b is some(y) { min(x, y) } else { a else b }
 }
 
-fn read_label(image: Image, station: u16, watch: fn(Step)) -> Label fails Damaged {
-  record = fetch(image, :labels, Int(station) * label_size, watch)
+fn read_label(image: Image, station: Size, watch: fn(Step)) -> Label fails Damaged {
+  record = fetch(image, :labels, station * label_size, watch)
   to_first = Distance.of(record.load_le32(8)) else fail :inconsistent
   to_second = Distance.of(record.load_le32(12)) else fail :inconsistent
   label = Label {

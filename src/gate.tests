@@ -14,7 +14,7 @@ fn ladder_image() -> List<u8> {
 }
 
 // Returns the section and offset of each read.
-fn reads_of(image: Image, from: u16, to: u16) -> List<(Section, Int)> {
+fn reads_of(image: Image, from: Size, to: Size) -> List<(Section, Int)> {
   var reads = List<(Section, Int)>()
   _ = look_up(image, from, to, step => {
     if step is :read(section, offset) { reads.push((section, offset)) }
@@ -35,8 +35,8 @@ test "every fare is the table's" (links: List<Link>, specials: List<Special>, is
   image = images.open(bytes)
   for from, row in table.rows {
     for to, expected in row {
-      expect fare(image, u16(from), u16(to)) == expected
-      expect reads_of(image, u16(from), u16(to)).size <= 10
+      expect fare(image, from, to) == expected
+      expect reads_of(image, from, to).size <= 10
     }
   }
 }
@@ -57,7 +57,7 @@ test "the longest lookup takes all ten reads" {
 test "a fare depends only on the reads that are reported" {
   whole = ladder_image()
   image = images.open(whole)
-  (from, to) = (u16(each(0..station_count)), u16(each(0..station_count)))
+  (from, to) = (each(0..station_count), each(0..station_count))
   var erased = copy whole
   erased[image.extent(:labels).start..image.extent(:junction_stations).start].fill(0xff)
   for (section, offset) in reads_of(image, from, to) {

@@ -1,0 +1,37 @@
+import random
+import ./samples { Station }
+import ./units { max_distance, max_yen }
+
+test "a fare that's one yen off is found, in its own direction" (from: Station, to: Station) {
+  var table = samples.table_of(samples.ladder(), [])
+  bytes = build(table, samples.ladder())
+  expect first_wrong_trip(images.open(bytes), table) is none
+
+  table.rows[from][to] += 1
+  expect first_wrong_trip(images.open(bytes), table) == Trip { from, to }
+}
+
+test "fares that have nothing to do with distance are kept, at a tile's edges" {
+  count = each(2, 7, 8, 9, 65, 70)
+  var rng = random.new(count)
+  line = List.filled_by(count - 1, from => Track { from, to: from + 1, length: 10 })
+  table = FareTable {
+    names: List.filled_by(count, number => "S{number}"),
+    rows: List.filled_by(count, _ => List.filled_by(count, _ => Yen(rng.below(max_yen + 1)))),
+  }
+
+  expect first_wrong_trip(images.open(build(table, line)), table) is none
+}
+
+test "the largest fare and the longest distance are kept" {
+  set_time_limit(120s)
+
+  // Double tracks of no length make junctions of A and B.
+  table =
+    fares.parse(",A,B,C,D\nA,0,{max_yen},0,0\nB,{max_yen},0,1,0\nC,0,2,0,3\nD,{max_yen},0,4,0")
+  map = [(0, 2), (0, 2), (1, 3), (1, 3)].map(((from, to)) => Track { from, to, length: 0 })
+    + [Track { from: 0, to: 1, length: max_distance }]
+  bytes = build(table, map)
+  expect gate.fare(images.open(bytes), 0, 1) == max_yen
+  expect gate.fare(images.open(bytes), 3, 0) == max_yen
+}
