@@ -54,6 +54,15 @@ pub fn look_up(image: Image, from: Size, to: Size, watch: fn(Step)) -> Yen fails
   band_fare(image, origin, destination, watch)
 }
 
+// Returns what the band would charge if there were no special fare, or none if there's no route.
+// This is for explanations, and a gate never asks it.
+pub fn overridden_fare(image: Image, from: Size, to: Size) -> Yen? fails Damaged {
+  origin = read_label(image, from, _ => {})
+  destination = read_label(image, to, _ => {})
+  if shortest_distance(image, origin, destination, _ => {}) is none { return none }
+  band_fare(image, origin, destination, _ => {})
+}
+
 fn special_fare(image: Image, from: Label, to: Label, watch: fn(Step)) -> Yen? fails Damaged {
   tiles_across = image.names.size.ceil_div(tile_side)
   tile = Int(from.slot) / tile_side * tiles_across + Int(to.slot) / tile_side

@@ -3,6 +3,7 @@ import cli
 import io
 import system
 import ./exact
+import ./explain
 import ./fares { FareTable }
 import ./gate
 import ./image as images { Damaged, Image }
@@ -13,9 +14,10 @@ import ./units { yen_text }
 
 // Shrinks a railway's fare table into an image that a ticket gate can look up in a few reads.
 type Command =
-  | build(map: cli.File, fares: cli.File, Build)  // write the gate's image
-  | fare(image: cli.File, from: Text, to: Text)   // print a trip's fare in yen
-  | verify(image: cli.File, fares: cli.File)      // compare every fare in an image with a table
+  | build(map: cli.File, fares: cli.File, Build)    // write the gate's image
+  | fare(image: cli.File, from: Text, to: Text)     // print a trip's fare in yen
+  | explain(image: cli.File, from: Text, to: Text)  // show each read of a trip's lookup
+  | verify(image: cli.File, fares: cli.File)        // compare every fare in an image with a table
 
 data Build {
   out: cli.File,  // where to write the image
@@ -43,6 +45,7 @@ fn run(command: Command) {
   match command {
     :build(map, table, options) => build(map, table, options.out)
     :fare(file, from, to) => with_image(file, image => print_fare(image, from, to))
+    :explain(file, from, to) => with_image(file, image => print_explanation(image, from, to))
     :verify(file, table) => with_image(file, image => verify(image, table))
   }
 }
@@ -74,6 +77,10 @@ fn print_fare(image: Image, from: Str, to: Str) {
   fare = gate.fare(image, station_number(image, from), station_number(image, to))
     else fail Damaged.inconsistent
   Console.print("{fare}")
+}
+
+fn print_explanation(image: Image, from: Str, to: Str) {
+  io.write_stdout(explain.trip(image, station_number(image, from), station_number(image, to)))
 }
 
 fn verify(image: Image, fares_file: cli.File) {

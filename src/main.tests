@@ -51,6 +51,13 @@ test "fares are looked up by name, in each direction" with scenarios {
   })
 }
 
+test "explain takes the same stations as fare" with scenarios {
+  with_built_image(() => {
+    expect run_command("explain gate.img A C").stdout.starts_with("A to C costs ¥400, in 6 reads.")
+    expect run_command("explain gate.img Z A") == refused("the image has no station \"Z\"")
+  })
+}
+
 test "verify names a fare that differs" with scenarios {
   with_built_image(() => {
     expect run_command("verify gate.img fares.csv")
