@@ -8,6 +8,7 @@ import ./fares { FareTable }
 import ./gate
 import ./image as images { Damaged, Image }
 import ./input { InputError }
+import ./invent { Invention, StationCount }
 import ./summary
 import ./tracks
 import ./units { yen_text }
@@ -18,13 +19,21 @@ type Command =
   | fare(image: cli.File, from: Text, to: Text)     // print a trip's fare in yen
   | explain(image: cli.File, from: Text, to: Text)  // show each read of a trip's lookup
   | verify(image: cli.File, fares: cli.File)        // compare every fare in an image with a table
+  | invent(Invent)                                  // make up a railway's map.csv and fares.csv
 
 data Build {
   out: cli.File,  // where to write the image
 }
 
+data Invent {
+  stations: StationCount,  // how many stations it has
+  seed: Int = 1,           // another seed gives another railway
+  out: cli.File,           // the folder to write them in
+}
+
 Command is cli.Cli
 Build is cli.Cli { out as "--out IMAGE" }
+Invent is cli.Cli { out as "--out FOLDER" }
 
 // The command understood its files, and can't do what was asked.
 type Refusal { message: Text }
@@ -43,14 +52,15 @@ fn main() -> u8 {
 
 fn run(command: Command) {
   match command {
-    :build(map, table, options) => build(map, table, options.out)
+    :build(map, table, options) => build(map, table, options)
     :fare(file, from, to) => with_image(file, image => print_fare(image, from, to))
     :explain(file, from, to) => with_image(file, image => print_explanation(image, from, to))
     :verify(file, table) => with_image(file, image => verify(image, table))
+    :invent(options) => write_invention(options)
   }
 }
 
-fn build(map_file: cli.File, fares_file: cli.File, out: cli.File) {
+fn build(map_file: cli.File, fares_file: cli.File, options: Build) {
   // What's saved is an image that has been checked against the table that was read.
   claim before io.save(_, saved, _) {
     any read_fares returned table {
@@ -58,16 +68,16 @@ fn build(map_file: cli.File, fares_file: cli.File, out: cli.File) {
     }
   }
 
-  if io.is_same_file(out.path(), map_file.path())
-      or io.is_same_file(out.path(), fares_file.path()) {
-    fail Refusal { message: "{out.text()}: the image would overwrite an input" }
+  out = options.out.path()
+  if io.is_same_file(out, map_file.path()) or io.is_same_file(out, fares_file.path()) {
+    fail Refusal { message: "{options.out.text()}: the image would overwrite an input" }
   }
 
   map_text = io.reader(map_file.path()).read_all()
   table = read_fares(fares_file)
   map = tracks.parse(map_text, table.names) catch e { fail input_refusal(map_file, e) }
   bytes = exact.build(table, map)
-  io.save(out.path(), bytes)
+  io.save(out, bytes)
 
   image = images.open(bytes) catch _ { panic("a new image can be opened") }
   io.write_stdout(summary.describe(image, bytes.size))
@@ -98,6 +108,14 @@ fn verify(image: Image, fares_file: cli.File) {
   }
 
   Console.print("All {summary.counted(table.names.size * table.names.size, "fare")} match.")
+}
+
+fn write_invention(options: Invent) {
+  railway = Invention.new(options.stations, options.seed)
+  folder = options.out.path()
+  io.make_folders(folder)
+  io.save_with("{folder}/fares.csv", add => railway.write_fares_csv(add))
+  io.save("{folder}/map.csv", railway.map_csv())
 }
 
 fn with_image(file: cli.File, work: fn(Image) fails Damaged | Refusal | io.Error) {

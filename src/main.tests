@@ -71,6 +71,15 @@ test "verify names a fare that differs" with scenarios {
   })
 }
 
+test "an invented railway goes through build and verify" with scenarios {
+  with_built_image(() => {
+    expect run_command("invent --stations 30 --out new") == CommandResult {}
+    expect run_command("build new/map.csv new/fares.csv --out gate.img").exit_code == 0
+    expect run_command("verify gate.img new/fares.csv").stdout == "All 900 fares match.\n"
+    expect run_command("invent --stations 1 --out new").exit_code == 2
+  })
+}
+
 test "a damaged image gives no fare" with scenarios {
   with_built_image(() => {
     var bytes = read_file_bytes("gate.img") else panic("it was built")
