@@ -12,11 +12,18 @@ pub data Trip { from: Size, to: Size }
 // Returns an image's bytes. The encoder isn't trusted, so they're opened and checked as they are.
 pub fn build(table: FareTable, map: [Track]) -> List<u8> {
   claim images.open(result) succeeds and is_exact(images.open(result), table)
+  claim has_same_stations(images.open(result), table)
 
   bytes = encoder.encode(table, map)
   image = images.open(bytes) catch _ { panic("a new image can be opened") }
+  if not has_same_stations(image, table) { panic("a new image has the table's stations") }
   if first_wrong_trip(image, table) is not none { panic("a new image has the table's fares") }
   bytes
+}
+
+// The order matters, since it gives the stations their numbers.
+pub fn has_same_stations(image: Image, table: FareTable) -> Bool {
+  image.names == table.names.map(name => name[..])
 }
 
 pub spec fn is_exact(image: Image, table: FareTable) -> Bool {

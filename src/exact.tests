@@ -11,6 +11,15 @@ test "a fare that's one yen off is found, in its own direction" (from: Station, 
   expect first_wrong_trip(images.open(bytes), table) == Trip { from, to }
 }
 
+test "stations in another order aren't the same" {
+  var table = samples.table_of(samples.ladder(), [])
+  bytes = build(table, samples.ladder())
+  expect has_same_stations(images.open(bytes), table)
+
+  table.names.swap(0, 1)
+  expect not has_same_stations(images.open(bytes), table)
+}
+
 test "fares that have nothing to do with distance are kept, at a tile's edges" {
   count = each(2, 7, 8, 9, 65, 70)
   var rng = random.new(count)

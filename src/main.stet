@@ -95,7 +95,7 @@ fn print_explanation(image: Image, from: Str, to: Str) {
 
 fn verify(image: Image, fares_file: cli.File) {
   table = read_fares(fares_file)
-  if image.names != table.names.map(name => name[..]) {
+  if not exact.has_same_stations(image, table) {
     fail Refusal { message: "the image and the table don't list the same stations in one order" }
   }
 
