@@ -1,0 +1,22 @@
+#!/bin/sh
+# Builds an image of 5,000 stations, and compares it with its 25 million fares.
+set -eu
+
+"$PROGRAM" invent --stations 5000 --out .
+"$PROGRAM" build map.csv fares.csv --out gate.img
+test "$("$PROGRAM" verify gate.img fares.csv)" = 'All 25,000,000 fares match.'
+
+# The fares would stay right if the labels or the bands were useless, but the image would grow.
+size=$(wc -c < gate.img)
+[ "$size" -lt 1300000 ] || { echo "the image has $size bytes"; exit 1; }
+
+# verify shares its CSV reader with build, so awk picks out some trips to compare as well.
+awk -F, '
+  NR == 1 { split($0, names) }
+  NR % 25 == 2 { column = 2 + NR * 37 % 5000; print $1, names[column], $column }
+' fares.csv > trips
+test "$(wc -l < trips)" -eq 200
+while read -r from to expected; do
+  fare=$("$PROGRAM" fare gate.img "$from" "$to")
+  [ "$fare" = "$expected" ] || { echo "$from to $to: expected $expected, got $fare"; exit 1; }
+done < trips
