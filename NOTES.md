@@ -16,3 +16,17 @@
 4. A damaged image is refused, and no image can crash the gate.
 5. An explanation shows the reads that the gate really makes, and the fare that it really charges.
 6. A build that fails or is interrupted leaves the old image, and never overwrites its inputs.
+
+## Other rules
+- The table needs a fare for every trip, including from a station to itself. Its rows may come in
+  any order, its first cell is ignored, and blank lines are skipped in both files.
+- The map and the table have to name the same stations, spelled exactly alike, with no trimming. A
+  name can't be blank or have a control character.
+- A track runs both ways and can't join a station to itself. It may have no length, as a transfer
+  does, and two stations may have several tracks between them.
+- A trip's distance is its shortest route. A trip with no route has no band, so its fare is special.
+- There's one set of bands for the whole railway. A band starts at the shortest trip that pays its
+  fare, so its edges may differ from the published tariff's where no trip falls between them.
+- `verify` wants the table's columns in the image's order, and names the first fare that differs.
+- `invent` gives the same railway for the same size and seed, and replaces the folder's map.csv and
+  fares.csv.

@@ -46,6 +46,7 @@ pub fn Reader.finish(take self) -> FareTable {
   FareTable { names: take @names, rows: take @rows }
 }
 
+// Reads a table whose text is already in memory.
 pub fn parse(text: [u8]) -> FareTable {
   var reader = Reader.new()
   for line in text.lines() { reader.add_line(line) }
