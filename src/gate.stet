@@ -64,7 +64,7 @@ pub fn overridden_fare(image: Image, from: Size, to: Size) -> Yen? fails Damaged
 }
 
 fn special_fare(image: Image, from: Label, to: Label, watch: fn(Step)) -> Yen? fails Damaged {
-  tiles_across = image.names.size.ceil_div(tile_side)
+  tiles_across = image.header.station_count.ceil_div(tile_side)
   tile = Int(from.slot) / tile_side * tiles_across + Int(to.slot) / tile_side
   in_index = read_rank(image, :tile_index, tile, watch)
   watch(:tile(in_index.is_member))
@@ -137,7 +137,7 @@ fn distance_by_junctions(image: Image, from: End, to: End, watch: fn(Step)) -> S
   low = Int(min(from.junction, to.junction))
   var between: u32? = 0
   if high != low {
-    width = image.junction_width
+    width = image.header.junction_width
     entry =
       read_bits(image, :junction_distances, (high * (high - 1) / 2 + low) * width, width, watch)
     between = if Int(entry) == (1 << width) - 1 { none } else { entry }

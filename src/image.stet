@@ -10,7 +10,7 @@ import ./layout {
 import ./units { max_stations }
 
 const sizes_at = 16
-const header_size = sizes_at + 8 * section_count
+pub const header_size = sizes_at + 8 * section_count
 
 pub table Damaged | message: Str {
   not_an_image    | "it isn't a fare image"
@@ -20,12 +20,25 @@ pub table Damaged | message: Str {
 
 pub data Extent { start: Size, size: Size }
 
-pub type Image {
-  bytes: [u8],
-  pub readonly extents: [Extent; section_count],
-  pub readonly junction_width: JunctionWidth,
+pub type StationCount = Int where 0 <= it <= max_stations
 
-  // These are for people. A gate knows stations only by their numbers.
+// What a gate keeps from the start of an image.
+pub data Header {
+  extents: [Extent; section_count],
+  junction_width: JunctionWidth,
+  station_count: StationCount,
+}
+
+// What one read gives, and where that is in the image.
+pub data Record { at: Int, bytes: [u8; read_size] }
+
+type Contents = whole([u8]) | excerpt([Record])
+
+pub type Image {
+  contents: Contents,
+  pub readonly header: Header,
+
+  // These are for people. A gate knows stations only by their numbers, so an excerpt has none.
   pub readonly names: List<Str>,
   pub readonly junction_names: List<Str>,
 } where names.size <= max_stations
@@ -38,23 +51,34 @@ pub fn open(bytes: [u8]) -> Image fails Damaged {
   parse(bytes) else fail :inconsistent
 }
 
+// Returns an image in which only these records can be read. The caller has checked the whole of it.
+pub fn excerpt(header: Header, records: [Record]) -> Image {
+  Image { contents: :excerpt(records), header, names: [], junction_names: [] }
+}
+
 // Fetches 16 bytes, starting inside the section. This is what counts as one read.
 pub inline fn Image.read(self, section: Section, offset: Int) -> [u8]? {
   claim if result is some(record) { record.size == read_size }
 
+  at = try @header.position(section, offset)
+  match @contents {
+    :whole(bytes) => bytes.slice(at, at + read_size)
+    :excerpt(records) => records[try records.find_where(record => record.at == at)].bytes[..]
+  }
+}
+
+pub fn Image.extent(self, section: Section) -> Extent { @header.extent(section) }
+
+pub fn Header.extent(self, section: Section) -> Extent { @extents[Int(section)] }
+
+// Returns where an offset in a section is in the image, or none if it's outside the section.
+pub inline fn Header.position(self, section: Section, offset: Int) -> Int? {
   extent = @extent(section)
-  if offset < 0 or offset >= extent.size { return none }
-  @bytes.slice(extent.start + offset, extent.start + offset + read_size)
+  if 0 <= offset < extent.size { extent.start + offset } else { none }
 }
 
-pub fn Image.extent(self, section: Section) -> Extent { @extents[Int(section)] }
-
-fn has_right_checksum(bytes: [u8]) -> Bool {
-  end = bytes.size - checksum_size
-  end >= 0 and bytes.le32(end) == crc.crc32(0, bytes[..end])
-}
-
-fn parse(bytes: [u8]) -> Image? {
+// Reads the first bytes of an image that has the given size.
+pub fn Header.parse(bytes: [u8], image_size: Size) -> Header? {
   junction_width = try JunctionWidth.of(try bytes.le64(magic.size))
   var extents = [Extent { start: 0, size: 0 }; section_count], end: Size = header_size
   for index in 0..section_count {
@@ -63,18 +87,28 @@ fn parse(bytes: [u8]) -> Image? {
     end = try Size.of(end + size)
   }
 
-  if end != bytes.size - trailer_size { return none }
+  labels_size = extents[Int(Section.labels)].size
+  if end != image_size - trailer_size or labels_size % label_size != 0 { return none }
+  Header { extents, junction_width, station_count: try StationCount.of(labels_size / label_size) }
+}
 
-  names = try parse_names(try contents_of(bytes, extents[Int(Section.names)]))
-  if names.size * label_size != extents[Int(Section.labels)].size { return none }
+fn has_right_checksum(bytes: [u8]) -> Bool {
+  end = bytes.size - checksum_size
+  end >= 0 and bytes.le32(end) == crc.crc32(0, bytes[..end])
+}
 
-  junction_stations = try contents_of(bytes, extents[Int(Section.junction_stations)])
+fn parse(bytes: [u8]) -> Image? {
+  header = try Header.parse(bytes, bytes.size)
+  names = try parse_names(try contents_of(bytes, header.extent(:names)))
+  if names.size != header.station_count { return none }
+
+  junction_stations = try contents_of(bytes, header.extent(:junction_stations))
   var junction_names = List<Str>()
   for at in 0..junction_stations.size by 2 {
     junction_names.push(try names.get(try junction_stations.le16(at)))
   }
 
-  Image { bytes, extents, junction_width, names, junction_names }
+  Image { contents: :whole(bytes), header, names, junction_names }
 }
 
 fn contents_of(bytes: [u8], extent: Extent) -> [u8]? {
@@ -83,6 +117,5 @@ fn contents_of(bytes: [u8], extent: Extent) -> [u8]? {
 
 fn parse_names(section: [u8]) -> List<Str>? {
   names = (try section.utf8()).lines()
-  if names.size > max_stations or not names.all(units.is_station_name) { return none }
-  names
+  if names.all(units.is_station_name) { names } else { none }
 }

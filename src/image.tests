@@ -13,7 +13,7 @@ fn sample(names: Str = "Aoi\n東\n", junction: u8 = 1) -> List<u8> {
 test "an image gives back what was put in it" {
   bytes = sample()
   opened = open(bytes)
-  expect opened.junction_width == 9
+  expect opened.header.junction_width == 9
   expect opened.names == ["Aoi", "東"] and opened.junction_names == ["東"]
   expect opened.read(:labels, 16) == List.filled_by(16, at => u8(16 + at))[..]
   expect opened.read(:bands, 2) is some([9, ..])

@@ -9,9 +9,10 @@ import ./gate
 import ./image as images { Damaged, Image }
 import ./input { InputError }
 import ./invent { Invention, StationCount }
+import ./skim
 import ./summary
 import ./tracks
-import ./units { yen_text }
+import ./units { Yen, yen_text }
 
 // Shrinks a railway's fare table into an image that a ticket gate can look up in a few reads.
 type Command =
@@ -53,7 +54,7 @@ fn main() -> u8 {
 fn run(command: Command) {
   match command {
     :build(map, table, options) => build(map, table, options)
-    :fare(file, from, to) => with_image(file, image => print_fare(image, from, to))
+    :fare(file, from, to) => print_fare(file, from, to)
     :explain(file, from, to) => with_image(file, image => print_explanation(image, from, to))
     :verify(file, table) => with_image(file, image => verify(image, table))
     :invent(options) => write_invention(options)
@@ -83,10 +84,27 @@ fn build(map_file: cli.File, fares_file: cli.File, options: Build) {
   io.write_stdout(summary.describe(image, bytes.size))
 }
 
-fn print_fare(image: Image, from: Str, to: Str) {
-  fare = gate.fare(image, station_number(image, from), station_number(image, to))
-    else fail Damaged.inconsistent
-  Console.print("{fare}")
+fn print_fare(image_file: cli.File, from: Str, to: Str) {
+  file = io.open(image_file.path())
+  if skim_fare(file, from, to) is some(fare) { return Console.print("{fare}") }
+
+  with_image_of(image_file, file.into_reader().read_all(), image => {
+    fare = gate.fare(image, station_number(image, from), station_number(image, to))
+      else fail Damaged.inconsistent
+    Console.print("{fare}")
+  })
+}
+
+// Returns none for a pipe, or a file that changed or couldn't be read. Reading it whole then gives
+// the fare, or says what's wrong.
+fn skim_fare(file: io.File, from: Str, to: Str) -> Yen? {
+  file.fail_if_changed(() => {
+    skim.fare(file.size(), from, to, (at, edit into) => {
+      if file.read_at(at, edit into) < into.size { fail file.error(:changed) }
+    })
+  }) catch _ {
+    none
+  }
 }
 
 fn print_explanation(image: Image, from: Str, to: Str) {
@@ -119,7 +137,10 @@ fn write_invention(options: Invent) {
 }
 
 fn with_image(file: cli.File, work: fn(Image) fails Damaged | Refusal | io.Error) {
-  bytes = io.reader(file.path()).read_all()
+  with_image_of(file, io.reader(file.path()).read_all(), work)
+}
+
+fn with_image_of(file: cli.File, bytes: [u8], work: fn(Image) fails Damaged | Refusal | io.Error) {
   work(images.open(bytes)) catch Damaged(reason) {
     fail Refusal { message: "{file.text()}: {reason.message}" }
   }

@@ -1,0 +1,95 @@
+import ./encoder
+import ./samples { Link, Special, station_count }
+
+fn skimmed(bytes: [u8], from: Str, to: Str, piece_size: Size = header_size) -> Yen? {
+  fare(
+    bytes.size,
+    from,
+    to,
+    (at, edit into) => into.copy_from(bytes[at..at + into.size]),
+    piece_size,
+  )
+}
+
+fn from_whole(bytes: [u8], from: Str, to: Str) -> Yen? {
+  image = images.open(bytes) catch _ { return none }
+  gate.fare(image, try image.names.find(from), try image.names.find(to))
+}
+
+fn ladder_image(names: [Text]) -> List<u8> {
+  specials = [Special { from: 1, to: 8, fare: 300 }, Special { from: 2, to: 8, fare: 1200 }]
+  var table = samples.table_of(samples.ladder(), specials)
+  table.names = copy names
+  encoder.encode(table, samples.ladder())
+}
+
+// They fill several pieces, and some are the start or the end of others.
+fn long_names(stem: Str) -> List<Text> {
+  List.filled_by(station_count, number => stem.repeat(station_count - number))
+}
+
+test "every fare is the table's" (links: List<Link>, specials: List<Special>) {
+  map = samples.tracks_of(links)
+  table = samples.table_of(map, specials)
+  bytes = encoder.encode(table, map)
+  for from, row in table.rows {
+    for to, expected in row {
+      expect skimmed(bytes, "S{from}", "S{to}", usual_piece_size) == expected
+    }
+  }
+}
+
+test "names are found in any piece, and only as whole lines" {
+  stem = each("Aoi", "東京", " a")
+  names = long_names(stem)
+  bytes = ladder_image(names)
+  for from in names {
+    for to in names {
+      expect skimmed(bytes, from, to) is some(found) and found == from_whole(bytes, from, to)
+    }
+  }
+
+  expect skimmed(bytes, names[0], each("", "oi", "{names[10]}\n{names[11]}")) is none
+}
+
+test "an image with any bit flipped, or cut short anywhere, gives no fare" {
+  whole = ladder_image(long_names("A"))
+  expect skimmed(whole, "A", "AA") is not none
+  for at in 0..whole.size {
+    expect skimmed(whole[..at], "A", "AA") is none
+    for bit in 0..8 {
+      var flipped = copy whole
+      flipped[at] ^= u8(1) << bit
+      expect skimmed(flipped, "A", "AA") is none
+    }
+  }
+}
+
+test "a name that the image can't have, or has in another form, is left to image.open" {
+  var names = long_names("A")
+  names[each(0, 5, 11)] =
+    each("", " ", "\u{3000}", "B\u{7f}", "B\r", "B\nC", "B\u{202e}", "B".repeat(99))
+  expect skimmed(ladder_image(names), names[1], names[2]) is none
+
+  names = ["\u{feff}B"] + long_names("A")[1..]
+  expect skimmed(ladder_image(names), names[0], names[2]) is none
+}
+
+test "a forged image with a right checksum gives the whole image's fare, or none" {
+  names = long_names("A")
+  whole = ladder_image(names)
+  byte = u8(each(0, 1, 0x0a, 0x41, 0x80, 0xff))
+  var priced = 0
+  for at in 0..whole.size - 4 {
+    var forged = copy whole
+    forged[at] = byte
+    forged.store_le32(forged.size - 4, crc.crc32(0, forged[..forged.size - 4]))
+    for (from, to) in [(1, 7), (2, 8), (11, 0)] {
+      found = skimmed(forged, names[from], names[to]) else continue
+      expect found == from_whole(forged, names[from], names[to])
+      priced += 1
+    }
+  }
+
+  expect priced > 0
+}
