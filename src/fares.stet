@@ -3,6 +3,7 @@
 // The file is CSV. Its header names the destinations, after one cell that's ignored. Each later row
 // has an origin and then its fares, and the rows may come in any order. A station's number is the
 // position of its column, from 0.
+import ./fare_cells
 import ./input { InputError }
 import ./units { Yen, max_stations, max_yen }
 
@@ -11,46 +12,64 @@ pub data FareTable {
   rows: List<List<Yen>>,  // Indexed by the origin's number, and then by the destination's.
 }
 
-// Takes the file a line at a time, since its text can be larger than the table.
+// Takes the file a line at a time, and keeps only the latest row.
 pub type Reader {
+  pub readonly names: List<Text> = [],
+  pub readonly fares: List<u32> = [],  // The latest row's, none of which is above `max_yen`.
   line_number: Size = 0,
-  names: List<Text> = [],
   numbers: Map<Text, Size> = Map(),
-  rows: List<List<Yen>> = [],  // A row is empty until it has been read.
+  has_row: List<Bool> = [],
 }
+
+pub type Line = blank | header | row(origin: Size)
 
 pub fn Reader.new() -> Reader { Reader {} }
 
-pub fn Reader.add_line(edit self, line: [u8]) {
+pub fn Reader.add_line(edit self, line: [u8]) -> Line {
   @line_number += 1
-  if line.is_empty() { return }
-  if @names.is_empty() { return @add_header(input.cells(line, @line_number)) }
-
-  // Most rows have nothing for the CSV library to unquote or refuse, and are split in place.
-  if line.has('"') or line.has('\r') {
-    @add_row(input.cells(line, @line_number).map(cell => cell.bytes))
-  } else {
-    @add_row(line.split(',').list())
+  if line.is_empty() { return :blank }
+  if @names.is_empty() {
+    @add_header(input.cells(line, @line_number))
+    return :header
   }
+
+  origin = @read_usual_row(line) else @read_any_row(line)
+  @has_row[origin] = true
+  :row(origin)
 }
 
-pub fn Reader.finish(take self) -> FareTable {
+// Fails unless the lines made a whole table.
+pub fn Reader.finish(self) {
   if @names.is_empty() {
     fail InputError { line: none, message: "the fare table is empty" }
   }
 
-  if @rows.find_where(row => row.is_empty()) is some(missing) {
+  if @has_row.find(false) is some(missing) {
     fail InputError { line: none, message: "there's no row of fares from {@names[missing]}" }
   }
-
-  FareTable { names: take @names, rows: take @rows }
 }
 
 // Reads a table whose text is already in memory.
 pub fn parse(text: [u8]) -> FareTable {
-  var reader = Reader.new()
-  for line in text.lines() { reader.add_line(line) }
+  var reader = Reader.new(), table = FareTable { names: [], rows: [] }
+  for line_text in text.lines() {
+    line = reader.add_line(line_text)
+    table.add(line, reader)
+  }
+
   reader.finish()
+  table
+}
+
+pub fn FareTable.add(edit self, line: Line, reader: Reader) {
+  match line {
+    :blank => {}
+    :header => {
+      @names = reader.names
+      @rows = List.filled(reader.names.size, List<Yen>())
+    }
+    :row(origin) => @rows[origin] = reader.fares.map(fare => Yen(fare))
+  }
 }
 
 fn Reader.add_header(edit self, cells: [Text]) {
@@ -70,30 +89,56 @@ fn Reader.add_header(edit self, cells: [Text]) {
   }
 
   @names = copy names
-  @rows = List.filled(names.size, List<Yen>())
+  @fares = List.filled(names.size, 0)
+  @has_row = List.filled(names.size, false)
 }
 
-fn Reader.add_row(edit self, cells: [[u8]]) {
+// Reads a row that has no mistake and only plain fares, and returns its origin.
+fn Reader.read_usual_row(edit self, line: [u8]) -> Size? {
+  (origin, name_size) = try @usual_origin(line)
+  if @has_row[origin] or not fare_cells.parse(line[name_size..], edit @fares) { return none }
+  origin
+}
+
+// Returns the station that a row's first cell names, and the cell's size.
+fn Reader.usual_origin(self, line: [u8]) -> (Size, Size)? {
+  if not line.starts_with("\"") {
+    name = line[..line.find_or_end(',')]
+    return if name.has('"') { none } else { (try @numbers.get(try name.utf8()), name.size) }
+  }
+
+  size = (try line.find_last('"')) + 1
+  cells = input.cells(line[..size], @line_number) catch _ { return none }
+  [name] = cells else return none
+  (try @numbers.get(name), size)
+}
+
+fn Reader.read_any_row(edit self, line: [u8]) -> Size {
+  // Most rows have nothing for the CSV library to unquote or refuse, and are split in place.
+  if line.has('"') or line.has('\r') {
+    @read_cells(input.cells(line, @line_number).map(cell => cell.bytes))
+  } else {
+    @read_cells(line.split(',').list())
+  }
+}
+
+fn Reader.read_cells(edit self, cells: [[u8]]) -> Size {
   if cells.size != @names.size + 1 {
     fail @error("expected a station and {@names.size.with_noun("fare", "fares")}")
   }
 
   name = cells[0].utf8() else fail @error("the line isn't UTF-8")
   origin = @numbers.get(name) else fail @error("the header has no station \"{name}\"")
-  if not @rows[origin].is_empty() { fail @error("there are two rows for {name}") }
+  if @has_row[origin] { fail @error("there are two rows for {name}") }
 
-  var row = List<Yen>()
-  row.reserve(@names.size)
   for destination, cell in cells[1..] {
-    fare = parse_yen(cell) else fail @error(
+    @fares[destination] = parse_yen(cell) else fail @error(
       "the fare from {name} to {@names[destination]} isn't a whole number of yen"
         + " from 0 to {max_yen.with_commas()}"
     )
-
-    row.push(fare)
   }
 
-  @rows[origin] = row
+  origin
 }
 
 fn parse_yen(cell: [u8]) -> Yen? { Yen.of(try cell.parse_digits(10)) }

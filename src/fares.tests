@@ -40,3 +40,13 @@ test "the header may name as many stations as an image holds, and no more" {
   expect refusal(header) == "0: there's no row of fares from 0"
   expect refusal("{header},last") == "1: an image holds at most 65,535 stations"
 }
+
+test "a long row is read alike, however its cells are written" {
+  names = List.filled_by(60, number => "S{number}")
+  quote_name = each("", "\"")
+  last_cell = each("16777215", "\"16777215\"", "00000000016777215", "9999999")
+  rows = names.map(name => "{quote_name}{name}{quote_name}{",140".repeat(59)},{last_cell}\n")
+  last_fare = Yen(last_cell.trim_chars("\"").to_int() else panic("it's a number"))
+  expect parse(",{names.join(",")}\n{rows.join("")}").rows
+    == List.filled(60, List.filled(59, Yen(140)) + [last_fare])
+}

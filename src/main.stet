@@ -151,9 +151,20 @@ fn station_number(image: Image, name: Str) -> Size {
 }
 
 fn read_fares(file: cli.File) -> FareTable {
+  var table = FareTable { names: [], rows: [] }
+  each_table_line(file, (line, reader) => table.add(line, reader))
+  table
+}
+
+// Passes on each line of a fare table once it has been read, and fails if the table has a mistake.
+fn each_table_line(file: cli.File, handle: fn(fares.Line, fares.Reader)) {
   var reader = fares.Reader.new()
   {
-    io.reader(file.path()).each_line(line => reader.add_line(line))
+    io.reader(file.path()).each_line(text => {
+      line = reader.add_line(text)
+      handle(line, reader)
+    })
+
     reader.finish()
   } catch InputError(e) {
     fail input_refusal(file, e)
