@@ -2,6 +2,7 @@
 // never wrong, since every fare that the bands miss is stored as a special fare.
 import ./fares { FareTable }
 import ./labels { Railway, no_route }
+import ./predictor { Step, no_fare }
 import ./units { Distance, Yen }
 
 // A band has to predict more than a fare and a half to be worth having. So the two trips between
@@ -22,15 +23,10 @@ pub fn learn(table: FareTable, railway: Railway) -> Tariff {
   Tariff { bands: best_bands(tallies), distance_count: tallies.size }
 }
 
-// Returns the band's fare for each distance.
-pub fn Tariff.fares_by_distance(self) -> List<Yen> {
-  var by_distance = List<Yen>()
-  for index, band in @bands {
-    end = @bands.get(index + 1).map(next => Int(next.start)) else @distance_count
-    by_distance.grow_to(end, band.fare)
-  }
-
-  by_distance
+// Returns the bands as a predictor's steps, with no fare beyond the longest trip.
+pub fn Tariff.steps(self) -> List<Step> {
+  @bands.map(band => Step { start: band.start, fare: band.fare })
+    + [Step { start: u32(@distance_count), fare: no_fare }]
 }
 
 data Tally { fare: Yen, trips: u32 }

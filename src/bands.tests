@@ -28,7 +28,11 @@ test "no other bands have more points" (nearest: Fare, farther: [List<(Fare, Tri
     points_of(tallies, List.filled_by(6, distance => Yen(choice / Int(3).pow(distance) % 3)))
   })
 
-  expect points_of(tallies, tariff.fares_by_distance()) == all_points.max()
+  fare_at = List.filled_by(6, distance => {
+    tariff.bands.last_where(band => band.start <= distance)?.fare else panic("a band starts at 0")
+  })
+
+  expect points_of(tallies, fare_at) == all_points.max()
 }
 
 test "one odd pair of stations doesn't split a band" {

@@ -72,14 +72,7 @@ fn encode_bands(tariff: Tariff) -> List<u8> {
 
 // An entry of all ones means that there's no route, so every real distance has to be less.
 fn junction_width(railway: Railway) -> JunctionWidth {
-  var longest = u32(0)
-  for row in railway.junction_distances {
-    for distance in row {
-      if distance != no_route { longest = max(longest, distance) }
-    }
-  }
-
-  (longest + 1).bit_width()
+  (railway.longest_between_junctions + 1).bit_width()
 }
 
 // Distances are the same both ways, so only the triangle below the diagonal is kept.

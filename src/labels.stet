@@ -17,6 +17,7 @@ pub data Railway {
   labels: List<Label>,  // Indexed by station.
   junction_stations: List<Size>,
   junction_distances: List<List<u32>>,
+  longest_between_junctions: u32,  // Leaving out those that have no route.
 }
 
 pub fn Railway.new(station_count: Size, tracks: [Track]) -> Railway {
@@ -28,11 +29,27 @@ pub fn Railway.new(station_count: Size, tracks: [Track]) -> Railway {
   // What's left are plain lines and rings that meet nothing, where any one station will do.
   for station in 0..station_count { survey.explore_from(station) }
 
-  Railway {
-    labels: survey.labels.map(label => label else panic("every station has been explored")),
-    junction_distances: shortest_distances(survey.junction_stations.size, survey.links),
-    junction_stations: survey.junction_stations,
+  labels = survey.labels.map(label => label else panic("every station has been explored"))
+  distances = shortest_distances(survey.junction_stations.size, survey.links)
+  Railway.of(labels, survey.junction_stations, distances)
+}
+
+pub fn Railway.of(
+  take labels: List<Label>,
+  take junction_stations: List<Size>,
+  take junction_distances: List<List<u32>>,
+) -> Railway {
+  longest_between_junctions = junction_distances.map(longest_route).max() else 0
+  Railway { labels, junction_stations, junction_distances, longest_between_junctions }
+}
+
+simd fn longest_route(distances: [u32]) -> u32 {
+  var longest = u32(0)
+  for distance in distances {
+    longest = max(longest, if distance == no_route { 0 } else { distance })
   }
+
+  longest
 }
 
 // Returns the shortest distance from the origin to each station, or `no_route`.

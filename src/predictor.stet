@@ -1,0 +1,154 @@
+// Works out what the bands charge from one station to all the others.
+import cpu/simd512
+import ./labels { Railway }
+import ./ruler { Ruler, unreachable }
+import ./vectors { Bytes64, bytes_by, padded, words_by }
+
+// Stands for the fare of a trip that no band covers. It's more than any real fare.
+pub const no_fare: u32 = 0xffff_ffff
+
+// A fare, or `no_fare`, that's charged from this distance up to the next step's.
+pub data Step { start: u32, fare: u32 }
+
+pub type Predictor {
+  // From the origin that was predicted last. It's padded, with `no_fare`.
+  pub readonly fares: List<u32>,
+
+  railway: Frozen<Railway>,
+  ruler: Ruler?,
+  steps: List<Step>,
+  by_distance: List<u32>,  // The fares at the shorter distances.
+  buckets: Buckets?,
+}
+
+// The steps are in order from 0. The last has `no_fare`, and so covers trips that have no route.
+pub fn Predictor.new(railway: Frozen<Railway>, take steps: List<Step>) -> Predictor {
+  require steps.first()?.start == 0, steps.last()?.fare == no_fare
+
+  // It isn't worth listing more distances than there are trips.
+  count = railway.labels.size
+  var by_distance = List<u32>()
+  for index in 1..steps.size {
+    by_distance.grow_to(min(Int(steps[index].start), count * count), steps[index - 1].fare)
+  }
+
+  Predictor {
+    fares: List.filled(padded(count), no_fare),
+    ruler: Ruler.new(railway),
+    railway,
+    buckets: Buckets.of(steps),
+    steps,
+    by_distance,
+  }
+}
+
+// Sets `fares` to those from the origin.
+pub fn Predictor.predict(edit self, origin: Size) {
+  if edit @ruler is some(ruler) {
+    ruler.measure(origin)
+    if @buckets is some(buckets) { return buckets.look_up(ruler.distances, edit @fares) }
+    for to, distance in ruler.distances {
+      @fares[to] = if distance == unreachable {
+        no_fare
+      } else {
+        fare_at(distance, @by_distance, @steps)
+      }
+    }
+  } else {
+    for to, distance in @railway.distances_from(origin) {
+      @fares[to] = fare_at(distance, @by_distance, @steps)
+    }
+  }
+}
+
+inline fn fare_at(distance: u32, by_distance: [u32], steps: [Step]) -> u32 {
+  by_distance.get(distance)
+    else steps[steps.partition_point(step => step.start <= distance) - 1].fare
+}
+
+// One instruction looks up 64 bytes in a table of this size.
+const table_size = 128
+const most_layers = 16
+
+type Table = [u8; table_size]
+
+// The steps, as tables for vectors. A distance is shifted left until its high byte is its bucket,
+// and then its low byte says how far into the bucket it is.
+type Buckets {
+  last_start: u16,
+  shift: Int where 0 <= it <= 8,
+  first_steps: Table,   // The step that each bucket begins in.
+  layers: List<Table>,  // Past each of these low bytes, a bucket is one step further on.
+  fare_bytes: [Table; 4],
+}
+
+// Returns none if there are too many steps, or they're too far apart or too close together.
+fn Buckets.of(steps: [Step]) -> Buckets? {
+  last_start = (try steps.last()).start
+  if steps.size > table_size or last_start >= table_size << 8 { return none }
+
+  shift = min(15 - last_start.bit_width(), 8)
+  var buckets = Buckets {
+    last_start: u16(last_start),
+    shift,
+    first_steps: [0; table_size],
+    layers: [],
+    fare_bytes: [[0; table_size]; 4],
+  }
+
+  for number, step in steps {
+    for index, byte in step.fare.le_bytes() { buckets.fare_bytes[index][number] = byte }
+    shifted = Int(step.start) << shift
+    buckets.first_steps[shifted.ceil_div(256)..].fill(u8(number))
+    if shifted % 256 == 0 { continue }
+
+    layer = number - Int(buckets.first_steps[shifted / 256]) - 1
+    if layer == most_layers { return none }
+    if layer == buckets.layers.size { buckets.layers.push([0xff; table_size]) }
+    buckets.layers[layer][shifted / 256] = u8(shifted % 256 - 1)
+  }
+
+  buckets
+}
+
+simd fn Buckets.look_up(self, distances: [u16], edit fares: [u32]) {
+  require fares.size == distances.size, distances.size % 64 == 0
+
+  for at in 0..distances.size by 64 {
+    near = bytes_of(words_by(k => min(distances[at + k], @last_start) <<% @shift))
+    far = bytes_of(words_by(k => min(distances[at + 32 + k], @last_start) <<% @shift))
+    offsets = simd512.permute2_u8x64(near, far, bytes_by(k => u8(2 * k)))
+    buckets = simd512.permute2_u8x64(near, far, bytes_by(k => u8(2 * k + 1)))
+
+    var steps = find_all(@first_steps, buckets)
+    for layer in @layers {
+      edges = find_all(layer, buckets)
+      steps = bytes_by(k => if offsets[k] > edges[k] { steps[k] +% 1 } else { steps[k] })
+    }
+
+    (low_a, low_b) = interleave(find_all(@fare_bytes[0], steps), find_all(@fare_bytes[2], steps))
+    (high_a, high_b) = interleave(find_all(@fare_bytes[1], steps), find_all(@fare_bytes[3], steps))
+    (first, second) = interleave(low_a, high_a)
+    (third, fourth) = interleave(low_b, high_b)
+    for k in 0..16 { fares[at + k] = first.load_le32(4 * k) }
+    for k in 0..16 { fares[at + 16 + k] = second.load_le32(4 * k) }
+    for k in 0..16 { fares[at + 32 + k] = third.load_le32(4 * k) }
+    for k in 0..16 { fares[at + 48 + k] = fourth.load_le32(4 * k) }
+  }
+}
+
+inline fn find_all(table: Table, indexes: Bytes64) -> Bytes64 {
+  simd512.permute2_u8x64(bytes_by(k => table[k]), bytes_by(k => table[64 + k]), indexes)
+}
+
+inline fn bytes_of(words: [u16; 32]) -> Bytes64 {
+  var bytes = [u8(0); 64]
+  for k in 0..32 { bytes.store_le16(2 * k, words[k]) }
+  bytes
+}
+
+// Takes a byte from each in turn.
+inline fn interleave(a: Bytes64, b: Bytes64) -> (Bytes64, Bytes64) {
+  first_half = simd512.permute2_u8x64(a, b, bytes_by(k => u8(k / 2 + k % 2 * 64)))
+  (first_half, simd512.permute2_u8x64(a, b, bytes_by(k => u8(32 + k / 2 + k % 2 * 64))))
+}
