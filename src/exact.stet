@@ -1,29 +1,28 @@
 // Makes sure that an image charges exactly what a fare table says, by pricing every trip.
-import parallel
 import ./encoder
 import ./fares { FareTable }
 import ./gate
 import ./image as images { Image }
+import ./prices { Prices }
 import ./tracks { Track }
-import ./units { Yen }
 
 pub data Trip { from: Size, to: Size }
 
 // Returns an image's bytes. The encoder isn't trusted, so they're opened and checked as they are.
 pub fn build(table: FareTable, map: [Track]) -> List<u8> {
   claim images.open(result) succeeds and is_exact(images.open(result), table)
-  claim has_same_stations(images.open(result), table)
+  claim has_same_stations(images.open(result), table.names)
 
   bytes = encoder.encode(table, map)
   image = images.open(bytes) catch _ { panic("a new image can be opened") }
-  if not has_same_stations(image, table) { panic("a new image has the table's stations") }
+  if not has_same_stations(image, table.names) { panic("a new image has the table's stations") }
   if first_wrong_trip(image, table) is not none { panic("a new image has the table's fares") }
   bytes
 }
 
 // The order matters, since it gives the stations their numbers.
-pub fn has_same_stations(image: Image, table: FareTable) -> Bool {
-  image.names == table.names.map(name => name[..])
+pub fn has_same_stations(image: Image, names: [Text]) -> Bool {
+  image.names == names.map(name => name[..])
 }
 
 pub spec fn is_exact(image: Image, table: FareTable) -> Bool {
@@ -33,20 +32,37 @@ pub spec fn is_exact(image: Image, table: FareTable) -> Bool {
 }
 
 pub fn first_wrong_trip(image: Image, table: FareTable) -> Trip? {
-  claim (result is none) == is_exact(image, table)
+  tested claim (result is none) == is_exact(image, table)
 
-  wrong = parallel.filled_by(table.rows.size, from => {
-    first_wrong_destination(image, from, table.rows[from])
-  })
-
-  for from, destination in wrong {
-    if destination is some(to) { return Trip { from, to } }
-  }
-
-  none
+  var audit = Audit.new(image)
+  for from, row in table.rows { audit.add_row(from, row.map(fare => u32(fare))) }
+  audit.first_mistake?.trip
 }
 
-fn first_wrong_destination(image: Image, from: Size, row: [Yen]) -> Size? {
+// A trip that an image has no fare for, or another than the one that was supplied.
+pub data Mistake { trip: Trip, supplied: u32 }
+
+// Compares an image with a table's rows, which may come in any order.
+pub type Audit {
+  pub readonly first_mistake: Mistake? = none,  // In the order of the stations.
+  image: read Image,
+  prices: Prices?,
+}
+
+pub fn Audit.new(image: Image) -> Audit { Audit { image, prices: Prices.new(image) } }
+
+// None of the row's fares may be above `max_yen`.
+pub fn Audit.add_row(edit self, from: Size, row: [u32]) {
+  if @first_mistake is some(earlier) and earlier.trip.from < from { return }
+  if edit @prices is some(prices) and prices.match_row(from, row) { return }
+
+  // The gate's own lookup has the last word on any row that's in doubt.
+  if first_wrong_destination(@image, from, row) is some(to) {
+    @first_mistake = Mistake { trip: Trip { from, to }, supplied: row[to] }
+  }
+}
+
+fn first_wrong_destination(image: Image, from: Size, row: [u32]) -> Size? {
   claim (result is none) == every to, supplied in row { gate.fare(image, from, to) == supplied }
 
   for to, supplied in row {

@@ -1,6 +1,6 @@
 import random
 import ./samples { Station }
-import ./units { max_distance, max_yen }
+import ./units { Yen, max_distance, max_yen }
 
 test "a fare that's one yen off is found, in its own direction" (from: Station, to: Station) {
   var table = samples.table_of(samples.ladder(), [])
@@ -14,10 +14,10 @@ test "a fare that's one yen off is found, in its own direction" (from: Station, 
 test "stations in another order aren't the same" {
   var table = samples.table_of(samples.ladder(), [])
   bytes = build(table, samples.ladder())
-  expect has_same_stations(images.open(bytes), table)
+  expect has_same_stations(images.open(bytes), table.names)
 
   table.names.swap(0, 1)
-  expect not has_same_stations(images.open(bytes), table)
+  expect not has_same_stations(images.open(bytes), table.names)
 }
 
 test "fares that have nothing to do with distance are kept, at a tile's edges" {

@@ -76,15 +76,23 @@ fn special_fare(image: Image, from: Label, to: Label, watch: fn(Step)) -> Yen? f
   watch(:block(in_block.is_member))
   if not in_block.is_member { return none }
 
-  code = read_code(image, block.load_le64(8), in_block.members_below, watch)
+  fare_in_block(image, block.load_le64(8), in_block.members_below, watch)
+}
+
+// Returns the special fare at a position in a block, given the block's second word.
+pub inline fn fare_in_block(image: Image, word: u64, position: Size, watch: fn(Step)) -> Yen
+    fails Damaged {
+  require position <= 64
+
+  code = read_code(image, word, position, watch)
   record = fetch(image, :special_fares, code * special_fare_size, watch)
   special = Yen.of(record.load_le32(0)) else fail :inconsistent
   watch(:special_fare(special))
   special
 }
 
-// Returns the code at a position in a block, given the block's second word.
-fn read_code(image: Image, word: u64, position: Size, watch: fn(Step)) -> Size fails Damaged {
+inline fn read_code(image: Image, word: u64, position: Size, watch: fn(Step)) -> Size
+    fails Damaged {
   require position <= 64
 
   lowest = Int(word % (1 << lowest_code_bits))
@@ -100,6 +108,10 @@ fn read_code(image: Image, word: u64, position: Size, watch: fn(Step)) -> Size f
 fn band_fare(image: Image, from: Label, to: Label, watch: fn(Step)) -> Yen fails Damaged {
   // A trip with no route always has a special fare.
   distance = shortest_distance(image, from, to, watch) else fail :inconsistent
+  fare_at_distance(image, distance, watch)
+}
+
+pub fn fare_at_distance(image: Image, distance: Size, watch: fn(Step)) -> Yen fails Damaged {
   in_index = read_rank(image, :band_index, distance, watch)
   band = in_index.members_below + Int(in_index.is_member) - 1
   watch(:band_number(distance, band))
@@ -133,18 +145,20 @@ fn distance_from_end(image: Image, exit: End, to: Label, watch: fn(Step)) -> Siz
 }
 
 fn distance_by_junctions(image: Image, from: End, to: End, watch: fn(Step)) -> Size? fails Damaged {
-  high = Int(max(from.junction, to.junction))
-  low = Int(min(from.junction, to.junction))
-  var between: u32? = 0
-  if high != low {
-    width = image.header.junction_width
-    entry =
-      read_bits(image, :junction_distances, (high * (high - 1) / 2 + low) * width, width, watch)
-    between = if Int(entry) == (1 << width) - 1 { none } else { entry }
-  }
-
+  between = junction_distance(image, from.junction, to.junction, watch)
   watch(:by_junctions(from, to, between.map(distance => Size(distance))))
   Int(from.distance) + Int(try between) + Int(to.distance)
+}
+
+// Returns none if there's no route between the two junctions.
+pub inline fn junction_distance(image: Image, a: u16, b: u16, watch: fn(Step)) -> u32?
+    fails Damaged {
+  if a == b { return 0 }
+
+  (high, low) = (Int(max(a, b)), Int(min(a, b)))
+  width = image.header.junction_width
+  entry = read_bits(image, :junction_distances, (high * (high - 1) / 2 + low) * width, width, watch)
+  if Int(entry) == (1 << width) - 1 { none } else { entry }
 }
 
 // If both ends of a line are at one junction, only the nearer is worth a read.
@@ -157,7 +171,7 @@ fn shorter(a: Size?, b: Size?) -> Size? {
   if a is some(x) and b is some(y) { min(x, y) } else { a else b }
 }
 
-fn read_label(image: Image, station: Size, watch: fn(Step)) -> Label fails Damaged {
+pub fn read_label(image: Image, station: Size, watch: fn(Step)) -> Label fails Damaged {
   record = fetch(image, :labels, station * label_size, watch)
   to_first = Distance.of(record.load_le32(8)) else fail :inconsistent
   to_second = Distance.of(record.load_le32(12)) else fail :inconsistent
@@ -176,8 +190,13 @@ fn read_rank(image: Image, index: Section, number: Size, watch: fn(Step)) -> Ran
   rank.in_entry(fetch(image, index, rank.entry_offset(number), watch), number)
 }
 
-fn read_bits(image: Image, section: Section, first_bit: Size, width: Int, watch: fn(Step)) -> u32
-    fails Damaged {
+inline fn read_bits(
+  image: Image,
+  section: Section,
+  first_bit: Size,
+  width: Int,
+  watch: fn(Step),
+) -> u32 fails Damaged {
   require 0 <= width < 32
 
   word = fetch(image, section, first_bit / 8, watch).load_le64(0)

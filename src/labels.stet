@@ -72,6 +72,21 @@ pub fn Railway.distances_from(self, origin: Size) -> List<u32> {
   })
 }
 
+// Returns none unless each slot has one station.
+pub fn stations_by_slot(labels: [Label]) -> List<u16>? {
+  var stations = List.filled(labels.size, u16(0))
+  for station, label in labels {
+    if label.slot >= stations.size { return none }
+    stations[label.slot] = u16(station)
+  }
+
+  for slot, station in stations {
+    if labels[station].slot != slot { return none }
+  }
+
+  stations
+}
+
 // The state of a walk over the whole map, which travels each track once.
 type Survey {
   tracks: [Track],

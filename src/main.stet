@@ -112,20 +112,26 @@ fn print_explanation(image: Image, from: Str, to: Str) {
 }
 
 fn verify(image: Image, fares_file: cli.File) {
-  table = read_fares(fares_file)
-  if not exact.has_same_stations(image, table) {
+  var audit = exact.Audit.new(image), has_same_stations = false
+  each_table_line(fares_file, (line, reader) => match line {
+    :blank => {}
+    :header => has_same_stations = exact.has_same_stations(image, reader.names)
+    :row(origin) => if has_same_stations { audit.add_row(origin, reader.fares) }
+  })
+
+  if not has_same_stations {
     fail Refusal { message: "the image and the table don't list the same stations in one order" }
   }
 
-  if exact.first_wrong_trip(image, table) is some(trip) {
+  if audit.first_mistake is some(exact.Mistake { trip, supplied }) {
     charged = gate.fare(image, trip.from, trip.to) else fail Damaged.inconsistent
     fail Refusal {
-      message: "from {table.names[trip.from]} to {table.names[trip.to]}, the image has "
-        + "{yen_text(charged)} and the table has {yen_text(table.rows[trip.from][trip.to])}",
+      message: "from {image.names[trip.from]} to {image.names[trip.to]}, the image has "
+        + "{yen_text(charged)} and the table has {yen_text(supplied)}",
     }
   }
 
-  Console.print("All {summary.counted(table.names.size * table.names.size, "fare")} match.")
+  Console.print("All {summary.counted(image.names.size * image.names.size, "fare")} match.")
 }
 
 fn write_invention(options: Invent) {

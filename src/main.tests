@@ -65,6 +65,15 @@ test "verify names a fare that differs" with scenarios {
     expect run_command("verify gate.img raised.csv")
       == refused("from C to A, the image has ¥240 and the table has ¥241")
 
+    // It's the first by station and not by line, and a mistake in the table comes before it.
+    reversed = ",A,B,C\nC,1,190,140\nA,140,2,3\nB,4,140,190\n"
+    write_file("reversed.csv", reversed)
+    expect run_command("verify gate.img reversed.csv")
+      == refused("from A to B, the image has ¥190 and the table has ¥2")
+    write_file("reversed.csv", "{reversed}B,4,140,190\n")
+    expect run_command("verify gate.img reversed.csv")
+      == refused("reversed.csv:5: there are two rows for B")
+
     write_file("fewer.csv", ",A,B\nA,140,190\nB,190,140\n")
     expect run_command("verify gate.img fewer.csv")
       == refused("the image and the table don't list the same stations in one order")

@@ -11,9 +11,7 @@ pub const no_fare: u32 = 0xffff_ffff
 pub data Step { start: u32, fare: u32 }
 
 pub type Predictor {
-  // From the origin that was predicted last. It's padded, with `no_fare`.
-  pub readonly fares: List<u32>,
-
+  fares: List<u32>,
   railway: Frozen<Railway>,
   ruler: Ruler?,
   steps: List<Step>,
@@ -42,8 +40,13 @@ pub fn Predictor.new(railway: Frozen<Railway>, take steps: List<Step>) -> Predic
   }
 }
 
-// Sets `fares` to those from the origin.
-pub fn Predictor.predict(edit self, origin: Size) {
+// Returns the fares from the origin, padded with `no_fare`. The caller may write over them.
+pub fn Predictor.predict(edit self, origin: Size) -> edit [u32] {
+  @fill_fares(origin)
+  @fares[..]
+}
+
+fn Predictor.fill_fares(edit self, origin: Size) {
   if edit @ruler is some(ruler) {
     ruler.measure(origin)
     if @buckets is some(buckets) { return buckets.look_up(ruler.distances, edit @fares) }
@@ -55,6 +58,7 @@ pub fn Predictor.predict(edit self, origin: Size) {
       }
     }
   } else {
+    @fares[@railway.labels.size..].fill(no_fare)
     for to, distance in @railway.distances_from(origin) {
       @fares[to] = fare_at(distance, @by_distance, @steps)
     }

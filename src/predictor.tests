@@ -23,9 +23,9 @@ fn expect_plain_fares(count: Size, tracks: [Track], steps: [Step], origins: [Int
   railway = Frozen.of(Railway.new(count, tracks))
   var predictor = Predictor.new(railway, steps)
   for origin in origins {
-    predictor.predict(origin)
-    expect predictor.fares[..count] == plain_fares(railway, steps, origin)
-    expect predictor.fares[count..].all(fare => fare == no_fare)
+    fares = predictor.predict(origin)
+    expect fares[..count] == plain_fares(railway, steps, origin)
+    expect fares[count..].all(fare => fare == no_fare)
   }
 }
 

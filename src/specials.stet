@@ -25,10 +25,10 @@ pub fn find(table: FareTable, railway: Railway, tariff: Tariff) -> List<Block> {
     })
 
     for row, origin in by_slot[tile_row * tile_side..].first_items(tile_side) {
-      predictor.predict(origin)
+      predicted = predictor.predict(origin)
       for slot, destination in by_slot {
         fare = table.rows[origin][destination]
-        if predictor.fares[destination] == fare { continue }
+        if predicted[destination] == fare { continue }
 
         edit block = blocks[slot / tile_side]
         block.mask |= u64(1) << (row * tile_side + slot % tile_side)

@@ -1,0 +1,68 @@
+import crc
+import random
+import ./encoder
+import ./fares { FareTable }
+import ./image as images
+import ./samples { Link, Special, Station, station_count }
+import ./tracks { Track }
+import ./units { Yen }
+
+fn as_u32(row: [Yen]) -> List<u32> { row.map(fare => u32(fare)) }
+
+// The audit would still be right if this always said no, but it would be slow.
+fn expect_only_its_rows(table: FareTable, map: [Track], changed: Size) {
+  bytes = encoder.encode(table, map)
+  image = images.open(bytes)
+  var prices = Prices.new(image) else panic("a build's image is laid out in the usual way")
+  for from, row in table.rows {
+    var fares = as_u32(row)
+    expect prices.match_row(from, fares)
+    fares[changed] ^= 1
+    expect not prices.match_row(from, fares)
+  }
+}
+
+test "a table's rows match its image" (links: List<Link>, specials: List<Special>, to: Station) {
+  map = samples.tracks_of(links)
+  expect_only_its_rows(samples.table_of(map, specials), map, to)
+}
+
+test "rows match when their tiles span several entries of the index" {
+  count = each(63, 64, 65, 130)
+  var rng = random.new(count)
+  line = List.filled_by(count - 1, from => Track { from, to: from + 1, length: 10 })
+  table = FareTable {
+    names: List.filled_by(count, number => "S{number}"),
+    rows: List.filled_by(count, _ => {
+      List.filled_by(count, _ => Yen(if rng.chance(0.05) { rng.below(9999) } else { 200 }))
+    }),
+  }
+
+  expect_only_its_rows(table, line, count - 1)
+}
+
+test "a row of a forged image is priced as the gate prices it, or not at all" {
+  set_time_limit(120s)
+  specials = [Special { from: 1, to: 8, fare: 300 }, Special { from: 2, to: 8, fare: 1200 }]
+  whole = encoder.encode(samples.table_of(samples.ladder(), specials), samples.ladder())
+  byte = u8(each(0, 1, 3, 0x80, 0xff))
+  var priced = 0
+  for at in 0..whole.size - 4 {
+    var forged = copy whole
+    forged[at] = byte
+    forged.store_le32(forged.size - 4, crc.crc32(0, forged[..forged.size - 4]))
+    image = images.open(forged) catch _ { continue }
+    var prices = Prices.new(image) else continue
+    for from in 0..station_count {
+      edit fares = prices.predictor.predict(from)[..station_count]
+      add_specials(image, prices.labels[from].slot, prices.stations_by_slot, edit fares) catch _ {
+        continue
+      }
+
+      for to, fare in fares { expect fare == (gate.fare(image, from, to) else no_fare) }
+      priced += 1
+    }
+  }
+
+  expect priced > 0
+}
