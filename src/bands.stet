@@ -1,7 +1,5 @@
 // Learns the distance bands that predict the most fares. A poor choice makes the image larger, but
 // never wrong, since every fare that the bands miss is stored as a special fare.
-import ./fares { FareTable }
-import ./labels { Railway, no_route }
 import ./predictor { Step, no_fare }
 import ./units { Distance, Yen }
 
@@ -18,9 +16,8 @@ pub data Tariff {
   distance_count: Size,  // One more than the longest trip's distance.
 }
 
-pub fn learn(table: FareTable, railway: Railway) -> Tariff {
-  tallies = tally_by_distance(table, railway)
-  Tariff { bands: best_bands(tallies), distance_count: tallies.size }
+pub fn learn(tallies: Tallies) -> Tariff {
+  Tariff { bands: best_bands(tallies.by_distance), distance_count: tallies.by_distance.size }
 }
 
 // Returns the bands as a predictor's steps, with no fare beyond the longest trip.
@@ -31,25 +28,20 @@ pub fn Tariff.steps(self) -> List<Step> {
 
 data Tally { fare: Yen, trips: u32 }
 
-// Returns the fares that are charged at each distance. Only repeats that come one after another are
-// merged, which takes no search and catches most, so a fare can have several tallies.
-fn tally_by_distance(table: FareTable, railway: Railway) -> List<List<Tally>> {
-  var tallies = List<List<Tally>>()
-  for origin, row in table.rows {
-    for destination, distance in railway.distances_from(origin) {
-      if distance == no_route { continue }
-      if distance >= tallies.size { tallies.grow_to(Int(distance) + 1, []) }
-      fare = row[destination]
-      edit seen = tallies[distance]
-      if not seen.is_empty() and seen[seen.size - 1].fare == fare {
-        seen[seen.size - 1].trips += 1
-      } else {
-        seen.push(Tally { fare, trips: 1 })
-      }
-    }
-  }
+// The fares that are charged at each distance. Only repeats that come one after another are merged,
+// which takes no search and catches most, so a fare can have several tallies.
+pub type Tallies { by_distance: List<List<Tally>> = [] }
 
-  tallies
+pub fn Tallies.new() -> Tallies { Tallies {} }
+
+pub inline fn Tallies.add(edit self, distance: u32, fare: u32, trips: u32) {
+  if distance >= @by_distance.size { @by_distance.grow_to(Int(distance) + 1, []) }
+  edit seen = @by_distance[distance]
+  if not seen.is_empty() and seen[seen.size - 1].fare == fare {
+    seen[seen.size - 1].trips += trips
+  } else {
+    seen.push(Tally { fare, trips })
+  }
 }
 
 // A series of bands: its last one, and the position among the leaders of the series before that.

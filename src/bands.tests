@@ -1,3 +1,4 @@
+import ./samples { FareTable }
 import ./tracks { Track }
 
 type Fare = u32 where it <= 2
@@ -49,7 +50,7 @@ test "a tariff is recovered from its fares" {
 
   rows[3][17] = 120
   table = FareTable { names: List.filled_by(30, number => "{number}"), rows }
-  expect learn(table, Railway.new(30, line)) == Tariff {
+  expect samples.packed(table, line).tariff == Tariff {
     bands: [
       Band { start: 0, fare: 140 },
       Band { start: 100, fare: 190 },

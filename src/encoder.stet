@@ -2,31 +2,28 @@
 import crc
 import cursor/low_bits
 import ./bands { Tariff }
-import ./fares { FareTable }
+import ./exceptions { Workspace }
 import ./labels { Railway, no_route }
 import ./layout {
   JunctionWidth, Label, Section, checksum_size, code_width_bits, lowest_code_bits, magic, tile_side,
   trailer_size,
 }
+import ./packed { PackedTable }
 import ./rank
-import ./specials { Block }
-import ./tracks { Track }
-import ./units { Yen }
+import ./specials
 
-pub fn encode(table: FareTable, map: [Track]) -> List<u8> {
-  railway = Railway.new(table.names.size, map)
-  tariff = bands.learn(table, railway)
-  blocks = specials.find(table, railway, tariff)
-  packed = pack_blocks(blocks)
+pub fn encode(table: PackedTable) -> List<u8> {
+  (railway, tariff) = (table.railway, table.tariff)
+  blocks = pack_blocks(table)
   width = junction_width(railway)
   tiles_across = table.names.size.ceil_div(tile_side)
 
   assemble(width, section => match section {
     :labels => encode_labels(railway.labels)
-    :tile_index => rank.encode(blocks.map(block => block.tile), tiles_across * tiles_across)
-    :blocks => packed.records
-    :codes => packed.codes
-    :special_fares => packed.fares.flat_map(fare => copy fare.le_bytes()[..])
+    :tile_index => rank.encode(blocks.tiles, tiles_across * tiles_across)
+    :blocks => blocks.records
+    :codes => blocks.codes
+    :special_fares => blocks.fares.flat_map(fare => copy fare.le_bytes()[..])
     :junction_distances => encode_junction_distances(railway, width)
     :band_index => rank.encode(tariff.bands.map(band => Size(band.start)), tariff.distance_count)
     :bands => encode_bands(tariff)
@@ -87,27 +84,63 @@ fn encode_junction_distances(railway: Railway, width: JunctionWidth) -> List<u8>
   bits.finish()
 }
 
-data PackedBlocks { records: List<u8>, codes: List<u8>, fares: List<Yen> }
+data PackedBlocks { tiles: List<Size>, records: List<u8>, codes: List<u8>, fares: List<u32> }
 
-// A special fare's code is its position among all the different special fares, in order. The fares
-// in one block are close, so the block keeps its lowest code, and a few bits above that for each.
-fn pack_blocks(blocks: [Block]) -> PackedBlocks {
-  var different = Set<Yen>()
-  for block in blocks { different.extend(block.fares) }
-  sorted_fares = different.keys().sorted()
-  code_of = Map.of_pairs(List.filled_by(sorted_fares.size, code => (sorted_fares[code], code)))
-
-  var records = List<u8>(), bits = low_bits.Writer.new()
-  for block in blocks {
-    codes = block.fares.map(fare => code_of.get(fare) else panic("every fare has a code"))
-    lowest = codes.min() else panic("no block is empty")
-    width = u64((codes.max() else panic("no block is empty")) - lowest).bit_width()
+// The fares in one block are close, so the block keeps its lowest code, and a few bits above that
+// for each.
+fn pack_blocks(table: PackedTable) -> PackedBlocks {
+  numbering = Numbering.of(table)
+  var tiles = List<Size>(), records = List<u8>(), bits = low_bits.Writer.new()
+  specials.each_block(table, block => {
+    lowest = numbering.code(block.fares.min() else panic("no block is empty"))
+    highest = numbering.code(block.fares.max() else panic("no block is empty"))
+    width = (highest - lowest).bit_width()
     offset = u64(bits.bytes().size)
+    tiles.push(block.tile)
     records.put_le64(block.mask)
     records.put_le64((((offset << code_width_bits) | u64(width)) << lowest_code_bits) | u64(lowest))
-    for code in codes { bits.put(code - lowest, width) }
-    bits.align()
+    if width > 0 {
+      for fare in block.fares { bits.put(numbering.code(fare) - lowest, width) }
+      bits.align()
+    }
+  })
+
+  PackedBlocks { tiles, records, codes: bits.finish(), fares: numbering.fares }
+}
+
+// Few fares are larger, so those go in a map.
+const small_fare_limit = 1 << 16
+
+// A special fare's code is its position among all the different special fares, in order.
+data Numbering { fares: List<u32>, small_codes: List<u16>, large_codes: Map<u32, u32> }
+
+fn Numbering.of(table: PackedTable) -> Numbering {
+  var is_seen = List.filled(small_fare_limit, u8(0)), large = Set<u32>()
+  var workspace = Workspace.new(table.names.size)
+  for row in table.specials {
+    workspace.unpack(row)
+    for fare in workspace.fares() {
+      if fare < small_fare_limit { is_seen[fare] = 1 } else { _ = large.add(fare) }
+    }
   }
 
-  PackedBlocks { records, codes: bits.finish(), fares: sorted_fares }
+  var numbering = Numbering { fares: [], small_codes: [], large_codes: Map() }
+  var small = is_seen.find_or_end(1)
+  while small < small_fare_limit {
+    numbering.small_codes.grow_to(small + 1, u16(numbering.fares.size))
+    numbering.fares.push(u32(small))
+    small += 1 + is_seen[small + 1..].find_or_end(1)
+  }
+
+  for fare in large.keys().sorted() {
+    numbering.large_codes[fare] = u32(numbering.fares.size)
+    numbering.fares.push(fare)
+  }
+
+  numbering
+}
+
+inline fn Numbering.code(self, fare: u32) -> u32 {
+  if @small_codes.get(fare) is some(code) { return code }
+  @large_codes.get(fare) else panic("every special fare has a code")
 }

@@ -1,5 +1,7 @@
 import codec
 import ./image
+import ./samples
+import ./tracks
 
 fn section_hex(bytes: [u8], section: Section) -> Text {
   extent = image.open(bytes).extent(section)
@@ -10,8 +12,9 @@ fn section_hex(bytes: [u8], section: Section) -> Text {
 test "the format, worked by hand" {
   // A and B are 0.5 km apart by the shortest of three tracks, so both are junctions. C is on a spur
   // 0.3 km from B. Staying put costs ¥1 and any trip ¥2, except for ¥9 to C from A and ¥7 back.
-  table = fares.parse(",A,B,C\nA,1,2,9\nB,2,1,2\nC,7,2,1")
-  bytes = encode(table, tracks.parse("from,to,km\nA,B,0.5\nA,B,1\nA,B,2\nB,C,0.3", table.names))
+  table = samples.parse(",A,B,C\nA,1,2,9\nB,2,1,2\nC,7,2,1")
+  map = tracks.parse("from,to,km\nA,B,0.5\nA,B,1\nA,B,2\nB,C,0.3", table.names)
+  bytes = encode(samples.packed(table, map))
   expect bytes[..16] == "FAREIMG1\u{3}\0\0\0\0\0\0\0".bytes
   expect section_hex(bytes, :labels)
     == [

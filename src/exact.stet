@@ -1,19 +1,18 @@
 // Makes sure that an image charges exactly what a fare table says, by pricing every trip.
 import ./encoder
-import ./fares { FareTable }
 import ./gate
 import ./image as images { Image }
+import ./packed { PackedTable }
 import ./prices { Prices }
-import ./tracks { Track }
 
 pub data Trip { from: Size, to: Size }
 
 // Returns an image's bytes. The encoder isn't trusted, so they're opened and checked as they are.
-pub fn build(table: FareTable, map: [Track]) -> List<u8> {
+pub fn build(table: PackedTable) -> List<u8> {
   claim images.open(result) succeeds and is_exact(images.open(result), table)
   claim has_same_stations(images.open(result), table.names)
 
-  bytes = encoder.encode(table, map)
+  bytes = encoder.encode(table)
   image = images.open(bytes) catch _ { panic("a new image can be opened") }
   if not has_same_stations(image, table.names) { panic("a new image has the table's stations") }
   if first_wrong_trip(image, table) is not none { panic("a new image has the table's fares") }
@@ -25,17 +24,17 @@ pub fn has_same_stations(image: Image, names: [Text]) -> Bool {
   image.names == names.map(name => name[..])
 }
 
-pub spec fn is_exact(image: Image, table: FareTable) -> Bool {
-  every from, row in table.rows {
-    every to, supplied in row { gate.fare(image, from, to) == supplied }
+pub spec fn is_exact(image: Image, table: PackedTable) -> Bool {
+  every from in 0..table.names.size {
+    every to, supplied in table.plain_row(from) { gate.fare(image, from, to) == supplied }
   }
 }
 
-pub fn first_wrong_trip(image: Image, table: FareTable) -> Trip? {
+pub fn first_wrong_trip(image: Image, table: PackedTable) -> Trip? {
   tested claim (result is none) == is_exact(image, table)
 
-  var audit = Audit.new(image)
-  for from, row in table.rows { audit.add_row(from, row.map(fare => u32(fare))) }
+  var audit = Audit.new(image), rows = table.rows()
+  for from in 0..table.names.size { audit.add_row(from, rows.from(from)) }
   audit.first_mistake?.trip
 }
 

@@ -1,19 +1,21 @@
 import random
-import ./samples { Station }
+import ./samples { FareTable, Station }
+import ./tracks { Track }
 import ./units { Yen, max_distance, max_yen }
 
 test "a fare that's one yen off is found, in its own direction" (from: Station, to: Station) {
   var table = samples.table_of(samples.ladder(), [])
-  bytes = build(table, samples.ladder())
-  expect first_wrong_trip(images.open(bytes), table) is none
+  bytes = samples.image_of(table, samples.ladder())
+  expect first_wrong_trip(images.open(bytes), samples.packed(table, samples.ladder())) is none
 
   table.rows[from][to] += 1
-  expect first_wrong_trip(images.open(bytes), table) == Trip { from, to }
+  expect first_wrong_trip(images.open(bytes), samples.packed(table, samples.ladder()))
+    == Trip { from, to }
 }
 
 test "stations in another order aren't the same" {
   var table = samples.table_of(samples.ladder(), [])
-  bytes = build(table, samples.ladder())
+  bytes = samples.image_of(table, samples.ladder())
   expect has_same_stations(images.open(bytes), table.names)
 
   table.names.swap(0, 1)
@@ -29,7 +31,11 @@ test "fares that have nothing to do with distance are kept, at a tile's edges" {
     rows: List.filled_by(count, _ => List.filled_by(count, _ => Yen(rng.below(max_yen + 1)))),
   }
 
-  expect first_wrong_trip(images.open(build(table, line)), table) is none
+  bytes = samples.image_of(table, line)
+  image = images.open(bytes)
+  for from, row in table.rows {
+    for to, supplied in row { expect gate.fare(image, from, to) == supplied }
+  }
 }
 
 test "the largest fare and the longest distance are kept" {
@@ -37,10 +43,10 @@ test "the largest fare and the longest distance are kept" {
 
   // Double tracks of no length make junctions of A and B.
   table =
-    fares.parse(",A,B,C,D\nA,0,{max_yen},0,0\nB,{max_yen},0,1,0\nC,0,2,0,3\nD,{max_yen},0,4,0")
+    samples.parse(",A,B,C,D\nA,0,{max_yen},0,0\nB,{max_yen},0,1,0\nC,0,2,0,3\nD,{max_yen},0,4,0")
   map = [(0, 2), (0, 2), (1, 3), (1, 3)].map(((from, to)) => Track { from, to, length: 0 })
     + [Track { from: 0, to: 1, length: max_distance }]
-  bytes = build(table, map)
+  bytes = samples.image_of(table, map)
   expect gate.fare(images.open(bytes), 0, 1) == max_yen
   expect gate.fare(images.open(bytes), 3, 0) == max_yen
 }

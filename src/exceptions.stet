@@ -15,6 +15,22 @@ data Group { first: u16, members: u64 }
 
 pub fn Exceptions.none_at_all() -> Exceptions { Exceptions {} }
 
+pub fn Exceptions.size(self) -> Size { @low_bits.size }
+
+// Returns each exception's destination and fare. It's for claims and tests.
+pub fn Exceptions.plain_list(self) -> List<(Int, u32)> {
+  var list = List<(Int, u32)>()
+  for group in @groups {
+    for bit in 0..group_size {
+      if (group.members >> bit) & 1 == 0 { continue }
+      high = if @high_bits.is_empty() { 0 } else { u32(@high_bits[list.size]) << 16 }
+      list.push((Int(group.first) + bit, high | @low_bits[list.size]))
+    }
+  }
+
+  list
+}
+
 // Room to find or unpack one row's exceptions in.
 pub type Workspace {
   groups: List<Group>,
@@ -110,5 +126,3 @@ pub fn Workspace.restore(edit self, row: Exceptions, edit predicted: [u32]) {
   fares = @fares()
   for at, to in @destinations() { predicted[to] = fares[at] }
 }
-
-pub fn Exceptions.size(self) -> Size { @low_bits.size }

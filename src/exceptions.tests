@@ -13,6 +13,7 @@ test "a row is restored from its exceptions, and only differences are kept" (siz
     row = workspace.find(supplied, predicted)
     different = List.filled_by(size, to => u32(to)).filter(to => supplied[to] != predicted[to])
     expect workspace.destinations() == different and row.size() == different.size
+    expect row.plain_list() == different.map(to => (Int(to), supplied[to]))
 
     var other = Workspace.new(size)
     other.restore(row, edit predicted)

@@ -1,11 +1,10 @@
 import crc
-import ./exact
 import ./image as images
 import ./samples { Link, Special, Station }
 
 fn ladder_image() -> List<u8> {
   specials = [Special { from: 1, to: 8, fare: 300 }, Special { from: 2, to: 8, fare: 1200 }]
-  exact.build(samples.table_of(samples.ladder(), specials), samples.ladder())
+  samples.image_of(samples.table_of(samples.ladder(), specials), samples.ladder())
 }
 
 test "a band's fare is explained" {
@@ -51,7 +50,7 @@ test "steps that need no read are shown without one" {
 }
 
 test "a trip between islands has no band to override" {
-  bytes = exact.build(samples.table_of([], []), [])
+  bytes = samples.image_of(samples.table_of([], []), [])
   expect trip(images.open(bytes), 0, 1)
     .ends_with("No track connects these stations, so no band applies.\n")
 }
@@ -64,7 +63,7 @@ test "an explanation has the table's fare, and a row for each read" (
 ) {
   map = samples.tracks_of(links)
   table = samples.table_of(map, specials)
-  lines = trip(images.open(exact.build(table, map)), from, to).lines().map(line => "{line}")
+  lines = trip(images.open(samples.image_of(table, map)), from, to).lines().map(line => "{line}")
   reads = lines.count(line => line.first_bytes(4).trim().to_int() is not none)
   expect lines[0] == "S{from} to S{to} costs {yen_text(table.rows[from][to])}, in {reads} reads."
 }

@@ -1,4 +1,4 @@
-// The supplied fare table, and its reader.
+// Reads the supplied fare table.
 //
 // The file is CSV. Its header names the destinations, after one cell that's ignored. Each later row
 // has an origin and then its fares, and the rows may come in any order. A station's number is the
@@ -6,11 +6,6 @@
 import ./fare_cells
 import ./input { InputError }
 import ./units { Yen, max_stations, max_yen }
-
-pub data FareTable {
-  names: List<Text>,
-  rows: List<List<Yen>>,  // Indexed by the origin's number, and then by the destination's.
-}
 
 // Takes the file a line at a time, and keeps only the latest row.
 pub type Reader {
@@ -38,8 +33,8 @@ pub fn Reader.add_line(edit self, line: [u8]) -> Line {
   :row(origin)
 }
 
-// Fails unless the lines made a whole table.
-pub fn Reader.finish(self) {
+// Returns the stations' names, or fails unless the lines made a whole table.
+pub fn Reader.finish(take self) -> List<Text> {
   if @names.is_empty() {
     fail InputError { line: none, message: "the fare table is empty" }
   }
@@ -47,29 +42,8 @@ pub fn Reader.finish(self) {
   if @has_row.find(false) is some(missing) {
     fail InputError { line: none, message: "there's no row of fares from {@names[missing]}" }
   }
-}
 
-// Reads a table whose text is already in memory.
-pub fn parse(text: [u8]) -> FareTable {
-  var reader = Reader.new(), table = FareTable { names: [], rows: [] }
-  for line_text in text.lines() {
-    line = reader.add_line(line_text)
-    table.add(line, reader)
-  }
-
-  reader.finish()
-  table
-}
-
-pub fn FareTable.add(edit self, line: Line, reader: Reader) {
-  match line {
-    :blank => {}
-    :header => {
-      @names = reader.names
-      @rows = List.filled(reader.names.size, List<Yen>())
-    }
-    :row(origin) => @rows[origin] = reader.fares.map(fare => Yen(fare))
-  }
+  take @names
 }
 
 fn Reader.add_header(edit self, cells: [Text]) {

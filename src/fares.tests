@@ -1,3 +1,5 @@
+import ./samples { parse }
+
 fn refusal(text: Str) -> Text {
   _ = parse(text) catch e { return "{e.line else 0}: {e.message}" }
   "accepted"

@@ -1,5 +1,4 @@
 import crc
-import ./encoder
 import ./image as images
 import ./samples { Link, Special, station_count }
 
@@ -10,7 +9,7 @@ const ladder_specials: List<Special> = [
 ]
 
 fn ladder_image() -> List<u8> {
-  encoder.encode(samples.table_of(samples.ladder(), ladder_specials), samples.ladder())
+  samples.image_of(samples.table_of(samples.ladder(), ladder_specials), samples.ladder())
 }
 
 // Returns the section and offset of each read.
@@ -31,7 +30,7 @@ fn resealed(take bytes: List<u8>) -> List<u8> {
 test "every fare is the table's" (links: List<Link>, specials: List<Special>, is_ladder: Bool) {
   map = samples.tracks_of(links) + if is_ladder { samples.ladder() } else { [] }
   table = samples.table_of(map, specials)
-  bytes = encoder.encode(table, map)
+  bytes = samples.image_of(table, map)
   image = images.open(bytes)
   for from, row in table.rows {
     for to, expected in row {

@@ -1,13 +1,12 @@
-import ./exact
-import ./fares { FareTable }
 import ./image
+import ./samples { FareTable }
 
 type SmallCount = Int where 2 <= it <= 70
 
 fn table_of(railway: Invention) -> FareTable {
   var text = List<u8>()
   railway.write_fares_csv(line => text.extend(line))
-  fares.parse(text)
+  samples.parse(text)
 }
 
 test "an invented railway has the size asked for, and can be built" (count: SmallCount, seed: Int) {
@@ -15,7 +14,7 @@ test "an invented railway has the size asked for, and can be built" (count: Smal
   table = table_of(railway)
   expect table.names.size == count
   expect tracks.parse(railway.map_csv(), table.names) == railway.tracks
-  expect image.open(exact.build(table, railway.tracks)).names.size == count
+  expect image.open(samples.image_of(table, railway.tracks)).names.size == count
 }
 
 test "some invented fares differ by direction" {

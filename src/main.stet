@@ -4,11 +4,13 @@ import io
 import system
 import ./exact
 import ./explain
-import ./fares { FareTable }
+import ./fares
 import ./gate
 import ./image as images { Damaged, Image }
 import ./input { InputError }
 import ./invent { Invention, StationCount }
+import ./labels { Railway }
+import ./packed { PackedTable, Packer }
 import ./skim
 import ./summary
 import ./tracks
@@ -64,8 +66,8 @@ fn run(command: Command) {
 fn build(map_file: cli.File, fares_file: cli.File, options: Build) {
   // What's saved is an image that has been checked against the table that was read.
   claim before io.save(_, saved, _) {
-    any read_fares returned table {
-      any exact.build(checked, _) returned bytes { checked == table and saved == bytes }
+    any read_table returned table {
+      any exact.build(checked) returned bytes { checked == table and saved == bytes }
     }
   }
 
@@ -74,10 +76,8 @@ fn build(map_file: cli.File, fares_file: cli.File, options: Build) {
     fail Refusal { message: "{options.out.text()}: the image would overwrite an input" }
   }
 
-  map_text = io.reader(map_file.path()).read_all()
-  table = read_fares(fares_file)
-  map = tracks.parse(map_text, table.names) catch e { fail input_refusal(map_file, e) }
-  bytes = exact.build(table, map)
+  table = read_table(map_file, fares_file)
+  bytes = exact.build(table)
   io.save(out, bytes)
 
   image = images.open(bytes) catch _ { panic("a new image can be opened") }
@@ -113,7 +113,7 @@ fn print_explanation(image: Image, from: Str, to: Str) {
 
 fn verify(image: Image, fares_file: cli.File) {
   var audit = exact.Audit.new(image), has_same_stations = false
-  each_table_line(fares_file, (line, reader) => match line {
+  _ = each_table_line(fares_file, (line, reader) => match line {
     :blank => {}
     :header => has_same_stations = exact.has_same_stations(image, reader.names)
     :row(origin) => if has_same_stations { audit.add_row(origin, reader.fares) }
@@ -156,14 +156,28 @@ fn station_number(image: Image, name: Str) -> Size {
   image.names.find(name) else fail Refusal { message: "the image has no station \"{name}\"" }
 }
 
-fn read_fares(file: cli.File) -> FareTable {
-  var table = FareTable { names: [], rows: [] }
-  each_table_line(file, (line, reader) => table.add(line, reader))
-  table
+// The map is needed as soon as the header has named the stations, but a mistake in it is reported
+// only if the fares have none.
+fn read_table(map_file: cli.File, fares_file: cli.File) -> PackedTable {
+  map_text = io.reader(map_file.path()).read_all()
+  var packer: Packer? = none, map_error: InputError? = none
+  names = each_table_line(fares_file, (line, reader) => match line {
+    :blank => {}
+    :header => {
+      packer = Packer.new(Railway.new(reader.names.size, tracks.parse(map_text, reader.names)))
+    } catch e {
+      map_error = e
+    }
+    :row(origin) => if edit packer is some(rows) { rows.add_row(origin, reader.fares) }
+  })
+
+  if map_error is some(error) { fail input_refusal(map_file, error) }
+  (packer else panic("a table has a header")).finish(names)
 }
 
-// Passes on each line of a fare table once it has been read, and fails if the table has a mistake.
-fn each_table_line(file: cli.File, handle: fn(fares.Line, fares.Reader)) {
+// Passes on each line of a fare table once it has been read. Returns the stations' names, or fails
+// if the table has a mistake.
+fn each_table_line(file: cli.File, handle: fn(fares.Line, fares.Reader)) -> List<Text> {
   var reader = fares.Reader.new()
   {
     io.reader(file.path()).each_line(text => {

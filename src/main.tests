@@ -110,6 +110,8 @@ test "a refused build leaves the image and the inputs alone" with scenarios {
       == refused("bad.csv: there's no row of fares from A")
     expect run_command("build bad.csv fares.csv --out gate.img")
       == refused("bad.csv:1: expected the header from,to,km")
+    expect run_command("build bad.csv bad.csv --out gate.img")
+      == refused("bad.csv: there's no row of fares from A")
     for name in ["map.csv", "fares.csv"] {
       expect run_command("build map.csv fares.csv --out ./{name}")
         == refused("./{name}: the image would overwrite an input")

@@ -1,6 +1,6 @@
 // Works out what the bands charge from one station to all the others.
 import cpu/simd512
-import ./labels { Railway }
+import ./labels { Railway, no_route }
 import ./ruler { Ruler, unreachable }
 import ./vectors { Bytes64, bytes_by, padded, words_by }
 
@@ -14,6 +14,7 @@ pub type Predictor {
   fares: List<u32>,
   railway: Frozen<Railway>,
   ruler: Ruler?,
+  long_distances: List<u32> = [],  // From the latest origin, if there's no ruler.
   steps: List<Step>,
   by_distance: List<u32>,  // The fares at the shorter distances.
   buckets: Buckets?,
@@ -46,6 +47,19 @@ pub fn Predictor.predict(edit self, origin: Size) -> edit [u32] {
   @fares[..]
 }
 
+// Passes on the distance and the fare of each trip in the latest row that has a route.
+pub inline fn Predictor.each_trip(self, handle: fn(u32, u32)) {
+  if @ruler is some(ruler) {
+    for to, distance in ruler.distances {
+      if distance != unreachable { handle(distance, @fares[to]) }
+    }
+  } else {
+    for to, distance in @long_distances {
+      if distance != no_route { handle(distance, @fares[to]) }
+    }
+  }
+}
+
 fn Predictor.fill_fares(edit self, origin: Size) {
   if edit @ruler is some(ruler) {
     ruler.measure(origin)
@@ -59,9 +73,8 @@ fn Predictor.fill_fares(edit self, origin: Size) {
     }
   } else {
     @fares[@railway.labels.size..].fill(no_fare)
-    for to, distance in @railway.distances_from(origin) {
-      @fares[to] = fare_at(distance, @by_distance, @steps)
-    }
+    @long_distances = @railway.distances_from(origin)
+    for to, distance in @long_distances { @fares[to] = fare_at(distance, @by_distance, @steps) }
   }
 }
 

@@ -1,5 +1,4 @@
 import random
-import ./labels { no_route }
 import ./samples { Link, station_count }
 import ./tracks { Track }
 

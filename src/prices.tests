@@ -1,9 +1,7 @@
 import crc
 import random
-import ./encoder
-import ./fares { FareTable }
 import ./image as images
-import ./samples { Link, Special, Station, station_count }
+import ./samples { FareTable, Link, Special, Station, station_count }
 import ./tracks { Track }
 import ./units { Yen }
 
@@ -11,7 +9,7 @@ fn as_u32(row: [Yen]) -> List<u32> { row.map(fare => u32(fare)) }
 
 // The audit would still be right if this always said no, but it would be slow.
 fn expect_only_its_rows(table: FareTable, map: [Track], changed: Size) {
-  bytes = encoder.encode(table, map)
+  bytes = samples.image_of(table, map)
   image = images.open(bytes)
   var prices = Prices.new(image) else panic("a build's image is laid out in the usual way")
   for from, row in table.rows {
@@ -44,7 +42,7 @@ test "rows match when their tiles span several entries of the index" {
 test "a row of a forged image is priced as the gate prices it, or not at all" {
   set_time_limit(120s)
   specials = [Special { from: 1, to: 8, fare: 300 }, Special { from: 2, to: 8, fare: 1200 }]
-  whole = encoder.encode(samples.table_of(samples.ladder(), specials), samples.ladder())
+  whole = samples.image_of(samples.table_of(samples.ladder(), specials), samples.ladder())
   byte = u8(each(0, 1, 3, 0x80, 0xff))
   var priced = 0
   for at in 0..whole.size - 4 {

@@ -1,7 +1,37 @@
 // Small railways for the tests of several modules, and a plain way to measure them.
-import ./fares { FareTable }
+import ./exact
+import ./fares
+import ./labels { Railway }
+import ./packed { PackedTable, Packer }
 import ./tracks { Track }
 import ./units { Yen }
+
+// A table that's kept in the plain way.
+pub data FareTable {
+  names: List<Text>,
+  rows: List<List<Yen>>,  // Indexed by the origin's number, and then by the destination's.
+}
+
+pub fn parse(text: [u8]) -> FareTable {
+  var reader = fares.Reader.new(), rows = List<List<Yen>>()
+  for line in text.lines() {
+    match reader.add_line(line) {
+      :blank => {}
+      :header => rows = List.filled(reader.names.size, List<Yen>())
+      :row(origin) => rows[origin] = reader.fares.map(fare => Yen(fare))
+    }
+  }
+
+  FareTable { names: reader.finish(), rows }
+}
+
+pub fn packed(table: FareTable, map: [Track]) -> PackedTable {
+  var packer = Packer.new(Railway.new(table.names.size, map))
+  for origin, row in table.rows { packer.add_row(origin, row.map(fare => u32(fare))) }
+  packer.finish(table.names)
+}
+
+pub fn image_of(table: FareTable, map: [Track]) -> List<u8> { exact.build(packed(table, map)) }
 
 pub const station_count = 12
 

@@ -20,7 +20,7 @@ fn ladder_image(names: [Text]) -> List<u8> {
   specials = [Special { from: 1, to: 8, fare: 300 }, Special { from: 2, to: 8, fare: 1200 }]
   var table = samples.table_of(samples.ladder(), specials)
   table.names = copy names
-  encoder.encode(table, samples.ladder())
+  encoder.encode(samples.packed(table, samples.ladder()))
 }
 
 // They fill several pieces, and some are the start or the end of others.
@@ -31,7 +31,7 @@ fn long_names(stem: Str) -> List<Text> {
 test "every fare is the table's" (links: List<Link>, specials: List<Special>) {
   map = samples.tracks_of(links)
   table = samples.table_of(map, specials)
-  bytes = encoder.encode(table, map)
+  bytes = samples.image_of(table, map)
   for from, row in table.rows {
     for to, expected in row {
       expect skimmed(bytes, "S{from}", "S{to}", usual_piece_size) == expected

@@ -1,44 +1,74 @@
-// Finds the special fares, which are those that the bands don't predict.
+// Gathers the special fares, which are those that the bands don't predict, into blocks.
 //
 // With the stations in slot order, the fare table is cut into tiles of 8 by 8 trips. Special fares
 // tend to join one neighborhood to another, so they crowd into a few tiles, and only those tiles
 // get a block.
-import ./bands { Tariff }
-import ./fares { FareTable }
-import ./labels { Railway }
+import masks
+import cpu/filters
+import ./exceptions { Workspace }
+import ./labels
 import ./layout { tile_side }
-import ./predictor { Predictor }
-import ./units { Yen }
+import ./packed { PackedTable }
+import ./predictor { no_fare }
+
+const tile_size = tile_side * tile_side
 
 // The mask has a bit for each of the tile's trips, and there's a fare for each bit that's set.
-pub data Block { tile: Size, mask: u64, fares: List<Yen> }
+pub data Block { tile: Size, mask: u64, fares: [u32] }
 
-// Returns the blocks in the order of their tiles.
-pub fn find(table: FareTable, railway: Railway, tariff: Tariff) -> List<Block> {
-  count = railway.labels.size
-  by_slot = List.filled_by(count, station => station).sorted_by(at => railway.labels[at].slot)
-  var predictor = Predictor.new(Frozen.of(railway), tariff.steps()), found = List<Block>()
-  tiles_across = count.ceil_div(tile_side)
-  for tile_row in 0..tiles_across {
-    var blocks = List.filled_by(tiles_across, column => {
-      Block { tile: tile_row * tiles_across + column, mask: 0, fares: [] }
-    })
+// Passes on the blocks in the order of their tiles.
+pub fn each_block(table: PackedTable, handle: fn(Block)) {
+  by_slot = labels.stations_by_slot(table.railway.labels) else panic("each slot has a station")
+  tiles_across = by_slot.size.ceil_div(tile_side)
 
-    for row, origin in by_slot[tile_row * tile_side..].first_items(tile_side) {
-      predicted = predictor.predict(origin)
-      for slot, destination in by_slot {
-        fare = table.rows[origin][destination]
-        if predicted[destination] == fare { continue }
-
-        edit block = blocks[slot / tile_side]
-        block.mask |= u64(1) << (row * tile_side + slot % tile_side)
-        block.fares.push(fare)
-      }
+  // Where the trip to each station is in a row of tiles, if its origin is the first of the eight.
+  places =
+    table.railway.labels.map(to => u32(to.slot / tile_side) * tile_size + to.slot % tile_side)
+  var cells = List.filled(tiles_across * tile_size, no_fare)
+  var is_used = List.filled(tiles_across, u8(0))
+  var workspace = Workspace.new(by_slot.size), fares = [u32(0); tile_size + 16]
+  for tile_row, origins in by_slot.chunks(tile_side).list() {
+    for row, origin in origins {
+      workspace.unpack(table.specials[origin])
+      scatter(workspace, places, edit cells[row * tile_side..], edit is_used)
     }
 
-    blocks.retain(block => block.mask != 0)
-    found.append(blocks)
+    var column = is_used.find_or_end(1)
+    while column < tiles_across {
+      mask = take_fares(edit cells.chunk(column, tile_size), edit fares)
+      handle(Block {
+        tile: tile_row * tiles_across + column,
+        mask,
+        fares: fares[..mask.count_ones()],
+      })
+
+      is_used[column] = 0
+      column += is_used[column..].find_or_end(1)
+    }
+  }
+}
+
+fn scatter(row: Workspace, places: [u32], edit cells: [u32], edit is_used: [u8]) {
+  fares = row.fares()
+  for at, destination in row.destinations() {
+    place = places[destination]
+    cells[place] = fares[at]
+    is_used[place / tile_size] = 1
+  }
+}
+
+// Moves a tile's fares to the start of `fares`, and returns its mask.
+simd fn take_fares(edit tile: [u32], edit fares: [u32; tile_size + 16]) -> u64 {
+  require tile.size == tile_size
+
+  mask = masks.bitmask_x64(k => tile[k] != no_fare)
+  var count = 0
+  for part in 0..tile_size by 16 {
+    var cells = [u32(0); 16]
+    for k in 0..16 { cells[k] = tile[part + k] }
+    for k in 0..16 { tile[part + k] = no_fare }
+    count = filters.append_selected_u32(cells, (mask >> part) & 0xffff, edit fares, count)
   }
 
-  found
+  mask
 }

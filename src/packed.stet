@@ -1,0 +1,120 @@
+// The supplied fare table, kept as distance bands and the fares that differ from them.
+//
+// The best bands aren't known until the last row has been read. So they're guessed from the first
+// rows, and each row is packed against that guess as it comes. A poor guess costs time and memory,
+// but loses nothing, and the rows are packed again once the best bands are known.
+import ./bands { Tallies, Tariff }
+import ./exceptions { Exceptions, Workspace }
+import ./labels { Railway }
+import ./predictor { Predictor }
+
+const sample_size = 32
+
+// If more than one fare in this many is an exception, it's worth guessing again.
+const usual_fares_per_exception = 16
+
+pub type PackedTable {
+  pub readonly names: List<Text>,
+  pub readonly railway: Frozen<Railway>,
+  pub readonly tariff: Tariff,
+  pub readonly specials: List<Exceptions>,  // Indexed by origin.
+}
+
+// Says what the table holds, with no vectors or caches. It's for claims and tests.
+pub fn PackedTable.plain_row(self, origin: Size) -> List<u32> {
+  steps = @tariff.steps()
+  var fares = @railway.distances_from(origin).map(distance => {
+    steps.last_where(step => step.start <= distance)?.fare else panic("a step starts at 0")
+  })
+
+  for (to, fare) in @specials[origin].plain_list() { fares[to] = fare }
+  fares
+}
+
+// Unpacks a table's rows.
+pub type Rows { specials: [Exceptions], predictor: Predictor, workspace: Workspace }
+
+pub fn PackedTable.rows(self) -> Rows {
+  Rows {
+    specials: @specials,
+    predictor: Predictor.new(@railway, @tariff.steps()),
+    workspace: Workspace.new(@names.size),
+  }
+}
+
+pub fn Rows.from(edit self, origin: Size) -> edit [u32] {
+  edit fares = @predictor.predict(origin)[..@specials.size]
+  @workspace.restore(@specials[origin], edit fares)
+  fares
+}
+
+pub type Packer {
+  railway: Frozen<Railway>,
+  predictor: Predictor,
+  workspace: Workspace,
+  rows: List<Exceptions>,
+  origins: List<Size> = [],  // Those of the rows that have come.
+  next_guess: Size = sample_size,
+}
+
+pub fn Packer.new(take railway: Railway) -> Packer {
+  count = railway.labels.size
+  shared = Frozen.of(railway)
+  Packer {
+    railway: shared,
+    predictor: Predictor.new(shared, Tariff { bands: [], distance_count: 0 }.steps()),
+    workspace: Workspace.new(count),
+    rows: List.filled(count, Exceptions.none_at_all()),
+  }
+}
+
+// Takes each origin once, in any order. No fare may be above `max_yen`.
+pub fn Packer.add_row(edit self, origin: Size, fares: [u32]) {
+  require fares.size == @rows.size
+
+  @rows[origin] = @workspace.find(fares, @predictor.predict(origin))
+  @origins.push(origin)
+  if @origins.size == @next_guess { @guess_again() }
+}
+
+pub fn Packer.finish(take self, take names: List<Text>) -> PackedTable {
+  require @origins.size == @rows.size, names.size == @rows.size
+
+  all = List.filled_by(names.size, origin => Size(origin))
+  tariff = bands.learn(@tally(all))
+  @repack(all, tariff)
+  PackedTable { names, railway: @railway, tariff, specials: take @rows }
+}
+
+// Guesses come ever further apart, and end while it's still cheap to pack the rows again.
+fn Packer.guess_again(edit self) {
+  exception_count = @origins.sum(origin => @rows[origin].size())
+  if exception_count * usual_fares_per_exception > @origins.size * @rows.size {
+    sample = List.filled_by(sample_size, at => @origins[at * @origins.size / sample_size])
+    tariff = bands.learn(@tally(sample))
+    @repack(@origins, tariff)
+  }
+
+  if 8 * @origins.size <= @rows.size { @next_guess = 4 * @origins.size }
+}
+
+fn Packer.tally(edit self, origins: [Size]) -> Tallies {
+  var tallies = Tallies.new()
+  for origin in origins {
+    @workspace.restore(@rows[origin], edit @predictor.predict(origin))
+    @predictor.each_trip((distance, fare) => tallies.add(distance, fare, 1))
+  }
+
+  tallies
+}
+
+fn Packer.repack(edit self, origins: [Size], tariff: Tariff) {
+  var predictor = Predictor.new(@railway, tariff.steps())
+  for origin in origins {
+    edit fares = @predictor.predict(origin)[..@rows.size]
+    @workspace.restore(@rows[origin], edit fares)
+    @rows[origin] = @workspace.find(fares, predictor.predict(origin))
+  }
+
+  @predictor = predictor
+}
