@@ -20,6 +20,12 @@ pub fn learn(tallies: Tallies) -> Tariff {
   Tariff { bands: best_bands(tallies.by_distance), distance_count: tallies.by_distance.size }
 }
 
+// Returns true if a fare has so many of a distance's trips that it's worth two more bands to charge
+// it there. The best bands then do, and are the same whatever the other trips pay.
+pub fn outweighs(trips: Int, other_trips: Int) -> Bool {
+  (trips - other_trips) * points_per_fare > 2 * points_per_band
+}
+
 // Returns the bands as a predictor's steps, with no fare beyond the longest trip.
 pub fn Tariff.steps(self) -> List<Step> {
   @bands.map(band => Step { start: band.start, fare: band.fare })

@@ -59,3 +59,28 @@ test "a tariff is recovered from its fares" {
     distance_count: 291,
   }
 }
+
+test "the other fares at a distance change nothing once one outweighs them" (
+  nearer: [List<(Fare, Trips)>; 3],
+  others: List<(Fare, Trips)>,
+  farther: [List<(Fare, Trips)>; 3],
+  fare: Fare,
+) {
+  other_trips = others.sum(other => Int(other.1))
+  var trips = other_trips
+  while not outweighs(trips, other_trips) { trips += 1 }
+
+  alone = [(fare, u32(trips))]
+  expect bands_around(nearer, others.map(x => (x.0, u32(x.1))) + alone, farther)
+    == bands_around(nearer, alone, farther)
+}
+
+fn bands_around(
+  nearer: [List<(Fare, Trips)>],
+  middle: [(Fare, u32)],
+  farther: [List<(Fare, Trips)>],
+) -> List<Band> {
+  before = nearer.map(seen => seen.map(((fare, trips)) => Tally { fare, trips }))
+  after = farther.map(seen => seen.map(((fare, trips)) => Tally { fare, trips }))
+  best_bands(before + [middle.map(((fare, trips)) => Tally { fare, trips })] + after)
+}

@@ -4,6 +4,7 @@
 // rows, and each row is packed against that guess as it comes. A poor guess costs time and memory,
 // but loses nothing, and the rows are packed again once the best bands are known.
 import ./bands { Tallies, Tariff }
+import ./census { Census }
 import ./exceptions { Exceptions, Workspace }
 import ./labels { Railway }
 import ./predictor { Predictor }
@@ -52,6 +53,7 @@ pub type Packer {
   railway: Frozen<Railway>,
   predictor: Predictor,
   workspace: Workspace,
+  census: Census,  // It's only taken if the predictor has a ruler.
   rows: List<Exceptions>,
   origins: List<Size> = [],  // Those of the rows that have come.
   next_guess: Size = sample_size,
@@ -64,6 +66,7 @@ pub fn Packer.new(take railway: Railway) -> Packer {
     railway: shared,
     predictor: Predictor.new(shared, Tariff { bands: [], distance_count: 0 }.steps()),
     workspace: Workspace.new(count),
+    census: Census.new(count),
     rows: List.filled(count, Exceptions.none_at_all()),
   }
 }
@@ -73,6 +76,11 @@ pub fn Packer.add_row(edit self, origin: Size, fares: [u32]) {
   require fares.size == @rows.size
 
   @rows[origin] = @workspace.find(fares, @predictor.predict(origin))
+  if @predictor.ruler is some(ruler) {
+    @census.add_trips(origin, ruler)
+    @census.add_misses(ruler, @workspace.destinations())
+  }
+
   @origins.push(origin)
   if @origins.size == @next_guess { @guess_again() }
 }
@@ -80,40 +88,63 @@ pub fn Packer.add_row(edit self, origin: Size, fares: [u32]) {
 pub fn Packer.finish(take self, take names: List<Text>) -> PackedTable {
   require @origins.size == @rows.size, names.size == @rows.size
 
-  all = List.filled_by(names.size, origin => Size(origin))
-  tariff = bands.learn(@tally(all))
-  @repack(all, tariff)
+  tariff = if @predictor.ruler is none { @learn_from_every_trip() } else { @learn_from_census() }
   PackedTable { names, railway: @railway, tariff, specials: take @rows }
+}
+
+fn Packer.learn_from_every_trip(edit self) -> Tariff {
+  var tallies = Tallies.new()
+  all = List.filled_by(@rows.size, origin => Size(origin))
+  @tally(all, edit tallies, _ => true)
+  tariff = bands.learn(tallies)
+  @repack(all, Predictor.new(@railway, tariff.steps()))
+  tariff
+}
+
+// The guess is usually wrong only about the longest trips, which few origins have.
+fn Packer.learn_from_census(edit self) -> Tariff {
+  var (tallies, is_doubtful) = @census.settle(distance => @predictor.fare_at(distance))
+  doubtful = @census.origins_with(distance => is_doubtful[distance])
+  @tally(doubtful, edit tallies, distance => is_doubtful[distance])
+
+  tariff = bands.learn(tallies)
+  best = Predictor.new(@railway, tariff.steps())
+  changed = @census.origins_with(distance => best.fare_at(distance) != @predictor.fare_at(distance))
+  @repack(changed, best)
+  tariff
 }
 
 // Guesses come ever further apart, and end while it's still cheap to pack the rows again.
 fn Packer.guess_again(edit self) {
   exception_count = @origins.sum(origin => @rows[origin].size())
   if exception_count * usual_fares_per_exception > @origins.size * @rows.size {
+    var tallies = Tallies.new()
     sample = List.filled_by(sample_size, at => @origins[at * @origins.size / sample_size])
-    tariff = bands.learn(@tally(sample))
-    @repack(@origins, tariff)
+    @tally(sample, edit tallies, _ => true)
+    @repack(@origins, Predictor.new(@railway, bands.learn(tallies).steps()))
   }
 
   if 8 * @origins.size <= @rows.size { @next_guess = 4 * @origins.size }
 }
 
-fn Packer.tally(edit self, origins: [Size]) -> Tallies {
-  var tallies = Tallies.new()
+fn Packer.tally(edit self, origins: [Size], edit tallies: Tallies, is_wanted: fn(u32) -> Bool) {
   for origin in origins {
     @workspace.restore(@rows[origin], edit @predictor.predict(origin))
-    @predictor.each_trip((distance, fare) => tallies.add(distance, fare, 1))
+    @predictor.each_trip((distance, fare) => {
+      if is_wanted(distance) { tallies.add(distance, fare, 1) }
+    })
   }
-
-  tallies
 }
 
-fn Packer.repack(edit self, origins: [Size], tariff: Tariff) {
-  var predictor = Predictor.new(@railway, tariff.steps())
+// Changes to another predictor, which has to agree with the old one on every other row that has
+// come. The census is left with the misses in these rows alone.
+fn Packer.repack(edit self, origins: [Size], take predictor: Predictor) {
+  @census.forget_misses()
   for origin in origins {
     edit fares = @predictor.predict(origin)[..@rows.size]
     @workspace.restore(@rows[origin], edit fares)
     @rows[origin] = @workspace.find(fares, predictor.predict(origin))
+    if predictor.ruler is some(ruler) { @census.add_misses(ruler, @workspace.destinations()) }
   }
 
   @predictor = predictor

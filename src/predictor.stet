@@ -13,7 +13,7 @@ pub data Step { start: u32, fare: u32 }
 pub type Predictor {
   fares: List<u32>,
   railway: Frozen<Railway>,
-  ruler: Ruler?,
+  pub readonly ruler: Ruler?,
   long_distances: List<u32> = [],  // From the latest origin, if there's no ruler.
   steps: List<Step>,
   by_distance: List<u32>,  // The fares at the shorter distances.
@@ -46,6 +46,8 @@ pub fn Predictor.predict(edit self, origin: Size) -> edit [u32] {
   @fill_fares(origin)
   @fares[..]
 }
+
+pub fn Predictor.fare_at(self, distance: u32) -> u32 { fare_at(distance, @by_distance, @steps) }
 
 // Passes on the distance and the fare of each trip in the latest row that has a route.
 pub inline fn Predictor.each_trip(self, handle: fn(u32, u32)) {

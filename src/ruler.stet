@@ -23,6 +23,7 @@ data Reach { junction: u16?, distances: List<u16> }
 pub type Ruler {
   // From the origin that was measured last. It's padded, with `unreachable`.
   pub readonly distances: List<u16>,
+  pub readonly longest: u16 = 0,  // No station that has a route is further.
 
   railway: Frozen<Railway>,
   stations_by_line: List<List<u16>>,
@@ -96,21 +97,13 @@ pub fn Ruler.measure(edit self, origin: Size) {
     if @reaches[0].junction != from.first.junction { @reaches.swap(0, 1) }
   }
 
+  (first_leg, second_leg) = (u16(from.first.distance), u16(from.second.distance))
   @reach_from(0, from.first.junction)
-  if from.first.junction == from.second.junction {
-    leg = u16(min(from.first.distance, from.second.distance))
-    shorter_ways(@reaches[0].distances, leg, @reaches[0].distances, leg, edit @distances)
-  } else {
-    @reach_from(1, from.second.junction)
-    (first_leg, second_leg) = (u16(from.first.distance), u16(from.second.distance))
-    shorter_ways(
-      @reaches[0].distances,
-      first_leg,
-      @reaches[1].distances,
-      second_leg,
-      edit @distances,
-    )
-  }
+  second = Int(from.first.junction != from.second.junction)
+  @reach_from(second, from.second.junction)
+  by_first = @reaches[0].distances[..]
+  by_second = @reaches[second].distances[..]
+  @longest = shorter_ways(by_first, first_leg, by_second, second_leg, edit @distances)
 
   for station in @stations_by_line[from.line] {
     direct = u16(distance_along_line(from, @railway.labels[station]))
@@ -151,17 +144,23 @@ simd fn spread(groups: [Group], to_sources: [u16], edit distances: [u16]) {
   }
 }
 
+// Returns the longest that has a route.
 simd fn shorter_ways(
   first: [u16],
   first_leg: u16,
   second: [u16],
   second_leg: u16,
   edit out: [u16],
-) {
+) -> u16 {
   require first.size == out.size, second.size == out.size
 
   simd512.enable()
+  var beyond = u16(1)
   for at in 0..out.size {
-    out[at] = min(first[at].saturating_add(first_leg), second[at].saturating_add(second_leg))
+    shorter = min(first[at].saturating_add(first_leg), second[at].saturating_add(second_leg))
+    out[at] = shorter
+    beyond = max(beyond, shorter +% 1)  // `unreachable` wraps to 0.
   }
+
+  beyond - 1
 }
