@@ -3,8 +3,7 @@
 // A junction is a station where three or more tracks meet, and a line is a run of other stations
 // between two junctions, or from a junction to a dead end. A route either stays on one line, or
 // leaves it by one of its ends, so two labels and four entries of the table give any distance.
-import graph
-import parallel
+import ./all_pairs
 import ./layout { End, Label, distance_along_line }
 import ./tracks { Track }
 import ./units { Distance }
@@ -30,7 +29,7 @@ pub fn Railway.new(station_count: Size, tracks: [Track]) -> Railway {
   for station in 0..station_count { survey.explore_from(station) }
 
   labels = survey.labels.map(label => label else panic("every station has been explored"))
-  distances = shortest_distances(survey.junction_stations.size, survey.links)
+  distances = all_pairs.distances(survey.junction_stations.size, survey.links)
   Railway.of(labels, survey.junction_stations, distances)
 }
 
@@ -172,14 +171,4 @@ fn Survey.leave(edit self, station: Size) -> (Size, Distance)? {
   @is_traveled[index] = true
   track = @tracks[index]
   (if track.from == station { track.to } else { track.from }, track.length)
-}
-
-fn shortest_distances(junction_count: Size, links: [Track]) -> List<List<u32>> {
-  network = graph.Network.undirected(junction_count, links.map(link => (link.from, link.to)))
-    else panic("links join junctions")
-  lengths = links.map(link => u32(link.length))
-  parallel.filled_by(junction_count, from => {
-    paths = network.shortest_paths([from], lengths)
-    List.filled_by(junction_count, to => u32(paths.cost(to) else no_route))
-  })
 }
