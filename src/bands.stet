@@ -26,10 +26,10 @@ pub fn outweighs(trips: Int, other_trips: Int) -> Bool {
   (trips - other_trips) * points_per_fare > 2 * points_per_band
 }
 
-// Returns the bands as a predictor's steps, with no fare beyond the longest trip.
+// Returns the bands as a predictor's steps. They end where an image's index of them does.
 pub fn Tariff.steps(self) -> List<Step> {
   @bands.map(band => Step { start: band.start, fare: band.fare })
-    + [Step { start: u32(@distance_count), fare: no_fare }]
+    + [Step { start: u32(@distance_count.round_up(64)), fare: no_fare }]
 }
 
 data Tally { fare: Yen, trips: u32 }

@@ -1,5 +1,6 @@
+import crc
 import random
-import ./samples { FareTable, Station }
+import ./samples { FareTable, Special, Station }
 import ./tracks { Track }
 import ./units { Yen, max_distance, max_yen }
 
@@ -49,4 +50,31 @@ test "the largest fare and the longest distance are kept" {
   bytes = samples.image_of(table, map)
   expect gate.fare(images.open(bytes), 0, 1) == max_yen
   expect gate.fare(images.open(bytes), 3, 0) == max_yen
+}
+
+test "a change to any byte that the gate reads is found, if it changes a fare" {
+  set_time_limit(120s)
+  specials = [Special { from: 1, to: 8, fare: 300 }, Special { from: 2, to: 8, fare: 1200 }]
+  table = samples.table_of(samples.ladder(), specials)
+  packed = samples.packed(table, samples.ladder())
+  whole = build(packed)
+  flip = u8(each(1, 2, 0x40))
+  (labels, bands) = (images.open(whole).extent(:labels), images.open(whole).extent(:bands))
+  for at in labels.start..bands.start + bands.size {
+    var forged = copy whole
+    forged[at] ^= flip
+    forged.store_le32(forged.size - 4, crc.crc32(0, forged[..forged.size - 4]))
+    image = images.open(forged)
+    expect first_wrong_trip(image, packed) == plain_first_wrong_trip(image, table)
+  }
+}
+
+fn plain_first_wrong_trip(image: Image, table: FareTable) -> Trip? {
+  for from, row in table.rows {
+    for to, supplied in row {
+      if gate.fare(image, from, to) != supplied { return Trip { from, to } }
+    }
+  }
+
+  none
 }

@@ -15,7 +15,7 @@ pub type Predictor {
   railway: Frozen<Railway>,
   pub readonly ruler: Ruler?,
   long_distances: List<u32> = [],  // From the latest origin, if there's no ruler.
-  steps: List<Step>,
+  pub readonly steps: List<Step>,
   by_distance: List<u32>,  // The fares at the shorter distances.
   buckets: Buckets?,
 }

@@ -12,6 +12,7 @@ fn expect_only_its_rows(table: FareTable, map: [Track], changed: Size) {
   bytes = samples.image_of(table, map)
   image = images.open(bytes)
   var prices = Prices.new(image) else panic("a build's image is laid out in the usual way")
+  expect prices.match_table(samples.packed(table, map))
   for from, row in table.rows {
     var fares = as_u32(row)
     expect prices.match_row(from, fares)
@@ -53,7 +54,12 @@ test "a row of a forged image is priced as the gate prices it, or not at all" {
     var prices = Prices.new(image) else continue
     for from in 0..station_count {
       edit fares = prices.predictor.predict(from)[..station_count]
-      add_specials(image, prices.labels[from].slot, prices.stations_by_slot, edit fares) catch _ {
+      _ = add_specials(
+        image,
+        prices.railway.labels[from].slot,
+        prices.stations_by_slot,
+        edit fares,
+      ) catch _ {
         continue
       }
 
