@@ -3,15 +3,16 @@
 // Loading an image costs far more than checking it does. So this passes it through a small buffer,
 // checks all that `image.open` does, and then fetches just the records that the gate asks for. It
 // gives up on anything that's wrong or unusual, and leaves that to `image.open`.
-import crc
 import masks
+import cpu/simd512
+import ./checksum
 import ./gate
 import ./image as images { Extent, Header, Record, header_size }
 import ./layout { checksum_size, magic, read_size }
 import ./units { Yen }
 
-// A piece of this size is still in the processor's nearest cache when it's checksummed.
-const usual_piece_size = 32 * 1024
+// Smaller pieces take more system calls, and larger ones more pages of memory.
+const usual_piece_size = 64 * 1024
 
 // Returns the fare that the gate would charge from the whole image, or none if it gave up.
 // `read_at` fills a buffer from an offset in the image, which mustn't change meanwhile.
@@ -43,19 +44,19 @@ fn check_and_find<E>(
   read_at: fn(Int, edit [u8]) fails E,
 ) -> (Size, Size)? fails E {
   (junctions, names) = (header.extent(:junction_stations), header.extent(:names))
-  var checksum = u32(0), search = NameSearch { from, to }
+  var sum = u32(0), search = NameSearch { from, to }
   for_gates = Extent { start: 0, size: junctions.start }
-  try each_piece(for_gates, edit buffer, edit checksum, read_at, piece => piece.size)
-  try each_piece(junctions, edit buffer, edit checksum, read_at, piece => {
+  try each_piece(for_gates, edit buffer, edit sum, read_at, piece => piece.size)
+  try each_piece(junctions, edit buffer, edit sum, read_at, piece => {
     if lists_stations(piece, header.station_count) { piece.size } else { none }
   })
 
-  try each_piece(names, edit buffer, edit checksum, read_at, piece => search.add_lines(piece))
+  try each_piece(names, edit buffer, edit sum, read_at, piece => search.add_lines(piece))
 
   edit trailer = buffer[..layout.trailer_size]
   read_at(names.start + names.size, edit trailer)
   end = trailer.size - checksum_size
-  if crc.crc32(checksum, trailer[..end]) != trailer.load_le32(end) { return none }
+  if checksum.crc32(sum, trailer[..end]) != trailer.load_le32(end) { return none }
   if search.count != header.station_count { return none }
   (try search.origin, try search.destination)
 }
@@ -65,7 +66,7 @@ fn check_and_find<E>(
 fn each_piece<E>(
   extent: Extent,
   edit buffer: [u8],
-  edit checksum: u32,
+  edit sum: u32,
   read_at: fn(Int, edit [u8]) fails E,
   use: fn([u8]) -> Size?,
 ) -> ()? fails E {
@@ -74,7 +75,7 @@ fn each_piece<E>(
     edit piece = buffer[..min(buffer.size, extent.size - done)]
     read_at(extent.start + done, edit piece)
     used = try use(piece)
-    checksum = crc.crc32(checksum, piece[..used])
+    sum = checksum.crc32(sum, piece[..used])
     done += used
   }
 
@@ -120,6 +121,7 @@ fn are_names(lines: [u8]) -> Bool {
 simd fn are_ascii_names(lines: [u8]) -> Bool {
   require lines.size > 0
 
+  simd512.enable()
   var faults = u8(not (' ' < lines[0] <= '~'))
   for at in 1..lines.size {
     byte = lines[at]

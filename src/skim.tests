@@ -1,3 +1,4 @@
+import crc
 import ./encoder
 import ./samples { Link, Special, station_count }
 
