@@ -28,7 +28,7 @@ pub fn Census.add_trips(edit self, origin: Size, ruler: Ruler) {
   for distance in ruler.distances[..origin] { pairs[distance] += 1 }
 }
 
-pub fn Census.add_misses(edit self, ruler: Ruler, destinations: [u32]) {
+pub fn Census.add_misses(edit self, ruler: Ruler, destinations: [u16]) {
   edit missed = @missed[..distance_limit]
   for destination in destinations { missed[ruler.distances[destination]] += 1 }
 }

@@ -2,7 +2,6 @@
 import crc
 import cursor/low_bits
 import ./bands { Tariff }
-import ./exceptions { Workspace }
 import ./labels { Railway, no_route }
 import ./layout {
   JunctionWidth, Label, Section, checksum_size, code_width_bits, lowest_code_bits, magic, tile_side,
@@ -116,12 +115,10 @@ data Numbering { fares: List<u32>, small_codes: List<u16>, large_codes: Map<u32,
 
 fn Numbering.of(table: PackedTable) -> Numbering {
   var is_seen = List.filled(small_fare_limit, u8(0)), large = Set<u32>()
-  var workspace = Workspace.new(table.names.size)
   for row in table.specials {
-    workspace.unpack(row)
-    for fare in workspace.fares() {
+    row.each_fare(fare => {
       if fare < small_fare_limit { is_seen[fare] = 1 } else { _ = large.add(fare) }
-    }
+    })
   }
 
   var numbering = Numbering { fares: [], small_codes: [], large_codes: Map() }

@@ -34,7 +34,7 @@ pub fn first_wrong_trip(image: Image, table: PackedTable) -> Trip? {
   tested claim (result is none) == is_exact(image, table)
 
   var audit = Audit.new(image)
-  if audit.prices is some(prices) and prices.match_table(table) { return none }
+  if edit audit.prices is some(prices) and prices.match_table(table) { return none }
 
   var rows = table.rows()
   for from in 0..table.names.size { audit.add_row(from, rows.from(from)) }

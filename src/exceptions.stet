@@ -1,6 +1,9 @@
 // The fares in one row that differ from a prediction.
 import masks
 import cpu/filters
+import cpu/simd512
+import ./predictor { Predictor }
+import ./vectors { bytes_by }
 
 const group_size = 64
 
@@ -31,63 +34,107 @@ pub fn Exceptions.plain_list(self) -> List<(Int, u32)> {
   list
 }
 
-// Room to find or unpack one row's exceptions in.
+// Passes on each fare. This is quicker than unpacking the row.
+pub inline fn Exceptions.each_fare(self, handle: fn(u32)) {
+  if @high_bits.is_empty() {
+    for low in @low_bits { handle(low) }
+  } else {
+    for at, high in @high_bits { handle((u32(high) << 16) | @low_bits[at]) }
+  }
+}
+
+// One row's exceptions in plain lists, which the next row uses again.
 pub type Workspace {
   groups: List<Group>,
-  destinations: List<u32>,
+  group_count: Size = 0,
+  destinations: List<u16>,
   fares: List<u32>,
   count: Size = 0,
 }
 
+// Vectors are stored whole, so each list has room to spare.
 pub fn Workspace.new(station_count: Size) -> Workspace {
   Workspace {
-    groups: [],
+    groups: List.filled(station_count / group_size + 2, Group { first: 0, members: 0 }),
     destinations: List.filled(station_count + group_size, 0),
     fares: List.filled(station_count + group_size, 0),
   }
 }
 
 // These two are of the row that was last found or unpacked, in the order of the destinations.
-pub fn Workspace.destinations(self) -> [u32] { @destinations[..@count] }
+pub fn Workspace.destinations(self) -> [u16] { @destinations[..@count] }
 
 pub fn Workspace.fares(self) -> [u32] { @fares[..@count] }
 
-// No supplied fare may have more than 24 bits. `predicted` may be longer than the row.
-pub fn Workspace.find(edit self, supplied: [u32], predicted: [u32]) -> Exceptions {
-  @groups.clear()
-  @count = 0
+// Finds the fares that differ from those that are predicted for the origin.
+pub fn Workspace.find(edit self, origin: Size, supplied: [u32], edit predictor: Predictor) {
+  (@group_count, @count) = (0, 0)
+  predictor.each_part(origin, (first, predicted) => {
+    @add_part(first, supplied[first..].first_items(predicted.size), predicted)
+  })
+}
+
+// A part starts at a multiple of `group_size`. `predicted` may be longer than it.
+fn Workspace.add_part(edit self, first: Size, supplied: [u32], predicted: [u32]) {
   whole = supplied.size / group_size * group_size
-  @add_differences(0, supplied[..whole], predicted[..whole])
+  @add_groups(first, supplied[..whole], predicted[..whole])
+  if whole == supplied.size { return }
 
   var last_supplied = [u32(0); group_size], last_predicted = [u32(0); group_size]
   last_supplied[..supplied.size - whole].copy_from(supplied[whole..])
   last_predicted[..supplied.size - whole].copy_from(predicted[whole..supplied.size])
-  @add_differences(whole, last_supplied, last_predicted)
-  pack(@groups, @fares())
+  @add_groups(first + whole, last_supplied, last_predicted)
 }
 
-simd fn Workspace.add_differences(edit self, first: Size, supplied: [u32], predicted: [u32]) {
+// There's no telling which groups have an exception, so they're picked out without a branch.
+simd fn Workspace.add_groups(edit self, first: Size, supplied: [u32], predicted: [u32]) {
   require supplied.size == predicted.size, supplied.size % group_size == 0
 
+  var group_count = @group_count, count = @count
+  edit groups = @groups[..]
   for at in 0..supplied.size by group_size {
-    members = masks.bitmask_x64(k => supplied[at + k] != predicted[at + k])
-    if members == 0 { continue }
-
-    @groups.push(Group { first: u16(first + at), members })
+    var members = u64(0)
     for part in 0..group_size by 16 {
-      var fares = [u32(0); 16]
-      for k in 0..16 { fares[k] = supplied[at + part + k] }
-      add_destinations(u32(first + at + part), members >> part, edit @destinations, @count)
-      @count = filters.append_selected_u32(fares, (members >> part) & 0xffff, edit @fares, @count)
+      differs = masks.bitmask_x16(k => supplied[at + part + k] != predicted[at + part + k])
+      members |= u64(differs) << part
     }
+
+    groups[group_count] = Group { first: u16(first + at), members }
+    group_count += Int(members != 0)
   }
+
+  for group in groups[@group_count..group_count] {
+    all_fares = supplied[Int(group.first) - first..][..group_size]
+    edit fares = @fares[count..count + group_size]
+    var found = 0
+    for part in 0..group_size by 16 {
+      var some_fares = [u32(0); 16]
+      for k in 0..16 { some_fares[k] = all_fares[part + k] }
+      mask = u16.wrap(group.members >> part)
+      found = filters.append_selected_u32(some_fares, mask, edit fares, found)
+    }
+
+    count = add_destinations(group, edit @destinations, count)
+  }
+
+  (@group_count, @count) = (group_count, count)
 }
 
-simd fn pack(groups: [Group], fares: [u32]) -> Exceptions {
+// Writes the group's members from `end` on, and returns where they end.
+inline fn add_destinations(group: Group, edit destinations: [u16], end: Size) -> Size {
+  members = simd512.compress_u8x64(bytes_by(k => u8(k)), group.members)
+  edit stations = destinations[end..end + group_size]
+  for k in 0..group_size { stations[k] = group.first | members[k] }
+  end + group.members.count_ones()
+}
+
+// Packs the row that was found last. No fare may have more than 24 bits.
+pub simd fn Workspace.pack(self) -> Exceptions {
+  fares = @fares()
   var all_bits = u32(0)
   for fare in fares { all_bits |= fare }
   Exceptions {
-    groups: copy groups,
+    groups: copy @groups[..@group_count],
     low_bits: fares.map(fare => u16.wrap(fare)),
     high_bits: if all_bits >> 16 == 0 { [] } else { fares.map(fare => u8(fare >> 16)) },
   }
@@ -95,29 +142,12 @@ simd fn pack(groups: [Group], fares: [u32]) -> Exceptions {
 
 pub simd fn Workspace.unpack(edit self, row: Exceptions) {
   var count: Size = 0
-  for group in row.groups {
-    for part in 0..group_size by 16 {
-      add_destinations(
-        u32(group.first) + u32(part),
-        group.members >> part,
-        edit @destinations,
-        count,
-      )
-      count += u16.wrap(group.members >> part).count_ones()
-    }
-  }
-
+  for group in row.groups { count = add_destinations(group, edit @destinations, count) }
   @count = count
+
   edit fares = @fares[..row.low_bits.size]
   for at, low in row.low_bits { fares[at] = low }
   for at, high in row.high_bits { fares[at] |= u32(high) << 16 }
-}
-
-// Writes the stations that the mask's first 16 bits stand for.
-inline fn add_destinations(first: u32, members: u64, edit destinations: [u32], end: Size) {
-  var stations = [u32(0); 16]
-  for k in 0..16 { stations[k] = first +% u32(k) }
-  _ = filters.append_selected_u32(stations, members & 0xffff, edit destinations, end)
 }
 
 // Turns the prediction that the row was found with back into the supplied fares.

@@ -76,23 +76,18 @@ fn special_fare(image: Image, from: Label, to: Label, watch: fn(Step)) -> Yen? f
   watch(:block(in_block.is_member))
   if not in_block.is_member { return none }
 
-  fare_in_block(image, block.load_le64(8), in_block.members_below, watch)
+  fare_of_code(image, read_code(image, block.load_le64(8), in_block.members_below, watch), watch)
 }
 
-// Returns the special fare at a position in a block, given the block's second word.
-pub inline fn fare_in_block(image: Image, word: u64, position: Size, watch: fn(Step)) -> Yen
-    fails Damaged {
-  require position <= 64
-
-  code = read_code(image, word, position, watch)
+pub fn fare_of_code(image: Image, code: Size, watch: fn(Step)) -> Yen fails Damaged {
   record = fetch(image, :special_fares, code * special_fare_size, watch)
   special = Yen.of(record.load_le32(0)) else fail :inconsistent
   watch(:special_fare(special))
   special
 }
 
-inline fn read_code(image: Image, word: u64, position: Size, watch: fn(Step)) -> Size
-    fails Damaged {
+// Returns the code at a position in a block, given the block's second word.
+pub fn read_code(image: Image, word: u64, position: Size, watch: fn(Step)) -> Size fails Damaged {
   require position <= 64
 
   lowest = Int(word % (1 << lowest_code_bits))

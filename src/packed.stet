@@ -75,7 +75,8 @@ pub fn Packer.new(take railway: Railway) -> Packer {
 pub fn Packer.add_row(edit self, origin: Size, fares: [u32]) {
   require fares.size == @rows.size
 
-  @rows[origin] = @workspace.find(fares, @predictor.predict(origin))
+  @workspace.find(origin, fares, edit @predictor)
+  @rows[origin] = @workspace.pack()
   if @predictor.ruler is some(ruler) {
     @census.add_trips(origin, ruler)
     @census.add_misses(ruler, @workspace.destinations())
@@ -143,7 +144,8 @@ fn Packer.repack(edit self, origins: [Size], take predictor: Predictor) {
   for origin in origins {
     edit fares = @predictor.predict(origin)[..@rows.size]
     @workspace.restore(@rows[origin], edit fares)
-    @rows[origin] = @workspace.find(fares, predictor.predict(origin))
+    @workspace.find(origin, fares, edit predictor)
+    @rows[origin] = @workspace.pack()
     if predictor.ruler is some(ruler) { @census.add_misses(ruler, @workspace.destinations()) }
   }
 

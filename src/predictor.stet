@@ -10,6 +10,9 @@ pub const no_fare: u32 = 0xffff_ffff
 // A fare, or `no_fare`, that's charged from this distance up to the next step's.
 pub data Step { start: u32, fare: u32 }
 
+// This many fares are still in the processor's nearest cache when they're used.
+const part_size = 1024
+
 pub type Predictor {
   fares: List<u32>,
   railway: Frozen<Railway>,
@@ -45,6 +48,20 @@ pub fn Predictor.new(railway: Frozen<Railway>, take steps: List<Step>) -> Predic
 pub fn Predictor.predict(edit self, origin: Size) -> edit [u32] {
   @fill_fares(origin)
   @fares[..]
+}
+
+// Passes on the same fares in parts, each with its first destination.
+pub inline fn Predictor.each_part(edit self, origin: Size, handle: fn(Size, [u32])) {
+  if @buckets is some(buckets) and edit @ruler is some(ruler) {
+    ruler.measure(origin)
+    for first in 0..ruler.distances.size by part_size {
+      distances = ruler.distances[first..].first_items(part_size)
+      buckets.look_up(distances, edit @fares[..distances.size])
+      handle(first, @fares[..distances.size])
+    }
+  } else {
+    handle(0, @predict(origin))
+  }
 }
 
 pub fn Predictor.fare_at(self, distance: u32) -> u32 { fare_at(distance, @by_distance, @steps) }

@@ -25,6 +25,14 @@ fn expect_plain_fares(count: Size, tracks: [Track], steps: [Step], origins: [Int
     fares = predictor.predict(origin)
     expect fares[..count] == plain_fares(railway, steps, origin)
     expect fares[count..].all(fare => fare == no_fare)
+
+    var in_parts = List<u32>()
+    predictor.each_part(origin, (first, part) => {
+      expect first == in_parts.size
+      in_parts.extend(part)
+    })
+
+    expect in_parts[..count] == plain_fares(railway, steps, origin)
   }
 }
 
@@ -73,4 +81,11 @@ test "a route is measured exactly on either side of the ruler's limit" {
     + [Step { start: length + 9, fare: no_fare }]
   expect Railway.new(5, tracks).distances_from(2) == [0, length, 0, length, no_route]
   expect_plain_fares(5, tracks, steps, [0, 1, 2, 3, 4])
+}
+
+test "a long row comes in several parts" {
+  count = part_size + 70
+  line = List.filled_by(count - 1, from => Track { from, to: from + 1, length: 3 })
+  var rng = random.new(1)
+  expect_plain_fares(count, line, any_steps(50, 150, edit rng), [0, 700, count - 1])
 }

@@ -27,13 +27,13 @@ test "a table's rows match its image" (links: List<Link>, specials: List<Special
 }
 
 test "rows match when their tiles span several entries of the index" {
-  count = each(63, 64, 65, 130)
+  (count, fare_count) = each((63, 2), (64, 30), (65, 9999), (130, 200), (130, 9999))
   var rng = random.new(count)
   line = List.filled_by(count - 1, from => Track { from, to: from + 1, length: 10 })
   table = FareTable {
     names: List.filled_by(count, number => "S{number}"),
     rows: List.filled_by(count, _ => {
-      List.filled_by(count, _ => Yen(if rng.chance(0.05) { rng.below(9999) } else { 200 }))
+      List.filled_by(count, _ => Yen(if rng.chance(0.05) { rng.below(fare_count) } else { 200 }))
     }),
   }
 
@@ -43,7 +43,8 @@ test "rows match when their tiles span several entries of the index" {
 test "a row of a forged image is priced as the gate prices it, or not at all" {
   set_time_limit(120s)
   specials = [Special { from: 1, to: 8, fare: 300 }, Special { from: 2, to: 8, fare: 1200 }]
-  whole = samples.image_of(samples.table_of(samples.ladder(), specials), samples.ladder())
+  table = samples.table_of(samples.ladder(), specials)
+  whole = samples.image_of(table, samples.ladder())
   byte = u8(each(0, 1, 3, 0x80, 0xff))
   var priced = 0
   for at in 0..whole.size - 4 {
@@ -53,18 +54,12 @@ test "a row of a forged image is priced as the gate prices it, or not at all" {
     image = images.open(forged) catch _ { continue }
     var prices = Prices.new(image) else continue
     for from in 0..station_count {
-      edit fares = prices.predictor.predict(from)[..station_count]
-      _ = add_specials(
-        image,
-        prices.railway.labels[from].slot,
-        prices.stations_by_slot,
-        edit fares,
-      ) catch _ {
-        continue
+      charged = List.filled_by(station_count, to => gate.fare(image, from, to))
+      for row in [as_u32(table.rows[from]), charged.map(fare => u32(fare else 0))] {
+        if not prices.match_row(from, row) { continue }
+        for to, fare in row { expect charged[to] == Yen(fare) }
+        priced += 1
       }
-
-      for to, fare in fares { expect fare == (gate.fare(image, from, to) else no_fare) }
-      priced += 1
     }
   }
 

@@ -1,6 +1,5 @@
 // Small arrays that stand for vectors in a `simd fn`.
 import masks { Lane32, Lane64 }
-import cpu/simd512
 
 pub type Bytes64 = [u8; 64]
 pub type Words32 = [u16; 32]
@@ -18,13 +17,4 @@ pub inline fn words_by(value: fn(Lane32) -> u16) -> Words32 {
   var lanes = [u16(0); 32]
   for lane in 0..32 { lanes[lane] = value(lane) }
   lanes
-}
-
-pub simd fn are_equal(a: [u32], b: [u32]) -> Bool {
-  require a.size == b.size
-
-  simd512.enable()
-  var differences = u32(0)
-  for at in 0..a.size { differences |= a[at] ^ b[at] }
-  differences == 0
 }
