@@ -11,36 +11,51 @@ const max_digits = block_size - stride - 1
 
 const cells_per_vector = 16
 
-// Reads text such as ",140,190" into `fares`. Returns false, and may leave anything there, unless
-// the text has a comma and 1 to 7 digits for each fare. So a fare that it accepts isn't too large.
-pub fn parse(text: [u8], edit fares: [u32]) -> Bool {
-  tested claim result == (plain_parse(text)?.size == fares.size)
-  tested claim if result { plain_parse(text) == copy fares }
+// Fills `fares` from the start of text such as ",140,190", and returns where the last one's digits
+// end. Returns none, and may leave anything there, unless each has a comma and 1 to 7 digits. So a
+// fare that it accepts isn't too large.
+pub fn parse(text: [u8], edit fares: [u32]) -> Size? {
+  tested claim result == plain_parse(text, fares.size)?.1
+  tested claim if result is not none { plain_parse(text, fares.size)?.0 == copy fares }
 
-  if not text.starts_with(",") { return false }
-  (end, parsed) = parse_blocks(text, edit fares) else return false
-  var count = parsed
-  for cell in text[end..].split(',') {
-    if count == fares.size or cell.size > max_digits { return false }
-    fares[count] = u32(cell.parse_digits(10) else return false)
-    count += 1
+  var (at, count) = try parse_blocks(text, edit fares)
+  for edit fare in fares[count..] {
+    if text.get(at) != ',' { return none }
+    start = at + 1
+    at = start
+    fare = 0
+    while text.get(at) is some(byte) and byte.is_digit() {
+      if at - start == max_digits { return none }
+      fare = fare * 10 + (byte - '0')
+      at += 1
+    }
+
+    if at == start { return none }
   }
 
-  count == fares.size
+  at
 }
 
-fn plain_parse(text: [u8]) -> List<u32>? {
-  var fares = List<u32>()
-  for cell in (try text.strip_prefix(",")).split(',') {
-    if cell.size > 7 { return none }
-    fares.push(u32(try cell.parse_digits(10)))
+fn plain_parse(text: [u8], count: Size) -> (List<u32>, Size)? {
+  var fares = List<u32>(), rest = text
+  for _ in 0..count {
+    rest = try rest.strip_prefix(",")
+    size = rest.find_where(byte => not byte.is_digit()) else rest.size
+    if size > 7 { return none }
+    fares.push(u32(try rest[..size].parse_digits(10)))
+    rest = rest[size..]
   }
 
-  fares
+  (fares, text.size - rest.size)
 }
 
-// Reads all but the last few cells. Returns where those start, and how many it read.
+// Reads all but the last few cells. Returns where the comma before those is, and how many it read.
+// It stops while the cells that are left would still fill a block, so it never looks past the row.
 simd fn parse_blocks(text: [u8], edit fares: [u32]) -> (Size, Size)? {
+  if not text.starts_with(",") {
+    return if fares.is_empty() { (0, 0) } else { none }
+  }
+
   var at: Size = 0, count: Size = 0
   var largest_digit = [u8(0); block_size], empty_cells = u64(0), has_comma_near = ~u64(0)
   while at + block_size <= text.size and count + 2 * cells_per_vector <= fares.size {
@@ -68,7 +83,7 @@ simd fn parse_blocks(text: [u8], edit fares: [u32]) -> (Size, Size)? {
 
   has_long_cell = ~has_comma_near % (1 << (stride + 1)) != 0
   if empty_cells != 0 or has_long_cell or largest_digit.any(digit => digit > 9) { return none }
-  (at + (try text[at..].find(',')) + 1, count)
+  (at + (try text[at..].find(',')), count)
 }
 
 // Sets each of the first 57 bits if it or one of the seven above it is set.

@@ -13,13 +13,15 @@ fn any_row(count: Size, most_digits: Int, seed: Int) -> List<u8> {
 
 fn parsed(text: [u8], count: Size) -> List<u32>? {
   var fares = List.filled(count, u32(0))
-  if parse(text, edit fares) { fares } else { none }
+  if parse(text, edit fares) == text.size { fares } else { none }
 }
 
 test "rows of any length are read as the plain reader does" (extra: u8, seed: Int) {
   count = Int(extra) + 1
   text = any_row(count, each(1, 2, 4, 7), seed)
-  expect parsed(text, count) is some(fares) and fares == plain_parse(text)
+  expect parsed(text, count) is some(found) and found == plain_parse(text, count)?.0
+  var fares = List.filled(count, u32(0))
+  expect parse(text + "\nNext,1,2".repeat(9).bytes, edit fares) == text.size
   expect parsed(text, count - 1) is none and parsed(text, count + 1) is none
 }
 
@@ -29,9 +31,9 @@ test "a wrong byte anywhere in a long row is noticed" {
     for at in 0..whole.size {
       var text = copy whole
       text[at] = wrong
-      expected = plain_parse(text)
       count = text.count(byte => byte == ',')
-      expect parsed(text, count) == expected
+      var fares = List.filled(count, u32(0))
+      expect parse(text, edit fares).map(end => (fares, end)) == plain_parse(text, count)
     }
   }
 }

@@ -14,6 +14,8 @@ pub type Reader {
   line_number: Size = 0,
   numbers: Map<Text, Size> = Map(),
   has_row: List<Bool> = [],
+  next_origin: Size = 0,  // Rows usually come in order, which saves looking up their names.
+  longest_row: Size = 0,
 }
 
 pub type Line = blank | header | row(origin: Size)
@@ -28,8 +30,28 @@ pub fn Reader.add_line(edit self, line: [u8]) -> Line {
     return :header
   }
 
-  origin = @read_usual_row(line) else @read_any_row(line)
+  @longest_row = max(@longest_row, line.size)
+  if @read_usual_row(line) is some((origin, end)) and end == line.size { return @accept(origin) }
+  @accept(@read_any_row(line))
+}
+
+// Takes the next line from the start of some text, if it's a usual row and is all there. Returns it
+// and its size, with its ending. That saves searching the text for the line's end.
+pub fn Reader.add_row_from(edit self, text: [u8]) -> (Line, Size)? {
+  if text.starts_with("\"") { return none }
+  (origin, end) = try @read_usual_row(text)
+  rest = try (text[end..].strip_prefix("\n") else text[end..].strip_prefix("\r\n"))
+  @line_number += 1
+  @longest_row = max(@longest_row, end)
+  (@accept(origin), text.size - rest.size)
+}
+
+// Returns how much text is likely to hold the next row.
+pub fn Reader.likely_row_size(self) -> Int { @longest_row + @longest_row / 16 + 2 }
+
+fn Reader.accept(edit self, origin: Size) -> Line {
   @has_row[origin] = true
+  @next_origin = origin + 1
   :row(origin)
 }
 
@@ -67,18 +89,23 @@ fn Reader.add_header(edit self, cells: [Text]) {
   @has_row = List.filled(names.size, false)
 }
 
-// Reads a row that has no mistake and only plain fares, and returns its origin.
-fn Reader.read_usual_row(edit self, line: [u8]) -> Size? {
-  (origin, name_size) = try @usual_origin(line)
-  if @has_row[origin] or not fare_cells.parse(line[name_size..], edit @fares) { return none }
-  origin
+// Reads a row that has no mistake and only plain fares. Returns its origin, and where they end.
+fn Reader.read_usual_row(edit self, text: [u8]) -> (Size, Size)? {
+  (origin, name_size) = try @usual_origin(text)
+  if @has_row[origin] { return none }
+  (origin, name_size + (try fare_cells.parse(text[name_size..], edit @fares)))
 }
 
 // Returns the station that a row's first cell names, and the cell's size.
 fn Reader.usual_origin(self, line: [u8]) -> (Size, Size)? {
   if not line.starts_with("\"") {
     name = line[..line.find_or_end(',')]
-    return if name.has('"') { none } else { (try @numbers.get(try name.utf8()), name.size) }
+    if name.has('"') { return none }
+    if @names.get(@next_origin) is some(next) and next.bytes == name {
+      return (@next_origin, name.size)
+    }
+
+    return (try @numbers.get(try name.utf8()), name.size)
   }
 
   size = (try line.find_last('"')) + 1

@@ -180,10 +180,17 @@ fn read_table(map_file: cli.File, fares_file: cli.File) -> PackedTable {
 fn each_table_line(file: cli.File, handle: fn(fares.Line, fares.Reader)) -> List<Text> {
   var reader = fares.Reader.new()
   {
-    io.reader(file.path()).each_line(text => {
-      line = reader.add_line(text)
-      handle(line, reader)
-    })
+    var source = io.reader(file.path())
+    loop {
+      _ = source.fill(reader.likely_row_size())
+      if reader.add_row_from(source.buffered()) is some((row, size)) {
+        source.skip(size)
+        handle(row, reader)
+      } else {
+        line = reader.add_line(source.read_line() else break)
+        handle(line, reader)
+      }
+    }
 
     reader.finish()
   } catch InputError(e) {

@@ -80,6 +80,20 @@ test "verify names a fare that differs" with scenarios {
   })
 }
 
+test "lines may end either way, be blank or be quoted, and the last needs no ending"
+    with scenarios {
+  with_built_image(() => {
+    ending = each("\n", "\r\n", "\n\r\n")
+    lines = [",A,B,C", "B,190,140,190", each("A,140,190,400", `"A",140,"190",400`), "C,240,190,140"]
+    write_file("other.csv", lines.join(ending))
+    expect run_command("verify gate.img other.csv").stdout == "All 9 fares match.\n"
+
+    write_file("other.csv", "{lines.join(ending)}x\n")
+    expect run_command("verify gate.img other.csv").stderr
+      .starts_with("faregate: other.csv:{3 * ending.count("\n") + 1}: the fare from C to C isn't")
+  })
+}
+
 test "an invented railway goes through build and verify" with scenarios {
   with_built_image(() => {
     expect run_command("invent --stations 30 --out new") == CommandResult {}
