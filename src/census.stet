@@ -25,7 +25,15 @@ pub fn Census.new(station_count: Size) -> Census {
 pub fn Census.add_trips(edit self, origin: Size, ruler: Ruler) {
   @longest[origin] = ruler.longest
   edit pairs = @pairs[..distance_limit]
-  for distance in ruler.distances[..origin] { pairs[distance] += 1 }
+  earlier = ruler.distances[..origin]
+
+  // This is the busiest scalar loop in a build, and it's a sixth faster eight at a time.
+  whole = earlier.size / 8 * 8
+  for at in 0..whole by 8 {
+    for k in 0..8 { pairs[earlier[at + k]] += 1 }
+  }
+
+  for distance in earlier[whole..] { pairs[distance] += 1 }
 }
 
 pub fn Census.add_misses(edit self, ruler: Ruler, destinations: [u16]) {

@@ -29,8 +29,11 @@ pub type Ruler {
   stations_by_line: List<List<u16>>,
   groups: List<Group>,
   sources: List<u16>,
-  to_sources: List<u16>,
   reaches: [Reach; 2],
+
+  // These are only used while a reach is worked out.
+  to_junctions: List<u16>,
+  to_sources: List<u16>,
 }
 
 // Returns none if some route might be too long for 16 bits, which is over 6,500 km.
@@ -57,6 +60,7 @@ pub fn Ruler.new(railway: Frozen<Railway>) -> Ruler? {
     railway,
     stations_by_line,
     groups,
+    to_junctions: List.filled(railway.junction_distances.size, 0),
     to_sources: List.filled(sources.size + 2 * group_size, unreachable),
     sources,
     reaches: [nowhere, nowhere],
@@ -113,15 +117,23 @@ pub fn Ruler.measure(edit self, origin: Size) {
 
 fn Ruler.reach_from(edit self, index: Size, junction: u16) {
   if @reaches[index].junction == junction { return }
-  pick(@railway.junction_distances[junction], @sources, edit @to_sources[..@sources.size])
+  narrow(@railway.junction_distances[junction], edit @to_junctions)
+  pick(@to_junctions, @sources, edit @to_sources[..@sources.size])
   spread(@groups, @to_sources, edit @reaches[index].distances)
   @reaches[index].junction = junction
 }
 
-simd fn pick(to_junctions: [u32], sources: [u16], edit to_sources: [u16]) {
+simd fn narrow(distances: [u32], edit narrowed: [u16]) {
+  require narrowed.size == distances.size
+
+  simd512.enable()
+  for at, distance in distances { narrowed[at] = u16(min(distance, unreachable)) }
+}
+
+fn pick(to_junctions: [u16], sources: [u16], edit to_sources: [u16]) {
   require to_sources.size == sources.size
 
-  for at, source in sources { to_sources[at] = u16(min(to_junctions[source], unreachable)) }
+  for at, source in sources { to_sources[at] = to_junctions[source] }
 }
 
 // Turns the distances to each group's junctions into those to its stations.
