@@ -4,46 +4,60 @@ import cursor/low_bits
 import ./bands { Tariff }
 import ./labels { Railway, no_route }
 import ./layout {
-  JunctionWidth, Label, Section, checksum_size, code_width_bits, lowest_code_bits, magic, tile_side,
-  trailer_size,
+  JunctionWidth, Label, Section, checksum_size, code_width_bits, lowest_code_bits, magic,
+  section_count, tile_side, trailer_size,
 }
 import ./packed { PackedTable }
 import ./rank
 import ./specials
 
+// The image is written where it stays, since a second copy would be much of a build's memory.
 pub fn encode(table: PackedTable) -> List<u8> {
   (railway, tariff) = (table.railway, table.tariff)
-  blocks = pack_blocks(table)
+  numbering = Numbering.of(table)
   width = junction_width(railway)
-  tiles_across = table.names.size.ceil_div(tile_side)
+  var codes = List<u8>(), index_at = 0
 
-  assemble(width, section => match section {
-    :labels => encode_labels(railway.labels)
-    :tile_index => rank.encode(blocks.tiles, tiles_across * tiles_across)
-    :blocks => blocks.records
-    :codes => blocks.codes
-    :special_fares => blocks.fares.flat_map(fare => copy fare.le_bytes()[..])
-    :junction_distances => encode_junction_distances(railway, width)
-    :band_index => rank.encode(tariff.bands.map(band => Size(band.start)), tariff.distance_count)
-    :bands => encode_bands(tariff)
-    :junction_stations => railway.junction_stations.flat_map(at => copy u16(at).le_bytes()[..])
-    :names => table.names.flat_map(name => concat([name, "\n"]))
+  assemble(width, (section, edit bytes) => match section {
+    :labels => write_labels(railway.labels, edit bytes)
+    :tile_index => {
+      index_at = bytes.size
+      bytes.grow_by(rank.size_for(table.names.size.ceil_div(tile_side).pow(2)), 0)
+    }
+    :blocks => codes = write_blocks(table, numbering, index_at, edit bytes)
+    :codes => bytes.append(replace(edit codes, []))
+    :special_fares => for fare in numbering.fares { bytes.put_le32(fare) }
+    :junction_distances => bytes.append(encode_junction_distances(railway, width))
+    :band_index => {
+      bytes.append(rank.encode(tariff.bands.map(band => Size(band.start)), tariff.distance_count))
+    }
+    :bands => write_bands(tariff, edit bytes)
+    :junction_stations => for station in railway.junction_stations { bytes.put_le16(u16(station)) }
+    :names => for name in table.names {
+      bytes.extend(name)
+      bytes.push('\n')
+    }
   })
 }
 
-pub fn assemble(junction_width: JunctionWidth, contents: fn(Section) -> List<u8>) -> List<u8> {
-  sections = Section.all.map(section => contents(section))
+// `write` adds a section to the end of the bytes.
+pub fn assemble(junction_width: JunctionWidth, write: fn(Section, edit List<u8>)) -> List<u8> {
   var bytes = copy magic.bytes
   bytes.put_le64(u64(junction_width))
-  for section in sections { bytes.put_le64(u64(section.size)) }
-  for section in sections { bytes.extend(section) }
+  sizes_at = bytes.size
+  bytes.grow_by(8 * section_count, 0)
+  for index, section in Section.all {
+    start = bytes.size
+    write(section, edit bytes)
+    bytes.store_le64(sizes_at + 8 * index, u64(bytes.size - start))
+  }
+
   bytes.grow_by(trailer_size - checksum_size, 0)
   bytes.put_le32(crc.crc32(0, bytes))
   bytes
 }
 
-fn encode_labels(all: [Label]) -> List<u8> {
-  var bytes = List<u8>()
+fn write_labels(all: [Label], edit bytes: List<u8>) {
   for label in all {
     bytes.put_le16(label.slot)
     bytes.put_le16(label.line)
@@ -52,18 +66,13 @@ fn encode_labels(all: [Label]) -> List<u8> {
     bytes.put_le32(label.first.distance)
     bytes.put_le32(label.second.distance)
   }
-
-  bytes
 }
 
-fn encode_bands(tariff: Tariff) -> List<u8> {
-  var bytes = List<u8>()
+fn write_bands(tariff: Tariff, edit bytes: List<u8>) {
   for band in tariff.bands {
     bytes.put_le32(band.start)
     bytes.put_le32(band.fare)
   }
-
-  bytes
 }
 
 // An entry of all ones means that there's no route, so every real distance has to be less.
@@ -83,28 +92,34 @@ fn encode_junction_distances(railway: Railway, width: JunctionWidth) -> List<u8>
   bits.finish()
 }
 
-data PackedBlocks { tiles: List<Size>, records: List<u8>, codes: List<u8>, fares: List<u32> }
-
+// Adds the blocks, fills in the blank tile index that the bytes end with, and returns the codes.
+//
 // The fares in one block are close, so the block keeps its lowest code, and a few bits above that
 // for each.
-fn pack_blocks(table: PackedTable) -> PackedBlocks {
-  numbering = Numbering.of(table)
-  var tiles = List<Size>(), records = List<u8>(), bits = low_bits.Writer.new()
+fn write_blocks(
+  table: PackedTable,
+  numbering: Numbering,
+  index_at: Int,
+  edit bytes: List<u8>,
+) -> List<u8> {
+  index_end = bytes.size
+  var bits = low_bits.Writer.new()
   specials.each_block(table, block => {
     lowest = numbering.code(block.fares.min() else panic("no block is empty"))
     highest = numbering.code(block.fares.max() else panic("no block is empty"))
     width = (highest - lowest).bit_width()
     offset = u64(bits.bytes().size)
-    tiles.push(block.tile)
-    records.put_le64(block.mask)
-    records.put_le64((((offset << code_width_bits) | u64(width)) << lowest_code_bits) | u64(lowest))
+    rank.add_member(edit bytes[index_at..index_end], block.tile)
+    bytes.put_le64(block.mask)
+    bytes.put_le64((((offset << code_width_bits) | u64(width)) << lowest_code_bits) | u64(lowest))
     if width > 0 {
       for fare in block.fares { bits.put(numbering.code(fare) - lowest, width) }
       bits.align()
     }
   })
 
-  PackedBlocks { tiles, records, codes: bits.finish(), fares: numbering.fares }
+  rank.count_members(edit bytes[index_at..index_end])
+  bits.finish()
 }
 
 // Few fares are larger, so those go in a map.

@@ -33,10 +33,9 @@ pub spec fn is_exact(image: Image, table: PackedTable) -> Bool {
 pub fn first_wrong_trip(image: Image, table: PackedTable) -> Trip? {
   tested claim (result is none) == is_exact(image, table)
 
-  var audit = Audit.new(image)
-  if edit audit.prices is some(prices) and prices.match_table(table) { return none }
+  if prices.match_table(image, table) { return none }
 
-  var rows = table.rows()
+  var audit = Audit.new(image), rows = table.rows()
   for from in 0..table.names.size { audit.add_row(from, rows.from(from)) }
   audit.first_mistake?.trip
 }
@@ -56,7 +55,7 @@ pub fn Audit.new(image: Image) -> Audit { Audit { image, prices: Prices.new(imag
 // None of the row's fares may be above `max_yen`.
 pub fn Audit.add_row(edit self, from: Size, row: [u32]) {
   if @first_mistake is some(earlier) and earlier.trip.from < from { return }
-  if edit @prices is some(prices) and prices.match_row(from, row) { return }
+  if edit @prices is some(pricer) and pricer.match_row(from, row) { return }
 
   // The gate's own lookup has the last word on any row that's in doubt.
   if first_wrong_destination(@image, from, row) is some(to) {

@@ -1,13 +1,13 @@
 import ./encoder
 
 fn sample(names: Str = "Aoi\n東\n", junction: u8 = 1) -> List<u8> {
-  encoder.assemble(9, section => match section {
+  encoder.assemble(9, (section, edit bytes) => bytes.append(match section {
     :labels => List.filled_by(32, at => u8(at))
     :bands => [7, 8, 9]
     :junction_stations => [junction, 0]
     :names => copy names.bytes
     else => []
-  })
+  }))
 }
 
 test "an image gives back what was put in it" {

@@ -88,7 +88,7 @@ fn print_fare(image_file: cli.File, from: Str, to: Str) {
   file = io.open(image_file.path())
   if skim_fare(file, from, to) is some(fare) { return Console.print("{fare}") }
 
-  with_image_of(image_file, file.into_reader().read_all(), image => {
+  with_image_of(image_file, file.read_all(), image => {
     fare = gate.fare(image, station_number(image, from), station_number(image, to))
       else fail Damaged.inconsistent
     Console.print("{fare}")
@@ -143,7 +143,7 @@ fn write_invention(options: Invent) {
 }
 
 fn with_image(file: cli.File, work: fn(Image) fails Damaged | Refusal | io.Error) {
-  with_image_of(file, io.reader(file.path()).read_all(), work)
+  with_image_of(file, io.open(file.path()).read_all(), work)
 }
 
 fn with_image_of(file: cli.File, bytes: [u8], work: fn(Image) fails Damaged | Refusal | io.Error) {

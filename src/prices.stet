@@ -7,6 +7,7 @@ import ./exceptions { Workspace }
 import ./gate
 import ./image { Damaged, Image }
 import ./labels { Railway, no_route }
+import ./layout { Label }
 import ./packed { PackedTable }
 import ./predictor { Predictor, Step, no_fare }
 import ./rank
@@ -39,21 +40,39 @@ pub fn Prices.match_row(edit self, from: Size, supplied: [u32]) -> Bool {
 
 // Returns true only if the gate charges all of the table's fares. It does if the image has the same
 // distances and bands, and in each row the same special fares, so no other trip has to be priced.
-pub fn Prices.match_table(edit self, table: PackedTable) -> Bool {
-  is_same_railway = @railway.labels == table.railway.labels
-    and @railway.junction_distances == table.railway.junction_distances
-  if not is_same_railway or @predictor.steps != table.tariff.steps() { return false }
+pub fn match_table(image: Image, table: PackedTable) -> Bool {
+  is_same_railway = has_railway(image, table.railway) catch _ { false }
+  if not is_same_railway or read_steps(image) != table.tariff.steps() { return false }
 
+  var specials = StoredSpecials.new(image, table.railway.labels) else return false
+  var workspace = Workspace.new(table.names.size)
   for from, row in table.specials {
-    @workspace.unpack(row)
-    if not @specials.are(@railway.labels[from].slot, @workspace) { return false }
+    workspace.unpack(row)
+    if not specials.are(table.railway.labels[from].slot, workspace) { return false }
   }
 
   true
 }
 
+fn has_railway(image: Image, railway: Railway) -> Bool fails Damaged {
+  if read_labels(image) != railway.labels { return false }
+  for from, row in railway.junction_distances {
+    for to, distance in row {
+      if distance != (gate.junction_distance(image, u16(from), u16(to), _ => {}) else no_route) {
+        return false
+      }
+    }
+  }
+
+  true
+}
+
+fn read_labels(image: Image) -> List<Label> fails Damaged {
+  List.filled_by(image.header.station_count, station => gate.read_label(image, station, _ => {}))
+}
+
 fn read_railway(image: Image) -> Railway fails Damaged {
-  labels = List.filled_by(image.header.station_count, at => gate.read_label(image, at, _ => {}))
+  labels = read_labels(image)
   count =
     Int(labels.map(label => max(label.first.junction, label.second.junction)).max() else 0) + 1
 

@@ -12,7 +12,7 @@ fn expect_only_its_rows(table: FareTable, map: [Track], changed: Size) {
   bytes = samples.image_of(table, map)
   image = images.open(bytes)
   var prices = Prices.new(image) else panic("a build's image is laid out in the usual way")
-  expect prices.match_table(samples.packed(table, map))
+  expect match_table(image, samples.packed(table, map))
   for from, row in table.rows {
     var fares = as_u32(row)
     expect prices.match_row(from, fares)
