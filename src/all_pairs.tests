@@ -11,6 +11,6 @@ test "distances are those of the Floyd-Warshall algorithm" (seed: Int) {
     Track { from: rng.below(count), to: rng.below(count), length: u32(rng.below(longest)) }
   })
 
-  expect distances(count, links)
+  expect distances(count, links, most_neighbors: each(0, 3, 6, 32))
     == samples.plain_distances(count, links).map(row => row.map(best => u32(best else no_route)))
 }
