@@ -45,32 +45,52 @@ pub fn Census.forget_misses(edit self) { @missed.fill(0) }
 
 // The rest of these need every row to have been counted.
 
-// Returns the tallies that the counts settle, and whether each distance still has to be tallied.
+// Returns the tallies of the distances at which the best bands are sure to charge what was guessed,
+// and whether each distance is left in doubt.
 pub fn Census.settle(self, guess: fn(u32) -> u32) -> (Tallies, List<Bool>) {
   var tallies = Tallies.new(), is_doubtful = List.filled(@distance_count(), false)
   for distance in 0..is_doubtful.size {
-    missed = @missed[distance]
-    hits = @trips_at(distance) - missed
-    if missed > 0 and not bands.outweighs(hits, missed) {
-      is_doubtful[distance] = true
-    } else if hits > 0 {
-      tallies.add(u32(distance), guess(u32(distance)), u32(hits))
+    (trips, missed) = (@trips_at(distance), @missed[distance])
+    if bands.outweighs(trips - missed, missed) {
+      tallies.add(u32(distance), guess(u32(distance)), u32(trips - missed))
+    } else {
+      is_doubtful[distance] = trips > 0
     }
   }
 
   (tallies, is_doubtful)
 }
 
-// Returns, in order, all the origins that may have a trip whose distance passes the test.
-pub fn Census.origins_with(self, test: fn(u32) -> Bool) -> List<Size> {
-  var origins = List<Size>(), shortest = 0
-  count = @distance_count()
-  while shortest < count and not (@trips_at(shortest) > 0 and test(u32(shortest))) { shortest += 1 }
+// Returns, in order, the origins that may have a trip at a doubtful distance.
+//
+// Those are usually rare ones, at either end of the range. Only outlying origins have the long
+// ones, but any origin may have a short one, so if there are any of those, every row is measured.
+pub fn Census.origins_in_doubt(self, is_doubtful: [Bool], edit ruler: Ruler) -> List<Size> {
+  middle = is_doubtful.size / 2
+  first_long = middle + (is_doubtful[middle..].find(true) else distance_limit)
+  (first_short, last_short) =
+    (is_doubtful[..middle].find(true), is_doubtful[..middle].find_last(true))
+
+  var origins = List<Size>()
   for origin, longest in @longest {
-    if longest >= shortest { origins.push(origin) }
+    if longest >= first_long {
+      origins.push(origin)
+    } else if first_short is some(first) and last_short is some(last) {
+      ruler.measure(origin)
+      if has_any_between(ruler.distances, u16(first), u16(last))
+          and ruler.distances.any(distance => distance <= last and is_doubtful[distance]) {
+        origins.push(origin)
+      }
+    }
   }
 
   origins
+}
+
+simd fn has_any_between(distances: [u16], first: u16, last: u16) -> Bool {
+  var nearest = u16.max_value()
+  for distance in distances { nearest = min(nearest, distance -% first) }
+  nearest <= last - first
 }
 
 fn Census.distance_count(self) -> Size { Int(@longest.max() else 0) + 1 }

@@ -8,6 +8,7 @@ import ./census { Census }
 import ./exceptions { Exceptions, Workspace }
 import ./labels { Railway }
 import ./predictor { Predictor }
+import ./ruler { Ruler }
 
 const sample_size = 32
 
@@ -89,7 +90,11 @@ pub fn Packer.add_row(edit self, origin: Size, fares: [u32]) {
 pub fn Packer.finish(take self, take names: List<Text>) -> PackedTable {
   require @origins.size == @rows.size, names.size == @rows.size
 
-  tariff = if @predictor.ruler is none { @learn_from_every_trip() } else { @learn_from_census() }
+  tariff = match @predictor.ruler {
+    some(ruler) => @learn_from_census(ruler)
+    none => @learn_from_every_trip()
+  }
+
   PackedTable { names, railway: @railway, tariff, specials: take @rows }
 }
 
@@ -102,16 +107,13 @@ fn Packer.learn_from_every_trip(edit self) -> Tariff {
   tariff
 }
 
-// The guess is usually wrong only about the longest trips, which few origins have.
-fn Packer.learn_from_census(edit self) -> Tariff {
+// The best bands can differ from the guess only at the doubtful distances, which few rows have.
+fn Packer.learn_from_census(edit self, take ruler: Ruler) -> Tariff {
   var (tallies, is_doubtful) = @census.settle(distance => @predictor.fare_at(distance))
-  doubtful = @census.origins_with(distance => is_doubtful[distance])
-  @tally(doubtful, edit tallies, distance => is_doubtful[distance])
-
+  origins = @census.origins_in_doubt(is_doubtful, edit ruler)
+  @tally(origins, edit tallies, distance => is_doubtful[distance])
   tariff = bands.learn(tallies)
-  best = Predictor.new(@railway, tariff.steps())
-  changed = @census.origins_with(distance => best.fare_at(distance) != @predictor.fare_at(distance))
-  @repack(changed, best)
+  @repack(origins, Predictor.new(@railway, tariff.steps()))
   tariff
 }
 

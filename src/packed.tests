@@ -94,3 +94,16 @@ test "so does one that's guessed at twice" {
 
   expect_same_as_plain(table, map, 1)
 }
+
+test "so does one whose first rows mislead about one short distance" {
+  // Only the last two stations are 0.1 km apart, and only the two before them 0.2 km.
+  count = 60
+  lengths = List.filled(count - 4, 10) + [2, 10, 1]
+  line = List.filled_by(count - 1, from => Track { from, to: from + 1, length: u32(lengths[from]) })
+  var rows = List.filled(count, List.filled(count, Yen(200)))
+  for station in 0..count { rows[station][station] = 100 }
+  for (from, to) in [(56, 57), (57, 56), (58, 59), (59, 58)] { rows[from][to] = 150 }
+  table = FareTable { names: List.filled_by(count, number => "S{number}"), rows }
+  expect samples.packed(table, line).tariff.bands.map(band => band.fare) == [100, 150, 200]
+  expect_same_as_plain(table, line, each(1, 2, 3))
+}
