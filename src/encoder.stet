@@ -8,7 +8,7 @@ import ./layout {
   section_count, tile_side, trailer_size,
 }
 import ./packed { PackedTable }
-import ./rank
+import ./rank_writer
 import ./specials
 
 // The image is written where it stays, since a second copy would be much of a build's memory.
@@ -22,14 +22,16 @@ pub fn encode(table: PackedTable) -> List<u8> {
     :labels => write_labels(railway.labels, edit bytes)
     :tile_index => {
       index_at = bytes.size
-      bytes.grow_by(rank.size_for(table.names.size.ceil_div(tile_side).pow(2)), 0)
+      bytes.grow_by(rank_writer.size_for(table.names.size.ceil_div(tile_side).pow(2)), 0)
     }
     :blocks => codes = write_blocks(table, numbering, index_at, edit bytes)
     :codes => bytes.append(replace(edit codes, []))
     :special_fares => for fare in numbering.fares { bytes.put_le32(fare) }
     :junction_distances => bytes.append(encode_junction_distances(railway, width))
     :band_index => {
-      bytes.append(rank.encode(tariff.bands.map(band => Size(band.start)), tariff.distance_count))
+      bytes.append(
+        rank_writer.encode(tariff.bands.map(band => Size(band.start)), tariff.distance_count)
+      )
     }
     :bands => write_bands(tariff, edit bytes)
     :junction_stations => for station in railway.junction_stations { bytes.put_le16(u16(station)) }
@@ -109,7 +111,7 @@ fn write_blocks(
     highest = numbering.code(block.fares.max() else panic("no block is empty"))
     width = (highest - lowest).bit_width()
     offset = u64(bits.bytes().size)
-    rank.add_member(edit bytes[index_at..index_end], block.tile)
+    rank_writer.add_member(edit bytes[index_at..index_end], block.tile)
     bytes.put_le64(block.mask)
     bytes.put_le64((((offset << code_width_bits) | u64(width)) << lowest_code_bits) | u64(lowest))
     if width > 0 {
@@ -118,7 +120,7 @@ fn write_blocks(
     }
   })
 
-  rank.count_members(edit bytes[index_at..index_end])
+  rank_writer.count_members(edit bytes[index_at..index_end])
   bits.finish()
 }
 

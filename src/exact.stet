@@ -9,7 +9,8 @@ pub data Trip { from: Size, to: Size }
 
 // Returns an image's bytes. The encoder isn't trusted, so they're opened and checked as they are.
 pub fn build(table: PackedTable) -> List<u8> {
-  claim images.open(result) succeeds and is_exact(images.open(result), table)
+  claim images.open(result) succeeds and first_wrong_trip(images.open(result), table) is none
+  tested claim is_exact(images.open(result), table)
   claim has_same_stations(images.open(result), table.names)
 
   bytes = encoder.encode(table)

@@ -4,10 +4,13 @@
 // checks all that `image.open` does, and then fetches just the records that the gate asks for. It
 // gives up on anything that's wrong or unusual, and leaves that to `image.open`.
 import masks
+
+must not panic
+
 import cpu/simd512
 import ./checksum
 import ./gate
-import ./image as images { Extent, Header, Record, header_size }
+import ./image as images { Extent, Header, Record, StationCount, header_size }
 import ./layout { checksum_size, magic, read_size }
 import ./units { Yen }
 
@@ -58,7 +61,7 @@ fn check_and_find<E>(
   end = trailer.size - checksum_size
   if checksum.crc32(sum, trailer[..end]) != trailer.load_le32(end) { return none }
   if search.count != header.station_count { return none }
-  (try search.origin, try search.destination)
+  (Size(try search.origin), Size(try search.destination))
 }
 
 // Adds an extent to the checksum, and passes it to `use` in pieces. That returns how many bytes it
@@ -90,29 +93,29 @@ fn lists_stations(bytes: [u8], station_count: Int) -> Bool {
 type NameSearch {
   from: Str,
   to: Str,
-  count: Size = 0,
-  origin: Size? = none,
-  destination: Size? = none,
+  count: StationCount = 0,
+  origin: StationCount? = none,
+  destination: StationCount? = none,
 }
 
 // Takes the piece's whole lines and returns their size, or none unless each is a station's name.
 fn NameSearch.add_lines(edit self, piece: [u8]) -> Size? {
   lines = piece[..(try piece.find_last('\n')) + 1]
   if not are_ascii_names(lines) and not are_names(lines) { return none }
-  if @origin is none {
-    @origin = line_number(lines, @from).map(number => @count + number)
-  }
-
-  if @destination is none {
-    @destination = line_number(lines, @to).map(number => @count + number)
-  }
-
-  @count += line_count(lines)
+  if @origin is none { @origin = @number_in(lines, @from) }
+  if @destination is none { @destination = @number_in(lines, @to) }
+  @count = try StationCount.of(@count + line_count(lines))
   lines.size
+}
+
+fn NameSearch.number_in(self, lines: [u8], name: Str) -> StationCount? {
+  StationCount.of(@count + (try line_number(lines, name)))
 }
 
 // A byte-order mark at the start of the section isn't part of the first name.
 fn are_names(lines: [u8]) -> Bool {
+  require lines.size > 0
+
   text = lines[..lines.size - 1].utf8() else return false
   not text.starts_with("\u{feff}") and text.split('\n').all(units.is_station_name)
 }
