@@ -1,7 +1,9 @@
 import codec
+import random
 import ./image
-import ./samples
-import ./tracks
+import ./samples { FareTable, Link, Special }
+import ./tracks { Track }
+import ./units { Yen }
 
 fn section_hex(bytes: [u8], section: Section) -> Text {
   extent = image.open(bytes).extent(section)
@@ -34,4 +36,76 @@ test "the format, worked by hand" {
   expect section_hex(bytes, :bands) == "00000000010000000300000002000000"
   expect section_hex(bytes, :junction_stations) == "00000100"
   expect section_hex(bytes, :names) == "410a420a430a"
+}
+
+data PlainBlock { tile: Size, mask: u64, fares: List<u32> }
+
+// Looks at every trip of every tile.
+fn plain_blocks(table: FareTable, railway: Railway, tariff: Tariff) -> List<PlainBlock> {
+  count = table.names.size
+  by_slot = List.filled_by(count, station => station).sorted_by(at => railway.labels[at].slot)
+  distances = List.filled_by(count, origin => railway.distances_from(origin))
+  var blocks = List<PlainBlock>(), tile = 0
+  for origins in by_slot.chunks(8) {
+    for destinations in by_slot.chunks(8) {
+      var block = PlainBlock { tile, mask: 0, fares: [] }
+      for row, from in origins {
+        for column, to in destinations {
+          (fare, distance) = (table.rows[from][to], distances[from][to])
+          band = tariff.bands.last_where(band => band.start <= distance)
+          if distance != no_route and band?.fare == fare { continue }
+          block.mask |= u64(1) << (8 * row + column)
+          block.fares.push(fare)
+        }
+      }
+
+      if block.mask != 0 { blocks.push(block) }
+      tile += 1
+    }
+  }
+
+  blocks
+}
+
+fn expect_plain_blocks(table: FareTable, map: [Track]) {
+  packed = samples.packed(table, map)
+  blocks = plain_blocks(table, packed.railway, packed.tariff)
+  fares = Set.of(blocks.flat_map(block => block.fares)).keys().sorted()
+  var records = List<u8>(), bits = low_bits.Writer.new()
+  for block in blocks {
+    codes = block.fares.map(fare => fares.partition_point(other => other < fare))
+    lowest = codes.min() else panic("no block is empty")
+    width = u64((codes.max() else panic("no block is empty")) - lowest).bit_width()
+    records.put_le64(block.mask)
+    records.put_le64(u64((bits.bytes().size << 29) + (width << 24) + lowest))
+    for code in codes { bits.put(code - lowest, width) }
+    bits.align()
+  }
+
+  bytes = encode(packed)
+  index = rank_writer.encode(blocks.map(block => block.tile), table.names.size.ceil_div(8).pow(2))
+  expect section_hex(bytes, :tile_index) == codec.hex(index)
+  expect section_hex(bytes, :blocks) == codec.hex(records)
+  expect section_hex(bytes, :codes) == codec.hex(bits.finish())
+  expect section_hex(bytes, :special_fares)
+    == codec.hex(fares.flat_map(fare => copy fare.le_bytes()[..]))
+}
+
+test "a small table's blocks are those of a plain search" (
+  links: List<Link>,
+  specials: List<Special>,
+) {
+  map = samples.tracks_of(links)
+  expect_plain_blocks(samples.table_of(map, specials), map)
+}
+
+test "so are an invented railway's, with odd fares on either side of 16 bits" {
+  set_time_limit(120s)
+  seed = each(1, 2, 3)
+  var (table, map) = samples.invented(50 * seed, seed)
+  expect_plain_blocks(table, map)
+
+  var rng = random.new(seed)
+  for edit row in table.rows { row[rng.below(row.size)] = Yen(65_530 + rng.below(12)) }
+  expect_plain_blocks(table, map)
 }

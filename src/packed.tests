@@ -1,6 +1,5 @@
 import random
 import sim
-import ./invent { Invention }
 import ./labels { no_route }
 import ./samples { FareTable, Link, Special }
 import ./tracks { Track }
@@ -47,14 +46,6 @@ fn expect_same_as_plain(table: FareTable, map: [Track], seed: Int) {
   }
 }
 
-fn invented(count: Size, seed: Int) -> (FareTable, List<Track>) {
-  railway = Invention.new(count, seed)
-  var text = List<u8>()
-  railway.write_fares_csv(line => text.extend(line))
-  table = samples.parse(text)
-  (table, tracks.parse(railway.map_csv(), table.names))
-}
-
 test "a small table keeps its fares, with the bands that a plain tally gives" (
   links: List<Link>,
   specials: List<Special>,
@@ -67,7 +58,7 @@ test "a small table keeps its fares, with the bands that a plain tally gives" (
 test "so does one with enough rows to guess from, however good the guess is" (seed: Int) {
   set_time_limit(120s)
   var rng = random.new(seed)
-  (usual, map) = invented(32 + rng.below(60), seed)
+  (usual, map) = samples.invented(32 + rng.below(60), seed)
   noise = sim.one_of([0.0, 0.05, 0.5, 1.0])
   fare_count = sim.one_of([2, 5, 1 << 24])
   stretch = u32(sim.one_of([0, 1, 1, 1000]))
@@ -85,7 +76,7 @@ test "so does one with enough rows to guess from, however good the guess is" (se
 
 test "so does one that's guessed at twice" {
   set_time_limit(120s)
-  (usual, map) = invented(260, 1)
+  (usual, map) = samples.invented(260, 1)
   var rng = random.new(1)
   table = FareTable {
     names: usual.names,

@@ -1,6 +1,7 @@
 // Small railways for the tests of several modules, and a plain way to measure them.
 import ./exact
 import ./fares
+import ./invent { Invention }
 import ./labels { Railway }
 import ./packed { PackedTable, Packer }
 import ./tracks { Track }
@@ -32,6 +33,14 @@ pub fn packed(table: FareTable, map: [Track]) -> PackedTable {
 }
 
 pub fn image_of(table: FareTable, map: [Track]) -> List<u8> { exact.build(packed(table, map)) }
+
+pub fn invented(count: Size, seed: Int) -> (FareTable, List<Track>) {
+  railway = Invention.new(count, seed)
+  var text = List<u8>()
+  railway.write_fares_csv(line => text.extend(line))
+  table = parse(text)
+  (table, tracks.parse(railway.map_csv(), table.names))
+}
 
 pub const station_count = 12
 

@@ -10,6 +10,14 @@ test "$("$PROGRAM" verify gate.img fares.csv)" = 'All 25,000,000 fares match.'
 size=$(wc -c < gate.img)
 [ "$size" -lt 1300000 ] || { echo "the image has $size bytes"; exit 1; }
 
+# These are the bytes that the plain code wrote, before it was replaced with vector code.
+test "$(cksum < gate.img)" = '1274465084 1246956'
+
+# Other rows come first, so the bands are guessed differently. The table also comes through a pipe.
+{ head -n 1 fares.csv; tail -n +2 fares.csv | sort -r; } |
+  "$PROGRAM" build map.csv /dev/stdin --out sorted.img > /dev/null
+cmp gate.img sorted.img
+
 # verify shares its CSV reader with build, so awk picks out some trips to compare as well.
 awk -F, '
   NR == 1 { split($0, names) }

@@ -24,6 +24,9 @@ expect_exit 0 "$PROGRAM" build map.csv fares.csv --out gate.img
 expect_exit 0 "$PROGRAM" verify gate.img fares.csv
 test "$("$PROGRAM" fare gate.img Aoi Kita) $("$PROGRAM" fare gate.img Kita Aoi)" = '190 180'
 
+# An image in a pipe can't be skimmed, so it's read whole.
+test "$(cat gate.img | "$PROGRAM" fare /dev/stdin Aoi Kita)" = 190
+
 # An input is safe even if the output names it through a link.
 ln -s fares.csv link.csv
 expect_exit 1 "$PROGRAM" build map.csv fares.csv --out link.csv
