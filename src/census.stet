@@ -95,6 +95,6 @@ simd fn has_any_between(distances: [u16], first: u16, last: u16) -> Bool {
 
 fn Census.distance_count(self) -> Size { Int(@longest.max() else 0) + 1 }
 
-fn Census.trips_at(self, distance: Int) -> Int {
+pub fn Census.trips_at(self, distance: Int) -> Int {
   2 * Int(@pairs[distance]) + if distance == 0 { @longest.size } else { 0 }
 }

@@ -1,4 +1,4 @@
-// Makes sure that an image charges exactly what a fare table says, by pricing every trip.
+// Makes sure that an image charges exactly what a fare table says, on every trip.
 import ./encoder
 import ./gate
 import ./image as images { Image }

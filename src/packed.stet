@@ -113,7 +113,17 @@ fn Packer.learn_from_census(edit self, take ruler: Ruler) -> Tariff {
   origins = @census.origins_in_doubt(is_doubtful, edit ruler)
   @tally(origins, edit tallies, distance => is_doubtful[distance])
   tariff = bands.learn(tallies)
-  @repack(origins, Predictor.new(@railway, tariff.steps()))
+  best = Predictor.new(@railway, tariff.steps())
+
+  // The other rows stay as they are, so their fares would change if this weren't so.
+  for distance, is_in_doubt in is_doubtful {
+    if is_in_doubt or @census.trips_at(distance) == 0 { continue }
+    if best.fare_at(u32(distance)) != @predictor.fare_at(u32(distance)) {
+      panic("the best bands charge what was guessed at each settled distance")
+    }
+  }
+
+  @repack(origins, best)
   tariff
 }
 
