@@ -12,9 +12,8 @@ are special fares, kept in compact blocks. [FORMAT.md](FORMAT.md) has all that a
     ./faregate fare gate.img Akabashi Kita-Aodai
     ./faregate explain gate.img Akabashi Kita-Aodai
 
-On four cores, that build takes about a second and 140 MB of memory. It turns 25 million fares
-(125 MB of CSV) into 1.25 MB, with 418 junctions, 46 bands and 921,305 special fares. The last
-command prints:
+That build takes about 50 ms and 8 MB of memory. It turns 25 million fares (125 MB of CSV) into
+1.25 MB, with 418 junctions, 46 bands and 921,305 special fares. The last command prints:
 
     Akabashi to Kita-Aodai costs ¥5,540, in 7 reads.
 
@@ -48,19 +47,41 @@ have nothing to do with distance stay exact, but don't shrink. The exit code is 
 an input, a damaged image, an unknown station or a fare that differs, and 2 for a wrong command line
 or a file that can't be read or written.
 
+## Speed
+On `invent --stations 9000`, which has 81 million fares in 417 MB of CSV, with the files cached:
+
+| | Time | Without AVX-512 | Memory |
+|-|-|-|-|
+| `build` | 0.14 s | 0.38 s | 17 MB |
+| `verify` | 0.09 s | 0.32 s | 9 MB |
+| `fare`, 1,000 runs | 0.6 s | 0.8 s | 1 MB |
+
+It uses one core on purpose. A Stet program that has any parallel loop takes 0.2 ms longer to start,
+and on this load that costs more than four cores save. Tables take longer if their fares are quoted
+or have eight digits, if routes may pass 6,500 km, or if most fares don't follow distance.
+
 ## What's proved, checked and tested
 **Proved:**
 - No lookup makes more than 10 reads, whatever the image holds.
 - Once a lookup finds a special fare, that's its answer, and it uses a band only after finding none.
-- An image opens only if its checksum is right, and no bytes can crash the code that opens it or
-  the lookup, which always ends and allocates no memory.
+- An image that's loaded whole opens only if its checksum is right.
+- No bytes can crash the code that opens an image, the code with which `fare` skims one, or the
+  lookup. The lookup always ends and allocates no memory.
 
-**Checked on every build:** each fare that the gate's lookup reads from the new image equals the
-table's, in both directions, and the station names match. It's proved that this check covers every
-trip, and that `build` saves only bytes that have passed it. If it ever failed, the build would
-panic and save nothing.
+**Checked on every build:** the new image has the table's station names, and charges the table's
+fare for each trip, in both directions. The check compares the image's distances, bands and special
+fares with those of the table, as it was packed in memory while it was read. It's proved that `build`
+saves only bytes that have passed it. If it ever failed, the build would panic and save nothing.
+`verify` compares an image with the CSV file itself.
 
-**Only tested:** reading the CSV files and finding a station by name; that the check does pass
-(on generated railways, at the largest fare and distance, and on 5,000 stations); that labels give
-the shortest distances and that the bands are the best; the format's bytes; explanations; and that a
-failed or interrupted build leaves the old image and the inputs alone.
+**Only tested:**
+- That the check and `verify`, which work on whole rows, agree with the gate's lookup on every trip.
+- That packing the table loses no fare.
+- That `fare`, which skims an image and doesn't load it, refuses a damaged one and gives the same
+  fare.
+- Reading the CSV files, and finding a station by name.
+- That the check does pass: on generated railways, at the largest fare and distance, and on 5,000
+  stations.
+- That labels give the shortest distances, and that the bands are the best.
+- The format's bytes, and explanations.
+- That a failed or interrupted build leaves the old image and the inputs alone.
