@@ -41,6 +41,9 @@ Invent is cli.Cli { out as "--out FOLDER" }
 // The command understood its files, and can't do what was asked.
 type Refusal { message: Text }
 
+// No other command changes a file.
+claim never uses files except [files.read, build, write_invention]
+
 fn main() -> u8 {
   command = cli.read<Command>("faregate") catch e { return cli.report(e) }
   run(command) catch e {
@@ -70,6 +73,18 @@ fn build(map_file: cli.File, fares_file: cli.File, options: Build) {
       any exact.build(checked) returned bytes { checked == table and saved == bytes }
     }
   }
+
+  // The only write is one atomic save, to a path that was found to be neither of the inputs.
+  claim never uses files except [files.read, io.save]
+  claim io.save.calls.size <= 1
+  claim before io.save(path, _, durable) {
+    path == options.out.path()
+      and durable
+      and io.is_same_file(path, map_file.path()) returned false
+      and io.is_same_file(path, fares_file.path()) returned false
+  }
+
+  claim if succeeds { io.save returned _ }
 
   out = options.out.path()
   if io.is_same_file(out, map_file.path()) or io.is_same_file(out, fares_file.path()) {

@@ -29,8 +29,11 @@ test "$(cat gate.img | "$PROGRAM" fare /dev/stdin Aoi Kita)" = 190
 
 # An input is safe even if the output names it through a link.
 ln -s fares.csv link.csv
-expect_exit 1 "$PROGRAM" build map.csv fares.csv --out link.csv
-expect_text err 'would overwrite an input'
+ln map.csv hard-link.csv
+for link in link.csv hard-link.csv; do
+  expect_exit 1 "$PROGRAM" build map.csv fares.csv --out "$link"
+  expect_text err 'would overwrite an input'
+done
 
 expect_exit 2 "$PROGRAM" fare missing.img Aoi Kita
 expect_text err 'no such file or folder'
