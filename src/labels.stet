@@ -6,18 +6,27 @@
 import ./all_pairs
 import ./layout { End, Label, distance_along_line }
 import ./tracks { Track }
-import ./units { Distance }
+import ./units { Distance, max_stations }
 
 // Stands for the distance between places that no track connects. It's more than any real distance,
 // and leaves room in a u32 to add two of them.
 pub const no_route: u32 = 1 << 30
 
-pub data Railway {
-  labels: List<Label>,  // Indexed by station.
-  junction_stations: List<Size>,
-  junction_distances: List<List<u32>>,
-  longest_between_junctions: u32,  // Leaving out those that have no route.
+pub type Railway {
+  pub readonly labels: List<Label>,  // Indexed by station.
+  pub readonly junction_stations: List<Size>,
+  pub readonly junction_distances: List<List<u32>>,
+  pub readonly longest_between_junctions: u32,  // Leaving out those that have no route.
 }
+  claim @labels.size <= max_stations and @longest_between_junctions < no_route
+  claim @junction_distances.size <= max_stations
+  claim every label in @labels { label.has_junctions_below(@junction_distances.size) }
+  claim every row in @junction_distances { row.size == @junction_distances.size }
+  claim every row in @junction_distances {
+    every distance in row {
+      distance == no_route or distance <= @longest_between_junctions
+    }
+  }
 
 pub fn Railway.new(station_count: Size, tracks: [Track]) -> Railway {
   var survey = Survey.new(station_count, tracks)
@@ -38,11 +47,30 @@ pub fn Railway.of(
   take junction_stations: List<Size>,
   take junction_distances: List<List<u32>>,
 ) -> Railway {
-  longest_between_junctions = junction_distances.map(longest_route).max() else 0
+  require labels.size <= max_stations, junction_distances.size <= max_stations
+  require labels.all(label => label.has_junctions_below(junction_distances.size))
+  require junction_distances.all(row => row.size == junction_distances.size)
+  claim result.labels == labels and result.junction_distances == junction_distances
+
+  var longest_between_junctions = u32(0)
+  for junction, row in junction_distances {
+    invariant every earlier in 0..junction {
+      every distance in junction_distances[earlier] {
+        distance == no_route or distance <= longest_between_junctions
+      }
+    }
+
+    longest_between_junctions = max(longest_between_junctions, longest_route(row))
+  }
+
+  if longest_between_junctions >= no_route { panic("no distance is above `no_route`") }
   Railway { labels, junction_stations, junction_distances, longest_between_junctions }
 }
 
 simd fn longest_route(distances: [u32]) -> u32 {
+  claim every distance in distances { distance == no_route or distance <= result }
+  claim if distances.all(distance => distance <= no_route) { result < no_route }
+
   var longest = u32(0)
   for distance in distances {
     longest = max(longest, if distance == no_route { 0 } else { distance })
@@ -51,8 +79,42 @@ simd fn longest_route(distances: [u32]) -> u32 {
   longest
 }
 
-// Returns the shortest distance from the origin to each station, or `no_route`.
+// The shortest distance between two stations, or `no_route`.
+pub spec fn Railway.distance(self, from: Int, to: Int) -> Int {
+  require 0 <= from < @labels.size, 0 <= to < @labels.size
+  claim 0 <= result <= no_route
+
+  (start, end) = (@labels[from], @labels[to])
+  direct = if start.line == end.line { Int(distance_along_line(start, end)) } else { Int(no_route) }
+  min(@distance_by_junctions(from, to), direct)
+}
+
+pub spec fn Railway.distance_by_junctions(self, from: Int, to: Int) -> Int {
+  require 0 <= from < @labels.size, 0 <= to < @labels.size
+
+  start = @labels[from]
+  min(
+    start.first.distance + @distance_from_junction(start.first.junction, to),
+    start.second.distance + @distance_from_junction(start.second.junction, to),
+  )
+}
+
+pub spec fn Railway.distance_from_junction(self, junction: Int, to: Int) -> Int {
+  require 0 <= junction < @junction_distances.size, 0 <= to < @labels.size
+  claim result >= 0
+
+  (row, end) = (@junction_distances[junction], @labels[to])
+  min(
+    Int(row[end.first.junction]) + end.first.distance,
+    Int(row[end.second.junction]) + end.second.distance,
+  )
+}
+
 pub fn Railway.distances_from(self, origin: Size) -> List<u32> {
+  require origin < @labels.size
+  claim result.size == @labels.size
+  claim every to, distance in result { distance == @distance(origin, to) }
+
   from = @labels[origin]
   by_first = @junction_distances[from.first.junction]
   by_second = @junction_distances[from.second.junction]
@@ -73,6 +135,17 @@ pub fn Railway.distances_from(self, origin: Size) -> List<u32> {
 
 // Returns none unless each slot has one station.
 pub fn stations_by_slot(labels: [Label]) -> List<u16>? {
+  require labels.size <= max_stations
+  claim if result is some(stations) {
+    stations.size == labels.size
+      and (every slot, station in stations {
+        station < labels.size and labels[station].slot == slot
+      })
+      and every station, label in labels {
+        label.slot < stations.size and stations[label.slot] == station
+      }
+  }
+
   var stations = List.filled(labels.size, u16(0))
   for station, label in labels {
     if label.slot >= stations.size { return none }
@@ -80,7 +153,11 @@ pub fn stations_by_slot(labels: [Label]) -> List<u16>? {
   }
 
   for slot, station in stations {
-    if labels[station].slot != slot { return none }
+    if labels.get(station)?.slot != u16(slot) { return none }
+  }
+
+  for station, label in labels {
+    if stations.get(label.slot) != u16(station) { return none }
   }
 
   stations

@@ -48,6 +48,10 @@ pub data Label {
   second: End,
 }
 
+pub fn Label.has_junctions_below(self, count: Int) -> Bool {
+  @first.junction < count and @second.junction < count
+}
+
 pub fn distance_along_line(a: Label, b: Label) -> Distance {
   max(a.first.distance, b.first.distance) - min(a.first.distance, b.first.distance)
 }

@@ -3,19 +3,15 @@
 // A route leaves the origin's line by one of its two junctions. So the ruler keeps the distances
 // from those to every station, and the next origin on the same line only has to add its own.
 import cpu/simd512
-import ./labels { Railway }
+import ./labels { Railway, no_route }
 import ./layout { Label, distance_along_line }
+import ./units { max_stations }
 import ./vectors { Words32, padded, words_by }
 
 // Stands for `no_route`. Sums stop at it, so it stays what it is.
 pub const unreachable: u16 = 0xffff
 
 const group_size = 32
-
-// The labels of 32 stations. Their junctions are listed in `Ruler.sources`, from `first_source` on.
-// A word of `sources` has the position there of a station's first junction, and above it the
-// second's.
-data Group { first_source: Size, sources: Words32, to_first: Words32, to_second: Words32 }
 
 // The distances from a junction to every station.
 data Reach { junction: u16?, distances: List<u16> }
@@ -25,50 +21,241 @@ pub type Ruler {
   pub readonly distances: List<u16>,
   pub readonly longest: u16 = 0,  // No station that has a route is further.
 
-  railway: Frozen<Railway>,
+  pub readonly railway: Frozen<Railway>,
   stations_by_line: List<List<u16>>,
+  spreader: Spreader,
+  reaches: [Reach; 2],
+}
+  claim @distances.size == padded(@railway.labels.size)
+  claim fits_lanes(@railway)
+  claim lists_lines(@stations_by_line, @railway.labels, @railway.labels.size)
+  claim @spreader.is_for(@railway)
+  claim @reaches[0].is_right(@railway) and @reaches[1].is_right(@railway)
+
+// No real distance can be mistaken for `unreachable`.
+pub spec fn fits_lanes(railway: Railway) -> Bool {
+  every from in 0..railway.labels.size {
+    every to in 0..railway.labels.size {
+      railway.distance(from, to) < unreachable or railway.distance(from, to) == no_route
+    }
+  }
+}
+
+spec fn Reach.is_right(self, railway: Railway) -> Bool {
+  @distances.size == padded(railway.labels.size)
+    and if @junction is some(junction) {
+      junction < railway.junction_distances.size and every to in 0..railway.labels.size {
+        @distances[to] == min(railway.distance_from_junction(junction, to), unreachable)
+      }
+    }
+}
+
+// Returns none if some route might be too long for 16 bits, which is over 6,500 km.
+pub fn Ruler.new(railway: Frozen<Railway>) -> Ruler? {
+  claim if result is some(ruler) { ruler.railway == railway }
+  claim never panics
+
+  leg = longest_leg(railway.labels)
+  if Int(railway.longest_between_junctions) + 2 * Int(leg) >= unreachable { return none }
+  prove every from in 0..railway.labels.size {
+    every to in 0..railway.labels.size {
+      railway.distance(from, to) < unreachable or railway.distance(from, to) == no_route
+    }
+  } by {
+    bound_distance(railway, leg, from, to)
+  }
+
+  size = padded(railway.labels.size)
+  nowhere = Reach { junction: none, distances: List.filled(size, unreachable) }
+  Ruler {
+    distances: List.filled(size, unreachable),
+    railway,
+    stations_by_line: stations_by_line(railway.labels),
+    spreader: Spreader.new(railway),
+    reaches: [nowhere, nowhere],
+  }
+}
+
+proof fn bound_distance(railway: Railway, leg: Int, from: Int, to: Int) {
+  require 0 <= from < railway.labels.size, 0 <= to < railway.labels.size
+  require every label in railway.labels {
+    label.first.distance <= leg and label.second.distance <= leg
+  }
+
+  claim railway.distance(from, to) <= railway.longest_between_junctions + 2 * leg
+    or railway.distance(from, to) == no_route
+}
+
+fn longest_leg(labels: [Label]) -> u32 {
+  claim every label in labels {
+    label.first.distance <= result and label.second.distance <= result
+  }
+
+  var longest = u32(0)
+  for label in labels {
+    longest = max(longest, max(label.first.distance, label.second.distance))
+  }
+
+  longest
+}
+
+// Each of the first stations is listed under its own line, and no station under another.
+spec fn lists_lines(lines: [List<u16>], labels: [Label], count: Int) -> Bool {
+  require count <= labels.size <= max_stations
+
+  (every station in 0..count {
+    labels[station].line < lines.size and lines[labels[station].line].has(u16(station))
+  })
+    and every line, stations in lines {
+      every station in stations { station < labels.size and labels[station].line == line }
+    }
+}
+
+fn stations_by_line(labels: [Label]) -> List<List<u16>> {
+  require labels.size <= max_stations
+  claim lists_lines(result, labels, labels.size)
+
+  var lines = List<List<u16>>()
+  for station, label in labels {
+    invariant lists_lines(lines, labels, station)
+
+    lines.grow_to(max(lines.size, Int(label.line) + 1), [])
+    prove lists_lines(lines, labels, station)
+    lines[label.line].push(u16(station))
+  }
+
+  lines
+}
+
+// Sets `distances` to those from the origin.
+pub fn Ruler.measure(edit self, origin: Size) {
+  require origin < @railway.labels.size
+  claim @railway == old @railway
+  claim never panics
+  claim every to in 0..@railway.labels.size {
+    @distances[to] == min(@railway.distance(origin, to), unreachable)
+  }
+
+  from = @railway.labels[origin]
+  if @reaches[1].junction == from.first.junction or @reaches[0].junction == from.second.junction {
+    if @reaches[0].junction != from.first.junction { @reaches.swap(0, 1) }
+  }
+
+  (first_leg, second_leg) = (narrowed(from.first.distance), narrowed(from.second.distance))
+  @spreader.reach_from(@railway, from.first.junction, edit @reaches[0])
+  second = Int(from.first.junction != from.second.junction)
+  @spreader.reach_from(@railway, from.second.junction, edit @reaches[second])
+  by_first = @reaches[0].distances[..]
+  by_second = @reaches[second].distances[..]
+  @longest = shorter_ways(by_first, first_leg, by_second, second_leg, edit @distances)
+  shorten_along_line(@railway, origin, @stations_by_line[from.line], edit @distances)
+}
+
+// Turns the distances by way of junctions into the shortest, given the stations on the origin's
+// line.
+fn shorten_along_line(railway: Railway, origin: Size, line: [u16], edit distances: [u16]) {
+  require origin < railway.labels.size <= distances.size
+  proved require every to in line {
+    to < railway.labels.size and railway.labels[to].line == railway.labels[origin].line
+  }
+
+  proved require every to, label in railway.labels {
+    if label.line == railway.labels[origin].line { line.has(u16(to)) }
+  }
+
+  proved require every to in 0..railway.labels.size {
+    distances[to] == min(railway.distance_by_junctions(origin, to), unreachable)
+  }
+
+  claim every to in 0..railway.labels.size {
+    distances[to] == min(railway.distance(origin, to), unreachable)
+  }
+
+  for at, station in line {
+    invariant every to in 0..railway.labels.size {
+      distances[to] == min(railway.distance(origin, to), unreachable)
+        or (distances[to] == (old distances)[to] and not line[..at].has(u16(to)))
+    }
+
+    direct = narrowed(distance_along_line(railway.labels[origin], railway.labels[station]))
+    distances[station] = min(distances[station], direct)
+  }
+}
+
+inline fn narrowed(distance: u32) -> u16 { u16(min(distance, unreachable)) }
+
+// Works out reaches.
+data Spreader {
   groups: List<Group>,
   sources: List<u16>,
-  reaches: [Reach; 2],
 
   // These are only used while a reach is worked out.
   to_junctions: List<u16>,
   to_sources: List<u16>,
 }
 
-// Returns none if some route might be too long for 16 bits, which is over 6,500 km.
-pub fn Ruler.new(railway: Frozen<Railway>) -> Ruler? {
-  longest_leg = railway.labels.map(label => max(label.first.distance, label.second.distance)).max()
-  if railway.longest_between_junctions + 2 * (longest_leg else 0) >= unreachable { return none }
+// The labels of 32 stations. Their junctions are listed in `Spreader.sources`, from `first_source`
+// on. A word of `sources` has the position there of a station's first junction, and above it the
+// second's.
+data Group { first_source: Size, sources: Words32, to_first: Words32, to_second: Words32 }
 
-  var stations_by_line = List<List<u16>>()
-  for station, label in railway.labels {
-    stations_by_line.grow_to(max(stations_by_line.size, Int(label.line) + 1), [])
-    stations_by_line[label.line].push(u16(station))
-  }
+spec fn Group.has_label(self, lane: Int, label: Label, sources: [u16]) -> Bool {
+  require 0 <= lane < group_size
 
-  size = padded(railway.labels.size)
+  (first, second) = (@sources[lane] % 64, (@sources[lane] / 256) % 64)
+  @first_source + first < sources.size
+    and @first_source + second < sources.size
+    and sources[@first_source + first] == label.first.junction
+    and sources[@first_source + second] == label.second.junction
+    and @to_first[lane] == narrowed(label.first.distance)
+    and @to_second[lane] == narrowed(label.second.distance)
+}
+
+spec fn Spreader.is_for(self, railway: Railway) -> Bool {
+  @groups.size * group_size == padded(railway.labels.size)
+    and @to_junctions.size == railway.junction_distances.size
+    and @to_sources.size == @sources.size + 2 * group_size
+    and (every source in @sources { source < @to_junctions.size })
+    and (every group in @groups { group.first_source <= @sources.size })
+    and every station, label in railway.labels {
+      @groups[station / group_size].has_label(station % group_size, label, @sources)
+    }
+}
+
+fn Spreader.new(railway: Railway) -> Spreader {
+  claim result.is_for(railway)
+
   var groups = List<Group>(), sources = List<u16>()
-  for start in 0..size by group_size {
-    members = railway.labels[min(start, railway.labels.size)..].first_items(group_size)
+  for number in 0..padded(railway.labels.size) / group_size {
+    invariant groups.size == number
+    invariant every source in sources { source < railway.junction_distances.size }
+    invariant every group in groups { group.first_source <= sources.size }
+    invariant every station in 0..min(number * group_size, railway.labels.size) {
+      groups[station / group_size].has_label(station % group_size, railway.labels[station], sources)
+    }
+
+    start = min(number * group_size, railway.labels.size)
+    members = railway.labels[start..min(start + group_size, railway.labels.size)]
     groups.push(Group.of(members, edit sources))
   }
 
-  nowhere = Reach { junction: none, distances: List.filled(size, unreachable) }
-  Ruler {
-    distances: List.filled(size, unreachable),
-    railway,
-    stations_by_line,
+  Spreader {
     groups,
     to_junctions: List.filled(railway.junction_distances.size, 0),
     to_sources: List.filled(sources.size + 2 * group_size, unreachable),
     sources,
-    reaches: [nowhere, nowhere],
   }
 }
 
 // Adds the group's junctions to `sources`. Neighbors share theirs, so there are usually only a few.
 fn Group.of(labels: [Label], edit sources: List<u16>) -> Group {
+  require labels.size <= group_size
+  claim (old sources).is_prefix_of(sources) and result.first_source == old sources.size
+  claim every lane, label in labels { result.has_label(lane, label, sources) }
+  claim every at in old sources.size..sources.size {
+    any label in labels { not label.has_junctions_below(sources[at]) }
+  }
+
   far = [unreachable; group_size]
   var group = Group {
     first_source: sources.size,
@@ -78,60 +265,57 @@ fn Group.of(labels: [Label], edit sources: List<u16>) -> Group {
   }
 
   for lane, label in labels {
+    invariant (old sources).is_prefix_of(sources) and group.first_source == old sources.size
+    invariant sources.size <= group.first_source + 2 * lane
+    invariant every earlier in 0..lane { group.has_label(earlier, labels[earlier], sources) }
+    invariant every at in old sources.size..sources.size {
+      any other in labels { not other.has_junctions_below(sources[at]) }
+    }
+
     first = position_in(edit sources, group.first_source, label.first.junction)
     second = position_in(edit sources, group.first_source, label.second.junction)
-    group.sources[lane] = u16(first) | (u16(second) << 8)
-    group.to_first[lane] = u16(label.first.distance)
-    group.to_second[lane] = u16(label.second.distance)
+    group.sources[lane] = u16(first + 256 * second)
+    group.to_first[lane] = narrowed(label.first.distance)
+    group.to_second[lane] = narrowed(label.second.distance)
   }
 
   group
 }
 
-fn position_in(edit sources: List<u16>, start: Size, junction: u16) -> Int {
+fn position_in(edit sources: List<u16>, start: Size, junction: u16) -> Size {
+  require start <= sources.size
+  claim sources == old sources or sources == old sources + [junction]
+  claim start + result < sources.size and sources[start + result] == junction
+
   if sources[start..].find_last(junction) is some(position) { return position }
   sources.push(junction)
   sources.size - 1 - start
 }
 
-// Sets `distances` to those from the origin.
-pub fn Ruler.measure(edit self, origin: Size) {
-  from = @railway.labels[origin]
-  if @reaches[1].junction == from.first.junction or @reaches[0].junction == from.second.junction {
-    if @reaches[0].junction != from.first.junction { @reaches.swap(0, 1) }
-  }
+fn Spreader.reach_from(edit self, railway: Railway, junction: u16, edit reach: Reach) {
+  require junction < railway.junction_distances.size
+  proved require @is_for(railway) and reach.is_right(railway)
+  claim @is_for(railway) and reach.is_right(railway) and reach.junction == junction
 
-  (first_leg, second_leg) = (u16(from.first.distance), u16(from.second.distance))
-  @reach_from(0, from.first.junction)
-  second = Int(from.first.junction != from.second.junction)
-  @reach_from(second, from.second.junction)
-  by_first = @reaches[0].distances[..]
-  by_second = @reaches[second].distances[..]
-  @longest = shorter_ways(by_first, first_leg, by_second, second_leg, edit @distances)
-
-  for station in @stations_by_line[from.line] {
-    direct = u16(distance_along_line(from, @railway.labels[station]))
-    @distances[station] = min(@distances[station], direct)
-  }
+  if reach.junction == junction { return }
+  narrow(railway.junction_distances[junction], edit @to_junctions)
+  pick(@to_junctions, @sources, edit @to_sources)
+  spread(@groups, @to_sources, edit reach.distances)
+  reach.junction = junction
 }
 
-fn Ruler.reach_from(edit self, index: Size, junction: u16) {
-  if @reaches[index].junction == junction { return }
-  narrow(@railway.junction_distances[junction], edit @to_junctions)
-  pick(@to_junctions, @sources, edit @to_sources[..@sources.size])
-  spread(@groups, @to_sources, edit @reaches[index].distances)
-  @reaches[index].junction = junction
-}
-
-simd fn narrow(distances: [u32], edit narrowed: [u16]) {
-  require narrowed.size == distances.size
+simd fn narrow(distances: [u32], edit out: [u16]) {
+  require out.size == distances.size
+  claim every at, distance in distances { out[at] == narrowed(distance) }
 
   simd512.enable()
-  for at, distance in distances { narrowed[at] = u16(min(distance, unreachable)) }
+  for at, distance in distances { out[at] = narrowed(distance) }
 }
 
 fn pick(to_junctions: [u16], sources: [u16], edit to_sources: [u16]) {
-  require to_sources.size == sources.size
+  require to_sources.size >= sources.size
+  proved require every source in sources { source < to_junctions.size }
+  claim every at, source in sources { to_sources[at] == to_junctions[source] }
 
   for at, source in sources { to_sources[at] = to_junctions[source] }
 }
@@ -139,21 +323,46 @@ fn pick(to_junctions: [u16], sources: [u16], edit to_sources: [u16]) {
 // Turns the distances to each group's junctions into those to its stations.
 simd fn spread(groups: [Group], to_sources: [u16], edit distances: [u16]) {
   require distances.size == groups.size * group_size
+  proved require every group in groups { group.first_source + 2 * group_size <= to_sources.size }
+  claim every to, distance in distances {
+    distance == groups[to / group_size].distance(to % group_size, to_sources)
+  }
 
   for number, group in groups {
-    window = to_sources[group.first_source..group.first_source + 2 * group_size]
-    (low, high) = (words_by(k => window[k]), words_by(k => window[group_size + k]))
-    by_first = simd512.permute2_u16x32(low, high, group.sources)
-    by_second = simd512.permute2_u16x32(low, high, words_by(k => group.sources[k] >> 8))
-    shortest = words_by(k => {
-      min(
-        by_first[k].saturating_add(group.to_first[k]),
-        by_second[k].saturating_add(group.to_second[k]),
-      )
-    })
+    invariant every to in 0..number * group_size {
+      distances[to] == groups[to / group_size].distance(to % group_size, to_sources)
+    }
 
-    for k in 0..group_size { distances[number * group_size + k] = shortest[k] }
+    shortest = group.distances(to_sources)
+    for k in 0..group_size {
+      invariant every to in 0..number * group_size + k {
+        distances[to] == groups[to / group_size].distance(to % group_size, to_sources)
+      }
+
+      distances[number * group_size + k] = shortest[k]
+    }
   }
+}
+
+spec fn Group.distance(self, lane: Int, to_sources: [u16]) -> Int {
+  require 0 <= lane < group_size, @first_source + 2 * group_size <= to_sources.size
+
+  by_first = Int(to_sources[@first_source + @sources[lane] % 64]) + @to_first[lane]
+  by_second = Int(to_sources[@first_source + (@sources[lane] / 256) % 64]) + @to_second[lane]
+  min(min(by_first, by_second), unreachable)
+}
+
+inline fn Group.distances(self, to_sources: [u16]) -> Words32 {
+  require @first_source + 2 * group_size <= to_sources.size
+  claim every lane in 0..group_size { result[lane] == @distance(lane, to_sources) }
+
+  window = to_sources[@first_source..@first_source + 2 * group_size]
+  (low, high) = (words_by(k => window[k]), words_by(k => window[group_size + k]))
+  by_first = simd512.permute2_u16x32(low, high, @sources)
+  by_second = simd512.permute2_u16x32(low, high, words_by(k => @sources[k] >> 8))
+  words_by(k => {
+    min(by_first[k].saturating_add(@to_first[k]), by_second[k].saturating_add(@to_second[k]))
+  })
 }
 
 // Returns the longest that has a route.
@@ -165,6 +374,9 @@ simd fn shorter_ways(
   edit out: [u16],
 ) -> u16 {
   require first.size == out.size, second.size == out.size
+  claim every at, distance in out {
+    distance == min(min(Int(first[at]) + first_leg, Int(second[at]) + second_leg), unreachable)
+  }
 
   simd512.enable()
   var beyond = u16(1)
