@@ -3,9 +3,12 @@ import masks
 import cpu/filters
 import cpu/simd512
 import ./predictor { Predictor }
-import ./vectors { bytes_by }
+import ./vectors { bytes_by, padded }
 
 const group_size = 64
+
+// This many fares are still in the processor's nearest cache when they're used.
+pub const part_size = 1024
 
 // It takes little room: a bit for each station in a group that has any, and usually 16 bits a fare.
 pub type Exceptions {
@@ -69,9 +72,13 @@ pub fn Workspace.fares(self) -> [u32] { @fares[..@count] }
 // Finds the fares that differ from those that are predicted for the origin.
 pub fn Workspace.find(edit self, origin: Size, supplied: [u32], edit predictor: Predictor) {
   (@group_count, @count) = (0, 0)
-  predictor.each_part(origin, (first, predicted) => {
-    @add_part(first, supplied[first..].first_items(predicted.size), predicted)
-  })
+  predictor.start_row(origin)
+  var predicted = [u32(0); part_size]
+  for first in 0..supplied.size by part_size {
+    part = supplied[first..].first_items(part_size)
+    predictor.predict_part(origin, first, edit predicted[..padded(part.size)])
+    @add_part(first, part, predicted)
+  }
 }
 
 // A part starts at a multiple of `group_size`. `predicted` may be longer than it.

@@ -9,6 +9,7 @@ import ./exceptions { Exceptions, Workspace }
 import ./labels { Railway }
 import ./predictor { Predictor }
 import ./ruler { Ruler }
+import ./vectors { padded }
 
 const sample_size = 32
 
@@ -34,18 +35,25 @@ pub fn PackedTable.plain_row(self, origin: Size) -> List<u32> {
 }
 
 // Unpacks a table's rows.
-pub type Rows { specials: [Exceptions], predictor: Predictor, workspace: Workspace }
+pub type Rows {
+  specials: [Exceptions],
+  predictor: Predictor,
+  workspace: Workspace,
+  fares: List<u32>,
+}
 
 pub fn PackedTable.rows(self) -> Rows {
   Rows {
     specials: @specials,
     predictor: Predictor.new(@railway, @tariff.steps()),
     workspace: Workspace.new(@names.size),
+    fares: List.filled(padded(@names.size), 0),
   }
 }
 
 pub fn Rows.from(edit self, origin: Size) -> edit [u32] {
-  edit fares = @predictor.predict(origin)[..@specials.size]
+  @predictor.predict(origin, edit @fares)
+  edit fares = @fares[..@specials.size]
   @workspace.restore(@specials[origin], edit fares)
   fares
 }
@@ -141,9 +149,11 @@ fn Packer.guess_again(edit self) {
 }
 
 fn Packer.tally(edit self, origins: [Size], edit tallies: Tallies, is_wanted: fn(u32) -> Bool) {
+  var fares = List.filled(padded(@rows.size), u32(0))
   for origin in origins {
-    @workspace.restore(@rows[origin], edit @predictor.predict(origin))
-    @predictor.each_trip((distance, fare) => {
+    @predictor.predict(origin, edit fares)
+    @workspace.restore(@rows[origin], edit fares)
+    @predictor.each_trip(fares, (distance, fare) => {
       if is_wanted(distance) { tallies.add(distance, fare, 1) }
     })
   }
@@ -153,10 +163,11 @@ fn Packer.tally(edit self, origins: [Size], edit tallies: Tallies, is_wanted: fn
 // come. The census is left with the misses in these rows alone.
 fn Packer.repack(edit self, origins: [Size], take predictor: Predictor) {
   @census.forget_misses()
+  var fares = List.filled(padded(@rows.size), u32(0))
   for origin in origins {
-    edit fares = @predictor.predict(origin)[..@rows.size]
+    @predictor.predict(origin, edit fares)
     @workspace.restore(@rows[origin], edit fares)
-    @workspace.find(origin, fares, edit predictor)
+    @workspace.find(origin, fares[..@rows.size], edit predictor)
     @rows[origin] = @workspace.pack()
     if predictor.ruler is some(ruler) { @census.add_misses(ruler, @workspace.destinations()) }
   }

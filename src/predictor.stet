@@ -2,7 +2,7 @@
 import cpu/simd512
 import ./labels { Railway, no_route }
 import ./ruler { Ruler, unreachable }
-import ./vectors { Bytes64, bytes_by, padded, words_by }
+import ./vectors { Bytes64, bytes_by, from_bytes, join_bytes, padded, split_bytes, words_by }
 
 // Stands for the fare of a trip that no band covers. It's more than any real fare.
 pub const no_fare: u32 = 0xffff_ffff
@@ -10,96 +10,185 @@ pub const no_fare: u32 = 0xffff_ffff
 // A fare, or `no_fare`, that's charged from this distance up to the next step's.
 pub data Step { start: u32, fare: u32 }
 
-// This many fares are still in the processor's nearest cache when they're used.
-const part_size = 1024
+// The steps are in order from 0. The last has `no_fare`, and so covers trips that have no route.
+pub fn is_staircase(steps: [Step]) -> Bool {
+  steps.size > 0
+    and steps[0].start == 0
+    and steps[steps.size - 1].start <= no_route
+    and steps[steps.size - 1].fare == no_fare
+    and every at in 1..steps.size { steps[at - 1].start <= steps[at].start }
+}
+
+// The fare of the last step that starts at or below the distance.
+pub spec fn step_fare(steps: [Step], distance: Int) -> u32 {
+  decreases steps.size
+
+  last = steps.last() else return no_fare
+  if last.start <= distance { last.fare } else { step_fare(steps[..steps.size - 1], distance) }
+}
+
+// What the steps charge from the origin to each station.
+pub spec fn predicted_row(railway: Railway, steps: [Step], origin: Int) -> [u32] {
+  opaque
+
+  require 0 <= origin < railway.labels.size
+  claim result.size == railway.labels.size
+  claim every to, fare in result { fare == step_fare(steps, railway.distance(origin, to)) }
+
+  range_list(0, railway.labels.size).map(to => step_fare(steps, railway.distance(origin, to)))
+}
 
 pub type Predictor {
-  fares: List<u32>,
-  railway: Frozen<Railway>,
+  pub readonly railway: Frozen<Railway>,
+  pub readonly origin: Size? = none,  // That of the latest row.
   pub readonly ruler: Ruler?,
-  long_distances: List<u32> = [],  // From the latest origin, if there's no ruler.
+  long_distances: List<u32> = [],  // From that origin, if there's no ruler.
   pub readonly steps: List<Step>,
   by_distance: List<u32>,  // The fares at the shorter distances.
   buckets: Buckets?,
 }
+  claim is_staircase(@steps)
+  claim every distance, fare in @by_distance { fare == step_fare(@steps, distance) }
+  claim if @buckets is some(buckets) { buckets.has_steps(@steps) }
+  claim if @ruler is some(ruler) { ruler.railway == @railway }
+  claim if @origin is some(from) {
+    from < @railway.labels.size and match @ruler {
+      some(ruler) => every to in 0..@railway.labels.size {
+        ruler.distances[to] == min(@railway.distance(from, to), unreachable)
+      }
+      none => @long_distances.size == padded(@railway.labels.size)
+        and every to in 0..@railway.labels.size {
+          @long_distances[to] == @railway.distance(from, to)
+        }
+    }
+  }
 
-// The steps are in order from 0. The last has `no_fare`, and so covers trips that have no route.
 pub fn Predictor.new(railway: Frozen<Railway>, take steps: List<Step>) -> Predictor {
-  require steps.first()?.start == 0, steps.last()?.fare == no_fare
+  require is_staircase(steps)
+  claim result.railway == railway and result.steps == steps
+  claim never panics
 
   // It isn't worth listing more distances than there are trips.
   count = railway.labels.size
   var by_distance = List<u32>()
   for index in 1..steps.size {
+    invariant by_distance.size == min(Int(steps[index - 1].start), count * count)
+    invariant every distance, fare in by_distance { fare == step_fare(steps, distance) }
+
     by_distance.grow_to(min(Int(steps[index].start), count * count), steps[index - 1].fare)
+    prove every distance in Int(steps[index - 1].start)..Int(steps[index].start) {
+      step_fare(steps, distance) == steps[index - 1].fare
+    } by {
+      fare_in_step(steps, index - 1, distance)
+    }
   }
 
   Predictor {
-    fares: List.filled(padded(count), no_fare),
     ruler: Ruler.new(railway),
     railway,
-    buckets: Buckets.of(steps),
+    buckets: Buckets.of(steps, by_distance),
     steps,
     by_distance,
   }
 }
 
-// Returns the fares from the origin, padded with `no_fare`. The caller may write over them.
-pub fn Predictor.predict(edit self, origin: Size) -> edit [u32] {
-  @fill_fares(origin)
-  @fares[..]
+proof fn fare_in_step(steps: [Step], number: Int, distance: Int) {
+  require 0 <= number < steps.size, steps[number].start <= distance
+  require number + 1 == steps.size or distance < steps[number + 1].start
+  require every at in 1..steps.size { steps[at - 1].start <= steps[at].start }
+  decreases steps.size
+  claim step_fare(steps, distance) == steps[number].fare
+
+  prove every at in number + 1..steps.size { distance < steps[at].start }
+
+  if number + 1 < steps.size { fare_in_step(steps[..steps.size - 1], number, distance) }
 }
 
-// Passes on the same fares in parts, each with its first destination.
-pub inline fn Predictor.each_part(edit self, origin: Size, handle: fn(Size, [u32])) {
-  if @buckets is some(buckets) and edit @ruler is some(ruler) {
+// Writes the fares from the origin, padded with `no_fare`.
+pub fn Predictor.predict(edit self, origin: Size, edit fares: [u32]) {
+  require origin < @railway.labels.size, fares.size == padded(@railway.labels.size)
+  claim @railway == old @railway and @steps == old @steps
+  claim fares[..@railway.labels.size] == predicted_row(@railway, @steps, origin)
+
+  @start_row(origin)
+  @predict_part(origin, 0, edit fares)
+}
+
+pub fn Predictor.start_row(edit self, origin: Size) {
+  require origin < @railway.labels.size
+  claim @railway == old @railway and @steps == old @steps and @origin == origin
+  claim never panics
+
+  if edit @ruler is some(ruler) {
     ruler.measure(origin)
-    for first in 0..ruler.distances.size by part_size {
-      distances = ruler.distances[first..].first_items(part_size)
-      buckets.look_up(distances, edit @fares[..distances.size])
-      handle(first, @fares[..distances.size])
+  } else {
+    @long_distances = @railway.distances_from(origin)
+    @long_distances.grow_to(padded(@railway.labels.size), no_route)
+  }
+
+  @origin = origin
+}
+
+// Writes some of the fares in the row that was started, from the given destination on.
+pub fn Predictor.predict_part(self, origin: Size, first: Size, edit fares: [u32]) {
+  require @origin == origin,
+    first + fares.size <= padded(@railway.labels.size),
+    fares.size % 64 == 0
+  claim every at in 0..min(fares.size, @railway.labels.size - first) {
+    fares[at] == step_fare(@steps, @railway.distance(origin, first + at))
+  }
+
+  claim never panics
+
+  if @ruler is some(ruler) {
+    distances = ruler.distances[first..first + fares.size]
+    if @buckets is some(buckets) { return buckets.look_up(distances, edit fares) }
+    for at, distance in distances {
+      invariant every done in 0..min(at, @railway.labels.size - first) {
+        fares[done] == step_fare(@steps, @railway.distance(origin, first + done))
+      }
+
+      fares[at] = if distance == unreachable { no_fare } else { @fare_at(distance) }
     }
   } else {
-    handle(0, @predict(origin))
+    for at, distance in @long_distances[first..first + fares.size] {
+      invariant every done in 0..at {
+        fares[done] == step_fare(@steps, @long_distances[first + done])
+      }
+
+      fares[at] = @fare_at(distance)
+    }
   }
 }
 
-pub fn Predictor.fare_at(self, distance: u32) -> u32 { fare_at(distance, @by_distance, @steps) }
+pub inline fn Predictor.fare_at(self, distance: u32) -> u32 {
+  claim result == step_fare(@steps, distance)
+
+  fare_at(distance, @by_distance, @steps)
+}
 
 // Passes on the distance and the fare of each trip in the latest row that has a route.
-pub inline fn Predictor.each_trip(self, handle: fn(u32, u32)) {
+pub inline fn Predictor.each_trip(self, fares: [u32], handle: fn(u32, u32)) {
   if @ruler is some(ruler) {
     for to, distance in ruler.distances {
-      if distance != unreachable { handle(distance, @fares[to]) }
+      if distance != unreachable { handle(distance, fares[to]) }
     }
   } else {
     for to, distance in @long_distances {
-      if distance != no_route { handle(distance, @fares[to]) }
+      if distance != no_route { handle(distance, fares[to]) }
     }
-  }
-}
-
-fn Predictor.fill_fares(edit self, origin: Size) {
-  if edit @ruler is some(ruler) {
-    ruler.measure(origin)
-    if @buckets is some(buckets) { return buckets.look_up(ruler.distances, edit @fares) }
-    for to, distance in ruler.distances {
-      @fares[to] = if distance == unreachable {
-        no_fare
-      } else {
-        fare_at(distance, @by_distance, @steps)
-      }
-    }
-  } else {
-    @fares[@railway.labels.size..].fill(no_fare)
-    @long_distances = @railway.distances_from(origin)
-    for to, distance in @long_distances { @fares[to] = fare_at(distance, @by_distance, @steps) }
   }
 }
 
 inline fn fare_at(distance: u32, by_distance: [u32], steps: [Step]) -> u32 {
-  by_distance.get(distance)
-    else steps[steps.partition_point(step => step.start <= distance) - 1].fare
+  proved require is_staircase(steps)
+  proved require every listed, fare in by_distance { fare == step_fare(steps, listed) }
+  claim result == step_fare(steps, distance)
+
+  if by_distance.get(distance) is some(fare) { return fare }
+  number = steps.partition_point(step => step.start <= distance) - 1
+  proof fare_in_step(steps, number, distance)
+  steps[number].fare
 }
 
 // One instruction looks up 64 bytes in a table of this size.
@@ -118,8 +207,72 @@ type Buckets {
   fare_bytes: [Table; 4],
 }
 
+// What `look_up` works out in each lane.
+fn Buckets.fare_at(self, distance: u16) -> u32 {
+  shifted = min(distance, @last_start) <<% @shift
+  @fare_of_step(@step_at(u8(shifted / 256), u8(shifted % 256)))
+}
+
+inline fn Buckets.step_at(self, bucket: u8, offset: u8) -> u8 {
+  claim result == @step_after(@layers.size, bucket, offset)
+
+  var step = find(@first_steps, bucket)
+  for count, layer in @layers {
+    invariant step == @step_after(count, bucket, offset)
+
+    if offset > find(layer, bucket) { step +%= 1 }
+  }
+
+  step
+}
+
+spec fn Buckets.step_after(self, layer_count: Int, bucket: u8, offset: u8) -> u8 {
+  require 0 <= layer_count <= @layers.size
+  decreases layer_count
+
+  if layer_count == 0 { return find(@first_steps, bucket) }
+  step = @step_after(layer_count - 1, bucket, offset)
+  if offset > find(@layers[layer_count - 1], bucket) { step +% 1 } else { step }
+}
+
+inline fn Buckets.fare_of_step(self, step: u8) -> u32 {
+  from_bytes(
+    find(@fare_bytes[0], step),
+    find(@fare_bytes[1], step),
+    find(@fare_bytes[2], step),
+    find(@fare_bytes[3], step),
+  )
+}
+
+spec fn Buckets.has_steps(self, steps: [Step]) -> Bool {
+  step_fare(steps, unreachable) == step_fare(steps, no_route)
+    and every distance: u16 { @fare_at(distance) == step_fare(steps, distance) }
+}
+
 // Returns none if there are too many steps, or they're too far apart or too close together.
-fn Buckets.of(steps: [Step]) -> Buckets? {
+//
+// Nothing is proved of how the tables are laid out, so they're tried at every distance.
+fn Buckets.of(steps: [Step], by_distance: [u32]) -> Buckets? {
+  proved require is_staircase(steps)
+  proved require every listed, fare in by_distance { fare == step_fare(steps, listed) }
+  claim if result is some(buckets) { buckets.has_steps(steps) }
+
+  buckets = try Buckets.lay_out(steps)
+  for distance in 0..Int(buckets.last_start) + 1 {
+    invariant every tried: u16 {
+      if tried < distance { buckets.fare_at(tried) == step_fare(steps, tried) }
+    }
+
+    if buckets.fare_at(u16(distance)) != fare_at(u32(distance), by_distance, steps) { return none }
+  }
+
+  prove buckets.fare_at(buckets.last_start) == step_fare(steps, buckets.last_start)
+  buckets
+}
+
+fn Buckets.lay_out(steps: [Step]) -> Buckets? {
+  claim if result is some(buckets) { steps.last()?.start == u32(buckets.last_start) }
+
   last_start = (try steps.last()).start
   if steps.size > table_size or last_start >= table_size << 8 { return none }
 
@@ -135,13 +288,15 @@ fn Buckets.of(steps: [Step]) -> Buckets? {
   for number, step in steps {
     for index, byte in step.fare.le_bytes() { buckets.fare_bytes[index][number] = byte }
     shifted = Int(step.start) << shift
+    if shifted >= table_size << 8 { return none }
     buckets.first_steps[shifted.ceil_div(256)..].fill(u8(number))
     if shifted % 256 == 0 { continue }
 
     layer = number - Int(buckets.first_steps[shifted / 256]) - 1
     if layer == most_layers { return none }
     if layer == buckets.layers.size { buckets.layers.push([0xff; table_size]) }
-    buckets.layers[layer][shifted / 256] = u8(shifted % 256 - 1)
+    edit edges = try buckets.layers.get(layer)
+    edges[shifted / 256] = u8(shifted % 256 - 1)
   }
 
   buckets
@@ -149,42 +304,49 @@ fn Buckets.of(steps: [Step]) -> Buckets? {
 
 simd fn Buckets.look_up(self, distances: [u16], edit fares: [u32]) {
   require fares.size == distances.size, distances.size % 64 == 0
+  claim every at, distance in distances { fares[at] == @fare_at(distance) }
 
-  for at in 0..distances.size by 64 {
-    near = bytes_of(words_by(k => min(distances[at + k], @last_start) <<% @shift))
-    far = bytes_of(words_by(k => min(distances[at + 32 + k], @last_start) <<% @shift))
-    offsets = simd512.permute2_u8x64(near, far, bytes_by(k => u8(2 * k)))
-    buckets = simd512.permute2_u8x64(near, far, bytes_by(k => u8(2 * k + 1)))
+  for block in 0..distances.size / 64 {
+    invariant every done in 0..64 * block { fares[done] == @fare_at(distances[done]) }
 
-    var steps = find_all(@first_steps, buckets)
-    for layer in @layers {
-      edges = find_all(layer, buckets)
-      steps = bytes_by(k => if offsets[k] > edges[k] { steps[k] +% 1 } else { steps[k] })
-    }
-
-    (low_a, low_b) = interleave(find_all(@fare_bytes[0], steps), find_all(@fare_bytes[2], steps))
-    (high_a, high_b) = interleave(find_all(@fare_bytes[1], steps), find_all(@fare_bytes[3], steps))
-    (first, second) = interleave(low_a, high_a)
-    (third, fourth) = interleave(low_b, high_b)
-    for k in 0..16 { fares[at + k] = first.load_le32(4 * k) }
-    for k in 0..16 { fares[at + 16 + k] = second.load_le32(4 * k) }
-    for k in 0..16 { fares[at + 32 + k] = third.load_le32(4 * k) }
-    for k in 0..16 { fares[at + 48 + k] = fourth.load_le32(4 * k) }
+    at = 64 * block
+    @look_up_block(distances[at..at + 64], edit fares[at..at + 64])
   }
 }
 
+inline fn Buckets.look_up_block(self, distances: [u16], edit fares: [u32]) {
+  require distances.size == 64, fares.size == 64
+  claim every k in 0..64 { fares[k] == @fare_at(distances[k]) }
+
+  near = words_by(k => min(distances[k], @last_start) <<% @shift)
+  far = words_by(k => min(distances[32 + k], @last_start) <<% @shift)
+  (offsets, buckets) = split_bytes(near, far)
+  steps = @steps_at(buckets, offsets)
+  (a, b) = (find_all(@fare_bytes[0], steps), find_all(@fare_bytes[1], steps))
+  (c, d) = (find_all(@fare_bytes[2], steps), find_all(@fare_bytes[3], steps))
+  join_bytes(a, b, c, d, edit fares)
+}
+
+inline fn Buckets.steps_at(self, buckets: Bytes64, offsets: Bytes64) -> Bytes64 {
+  claim every k in 0..64 {
+    result[k] == @step_after(@layers.size, buckets[k], offsets[k])
+  }
+
+  var steps = find_all(@first_steps, buckets)
+  for count, layer in @layers {
+    invariant every k in 0..64 { steps[k] == @step_after(count, buckets[k], offsets[k]) }
+
+    edges = find_all(layer, buckets)
+    steps = bytes_by(k => if offsets[k] > edges[k] { steps[k] +% 1 } else { steps[k] })
+  }
+
+  steps
+}
+
+inline fn find(table: Table, index: u8) -> u8 { table[index % table_size] }
+
 inline fn find_all(table: Table, indexes: Bytes64) -> Bytes64 {
+  claim every k in 0..64 { result[k] == find(table, indexes[k]) }
+
   simd512.permute2_u8x64(bytes_by(k => table[k]), bytes_by(k => table[64 + k]), indexes)
-}
-
-inline fn bytes_of(words: [u16; 32]) -> Bytes64 {
-  var bytes = [u8(0); 64]
-  for k in 0..32 { bytes.store_le16(2 * k, words[k]) }
-  bytes
-}
-
-// Takes a byte from each in turn.
-inline fn interleave(a: Bytes64, b: Bytes64) -> (Bytes64, Bytes64) {
-  first_half = simd512.permute2_u8x64(a, b, bytes_by(k => u8(k / 2 + k % 2 * 64)))
-  (first_half, simd512.permute2_u8x64(a, b, bytes_by(k => u8(32 + k / 2 + k % 2 * 64))))
 }

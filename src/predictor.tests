@@ -1,4 +1,5 @@
 import random
+import ./exceptions { part_size }
 import ./samples { Link, station_count }
 import ./tracks { Track }
 
@@ -22,15 +23,20 @@ fn expect_plain_fares(count: Size, tracks: [Track], steps: [Step], origins: [Int
   railway = Frozen.of(Railway.new(count, tracks))
   var predictor = Predictor.new(railway, steps)
   for origin in origins {
-    fares = predictor.predict(origin)
+    var fares = List.filled(padded(count), u32(0))
+    predictor.predict(origin, edit fares)
     expect fares[..count] == plain_fares(railway, steps, origin)
     expect fares[count..].all(fare => fare == no_fare)
 
-    var in_parts = List<u32>()
-    predictor.each_part(origin, (first, part) => {
-      expect first == in_parts.size
-      in_parts.extend(part)
-    })
+    var in_parts = List.filled(padded(count), u32(0))
+    predictor.start_row(origin)
+    for first in 0..count by part_size {
+      predictor.predict_part(
+        origin,
+        first,
+        edit in_parts[first..min(first + part_size, fares.size)],
+      )
+    }
 
     expect in_parts[..count] == plain_fares(railway, steps, origin)
   }
@@ -66,10 +72,12 @@ test "every distance is in its step, up to the most that buckets hold" {
   last_start = u32(each(1, 127, 128, 1000, 16_383, 16_384, 32_767))
   starts = [0] + List.filled_by(90, _ => u32(rng.below(last_start))) + [last_start]
   steps = Set.of(starts).keys().sorted().map(start => Step { start, fare: start * 500 })
-  buckets = Buckets.of(steps) else panic("they fit")
+  buckets = Buckets.lay_out(steps) else panic("they fit")
   var fares = List.filled(1 << 16, u32(0))
   buckets.look_up(List.filled_by(1 << 16, distance => u16(distance)), edit fares)
-  for distance, fare in fares { expect fare == fare_at(u32(distance), [], steps) }
+  for distance, fare in fares {
+    expect steps.last_where(step => step.start <= distance)?.fare == fare
+  }
 }
 
 test "a route is measured exactly on either side of the ruler's limit" {
@@ -88,4 +96,10 @@ test "a long row comes in several parts" {
   line = List.filled_by(count - 1, from => Track { from, to: from + 1, length: 3 })
   var rng = random.new(1)
   expect_plain_fares(count, line, any_steps(50, 150, edit rng), [0, 700, count - 1])
+}
+
+// A predictor would still be right without buckets, but it would be slow.
+test "usual steps get buckets" (seed: Int) {
+  var rng = random.new(seed)
+  expect Buckets.of(any_steps(16, 40, edit rng), []) is not none
 }
