@@ -150,7 +150,7 @@ pub spec fn lists(destinations: [u16], stations: [Int]) -> Bool {
 pub fn Workspace.find(edit self, origin: Size, supplied: [u32], edit predictor: Predictor) {
   require origin < supplied.size, supplied.size == @station_count
   require supplied.size == predictor.railway.labels.size
-  claim predictor.railway == old predictor.railway and predictor.steps == old predictor.steps
+  claim predictor.is_like(old predictor) and predictor.origin == origin
   claim @station_count == old @station_count
   claim @holds(supplied, predicted_row(predictor.railway, predictor.steps, origin)) and @can_pack()
   claim never panics

@@ -110,6 +110,37 @@ pub spec fn Railway.distance_from_junction(self, junction: Int, to: Int) -> Int 
   )
 }
 
+pub spec fn Railway.is_two_way(self) -> Bool {
+  every from in 0..@labels.size {
+    @distance(from, from) == 0
+      and every to in 0..@labels.size { @distance(from, to) == @distance(to, from) }
+  }
+}
+
+pub fn Railway.has_symmetric_table(self) -> Bool {
+  claim if result { @is_two_way() }
+
+  for high, row in @junction_distances {
+    invariant every a in 0..high {
+      every b in 0..a { @junction_distances[a][b] == @junction_distances[b][a] }
+    }
+
+    for low in 0..high {
+      invariant every b in 0..low { @junction_distances[high][b] == @junction_distances[b][high] }
+
+      if row[low] != @junction_distances[low][high] { return false }
+    }
+  }
+
+  prove every a in 0..@junction_distances.size {
+    every b in 0..@junction_distances.size {
+      @junction_distances[a][b] == @junction_distances[b][a]
+    }
+  }
+
+  true
+}
+
 pub fn Railway.distances_from(self, origin: Size) -> List<u32> {
   require origin < @labels.size
   claim result.size == @labels.size

@@ -4,10 +4,10 @@
 // rows, and each row is packed against that guess as it comes. A poor guess costs time and memory,
 // but loses nothing, and the rows are packed again once the best bands are known.
 import ./bands { Tallies, Tariff }
-import ./census { Census }
+import ./census { Census, avoids, counts_every_trip }
 import ./exceptions { Exceptions, Workspace }
 import ./labels { Railway }
-import ./predictor { Predictor }
+import ./predictor { Predictor, predicted_row, step_fare }
 import ./ruler { Ruler }
 import ./vectors { padded }
 
@@ -20,10 +20,18 @@ pub type PackedTable {
   pub readonly names: List<Text>,
   pub readonly railway: Frozen<Railway>,
   pub readonly tariff: Tariff,
-  pub readonly specials: List<Exceptions>,  // Indexed by origin.
+  pub readonly specials: List<Exceptions>,            // Indexed by origin.
+  pub readonly supplied: ProofOnly<List<List<u32>>>,  // The rows as they came.
 }
+  // Packing has lost no fare.
+  claim @names.size == @railway.labels.size
+    and @specials.size == @names.size
+    and @supplied.size == @names.size
+  claim every origin, row in @specials {
+    row.are_between(@supplied[origin], predicted_row(@railway, @tariff.steps(), origin))
+  }
 
-// Says what the table holds, with no vectors or caches. It's for claims and tests.
+// Says what the table holds, with no vectors or caches. It's for tests.
 pub fn PackedTable.plain_row(self, origin: Size) -> List<u32> {
   steps = @tariff.steps()
   var fares = @railway.distances_from(origin).map(distance => {
@@ -35,30 +43,34 @@ pub fn PackedTable.plain_row(self, origin: Size) -> List<u32> {
 }
 
 // Unpacks a table's rows.
-pub type Rows {
-  specials: [Exceptions],
-  predictor: Predictor,
-  workspace: Workspace,
-  fares: List<u32>,
-}
+pub type Rows { pub readonly table: read PackedTable, predictor: Predictor, workspace: Workspace }
+  claim @predictor.railway == @table.railway and @predictor.steps == @table.tariff.steps()
 
 pub fn PackedTable.rows(self) -> Rows {
+  claim result.table == self
+
   Rows {
-    specials: @specials,
+    table: self,
     predictor: Predictor.new(@railway, @tariff.steps()),
     workspace: Workspace.new(@names.size),
-    fares: List.filled(padded(@names.size), 0),
   }
 }
 
-pub fn Rows.from(edit self, origin: Size) -> edit [u32] {
-  @predictor.predict(origin, edit @fares)
-  edit fares = @fares[..@specials.size]
-  @workspace.restore(@specials[origin], edit fares)
+pub fn Rows.from(edit self, origin: Size) -> List<u32> {
+  require origin < @table.names.size
+  claim @table == old @table and result == @table.supplied[origin]
+
+  count = @table.names.size
+  var fares = List.filled(padded(count), u32(0))
+  @predictor.predict(origin, edit fares)
+  fares.truncate(count)
+  @workspace.restore(@table.specials[origin], edit fares)
   fares
 }
 
 pub type Packer {
+  pub readonly supplied: ProofOnly<List<List<u32>>>,  // The rows as they came.
+  pub readonly has_row: List<Bool>,
   railway: Frozen<Railway>,
   predictor: Predictor,
   workspace: Workspace,
@@ -67,11 +79,30 @@ pub type Packer {
   origins: List<Size> = [],  // Those of the rows that have come.
   next_guess: Size = sample_size,
 }
+  claim @rows.size == @railway.labels.size
+    and @has_row.size == @rows.size
+    and @supplied.size == @rows.size
+  claim @predictor.railway == @railway and @census.longest.size == @rows.size
+  claim every origin, row in @rows {
+    if @has_row[origin] {
+      row.are_between(@supplied[origin], predicted_row(@railway, @predictor.steps, origin))
+    }
+  }
+  claim every origin, has_come in @has_row {
+    if has_come and @predictor.ruler is not none { @census.has_counted(@railway, origin) }
+  }
+  claim every method except [add_row] {
+    @supplied == old @supplied and @has_row == old @has_row and @railway == old @railway
+  }
 
 pub fn Packer.new(take railway: Railway) -> Packer {
+  claim result.has_row.size == railway.labels.size and not result.has_row.has(true)
+
   count = railway.labels.size
   shared = Frozen.of(railway)
   Packer {
+    supplied: proof_only(range_list(0, count).map(_ => List<u32>())),
+    has_row: List.filled(count, false),
     railway: shared,
     predictor: Predictor.new(shared, Tariff { bands: [], distance_count: 0 }.steps()),
     workspace: Workspace.new(count),
@@ -82,57 +113,103 @@ pub fn Packer.new(take railway: Railway) -> Packer {
 
 // Takes each origin once, in any order. No fare may be above `max_yen`.
 pub fn Packer.add_row(edit self, origin: Size, fares: [u32]) {
-  require fares.size == @rows.size
+  require fares.size == @rows.size, origin < @rows.size
+  claim @supplied == (old @supplied).with_item_at(origin, fares)
+  claim @has_row == (old @has_row).with_item_at(origin, true)
 
   @workspace.find(origin, fares, edit @predictor)
   @rows[origin] = @workspace.pack()
+  prove @rows[origin].are_between(fares, predicted_row(@railway, @predictor.steps, origin))
   if @predictor.ruler is some(ruler) {
     @census.add_trips(origin, ruler)
     @census.add_misses(ruler, @workspace.destinations())
   }
 
+  @supplied = proof_only(@supplied.with_item_at(origin, fares))
+  @has_row[origin] = true
   @origins.push(origin)
   if @origins.size == @next_guess { @guess_again() }
 }
 
 pub fn Packer.finish(take self, take names: List<Text>) -> PackedTable {
-  require @origins.size == @rows.size, names.size == @rows.size
+  require names.size == @rows.size
+  claim result.names == names and result.supplied == @supplied
 
+  if @has_row.has(false) { panic("every row has come") }
   tariff = match @predictor.ruler {
     some(ruler) => @learn_from_census(ruler)
     none => @learn_from_every_trip()
   }
 
-  PackedTable { names, railway: @railway, tariff, specials: take @rows }
+  PackedTable { names, railway: @railway, tariff, supplied: @supplied, specials: take @rows }
 }
 
 fn Packer.learn_from_every_trip(edit self) -> Tariff {
+  claim @predictor.steps == result.steps()
+
   var tallies = Tallies.new()
-  all = List.filled_by(@rows.size, origin => Size(origin))
-  @tally(all, edit tallies, _ => true)
+  @tally(List.filled_by(@rows.size, origin => Size(origin)), edit tallies, _ => true)
   tariff = bands.learn(tallies)
-  @repack(all, Predictor.new(@railway, tariff.steps()))
+  @repack(@has_row, Predictor.new(@railway, tariff.steps()))
   tariff
 }
 
 // The best bands can differ from the guess only at the doubtful distances, which few rows have.
 fn Packer.learn_from_census(edit self, take ruler: Ruler) -> Tariff {
+  proved require @predictor.ruler is not none and ruler.railway == @railway
+  proved require every has_come in @has_row { has_come }
+  claim @predictor.steps == result.steps()
+
+  if not @railway.has_symmetric_table() { panic("a distance is the same both ways") }
   var (tallies, is_doubtful) = @census.settle(distance => @predictor.fare_at(distance))
-  origins = @census.origins_in_doubt(is_doubtful, edit ruler)
+  is_in_doubt = @census.rows_in_doubt(is_doubtful, edit ruler)
+  origins = List.filled_by(@rows.size, origin => Size(origin)).filter(origin => is_in_doubt[origin])
   @tally(origins, edit tallies, distance => is_doubtful[distance])
   tariff = bands.learn(tallies)
   best = Predictor.new(@railway, tariff.steps())
 
   // The other rows stay as they are, so their fares would change if this weren't so.
-  for distance, is_in_doubt in is_doubtful {
-    if is_in_doubt or @census.trips_at(distance) == 0 { continue }
-    if best.fare_at(u32(distance)) != @predictor.fare_at(u32(distance)) {
-      panic("the best bands charge what was guessed at each settled distance")
+  if not @agrees_where_settled(best, is_doubtful) {
+    panic("the best bands charge what was guessed at each settled distance")
+  }
+
+  @repack(is_in_doubt, best)
+  tariff
+}
+
+fn Packer.agrees_where_settled(self, best: Predictor, is_doubtful: [Bool]) -> Bool {
+  proved require @railway.is_two_way() and is_doubtful.size == @census.distance_count()
+  proved require every origin in 0..@rows.size { @census.has_counted(@railway, origin) }
+  claim every origin in 0..@rows.size {
+    if result and avoids(is_doubtful, @railway, origin) {
+      predicted_row(@railway, best.steps, origin)
+        == predicted_row(@railway, @predictor.steps, origin)
     }
   }
 
-  @repack(origins, best)
-  tariff
+  for distance, is_in_doubt in is_doubtful {
+    invariant every shorter in 0..distance {
+      is_doubtful[shorter]
+        or @census.trips_at(shorter) == 0
+        or step_fare(best.steps, shorter) == step_fare(@predictor.steps, shorter)
+    }
+
+    if is_in_doubt or @census.trips_at(distance) == 0 { continue }
+    if best.fare_at(u32(distance)) != @predictor.fare_at(u32(distance)) { return false }
+  }
+
+  prove every origin in 0..@rows.size {
+    every to in 0..@rows.size {
+      distance = @railway.distance(origin, to)
+      if avoids(is_doubtful, @railway, origin) {
+        step_fare(best.steps, distance) == step_fare(@predictor.steps, distance)
+      }
+    }
+  } by {
+    counts_every_trip(@census, @railway, origin, to)
+  }
+
+  true
 }
 
 // Guesses come ever further apart, and end while it's still cheap to pack the rows again.
@@ -142,15 +219,19 @@ fn Packer.guess_again(edit self) {
     var tallies = Tallies.new()
     sample = List.filled_by(sample_size, at => @origins[at * @origins.size / sample_size])
     @tally(sample, edit tallies, _ => true)
-    @repack(@origins, Predictor.new(@railway, bands.learn(tallies).steps()))
+    @repack(@has_row, Predictor.new(@railway, bands.learn(tallies).steps()))
   }
 
   if 8 * @origins.size <= @rows.size { @next_guess = 4 * @origins.size }
 }
 
 fn Packer.tally(edit self, origins: [Size], edit tallies: Tallies, is_wanted: fn(u32) -> Bool) {
+  claim @census == old @census and (@predictor.ruler is none) == (old @predictor.ruler is none)
+
   var fares = List.filled(padded(@rows.size), u32(0))
   for origin in origins {
+    invariant @predictor.is_like(old @predictor)
+
     @predictor.predict(origin, edit fares)
     @workspace.restore(@rows[origin], edit fares)
     @predictor.each_trip(fares, (distance, fare) => {
@@ -159,16 +240,44 @@ fn Packer.tally(edit self, origins: [Size], edit tallies: Tallies, is_wanted: fn
   }
 }
 
-// Changes to another predictor, which has to agree with the old one on every other row that has
-// come. The census is left with the misses in these rows alone.
-fn Packer.repack(edit self, origins: [Size], take predictor: Predictor) {
+// Changes to another predictor, and packs the chosen rows again. The census is left with the misses
+// in those rows alone.
+fn Packer.repack(edit self, is_chosen: [Bool], take predictor: Predictor) {
+  require is_chosen.size == @rows.size, (predictor.ruler is none) == (@predictor.ruler is none)
+  proved require predictor.railway == @railway
+  proved require every origin, has_come in @has_row {
+    if is_chosen[origin] {
+      has_come
+    } else {
+      not has_come
+        or predicted_row(@railway, predictor.steps, origin)
+          == predicted_row(@railway, @predictor.steps, origin)
+    }
+  }
+
+  claim @predictor.steps == predictor.steps
+
+  spec given = predictor
   @census.forget_misses()
-  var fares = List.filled(padded(@rows.size), u32(0))
-  for origin in origins {
-    @predictor.predict(origin, edit fares)
+  var all_fares = List.filled(padded(@rows.size), u32(0))
+  for origin, is_due in is_chosen {
+    invariant predictor.is_like(given) and @predictor.is_like(old @predictor)
+    invariant @census.has_trips_of(old @census) and @rows.size == is_chosen.size
+    invariant every other in origin..@rows.size { @rows[other] == (old @rows)[other] }
+    invariant every other in 0..origin {
+      if @has_row[other] {
+        @rows[other].are_between(@supplied[other], predicted_row(@railway, given.steps, other))
+      }
+    }
+
+    if not is_due { continue }
+    @predictor.predict(origin, edit all_fares)
+    edit fares = all_fares[..is_chosen.size]
     @workspace.restore(@rows[origin], edit fares)
-    @workspace.find(origin, fares[..@rows.size], edit predictor)
+    prove fares == @supplied[origin]
+    @workspace.find(origin, fares, edit predictor)
     @rows[origin] = @workspace.pack()
+    prove @rows[origin].are_between(@supplied[origin], predicted_row(@railway, given.steps, origin))
     if predictor.ruler is some(ruler) { @census.add_misses(ruler, @workspace.destinations()) }
   }
 

@@ -34,7 +34,7 @@ fn expect_same_as_plain(table: FareTable, map: [Track], seed: Int) {
   var rows = packed.rows()
   for origin, row in table.rows {
     supplied = row.map(fare => u32(fare))
-    expect rows.from(origin) == supplied[..] and packed.plain_row(origin) == supplied
+    expect rows.from(origin) == supplied and packed.plain_row(origin) == supplied
 
     var special_count = 0
     for to, distance in packed.railway.distances_from(origin) {

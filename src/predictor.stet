@@ -53,15 +53,18 @@ pub type Predictor {
   claim if @ruler is some(ruler) { ruler.railway == @railway }
   claim if @origin is some(from) {
     from < @railway.labels.size and match @ruler {
-      some(ruler) => every to in 0..@railway.labels.size {
-        ruler.distances[to] == min(@railway.distance(from, to), unreachable)
-      }
+      some(ruler) => ruler.has_measured(from)
       none => @long_distances.size == padded(@railway.labels.size)
         and every to in 0..@railway.labels.size {
           @long_distances[to] == @railway.distance(from, to)
         }
     }
   }
+
+// They differ at most in which row they've started.
+pub spec fn Predictor.is_like(self, other: Predictor) -> Bool {
+  @railway == other.railway and @steps == other.steps and (@ruler is none) == (other.ruler is none)
+}
 
 pub fn Predictor.new(railway: Frozen<Railway>, take steps: List<Step>) -> Predictor {
   require is_staircase(steps)
@@ -107,7 +110,7 @@ proof fn fare_in_step(steps: [Step], number: Int, distance: Int) {
 // Writes the fares from the origin, padded with `no_fare`.
 pub fn Predictor.predict(edit self, origin: Size, edit fares: [u32]) {
   require origin < @railway.labels.size, fares.size == padded(@railway.labels.size)
-  claim @railway == old @railway and @steps == old @steps
+  claim @is_like(old self)
   claim fares[..@railway.labels.size] == predicted_row(@railway, @steps, origin)
 
   @start_row(origin)
@@ -116,7 +119,7 @@ pub fn Predictor.predict(edit self, origin: Size, edit fares: [u32]) {
 
 pub fn Predictor.start_row(edit self, origin: Size) {
   require origin < @railway.labels.size
-  claim @railway == old @railway and @steps == old @steps and @origin == origin
+  claim @is_like(old self) and @origin == origin
   claim never panics
 
   if edit @ruler is some(ruler) {

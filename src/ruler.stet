@@ -127,14 +127,19 @@ fn stations_by_line(labels: [Label]) -> List<List<u16>> {
   lines
 }
 
+pub spec fn Ruler.has_measured(self, origin: Int) -> Bool {
+  0 <= origin < @railway.labels.size and every to in 0..@railway.labels.size {
+    @distances[to] == min(@railway.distance(origin, to), unreachable)
+      and (@distances[to] <= @longest or @distances[to] == unreachable)
+  }
+}
+
 // Sets `distances` to those from the origin.
 pub fn Ruler.measure(edit self, origin: Size) {
   require origin < @railway.labels.size
   claim @railway == old @railway
   claim never panics
-  claim every to in 0..@railway.labels.size {
-    @distances[to] == min(@railway.distance(origin, to), unreachable)
-  }
+  claim @has_measured(origin)
 
   from = @railway.labels[origin]
   if @reaches[1].junction == from.first.junction or @reaches[0].junction == from.second.junction {
@@ -148,12 +153,18 @@ pub fn Ruler.measure(edit self, origin: Size) {
   by_first = @reaches[0].distances[..]
   by_second = @reaches[second].distances[..]
   @longest = shorter_ways(by_first, first_leg, by_second, second_leg, edit @distances)
-  shorten_along_line(@railway, origin, @stations_by_line[from.line], edit @distances)
+  shorten_along_line(@railway, origin, @stations_by_line[from.line], edit @distances, edit @longest)
 }
 
 // Turns the distances by way of junctions into the shortest, given the stations on the origin's
 // line.
-fn shorten_along_line(railway: Railway, origin: Size, line: [u16], edit distances: [u16]) {
+fn shorten_along_line(
+  railway: Railway,
+  origin: Size,
+  line: [u16],
+  edit distances: [u16],
+  edit longest: u16,
+) {
   require origin < railway.labels.size <= distances.size
   proved require every to in line {
     to < railway.labels.size and railway.labels[to].line == railway.labels[origin].line
@@ -167,11 +178,14 @@ fn shorten_along_line(railway: Railway, origin: Size, line: [u16], edit distance
     distances[to] == min(railway.distance_by_junctions(origin, to), unreachable)
   }
 
+  proved require every distance in distances { distance <= longest or distance == unreachable }
+  claim every distance in distances { distance <= longest or distance == unreachable }
   claim every to in 0..railway.labels.size {
     distances[to] == min(railway.distance(origin, to), unreachable)
   }
 
   for at, station in line {
+    invariant every distance in distances { distance <= longest or distance == unreachable }
     invariant every to in 0..railway.labels.size {
       distances[to] == min(railway.distance(origin, to), unreachable)
         or (distances[to] == (old distances)[to] and not line[..at].has(u16(to)))
@@ -179,6 +193,7 @@ fn shorten_along_line(railway: Railway, origin: Size, line: [u16], edit distance
 
     direct = narrowed(distance_along_line(railway.labels[origin], railway.labels[station]))
     distances[station] = min(distances[station], direct)
+    longest = max(longest, distances[station])
   }
 }
 
@@ -378,9 +393,13 @@ simd fn shorter_ways(
     distance == min(min(Int(first[at]) + first_leg, Int(second[at]) + second_leg), unreachable)
   }
 
+  claim every distance in out { distance <= result or distance == unreachable }
+
   simd512.enable()
   var beyond = u16(1)
   for at in 0..out.size {
+    invariant beyond > 0 and every done in 0..at { out[done] < beyond or out[done] == unreachable }
+
     shorter = min(first[at].saturating_add(first_leg), second[at].saturating_add(second_leg))
     out[at] = shorter
     beyond = max(beyond, shorter +% 1)  // `unreachable` wraps to 0.
