@@ -77,6 +77,20 @@ pub proof fn count_grows(mask: u64, start: Int, end: Int) {
   if start < end { count_grows(mask, start, end - 1) }
 }
 
+// The count of the bits below a position is the rank of the first one from there on.
+pub proof fn next_bit(mask: u64, start: Int) {
+  require 0 <= start, count(mask, start) < count(mask, 64)
+  claim start <= list(mask, 64)[count(mask, start)]
+  claim every bit in start..list(mask, 64)[count(mask, start)] { not has_bit(mask, bit) }
+
+  next = list(mask, 64)[count(mask, start)]
+  if next < start { count_grows(mask, next + 1, start) }
+  prove every bit in start..next { not has_bit(mask, bit) } by {
+    count_grows(mask, start, bit)
+    count_grows(mask, bit + 1, next)
+  }
+}
+
 // Returns the positions of the mask's bits in its first lanes.
 pub inline fn positions(mask: u64) -> Bytes64 {
   claim every rank, bit in list(mask, 64) { result[rank] == bit }
