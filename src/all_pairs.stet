@@ -7,8 +7,8 @@
 // In a tangled network the shortcuts would multiply. So the busiest junctions stay in, as a core,
 // and between the two sweeps those pass their rows to each other until none gets shorter.
 import cpu/simd512
-import ./labels { no_route }
 import ./tracks { Track }
+import ./units { no_route }
 
 // A junction, and its neighbors when it was taken out or left in, with the distance to each.
 data Node { junction: Size, neighbors: List<(Size, u32)> }

@@ -3,8 +3,9 @@
 // At most distances nearly every trip pays the fare that was guessed. Those two counts then say all
 // that the search for bands needs, so only the other distances have to be tallied trip by trip.
 import ./bands { Tallies }
-import ./labels { Railway, no_route }
+import ./labels { Railway }
 import ./ruler { Ruler }
+import ./units { no_route }
 
 const distance_limit = 1 << 16
 

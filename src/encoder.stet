@@ -2,7 +2,7 @@
 import crc
 import cursor/low_bits
 import ./bands { Tariff }
-import ./labels { Railway, no_route }
+import ./labels { Railway }
 import ./layout {
   JunctionWidth, Label, Section, checksum_size, code_width_bits, lowest_code_bits, magic,
   section_count, tile_side, trailer_size,
@@ -10,6 +10,7 @@ import ./layout {
 import ./packed { PackedTable }
 import ./rank_writer
 import ./specials
+import ./units { no_route }
 
 // The image is written where it stays, since a second copy would be much of a build's memory.
 pub fn encode(table: PackedTable) -> List<u8> {

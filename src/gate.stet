@@ -2,13 +2,15 @@
 //
 // Nothing here trusts the image, so a number that points outside its section is a failure.
 
+import ./format
 import ./image { Damaged, Image }
 import ./layout {
   End, Label, Section, band_size, block_size, code_width_bits, label_size, lowest_code_bits,
   special_fare_size, tile_side,
 }
+import ./ones
 import ./rank { Rank }
-import ./units { Distance, Yen }
+import ./units { Distance, Yen, no_route }
 
 pub const max_reads = 10
 
@@ -27,6 +29,7 @@ pub type Step =
 
 // Returns the fare between two stations, or none if the image doesn't have it.
 pub fn fare(image: Image, from: Size, to: Size) -> Yen? {
+  claim result == format.fare(image, from, to)
   claim Image.read.calls.size <= max_reads
   claim never panics
   claim never allocates
@@ -37,6 +40,8 @@ pub fn fare(image: Image, from: Size, to: Size) -> Yen? {
 
 // Returns the fare, and passes each step to `watch`.
 pub fn look_up(image: Image, from: Size, to: Size, watch: fn(Step)) -> Yen fails Damaged {
+  spec meant = format.fare(image, from, to)
+  claim if succeeds { meant is some(value) and value == result } else { meant is none }
   claim Image.read.calls.size <= max_reads except [watch]
 
   // A special fare is the answer, and a band is used only once it's known that there's none.
@@ -64,6 +69,15 @@ pub fn overridden_fare(image: Image, from: Size, to: Size) -> Yen? fails Damaged
 }
 
 fn special_fare(image: Image, from: Label, to: Label, watch: fn(Step)) -> Yen? fails Damaged {
+  claim match format.special(image, from.slot, to.slot) {
+    none => fails
+    some(:no_special) => succeeds and result is none
+    some(:code(code)) => match format.coded_fare(image, code) {
+      some(special) => succeeds and result == special
+      none => fails
+    }
+  }
+
   tiles_across = image.header.station_count.ceil_div(tile_side)
   tile = Int(from.slot) / tile_side * tiles_across + Int(to.slot) / tile_side
   in_index = read_rank(image, :tile_index, tile, watch)
@@ -80,6 +94,9 @@ fn special_fare(image: Image, from: Label, to: Label, watch: fn(Step)) -> Yen? f
 }
 
 pub fn fare_of_code(image: Image, code: Size, watch: fn(Step)) -> Yen fails Damaged {
+  spec meant = format.coded_fare(image, code)
+  claim if succeeds { meant is some(value) and value == result } else { meant is none }
+
   record = fetch(image, :special_fares, code * special_fare_size, watch)
   special = Yen.of(record.load_le32(0)) else fail :inconsistent
   watch(:special_fare(special))
@@ -89,6 +106,9 @@ pub fn fare_of_code(image: Image, code: Size, watch: fn(Step)) -> Yen fails Dama
 // Returns the code at a position in a block, given the block's second word.
 pub fn read_code(image: Image, word: u64, position: Size, watch: fn(Step)) -> Size fails Damaged {
   require position <= 64
+  claim if succeeds { result < 1 << 32 }
+  spec meant = format.code(image, word, position)
+  claim if succeeds { meant is some(value) and value == result } else { meant is none }
 
   lowest = Int(word % (1 << lowest_code_bits))
   width = Int((word >> lowest_code_bits) % (1 << code_width_bits))
@@ -101,12 +121,18 @@ pub fn read_code(image: Image, word: u64, position: Size, watch: fn(Step)) -> Si
 }
 
 fn band_fare(image: Image, from: Label, to: Label, watch: fn(Step)) -> Yen fails Damaged {
+  spec meant = format.band_fare(image, format.distance(image, from, to) else no_route)
+  claim if succeeds { meant is some(value) and value == result } else { meant is none }
+
   // A trip with no route always has a special fare.
   distance = shortest_distance(image, from, to, watch) else fail :inconsistent
   fare_at_distance(image, distance, watch)
 }
 
 pub fn fare_at_distance(image: Image, distance: Size, watch: fn(Step)) -> Yen fails Damaged {
+  spec meant = format.band_fare(image, distance)
+  claim if succeeds { distance >= no_route or meant == u32(result) } else { meant is none }
+
   in_index = read_rank(image, :band_index, distance, watch)
   band = in_index.members_below + Int(in_index.is_member) - 1
   watch(:band_number(distance, band))
@@ -119,6 +145,13 @@ pub fn fare_at_distance(image: Image, distance: Size, watch: fn(Step)) -> Yen fa
 }
 
 fn shortest_distance(image: Image, from: Label, to: Label, watch: fn(Step)) -> Size? fails Damaged {
+  spec meant = format.distance(image, from, to)
+  claim if succeeds {
+    meant == (result else no_route) and (result else 0) < no_route
+  } else {
+    meant is none
+  }
+
   (exit, other_exit) = ways_out(from)
   var best = distance_from_end(image, exit, to, watch)
   if other_exit is some(end) {
@@ -133,6 +166,15 @@ fn shortest_distance(image: Image, from: Label, to: Label, watch: fn(Step)) -> S
 }
 
 fn distance_from_end(image: Image, exit: End, to: Label, watch: fn(Step)) -> Size? fails Damaged {
+  claim if format.way(image, exit, to.first) is some(first)
+      and format.way(image, exit, to.second) is some(second) {
+    succeeds
+      and (result else no_route) == min(min(first, second), no_route)
+      and (result else 0) < no_route
+  } else {
+    fails
+  }
+
   (entry, other_entry) = ways_out(to)
   best = distance_by_junctions(image, exit, entry, watch)
   end = other_entry else return best
@@ -140,6 +182,12 @@ fn distance_from_end(image: Image, exit: End, to: Label, watch: fn(Step)) -> Siz
 }
 
 fn distance_by_junctions(image: Image, from: End, to: End, watch: fn(Step)) -> Size? fails Damaged {
+  claim if format.way(image, from, to) is some(way) {
+    succeeds and (result else no_route) == min(way, no_route) and (result else 0) < no_route
+  } else {
+    fails
+  }
+
   between = junction_distance(image, from.junction, to.junction, watch)
   watch(:by_junctions(from, to, between.map(distance => Size(distance))))
   Int(from.distance) + Int(try between) + Int(to.distance)
@@ -148,6 +196,13 @@ fn distance_by_junctions(image: Image, from: End, to: End, watch: fn(Step)) -> S
 // Returns none if there's no route between the two junctions.
 pub inline fn junction_distance(image: Image, a: u16, b: u16, watch: fn(Step)) -> u32?
     fails Damaged {
+  spec meant = format.between(image, a, b)
+  claim if succeeds {
+    meant == Int(result else no_route) and (result else 0) < 1 << 25
+  } else {
+    meant is none
+  }
+
   if a == b { return 0 }
 
   (high, low) = (Int(max(a, b)), Int(min(a, b)))
@@ -167,6 +222,9 @@ fn shorter(a: Size?, b: Size?) -> Size? {
 }
 
 pub fn read_label(image: Image, station: Size, watch: fn(Step)) -> Label fails Damaged {
+  spec meant = format.label(image, station)
+  claim if succeeds { meant is some(value) and value == result } else { meant is none }
+
   record = fetch(image, :labels, station * label_size, watch)
   to_first = Distance.of(record.load_le32(8)) else fail :inconsistent
   to_second = Distance.of(record.load_le32(12)) else fail :inconsistent
@@ -182,6 +240,9 @@ pub fn read_label(image: Image, station: Size, watch: fn(Step)) -> Label fails D
 }
 
 fn read_rank(image: Image, index: Section, number: Size, watch: fn(Step)) -> Rank fails Damaged {
+  spec meant = format.in_index(image, index, number)
+  claim if succeeds { meant == (result.is_member, result.members_below) } else { meant is none }
+
   rank.in_entry(fetch(image, index, rank.entry_offset(number), watch), number)
 }
 
@@ -193,13 +254,18 @@ inline fn read_bits(
   watch: fn(Step),
 ) -> u32 fails Damaged {
   require 0 <= width < 32
+  spec meant = format.field(image, section, first_bit, width)
+  claim if succeeds { meant is some(value) and value == result } else { meant is none }
 
   word = fetch(image, section, first_bit / 8, watch).load_le64(0)
-  u32((word >> (first_bit % 8)) & ((u64(1) << width) - 1))
+  u32(ones.low_bits(word >> (first_bit % 8), width))
 }
 
 inline fn fetch(image: Image, section: Section, offset: Int, watch: fn(Step)) -> [u8]
     fails Damaged {
+  spec meant = format.record(image, section, offset)
+  claim if succeeds { meant is some(value) and value == result } else { meant is none }
+
   watch(:read(section, offset))
   image.read(section, offset) else fail :inconsistent
 }

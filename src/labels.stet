@@ -6,11 +6,7 @@
 import ./all_pairs
 import ./layout { End, Label, distance_along_line }
 import ./tracks { Track }
-import ./units { Distance, max_stations }
-
-// Stands for the distance between places that no track connects. It's more than any real distance,
-// and leaves room in a u32 to add two of them.
-pub const no_route: u32 = 1 << 30
+import ./units { Distance, max_stations, no_route }
 
 pub type Railway {
   pub readonly labels: List<Label>,  // Indexed by station.

@@ -1,9 +1,8 @@
 import random
 import sim
-import ./labels { no_route }
 import ./samples { FareTable, Link, Special }
 import ./tracks { Track }
-import ./units { Yen }
+import ./units { Yen, no_route }
 
 // Tallies every trip, in the order of the stations.
 fn plain_tariff(table: FareTable, map: [Track]) -> Tariff {

@@ -1,7 +1,8 @@
 // Works out what the bands charge from one station to all the others.
 import cpu/simd512
-import ./labels { Railway, no_route }
+import ./labels { Railway }
 import ./ruler { Ruler, unreachable }
+import ./units { no_route }
 import ./vectors { Bytes64, bytes_by, from_bytes, join_bytes, padded, split_bytes, words_by }
 
 // Stands for the fare of a trip that no band covers. It's more than any real fare.

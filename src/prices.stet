@@ -6,12 +6,13 @@ import masks
 import ./exceptions { Workspace }
 import ./gate
 import ./image { Damaged, Image }
-import ./labels { Railway, no_route }
+import ./labels { Railway }
 import ./layout { Label }
 import ./packed { PackedTable }
 import ./predictor { Predictor, Step, no_fare }
 import ./rank
 import ./stored_specials { StoredSpecials }
+import ./units { no_route }
 
 pub type Prices {
   railway: Frozen<Railway>,

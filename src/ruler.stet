@@ -3,9 +3,9 @@
 // A route leaves the origin's line by one of its two junctions. So the ruler keeps the distances
 // from those to every station, and the next origin on the same line only has to add its own.
 import cpu/simd512
-import ./labels { Railway, no_route }
+import ./labels { Railway }
 import ./layout { Label, distance_along_line }
-import ./units { max_stations }
+import ./units { max_stations, no_route }
 import ./vectors { Words32, padded, words_by }
 
 // Stands for `no_route`. Sums stop at it, so it stays what it is.

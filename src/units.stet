@@ -9,6 +9,10 @@ pub type Yen = u32 where it <= max_yen
 // A length of track in tenths of a kilometer, which is the unit of Japanese tariffs.
 pub type Distance = u32 where it <= max_distance
 
+// Stands for the distance between places that no track connects. It's more than any real distance,
+// and leaves room in a u32 to add two of them.
+pub const no_route: u32 = 1 << 30
+
 pub fn yen_text(fare: Int) -> Text { "¥{fare.with_commas()}" }
 
 pub fn km_text(distance: Size) -> Text { "{distance / 10}.{distance % 10}" }
