@@ -3,14 +3,15 @@ import ./encoder
 import ./gate
 import ./image as images { Image }
 import ./packed { PackedTable }
-import ./prices { Prices }
+import ./prices { Prices, charges }
+import ./units { max_stations, max_yen }
 
 pub data Trip { from: Size, to: Size }
 
 // Returns an image's bytes. The encoder isn't trusted, so they're opened and checked as they are.
 pub fn build(table: PackedTable) -> List<u8> {
   claim images.open(result) succeeds and first_wrong_trip(images.open(result), table) is none
-  tested claim is_exact(images.open(result), table)
+  claim is_exact(images.open(result), table)
   claim has_same_stations(images.open(result), table.names)
 
   bytes = encoder.encode(table)
@@ -26,18 +27,23 @@ pub fn has_same_stations(image: Image, names: [Text]) -> Bool {
 }
 
 pub spec fn is_exact(image: Image, table: PackedTable) -> Bool {
-  every from in 0..table.names.size {
-    every to, supplied in table.plain_row(from) { gate.fare(image, from, to) == supplied }
-  }
+  every from, row in table.supplied { charges(image, from, row) }
 }
 
 pub fn first_wrong_trip(image: Image, table: PackedTable) -> Trip? {
-  tested claim (result is none) == is_exact(image, table)
+  claim (result is none) == is_exact(image, table)
 
   if prices.match_table(image, table) { return none }
 
   var audit = Audit.new(image), rows = table.rows()
-  for from in 0..table.names.size { audit.add_row(from, rows.from(from)) }
+  for from in 0..table.names.size {
+    invariant audit.image == image and rows.table == table
+    invariant (audit.first_mistake is none)
+      == every earlier in 0..from { charges(image, earlier, table.supplied[earlier]) }
+
+    audit.add_row(from, rows.from(from))
+  }
+
   audit.first_mistake?.trip
 }
 
@@ -47,14 +53,33 @@ pub data Mistake { trip: Trip, supplied: u32 }
 // Compares an image with a table's rows, which may come in any order.
 pub type Audit {
   pub readonly first_mistake: Mistake? = none,  // In the order of the stations.
-  image: read Image,
+  pub readonly image: read Image,
   prices: Prices?,
 }
+  claim if @prices is some(pricer) { pricer.specials.image == @image }
 
-pub fn Audit.new(image: Image) -> Audit { Audit { image, prices: Prices.new(image) } }
+pub fn Audit.new(image: Image) -> Audit {
+  claim result.image == image and result.first_mistake is none
 
-// None of the row's fares may be above `max_yen`.
+  Audit { image, prices: Prices.new(image) }
+}
+
 pub fn Audit.add_row(edit self, from: Size, row: [u32]) {
+  require row.size <= max_stations
+  proved require every fare in row { fare <= max_yen }
+  claim @image == old @image
+  claim (@first_mistake is none) == (old @first_mistake is none and charges(@image, from, row))
+
+  // A new mistake is a real one, in this row.
+  claim if @first_mistake != old @first_mistake {
+    @first_mistake is some(Mistake { trip, supplied })
+      and trip.from == from
+      and row.get(trip.to) == supplied
+      and gate.fare(@image, from, trip.to) != supplied
+  }
+
+  claim never panics
+
   if @first_mistake is some(earlier) and earlier.trip.from < from { return }
   if edit @prices is some(pricer) and pricer.match_row(from, row) { return }
 

@@ -10,19 +10,26 @@ import ./units { Yen, max_stations, max_yen }
 // Takes the file a line at a time, and keeps only the latest row.
 pub type Reader {
   pub readonly names: List<Text> = [],
-  pub readonly fares: List<u32> = [],  // The latest row's, none of which is above `max_yen`.
+  pub readonly fares: List<u32> = [],  // The latest row's.
   line_number: Size = 0,
   numbers: Map<Text, Size> = Map(),
   has_row: List<Bool> = [],
   next_origin: Size = 0,  // Rows usually come in order, which saves looking up their names.
   longest_row: Size = 0,
 }
+  claim @names.size <= max_stations and @fares.size == @names.size and @has_row.size == @names.size
 
 pub type Line = blank | header | row(origin: Size)
+
+spec fn Reader.has_yen(self) -> Bool {
+  every fare in @fares { fare <= max_yen }
+}
 
 pub fn Reader.new() -> Reader { Reader {} }
 
 pub fn Reader.add_line(edit self, line: [u8]) -> Line {
+  claim if succeeds and result is :row(_) { @has_yen() }
+
   @line_number += 1
   if line.is_empty() { return :blank }
   if @names.is_empty() {
@@ -38,6 +45,8 @@ pub fn Reader.add_line(edit self, line: [u8]) -> Line {
 // Takes the next line from the start of some text, if it's a usual row and is all there. Returns it
 // and its size, with its ending. That saves searching the text for the line's end.
 pub fn Reader.add_row_from(edit self, text: [u8]) -> (Line, Size)? {
+  claim if result is not none { @has_yen() }
+
   if text.starts_with("\"") { return none }
   (origin, end) = try @read_usual_row(text)
   rest = try (text[end..].strip_prefix("\n") else text[end..].strip_prefix("\r\n"))
@@ -91,6 +100,8 @@ fn Reader.add_header(edit self, cells: [Text]) {
 
 // Reads a row that has no mistake and only plain fares. Returns its origin, and where they end.
 fn Reader.read_usual_row(edit self, text: [u8]) -> (Size, Size)? {
+  claim if result is not none { @has_yen() }
+
   (origin, name_size) = try @usual_origin(text)
   if @has_row[origin] { return none }
   (origin, name_size + (try fare_cells.parse(text[name_size..], edit @fares)))
@@ -124,6 +135,8 @@ fn Reader.read_any_row(edit self, line: [u8]) -> Size {
 }
 
 fn Reader.read_cells(edit self, cells: [[u8]]) -> Size {
+  claim if succeeds { @has_yen() }
+
   if cells.size != @names.size + 1 {
     fail @error("expected a station and {@names.size.with_noun("fare", "fares")}")
   }
@@ -133,6 +146,8 @@ fn Reader.read_cells(edit self, cells: [[u8]]) -> Size {
   if @has_row[origin] { fail @error("there are two rows for {name}") }
 
   for destination, cell in cells[1..] {
+    invariant every earlier in 0..destination { @fares[earlier] <= max_yen }
+
     @fares[destination] = parse_yen(cell) else fail @error(
       "the fare from {name} to {@names[destination]} isn't a whole number of yen"
         + " from 0 to {max_yen.with_commas()}"

@@ -261,7 +261,7 @@ inline fn read_bits(
   u32(ones.low_bits(word >> (first_bit % 8), width))
 }
 
-inline fn fetch(image: Image, section: Section, offset: Int, watch: fn(Step)) -> [u8]
+pub inline fn fetch(image: Image, section: Section, offset: Int, watch: fn(Step)) -> [u8]
     fails Damaged {
   spec meant = format.record(image, section, offset)
   claim if succeeds { meant is some(value) and value == result } else { meant is none }

@@ -42,6 +42,14 @@ pub type Image {
   pub readonly names: List<Str>,
   pub readonly junction_names: List<Str>,
 } where names.size <= max_stations
+  claim if @contents is :whole(bytes) {
+    @header.fits(bytes.size) and @names.size == @header.station_count
+  }
+
+// A read from anywhere in any section is inside an image of this size.
+pub spec fn Header.fits(self, size: Int) -> Bool {
+  every extent in @extents { extent.start + extent.size + trailer_size <= size }
+}
 
 pub fn open(bytes: [u8]) -> Image fails Damaged {
   claim if succeeds { has_right_checksum(bytes) }
@@ -67,6 +75,15 @@ pub inline fn Image.read(self, section: Section, offset: Int) -> [u8]? {
   }
 }
 
+pub inline fn Image.is_whole(self) -> Bool { @contents is :whole(_) }
+
+pub proof fn reads_overlap(image: Image, section: Section, offset: Size, step: Size) {
+  require image.is_whole(), offset + step < image.extent(section).size, step < read_size
+  claim image.read(section, offset) is some(first)
+    and image.read(section, offset + step) is some(second)
+    and every at in 0..read_size - step { second[at] == first[step + at] }
+}
+
 pub fn Image.extent(self, section: Section) -> Extent { @header.extent(section) }
 
 pub fn Header.extent(self, section: Section) -> Extent { @extents[Int(section)] }
@@ -79,9 +96,13 @@ pub inline fn Header.position(self, section: Section, offset: Int) -> Int? {
 
 // Reads the first bytes of an image that has the given size.
 pub fn Header.parse(bytes: [u8], image_size: Size) -> Header? {
+  claim if result is some(header) { header.fits(image_size) }
+
   junction_width = try JunctionWidth.of(try bytes.le64(magic.size))
   var extents = [Extent { start: 0, size: 0 }; section_count], end: Size = header_size
   for index in 0..section_count {
+    invariant every extent in extents { extent.start + extent.size <= end }
+
     size = try Size.of(try bytes.le64(sizes_at + 8 * index))
     extents[index] = Extent { start: end, size }
     end = try Size.of(end + size)

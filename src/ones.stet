@@ -154,3 +154,15 @@ inline fn append_u32(lanes: [u32; 16], mask: u16, edit out: [u32], end: Size) ->
   prove list(mask, 16).size == count(mask, 16)
   filters.append_selected_u32(lanes, mask, edit out, end)
 }
+
+// The same for the first eight of these lanes.
+pub inline fn append_u16(lanes: [u16; 16], mask: u8, edit out: [u16], end: Size) -> Size {
+  require end + 16 <= out.size
+  claim result == end + count(mask, 8) and result <= end + 8
+  claim every at in 0..end { out[at] == (old out)[at] }
+  claim every k in 0..8 {
+    if has_bit(mask, k) { out[end + count(mask, k)] == lanes[k] }
+  }
+
+  filters.append_selected_u16(lanes, mask, edit out, end)
+}

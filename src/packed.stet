@@ -9,6 +9,7 @@ import ./exceptions { Exceptions, Workspace }
 import ./labels { Railway }
 import ./predictor { Predictor, predicted_row, step_fare }
 import ./ruler { Ruler }
+import ./units { max_yen }
 import ./vectors { padded }
 
 const sample_size = 32
@@ -27,9 +28,16 @@ pub type PackedTable {
   claim @names.size == @railway.labels.size
     and @specials.size == @names.size
     and @supplied.size == @names.size
+  claim are_all_yen(@supplied)
   claim every origin, row in @specials {
     row.are_between(@supplied[origin], predicted_row(@railway, @tariff.steps(), origin))
   }
+
+spec fn are_all_yen(rows: [List<u32>]) -> Bool {
+  every row in rows {
+    every fare in row { fare <= max_yen }
+  }
+}
 
 // Says what the table holds, with no vectors or caches. It's for tests.
 pub fn PackedTable.plain_row(self, origin: Size) -> List<u32> {
@@ -83,6 +91,7 @@ pub type Packer {
     and @has_row.size == @rows.size
     and @supplied.size == @rows.size
   claim @predictor.railway == @railway and @census.longest.size == @rows.size
+  claim are_all_yen(@supplied)
   claim every origin, row in @rows {
     if @has_row[origin] {
       row.are_between(@supplied[origin], predicted_row(@railway, @predictor.steps, origin))
@@ -111,9 +120,10 @@ pub fn Packer.new(take railway: Railway) -> Packer {
   }
 }
 
-// Takes each origin once, in any order. No fare may be above `max_yen`.
+// Takes each origin once, in any order.
 pub fn Packer.add_row(edit self, origin: Size, fares: [u32]) {
   require fares.size == @rows.size, origin < @rows.size
+  proved require every fare in fares { fare <= max_yen }
   claim @supplied == (old @supplied).with_item_at(origin, fares)
   claim @has_row == (old @has_row).with_item_at(origin, true)
 

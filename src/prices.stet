@@ -4,61 +4,129 @@
 // right if the fares that differ from the bands' are exactly the image's special fares.
 import masks
 import ./exceptions { Workspace }
+import ./format
 import ./gate
 import ./image { Damaged, Image }
 import ./labels { Railway }
 import ./layout { Label }
+import ./ones
 import ./packed { PackedTable }
-import ./predictor { Predictor, Step, no_fare }
+import ./predictor { Predictor, Step, is_staircase, no_fare, predicted_row, step_fare }
 import ./rank
-import ./stored_specials { StoredSpecials }
-import ./units { no_route }
+import ./stored_specials { StoredSpecials, is_stored }
+import ./units { max_stations, max_yen, no_route }
+
+part proofs/prices
+
+// The gate charges each of these fares from the station.
+pub spec fn charges(image: Image, from: Size, row: [u32]) -> Bool {
+  row.size <= max_stations and every to, supplied in row { gate.fare(image, from, to) == supplied }
+}
 
 pub type Prices {
-  railway: Frozen<Railway>,
   predictor: Predictor,
-  specials: StoredSpecials,
+  pub readonly specials: StoredSpecials,
   workspace: Workspace,
 }
+  claim @specials.railway == @predictor.railway
+    and @workspace.station_count == @predictor.railway.labels.size
+  claim is_railway_of(@specials.image, @predictor.railway)
+    and are_steps_of(@specials.image, @predictor.steps)
 
 // Returns none if the image isn't laid out as a build does it, so that only the gate can price it.
 pub fn Prices.new(image: Image) -> Prices? {
+  claim if result is some(prices) { prices.specials.image == image }
+  claim never panics
+
   railway = Frozen.of(read_railway(image) catch _ { return none })
   Prices {
-    railway,
     predictor: Predictor.new(railway, try read_steps(image)),
-    specials: try StoredSpecials.new(image, railway.labels),
+    specials: try StoredSpecials.new(image, railway),
     workspace: Workspace.new(railway.labels.size),
   }
 }
 
-// Returns true only if the gate charges these fares from the station. None is above `max_yen`.
 pub fn Prices.match_row(edit self, from: Size, supplied: [u32]) -> Bool {
-  if from >= @railway.labels.size or supplied.size != @railway.labels.size { return false }
+  proved require every fare in supplied { fare <= max_yen }
+  claim @specials.image == old @specials.image
+  claim if result { charges(@specials.image, from, supplied) }
+  claim never panics
+
+  if from >= supplied.size or supplied.size != @workspace.station_count { return false }
   @workspace.find(from, supplied, edit @predictor)
-  @specials.are(@railway.labels[from].slot, @workspace)
+  has_row(edit @specials, from, @workspace, proof_only(supplied), proof_only(@predictor.steps))
 }
 
-// Returns true only if the gate charges all of the table's fares. It does if the image has the same
-// distances and bands, and in each row the same special fares, so no other trip has to be priced.
+// The gate charges all of the table's fares if the image has the same distances and bands, and in
+// each row the same special fares, so no other trip has to be priced.
 pub fn match_table(image: Image, table: PackedTable) -> Bool {
-  is_same_railway = has_railway(image, table.railway) catch _ { false }
-  if not is_same_railway or read_steps(image) != table.tariff.steps() { return false }
+  claim if result {
+    every from, row in table.supplied { charges(image, from, row) }
+  }
 
-  var specials = StoredSpecials.new(image, table.railway.labels) else return false
+  is_same_railway = has_railway(image, table.railway) catch _ { false }
+  steps = table.tariff.steps()
+  if not is_same_railway or read_steps(image) != steps { return false }
+
+  var specials = StoredSpecials.new(image, table.railway) else return false
   var workspace = Workspace.new(table.names.size)
   for from, row in table.specials {
+    invariant specials.image == image and specials.railway == table.railway
+    invariant every earlier in 0..from { charges(image, earlier, table.supplied[earlier]) }
+
     workspace.unpack(row)
-    if not specials.are(table.railway.labels[from].slot, workspace) { return false }
+    if not has_row(
+      edit specials,
+      from,
+      workspace,
+      proof_only(table.supplied[from]),
+      proof_only(steps),
+    ) {
+      return false
+    }
+  }
+
+  true
+}
+
+fn has_row(
+  edit specials: StoredSpecials,
+  from: Size,
+  row: Workspace,
+  supplied: ProofOnly<List<u32>>,
+  steps: ProofOnly<List<Step>>,
+) -> Bool {
+  require from < specials.railway.labels.size
+  proved require is_railway_of(specials.image, specials.railway)
+    and are_steps_of(specials.image, steps)
+  proved require row.holds(supplied, predicted_row(specials.railway, steps, from))
+  proved require every fare in supplied { fare <= max_yen }
+  claim specials.image == old specials.image and specials.railway == old specials.railway
+  claim if result { charges(specials.image, from, supplied) }
+
+  predicted: ProofOnly<List<u32>> = proof_only(predicted_row(specials.railway, steps, from))
+  if not specials.are(from, row, supplied, predicted) { return false }
+  prove every to, fare in supplied { gate.fare(specials.image, from, to) == fare } by {
+    trip_is_charged(specials.image, specials.railway, steps, from, to, fare)
   }
 
   true
 }
 
 fn has_railway(image: Image, railway: Railway) -> Bool fails Damaged {
+  claim if succeeds and result { is_railway_of(image, railway) }
+
   if read_labels(image) != railway.labels { return false }
   for from, row in railway.junction_distances {
+    invariant every a in 0..from {
+      every b, distance in railway.junction_distances[a] {
+        format.between(image, a, b) == Int(distance)
+      }
+    }
+
     for to, distance in row {
+      invariant every b in 0..to { format.between(image, from, b) == Int(row[b]) }
+
       if distance != (gate.junction_distance(image, u16(from), u16(to), _ => {}) else no_route) {
         return false
       }
@@ -69,44 +137,113 @@ fn has_railway(image: Image, railway: Railway) -> Bool fails Damaged {
 }
 
 fn read_labels(image: Image) -> List<Label> fails Damaged {
-  List.filled_by(image.header.station_count, station => gate.read_label(image, station, _ => {}))
+  claim if succeeds {
+    result.size == image.header.station_count and are_labels_of(image, result)
+  }
+
+  var labels = List<Label>()
+  labels.reserve(image.header.station_count)
+  for station in 0..image.header.station_count {
+    invariant labels.size == station and are_labels_of(image, labels)
+
+    labels.push(gate.read_label(image, station, _ => {}))
+  }
+
+  labels
 }
 
 fn read_railway(image: Image) -> Railway fails Damaged {
-  labels = read_labels(image)
-  count =
-    Int(labels.map(label => max(label.first.junction, label.second.junction)).max() else 0) + 1
+  claim if succeeds { is_railway_of(image, result) }
+  claim never panics
 
-  // This comes before the table is allocated, since a forged label can name any junction.
+  labels = read_labels(image)
+  var count = 1
+  for station, label in labels {
+    invariant count > 0
+      and every earlier in 0..station { labels[earlier].has_junctions_below(count) }
+
+    count = max(count, Int(max(label.first.junction, label.second.junction)) + 1)
+  }
+
+  // These come before the table is allocated, since a forged label can name any junction.
+  if count > labels.size { fail :inconsistent }
   _ = gate.junction_distance(image, u16(count - 1), u16(max(count - 2, 0)), _ => {})
 
+  Railway.of(labels, [], read_junction_distances(image, count))
+}
+
+fn read_junction_distances(image: Image, count: Size) -> List<List<u32>> fails Damaged {
+  require 1 <= count <= max_stations
+  claim if succeeds {
+    result.size == count and has_distances(image, result, count, 0)
+  }
+
   var distances = List.filled(count, List.filled(count, u32(0)))
+  prove every junction in 0..count { format.between(image, junction, junction) == 0 }
   for high in 1..count {
+    invariant distances.size == count and has_distances(image, distances, high, 0)
+
     for low in 0..high {
+      invariant distances.size == count and has_distances(image, distances, high, low)
+
       distance = gate.junction_distance(image, u16(high), u16(low), _ => {}) else no_route
+      prove format.between(image, low, high) == format.between(image, high, low)
       distances[high][low] = distance
       distances[low][high] = distance
     }
   }
 
-  Railway.of(labels, [], distances)
+  distances
 }
 
 // A fare can only change where an entry of the index begins, or at one of its members.
 fn read_steps(image: Image) -> List<Step>? {
-  end = image.extent(:band_index).size.ceil_div(rank.entry_size) * 64
+  claim if result is some(steps) { is_staircase(steps) and are_steps_of(image, steps) }
+  claim never panics
+
+  end = (image.extent(:band_index).size + rank.entry_size - 1) / rank.entry_size * 64
   if end > no_route { return none }
 
-  var steps = List<Step>()
-  for base in 0..end by 64 {
-    var starts = (try image.read(:band_index, rank.entry_offset(base))).load_le64(0) | 1
-    while starts != 0 {
-      start = base + masks.first_set_bit(starts)
-      starts = masks.clear_first_set_bit(starts)
-      fare: u32 = gate.fare_at_distance(image, start, _ => {}) catch _ { no_fare }
-      if steps.last()?.fare != fare { steps.push(Step { start: u32(start), fare }) }
+  var steps = List<Step>(), start: Size = 0
+  while start < end {
+    invariant start <= end and has_steps_below(image, steps, start)
+
+    fare: u32 = gate.fare_at_distance(image, start, _ => {}) catch _ { no_fare }
+    next = next_change(image, start) catch _ { return none }
+    proof add_step(image, steps, start, next, fare)
+    if steps.last()?.fare != fare { steps.push(Step { start: u32(start), fare }) }
+    start = next
+  }
+
+  proof add_last_step(image, steps, end)
+  steps + [Step { start: u32(end), fare: no_fare }]
+}
+
+// Returns the next distance at which the fare may change.
+fn next_change(image: Image, start: Size) -> Size fails Damaged {
+  require start < no_route
+  claim if succeeds {
+    start < result <= start / 64 * 64 + 64 and every distance in start..result {
+      format.band_fare(image, distance) == format.band_fare(image, start)
     }
   }
 
-  steps + [Step { start: u32(end), fare: no_fare }]
+  entry = gate.fetch(image, :band_index, rank.entry_offset(start), _ => {})
+  end = start / 64 * 64 + first_bit_above(entry.load_le64(0), start % 64)
+  prove every distance in start..end {
+    format.band_fare(image, distance) == format.band_fare(image, start)
+  } by {
+    same_band(image, entry, start, distance)
+  }
+
+  end
+}
+
+// Returns 64 if there's none.
+fn first_bit_above(mask: u64, bit: rank.Bit) -> Int {
+  claim bit < result <= 64 and every between in bit + 1..result { not has_bit(mask, between) }
+
+  above = mask & (~u64(1) <<% bit)
+  prove every k in 0..64 { has_bit(above, k) == (k > bit and has_bit(mask, k)) }
+  masks.first_set_bit(above)
 }

@@ -108,3 +108,8 @@ inline fn interleave(a: Bytes64, b: Bytes64) -> (Bytes64, Bytes64) {
   first_half = simd512.permute2_u8x64(a, b, bytes_by(k => u8(k / 2 + k % 2 * 64)))
   (first_half, simd512.permute2_u8x64(a, b, bytes_by(k => u8(32 + k / 2 + k % 2 * 64))))
 }
+
+pub proof fn byte_of_word(bytes: [u8], at: Int, byte: Int) {
+  require 0 <= at, at + 8 <= bytes.size, 0 <= byte < 8
+  claim bytes[at + byte] == u8.wrap(bytes.load_le64(at) >> (8 * byte)) by { cases byte }
+}
