@@ -23,6 +23,10 @@ pub fn build(table: PackedTable) -> List<u8> {
 
 // The order matters, since it gives the stations their numbers.
 pub fn has_same_stations(image: Image, names: [Text]) -> Bool {
+  claim result
+    == (image.names.size == names.size
+      and every number, name in names { image.names[number] == name })
+
   image.names == names.map(name => name[..])
 }
 

@@ -67,7 +67,7 @@ inline fn parse_cell(text: [u8], comma: Size) -> (u32, Size)? {
   if at == start { none } else { (fare, at) }
 }
 
-fn plain_parse(text: [u8], count: Size) -> (List<u32>, Size)? {
+pub fn plain_parse(text: [u8], count: Size) -> (List<u32>, Size)? {
   claim result?.1 == end_of_cells(text, count)
   claim if result is some((fares, _)) { fares.size == count and has_values(text, fares, count) }
 

@@ -11,13 +11,25 @@ import ./units { Yen, max_stations, max_yen }
 pub type Reader {
   pub readonly names: List<Text> = [],
   pub readonly fares: List<u32> = [],  // The latest row's.
+  pub readonly has_row: List<Bool> = [],
+  pub readonly rows: ProofOnly<List<List<u32>>> = proof_only([]),  // Each as it was read.
   line_number: Size = 0,
   numbers: Map<Text, Size> = Map(),
-  has_row: List<Bool> = [],
   next_origin: Size = 0,  // Rows usually come in order, which saves looking up their names.
   longest_row: Size = 0,
 }
   claim @names.size <= max_stations and @fares.size == @names.size and @has_row.size == @names.size
+  claim every name, number in @numbers { @names.get(number) == name }
+  claim @rows.size == @names.size
+  claim every origin, row in @rows {
+    row.size == if @has_row[origin] { @names.size } else { 0 }
+  }
+
+// A table that has been read to its end. Only proofs remember its fares.
+pub type Table { pub readonly names: List<Text>, pub readonly rows: ProofOnly<List<List<u32>>> }
+  // It has a fare for every trip.
+  claim 0 < @names.size <= max_stations and @rows.size == @names.size
+  claim every row in @rows { row.size == @names.size }
 
 pub type Line = blank | header | row(origin: Size)
 
@@ -25,12 +37,31 @@ spec fn Reader.has_yen(self) -> Bool {
   every fare in @fares { fare <= max_yen }
 }
 
+// The reader is the earlier one after one more line.
+pub spec fn Reader.follows(self, earlier: Reader, line: Line) -> Bool {
+  match line {
+    :blank => @has_table_of(earlier)
+    :header => earlier.names.is_empty() and not @names.is_empty() and not @has_row.has(true)
+    :row(origin) => {
+      @names == earlier.names
+        and earlier.has_row.get(origin) == false
+        and @has_yen()
+        and @has_row == earlier.has_row.with_item_at(origin, true)
+        and @rows == earlier.rows.with_item_at(origin, @fares)
+    }
+  }
+}
+
+pub spec fn Reader.has_table_of(self, other: Reader) -> Bool {
+  @names == other.names and @has_row == other.has_row and @rows == other.rows
+}
+
 pub fn Reader.new() -> Reader { Reader {} }
 
 pub fn Reader.add_line(edit self, line: [u8]) -> Line {
-  claim if succeeds and result is :row(_) { @has_yen() }
+  claim if succeeds { @follows(old self, result) }
 
-  @line_number += 1
+  @count_line()
   if line.is_empty() { return :blank }
   if @names.is_empty() {
     @add_header(input.cells(line, @line_number))
@@ -45,12 +76,21 @@ pub fn Reader.add_line(edit self, line: [u8]) -> Line {
 // Takes the next line from the start of some text, if it's a usual row and is all there. Returns it
 // and its size, with its ending. That saves searching the text for the line's end.
 pub fn Reader.add_row_from(edit self, text: [u8]) -> (Line, Size)? {
-  claim if result is not none { @has_yen() }
+  claim match result {
+    some((line, size)) => @follows(old self, line) and size <= text.size
+    none => @has_table_of(old self)
+  }
+
+  // The text has the origin's name, and then the row's fares.
+  claim if result is some((:row(origin), _)) {
+    text.strip_prefix(@names[origin]) is some(cells)
+      and fare_cells.plain_parse(cells, @names.size)?.0 == @fares
+  }
 
   if text.starts_with("\"") { return none }
   (origin, end) = try @read_usual_row(text)
   rest = try (text[end..].strip_prefix("\n") else text[end..].strip_prefix("\r\n"))
-  @line_number += 1
+  @count_line()
   @longest_row = max(@longest_row, end)
   (@accept(origin), text.size - rest.size)
 }
@@ -58,14 +98,21 @@ pub fn Reader.add_row_from(edit self, text: [u8]) -> (Line, Size)? {
 // Returns how much text is likely to hold the next row.
 pub fn Reader.likely_row_size(self) -> Int { @longest_row + @longest_row / 16 + 2 }
 
+fn Reader.count_line(edit self) { @line_number += 1 }
+
 fn Reader.accept(edit self, origin: Size) -> Line {
   @has_row[origin] = true
+  @rows = proof_only(@rows.with_item_at(origin, @fares))
   @next_origin = origin + 1
   :row(origin)
 }
 
-// Returns the stations' names, or fails unless the lines made a whole table.
-pub fn Reader.finish(take self) -> List<Text> {
+// Fails unless the lines made a whole table.
+pub fn Reader.finish(take self) -> Table {
+  claim if succeeds {
+    result.names == @names and result.rows == @rows and not @has_row.has(false)
+  }
+
   if @names.is_empty() {
     fail InputError { line: none, message: "the fare table is empty" }
   }
@@ -74,33 +121,48 @@ pub fn Reader.finish(take self) -> List<Text> {
     fail InputError { line: none, message: "there's no row of fares from {@names[missing]}" }
   }
 
-  take @names
+  Table { rows: @rows, names: take @names }
 }
 
 fn Reader.add_header(edit self, cells: [Text]) {
+  claim if succeeds { not @names.is_empty() and not @has_row.has(true) }
+
   if cells.size < 2 { fail @error("the header names no stations") }
   names = cells[1..]
   if names.size > max_stations {
     fail @error("an image holds at most {max_stations.with_commas()} stations")
   }
 
+  var numbers = Map<Text, Size>()
   for number, name in names {
+    invariant every known, column in numbers { names.get(column) == known }
+
     if not units.is_station_name(name) {
       fail @error("the name in column {number + 2} is blank or has a control character")
     }
 
-    if @numbers.has(name) { fail @error("there are two columns for {name}") }
-    @numbers[name] = number
+    if numbers.has(name) { fail @error("there are two columns for {name}") }
+    numbers[name] = number
   }
 
   @names = copy names
+  @numbers = numbers
+  @rows = proof_only(names.map(_ => List<u32>()))
   @fares = List.filled(names.size, 0)
   @has_row = List.filled(names.size, false)
 }
 
 // Reads a row that has no mistake and only plain fares. Returns its origin, and where they end.
 fn Reader.read_usual_row(edit self, text: [u8]) -> (Size, Size)? {
-  claim if result is not none { @has_yen() }
+  claim @has_table_of(old self)
+  claim if result is some((origin, end)) {
+    @has_row.get(origin) == false and end <= text.size and @has_yen()
+  }
+
+  claim if result is some((origin, _)) and not text.starts_with("\"") {
+    text.strip_prefix(@names[origin]) is some(cells)
+      and fare_cells.plain_parse(cells, @names.size)?.0 == @fares
+  }
 
   (origin, name_size) = try @usual_origin(text)
   if @has_row[origin] { return none }
@@ -135,7 +197,8 @@ fn Reader.read_any_row(edit self, line: [u8]) -> Size {
 }
 
 fn Reader.read_cells(edit self, cells: [[u8]]) -> Size {
-  claim if succeeds { @has_yen() }
+  claim @has_table_of(old self)
+  claim if succeeds { @has_row.get(result) == false and @has_yen() }
 
   if cells.size != @names.size + 1 {
     fail @error("expected a station and {@names.size.with_noun("fare", "fares")}")

@@ -25,6 +25,8 @@ pub type Railway {
   }
 
 pub fn Railway.new(station_count: Size, tracks: [Track]) -> Railway {
+  claim result.labels.size == station_count
+
   var survey = Survey.new(station_count, tracks)
   for station in 0..station_count {
     if survey.tracks_at[station].size >= 3 { survey.explore_from(station) }
@@ -201,6 +203,7 @@ type Survey {
   slot_count: Size = 0,
   line_count: Size = 0,
 }
+  claim every method { @labels.size == old @labels.size }
 
 fn Survey.new(station_count: Size, tracks: [Track]) -> Survey {
   var tracks_at = List.filled(station_count, List<Size>())

@@ -11,6 +11,7 @@ import ./input { InputError }
 import ./invent { Invention, StationCount }
 import ./labels { Railway }
 import ./packed { PackedTable, Packer }
+import ./prices { charges }
 import ./skim
 import ./summary
 import ./tracks
@@ -74,6 +75,13 @@ fn build(map_file: cli.File, fares_file: cli.File, options: Build) {
     }
   }
 
+  // So it has the stations that were read, and charges each fare that was read.
+  claim before io.save(_, saved, _) {
+    any fares.Reader.finish returned table {
+      images.open(saved) returns image and is_image_of(image, table)
+    }
+  }
+
   // The only write is one atomic save, to a path that was found to be neither of the inputs.
   claim never uses files except [files.read, io.save]
   claim io.save.calls.size <= 1
@@ -97,6 +105,11 @@ fn build(map_file: cli.File, fares_file: cli.File, options: Build) {
 
   image = images.open(bytes) catch _ { panic("a new image can be opened") }
   io.write_stdout(summary.describe(image, bytes.size))
+}
+
+spec fn is_image_of(image: Image, table: fares.Table) -> Bool {
+  exact.has_same_stations(image, table.names)
+    and every from, row in table.rows { charges(image, from, row) }
 }
 
 fn print_fare(image_file: cli.File, from: Str, to: Str) {
@@ -127,13 +140,38 @@ fn print_explanation(image: Image, from: Str, to: Str) {
 }
 
 fn verify(image: Image, fares_file: cli.File) {
-  var audit = exact.Audit.new(image), has_same_stations = false
-  _ = each_table_line(fares_file, (line, reader) => match line {
-    :blank => {}
-    :header => has_same_stations = exact.has_same_stations(image, reader.names)
-    :row(origin) => if has_same_stations { audit.add_row(origin, reader.fares) }
-  })
+  // It reports a match only once it has read a whole table, all of whose fares the gate charges.
+  claim before Console.print(_) {
+    any fares.Reader.finish returned table { is_image_of(image, table) }
+  }
 
+  claim if succeeds { Console.print called }
+  claim never uses Stdout except [Console.print]
+  claim never panics except [fares.Reader.count_line]
+
+  var audit = exact.Audit.new(image), has_same_stations = false
+  var source = io.reader(fares_file.path()), reader = fares.Reader.new()
+  loop {
+    invariant audit.image == image
+    invariant if has_same_stations {
+      not reader.names.is_empty() and exact.has_same_stations(image, reader.names)
+    }
+
+    invariant match audit.first_mistake {
+      some(mistake) => max(mistake.trip.from, mistake.trip.to) < image.names.size
+      none => every from, row in reader.rows {
+        if has_same_stations and reader.has_row[from] { charges(image, from, row) }
+      }
+    }
+
+    match next_line(fares_file, edit source, edit reader) else break {
+      :blank => {}
+      :header => has_same_stations = exact.has_same_stations(image, reader.names)
+      :row(origin) => if has_same_stations { audit.add_row(origin, reader.fares) }
+    }
+  }
+
+  _ = reader.finish() catch e { fail input_refusal(fares_file, e) }
   if not has_same_stations {
     fail Refusal { message: "the image and the table don't list the same stations in one order" }
   }
@@ -174,43 +212,52 @@ fn station_number(image: Image, name: Str) -> Size {
 // The map is needed as soon as the header has named the stations, but a mistake in it is reported
 // only if the fares have none.
 fn read_table(map_file: cli.File, fares_file: cli.File) -> PackedTable {
-  map_text = io.reader(map_file.path()).read_all()
-  var packer: Packer? = none, map_error: InputError? = none
-  names = each_table_line(fares_file, (line, reader) => match line {
-    :blank => {}
-    :header => {
-      packer = Packer.new(Railway.new(reader.names.size, tracks.parse(map_text, reader.names)))
-    } catch e {
-      map_error = e
+  claim if succeeds {
+    any fares.Reader.finish returned table {
+      result.names == table.names and result.supplied == table.rows
     }
-    :row(origin) => if edit packer is some(rows) { rows.add_row(origin, reader.fares) }
-  })
+  }
 
+  map_text = io.reader(map_file.path()).read_all()
+  var source = io.reader(fares_file.path()), reader = fares.Reader.new()
+  var packer: Packer? = none, map_error: InputError? = none
+  loop {
+    invariant if packer is some(packing) {
+      not reader.names.is_empty()
+        and packing.supplied.size == reader.rows.size
+        and every from, row in reader.rows {
+          if reader.has_row[from] { packing.supplied[from] == row }
+        }
+    }
+
+    match next_line(fares_file, edit source, edit reader) else break {
+      :blank => {}
+      :header => {
+        packer = Packer.new(Railway.new(reader.names.size, tracks.parse(map_text, reader.names)))
+      } catch e {
+        map_error = e
+      }
+      :row(origin) => if edit packer is some(rows) { rows.add_row(origin, reader.fares) }
+    }
+  }
+
+  table = reader.finish() catch e { fail input_refusal(fares_file, e) }
   if map_error is some(error) { fail input_refusal(map_file, error) }
-  (packer else panic("a table has a header")).finish(names)
+  (packer else panic("a table has a header")).finish(table.names)
 }
 
-// Passes on each line of a fare table once it has been read. Returns the stations' names, or fails
-// if the table has a mistake.
-fn each_table_line(file: cli.File, handle: fn(fares.Line, fares.Reader)) -> List<Text> {
-  var reader = fares.Reader.new()
-  {
-    var source = io.reader(file.path())
-    loop {
-      _ = source.fill(reader.likely_row_size())
-      if reader.add_row_from(source.buffered()) is some((row, size)) {
-        source.skip(size)
-        handle(row, reader)
-      } else {
-        line = reader.add_line(source.read_line() else break)
-        handle(line, reader)
-      }
-    }
+// Gives the reader the next line of a fare table, or returns none at its end.
+fn next_line(file: cli.File, edit source: io.Reader, edit reader: fares.Reader) -> fares.Line? {
+  claim if succeeds { reader.follows(old reader, result else :blank) }
 
-    reader.finish()
-  } catch InputError(e) {
-    fail input_refusal(file, e)
+  _ = source.fill(reader.likely_row_size())
+  if reader.add_row_from(source.buffered()) is some((row, size)) {
+    source.skip(size)
+    return row
   }
+
+  line = try source.read_line()
+  reader.add_line(line) catch e { fail input_refusal(file, e) }
 }
 
 fn input_refusal(file: cli.File, error: InputError) -> Refusal {

@@ -23,7 +23,7 @@ pub fn parse(text: [u8]) -> FareTable {
     }
   }
 
-  FareTable { names: reader.finish(), rows }
+  FareTable { names: reader.finish().names, rows }
 }
 
 pub fn packed(table: FareTable, map: [Track]) -> PackedTable {
