@@ -7,6 +7,8 @@ import ./layout { End, Label, Section, distance_along_line, read_size }
 import ./ones
 import ./units { max_distance, max_yen, no_route }
 
+part proofs/format
+
 pub spec fn fare(image: Image, from: Size, to: Size) -> u32? {
   opaque
   (origin, destination) = (try label(image, from), try label(image, to))

@@ -7,6 +7,7 @@ import crc
 import ./layout {
   JunctionWidth, Section, checksum_size, label_size, magic, read_size, section_count, trailer_size,
 }
+import ./name_lines
 import ./units { max_stations }
 
 const sizes_at = 16
@@ -46,6 +47,13 @@ pub type Image {
     @header.fits(bytes.size) and @names.size == @header.station_count
   }
 
+pub spec fn Extent.end(self) -> Int { @start + @size }
+
+pub spec fn Header.ends_with_names(self, size: Int) -> Bool {
+  @extent(:junction_stations).end() == @extent(:names).start
+    and @extent(:names).end() + trailer_size == size
+}
+
 // A read from anywhere in any section is inside an image of this size.
 pub spec fn Header.fits(self, size: Int) -> Bool {
   every extent in @extents { extent.start + extent.size + trailer_size <= size }
@@ -53,6 +61,13 @@ pub spec fn Header.fits(self, size: Int) -> Bool {
 
 pub fn open(bytes: [u8]) -> Image fails Damaged {
   claim if succeeds { has_right_checksum(bytes) }
+  claim if succeeds {
+    result.has_bytes(bytes) and header_of(bytes) == result.header
+  }
+
+  claim if is_plainly_sound(bytes) {
+    succeeds and result.has_names(section_of(bytes, result.extent(:names)).line_list())
+  }
 
   if not bytes.starts_with(magic) { fail :not_an_image }
   if not has_right_checksum(bytes) { fail :bad_checksum }
@@ -97,11 +112,14 @@ pub inline fn Header.position(self, section: Section, offset: Int) -> Int? {
 // Reads the first bytes of an image that has the given size.
 pub fn Header.parse(bytes: [u8], image_size: Size) -> Header? {
   claim if result is some(header) { header.fits(image_size) }
+  claim if result is some(header) { header.ends_with_names(image_size) }
 
   junction_width = try JunctionWidth.of(try bytes.le64(magic.size))
   var extents = [Extent { start: 0, size: 0 }; section_count], end: Size = header_size
   for index in 0..section_count {
     invariant every extent in extents { extent.start + extent.size <= end }
+    invariant index < 1 or extents[index - 1].end() == end
+    invariant index < 2 or extents[index - 2].end() == extents[index - 1].start
 
     size = try Size.of(try bytes.le64(sizes_at + 8 * index))
     extents[index] = Extent { start: end, size }
@@ -113,23 +131,87 @@ pub fn Header.parse(bytes: [u8], image_size: Size) -> Header? {
   Header { extents, junction_width, station_count: try StationCount.of(labels_size / label_size) }
 }
 
-fn has_right_checksum(bytes: [u8]) -> Bool {
+pub fn has_right_checksum(bytes: [u8]) -> Bool {
   end = bytes.size - checksum_size
   end >= 0 and bytes.le32(end) == crc.crc32(0, bytes[..end])
 }
 
+pub fn header_of(bytes: [u8]) -> Header? {
+  claim if result is some(header) { header.fits(bytes.size) }
+
+  Header.parse(try bytes.slice(0, header_size), bytes.size)
+}
+
+// Enough for an image to open. It leaves out names with a byte-order mark or a carriage return.
+pub spec fn is_plainly_sound(bytes: [u8]) -> Bool {
+  header = header_of(bytes) else return false
+  names = section_of(bytes, header.extent(:names))
+  bytes.starts_with(magic)
+    and has_right_checksum(bytes)
+    and name_lines.are_names(names)
+    and not name_lines.starts_with_mark(names)
+    and names.line_list().size == header.station_count
+    and are_stations(section_of(bytes, header.extent(:junction_stations)), header.station_count)
+}
+
+pub spec fn section_of(bytes: [u8], extent: Extent) -> [u8] {
+  if extent.start + extent.size <= bytes.size {
+    bytes[extent.start..extent.start + extent.size]
+  } else {
+    []
+  }
+}
+
+pub spec fn are_stations(bytes: [u8], station_count: Int) -> Bool {
+  bytes.size % 2 == 0 and every at in 0..bytes.size - 1 {
+    at % 2 == 1 or bytes[at] + 256 * Int(bytes[at + 1]) < station_count
+  }
+}
+
+pub spec fn Image.has_bytes(self, bytes: [u8]) -> Bool { @contents is :whole(own) and own == bytes }
+
+pub spec fn Image.has_names(self, lines: [List<u8>]) -> Bool {
+  @names.size == lines.size and every number, name in @names { name.bytes == lines[number] }
+}
+
+pub spec fn are_records_of(bytes: [u8], records: [Record]) -> Bool {
+  every record in records { appears_at(bytes, record.bytes, record.at) }
+}
+
+pub proof fn excerpt_reads_alike(
+  whole: Image,
+  bytes: [u8],
+  records: [Record],
+  section: Section,
+  offset: Size,
+) {
+  require whole.has_bytes(bytes), are_records_of(bytes, records)
+  claim if excerpt(whole.header, records).read(section, offset) is some(record) {
+    whole.read(section, offset) == record
+  }
+}
+
 fn parse(bytes: [u8]) -> Image? {
-  header = try Header.parse(bytes, bytes.size)
+  claim if result is some(image) { image.has_bytes(bytes) and header_of(bytes) == image.header }
+  claim if is_plainly_sound(bytes) {
+    result is some(image) and image.has_names(section_of(bytes, image.extent(:names)).line_list())
+  }
+
+  header = try header_of(bytes)
   names = try parse_names(try contents_of(bytes, header.extent(:names)))
   if names.size != header.station_count { return none }
 
   junction_stations = try contents_of(bytes, header.extent(:junction_stations))
-  var junction_names = List<Str>()
-  for at in 0..junction_stations.size by 2 {
-    junction_names.push(try names.get(try junction_stations.le16(at)))
-  }
-
+  junction_names = try names_of(junction_stations, names)
   Image { contents: :whole(bytes), header, names, junction_names }
+}
+
+fn names_of(stations: [u8], names: [Str]) -> List<Str>? {
+  claim if are_stations(stations, names.size) { result is not none }
+
+  var found = List<Str>()
+  for at in 0..stations.size by 2 { found.push(try names.get(try stations.le16(at))) }
+  found
 }
 
 fn contents_of(bytes: [u8], extent: Extent) -> [u8]? {
@@ -137,6 +219,13 @@ fn contents_of(bytes: [u8], extent: Extent) -> [u8]? {
 }
 
 fn parse_names(section: [u8]) -> List<Str>? {
+  claim if name_lines.are_names(section) and not name_lines.starts_with_mark(section) {
+    result is some(names)
+      and names.size == section.line_list().size
+      and every number, name in names { name.bytes == section.line_list()[number] }
+  }
+
+  proof if name_lines.are_names(section) { name_lines.lines_are_names(section) }
   names = (try section.utf8()).lines()
   if names.all(units.is_station_name) { names } else { none }
 }

@@ -113,26 +113,59 @@ spec fn is_image_of(image: Image, table: fares.Table) -> Bool {
 }
 
 fn print_fare(image_file: cli.File, from: Str, to: Str) {
-  file = io.open(image_file.path())
-  if skim_fare(file, from, to) is some(fare) { return Console.print("{fare}") }
+  claim before Console.print(line) {
+    any find_fare(_, origin, destination) returned fare {
+      origin == from and destination == to and line == "{fare}"
+    }
+  }
 
-  with_image_of(image_file, file.read_all(), image => {
-    fare = gate.fare(image, station_number(image, from), station_number(image, to))
+  Console.print("{find_fare(image_file, from, to)}")
+}
+
+fn find_fare(image_file: cli.File, from: Str, to: Str) -> Yen {
+  // If the file stays as it is, there's a fare only if its checksum is right, and it's the gate's.
+  claim never uses files except [files.read]
+  claim every bytes: List<u8> {
+    if succeeds and io.holds(image_file.path().display(), bytes) and skim.has_read_from(bytes) {
+      skim.is_fare_in(bytes, from, to, result)
+    }
+  }
+
+  file = io.open(image_file.path())
+  if skim_fare(file, from, to) is some(fare) { return fare }
+
+  whole = file.read_all()
+  {
+    image = images.open(whole)
+    gate.fare(image, station_number(image, from), station_number(image, to))
       else fail Damaged.inconsistent
-    Console.print("{fare}")
-  })
+  } catch Damaged(reason) {
+    fail image_refusal(image_file, reason)
+  }
 }
 
 // Returns none for a pipe, or a file that changed or couldn't be read. Reading it whole then gives
 // the fare, or says what's wrong.
 fn skim_fare(file: io.File, from: Str, to: Str) -> Yen? {
+  claim every bytes: List<u8> {
+    if result is some(fare) and io.holds(file.name, bytes) and skim.has_read_from(bytes) {
+      skim.is_fare_in(bytes, from, to, fare)
+    }
+  }
+
   file.fail_if_changed(() => {
-    skim.fare(file.size(), from, to, (at, edit into) => {
-      if file.read_at(at, edit into) < into.size { fail file.error(:changed) }
-    })
+    skim.fare(file.size(), from, to, (at, edit into) => read_fully(file, at, edit into))
   }) catch _ {
     none
   }
+}
+
+fn read_fully(file: io.File, at: Int, edit into: [u8]) {
+  claim every bytes: List<u8> {
+    if succeeds and into.size > 0 and io.holds(file.name, bytes) { appears_at(bytes, into, at) }
+  }
+
+  if file.read_at(at, edit into) < into.size { fail file.error(:changed) }
 }
 
 fn print_explanation(image: Image, from: Str, to: Str) {
@@ -196,13 +229,12 @@ fn write_invention(options: Invent) {
 }
 
 fn with_image(file: cli.File, work: fn(Image) fails Damaged | Refusal | io.Error) {
-  with_image_of(file, io.open(file.path()).read_all(), work)
+  bytes = io.open(file.path()).read_all()
+  work(images.open(bytes)) catch Damaged(reason) { fail image_refusal(file, reason) }
 }
 
-fn with_image_of(file: cli.File, bytes: [u8], work: fn(Image) fails Damaged | Refusal | io.Error) {
-  work(images.open(bytes)) catch Damaged(reason) {
-    fail Refusal { message: "{file.text()}: {reason.message}" }
-  }
+fn image_refusal(file: cli.File, reason: Damaged) -> Refusal {
+  Refusal { message: "{file.text()}: {reason.message}" }
 }
 
 fn station_number(image: Image, name: Str) -> Size {

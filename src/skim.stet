@@ -3,19 +3,42 @@
 // Loading an image costs far more than checking it does. So this passes it through a small buffer,
 // checks all that `image.open` does, and then fetches just the records that the gate asks for. It
 // gives up on anything that's wrong or unusual, and leaves that to `image.open`.
-import masks
-
 must not panic
 
-import cpu/simd512
+import crc
 import ./checksum
+import ./format
 import ./gate
-import ./image as images { Extent, Header, Record, StationCount, header_size }
-import ./layout { checksum_size, magic, read_size }
+import ./image as images {
+  Header, Record, StationCount, are_records_of, are_stations, header_size, section_of,
+}
+import ./layout { Section, checksum_size, magic, read_size, trailer_size }
+import ./name_lines
 import ./units { Yen }
+
+part proofs/skim
 
 // Smaller pieces take more system calls, and larger ones more pages of memory.
 const usual_piece_size = 64 * 1024
+
+// The bytes have a right checksum, and once they're opened whole, the gate charges this fare.
+pub spec fn is_fare_in(bytes: [u8], from: Str, to: Str, fare: Yen) -> Bool {
+  images.has_right_checksum(bytes)
+    and images.open(bytes) returns image
+    and image.names.find(from) is some(origin)
+    and image.names.find(to) is some(destination)
+    and gate.fare(image, origin, destination) == fare
+}
+
+// Every read so far has given what these bytes have there.
+pub spec fn has_read_from(bytes: [u8]) -> Bool {
+  every fetch(at, into, _) returned _ { appears_at(bytes, into, at) }
+}
+
+// Every read goes through here, so that claims can name it.
+fn fetch<E>(at: Int, edit into: [u8], read_at: fn(Int, edit [u8]) fails E) fails E {
+  read_at(at, edit into)
+}
 
 // Returns the fare that the gate would charge from the whole image, or none if it gave up.
 // `read_at` fills a buffer from an offset in the image, which mustn't change meanwhile.
@@ -27,15 +50,30 @@ pub fn fare<E>(
   piece_size: Size = usual_piece_size,
 ) -> Yen? fails E {
   require piece_size >= header_size, piece_size % 2 == 0
+  claim every bytes: List<u8> {
+    if succeeds and result is some(found) and bytes.size == size and has_read_from(bytes) {
+      is_fare_in(bytes, from, to, found)
+    }
+  }
 
   if size < header_size or from.has('\n') or to.has('\n') { return none }
-  var buffer = List.filled(piece_size, u8(0))
-  read_at(0, edit buffer[..header_size])
-  if not buffer.starts_with(magic) { return none }
-  header = try Header.parse(buffer[..header_size], size)
+  var start = [u8(0); header_size]
+  fetch(0, edit start, read_at)
+  if not start.starts_with(magic) { return none }
+  header = try Header.parse(start, size)
 
+  var buffer = List.filled(piece_size, u8(0))
   (origin, destination) = try check_and_find(header, from, to, edit buffer, read_at)
-  look_up(header, origin, destination, read_at)
+  var records = List<Record>()
+  found = try look_up(header, origin, destination, edit records, read_at)
+  prove every bytes: List<u8> {
+    if bytes.size == size and has_read_from(bytes) { is_fare_in(bytes, from, to, found) }
+  } by {
+    prove bytes[..header_size] == start
+    excerpt_has_same_fare(bytes, header, records, from, to, origin, destination, found)
+  }
+
+  found
 }
 
 // Reads the whole image, and if it's sound, returns the numbers of the two stations.
@@ -46,47 +84,119 @@ fn check_and_find<E>(
   edit buffer: [u8],
   read_at: fn(Int, edit [u8]) fails E,
 ) -> (Size, Size)? fails E {
-  (junctions, names) = (header.extent(:junction_stations), header.extent(:names))
-  var sum = u32(0), search = NameSearch { from, to }
-  for_gates = Extent { start: 0, size: junctions.start }
-  try each_piece(for_gates, edit buffer, edit sum, read_at, piece => piece.size)
-  try each_piece(junctions, edit buffer, edit sum, read_at, piece => {
-    if lists_stations(piece, header.station_count) { piece.size } else { none }
-  })
-
-  try each_piece(names, edit buffer, edit sum, read_at, piece => search.add_lines(piece))
-
-  edit trailer = buffer[..layout.trailer_size]
-  read_at(names.start + names.size, edit trailer)
-  end = trailer.size - checksum_size
-  if checksum.crc32(sum, trailer[..end]) != trailer.load_le32(end) { return none }
-  if search.count != header.station_count { return none }
-  (Size(try search.origin), Size(try search.destination))
-}
-
-// Adds an extent to the checksum, and passes it to `use` in pieces. That returns how many bytes it
-// used, and the next piece starts after those. If it returns none, so does this.
-fn each_piece<E>(
-  extent: Extent,
-  edit buffer: [u8],
-  edit sum: u32,
-  read_at: fn(Int, edit [u8]) fails E,
-  use: fn([u8]) -> Size?,
-) -> ()? fails E {
-  var done = 0
-  while done < extent.size {
-    edit piece = buffer[..min(buffer.size, extent.size - done)]
-    read_at(extent.start + done, edit piece)
-    used = try use(piece)
-    sum = checksum.crc32(sum, piece[..used])
-    done += used
+  require buffer.size >= trailer_size
+  proved require not from.has('\n') and not to.has('\n')
+  claim every bytes: List<u8> {
+    if succeeds
+        and result is some((origin, destination))
+        and header.ends_with_names(bytes.size)
+        and has_read_from(bytes) {
+      is_sound_with(bytes, header, from, to, origin, destination)
+    }
   }
 
-  some(())
+  (junctions, names) = (header.extent(:junction_stations), header.extent(:names))
+  var pass = Pass {}, search = NameSearch { from, to }
+  while pass.at < junctions.start {
+    invariant pass.at <= junctions.start and pass.is_right()
+
+    size = pass.read_piece(junctions.start, edit buffer, read_at)
+    pass.add(buffer[..size])
+  }
+
+  while pass.at < names.start {
+    invariant junctions.start <= pass.at
+      and pass.is_right()
+      and pass.at <= max(names.start, junctions.start)
+    invariant are_stations(pass.seen[junctions.start..], header.station_count)
+
+    size = pass.read_piece(names.start, edit buffer, read_at)
+    if not lists_stations(buffer[..size], header.station_count) { return none }
+    proof stations_join(pass.seen, junctions.start, buffer[..size], header.station_count)
+    pass.add(buffer[..size])
+  }
+
+  spec before_names = pass.seen
+  names_end = try Size.of(names.start + names.size)
+  while pass.at < names_end {
+    invariant pass.is_right() and pass.seen == before_names + search.lines
+    invariant pass.at <= max(names_end, before_names.size)
+      and search.from == from
+      and search.to == to
+
+    size = pass.read_piece(names_end, edit buffer, read_at)
+    lines = buffer[..(try buffer[..size].find_last('\n')) + 1]
+    if not search.add_lines(lines) { return none }
+    pass.add(lines)
+  }
+
+  var trailer = [u8(0); trailer_size]
+  fetch(names_end, edit trailer, read_at)
+  end = trailer_size - checksum_size
+  if checksum.crc32(pass.sum, trailer[..end]) != trailer.load_le32(end) { return none }
+  if search.count != header.station_count { return none }
+
+  (origin, destination) = (Size(try search.origin), Size(try search.destination))
+  prove every bytes: List<u8> {
+    if header.ends_with_names(bytes.size) and has_read_from(bytes) {
+      is_sound_with(bytes, header, from, to, origin, destination)
+    }
+  } by {
+    checksum_is_right(bytes, pass.seen, trailer)
+    sections_were_seen(bytes, header, before_names, search.lines)
+  }
+
+  (origin, destination)
+}
+
+// One pass through the image from its start.
+type Pass { at: Size = 0, sum: u32 = 0, seen: ProofOnly<List<u8>> = proof_only([]) }
+  claim @at == @seen.size and @sum == crc.crc32_of(0, @seen)
+
+spec fn Pass.is_right(self) -> Bool {
+  every bytes: List<u8> {
+    if has_read_from(bytes) { appears_at(bytes, @seen, 0) }
+  }
+}
+
+// Reads as much of what comes before `end` as the buffer holds, and returns its size.
+fn Pass.read_piece<E>(
+  self,
+  end: Size,
+  edit buffer: [u8],
+  read_at: fn(Int, edit [u8]) fails E,
+) -> Size fails E {
+  require @at <= end
+  claim if succeeds { result <= buffer.size and @at + result <= end }
+  claim every bytes: List<u8> {
+    if succeeds and has_read_from(bytes) { appears_at(bytes, buffer[..result], @at) }
+  }
+
+  size = min(buffer.size, end - @at)
+  fetch(@at, edit buffer[..size], read_at)
+  size
+}
+
+fn Pass.add(edit self, piece: [u8]) {
+  require @at + piece.size <= 1 << 56
+  claim @seen == old @seen + piece and @at == old @at + piece.size
+
+  proof crc.crc32_of_concatenation(0, @seen, piece)
+  @sum = checksum.crc32(@sum, piece)
+  @at += piece.size
+  @seen = proof_only(@seen + piece)
 }
 
 fn lists_stations(bytes: [u8], station_count: Int) -> Bool {
-  bytes.chunks(2).all(pair => pair.le16(0) is some(station) and station < station_count)
+  claim if result { are_stations(bytes, station_count) }
+
+  for number in 0..bytes.size / 2 {
+    invariant are_stations(bytes[..2 * number], station_count)
+
+    if bytes.load_le16(2 * number) >= station_count { return false }
+  }
+
+  bytes.size % 2 == 0
 }
 
 // Checks and counts the stations' names, and looks for two of them.
@@ -96,68 +206,60 @@ type NameSearch {
   count: StationCount = 0,
   origin: StationCount? = none,
   destination: StationCount? = none,
+  lines: ProofOnly<List<u8>> = proof_only([]),
 }
+  claim not @from.has('\n') and not @to.has('\n')
+  claim name_lines.are_names(@lines) and not name_lines.starts_with_mark(@lines)
+  claim @count == @lines.line_list().size
+  claim @origin == @lines.line_list().find(@from.bytes)
+  claim @destination == @lines.line_list().find(@to.bytes)
 
-// Takes the piece's whole lines and returns their size, or none unless each is a station's name.
-fn NameSearch.add_lines(edit self, piece: [u8]) -> Size? {
-  lines = piece[..(try piece.find_last('\n')) + 1]
-  if not are_ascii_names(lines) and not are_names(lines) { return none }
-  if @origin is none { @origin = @number_in(lines, @from) }
-  if @destination is none { @destination = @number_in(lines, @to) }
-  @count = try StationCount.of(@count + line_count(lines))
-  lines.size
-}
+// Returns false unless each line is a station's name.
+fn NameSearch.add_lines(edit self, lines: [u8]) -> Bool {
+  require lines.size > 0, lines[lines.size - 1] == '\n'
+  claim if result { @lines == old @lines + lines }
 
-fn NameSearch.number_in(self, lines: [u8], name: Str) -> StationCount? {
-  StationCount.of(@count + (try line_number(lines, name)))
-}
-
-// A byte-order mark at the start of the section isn't part of the first name.
-fn are_names(lines: [u8]) -> Bool {
-  require lines.size > 0
-
-  text = lines[..lines.size - 1].utf8() else return false
-  not text.starts_with("\u{feff}") and text.split('\n').all(units.is_station_name)
-}
-
-// Returns true if each line is printable ASCII, and starts with something other than a space.
-simd fn are_ascii_names(lines: [u8]) -> Bool {
-  require lines.size > 0
-
-  simd512.enable()
-  var faults = u8(not (' ' < lines[0] <= '~'))
-  for at in 1..lines.size {
-    byte = lines[at]
-    is_printable = (byte -% ' ' <= '~' - ' ') | (byte == '\n')
-    starts_blank = (lines[at - 1] == '\n') & (byte <= ' ')
-    faults |= u8(not is_printable) | u8(starts_blank)
+  if not name_lines.check(lines) { return false }
+  count = StationCount.of(@count + name_lines.count(lines)) else return false
+  proof {
+    name_lines.lines_are_names(lines)
+    name_lines.names_join(@lines, lines)
+    name_lines.find_in_joined(@lines.line_list(), lines.line_list(), @from)
+    name_lines.find_in_joined(@lines.line_list(), lines.line_list(), @to)
   }
 
-  faults == 0
-}
-
-fn line_number(lines: [u8], name: Str) -> Size? {
-  whole_line = "\n{name}\n"
-  if lines.starts_with(whole_line[1..]) { return 0 }
-  line_count(lines[..=try lines.find_bytes(whole_line)])
-}
-
-simd fn line_count(text: [u8]) -> Size {
-  var count = 0, at: Size = 0
-  while at + 64 <= text.size {
-    count += masks.bitmask_x64(k => text[at + k] == '\n').count_ones()
-    at += 64
+  if @origin is none and name_lines.find(lines, @from) is some(line) { @origin = @count + line }
+  if @destination is none and name_lines.find(lines, @to) is some(line) {
+    @destination = @count + line
   }
 
-  count + text[at..].count(byte => byte == '\n')
+  (@count, @lines) = (count, proof_only(@lines + lines))
+  true
 }
 
 // Runs the gate's lookup on an excerpt, which gains the record that it lacked until it has them
 // all.
-fn look_up<E>(header: Header, from: Size, to: Size, read_at: fn(Int, edit [u8]) fails E) -> Yen?
-    fails E {
-  var records = List<Record>()
+fn look_up<E>(
+  header: Header,
+  from: Size,
+  to: Size,
+  edit records: List<Record>,
+  read_at: fn(Int, edit [u8]) fails E,
+) -> Yen? fails E {
+  proved require records.is_empty()
+  claim if succeeds and result is some(found) {
+    format.fare(images.excerpt(header, records), from, to) == u32(found)
+  }
+
+  claim every bytes: List<u8> {
+    if has_read_from(bytes) { are_records_of(bytes, records) }
+  }
+
   loop {
+    invariant every bytes: List<u8> {
+      if has_read_from(bytes) { are_records_of(bytes, records) }
+    }
+
     var last_read: Int? = none
     {
       return gate.look_up(images.excerpt(header, records), from, to, step => {
@@ -167,7 +269,7 @@ fn look_up<E>(header: Header, from: Size, to: Size, read_at: fn(Int, edit [u8]) 
 
     var record = Record { at: try last_read, bytes: [0; read_size] }
     if records.any(earlier => earlier.at == record.at) { return none }
-    read_at(record.at, edit record.bytes)
+    fetch(record.at, edit record.bytes, read_at)
     records.push(record)
   }
 }

@@ -1,0 +1,84 @@
+part of skim
+
+// What a pass through the whole image finds out.
+spec fn is_sound_with(
+  bytes: [u8],
+  header: Header,
+  from: Str,
+  to: Str,
+  origin: Size,
+  destination: Size,
+) -> Bool {
+  names = section_of(bytes, header.extent(:names))
+  images.has_right_checksum(bytes)
+    and are_stations(section_of(bytes, header.extent(:junction_stations)), header.station_count)
+    and name_lines.are_names(names)
+    and not name_lines.starts_with_mark(names)
+    and names.line_list().size == header.station_count
+    and names.line_list().find(from.bytes) == origin
+    and names.line_list().find(to.bytes) == destination
+}
+
+proof fn stations_join(seen: [u8], start: Int, piece: [u8], station_count: Int) {
+  require 0 <= start <= seen.size,
+    are_stations(seen[start..], station_count),
+    are_stations(piece, station_count)
+  claim are_stations((seen + piece)[start..], station_count)
+
+  prove (seen + piece)[start..] == seen[start..] + piece
+}
+
+proof fn checksum_is_right(bytes: [u8], seen: [u8], trailer: [u8]) {
+  require trailer.size == trailer_size, bytes.size == seen.size + trailer_size
+  require appears_at(bytes, seen, 0), appears_at(bytes, trailer, seen.size)
+  require crc.crc32_of(crc.crc32_of(0, seen), trailer[..12]) == trailer.load_le32(12)
+  claim images.has_right_checksum(bytes)
+
+  prove bytes[..bytes.size - checksum_size] == seen + trailer[..12]
+
+  crc.crc32_of_concatenation(0, seen, trailer[..12])
+  prove bytes.load_le32(bytes.size - checksum_size) == trailer.load_le32(12)
+}
+
+proof fn sections_were_seen(bytes: [u8], header: Header, before_names: [u8], names: [u8]) {
+  require header.ends_with_names(bytes.size), appears_at(bytes, before_names + names, 0)
+  require before_names.size == header.extent(:names).start, names.size == header.extent(:names).size
+  claim section_of(bytes, header.extent(:junction_stations))
+    == before_names[header.extent(:junction_stations).start..]
+  claim section_of(bytes, header.extent(:names)) == names
+
+  prove bytes[..before_names.size + names.size] == before_names + names
+}
+
+proof fn excerpt_has_same_fare(
+  bytes: [u8],
+  header: Header,
+  records: [Record],
+  from: Str,
+  to: Str,
+  origin: Size,
+  destination: Size,
+  found: Yen,
+) {
+  require bytes.starts_with(magic), images.header_of(bytes) == header
+  require is_sound_with(bytes, header, from, to, origin, destination),
+    are_records_of(bytes, records)
+  require format.fare(images.excerpt(header, records), origin, destination) == u32(found)
+  claim is_fare_in(bytes, from, to, found)
+
+  prove images.is_plainly_sound(bytes)
+  prove images.open(bytes) succeeds
+
+  (whole, excerpt) = (images.open(bytes), images.excerpt(header, records))
+  prove every section: Section {
+    every offset: Size {
+      if excerpt.read(section, offset) is some(record) { whole.read(section, offset) == record }
+    }
+  } by {
+    images.excerpt_reads_alike(whole, bytes, records, section, offset)
+  }
+
+  format.same_fare(excerpt, whole, origin, destination)
+  prove whole.names.find(from) == origin
+  prove whole.names.find(to) == destination
+}
