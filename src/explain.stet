@@ -1,49 +1,138 @@
 // Explains a lookup by running the gate's own code, and putting each of its steps into words.
 import ./gate { Step }
 import ./image { Damaged, Image }
-import ./layout { End, Label }
-import ./units { km_text, yen_text }
+import ./layout { End, Label, Section }
+import ./units { Yen, km_text, yen_text }
 
 pub fn trip(image: Image, from: Size, to: Size) -> Text fails Damaged {
   require from < image.names.size, to < image.names.size
 
-  var steps = List<Step>()
-  fare = gate.look_up(image, from, to, step => steps.push(step))
-  read_count = steps.count(step => step is :read(_, _))
-
-  var text = "{image.names[from]} to {image.names[to]} costs {yen_text(fare)}, "
-  text.add("in {read_count} reads.\n\n{margin("read", "byte", "section")}finding\n")
-
-  // A finding shares a row with the read before it, if it needed one.
-  var number = 0
-  for step in steps {
-    if step is :read(section, offset) {
-      number += 1
-      text.add(margin("{number}", "{image.extent(section).start + offset}", section.title))
-    } else {
-      if text.ends_with("\n") { text.add(margin("", "", "")) }
-      text.add("{finding(image, step)}\n")
+  // It starts with the gate's fare and its number of reads, and has a row for each of those.
+  claim if succeeds {
+    any watch_lookup(_, origin, destination) returned lookup {
+      origin == from
+        and destination == to
+        and gate.fare(image, from, to) == lookup.fare
+        and result.starts_with(heading(image.names[from], image.names[to], lookup))
+        and shows_reads(result, image, lookup.steps, lookup.steps.size)
     }
   }
 
-  if steps.last() is some(:special_fare(_)) {
+  claim never panics
+
+  lookup = watch_lookup(image, from, to)
+  var text = heading(image.names[from], image.names[to], lookup)
+  add_rows(image, lookup.steps, edit text)
+  if lookup.steps.last() is some(:special_fare(_)) {
+    spec table = text
     text.add(match gate.overridden_fare(image, from, to) {
       some(banded) => "\nThis overrides the distance band's {yen_text(banded)}.\n"
       none => "\nNo track connects these stations, so no band applies.\n"
     })
+
+    proof rows_stay(table, text, image, lookup.steps, lookup.steps.size)
   }
 
   text
+}
+
+data Lookup { fare: Yen, steps: List<Step> }
+
+fn watch_lookup(image: Image, from: Size, to: Size) -> Lookup fails Damaged {
+  claim if succeeds {
+    gate.fare(image, from, to) == result.fare
+  } else {
+    gate.fare(image, from, to) is none
+  }
+
+  // Each read of the image has just been noted, for itself alone, and each read that's noted is
+  // made.
+  claim before Image.read(_, section, offset) {
+    last note(_, step) returned _ and step == :read(section, offset)
+  }
+
+  claim before Image.read(_, _, _) {
+    after Image.read(_, _, _) returned _ { note called }
+  }
+
+  claim after note(_, step) returned _ {
+    if step is :read(section, offset) { Image.read(section: section, offset: offset) called }
+  }
+
+  var steps = List<Step>()
+  fare = gate.look_up(image, from, to, step => note(edit steps, step))
+  Lookup { fare, steps }
+}
+
+fn note(edit steps: List<Step>, step: Step) {
+  claim steps == old steps + [step]
+
+  steps.push(step)
+}
+
+fn read_count(steps: [Step]) -> Int { steps.count(step => step is :read(_, _)) }
+
+fn heading(from: Str, to: Str, lookup: Lookup) -> Text {
+  "{from} to {to} costs {yen_text(lookup.fare)}, in {read_count(lookup.steps)} reads.\n\n"
+    + "{margin("read", "byte", "section")}finding\n"
+}
+
+// Each read among the first few steps has its number, byte and section in the text.
+spec fn shows_reads(text: [u8], image: Image, steps: [Step], count: Int) -> Bool {
+  require count <= steps.size
+
+  every at in 0..count {
+    if steps[at] is :read(section, offset) {
+      image.header.position(section, offset) is some(byte)
+        and text.contains(read_margin(read_count(steps[..at + 1]), byte, section))
+    }
+  }
+}
+
+proof fn rows_stay(text: [u8], longer: [u8], image: Image, steps: [Step], count: Int) {
+  require count <= steps.size, shows_reads(text, image, steps, count), text.is_prefix_of(longer)
+  claim shows_reads(longer, image, steps, count)
+}
+
+// A finding shares a row with the read before it, if it needed one.
+fn add_rows(image: Image, steps: [Step], edit text: Text) fails Damaged {
+  claim if succeeds {
+    (old text).bytes.is_prefix_of(text) and shows_reads(text, image, steps, steps.size)
+  }
+
+  for at, step in steps {
+    invariant (old text).bytes.is_prefix_of(text) and shows_reads(text, image, steps, at)
+
+    spec earlier = text
+    if step is :read(section, offset) {
+      byte = image.header.position(section, offset) else fail :inconsistent
+      text.add(read_margin(read_count(steps[..at + 1]), byte, section))
+    } else if text.ends_with("\n") {
+      text.add(margin("", "", ""))
+    }
+
+    spec with_margin = text
+    proof rows_stay(earlier, with_margin, image, steps, at)
+    if finding(image, step) is some(words) { text.add("{words}\n") }
+    proof rows_stay(with_margin, text, image, steps, at + 1)
+  }
+}
+
+fn read_margin(number: Int, byte: Int, section: Section) -> Text {
+  margin("{number}", "{byte}", section.title)
 }
 
 fn margin(number: Str, byte: Str, section: Str) -> Text {
   "{number.pad_start(4)}  {byte.pad_start(8)}  {section.pad_end(16)}  "
 }
 
-fn finding(image: Image, step: Step) -> Text fails Damaged {
+fn finding(image: Image, step: Step) -> Text? fails Damaged {
   match step {
-    :read(_, _) => panic("a read has a margin and no finding")
-    :label(station, label) => "{image.names[station]} (station {station}) is {place(image, label)}"
+    :read(_, _) => none
+    :label(station, label) => {
+      name = image.names.get(station) else fail :inconsistent
+      "{name} (station {station}) is {place(image, label)}"
+    }
     :tile(true) => "some trips between these neighborhoods have special fares"
     :tile(false) => "no trip between these neighborhoods has a special fare"
     :block(true) => "this trip has one"

@@ -68,6 +68,26 @@ test "an explanation has the table's fare, and a row for each read" (
   expect lines[0] == "S{from} to S{to} costs {yen_text(table.rows[from][to])}, in {reads} reads."
 }
 
+test "the bytes that an explanation names are all that its fare depends on" {
+  whole = ladder_image()
+  image = images.open(whole)
+  (from, to) = (each(0..samples.station_count), each(0..samples.station_count))
+  var erased = copy whole, count = 0
+  erased[image.extent(:labels).start..image.extent(:junction_stations).start].fill(0xff)
+  text = trip(image, from, to)
+  for line in text.lines() {
+    number = line.first_bytes(4).trim().to_int() else continue
+    count += 1
+    expect number == count
+    at = line[4..14].trim().to_int() else panic("a read has a byte")
+    erased[at..at + 16].copy_from(whole[at..at + 16])
+  }
+
+  erased.store_le32(erased.size - 4, crc.crc32(0, erased[..erased.size - 4]))
+  expect gate.fare(images.open(erased), from, to) is some(fare)
+    and fare == gate.fare(image, from, to)
+}
+
 test "a forged image with a right checksum is explained or refused, without a panic" {
   whole = ladder_image()
   byte = u8(each(0, 1, 0x80, 0xff))

@@ -131,6 +131,8 @@ fn find_fare(image_file: cli.File, from: Str, to: Str) -> Yen {
     }
   }
 
+  claim never panics
+
   file = io.open(image_file.path())
   if skim_fare(file, from, to) is some(fare) { return fare }
 
@@ -169,6 +171,14 @@ fn read_fully(file: io.File, at: Int, edit into: [u8]) {
 }
 
 fn print_explanation(image: Image, from: Str, to: Str) {
+  claim before io.write_stdout(printed) {
+    any explain.trip(_, origin, destination) returned text {
+      image.names.get(origin) == from and image.names.get(destination) == to and printed == text
+    }
+  }
+
+  claim never panics
+
   io.write_stdout(explain.trip(image, station_number(image, from), station_number(image, to)))
 }
 
@@ -229,6 +239,9 @@ fn write_invention(options: Invent) {
 }
 
 fn with_image(file: cli.File, work: fn(Image) fails Damaged | Refusal | io.Error) {
+  // Only a table of more than 2^56 lines could overflow their count.
+  claim never panics except [fares.Reader.count_line]
+
   bytes = io.open(file.path()).read_all()
   work(images.open(bytes)) catch Damaged(reason) { fail image_refusal(file, reason) }
 }

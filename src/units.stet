@@ -15,7 +15,7 @@ pub const no_route: u32 = 1 << 30
 
 pub fn yen_text(fare: Int) -> Text { "¥{fare.with_commas()}" }
 
-pub fn km_text(distance: Size) -> Text { "{distance / 10}.{distance % 10}" }
+pub fn km_text(distance: Int) -> Text { "{distance / 10}.{distance % 10}" }
 
 expect yen_text(12_340) == "¥12,340"
 expect km_text(5) == "0.5" and km_text(1230) == "123.0"
