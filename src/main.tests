@@ -1,4 +1,5 @@
 // These tests run the real main on a simulated machine.
+import crc
 import server/scenarios {
   CommandResult, check_all_or_nothing, check_concurrent, read_file, read_file_bytes, run_command,
   write_file,
@@ -113,6 +114,48 @@ test "a damaged image gives no fare" with scenarios {
     expect run_command("fare map.csv A B") == refused("map.csv: it isn't a fare image")
     expect run_command("fare x A B")
       == CommandResult { exit_code: 2, stderr: "faregate: \"x\": no such file or folder\n" }
+  })
+}
+
+test "verify finds a wrong fare on any trip, in whichever line it is" with scenarios {
+  with_built_image(() => {
+    names = ["A", "B", "C"]
+    right = [[140, 190, 400], [190, 140, 190], [240, 190, 140]]
+    (from, to, first) = (each(0..3), each(0..3), each(0..3))
+    var rows = copy right, text = ",A,B,C"
+    rows[from][to] += 1
+    for line in 0..3 {
+      origin = (first + line) % 3
+      text.add("\n{names[origin]},{rows[origin].map(fare => "{fare}").join(",")}")
+    }
+
+    write_file("other.csv", text)
+    expect run_command("verify gate.img other.csv") == refused(
+      "from {names[from]} to {names[to]}, the image has ¥{right[from][to]} "
+        + "and the table has ¥{rows[from][to]}"
+    )
+  })
+}
+
+test "verify doesn't pass a table that's cut short" with scenarios {
+  with_built_image(() => {
+    write_file("short.csv", ",A,B,C\nA,140,190,400\nB,190,140,190\n")
+    expect run_command("verify gate.img short.csv")
+      == refused("short.csv: there's no row of fares from C")
+  })
+}
+
+test "each command refuses a forged label, though the checksum is right" with scenarios {
+  with_built_image(() => {
+    // These are the high bytes of the first station's first junction, and of its distance to that.
+    var bytes = read_file_bytes("gate.img") else panic("it was built")
+    bytes[images.header_size + each(5, 11)] = 0xff
+    bytes.store_le32(bytes.size - 4, crc.crc32(0, bytes[..bytes.size - 4]))
+    write_file("gate.img", bytes)
+    for arguments in ["fare gate.img A B", "explain gate.img A B", "verify gate.img fares.csv"] {
+      expect run_command(arguments)
+        == refused("gate.img: the image is damaged: its parts don't agree")
+    }
   })
 }
 

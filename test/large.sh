@@ -28,3 +28,13 @@ while read -r from to expected; do
   fare=$("$PROGRAM" fare gate.img "$from" "$to")
   [ "$fare" = "$expected" ] || { echo "$from to $to: expected $expected, got $fare"; exit 1; }
 done < trips
+
+# Only an image this large is skimmed in many pieces, and checksummed with vectors.
+for at in 96 65535 65536 600000 $((size - 5)) $((size - 1)); do
+  cp gate.img damaged.img
+  byte=$(od -An -tu1 -j "$at" -N 1 gate.img)
+  printf "\\$(printf %o $((byte ^ 1)))" | dd of=damaged.img bs=1 seek="$at" conv=notrunc 2> /dev/null
+  code=0
+  "$PROGRAM" fare damaged.img Akabashi Kita-Aodai > out 2>&1 || code=$?
+  test "$code $(cat out)" = '1 faregate: damaged.img: the image is damaged: its checksum is wrong'
+done
