@@ -59,6 +59,8 @@ fn watch_lookup(image: Image, from: Size, to: Size) -> Lookup fails Damaged {
     if step is :read(section, offset) { Image.read(section: section, offset: offset) called }
   }
 
+  claim if succeeds { last note(noted, _) returned _ and noted == result.steps }
+
   var steps = List<Step>()
   fare = gate.look_up(image, from, to, step => note(edit steps, step))
   Lookup { fare, steps }
