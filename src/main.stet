@@ -114,8 +114,8 @@ spec fn is_image_of(image: Image, table: fares.Table) -> Bool {
 
 fn print_fare(image_file: cli.File, from: Str, to: Str) {
   claim before Console.print(line) {
-    any find_fare(_, origin, destination) returned fare {
-      origin == from and destination == to and line == "{fare}"
+    any find_fare(file, origin, destination) returned fare {
+      file.path() == image_file.path() and origin == from and destination == to and line == "{fare}"
     }
   }
 

@@ -184,17 +184,22 @@ fn shorten_along_line(
     distances[to] == min(railway.distance(origin, to), unreachable)
   }
 
+  (labels, from) = (railway.labels[..], railway.labels[origin])
+  var furthest = longest
   for at, station in line {
-    invariant every distance in distances { distance <= longest or distance == unreachable }
+    invariant every distance in distances { distance <= furthest or distance == unreachable }
     invariant every to in 0..railway.labels.size {
       distances[to] == min(railway.distance(origin, to), unreachable)
         or (distances[to] == (old distances)[to] and not line[..at].has(u16(to)))
     }
 
-    direct = narrowed(distance_along_line(railway.labels[origin], railway.labels[station]))
-    distances[station] = min(distances[station], direct)
-    longest = max(longest, distances[station])
+    direct = narrowed(distance_along_line(from, labels[station]))
+    shortest = min(distances[station], direct)
+    distances[station] = shortest
+    furthest = max(furthest, shortest)
   }
+
+  longest = furthest
 }
 
 inline fn narrowed(distance: u32) -> u16 { u16(min(distance, unreachable)) }
