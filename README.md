@@ -61,27 +61,48 @@ and on this load that costs more than four cores save. Tables take longer if the
 or have eight digits, if routes may pass 6,500 km, or if most fares don't follow distance.
 
 ## What's proved, checked and tested
-**Proved:**
-- No lookup makes more than 10 reads, whatever the image holds.
-- Once a lookup finds a special fare, that's its answer, and it uses a band only after finding none.
-- An image that's loaded whole opens only if its checksum is right.
-- No bytes can crash the code that opens an image, the code with which `fare` skims one, or the
-  lookup. The lookup always ends and allocates no memory.
+The numbers are those of the rules in [NOTES.md](NOTES.md). `stet prove --list-claims` lists the
+claims, and the longer proofs are in src/proofs/.
 
-**Checked on every build:** the new image has the table's station names, and charges the table's
-fare for each trip, in both directions. The check compares the image's distances, bands and special
-fares with those of the table, as it was packed in memory while it was read. It's proved that `build`
-saves only bytes that have passed it. If it ever failed, the build would panic and save nothing.
-`verify` compares an image with the CSV file itself.
+**Proved, and where each proof stops:**
+
+1. **Exact fares.** An image that `build` saves has the stations that were read, and the gate charges
+   each fare that was read, for every trip and in each direction. `verify` reports a match only if
+   it has read a row for every station, and the same is true of those. That covers all the vector
+   code on the way: packing the table, predicting its rows and comparing them with the image.
+   - Both start from what the CSV reader hands over. Its fast path is proved to give a row's own
+     origin, and the same fares as a plain parser. The rest of it is only tested: splitting the file
+     into lines, the header, and any row that the fast path declines.
+2. **Special fares.** Once a lookup finds a special fare, that's its answer, and it uses a band only
+   after finding none. The lookup gives just the fare that src/format.stet defines, which is
+   FORMAT.md written out for the prover.
+3. **Ten reads.** No lookup makes more, whatever the image holds. It always ends, and allocates no
+   memory.
+4. **Damage.** An image opens only if its checksum is right. `fare`, which skims an image and doesn't
+   load it, prints a fare only if the whole image would open, and then it's the gate's fare between
+   the stations with those names. No image can make `fare`, `explain` or `verify` panic, even with a
+   right checksum.
+   - The proof for `fare` supposes that each read gives the file's bytes at the offset that it
+     asked for, so that the file doesn't change meanwhile.
+   - Running out of memory isn't covered, and a checksum doesn't stop a forger.
+5. **Explanations.** `explain` prints the gate's fare for the stations that were named. The lookup
+   notes each read just before it makes it, and none that it doesn't make, and the text has the
+   number, byte and section of each one that was noted.
+   - The layout of the rows and the words of each finding are only tested.
+6. **Inputs.** A build's only write is one atomic, durable save, to the path after `--out`, and only
+   once that was found to be neither input.
+   - A link that another program changes while the build runs isn't noticed.
+
+**Checked on every build:** the encoder isn't proved. So the new image is opened and compared with
+the table, and it's that comparison which is proved to pass just the exact images. It's also checked
+that distances are the same both ways, and that the final bands charge what the first guess did
+wherever a row isn't packed again. If any of those failed, the build would panic and save nothing.
 
 **Only tested:**
-- That the check and `verify`, which work on whole rows, agree with the gate's lookup on every trip.
-- That packing the table loses no fare.
-- That `fare`, which skims an image and doesn't load it, refuses a damaged one and gives the same
-  fare.
-- Reading the CSV files, and finding a station by name.
-- That the check does pass: on generated railways, at the largest fare and distance, and on 5,000
-  stations.
-- That labels give the shortest distances, and that the bands are the best.
-- The format's bytes, and explanations.
-- That a failed or interrupted build leaves the old image and the inputs alone.
+- That valid input is accepted, so that those checks do pass: on generated railways, at the largest
+  fare and distance, and on 5,000 stations.
+- Reading the map and the command line, and the words of each refusal.
+- That labels give the shortest distances, and that the bands are the best. A slip there would make
+  the image larger, and couldn't change a fare.
+- That the fast paths are taken on usual input.
+- That a killed build, a power cut or a failing disk leaves the old image or the new one.
