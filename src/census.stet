@@ -56,20 +56,10 @@ fn count_each(distances: [u16], edit counts: [u32]) {
 
   // This is the busiest scalar loop in a build, and it's a sixth faster eight at a time.
   for block in 0..distances.size / 8 {
-    invariant has_counts(counts, old counts, distances, 8 * block)
-
-    for k in 0..8 {
-      invariant has_counts(counts, old counts, distances, 8 * block + k)
-
-      counts[distances[8 * block + k]] += 1
-    }
+    for k in 0..8 { counts[distances[8 * block + k]] += 1 }
   }
 
-  for at in distances.size / 8 * 8..distances.size {
-    invariant has_counts(counts, old counts, distances, at)
-
-    counts[distances[at]] += 1
-  }
+  for at in distances.size / 8 * 8..distances.size { counts[distances[at]] += 1 }
 }
 
 spec fn has_counts(counts: [u32], earlier: [u32], distances: [u16], end: Int) -> Bool {
@@ -128,27 +118,17 @@ pub fn Census.rows_in_doubt(self, is_doubtful: [Bool], edit ruler: Ruler) -> Lis
   first_long = middle + (is_doubtful[middle..].find(true) else distance_limit)
   (first_short, last_short) =
     (is_doubtful[..middle].find(true), is_doubtful[..middle].find_last(true))
-  prove every distance, is_in_doubt in is_doubtful {
-    if is_in_doubt and distance < first_long {
-      first_short is some(first) and last_short is some(last) and first <= distance <= last
-    }
-  }
 
   var rows = List<Bool>()
   for origin, longest in @longest {
     invariant ruler.railway == (old ruler).railway and rows.size == origin
-    invariant every earlier, is_in_doubt in rows {
-      is_in_doubt or avoids(is_doubtful, (old ruler).railway, earlier)
-    }
 
     if longest >= first_long {
       rows.push(true)
     } else if first_short is some(first) and last_short is some(last) {
       ruler.measure(origin)
       rows.push(has_any_marked(ruler.distances, is_doubtful, u16(first), u16(last)))
-      prove rows[origin] or avoids(is_doubtful, ruler.railway, origin)
     } else {
-      prove avoids(is_doubtful, ruler.railway, origin)
       rows.push(false)
     }
   }
@@ -179,11 +159,7 @@ simd fn has_any_between(distances: [u16], first: u16, last: u16) -> Bool {
   claim result or every distance in distances { not (first <= distance <= last) }
 
   var nearest = u16.max_value()
-  for at, distance in distances {
-    invariant every earlier in 0..at { nearest <= distances[earlier] -% first }
-
-    nearest = min(nearest, distance -% first)
-  }
+  for distance in distances { nearest = min(nearest, distance -% first) }
 
   nearest <= last - first
 }

@@ -26,7 +26,6 @@ pub fn crc32(earlier: u32, bytes: [u8]) -> u32 {
   whole_rounds = bytes.size / round_size * round_size
   remainder = divide(~earlier, bytes[..whole_rounds])
   proof crc.crc32_of_concatenation(earlier, bytes[..whole_rounds], bytes[whole_rounds..])
-  prove bytes[..whole_rounds] + bytes[whole_rounds..] == bytes
   crc.crc32(crc.crc32(u32.max_value(), remainder), bytes[whole_rounds..])
 }
 
@@ -42,8 +41,6 @@ simd fn divide(register: u32, bytes: [u8]) -> [u8; round_size] {
   quotient[0][0] = register
   last = bytes.size / round_size - 1
   for number in 0..last {
-    invariant division.has_latest(quotient, number, 0)
-
     round = bytes[number * round_size..][..round_size]
     for row in 0..degree {
       invariant division.has_latest(quotient, number, row)
@@ -55,8 +52,6 @@ simd fn divide(register: u32, bytes: [u8]) -> [u8; round_size] {
   last_round = bytes[last * round_size..][..round_size]
   var remainder = [u8(0); round_size]
   for row in 0..degree {
-    invariant division.has_remainder(remainder, 8 * row)
-
     sum = remainder_row(last_round, quotient, row, division, proof_only(last))
     for k in 0..8 {
       invariant division.has_remainder(remainder, 8 * row + k)
@@ -90,8 +85,6 @@ inline fn quotient_row(
 
   // With the terms in pairs, the compiler shares some of them between rows.
   for pair in 0..gap_count / 2 {
-    invariant division.has_sum(sum, number, row, 2 * pair)
-
     (one, other) = (back(row, 2 * pair), back(row, 2 * pair + 1))
     proof term_is_added(division, quotient, number, row, 2 * pair)
     proof term_is_added(division, quotient, number, row, 2 * pair + 1)

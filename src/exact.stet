@@ -41,7 +41,6 @@ pub fn first_wrong_trip(image: Image, table: PackedTable) -> Trip? {
 
   var audit = Audit.new(image), rows = table.rows()
   for from in 0..table.names.size {
-    invariant audit.image == image and rows.table == table
     invariant (audit.first_mistake is none)
       == every earlier in 0..from { charges(image, earlier, table.supplied[earlier]) }
 

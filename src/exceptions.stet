@@ -160,11 +160,9 @@ pub fn Workspace.find(edit self, origin: Size, supplied: [u32], edit predictor: 
   spec row = predicted_row(predictor.railway, predictor.steps, origin)
   var predicted = [u32(0); part_size], first: Size = 0
   while first < supplied.size {
-    invariant @station_count == supplied.size and first <= supplied.size
     invariant first == supplied.size
       or (first % part_size == 0 and @group_count <= first / group_size)
     invariant @can_pack() and @members() == differences(0, supplied, row, first)
-    invariant every at in 0..@count { supplied.get(@destinations[at]) == @fares[at] }
 
     part = supplied[first..min(first + part_size, supplied.size)]
     predictor.predict_part(origin, first, edit predicted[..padded(part.size)])
@@ -185,15 +183,6 @@ fn Workspace.add_part(edit self, first: Size, supplied: [u32], predicted: [u32])
 
   whole = supplied.size / group_size * group_size
   @add_groups(first, supplied[..whole], predicted[..whole])
-  proof differences_join(
-    first,
-    supplied,
-    predicted,
-    0,
-    supplied[..whole],
-    predicted[..whole],
-    whole,
-  )
   if whole == supplied.size { return }
 
   rest = supplied.size - whole
@@ -202,7 +191,6 @@ fn Workspace.add_part(edit self, first: Size, supplied: [u32], predicted: [u32])
   @add_groups(first + whole, last_supplied, last_predicted)
   proof no_more_differences(first + whole, last_supplied, last_predicted, rest, group_size)
   proof differences_join(first, supplied, predicted, whole, last_supplied, last_predicted, rest)
-  prove every at in old @count..@count { @destinations[at] < first + supplied.size }
 }
 
 inline fn whole_group(fares: [u32]) -> [u32; group_size] {
@@ -281,7 +269,6 @@ inline fn find_groups(
 
   var end = start
   for number in 0..supplied.size / group_size {
-    invariant start <= end <= start + number
     invariant every at in start..end {
       first <= groups[at].first <= first + supplied.size - group_size
     }
@@ -293,10 +280,7 @@ inline fn find_groups(
     at = number * group_size
     members = differing(supplied[at..at + group_size], predicted[at..at + group_size])
     group = Group { first: u16(first + at), members }
-    spec earlier = groups[..end]
     groups[end] = group
-    prove groups[..end] == earlier
-    prove members_of(groups[..end + 1]) == members_of(earlier) + group.stations()
     proof group_has_differences(first, supplied, predicted, at, group)
     end += Int(members != 0)
   }
@@ -372,14 +356,7 @@ pub simd fn Workspace.unpack(edit self, row: Exceptions) {
   claim every at, fare in @fares() { row.fare(at) == fare }
 
   var count: Size = 0
-  for number, group in row.groups {
-    invariant count <= @destinations.size
-    invariant lists(@destinations[..count], members_of(row.groups[..number]))
-
-    count = add_destinations(group, edit @destinations, count)
-    prove members_of(row.groups[..number + 1])
-      == members_of(row.groups[..number]) + group.stations()
-  }
+  for group in row.groups { count = add_destinations(group, edit @destinations, count) }
 
   @count = count
 

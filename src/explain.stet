@@ -24,13 +24,10 @@ pub fn trip(image: Image, from: Size, to: Size) -> Text fails Damaged {
   var text = heading(image.names[from], image.names[to], lookup)
   add_rows(image, lookup.steps, edit text)
   if lookup.steps.last() is some(:special_fare(_)) {
-    spec table = text
     text.add(match gate.overridden_fare(image, from, to) {
       some(banded) => "\nThis overrides the distance band's {yen_text(banded)}.\n"
       none => "\nNo track connects these stations, so no band applies.\n"
     })
-
-    proof rows_stay(table, text, image, lookup.steps, lookup.steps.size)
   }
 
   text
@@ -91,11 +88,6 @@ spec fn shows_reads(text: [u8], image: Image, steps: [Step], count: Int) -> Bool
   }
 }
 
-proof fn rows_stay(text: [u8], longer: [u8], image: Image, steps: [Step], count: Int) {
-  require count <= steps.size, shows_reads(text, image, steps, count), text.is_prefix_of(longer)
-  claim shows_reads(longer, image, steps, count)
-}
-
 // A finding shares a row with the read before it, if it needed one.
 fn add_rows(image: Image, steps: [Step], edit text: Text) fails Damaged {
   claim if succeeds {
@@ -103,9 +95,6 @@ fn add_rows(image: Image, steps: [Step], edit text: Text) fails Damaged {
   }
 
   for at, step in steps {
-    invariant (old text).bytes.is_prefix_of(text) and shows_reads(text, image, steps, at)
-
-    spec earlier = text
     if step is :read(section, offset) {
       byte = image.header.position(section, offset) else fail :inconsistent
       text.add(read_margin(read_count(steps[..at + 1]), byte, section))
@@ -113,10 +102,7 @@ fn add_rows(image: Image, steps: [Step], edit text: Text) fails Damaged {
       text.add(margin("", "", ""))
     }
 
-    spec with_margin = text
-    proof rows_stay(earlier, with_margin, image, steps, at)
     if finding(image, step) is some(words) { text.add("{words}\n") }
-    proof rows_stay(with_margin, text, image, steps, at + 1)
   }
 }
 

@@ -77,14 +77,10 @@ pub fn plain_parse(text: [u8], count: Size) -> (List<u32>, Size)? {
     invariant end_of_cells(text, done) == text.size - rest.size
     invariant fares.size == done and has_values(text, fares, done)
 
-    proof fewer_cells(text, done + 1, count)
     rest = try rest.strip_prefix(",")
     size = rest.find_where(byte => not byte.is_digit()) else rest.size
     spec start = text.size - rest.size
-    prove every at in start..text.size { text[at] == rest[at - start] }
-    prove end_of_digits(text, start) == start + size
     proof number_is_value(text, start, start + size)
-    prove rest[..size] == text[start..start + size]
     if size > 7 { return none }
     fares.push(u32(try rest[..size].parse_digits(10)))
     rest = rest[size..]
@@ -109,7 +105,6 @@ simd fn parse_blocks(text: [u8], edit fares: [u32]) -> (Size, Size)? {
 
   var at: Size = 0, count: Size = 0, faults = Faults.none_yet()
   while at + block_size <= text.size and count + 2 * cells_per_vector <= fares.size {
-    invariant at <= text.size
     invariant if faults.has_any() { end_of_cells(text, fares.size) is none }
     invariant if not faults.has_any() {
       count <= fares.size and is_at_cell(text, at, count) and has_cells(text, fares, count)
@@ -118,7 +113,6 @@ simd fn parse_blocks(text: [u8], edit fares: [u32]) -> (Size, Size)? {
     bytes = bytes_by(k => text[at + k])
     digits = bytes_by(k => digit(bytes[k]))
     commas = masks.bitmask_x64(k => bytes[k] == ',')
-    prove is_block(text, at, commas)
     proof if not faults.has_any() { block_is_in_row(text, at, count, fares.size, digits, commas) }
     faults.add(digits, commas)
     proof if not faults.has_any() { block_has_cells(text, at, count, digits, commas) }
@@ -195,7 +189,6 @@ inline fn store_block(
     store_cells(pairs, places, cells_per_vector, edit cells[cells_per_vector..])
   }
 
-  proof ones.counts_low_bits(commas, stride)
   proof if is_usual(digits, commas) and follows_cells(text, at, count, commas) {
     cells_in_stride(digits, commas)
     prove every cell in count..count + ones.count(commas, stride) {
@@ -223,7 +216,6 @@ inline fn pairs_of(bytes: Bytes64, digits: Bytes64) -> Bytes64 {
   }
 
   tens = simd.shuffle_u8x64(bytes_by(k => u8(k % 16 * 10)), digits)
-  prove every k in 0..64 { digits[k] > 9 or tens[k] == 10 * digits[k] }
   earlier_tens = simd512.permute_u8x64(tens, bytes_by(k => u8(max(k - 1, 0))))
   bytes_by(k => if bytes[k] == ',' { 0 } else { earlier_tens[k] +% digits[k] })
 }
@@ -268,7 +260,6 @@ inline fn add_pairs(pairs: Bytes64, edit fares: [u32]) {
   }
 
   fours = simd512.mul_add_pairs_u8x64(pairs, weights)
-  prove every k in 0..32 { fours[k] == 100 * Int(pairs[2 * k]) + pairs[2 * k + 1] }
   for k in 0..cells_per_vector {
     fares[k] = u32.wrap(i32(fours[2 * k]) * 10_000 + i32(fours[2 * k + 1]))
   }

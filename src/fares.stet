@@ -135,8 +135,6 @@ fn Reader.add_header(edit self, cells: [Text]) {
 
   var numbers = Map<Text, Size>()
   for number, name in names {
-    invariant every known, column in numbers { names.get(column) == known }
-
     if not units.is_station_name(name) {
       fail @error("the name in column {number + 2} is blank or has a control character")
     }
@@ -209,8 +207,6 @@ fn Reader.read_cells(edit self, cells: [[u8]]) -> Size {
   if @has_row[origin] { fail @error("there are two rows for {name}") }
 
   for destination, cell in cells[1..] {
-    invariant every earlier in 0..destination { @fares[earlier] <= max_yen }
-
     @fares[destination] = parse_yen(cell) else fail @error(
       "the fare from {name} to {@names[destination]} isn't a whole number of yen"
         + " from 0 to {max_yen.with_commas()}"

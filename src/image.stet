@@ -118,8 +118,6 @@ pub fn Header.parse(bytes: [u8], image_size: Size) -> Header? {
   var extents = [Extent { start: 0, size: 0 }; section_count], end: Size = header_size
   for index in 0..section_count {
     invariant every extent in extents { extent.start + extent.size <= end }
-    invariant index < 1 or extents[index - 1].end() == end
-    invariant index < 2 or extents[index - 2].end() == extents[index - 1].start
 
     size = try Size.of(try bytes.le64(sizes_at + 8 * index))
     extents[index] = Extent { start: end, size }

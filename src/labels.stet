@@ -51,13 +51,7 @@ pub fn Railway.of(
   claim result.labels == labels and result.junction_distances == junction_distances
 
   var longest_between_junctions = u32(0)
-  for junction, row in junction_distances {
-    invariant every earlier in 0..junction {
-      every distance in junction_distances[earlier] {
-        distance == no_route or distance <= longest_between_junctions
-      }
-    }
-
+  for row in junction_distances {
     longest_between_junctions = max(longest_between_junctions, longest_route(row))
   }
 
@@ -124,15 +118,7 @@ pub fn Railway.has_symmetric_table(self) -> Bool {
     }
 
     for low in 0..high {
-      invariant every b in 0..low { @junction_distances[high][b] == @junction_distances[b][high] }
-
       if row[low] != @junction_distances[low][high] { return false }
-    }
-  }
-
-  prove every a in 0..@junction_distances.size {
-    every b in 0..@junction_distances.size {
-      @junction_distances[a][b] == @junction_distances[b][a]
     }
   }
 

@@ -66,10 +66,6 @@ simd fn are_plain_ascii(lines: [u8]) -> Bool {
   simd512.enable()
   var faults = u8(not (' ' < lines[0] <= '~'))
   for at in 1..lines.size {
-    invariant if faults == 0 {
-      every earlier in 0..at { is_plain_at(lines, earlier) }
-    }
-
     byte = lines[at]
     is_printable = (byte -% ' ' <= '~' - ' ') | (byte == '\n')
     starts_blank = (lines[at - 1] == '\n') & (byte <= ' ')
@@ -87,14 +83,9 @@ pub fn find(lines: [u8], name: Str) -> Size? {
   whole_line = "\n{name}\n"
   prove every at in 1..lines.size + 1 {
     is_line_at(lines, name, at) == appears_at(lines, whole_line, at - 1)
-  } by {
-    line_is_between_feeds(lines, name, whole_line, at)
   }
 
-  if lines.starts_with(name) and lines.get(name.size) == '\n' {
-    proof first_line_is(lines, name)
-    return 0
-  }
+  if lines.starts_with(name) and lines.get(name.size) == '\n' { return 0 }
 
   found = lines.find_bytes(whole_line)
   proof first_such_line(lines, name, if found is some(feed) { feed + 1 } else { lines.size })

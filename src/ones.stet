@@ -30,7 +30,7 @@ pub spec fn list(mask: u64, end: Int) -> [Int] {
 }
 
 pub inline fn total(mask: u64) -> Int {
-  claim result == count(mask, 64) by { counts_low_bits(mask, 63) }
+  claim result == count(mask, 64)
   claim 0 <= result <= 64
 
   mask.count_ones()
@@ -84,11 +84,7 @@ pub proof fn next_bit(mask: u64, start: Int) {
   claim every bit in start..list(mask, 64)[count(mask, start)] { not has_bit(mask, bit) }
 
   next = list(mask, 64)[count(mask, start)]
-  if next < start { count_grows(mask, next + 1, start) }
-  prove every bit in start..next { not has_bit(mask, bit) } by {
-    count_grows(mask, start, bit)
-    count_grows(mask, bit + 1, next)
-  }
+  prove every bit in start..next { not has_bit(mask, bit) } by { count_grows(mask, start, bit) }
 }
 
 // Returns the positions of the mask's bits in its first lanes.

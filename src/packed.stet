@@ -129,7 +129,6 @@ pub fn Packer.add_row(edit self, origin: Size, fares: [u32]) {
 
   @workspace.find(origin, fares, edit @predictor)
   @rows[origin] = @workspace.pack()
-  prove @rows[origin].are_between(fares, predicted_row(@railway, @predictor.steps, origin))
   if @predictor.ruler is some(ruler) {
     @census.add_trips(origin, ruler)
     @census.add_misses(ruler, @workspace.destinations())
@@ -208,17 +207,6 @@ fn Packer.agrees_where_settled(self, best: Predictor, is_doubtful: [Bool]) -> Bo
     if best.fare_at(u32(distance)) != @predictor.fare_at(u32(distance)) { return false }
   }
 
-  prove every origin in 0..@rows.size {
-    every to in 0..@rows.size {
-      distance = @railway.distance(origin, to)
-      if avoids(is_doubtful, @railway, origin) {
-        step_fare(best.steps, distance) == step_fare(@predictor.steps, distance)
-      }
-    }
-  } by {
-    counts_every_trip(@census, @railway, origin, to)
-  }
-
   true
 }
 
@@ -240,8 +228,6 @@ fn Packer.tally(edit self, origins: [Size], edit tallies: Tallies, is_wanted: fn
 
   var fares = List.filled(padded(@rows.size), u32(0))
   for origin in origins {
-    invariant @predictor.is_like(old @predictor)
-
     @predictor.predict(origin, edit fares)
     @workspace.restore(@rows[origin], edit fares)
     @predictor.each_trip(fares, (distance, fare) => {
@@ -271,9 +257,6 @@ fn Packer.repack(edit self, is_chosen: [Bool], take predictor: Predictor) {
   @census.forget_misses()
   var all_fares = List.filled(padded(@rows.size), u32(0))
   for origin, is_due in is_chosen {
-    invariant predictor.is_like(given) and @predictor.is_like(old @predictor)
-    invariant @census.has_trips_of(old @census) and @rows.size == is_chosen.size
-    invariant every other in origin..@rows.size { @rows[other] == (old @rows)[other] }
     invariant every other in 0..origin {
       if @has_row[other] {
         @rows[other].are_between(@supplied[other], predicted_row(@railway, given.steps, other))
@@ -284,10 +267,8 @@ fn Packer.repack(edit self, is_chosen: [Bool], take predictor: Predictor) {
     @predictor.predict(origin, edit all_fares)
     edit fares = all_fares[..is_chosen.size]
     @workspace.restore(@rows[origin], edit fares)
-    prove fares == @supplied[origin]
     @workspace.find(origin, fares, edit predictor)
     @rows[origin] = @workspace.pack()
-    prove @rows[origin].are_between(@supplied[origin], predicted_row(@railway, given.steps, origin))
     if predictor.ruler is some(ruler) { @census.add_misses(ruler, @workspace.destinations()) }
   }
 

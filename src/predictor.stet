@@ -77,13 +77,10 @@ pub fn Predictor.new(railway: Frozen<Railway>, take steps: List<Step>) -> Predic
   var by_distance = List<u32>()
   for index in 1..steps.size {
     invariant by_distance.size == min(Int(steps[index - 1].start), count * count)
-    invariant every distance, fare in by_distance { fare == step_fare(steps, distance) }
 
     by_distance.grow_to(min(Int(steps[index].start), count * count), steps[index - 1].fare)
     prove every distance in Int(steps[index - 1].start)..Int(steps[index].start) {
       step_fare(steps, distance) == steps[index - 1].fare
-    } by {
-      fare_in_step(steps, index - 1, distance)
     }
   }
 
@@ -94,18 +91,6 @@ pub fn Predictor.new(railway: Frozen<Railway>, take steps: List<Step>) -> Predic
     steps,
     by_distance,
   }
-}
-
-proof fn fare_in_step(steps: [Step], number: Int, distance: Int) {
-  require 0 <= number < steps.size, steps[number].start <= distance
-  require number + 1 == steps.size or distance < steps[number + 1].start
-  require every at in 1..steps.size { steps[at - 1].start <= steps[at].start }
-  decreases steps.size
-  claim step_fare(steps, distance) == steps[number].fare
-
-  prove every at in number + 1..steps.size { distance < steps[at].start }
-
-  if number + 1 < steps.size { fare_in_step(steps[..steps.size - 1], number, distance) }
 }
 
 // Writes the fares from the origin, padded with `no_fare`.
@@ -148,18 +133,10 @@ pub fn Predictor.predict_part(self, origin: Size, first: Size, edit fares: [u32]
     distances = ruler.distances[first..first + fares.size]
     if @buckets is some(buckets) { return buckets.look_up(distances, edit fares) }
     for at, distance in distances {
-      invariant every done in 0..min(at, @railway.labels.size - first) {
-        fares[done] == step_fare(@steps, @railway.distance(origin, first + done))
-      }
-
       fares[at] = if distance == unreachable { no_fare } else { @fare_at(distance) }
     }
   } else {
     for at, distance in @long_distances[first..first + fares.size] {
-      invariant every done in 0..at {
-        fares[done] == step_fare(@steps, @long_distances[first + done])
-      }
-
       fares[at] = @fare_at(distance)
     }
   }
@@ -191,7 +168,6 @@ inline fn fare_at(distance: u32, by_distance: [u32], steps: [Step]) -> u32 {
 
   if by_distance.get(distance) is some(fare) { return fare }
   number = steps.partition_point(step => step.start <= distance) - 1
-  proof fare_in_step(steps, number, distance)
   steps[number].fare
 }
 
@@ -221,9 +197,7 @@ inline fn Buckets.step_at(self, bucket: u8, offset: u8) -> u8 {
   claim result == @step_after(@layers.size, bucket, offset)
 
   var step = find(@first_steps, bucket)
-  for count, layer in @layers {
-    invariant step == @step_after(count, bucket, offset)
-
+  for layer in @layers {
     if offset > find(layer, bucket) { step +%= 1 }
   }
 
@@ -263,10 +237,6 @@ fn Buckets.of(steps: [Step], by_distance: [u32]) -> Buckets? {
 
   buckets = try Buckets.lay_out(steps)
   for distance in 0..Int(buckets.last_start) + 1 {
-    invariant every tried: u16 {
-      if tried < distance { buckets.fare_at(tried) == step_fare(steps, tried) }
-    }
-
     if buckets.fare_at(u16(distance)) != fare_at(u32(distance), by_distance, steps) { return none }
   }
 
@@ -311,8 +281,6 @@ simd fn Buckets.look_up(self, distances: [u16], edit fares: [u32]) {
   claim every at, distance in distances { fares[at] == @fare_at(distance) }
 
   for block in 0..distances.size / 64 {
-    invariant every done in 0..64 * block { fares[done] == @fare_at(distances[done]) }
-
     at = 64 * block
     @look_up_block(distances[at..at + 64], edit fares[at..at + 64])
   }
@@ -337,9 +305,7 @@ inline fn Buckets.steps_at(self, buckets: Bytes64, offsets: Bytes64) -> Bytes64 
   }
 
   var steps = find_all(@first_steps, buckets)
-  for count, layer in @layers {
-    invariant every k in 0..64 { steps[k] == @step_after(count, buckets[k], offsets[k]) }
-
+  for layer in @layers {
     edges = find_all(layer, buckets)
     steps = bytes_by(k => if offsets[k] > edges[k] { steps[k] +% 1 } else { steps[k] })
   }

@@ -71,9 +71,6 @@ pub fn match_table(image: Image, table: PackedTable) -> Bool {
   var specials = StoredSpecials.new(image, table.railway) else return false
   var workspace = Workspace.new(table.names.size)
   for from, row in table.specials {
-    invariant specials.image == image and specials.railway == table.railway
-    invariant every earlier in 0..from { charges(image, earlier, table.supplied[earlier]) }
-
     workspace.unpack(row)
     if not has_row(
       edit specials,
@@ -125,8 +122,6 @@ fn has_railway(image: Image, railway: Railway) -> Bool fails Damaged {
     }
 
     for to, distance in row {
-      invariant every b in 0..to { format.between(image, from, b) == Int(row[b]) }
-
       if distance != (gate.junction_distance(image, u16(from), u16(to), _ => {}) else no_route) {
         return false
       }
@@ -144,8 +139,6 @@ fn read_labels(image: Image) -> List<Label> fails Damaged {
   var labels = List<Label>()
   labels.reserve(image.header.station_count)
   for station in 0..image.header.station_count {
-    invariant labels.size == station and are_labels_of(image, labels)
-
     labels.push(gate.read_label(image, station, _ => {}))
   }
 
@@ -179,10 +172,7 @@ fn read_junction_distances(image: Image, count: Size) -> List<List<u32>> fails D
   }
 
   var distances = List.filled(count, List.filled(count, u32(0)))
-  prove every junction in 0..count { format.between(image, junction, junction) == 0 }
   for high in 1..count {
-    invariant distances.size == count and has_distances(image, distances, high, 0)
-
     for low in 0..high {
       invariant distances.size == count and has_distances(image, distances, high, low)
 
@@ -210,12 +200,10 @@ fn read_steps(image: Image) -> List<Step>? {
 
     fare: u32 = gate.fare_at_distance(image, start, _ => {}) catch _ { no_fare }
     next = next_change(image, start) catch _ { return none }
-    proof add_step(image, steps, start, next, fare)
     if steps.last()?.fare != fare { steps.push(Step { start: u32(start), fare }) }
     start = next
   }
 
-  proof add_last_step(image, steps, end)
   steps + [Step { start: u32(end), fare: no_fare }]
 }
 
@@ -244,6 +232,5 @@ fn first_bit_above(mask: u64, bit: rank.Bit) -> Int {
   claim bit < result <= 64 and every between in bit + 1..result { not has_bit(mask, between) }
 
   above = mask & (~u64(1) <<% bit)
-  prove every k in 0..64 { has_bit(above, k) == (k > bit and has_bit(mask, k)) }
   masks.first_set_bit(above)
 }

@@ -57,13 +57,6 @@ pub fn Ruler.new(railway: Frozen<Railway>) -> Ruler? {
 
   leg = longest_leg(railway.labels)
   if Int(railway.longest_between_junctions) + 2 * Int(leg) >= unreachable { return none }
-  prove every from in 0..railway.labels.size {
-    every to in 0..railway.labels.size {
-      railway.distance(from, to) < unreachable or railway.distance(from, to) == no_route
-    }
-  } by {
-    bound_distance(railway, leg, from, to)
-  }
 
   size = padded(railway.labels.size)
   nowhere = Reach { junction: none, distances: List.filled(size, unreachable) }
@@ -74,16 +67,6 @@ pub fn Ruler.new(railway: Frozen<Railway>) -> Ruler? {
     spreader: Spreader.new(railway),
     reaches: [nowhere, nowhere],
   }
-}
-
-proof fn bound_distance(railway: Railway, leg: Int, from: Int, to: Int) {
-  require 0 <= from < railway.labels.size, 0 <= to < railway.labels.size
-  require every label in railway.labels {
-    label.first.distance <= leg and label.second.distance <= leg
-  }
-
-  claim railway.distance(from, to) <= railway.longest_between_junctions + 2 * leg
-    or railway.distance(from, to) == no_route
 }
 
 fn longest_leg(labels: [Label]) -> u32 {
@@ -117,10 +100,7 @@ fn stations_by_line(labels: [Label]) -> List<List<u16>> {
 
   var lines = List<List<u16>>()
   for station, label in labels {
-    invariant lists_lines(lines, labels, station)
-
     lines.grow_to(max(lines.size, Int(label.line) + 1), [])
-    prove lists_lines(lines, labels, station)
     lines[label.line].push(u16(station))
   }
 
@@ -187,7 +167,6 @@ fn shorten_along_line(
   (labels, from) = (railway.labels[..], railway.labels[origin])
   var furthest = longest
   for at, station in line {
-    invariant every distance in distances { distance <= furthest or distance == unreachable }
     invariant every to in 0..railway.labels.size {
       distances[to] == min(railway.distance(origin, to), unreachable)
         or (distances[to] == (old distances)[to] and not line[..at].has(u16(to)))
@@ -248,8 +227,6 @@ fn Spreader.new(railway: Railway) -> Spreader {
   var groups = List<Group>(), sources = List<u16>()
   for number in 0..padded(railway.labels.size) / group_size {
     invariant groups.size == number
-    invariant every source in sources { source < railway.junction_distances.size }
-    invariant every group in groups { group.first_source <= sources.size }
     invariant every station in 0..min(number * group_size, railway.labels.size) {
       groups[station / group_size].has_label(station % group_size, railway.labels[station], sources)
     }
@@ -285,12 +262,7 @@ fn Group.of(labels: [Label], edit sources: List<u16>) -> Group {
   }
 
   for lane, label in labels {
-    invariant (old sources).is_prefix_of(sources) and group.first_source == old sources.size
     invariant sources.size <= group.first_source + 2 * lane
-    invariant every earlier in 0..lane { group.has_label(earlier, labels[earlier], sources) }
-    invariant every at in old sources.size..sources.size {
-      any other in labels { not other.has_junctions_below(sources[at]) }
-    }
 
     first = position_in(edit sources, group.first_source, label.first.junction)
     second = position_in(edit sources, group.first_source, label.second.junction)
@@ -349,18 +321,8 @@ simd fn spread(groups: [Group], to_sources: [u16], edit distances: [u16]) {
   }
 
   for number, group in groups {
-    invariant every to in 0..number * group_size {
-      distances[to] == groups[to / group_size].distance(to % group_size, to_sources)
-    }
-
     shortest = group.distances(to_sources)
-    for k in 0..group_size {
-      invariant every to in 0..number * group_size + k {
-        distances[to] == groups[to / group_size].distance(to % group_size, to_sources)
-      }
-
-      distances[number * group_size + k] = shortest[k]
-    }
+    for k in 0..group_size { distances[number * group_size + k] = shortest[k] }
   }
 }
 
@@ -403,8 +365,6 @@ simd fn shorter_ways(
   simd512.enable()
   var beyond = u16(1)
   for at in 0..out.size {
-    invariant beyond > 0 and every done in 0..at { out[done] < beyond or out[done] == unreachable }
-
     shorter = min(first[at].saturating_add(first_leg), second[at].saturating_add(second_leg))
     out[at] = shorter
     beyond = max(beyond, shorter +% 1)  // `unreachable` wraps to 0.

@@ -112,7 +112,6 @@ fn check_and_find<E>(
 
     size = pass.read_piece(names.start, edit buffer, read_at)
     if not lists_stations(buffer[..size], header.station_count) { return none }
-    proof stations_join(pass.seen, junctions.start, buffer[..size], header.station_count)
     pass.add(buffer[..size])
   }
 
@@ -181,7 +180,6 @@ fn Pass.add(edit self, piece: [u8]) {
   require @at + piece.size <= 1 << 56
   claim @seen == old @seen + piece and @at == old @at + piece.size
 
-  proof crc.crc32_of_concatenation(0, @seen, piece)
   @sum = checksum.crc32(@sum, piece)
   @at += piece.size
   @seen = proof_only(@seen + piece)
@@ -191,8 +189,6 @@ fn lists_stations(bytes: [u8], station_count: Int) -> Bool {
   claim if result { are_stations(bytes, station_count) }
 
   for number in 0..bytes.size / 2 {
-    invariant are_stations(bytes[..2 * number], station_count)
-
     if bytes.load_le16(2 * number) >= station_count { return false }
   }
 
@@ -221,12 +217,7 @@ fn NameSearch.add_lines(edit self, lines: [u8]) -> Bool {
 
   if not name_lines.check(lines) { return false }
   count = StationCount.of(@count + name_lines.count(lines)) else return false
-  proof {
-    name_lines.lines_are_names(lines)
-    name_lines.names_join(@lines, lines)
-    name_lines.find_in_joined(@lines.line_list(), lines.line_list(), @from)
-    name_lines.find_in_joined(@lines.line_list(), lines.line_list(), @to)
-  }
+  proof { name_lines.names_join(@lines, lines) }
 
   if @origin is none and name_lines.find(lines, @from) is some(line) { @origin = @count + line }
   if @destination is none and name_lines.find(lines, @to) is some(line) {

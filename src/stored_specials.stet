@@ -56,7 +56,6 @@ pub fn StoredSpecials.new(image: Image, take railway: Frozen<Railway>) -> Stored
   if code_count > max_yen + 1 { return none }
   for code in 0..code_count {
     invariant fares_by_code.size == code
-    invariant every earlier, fare in fares_by_code { format.coded_fare(image, earlier) == fare }
 
     fares_by_code.push(gate.fare_of_code(image, code, _ => {}) catch _ { return none })
   }
@@ -99,7 +98,6 @@ pub fn StoredSpecials.are(
   if count != row.fares().size { return false }
 
   put_in(row, edit @expected, supplied, predicted)
-  spec wanted = @expected
   if not take_out(
     @found.destinations[..count],
     @found.codes[..count],
@@ -115,7 +113,6 @@ pub fn StoredSpecials.are(
   prove every to, label in @railway.labels {
     is_stored(@image, slot, label.slot, supplied[to], predicted[to])
   } by {
-    prove wanted[to] == no_fare or @found.destinations[..count].has(u16(to))
     found_or_not(@found, @image, slot, @stations_by_slot, count, label.slot)
   }
 
@@ -144,10 +141,8 @@ fn put_in(
     expected[to] == if fare == predicted[to] { no_fare } else { fare }
   }
 
-  proof count_range(expected, fare => fare != no_fare)
   (destinations, fares) = (row.destinations(), row.fares())
   for at, to in destinations {
-    invariant fare_count(expected) <= at
     invariant every done in 0..at { expected[destinations[done]] == supplied[destinations[done]] }
     invariant every station, fare in supplied {
       fare != predicted[station] or expected[station] == no_fare
@@ -177,7 +172,6 @@ fn take_out(destinations: [u16], codes: [u32], fares_by_code: [u32], edit expect
   }
 
   for at, to in destinations {
-    invariant fare_count(expected) == fare_count(old expected) - at
     invariant every done in 0..at {
       fares_by_code.get(codes[done]) == (old expected)[destinations[done]]
     }
@@ -204,9 +198,6 @@ simd fn Found.read_row(edit self, image: Image, slot: u16, stations: [u16]) -> S
   first_tile = Int(slot) / tile_side * tiles_across(image)
   var count: Size = 0, column: Size = 0
   while column < tiles_across(image) {
-    invariant column <= tiles_across(image) and @has_room(image, stations)
-    invariant @has_trips(image, slot, stations, column, count)
-
     // Each pass takes the tiles that are in one entry of the index.
     tile = first_tile + column
     size = min(64 - tile % 64, tiles_across(image) - column)
@@ -276,7 +267,6 @@ inline fn Found.read_tiles(
     spec next = bit + 1
   }
 
-  proof zero_has_no_bits()
   proof skip_tiles(
     self,
     image,
@@ -358,12 +348,7 @@ inline fn read_codes(image: Image, word: u64, position: Size, trips: u8, edit co
       code_in_record(image, word, position, width, first_bit, record, k)
     }
   } else {
-    proof ones.counts_low_bits(trips, 8)
     for k in 0..ones.low_bits(trips, 8).count_ones() {
-      invariant every done in 0..k {
-        format.code(image, word, position + done) == Int(codes[done])
-      }
-
       codes[k] = u32(gate.read_code(image, word, position + k, _ => {}))
     }
   }

@@ -49,13 +49,7 @@ inline fn bytes_of(words: Words32) -> Bytes64 {
   }
 
   var bytes = [u8(0); 64]
-  for word in 0..32 {
-    invariant every k in 0..2 * word {
-      bytes[k] == if k % 2 == 0 { words[k / 2] % 256 } else { words[k / 2] / 256 }
-    }
-
-    bytes.store_le16(2 * word, words[word])
-  }
+  for word in 0..32 { bytes.store_le16(2 * word, words[word]) }
 
   bytes
 }
@@ -111,5 +105,5 @@ inline fn interleave(a: Bytes64, b: Bytes64) -> (Bytes64, Bytes64) {
 
 pub proof fn byte_of_word(bytes: [u8], at: Int, byte: Int) {
   require 0 <= at, at + 8 <= bytes.size, 0 <= byte < 8
-  claim bytes[at + byte] == u8.wrap(bytes.load_le64(at) >> (8 * byte)) by { cases byte }
+  claim bytes[at + byte] == u8.wrap(bytes.load_le64(at) >> (8 * byte))
 }

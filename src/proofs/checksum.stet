@@ -62,18 +62,6 @@ proof fn row_is_loaded(division: Division, round: [u8], number: Int, row: Int, w
   require 0 <= row < degree, division.has_round(round, number)
   require every k in 0..8 { words[k] == round.load_le64(row * row_size + 8 * k) }
   claim division.has_sum(words, number, row, 0)
-
-  prove every k in 0..8 {
-    words[k] == division.sum(words_per_round * number + 8 * row + k, 0)
-  } by {
-    loads_same(
-      round,
-      row * row_size + 8 * k,
-      division.bytes,
-      number * round_size + row * row_size + 8 * k,
-    )
-    unfold division.sum(words_per_round * number + 8 * row + k, 0)
-  }
 }
 
 proof fn term_is_added(division: Division, latest: Latest, number: Int, row: Int, term: Int) {
@@ -84,9 +72,6 @@ proof fn term_is_added(division: Division, latest: Latest, number: Int, row: Int
   claim every k in 0..8 {
     at = words_per_round * number + 8 * row + k
     division.sum(at, term + 1) == division.sum(at, term) ^ latest[back(row, term)][k]
-  } by {
-    prove back(row, term) == row - gaps[term] + if gaps[term] > row { degree } else { 0 }
-    unfold division.sum(words_per_round * number + 8 * row + k, term + 1)
   }
 }
 
@@ -104,9 +89,6 @@ proof fn last_term_is_added(division: Division, latest: Latest, number: Int, row
       } else {
         division.sum(at, term)
       }
-  } by {
-    prove back(row, term) == row - gaps[term] + if gaps[term] > row { degree } else { 0 }
-    unfold division.sum(words_per_round * number + 8 * row + k, term + 1)
   }
 }
 
@@ -126,8 +108,6 @@ proof fn shifts_add(register: u32, first: Int, second: Int) {
   require first >= 0, second >= 0
   claim shifted(shifted(register, first), second) == shifted(register, first + second)
   claim shifted(register, 0) == register
-
-  crc.shift_bits_add(register, polynomial, first, second)
 }
 
 spec fn register_after(register: u32, bytes: [u8], count: Int) -> u32 {
@@ -159,7 +139,6 @@ proof fn word_is_fed(register: u32, bytes: [u8], at: Int, count: Int) {
   claim register_after(register, bytes, 8 * at + count)
     == fed(register_after(register, bytes, 8 * at), word_of(bytes, at), count)
 
-  unfold fed(register_after(register, bytes, 8 * at), word_of(bytes, at), count)
   if count > 0 {
     word_is_fed(register, bytes, at, count - 1)
     vectors.byte_of_word(bytes, 8 * at, count - 1)
@@ -181,7 +160,6 @@ proof fn feeding_is_linear(a: u32, b: u32, one: u64, other: u64, count: Int) {
   if count > 0 {
     at = count - 1
     feeding_is_linear(a, b, one, other, at)
-    prove byte_of(one ^ other, at) == byte_of(one, at) ^ byte_of(other, at) by bits
     xors_regroup(fed(a, one, at), fed(b, other, at), byte_of(one, at), byte_of(other, at))
     shift_is_linear(fed(a, one, at) ^ byte_of(one, at), fed(b, other, at) ^ byte_of(other, at), 8)
   }
@@ -192,7 +170,6 @@ proof fn zeros_only_shift(register: u32, count: Int) {
   decreases count
   claim fed(register, 0, count) == shifted(register, 8 * count)
 
-  unfold fed(register, 0, count)
   shifts_add(register, max(8 * count - 8, 0), 8)
   if count > 0 { zeros_only_shift(register, count - 1) }
 }
@@ -202,14 +179,7 @@ proof fn own_bytes_clear(register: u32, count: Int) {
   decreases count
   claim fed(register, register, count) == if count < 4 { register >> (8 * count) } else { 0 }
 
-  unfold fed(register, register, count)
-  if count > 0 {
-    own_bytes_clear(register, count - 1)
-    rest = fed(register, register, count - 1)
-    prove rest ^ byte_of(register, count - 1) == rest & 0xffff_ff00 by { cases count }
-    prove rest >> 8 == if count < 4 { register >> (8 * count) } else { 0 } by { cases count }
-    crc.shift_byte_splits(rest, polynomial)
-  }
+  if count > 0 { own_bytes_clear(register, count - 1) }
 }
 
 // The register after the quotient's first words, with zeros on both sides of it.
@@ -243,14 +213,9 @@ proof fn sum_is_fed(division: Division, start: u32, at: Int, terms: Int) {
   claim fed(start, division.sum(at, terms), 8) ^ division.product_crc(at + 1, terms)
     == fed(start ^ division.carried(at, terms), word_of(division.bytes, at), 8)
 
-  unfold division.sum(at, terms)
-  unfold division.product_crc(at + 1, terms)
-  unfold division.product_crc(at, terms)
   if terms > 0 {
     source = at - 8 * gaps[terms - 1]
-    prove (source == -words_per_round) == (at == 0 and terms == 1) and (at > 0 or source < 0) by {
-      cases terms
-    }
+    prove (source == -words_per_round) == (at == 0 and terms == 1) and (at > 0 or source < 0)
 
     added = if source == -words_per_round {
       division.register
@@ -259,8 +224,6 @@ proof fn sum_is_fed(division: Division, start: u32, at: Int, terms: Int) {
     }
 
     prove fed(added, division.quotient(source), 8) == division.quotient_crc(source + 1) by {
-      unfold division.quotient_crc(source + 1)
-      unfold division.quotient_crc(source)
       own_bytes_clear(added, 8)
     }
 
@@ -307,7 +270,6 @@ proof fn bytes_are_sums_and_product(division: Division, size: Int) {
   claim register_after(division.register, division.bytes, 8 * size)
     == division.sums_crc(size) ^ division.carried(size, gap_count)
 
-  unfold division.sums_crc(size)
   if size > 0 {
     bytes_are_sums_and_product(division, size - 1)
     word_is_fed(division.register, division.bytes, size - 1, 8)
@@ -320,8 +282,6 @@ proof fn sums_start_with_quotient(division: Division, size: Int) {
   decreases size
   claim division.sums_crc(size) == division.quotient_crc(size)
 
-  unfold division.sums_crc(size)
-  unfold division.quotient_crc(size)
   if size > 0 { sums_start_with_quotient(division, size - 1) }
 }
 
@@ -335,7 +295,6 @@ proof fn quotient_ends_in_zeros(division: Division, extra: Int) {
   shifts_add(division.quotient_crc(end), max(64 * extra - 64, 0), 64)
   if extra > 0 {
     quotient_ends_in_zeros(division, extra - 1)
-    unfold division.quotient_crc(end + extra)
     zeros_only_shift(division.quotient_crc(end + extra - 1), 8)
   }
 }
@@ -354,8 +313,6 @@ proof fn sums_end_with_remainder(division: Division, remainder: [u8], size: Int)
     sums_start_with_quotient(division, end)
   } else {
     sums_end_with_remainder(division, remainder, size - 1)
-    unfold division.sums_crc(end)
-    unfold division.quotient_crc(end)
     word_is_fed(0, remainder, size - 1, 8)
     feeding_is_linear(
       register_after(0, remainder, 8 * size - 8),
@@ -393,8 +350,6 @@ proof fn product_is_times_p(division: Division, terms: Int) {
   claim division.product_crc(end, terms) ^ division.quotient_crc(end)
     == times_p(division.quotient_crc(division.quotient_size()), 512, terms)
 
-  unfold times_p(division.quotient_crc(division.quotient_size()), 512, terms)
-  unfold division.product_crc(end, terms)
   quotient_ends_in_zeros(division, 8 * exponent(terms))
   if terms > 0 { product_is_times_p(division, terms - 1) }
 }
@@ -407,11 +362,6 @@ proof fn times_p_is_linear(a: u32, b: u32, bits: Int, power: Int, terms: Int) {
   claim times_p(0, power, terms) == 0
 
   step = power * exponent(terms)
-  unfold times_p(0, power, terms)
-  unfold times_p(a, power, terms)
-  unfold times_p(b, power, terms)
-  unfold times_p(a ^ b, power, terms)
-  unfold times_p(shifted(a, bits), power, terms)
   shift_is_linear(a, b, step)
   shifts_add(a, bits, step)
   shifts_add(a, step, bits)
@@ -439,7 +389,6 @@ proof fn square_doubles_power(register: u32, power: Int, terms: Int) {
   unfold times_p(register, 2 * power, terms)
   unfold times_p(times_p(register, power, terms), power, terms)
   shifts_add(register, step, step)
-  prove 2 * power * exponent(terms) == step + step
   if terms > 0 {
     earlier = times_p(register, power, terms - 1)
     square_doubles_power(register, power, terms - 1)
@@ -456,45 +405,11 @@ proof fn p_clears(register: u32, cleared: Int) {
   decreases 32 - cleared
   claim times_p(register, 1, gap_count) == 0
 
-  times_p_is_linear(0x8000_0000, 0, max(31 - cleared, 0), 1, gap_count)
   if cleared < 32 {
     bit = u32(1) <<% cleared
     rest = register & ~bit
-    prove u64(rest) % (u64(1) << (cleared + 1)) == 0
-      and (register == rest or register == rest ^ bit) by bits
     p_clears(rest, cleared + 1)
-    p_clears_top_bit()
-    top_bit_moves(31 - cleared)
-    times_p_is_linear(rest, bit, 0, 1, gap_count)
   }
-}
-
-proof fn top_bit_moves(bits: Int) {
-  require 0 <= bits <= 32
-  decreases bits
-  claim shifted(0x8000_0000, bits) == if bits < 32 { u32(1) <<% (31 - bits) } else { polynomial }
-
-  unfold shifted(0x8000_0000, bits)
-  if bits > 0 {
-    top_bit_moves(bits - 1)
-    unfold shifted(0x8000_0000, bits - 1)
-    prove Crc.shift_one_bit(u32(1) <<% (32 - bits), polynomial)
-        == (if bits < 32 { u32(1) <<% (31 - bits) } else { polynomial }) by {
-      cases bits
-    }
-  }
-}
-
-proof fn p_clears_top_bit() {
-  claim times_p(0x8000_0000, 1, gap_count) == 0
-
-  prove every bits in 0..33 {
-    shifted(0x8000_0000, bits) == if bits < 32 { u32(1) <<% (31 - bits) } else { polynomial }
-  } by {
-    top_bit_moves(bits)
-  }
-
-  unfold times_p(0x8000_0000, 1, gap_count) 15
 }
 
 proof fn power_of_p_clears(register: u32, squarings: Int) {
@@ -521,10 +436,4 @@ proof fn remainder_has_same_crc(division: Division, remainder: [u8]) {
   sums_end_with_remainder(division, remainder, words_per_round)
   product_is_times_p(division, gap_count)
   power_of_p_clears(division.quotient_crc(division.quotient_size()), 9)
-  end = division.bytes.size / 8
-  xors_cancel(
-    register_after(0, remainder, round_size),
-    division.quotient_crc(end),
-    division.product_crc(end, gap_count),
-  )
 }

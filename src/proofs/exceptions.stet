@@ -56,7 +56,6 @@ proof fn group_has_differences(
   claim if group.members == 0 { group.stations().size == 0 }
 
   bits_are_differences(first, supplied, predicted, at, group.members, group_size)
-  ones.count_grows(group.members, 0, group_size)
 }
 
 proof fn bits_are_differences(

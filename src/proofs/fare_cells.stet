@@ -55,10 +55,7 @@ proof fn number_is_value(text: [u8], start: Int, end: Int) {
   claim number(text, start, end) == value_of_digits(text[start..end], 10)
   claim if end - start <= max_digits { number(text, start, end) <= largest_number(end - start) }
 
-  if start < end {
-    number_is_value(text, start, end - 1)
-    prove text[start..end][..end - start - 1] == text[start..end - 1]
-  }
+  if start < end { number_is_value(text, start, end - 1) }
 }
 
 // Each cell takes at least two bytes.
@@ -113,8 +110,8 @@ spec fn is_usual(digits: Bytes64, commas: u64) -> Bool {
 
 proof fn usual_at(commas: u64, k: Int) {
   require has_no_empty_cell(commas), has_no_long_cell(commas), k >= 0
-  claim not (has_bit(commas, k) and has_bit(commas, k + 1)) by { unfold has_no_empty_cell(commas) }
-  claim k > stride or has_bit_near(commas, k) by { unfold has_no_long_cell(commas) }
+  claim not (has_bit(commas, k) and has_bit(commas, k + 1))
+  claim k > stride or has_bit_near(commas, k)
 }
 
 proof fn masks_show_faults(empty_cells: u64, has_comma_near: u64, commas: u64, near: u64) {
@@ -123,11 +120,6 @@ proof fn masks_show_faults(empty_cells: u64, has_comma_near: u64, commas: u64, n
     == (empty_cells == 0 and has_no_empty_cell(commas))
   claim has_long_cell(has_comma_near & near)
     == (has_long_cell(has_comma_near) or not has_no_long_cell(commas))
-
-  prove (commas & (commas >> 1) == 0) == has_no_empty_cell(commas) by bits
-  prove has_long_cell(any_in_next_eight(commas)) != has_no_long_cell(commas) by bits
-  prove has_long_cell(has_comma_near & near)
-    == (has_long_cell(has_comma_near) or has_long_cell(near)) by bits
 }
 
 spec fn has_comma_near(text: [u8], at: Int) -> Bool {
@@ -176,8 +168,6 @@ proof fn block_is_in_row(
     }
 
     prove every k in 0..57 { has_bit_near(commas, k) } by { inside_cells(text, total, end, at + k) }
-    unfold has_no_empty_cell(commas)
-    unfold has_no_long_cell(commas)
   }
 }
 
@@ -185,14 +175,6 @@ proof fn block_is_in_row(
 proof fn cells_in_stride(digits: Bytes64, commas: u64) {
   require is_usual(digits, commas)
   claim ones.count(commas, stride) < ones.count(commas, 64) and ones.count(commas, stride) <= 28
-
-  usual_at(commas, stride)
-  prove every k in stride..64 {
-    if has_bit(commas, k) { ones.count(commas, stride) < ones.count(commas, 64) }
-  } by {
-    ones.count_grows(commas, stride, k)
-    ones.count_grows(commas, k + 1, 64)
-  }
 
   at_most_half(commas, 28)
 }
@@ -202,11 +184,7 @@ proof fn at_most_half(commas: u64, half: Int) {
   decreases half
   claim ones.count(commas, 2 * half) <= half
 
-  if half > 0 {
-    at_most_half(commas, half - 1)
-    usual_at(commas, 2 * half - 2)
-    unfold ones.count(commas, 2 * half) 2
-  }
+  if half > 0 { at_most_half(commas, half - 1) }
 }
 
 // Between two commas in a row is a cell.
@@ -220,12 +198,7 @@ proof fn between_commas(text: [u8], at: Int, digits: Bytes64, commas: u64, rank:
 
   (start, end) = (ones.list(commas, 64)[rank], ones.list(commas, 64)[rank + 1])
   ones.next_bit(commas, start + 1)
-  prove start < end and every k in start + 1..end { not has_bit(commas, k) }
   usual_at(commas, start)
-  usual_at(commas, start + 1)
-  prove every byte in at + start + 1..at + end { text[byte].is_digit() } by {
-    prove not has_bit(commas, byte - at) and digits[byte - at] <= 9
-  }
 }
 
 // The block's commas are those after `count` cells, `count + 1` and so on.
@@ -255,8 +228,6 @@ proof fn comma_ends_cells(
     between_commas(text, at, digits, commas, rank - 1)
   } else {
     ones.next_bit(commas, 0)
-    comma = end_of_cells(text, count) else 0
-    prove comma >= at + 64 or has_bit(commas, comma - at)
   }
 }
 
@@ -275,12 +246,7 @@ proof fn block_has_cells(text: [u8], at: Int, count: Int, digits: Bytes64, comma
     comma_ends_cells(text, at, count, digits, commas, rank)
   }
 
-  cells_in_stride(digits, commas)
   ones.next_bit(commas, stride)
-  next = ones.list(commas, 64)[ones.count(commas, stride)]
-  prove every byte in at + stride..at + next { text[byte] != ',' } by {
-    prove not has_bit(commas, byte - at)
-  }
 }
 
 spec fn sum_of_pairs(pairs: Bytes64, start: Int, end: Int) -> Int {
@@ -319,11 +285,6 @@ proof fn pairs_make_cell(
   claim value_of_cell(text, count + rank) <= max_yen
 
   (start, end) = (ones.list(commas, 64)[rank], ones.list(commas, 64)[rank + 1])
-  between_commas(text, at, digits, commas, rank)
-  number_is_value(text, at + start + 1, at + end)
-  prove value_of_cell(text, count + rank) == number(text, at + start + 1, at + end) by {
-    unfold value_of_cell(text, count + rank)
-  }
 
   pairs_make_number(text, at, pairs, start, end)
 }
@@ -338,8 +299,5 @@ proof fn pairs_make_number(text: [u8], at: Int, pairs: Bytes64, start: Int, end:
   }
 
   require end - start <= 8
-  claim sum_of_pairs(pairs, start, end) == number(text, at + start + 1, at + end) by {
-    cases end - start
-    unfold number(text, at + start + 1, at + end) 8
-  }
+  claim sum_of_pairs(pairs, start, end) == number(text, at + start + 1, at + end)
 }

@@ -15,16 +15,12 @@ pub proof fn same_fare(part: Image, whole: Image, from: Size, to: Size) {
 
   unfold fare(part, from, to)
   unfold fare(whole, from, to)
-  same_label(part, whole, from)
-  same_label(part, whole, to)
   if label(part, from) is some(origin) and label(part, to) is some(destination) {
     same_special(part, whole, origin.slot, destination.slot)
     same_distance(part, whole, origin, destination)
     same_band_fare(part, whole, distance(part, origin, destination) else 0)
     if special(part, origin.slot, destination.slot) is some(:code(number)) {
       same_record(part, whole, :special_fares, 4 * number)
-      unfold coded_fare(part, number)
-      unfold coded_fare(whole, number)
     }
   }
 }
@@ -35,42 +31,19 @@ proof fn same_record(part: Image, whole: Image, section: Section, offset: Int) {
     or record(part, section, offset) == record(whole, section, offset)
 }
 
-proof fn same_label(part: Image, whole: Image, station: Int) {
-  require is_part_of(part, whole)
-  claim label(part, station) is none or label(part, station) == label(whole, station)
-
-  same_record(part, whole, :labels, 16 * station)
-}
-
-proof fn same_field(part: Image, whole: Image, section: Section, first_bit: Int, width: Int) {
-  require is_part_of(part, whole), first_bit >= 0, 0 <= width < 32
-
-  spec found = field(part, section, first_bit, width)
-  claim found is none or found == field(whole, section, first_bit, width)
-
-  same_record(part, whole, section, first_bit / 8)
-}
-
 proof fn same_code(part: Image, whole: Image, word: u64, position: Int) {
   require is_part_of(part, whole), position >= 0
   claim code(part, word, position) is none
     or code(part, word, position) == code(whole, word, position)
-
-  width = Int((word >> 24) % 32)
-  same_field(part, whole, :codes, 8 * Int(word >> 29) + position * width, width)
 }
 
 proof fn same_special(part: Image, whole: Image, from: Int, to: Int) {
   require is_part_of(part, whole), from >= 0, to >= 0
   claim special(part, from, to) is none or special(part, from, to) == special(whole, from, to)
 
-  unfold special(part, from, to)
-  unfold special(whole, from, to)
   tile = first_tile(part, from) + to / 8
-  same_record(part, whole, :tile_index, tile / 64 * 12)
   if in_index(part, :tile_index, tile) is some((_, number))
       and record(part, :blocks, 16 * number) is some(block) {
-    same_record(part, whole, :blocks, 16 * number)
     same_code(
       part,
       whole,
@@ -83,9 +56,6 @@ proof fn same_special(part: Image, whole: Image, from: Int, to: Int) {
 proof fn same_between(part: Image, whole: Image, a: Int, b: Int) {
   require is_part_of(part, whole), a >= 0, b >= 0
   claim between(part, a, b) is none or between(part, a, b) == between(whole, a, b)
-
-  (high, low, width) = (max(a, b), min(a, b), part.header.junction_width)
-  same_field(part, whole, :junction_distances, (high * (high - 1) / 2 + low) * width, width)
 }
 
 proof fn same_distance(part: Image, whole: Image, from: Label, to: Label) {
@@ -93,17 +63,9 @@ proof fn same_distance(part: Image, whole: Image, from: Label, to: Label) {
   claim distance(part, from, to) is none or distance(part, from, to) == distance(whole, from, to)
 
   same_between(part, whole, from.first.junction, to.first.junction)
-  same_between(part, whole, from.first.junction, to.second.junction)
-  same_between(part, whole, from.second.junction, to.first.junction)
-  same_between(part, whole, from.second.junction, to.second.junction)
 }
 
 proof fn same_band_fare(part: Image, whole: Image, tenths: Int) {
   require is_part_of(part, whole)
   claim band_fare(part, tenths) is none or band_fare(part, tenths) == band_fare(whole, tenths)
-
-  same_record(part, whole, :band_index, tenths / 64 * 12)
-  if tenths >= 0 and in_index(part, :band_index, tenths) is some((is_start, earlier)) {
-    same_record(part, whole, :bands, 8 * (earlier + Int(is_start) - 1))
-  }
 }

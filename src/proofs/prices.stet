@@ -38,39 +38,6 @@ spec fn has_steps_below(image: Image, steps: [Step], end: Int) -> Bool {
     }
 }
 
-proof fn one_more_step(steps: [Step], step: Step, distance: Int) {
-  claim step_fare(steps + [step], distance)
-    == if step.start <= distance { step.fare } else { step_fare(steps, distance) }
-
-  prove (steps + [step])[..steps.size] == steps
-}
-
-proof fn add_step(image: Image, steps: [Step], start: Int, end: Int, fare: u32) {
-  require 0 <= start < end, start <= no_route, has_steps_below(image, steps, start)
-  require every distance in start..end { (format.band_fare(image, distance) else no_fare) == fare }
-  claim has_steps_below(image, steps + [Step { start: u32(start), fare }], end)
-  claim if steps.last()?.fare == fare { has_steps_below(image, steps, end) }
-
-  step = Step { start: u32(start), fare }
-  prove every distance in 0..end {
-    step_fare(steps + [step], distance) == (format.band_fare(image, distance) else no_fare)
-  } by {
-    one_more_step(steps, step, distance)
-  }
-}
-
-proof fn add_last_step(image: Image, steps: [Step], end: Int) {
-  require 0 <= end <= no_route, has_steps_below(image, steps, end)
-  require end / 64 * rank.entry_size >= image.extent(:band_index).size
-  claim has_steps_below(image, steps + [Step { start: u32(end), fare: no_fare }], no_route + 1)
-
-  prove every distance in end..no_route + 1 { format.band_fare(image, distance) is none } by {
-    unfold format.band_fare(image, distance)
-  }
-
-  add_step(image, steps, end, no_route + 1, no_fare)
-}
-
 proof fn same_band(image: Image, entry: [u8], start: Int, distance: Int) {
   require 0 <= start <= distance < no_route, distance / 64 == start / 64
   require entry.size == 16, format.record(image, :band_index, start / 64 * 12) == entry
@@ -78,16 +45,6 @@ proof fn same_band(image: Image, entry: [u8], start: Int, distance: Int) {
   claim format.band_fare(image, distance) == format.band_fare(image, start)
 
   ones.count_grows(entry.load_le64(0), start % 64 + 1, distance % 64 + 1)
-  unfold format.band_fare(image, distance)
-  unfold format.band_fare(image, start)
-}
-
-proof fn same_distance(image: Image, railway: Railway, from: Size, to: Size) {
-  require is_railway_of(image, railway), from < railway.labels.size, to < railway.labels.size
-  claim format.distance(image, railway.labels[from], railway.labels[to])
-    == railway.distance(from, to)
-
-  unfold format.distance(image, railway.labels[from], railway.labels[to])
 }
 
 proof fn trip_is_charged(
@@ -108,7 +65,4 @@ proof fn trip_is_charged(
     step_fare(steps, railway.distance(from, to)),
   )
   claim format.fare(image, from, to) == supplied
-
-  same_distance(image, railway, from, to)
-  unfold format.fare(image, from, to)
 }

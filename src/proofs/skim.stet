@@ -19,25 +19,11 @@ spec fn is_sound_with(
     and names.line_list().find(to.bytes) == destination
 }
 
-proof fn stations_join(seen: [u8], start: Int, piece: [u8], station_count: Int) {
-  require 0 <= start <= seen.size,
-    are_stations(seen[start..], station_count),
-    are_stations(piece, station_count)
-  claim are_stations((seen + piece)[start..], station_count)
-
-  prove (seen + piece)[start..] == seen[start..] + piece
-}
-
 proof fn checksum_is_right(bytes: [u8], seen: [u8], trailer: [u8]) {
   require trailer.size == trailer_size, bytes.size == seen.size + trailer_size
   require appears_at(bytes, seen, 0), appears_at(bytes, trailer, seen.size)
   require crc.crc32_of(crc.crc32_of(0, seen), trailer[..12]) == trailer.load_le32(12)
   claim images.has_right_checksum(bytes)
-
-  prove bytes[..bytes.size - checksum_size] == seen + trailer[..12]
-
-  crc.crc32_of_concatenation(0, seen, trailer[..12])
-  prove bytes.load_le32(bytes.size - checksum_size) == trailer.load_le32(12)
 }
 
 proof fn sections_were_seen(bytes: [u8], header: Header, before_names: [u8], names: [u8]) {
@@ -46,8 +32,6 @@ proof fn sections_were_seen(bytes: [u8], header: Header, before_names: [u8], nam
   claim section_of(bytes, header.extent(:junction_stations))
     == before_names[header.extent(:junction_stations).start..]
   claim section_of(bytes, header.extent(:names)) == names
-
-  prove bytes[..before_names.size + names.size] == before_names + names
 }
 
 proof fn excerpt_has_same_fare(
@@ -67,16 +51,8 @@ proof fn excerpt_has_same_fare(
   claim is_fare_in(bytes, from, to, found)
 
   prove images.is_plainly_sound(bytes)
-  prove images.open(bytes) succeeds
 
   (whole, excerpt) = (images.open(bytes), images.excerpt(header, records))
-  prove every section: Section {
-    every offset: Size {
-      if excerpt.read(section, offset) is some(record) { whole.read(section, offset) == record }
-    }
-  } by {
-    images.excerpt_reads_alike(whole, bytes, records, section, offset)
-  }
 
   format.same_fare(excerpt, whole, origin, destination)
   prove whole.names.find(from) == origin

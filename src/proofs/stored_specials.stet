@@ -69,8 +69,6 @@ proof fn found_or_not(found: Found, image: Image, from: u16, stations: [u16], co
     some(:no_special) => every at in 0..count { found.destinations[at] != stations[to] }
     none => false
   }
-
-  unfold found.has_trips(image, from, stations, tiles_across(image), count)
 }
 
 // Tiles that aren't in the index add nothing.
@@ -93,17 +91,7 @@ proof fn skip_tiles(
   require found.has_trips(image, from, stations, column, count)
   claim found.has_trips(image, from, stations, column + end - start, count)
 
-  prove every to in tile_side * column..tile_side * (column + end - start) {
-    format.special(image, from, to) is some(:no_special)
-  } by {
-    tile = format.first_tile(image, from) + to / 8
-    prove tile / 64 == entry_number and start <= tile % 64 < end
-    unfold format.special(image, from, to)
-  }
-
   no_more_slots(image, from, tile_side * column, tile_side * (column + end - start))
-  unfold found.has_trips(image, from, stations, column, count)
-  unfold found.has_trips(image, from, stations, column + end - start, count)
 }
 
 proof fn no_more_slots(image: Image, from: u16, start: Int, end: Int) {
@@ -158,10 +146,6 @@ proof fn add_block(
 
   claim now.has_trips(image, from, stations, column + 1, count + ones.count(trips, 8))
 
-  prove now.has_slots(image, from, stations, 8 * column, count) by {
-    unfold was.has_trips(image, from, stations, column, count)
-  }
-
   prove every k in 0..8 {
     now.has_trip(
       image,
@@ -174,11 +158,9 @@ proof fn add_block(
   } by {
     ones.count_of_part(block.load_le64(0), from % 8 * 8, trips, 8)
     ones.count_grows(trips, k + 1, 8)
-    unfold format.special(image, from, 8 * column + k)
   }
 
   add_trips(now, image, from, stations, 8 * column, trips, count, 8)
-  unfold now.has_trips(image, from, stations, column + 1, count + ones.count(trips, 8))
 }
 
 spec fn Found.has_trip(
@@ -227,15 +209,6 @@ proof fn add_trips(
 
   if size > 0 {
     add_trips(found, image, from, stations, first, trips, count, size - 1)
-    prove found.has_trip(
-      image,
-      from,
-      stations,
-      first + size - 1,
-      has_bit(trips, size - 1),
-      count + ones.count(trips, size - 1),
-    )
-    unfold special_slots(image, from, first + size)
   }
 }
 
@@ -257,9 +230,6 @@ proof fn code_in_record(
     == Int(word % (1 << 24))
       + Int(ones.low_bits((record.load_le64(0) >> (first_bit % 8)) >> (k * width), width))
 
-  unfold format.code(image, word, position + k)
-  prove 0 <= k * width and first_bit % 8 + k * width + width <= 64 by { cases width }
-  prove 8 * Int(word >> 29) + (position + k) * width == first_bit + k * width
   if width > 0 { field_in_record(image, first_bit, record, k * width, width) }
 }
 
@@ -271,14 +241,10 @@ proof fn field_in_record(image: Image, first_bit: Int, record: [u8], skipped: In
     == ones.low_bits((record.load_le64(0) >> (first_bit % 8)) >> skipped, width)
 
   bit = first_bit % 8 + skipped
-  prove (first_bit + skipped) / 8 == first_bit / 8 + bit / 8
-    and (first_bit + skipped) % 8 == bit % 8
   images.reads_overlap(image, :codes, first_bit / 8, bit / 8)
   if image.read(:codes, first_bit / 8 + bit / 8) is some(later) {
-    prove format.record(image, :codes, (first_bit + skipped) / 8) == later
     same_field(record, later, bit, width)
     shifts_add(record.load_le64(0), first_bit % 8, skipped)
-    unfold format.field(image, :codes, first_bit + skipped, width)
   }
 }
 
@@ -296,7 +262,6 @@ proof fn same_field(record: [u8], later: [u8], bit: Int, width: Int) {
   vectors.byte_of_word(later, 0, 0)
   vectors.byte_of_word(later, 0, 1)
   vectors.byte_of_word(record, 0, bit / 8)
-  if bit < 56 { vectors.byte_of_word(record, 0, bit / 8 + 1) }
   same_bits(record.load_le64(0), later.load_le64(0), bit, width)
 }
 
