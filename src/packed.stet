@@ -207,6 +207,19 @@ fn Packer.agrees_where_settled(self, best: Predictor, is_doubtful: [Bool]) -> Bo
     if best.fare_at(u32(distance)) != @predictor.fare_at(u32(distance)) { return false }
   }
 
+  // The distances that were skipped for having no trips are in no row, since the census missed
+  // none.
+  prove every origin in 0..@rows.size {
+    every to in 0..@rows.size {
+      distance = @railway.distance(origin, to)
+      if avoids(is_doubtful, @railway, origin) {
+        step_fare(best.steps, distance) == step_fare(@predictor.steps, distance)
+      }
+    }
+  } by {
+    counts_every_trip(@census, @railway, origin, to)
+  }
+
   true
 }
 

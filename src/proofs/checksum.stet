@@ -398,8 +398,7 @@ proof fn square_doubles_power(register: u32, power: Int, terms: Int) {
   }
 }
 
-// P leaves no remainder. That's worked out for the register's top bit, which a shift moves to any
-// other, and a register is the XOR of its bits.
+// P leaves no remainder. That's worked out for one bit of the register at a time.
 proof fn p_clears(register: u32, cleared: Int) {
   require 0 <= cleared <= 32, u64(register) % (u64(1) << cleared) == 0
   decreases 32 - cleared
