@@ -1,6 +1,7 @@
 import crc
 import ./encoder
 import ./samples { Link, Special, station_count }
+import ./tracks
 
 fn skimmed(bytes: [u8], from: Str, to: Str, piece_size: Size = header_size) -> Yen? {
   fare(
@@ -93,4 +94,24 @@ test "a forged image with a right checksum gives the whole image's fare, or none
   }
 
   expect priced > 0
+}
+
+test "an image that's rewritten in place gives no fare that neither version has" {
+  // The fares are the same, but A and B have traded numbers.
+  images_in_turn = [
+    ",A,B,C\nA,1,100,200\nB,300,1,400\nC,500,600,1",
+    ",B,A,C\nB,1,300,400\nA,100,1,200\nC,600,500,1",
+  ].map(text => {
+    table = samples.parse(text)
+    samples.image_of(table, tracks.parse("from,to,km\nA,B,1\nB,C,1", table.names))
+  })
+
+  reads_before = each(0..20)
+  var reads = 0
+  found = fare(images_in_turn[0].size, "A", "B", (at, edit into) => {
+    into.copy_from(images_in_turn[Int(reads >= reads_before)][at..at + into.size])
+    reads += 1
+  })
+
+  expect found is none or found == 100
 }
