@@ -115,3 +115,34 @@ test "an image that's rewritten in place gives no fare that neither version has"
 
   expect found is none or found == 100
 }
+
+test "whichever byte of whichever read has changed, the fare is the image's or there's none" {
+  names = long_names("A")
+  bytes = ladder_image(names)
+  (from, to) = each((1, 7), (2, 8), (11, 0))
+  var sizes = List<Size>()
+  right = fare(bytes.size, names[from], names[to], (at, edit into) => {
+    into.copy_from(bytes[at..at + into.size])
+    sizes.push(into.size)
+  }, header_size)
+
+  expect right is not none and right == from_whole(bytes, names[from], names[to])
+
+  // The last of these turns a letter into a line feed, and back.
+  flip = u8(each(1, 0x40, 0x4b))
+  for changed_read, size in sizes {
+    for changed_byte in 0..size {
+      var reads = 0
+      found = fare(bytes.size, names[from], names[to], (at, edit into) => {
+        // Past the image's end, a real read fails.
+        into.copy_from(bytes.slice(at, at + into.size) else fail images.Damaged.inconsistent)
+        if reads == changed_read { into[changed_byte] ^= flip }
+        reads += 1
+      }, header_size) catch _ {
+        none
+      }
+
+      expect found is none or found == right
+    }
+  }
+}
