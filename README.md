@@ -80,10 +80,9 @@ claims, and the longer proofs are in src/proofs/.
    memory.
 4. **Damage.** An image opens only if its checksum is right. `fare`, which skims an image and doesn't
    load it, prints a fare only if the whole image would open, and then it's the gate's fare between
-   the stations with those names. No image can make `fare`, `explain` or `verify` panic, even with a
+   the stations with those names. Even if the file changes meanwhile, the fare comes from the bytes
+   whose checksum was checked. No image can make `fare`, `explain` or `verify` panic, even with a
    right checksum.
-   - The proof for `fare` supposes that each read gives the file's bytes at the offset that it
-     asked for, so that the file doesn't change meanwhile.
    - Running out of memory isn't covered, and a checksum doesn't stop a forger.
 5. **Explanations.** `explain` prints the gate's fare for the stations that were named. The lookup
    notes each read just before it makes it, and none that it doesn't make, and the text has the

@@ -113,6 +113,7 @@ pub inline fn Header.position(self, section: Section, offset: Int) -> Int? {
 pub fn Header.parse(bytes: [u8], image_size: Size) -> Header? {
   claim if result is some(header) { header.fits(image_size) }
   claim if result is some(header) { header.ends_with_names(image_size) }
+  claim if result is some(header) { header.extent(:junction_stations).start >= header_size }
 
   junction_width = try JunctionWidth.of(try bytes.le64(magic.size))
   var extents = [Extent { start: 0, size: 0 }; section_count], end: Size = header_size

@@ -77,8 +77,9 @@ simd fn are_plain_ascii(lines: [u8]) -> Bool {
 
 // Returns the number of the first line that's the name.
 pub fn find(lines: [u8], name: Str) -> Size? {
-  proved require are_names(lines) and not name.has('\n')
-  claim result == lines.line_list().find(name.bytes)
+  spec is_sound = are_names(lines) and not name.has('\n')
+  claim if is_sound { result == lines.line_list().find(name.bytes) }
+  claim if result is some(line) { line <= lines.size }
 
   whole_line = "\n{name}\n"
   prove every at in 1..lines.size + 1 {
@@ -88,7 +89,10 @@ pub fn find(lines: [u8], name: Str) -> Size? {
   if lines.starts_with(name) and lines.get(name.size) == '\n' { return 0 }
 
   found = lines.find_bytes(whole_line)
-  proof first_such_line(lines, name, if found is some(feed) { feed + 1 } else { lines.size })
+  proof if is_sound {
+    first_such_line(lines, name, if found is some(feed) { feed + 1 } else { lines.size })
+  }
+
   count(lines[..(try found) + 1])
 }
 

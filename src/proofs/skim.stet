@@ -1,22 +1,15 @@
 part of skim
 
 // What a pass through the whole image finds out.
-spec fn is_sound_with(
-  bytes: [u8],
-  header: Header,
-  from: Str,
-  to: Str,
-  origin: Size,
-  destination: Size,
-) -> Bool {
+spec fn is_sound_with(bytes: [u8], header: Header, trip: Trip) -> Bool {
   names = section_of(bytes, header.extent(:names))
   images.has_right_checksum(bytes)
     and are_stations(section_of(bytes, header.extent(:junction_stations)), header.station_count)
     and name_lines.are_names(names)
     and not name_lines.starts_with_mark(names)
     and names.line_list().size == header.station_count
-    and names.line_list().find(from.bytes) == origin
-    and names.line_list().find(to.bytes) == destination
+    and names.line_list().find(trip.from.bytes) == trip.origin
+    and names.line_list().find(trip.to.bytes) == trip.destination
 }
 
 proof fn checksum_is_right(bytes: [u8], seen: [u8], trailer: [u8]) {
@@ -38,23 +31,19 @@ proof fn excerpt_has_same_fare(
   bytes: [u8],
   header: Header,
   records: [Record],
-  from: Str,
-  to: Str,
-  origin: Size,
-  destination: Size,
+  trip: Trip,
   found: Yen,
 ) {
   require bytes.starts_with(magic), images.header_of(bytes) == header
-  require is_sound_with(bytes, header, from, to, origin, destination),
-    are_records_of(bytes, records)
-  require format.fare(images.excerpt(header, records), origin, destination) == u32(found)
-  claim is_fare_in(bytes, from, to, found)
+  require is_sound_with(bytes, header, trip), are_records_of(bytes, records)
+  require format.fare(images.excerpt(header, records), trip.origin, trip.destination) == u32(found)
+  claim is_fare_in(bytes, trip.from, trip.to, found)
 
   prove images.is_plainly_sound(bytes)
 
   (whole, excerpt) = (images.open(bytes), images.excerpt(header, records))
 
-  format.same_fare(excerpt, whole, origin, destination)
-  prove whole.names.find(from) == origin
-  prove whole.names.find(to) == destination
+  format.same_fare(excerpt, whole, trip.origin, trip.destination)
+  prove whole.names.find(trip.from) == trip.origin
+  prove whole.names.find(trip.to) == trip.destination
 }
