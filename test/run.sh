@@ -40,3 +40,8 @@ expect_text err 'no such file or folder'
 
 expect_exit 0 "$PROGRAM" --help
 expect_text out usage
+
+# A build that can't print its summary has failed, so the old image has to stay.
+printf ',Aoi,Kita\nAoi,140,999\nKita,180,140\n' > raised.csv
+expect_exit 2 sh -c '"$PROGRAM" build map.csv raised.csv --out gate.img > /dev/full'
+expect_exit 0 "$PROGRAM" verify gate.img fares.csv
