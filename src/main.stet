@@ -92,7 +92,8 @@ fn build(map_file: cli.File, fares_file: cli.File, options: Build) {
       and io.is_same_file(path, fares_file.path()) returned false
   }
 
-  claim if succeeds { io.save returned _ }
+  // It fails only before the image has been replaced, or in saving it.
+  claim if succeeds { io.save returned _ } else { io.save never returned _ }
 
   out = options.out.path()
   if io.is_same_file(out, map_file.path()) or io.is_same_file(out, fares_file.path()) {
