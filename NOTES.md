@@ -27,6 +27,7 @@
 - A trip's distance is its shortest route. A trip with no route has no band, so its fare is special.
 - There's one set of bands for the whole railway. A band starts at the shortest trip that pays its
   fare, so its edges may differ from the published tariff's where no trip falls between them.
+- A build prints its summary just before it saves, so only the exit code says that it succeeded.
 - `verify` wants the table's columns in the image's order, and names the first fare that differs.
 - `invent` gives the same railway for the same size and seed, and replaces the folder's map.csv and
   fares.csv.

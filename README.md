@@ -89,7 +89,7 @@ claims, and the longer proofs are in src/proofs/.
    number, byte and section of each one that was noted.
    - The layout of the rows and the words of each finding are only tested.
 6. **Inputs.** A build's only write is one atomic, durable save, to the path after `--out`, and only
-   once that was found to be neither input.
+   once that was found to be neither input. Once the save has succeeded, the build can't fail.
    - A link that another program changes while the build runs isn't noticed.
 
 **Checked on every build:** the encoder isn't proved. So the new image is opened and compared with

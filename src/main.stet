@@ -102,10 +102,9 @@ fn build(map_file: cli.File, fares_file: cli.File, options: Build) {
 
   table = read_table(map_file, fares_file)
   bytes = exact.build(table)
-  io.save(out, bytes)
-
   image = images.open(bytes) catch _ { panic("a new image can be opened") }
   io.write_stdout(summary.describe(image, bytes.size))
+  io.save(out, bytes)
 }
 
 spec fn is_image_of(image: Image, table: fares.Table) -> Bool {
