@@ -45,3 +45,7 @@ expect_text out usage
 printf ',Aoi,Kita\nAoi,140,999\nKita,180,140\n' > raised.csv
 expect_exit 2 sh -c '"$PROGRAM" build map.csv raised.csv --out gate.img > /dev/full'
 expect_exit 0 "$PROGRAM" verify gate.img fares.csv
+
+# An image can go down a pipe.
+test "$("$PROGRAM" build map.csv fares.csv --out /dev/stdout | "$PROGRAM" fare /dev/stdin Aoi Kita)" \
+  = 190
