@@ -46,6 +46,19 @@ printf ',Aoi,Kita\nAoi,140,999\nKita,180,140\n' > raised.csv
 expect_exit 2 sh -c '"$PROGRAM" build map.csv raised.csv --out gate.img > /dev/full'
 expect_exit 0 "$PROGRAM" verify gate.img fares.csv
 
-# An image can go down a pipe.
-test "$("$PROGRAM" build map.csv fares.csv --out /dev/stdout | "$PROGRAM" fare /dev/stdin Aoi Kita)" \
-  = 190
+# However standard output is named, and wherever it goes, it gets the image and nothing else.
+for name in /dev/stdout /dev/fd/1 out; do
+  expect_exit 0 "$PROGRAM" build map.csv fares.csv --out "$name"
+  cmp gate.img out
+  expect_text err '2 stations'
+done
+
+for name in /dev/stdout /dev/fd/1; do
+  "$PROGRAM" build map.csv fares.csv --out "$name" 2> err | cmp gate.img -
+  expect_text err '2 stations'
+done
+
+# So an image can go down a pipe.
+"$PROGRAM" build map.csv fares.csv --out /dev/stdout 2> err |
+  "$PROGRAM" fare /dev/stdin Aoi Kita > out
+test "$(cat out)" = 190
