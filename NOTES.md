@@ -28,6 +28,7 @@
 - There's one set of bands for the whole railway. A band starts at the shortest trip that pays its
   fare, so its edges may differ from the published tariff's where no trip falls between them.
 - A build prints its summary just before it saves, so only the exit code says that it succeeded.
+  If `--out` is where standard output goes, the summary goes to standard error.
 - `verify` wants the table's columns in the image's order, and names the first fare that differs.
 - `invent` gives the same railway for the same size and seed, and replaces the folder's map.csv and
   fares.csv.

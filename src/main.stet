@@ -103,8 +103,17 @@ fn build(map_file: cli.File, fares_file: cli.File, options: Build) {
   table = read_table(map_file, fares_file)
   bytes = exact.build(table)
   image = images.open(bytes) catch _ { panic("a new image can be opened") }
-  io.write_stdout(summary.describe(image, bytes.size))
+  print_summary(summary.describe(image, bytes.size), out)
   io.save(out, bytes)
+}
+
+// If the image goes to standard output, the summary has to stay out of it.
+fn print_summary(text: Str, out: Path) {
+  if io.is_same_file(out, "/dev/stdout") {
+    io.print_error(text.trim_end())
+  } else {
+    io.write_stdout(text)
+  }
 }
 
 spec fn is_image_of(image: Image, table: fares.Table) -> Bool {
