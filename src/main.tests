@@ -197,3 +197,20 @@ test "two commands at once act as if one ran after the other" (
 ) with scenarios {
   with_built_image(() => check_concurrent(first.arguments, second.arguments))
 }
+
+// Saves a railway of two stations, with every name in quotes, and builds its image.
+fn build_with_names(first: Str, second: Str) -> CommandResult {
+  (a, b) = (quoted(first), quoted(second))
+  write_file("map.csv", "from,to,km\n{a},{b},1\n")
+  write_file("fares.csv", ",{a},{b}\n{a},1,2\n{b},3,4\n")
+  run_command("build map.csv fares.csv --out gate.img")
+}
+
+fn quoted(name: Str) -> Text { "\"{name.replace("\"", "\"\"")}\"" }
+
+test "a name that starts with a byte-order mark is refused" with scenarios {
+  with_built_image(() => {
+    expect build_with_names("\u{feff}A", "B")
+      == refused("fares.csv:1: the name in column 2 starts with a byte-order mark")
+  })
+}
