@@ -214,3 +214,44 @@ test "a name that starts with a byte-order mark is refused" with scenarios {
       == refused("fares.csv:1: the name in column 2 starts with a byte-order mark")
   })
 }
+
+// Characters that some reader of lines, of CSV or of arguments treats specially.
+const odd_chars: List<Text> = [
+  "",
+  " ",
+  ",",
+  "\"",
+  "-",
+  "\t",
+  "\r",
+  "\u{85}",
+  "\u{a0}",
+  "\u{200b}",
+  "\u{2028}",
+  "\u{3000}",
+  "\u{feff}",
+  "\u{fffd}",
+  "東",
+]
+
+test "any name is refused in the header, or else finds its own fares" with scenarios {
+  set_time_limit(120s)
+  odd = each(odd_chars)
+  with_built_image(() => {
+    for name in ["{odd}B", "B{odd}", "{odd}{odd}A{odd}A"] {
+      for (first, second) in [(name[..], "A"), ("A", name[..])] {
+        built = build_with_names(first, second)
+        if built.exit_code != 0 {
+          expect built.exit_code == 1
+            and built.stderr.starts_with("faregate: fares.csv:1: the name")
+          expect odd is "\t" | "\r" | "\u{85}" | "\u{2028}" or name.starts_with("\u{feff}")
+          continue
+        }
+
+        expect run_command("fare -- gate.img '{first}' '{second}'").stdout == "2\n"
+        expect run_command("explain -- gate.img '{second}' '{first}'").stdout
+          .starts_with("{second} to {first} costs ¥3,")
+      }
+    }
+  })
+}
