@@ -21,7 +21,7 @@
 - The table needs a fare for every trip, including from a station to itself. Its rows may come in
   any order, its first cell is ignored, and blank lines are skipped in both files.
 - The map and the table have to name the same stations, spelled exactly alike, with no trimming. A
-  name can't be blank or have a control character.
+  name can't be blank, have a control character or start with a byte-order mark.
 - A track runs both ways and can't join a station to itself. It may have no length, as a transfer
   does, and two stations may have several tracks between them.
 - A trip's distance is its shortest route. A trip with no route has no band, so its fare is special.

@@ -1,6 +1,8 @@
 // What the readers of the map and of the fare table have in common.
 import csv
 
+pub const byte_order_mark = "\u{feff}"
+
 // A mistake in an input file. It has no line if it's about the file as a whole.
 pub data InputError { line: Int?, message: Text }
 
