@@ -34,3 +34,7 @@ test "the tracks may be as long as an image holds, and no longer" {
   expect refusal("from,to,km\nA,B,1677721.4\nA,\"C, Old\",0.2") == "3: {too_much}"
   expect refusal("from,to,km\nA,B,1677721.6") == "2: {too_much}"
 }
+
+test "a blank line may follow a byte-order mark" {
+  expect refusal("\u{feff}\r\nfrom,to,km\r\nA,B,1\r\nB,\"C, Old\",1") == "accepted"
+}
