@@ -38,3 +38,11 @@ test "the tracks may be as long as an image holds, and no longer" {
 test "a blank line may follow a byte-order mark" {
   expect refusal("\u{feff}\r\nfrom,to,km\r\nA,B,1\r\nB,\"C, Old\",1") == "accepted"
 }
+
+test "a byte-order mark, line endings and blank lines make no difference" {
+  lines = ["from,to,km", "A,B,1", "B,\"C, Old\",2"]
+  (mark, ending) = (each("", "\u{feff}"), each("\n", "\r\n"))
+  var text = "{mark}"
+  for line in lines { text.add("{ending.repeat(each(0, 2))}{line}{ending}") }
+  expect parse(text, names) == parse(lines.join("\n"), names)
+}
