@@ -15,7 +15,7 @@ pub data Track { from: Size, to: Size, length: Distance }
 pub fn parse(text: [u8], names: [Text]) -> List<Track> {
   numbers = Map.of_pairs(List.filled_by(names.size, number => (names[number], number)))
   var tracks = List<Track>(), has_header = false, total_length = 0
-  for index, row in text.lines() {
+  for index, row in (text.strip_prefix(input.byte_order_mark) else text).lines() {
     if row.is_empty() { continue }
     line = index + 1
     cells = input.cells(row, line)
