@@ -255,3 +255,12 @@ test "any name is refused in the header, or else finds its own fares" with scena
     }
   })
 }
+
+test "a double track doesn't make junctions of its stations" with scenarios {
+  with_built_image(() => {
+    write_file("longer.csv", "{map_csv}C,D,1\nD,C,1\nB,A,2.5\nC,B,2.5\n")
+    write_file("fares.csv", ",A,B,C,D\nA,1,2,2,2\nB,2,1,2,2\nC,2,2,1,2\nD,2,2,2,1\n")
+    expect run_command("build longer.csv fares.csv --out gate.img").stdout
+      .starts_with("4 stations and 1 junction\n")
+  })
+}
