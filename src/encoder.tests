@@ -109,3 +109,27 @@ test "so are an invented railway's, with odd fares on either side of 16 bits" {
   for edit row in table.rows { row[rng.below(row.size)] = Yen(65_530 + rng.below(12)) }
   expect_plain_blocks(table, map)
 }
+
+test "more tracks between neighbors change nothing, unless they're shorter" (
+  links: List<Link>,
+  extras: List<(u8, samples.Length, Bool)>,
+) {
+  // The ladder reaches every station.
+  map = samples.ladder() + samples.tracks_of(links)
+  more = extras.map(((choice, excess, is_reversed)) => {
+    track = map[Int(choice) % map.size]
+    (from, to) = if is_reversed { (track.to, track.from) } else { (track.from, track.to) }
+    Track { from, to, length: track.length + u32(excess) }
+  })
+
+  table = samples.table_of(map, [])
+  expect encode(samples.packed(table, as_read(map + more, table.names)))
+    == encode(samples.packed(table, as_read(map, table.names)))
+  expect samples.plain_distances(table.names.size, as_read(more + map, table.names))
+    == samples.plain_distances(table.names.size, map)
+}
+
+fn as_read(map: [Track], names: [Text]) -> List<Track> {
+  rows = map.map(track => "{names[track.from]},{names[track.to]},{units.km_text(track.length)}\n")
+  tracks.parse("from,to,km\n{rows.join("")}", names)
+}
