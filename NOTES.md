@@ -23,7 +23,8 @@
 - The map and the table have to name the same stations, spelled exactly alike, with no trimming. A
   name can't be blank, have a control character or start with a byte-order mark.
 - A track runs both ways and can't join a station to itself. It may have no length, as a transfer
-  does, and two stations may have several tracks between them.
+  does, and two stations may have several tracks between them. Only the shortest of those is used,
+  so a junction is a station with three or more neighbors, but all count toward the limit on track.
 - A trip's distance is its shortest route. A trip with no route has no band, so its fare is special.
 - There's one set of bands for the whole railway. A band starts at the shortest trip that pays its
   fare, so its edges may differ from the published tariff's where no trip falls between them.

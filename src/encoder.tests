@@ -15,7 +15,12 @@ test "the format, worked by hand" {
   // A and B are 0.5 km apart by the shortest of three tracks, so both are junctions. C is on a spur
   // 0.3 km from B. Staying put costs ¥1 and any trip ¥2, except for ¥9 to C from A and ¥7 back.
   table = samples.parse(",A,B,C\nA,1,2,9\nB,2,1,2\nC,7,2,1")
-  map = tracks.parse("from,to,km\nA,B,0.5\nA,B,1\nA,B,2\nB,C,0.3", table.names)
+  map = [(0, 1, 5), (0, 1, 10), (0, 1, 20), (1, 2, 3)].map(((from, to, length)) => Track {
+    from,
+    to,
+    length: u32(length),
+  })
+
   bytes = encode(samples.packed(table, map))
   expect bytes[..16] == "FAREIMG1\u{3}\0\0\0\0\0\0\0".bytes
   expect section_hex(bytes, :labels)

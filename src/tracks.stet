@@ -11,7 +11,8 @@ type Kilometers = Decimal(1)
 pub data Track { from: Size, to: Size, length: Distance }
 
 // Reads the tracks between the named stations, each of which has to be on one. Their total length
-// is at most `max_distance`, so no shortest route is longer than that.
+// is at most `max_distance`, so no shortest route is longer than that. Of several tracks between
+// the same two stations, only the shortest is kept.
 pub fn parse(text: [u8], names: [Text]) -> List<Track> {
   numbers = Map.of_pairs(List.filled_by(names.size, number => (names[number], number)))
   var tracks = List<Track>(), has_header = false, total_length = 0
@@ -38,7 +39,19 @@ pub fn parse(text: [u8], names: [Text]) -> List<Track> {
     fail InputError { line: none, message: "no track reaches {names[station]}" }
   }
 
-  tracks
+  shortest_of_each_pair(tracks)
+}
+
+// No shortest route takes the others, and they would make junctions of a double line's stations.
+fn shortest_of_each_pair(tracks: [Track]) -> List<Track> {
+  var shortest = Map<(Size, Size), Track>()
+  for track in tracks {
+    ends = (min(track.from, track.to), max(track.from, track.to))
+    edit kept = shortest.get_or_insert(ends, track)
+    kept.length = min(kept.length, track.length)
+  }
+
+  shortest.values()
 }
 
 fn parse_track(cells: [Text], numbers: Map<Text, Int>, line: Int) -> Track {
