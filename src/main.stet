@@ -58,6 +58,9 @@ fn main() -> u8 {
 }
 
 fn run(command: Command) {
+  // All output is written in a way that fails if it's lost.
+  claim never uses Stdout except [io.write_stdout]
+
   match command {
     :build(map, table, options) => build(map, table, options)
     :fare(file, from, to) => print_fare(file, from, to)
