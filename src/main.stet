@@ -125,13 +125,16 @@ spec fn is_image_of(image: Image, table: fares.Table) -> Bool {
 }
 
 fn print_fare(image_file: cli.File, from: Str, to: Str) {
-  claim before Console.print(line) {
+  claim before io.write_stdout(line) {
     any find_fare(file, origin, destination) returned fare {
-      file.path() == image_file.path() and origin == from and destination == to and line == "{fare}"
+      file.path() == image_file.path()
+        and origin == from
+        and destination == to
+        and line == "{fare}\n"
     }
   }
 
-  Console.print("{find_fare(image_file, from, to)}")
+  io.write_stdout("{find_fare(image_file, from, to)}\n")
 }
 
 fn find_fare(image_file: cli.File, from: Str, to: Str) -> Yen {
@@ -196,12 +199,11 @@ fn print_explanation(image: Image, from: Str, to: Str) {
 
 fn verify(image: Image, fares_file: cli.File) {
   // It reports a match only once it has read a whole table, all of whose fares the gate charges.
-  claim before Console.print(_) {
+  claim before io.write_stdout(_) {
     any fares.Reader.finish returned table { is_image_of(image, table) }
   }
 
-  claim if succeeds { Console.print called }
-  claim never uses Stdout except [Console.print]
+  claim if succeeds { io.write_stdout returned _ }
   claim never panics except [fares.Reader.count_line]
 
   var audit = exact.Audit.new(image), has_same_stations = false
@@ -239,7 +241,7 @@ fn verify(image: Image, fares_file: cli.File) {
     }
   }
 
-  Console.print("All {summary.counted(image.names.size * image.names.size, "fare")} match.")
+  io.write_stdout("All {summary.counted(image.names.size * image.names.size, "fare")} match.\n")
 }
 
 fn write_invention(options: Invent) {
