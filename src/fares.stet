@@ -7,6 +7,8 @@ import ./fare_cells
 import ./input { InputError }
 import ./units { Yen, max_stations, max_yen }
 
+const cell_ends = ascii_set(",\n")
+
 // Takes the file a line at a time, and keeps only the latest row.
 pub type Reader {
   pub readonly names: List<Text> = [],
@@ -175,7 +177,7 @@ fn Reader.read_usual_row(edit self, text: [u8]) -> (Size, Size)? {
 // Returns the station that a row's first cell names, and the cell's size.
 fn Reader.usual_origin(self, line: [u8]) -> (Size, Size)? {
   if not line.starts_with("\"") {
-    name = line[..line.find_or_end(',')]
+    name = line[..try line.find_in(cell_ends)]
     if name.has('"') { return none }
     if @names.get(@next_origin) is some(next) and next.bytes == name {
       return (@next_origin, name.size)
