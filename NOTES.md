@@ -8,6 +8,16 @@
   header and checks the checksum once, when it starts, so those aren't counted.
 - **What is a station's "line"?** The map has only tracks, so it's the stretch of track between two
   junctions, or from a junction to a dead end.
+- **Should a table's last line need a line ending?** CSV doesn't ask for one, so neither do we. But
+  a file that's cut off inside its very last fare then builds, with ¥15 for ¥150, and verifies
+  against itself. Requiring the ending would catch that, and refuse some tools' exports.
+- **Should a build notice other programs changing its files?** It doesn't. A table that's edited in
+  place while it's read can give an image with some old fares and some new, which a later `verify`
+  finds. If `--out` becomes a link to an input during the build, that input is overwritten.
+- **Should `invent` refuse a folder that already has a map.csv or a fares.csv?** It replaces them
+  without asking, even if they're a real railway's.
+- **How much memory may a build take?** There's no limit. It takes 4 bytes for each ordered pair of
+  junctions, so 1.6 GB for 20,000 of them, and 770 MB for the longest route that an image holds.
 
 ## Rules that must always hold
 1. The gate charges exactly the fare in the table, to the yen, for every trip and in each direction.
@@ -31,5 +41,4 @@
 - A build prints its summary just before it saves, so only the exit code says that it succeeded.
   If `--out` is where standard output goes, the summary goes to standard error.
 - `verify` wants the table's columns in the image's order, and names the first fare that differs.
-- `invent` gives the same railway for the same size and seed, and replaces the folder's map.csv and
-  fares.csv.
+- `invent` gives the same railway for the same size and seed.

@@ -91,6 +91,7 @@ claims, and the longer proofs are in src/proofs/.
 6. **Inputs.** A build's only write is one atomic, durable save, to the path after `--out`, and only
    once that was found to be neither input. Once the save has succeeded, the build can't fail.
    - A link that another program changes while the build runs isn't noticed.
+   - A device, such as /dev/stdout, is written directly, and so may get part of an image.
 
 **Checked on every build:** the encoder isn't proved. So the new image is opened and compared with
 the table, and it's that comparison which is proved to pass just the exact images. It's also checked
@@ -104,4 +105,5 @@ wherever a row isn't packed again. If any of those failed, the build would panic
 - That labels give the shortest distances, and that the bands are the best. A slip there would make
   the image larger, and couldn't change a fare.
 - That the fast paths are taken on usual input.
-- That a killed build, a power cut or a failing disk leaves the old image or the new one.
+- That a killed build, a power cut or a failing disk leaves the old image or the new one. It can be
+  the new one only if that happens at the very end of the save, even though the build fails.
