@@ -43,6 +43,7 @@ simd fn divide(register: u32, bytes: [u8]) -> [u8; round_size] {
   for number in 0..last {
     round = bytes[number * round_size..][..round_size]
     for row in 0..degree {
+      // The array always holds the quotient's latest rows.
       invariant division.has_latest(quotient, number, row)
 
       quotient[row] = quotient_row(round, quotient, row, division, proof_only(number))

@@ -162,6 +162,8 @@ pub fn Workspace.find(edit self, origin: Size, supplied: [u32], edit predictor: 
   while first < supplied.size {
     invariant first == supplied.size
       or (first % part_size == 0 and @group_count <= first / group_size)
+
+    // It has just the differences in the parts that are done.
     invariant @can_pack() and @members() == differences(0, supplied, row, first)
 
     part = supplied[first..min(first + part_size, supplied.size)]

@@ -197,6 +197,7 @@ fn Packer.agrees_where_settled(self, best: Predictor, is_doubtful: [Bool]) -> Bo
   }
 
   for distance, is_in_doubt in is_doubtful {
+    // The two agree at each settled distance so far that has a trip.
     invariant every shorter in 0..distance {
       is_doubtful[shorter]
         or @census.trips_at(shorter) == 0

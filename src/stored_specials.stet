@@ -55,8 +55,6 @@ pub fn StoredSpecials.new(image: Image, take railway: Frozen<Railway>) -> Stored
   code_count = image.extent(:special_fares).size / special_fare_size
   if code_count > max_yen + 1 { return none }
   for code in 0..code_count {
-    invariant fares_by_code.size == code
-
     fares_by_code.push(gate.fare_of_code(image, code, _ => {}) catch _ { return none })
   }
 

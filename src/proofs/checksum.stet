@@ -141,6 +141,8 @@ proof fn word_is_fed(register: u32, bytes: [u8], at: Int, count: Int) {
 
   if count > 0 {
     word_is_fed(register, bytes, at, count - 1)
+
+    // The word's next byte is the text's next byte.
     vectors.byte_of_word(bytes, 8 * at, count - 1)
   }
 }
@@ -154,12 +156,11 @@ proof fn feeding_is_linear(a: u32, b: u32, one: u64, other: u64, count: Int) {
   decreases count
   claim fed(a ^ b, one ^ other, count) == fed(a, one, count) ^ fed(b, other, count)
 
-  unfold fed(a ^ b, one ^ other, count)
-  unfold fed(a, one, count)
-  unfold fed(b, other, count)
   if count > 0 {
     at = count - 1
     feeding_is_linear(a, b, one, other, at)
+
+    // Feeding a byte is an XOR and then a shift, and both are linear.
     xors_regroup(fed(a, one, at), fed(b, other, at), byte_of(one, at), byte_of(other, at))
     shift_is_linear(fed(a, one, at) ^ byte_of(one, at), fed(b, other, at) ^ byte_of(other, at), 8)
   }
@@ -215,8 +216,6 @@ proof fn sum_is_fed(division: Division, start: u32, at: Int, terms: Int) {
 
   if terms > 0 {
     source = at - 8 * gaps[terms - 1]
-    prove (source == -words_per_round) == (at == 0 and terms == 1) and (at > 0 or source < 0)
-
     added = if source == -words_per_round {
       division.register
     } else {

@@ -13,8 +13,6 @@ pub proof fn same_fare(part: Image, whole: Image, from: Size, to: Size) {
   require is_part_of(part, whole)
   claim fare(part, from, to) is none or fare(part, from, to) == fare(whole, from, to)
 
-  unfold fare(part, from, to)
-  unfold fare(whole, from, to)
   if label(part, from) is some(origin) and label(part, to) is some(destination) {
     same_special(part, whole, origin.slot, destination.slot)
     same_distance(part, whole, origin, destination)
