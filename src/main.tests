@@ -264,3 +264,46 @@ test "a double track doesn't make junctions of its stations" with scenarios {
       .starts_with("4 stations and 1 junction\n")
   })
 }
+
+const own_map = "from,to,km\nAoi,Kita,2.5\nKita,Yama,4\n"
+const own_fares = "from,Aoi,Kita,Yama\nAoi,140,190,390\nKita,190,140,340\nYama,240,190,140"
+
+test "invent refuses a folder that has a railway's own files" with scenarios {
+  scenarios.run(main, autostart: false, () => {
+    write_file("rail/map.csv", own_map)
+    write_file("rail/fares.csv", own_fares)
+    expect run_command("invent --stations 5 --out rail")
+      == refused("rail/map.csv: it already exists")
+    expect read_file("rail/map.csv") == own_map and read_file("rail/fares.csv") == own_fares
+
+    // The fare table has no ending on its last line, and its last fare is still whole.
+    expect run_command("build rail/map.csv rail/fares.csv --out gate.img").stdout
+      .starts_with("3 stations and 1 junction\n9 fares: 6 from 2 bands, and 3 special in 1 block\n")
+    expect run_command("fare gate.img Yama Yama") == CommandResult { stdout: "140\n" }
+  })
+}
+
+test "invent makes neither file if one name is taken" with scenarios {
+  scenarios.run(main, autostart: false, () => {
+    write_file("fares.csv", own_fares)
+    expect run_command("invent --stations 5 --out .") == refused("./fares.csv: it already exists")
+    expect run_command("build map.csv fares.csv --out gate.img")
+      == CommandResult { exit_code: 2, stderr: "faregate: \"map.csv\": no such file or folder\n" }
+
+    write_file("rail/map.csv", "")
+    expect run_command("invent --stations 5 --out rail")
+      == refused("rail/map.csv: it already exists")
+    expect read_file("rail/fares.csv") is none
+  })
+}
+
+test "invent writes beside other files, but only once" with scenarios {
+  scenarios.run(main, autostart: false, () => {
+    write_file("trial/notes.txt", "Trial data.\n")
+    write_file("trial/old/fares.csv", own_fares)
+    expect run_command("invent --stations 5 --out trial") == CommandResult {}
+    expect run_command("invent --stations 5 --seed 2 --out trial")
+      == refused("trial/map.csv: it already exists")
+    expect run_command("invent --stations 1 --out trial").exit_code == 2
+  })
+}
