@@ -1,5 +1,6 @@
 // The faregate command. Only this module touches files, and the others take and return values.
 import cli
+import file_changes
 import io
 import system
 import ./exact
@@ -245,6 +246,22 @@ fn verify(image: Image, fares_file: cli.File) {
 }
 
 fn write_invention(options: Invent) {
+  // It writes only with calls that can't replace a file, as a save can.
+  claim never uses files except [
+    files.read,
+    io.make_folders,
+    file_changes.with_temp_folder_in,
+    io.stage,
+    io.stage_with,
+    io.rename_new,
+  ]
+
+  // It moves only the files that it made, and only to names that it found free.
+  claim before io.rename_new(draft, path) {
+    (io.stage(at: draft) returned _ or io.stage_with(at: draft) returned _)
+      and io.exists(path) returned false
+  }
+
   railway = Invention.new(options.stations, options.seed)
   folder = options.out.path()
   io.make_folders(folder)

@@ -1,9 +1,11 @@
 // These tests run the real main on a simulated machine.
 import crc
+import file_details
 import server/scenarios {
-  CommandResult, check_all_or_nothing, check_concurrent, read_file, read_file_bytes, run_command,
-  write_file,
+  CommandResult, check_all_or_nothing, check_concurrent, main_host, read_file, read_file_bytes,
+  run_command, write_file,
 }
+import sim
 
 const map_csv = "from,to,km\nA,B,2.5\nB,C,2.5\n"
 const fares_csv = "\u{feff},A,B,C\r\nA,140,190,400\r\nB,190,140,190\r\nC,240,190,140\r\n"
@@ -305,5 +307,76 @@ test "invent writes beside other files, but only once" with scenarios {
     expect run_command("invent --stations 5 --seed 2 --out trial")
       == refused("trial/map.csv: it already exists")
     expect run_command("invent --stations 1 --out trial").exit_code == 2
+  })
+}
+
+// All that's in the working folder and below it, with the bytes of each file.
+fn everything() -> List<(Text, io.Stat, List<u8>?)> {
+  entries = main_host().run_function(() => io.walk(".", _ => true) catch e { panic("{e}") })
+  entries.map(entry => (entry.name, entry.stat, read_file_bytes(entry.name)))
+}
+
+type Occupant = nothing | file | empty_file | folder | link | link_out_of_folder | link_to_nowhere
+
+fn occupy(path: Path, occupant: Occupant) {
+  match occupant {
+    :nothing => {}
+    :file => io.save(path, own_map)
+    :empty_file => io.save(path, "")
+    :folder => io.make_folders(path)
+    :link => file_details.make_symlink("notes.txt", path)
+    :link_out_of_folder => file_details.make_symlink("../elsewhere.csv", path)
+    :link_to_nowhere => file_details.make_symlink("missing.csv", path)
+  }
+}
+
+test "whatever has either name, invent refuses and leaves everything as it was" with scenarios {
+  (as_map, as_fares) = (each(Occupant.all), each(Occupant.all))
+  if as_map is :nothing and as_fares is :nothing { return }
+  scenarios.run(main, autostart: false, () => {
+    write_file("rail/notes.txt", "Our own railway.\n")
+    write_file("elsewhere.csv", own_fares)
+    main_host()
+      .run_function(
+        () => {
+          occupy("rail/map.csv", as_map)
+          occupy("rail/fares.csv", as_fares)
+        } catch e {
+          panic("{e}")
+        }
+      )
+
+    found = everything()
+    in_the_way = if as_map is :nothing { "fares.csv" } else { "map.csv" }
+    expect run_command("invent --stations 5 --out rail")
+      == refused("rail/{in_the_way}: it already exists")
+    expect run_command("invent --stations 1 --out rail").exit_code == 2
+    expect everything() == found
+  })
+}
+
+// It's more than a run of invent makes.
+const file_operation_limit = 100
+
+test "invent keeps every file that it finds, even what a killed invent left" with scenarios {
+  operation = each(1..=file_operation_limit)
+  scenarios.run(main, autostart: false, () => {
+    write_file("rail/notes.txt", "Trial data.\n")
+    first = scenarios.start_command("invent --stations 5 --out rail")
+    (_, killed) = sim.pause_at_file_operation(
+      operation,
+      1m,
+      () => first.wait_for_exit(1m),
+      _ => first.signal(:kill),
+    )
+
+    if operation == file_operation_limit { expect killed is none }
+
+    found = everything().filter(entry => entry.1.kind is :file)
+    is_free = read_file("rail/map.csv") is none and read_file("rail/fares.csv") is none
+    expect run_command("invent --stations 5 --seed 2 --out rail").exit_code
+      == if is_free { 0 } else { 1 }
+    left = everything()
+    for file in found { expect left.has(file) }
   })
 }
