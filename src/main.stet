@@ -262,11 +262,37 @@ fn write_invention(options: Invent) {
       and io.exists(path) returned false
   }
 
-  railway = Invention.new(options.stations, options.seed)
+  // It refuses just when it finds a name taken, and then it has written nothing.
+  claim (fails Refusal(_)) == (io.exists returned true)
+  claim if fails Refusal(_) {
+    io.make_folders never called
+      and file_changes.with_temp_folder_in never called
+      and io.stage never called
+      and io.stage_with never called
+      and io.rename_new never called
+  }
+
   folder = options.out.path()
+  map: Path = "{folder}/map.csv"
+  table: Path = "{folder}/fares.csv"
+  for path in [map, table] {
+    if io.exists(path) {
+      fail Refusal { message: "{path.display()}: it already exists" }
+    }
+  }
+
+  railway = Invention.new(options.stations, options.seed)
   io.make_folders(folder)
-  io.save_with("{folder}/fares.csv", add => railway.write_fares_csv(add))
-  io.save("{folder}/map.csv", railway.map_csv())
+
+  // Neither file gets its name until both are whole, since one alone would block the next run.
+  file_changes.with_temp_folder_in(folder, (drafts, _) => {
+    map_draft: Path = "{folder}/{drafts}/map.csv"
+    table_draft: Path = "{folder}/{drafts}/fares.csv"
+    io.stage(map, railway.map_csv(), at: map_draft)
+    io.stage_with(table, at: table_draft, add => railway.write_fares_csv(add))
+    io.rename_new(map_draft, map)
+    io.rename_new(table_draft, table)
+  })
 }
 
 fn with_image(file: cli.File, work: fn(Image) fails Damaged | Refusal | io.Error) {

@@ -380,3 +380,56 @@ test "invent keeps every file that it finds, even what a killed invent left" wit
     for file in found { expect left.has(file) }
   })
 }
+
+// Both files of the railway in a folder.
+fn railway_in(folder: Str) -> (Text?, Text?) {
+  (read_file("{folder}/map.csv"), read_file("{folder}/fares.csv"))
+}
+
+test "of two invents at once, just one succeeds, and both files are its own" with scenarios {
+  operation = each(1..=file_operation_limit)
+  scenarios.run(main, autostart: false, () => {
+    (first, second) = sim.pause_at_file_operation(
+      operation,
+      1m,
+      () => run_command("invent --stations 5 --seed 1 --out rail"),
+      _ => run_command("invent --stations 5 --seed 2 --out rail"),
+    )
+
+    other = second else run_command("invent --stations 5 --seed 2 --out rail")
+    (winner, loser, seed) = if first.exit_code == 0 { (first, other, 1) } else { (other, first, 2) }
+    expect winner == CommandResult {}
+    expect loser.exit_code != 0 and loser.stderr.contains("already exists")
+    expect run_command("invent --stations 5 --seed {seed} --out alone") == CommandResult {}
+    expect railway_in("rail") == railway_in("alone")
+  })
+}
+
+test "an invent that fills the disk leaves nothing in the way of the next" with scenarios {
+  // The map takes 93 bytes, and the fare table 189.
+  room = each(0, 93, 189, 93 + 188)
+  scenarios.run(main, autostart: false, () => {
+    main_host().edit_disk(disk => { disk.free_bytes = room })
+    failed = run_command("invent --stations 5 --out rail")
+    expect failed.exit_code == 2 and failed.stderr.ends_with("the disk is full\n")
+    expect not everything().any(entry => entry.0.starts_with("rail/"))
+  })
+}
+
+type OddDisk = ignores_modes | maps_user | has_no_links | has_only_plain_renames
+
+test "invent writes the same files on a memory card or a shared disk" with scenarios {
+  odd = each(OddDisk.all)
+  scenarios.run(main, autostart: false, () => {
+    expect run_command("invent --stations 5 --out plain") == CommandResult {}
+    main_host().edit_disk(disk => match odd {
+      :ignores_modes => disk.fixed_mode = 0o777
+      :maps_user => disk.mapped_user = 65534
+      :has_no_links => disk.supports_links = false
+      :has_only_plain_renames => disk.supports_new_renames = false
+    })
+
+    expect run_command("invent --stations 5 --out rail") == CommandResult {}
+    expect railway_in("rail") == railway_in("plain")
+  })
+}

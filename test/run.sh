@@ -68,3 +68,20 @@ for arguments in 'fare gate.img Aoi Kita' 'explain gate.img Aoi Kita' 'verify ga
   expect_exit 2 sh -c "\"\$PROGRAM\" $arguments > /dev/full"
   expect_text err 'the disk is full'
 done
+
+# invent adds just its two files to a folder, with the bytes that they've always had.
+mkdir trial
+echo 'Trial data.' > trial/notes.txt
+expect_exit 0 "$PROGRAM" invent --stations 5 --out trial
+test "$(ls -A trial | tr '\n' ' ')" = 'fares.csv map.csv notes.txt '
+test "$(cat trial/map.csv trial/fares.csv | cksum)" = '920500048 282'
+
+# A link takes a name wherever it leads, even out of the folder that invent may edit.
+for target in ../fares.csv ../nowhere.csv fares.csv; do
+  rm -rf rail
+  mkdir rail
+  ln -s "$target" rail/fares.csv
+  expect_exit 1 "$PROGRAM" invent --stations 5 --out rail
+  test "$(cat out err)" = 'faregate: rail/fares.csv: it already exists'
+  test "$(ls -A rail)" = fares.csv
+done
