@@ -1,23 +1,7 @@
 # Notes
 
 ## Open questions about the spec
-- **What is a special fare?** The spec gives no separate list of them, so it's any fare in the table
-  that differs from its distance band.
-- **How many reads is "the stated number", and what is a read?** The spec states neither. We state
-  10 reads, each of 16 adjacent bytes. The gate gets station numbers from the ticket, and loads the
-  header and checks the checksum once, when it starts, so those aren't counted.
-- **What is a station's "line"?** The map has only tracks, so it's the stretch of track between two
-  junctions, or from a junction to a dead end.
-- **Should a table's last line need a line ending?** CSV doesn't ask for one, so neither do we. But
-  a file that's cut off inside its very last fare then builds, with ¥15 for ¥150, and verifies
-  against itself. Requiring the ending would catch that, and refuse some tools' exports.
-- **Should a build notice other programs changing its files?** It doesn't. A table that's edited in
-  place while it's read can give an image with some old fares and some new, which a later `verify`
-  finds. If `--out` becomes a link to an input during the build, that input is overwritten.
-- **Should `invent` refuse a folder that already has a map.csv or a fares.csv?** It replaces them
-  without asking, even if they're a real railway's.
-- **How much memory may a build take?** There's no limit. It takes 4 bytes for each ordered pair of
-  junctions, so 1.6 GB for 20,000 of them, and 770 MB for the longest route that an image holds.
+None.
 
 ## Rules that must always hold
 1. The gate charges exactly the fare in the table, to the yen, for every trip and in each direction.
@@ -26,8 +10,22 @@
 4. A damaged image is refused, and no image can crash the gate.
 5. An explanation shows the reads that the gate really makes, and the fare that it really charges.
 6. A build that fails or is interrupted leaves the old image, and never overwrites its inputs.
+7. `invent` never changes or removes a file that was there when it started.
+8. A refused `invent` leaves the folder just as it found it.
 
 ## Other rules
+- A special fare is any fare that differs from its distance band.
+- The stated number of reads is 10, each of 16 adjacent bytes. The gate gets station numbers from
+  the ticket, and loads the header and checks the checksum once, when it starts, so those aren't
+  counted.
+- A line is the stretch of track between two junctions, or from a junction to a dead end.
+- A table's last line needs no line ending, since many exports have none. So a file that's cut off
+  inside its very last fare can't be told from a whole one.
+- No command has to notice another program changing its files while it runs, except that `fare` has
+  to keep its answer to the bytes that it checked, and `invent` never replaces a file that has
+  appeared meanwhile. If a table may have changed during a build, `verify` is the check.
+- A build has no limit on memory. It grows with the square of the number of junctions, with the
+  longest route and with the number of special fares, and README.md says by how much.
 - The table needs a fare for every trip, including from a station to itself. Its rows may come in
   any order, its first cell is ignored, and blank lines are skipped in both files.
 - The map and the table have to name the same stations, spelled exactly alike, with no trimming. A
@@ -42,3 +40,8 @@
   If `--out` is where standard output goes, the summary goes to standard error.
 - `verify` wants the table's columns in the image's order, and names the first fare that differs.
 - `invent` gives the same railway for the same size and seed.
+- `invent` refuses a folder that has anything named map.csv or fares.csv, and can't be forced. It
+  exits with 1, and prints only a line on standard error, which says that the path already exists.
+  If both do, it names map.csv. A wrong command line exits with 2, whatever the folder holds.
+- If one of those names is taken while `invent` is writing, that's a file that can't be written and
+  not a refusal, so it exits with 2. If that's fares.csv, the new map.csv stays.

@@ -26,6 +26,10 @@ That build takes about 50 ms and 8 MB of memory. It turns 25 million fares (125 
        6   1171508  band index        the shortest, 319.8 km, is in band 25
        7   1172632  bands             from 300.1 km to under 320.1 km costs ¥5,540
 
+`invent` never replaces anything. If its folder already has a map.csv or a fares.csv, even an empty
+file, a folder, a link or what an earlier `invent` wrote, it refuses and writes nothing. To invent
+again, remove them or choose another folder.
+
 ## Your own railway
 Both inputs are CSV in UTF-8. The map has a row for each track between neighboring stations, with
 its length to a tenth of a kilometer:
@@ -42,10 +46,32 @@ knows a station by the position of its column, from 0.
     Kita,190,140,340
     Yama,240,190,140
 
-An image holds up to 65,535 stations, 1,677,721.5 km of track and fares of ¥16,777,215. Fares that
-have nothing to do with distance stay exact, but don't shrink. The exit code is 1 for a mistake in
-an input, a damaged image, an unknown station or a fare that differs, and 2 for a wrong command line
-or a file that can't be read or written.
+The exit code is 1 for a mistake in an input, a damaged image, an unknown station, a fare that
+differs or a file that's in `invent`'s way, and 2 for a wrong command line or a file that can't be
+read or written.
+
+## Limits
+- An image holds up to 65,535 stations, 1,677,721.5 km of track and fares of ¥16,777,215.
+- Any fare that differs from its distance band is a special fare. So fares that have nothing to do
+  with distance stay exact, but don't shrink.
+- The 10 reads start from two station numbers. They don't count finding a station by its name, or
+  loading the header and checking the checksum, which a gate does once, when it starts.
+- A table's last line needs no line ending. So a file that's cut off inside its very last fare can't
+  be told from a whole one: it builds, with ¥15 for ¥150, and verifies against itself.
+- Don't count on a command to notice another program changing its files while it runs. A table
+  that's edited during a build can give an image with some old fares and some new, so if it may have
+  changed, run `verify`. If `--out` becomes a link to an input during a build, that's overwritten.
+- An `invent` that's killed, even by Ctrl-C, leaves its unfinished files in a folder named `tmp-…~`
+  inside `--out`. No later run removes that, so remove it yourself. One that's killed or fails at
+  the very end can leave map.csv without fares.csv.
+- A build has no limit on memory. It takes 17 MB for an invented railway of 9,000 stations, and
+  110 MB for one of 30,000. It grows with three things:
+
+| | Memory | For example |
+|-|-|-|
+| The square of the number of junctions | about 6 bytes for each ordered pair | 2.3 GB for 20,000 junctions |
+| The longest route | about 480 bytes a kilometer | 800 MB for the longest that an image holds |
+| The number of special fares | about 15 to 25 bytes each, if most are special | 450 MB for 25 million random fares |
 
 ## Speed
 On `invent --stations 9000`, which has 81 million fares in 417 MB of CSV, with the files cached:
@@ -92,6 +118,13 @@ claims, and the longer proofs are in src/proofs/.
    once that was found to be neither input. Once the save has succeeded, the build can't fail.
    - A link that another program changes while the build runs isn't noticed.
    - A device, such as /dev/stdout, is written directly, and so may get part of an image.
+7. **Existing files.** `invent` writes only by making new folders and files, and by moving the files
+   that it made to names that it found free, with a rename that replaces nothing. It removes only
+   its own temporary folder.
+   - On a disk that has neither such a rename nor hard links, a file that another program makes at
+     that very instant could be replaced.
+8. **Refusals.** `invent` refuses just when it finds a name taken, and then it has written nothing.
+   - That the names are map.csv and fares.csv, and that every kind of thing takes one, is only tested.
 
 **Checked on every build:** the encoder isn't proved. So the new image is opened and compared with
 the table, and it's that comparison which is proved to pass just the exact images. It's also checked
@@ -105,5 +138,7 @@ wherever a row isn't packed again. If any of those failed, the build would panic
 - That labels give the shortest distances, and that the bands are the best. A slip there would make
   the image larger, and couldn't change a fare.
 - That the fast paths are taken on usual input.
+- That `invent` leaves neither file if the disk fills as it writes them, and that two runs at once
+  don't mix their files.
 - That a killed build, a power cut or a failing disk leaves the old image or the new one. It can be
   the new one only if that happens at the very end of the save, even though the build fails.
