@@ -124,7 +124,7 @@ claims, and the longer proofs are in src/proofs/.
    - On a disk that has neither such a rename nor hard links, a file that another program makes at
      that very instant could be replaced.
 8. **Refusals.** `invent` refuses just when it finds a name taken, and then it has written nothing.
-   - That the names are map.csv and fares.csv, and that every kind of thing takes one, is only tested.
+   - Which names it looks for, and that a folder or a link counts as taking one, is only tested.
 
 **Checked on every build:** the encoder isn't proved. So the new image is opened and compared with
 the table, and it's that comparison which is proved to pass just the exact images. It's also checked
