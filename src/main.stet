@@ -28,6 +28,7 @@ type Command =
 
 data Build {
   out: cli.File,  // where to write the image
+  quiet: Bool,    // print no summary
 }
 
 data Invent {
@@ -96,6 +97,8 @@ fn build(map_file: cli.File, fares_file: cli.File, options: Build) {
       and io.is_same_file(path, fares_file.path()) returned false
   }
 
+  claim if options.quiet { print_summary never called }
+
   // It fails only before the image has been replaced, or in saving it.
   claim if succeeds { io.save returned _ } else { io.save never returned _ }
 
@@ -106,8 +109,11 @@ fn build(map_file: cli.File, fares_file: cli.File, options: Build) {
 
   table = read_table(map_file, fares_file)
   bytes = exact.build(table)
-  image = images.open(bytes) catch _ { panic("a new image can be opened") }
-  print_summary(summary.describe(image, bytes.size), out)
+  if not options.quiet {
+    image = images.open(bytes) catch _ { panic("a new image can be opened") }
+    print_summary(summary.describe(image, bytes.size), out)
+  }
+
   io.save(out, bytes)
 }
 

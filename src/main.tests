@@ -45,6 +45,15 @@ test "a build says what the image holds" with scenarios {
   })
 }
 
+test "a quiet build writes the same image, and prints only errors" with scenarios {
+  with_built_image(() => {
+    expect run_command("build map.csv fares.csv --quiet --out quiet.img") == CommandResult {}
+    expect read_file_bytes("quiet.img") == read_file_bytes("gate.img")
+    expect run_command("build fares.csv fares.csv --quiet --out quiet.img")
+      == refused("fares.csv:1: expected the header from,to,km")
+  })
+}
+
 test "fares are looked up by name, in each direction" with scenarios {
   with_built_image(() => {
     expect run_command("fare gate.img A B") == CommandResult { stdout: "190\n" }

@@ -58,6 +58,10 @@ for name in /dev/stdout /dev/fd/1; do
   expect_text err '2 stations'
 done
 
+expect_exit 0 "$PROGRAM" build map.csv fares.csv --quiet --out /dev/stdout
+cmp gate.img out
+test ! -s err
+
 # So an image can go down a pipe.
 "$PROGRAM" build map.csv fares.csv --out /dev/stdout 2> err |
   "$PROGRAM" fare /dev/stdin Aoi Kita > out
