@@ -137,13 +137,8 @@ fn Reader.add_header(edit self, cells: [Text]) {
 
   var numbers = Map<Text, Size>()
   for number, name in names {
-    if not units.is_station_name(name) {
-      fail @error("the name in column {number + 2} is blank or has a control character")
-    }
-
-    // Readers of text drop it from the start of a line, so the name would have two spellings.
-    if name.starts_with(input.byte_order_mark) {
-      fail @error("the name in column {number + 2} starts with a byte-order mark")
+    if input.fault_in_name(name) is some(fault) {
+      fail @error("the name in column {number + 2} {fault}")
     }
 
     if numbers.has(name) { fail @error("there are two columns for {name}") }

@@ -1,10 +1,40 @@
-// What the readers of the map and of the fare table have in common.
+// What the readers of the map, the fare table and the regions have in common.
 import csv
+import ./units
 
-pub const byte_order_mark = "\u{feff}"
+const byte_order_mark = "\u{feff}"
 
 // A mistake in an input file. It has no line if it's about the file as a whole.
 pub data InputError { line: Int?, message: Text }
+
+// Passes on the cells and the line number of each row after the header. Blank lines are skipped.
+pub fn each_row(text: [u8], header: [Text], handle: fn([Text], Int) fails InputError) {
+  var has_header = false
+  for index, row in (text.strip_prefix(byte_order_mark) else text).lines() {
+    if row.is_empty() { continue }
+    line = index + 1
+    if has_header {
+      handle(cells(row, line), line)
+    } else if cells(row, line) == header {
+      has_header = true
+    } else {
+      fail InputError { line, message: "expected the header {header.join(",")}" }
+    }
+  }
+}
+
+// Says why a station or a region can't have this name.
+pub fn fault_in_name(name: Str) -> Text? {
+  if not units.is_station_name(name) { return "is blank or has a control character" }
+
+  // Readers of text drop it from the start of a line, so the name would have two spellings.
+  if name.starts_with(byte_order_mark) { return "starts with a byte-order mark" }
+  none
+}
+
+pub fn unknown_station(name: Str, line: Int) -> InputError {
+  InputError { line, message: "the fare table has no station \"{name}\"" }
+}
 
 // Splits one line of CSV into its cells. No cell of ours can have a line break.
 pub fn cells(line: [u8], line_number: Int) -> List<Text> {

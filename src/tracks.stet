@@ -2,7 +2,7 @@
 //
 // The file is CSV, with the header from,to,km and then a row for each track between two neighboring
 // stations. A track runs both ways.
-import ./input { InputError }
+import ./input { InputError, unknown_station }
 import ./units { Distance, km_text, max_distance }
 
 type Kilometers = Decimal(1)
@@ -15,25 +15,13 @@ pub data Track { from: Size, to: Size, length: Distance }
 // the same two stations, only the shortest is kept.
 pub fn parse(text: [u8], names: [Text]) -> List<Track> {
   numbers = Map.of_pairs(List.filled_by(names.size, number => (names[number], number)))
-  var tracks = List<Track>(), has_header = false, total_length = 0
-  for index, row in (text.strip_prefix(input.byte_order_mark) else text).lines() {
-    if row.is_empty() { continue }
-    line = index + 1
-    cells = input.cells(row, line)
-    if not has_header {
-      if cells != ["from", "to", "km"] {
-        fail InputError { line, message: "expected the header from,to,km" }
-      }
-
-      has_header = true
-      continue
-    }
-
+  var tracks = List<Track>(), total_length = 0
+  input.each_row(text, ["from", "to", "km"], (cells, line) => {
     track = parse_track(cells, numbers, line)
     total_length += track.length
     if total_length > max_distance { fail too_long(line) }
     tracks.push(track)
-  }
+  })
 
   if first_without_track(names.size, tracks) is some(station) {
     fail InputError { line: none, message: "no track reaches {names[station]}" }
@@ -78,10 +66,6 @@ fn first_without_track(station_count: Size, tracks: [Track]) -> Int? {
   }
 
   has_track.find(false)
-}
-
-fn unknown_station(name: Str, line: Int) -> InputError {
-  InputError { line, message: "the fare table has no station \"{name}\"" }
 }
 
 fn too_long(line: Int) -> InputError {

@@ -3,6 +3,9 @@
 pub const max_stations = (1 << 16) - 1
 pub const max_yen = (1 << 24) - 1
 pub const max_distance = (1 << 24) - 1
+pub const max_regions = 16
+
+pub type Region = u8 where it < max_regions
 
 pub type Yen = u32 where it <= max_yen
 
