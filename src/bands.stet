@@ -1,7 +1,7 @@
 // Learns the distance bands that predict the most fares. A poor choice makes the image larger, but
 // never wrong, since every fare that the bands miss is stored as a special fare.
 import ./predictor { Step, no_fare }
-import ./units { Distance, Yen }
+import ./units { Distance, RegionCount, Yen, max_distance }
 
 // A band has to predict more than a fare and a half to be worth having. So the two trips between
 // one pair of stations can add a band at the end, but can't split a band in two.
@@ -11,13 +11,25 @@ const points_per_band = 3
 // A band covers the distances from its start up to the next band's.
 pub data Band { start: Distance, fare: Yen }
 
+// The bands of one pair of regions.
 pub data Tariff {
-  bands: List<Band>,     // In order, starting at 0.
-  distance_count: Size,  // One more than the longest trip's distance.
+  bands: List<Band>,     // In order, starting at the pair's shortest trip.
+  distance_count: Size,  // More than the longest trip's distance.
 }
 
-pub fn learn(tallies: Tallies) -> Tariff {
-  Tariff { bands: best_bands(tallies.by_distance), distance_count: tallies.by_distance.size }
+pub fn learn(take tallies: Tallies) -> Tariff {
+  // Only the order of the distances matters to the search, so the far ones follow with no gaps.
+  (listed, far) = (tallies.by_distance.size, tallies.far.keys().sorted())
+  var in_order = take tallies.by_distance
+  for distance in far {
+    in_order.push(tallies.far.swap_remove(distance) else panic("it's a key"))
+  }
+
+  bands = best_bands(in_order).map(band => {
+    if band.start < listed { band } else { Band { ..band, start: far[Int(band.start) - listed] } }
+  })
+
+  Tariff { bands, distance_count: far.last().map(distance => Int(distance) + 1) else listed }
 }
 
 // Returns true if a fare has so many of a distance's trips that it's worth two more bands to charge
@@ -28,21 +40,43 @@ pub fn outweighs(trips: Int, other_trips: Int) -> Bool {
 
 // Returns the bands as a predictor's steps. They end where an image's index of them does.
 pub fn Tariff.steps(self) -> List<Step> {
-  @bands.map(band => Step { start: band.start, fare: band.fare })
-    + [Step { start: u32(@distance_count.round_up(64)), fare: no_fare }]
+  var steps = List<Step>()
+  if @bands.first()?.start != 0 { steps.push(Step { start: 0, fare: no_fare }) }
+  for band in @bands { steps.push(Step { start: band.start, fare: band.fare }) }
+  steps + [Step { start: u32(@distance_count.round_up(64)), fare: no_fare }]
 }
+
+pub fn steps_of(tariffs: [Tariff]) -> List<List<Step>> { tariffs.map(tariff => tariff.steps()) }
 
 data Tally { fare: Yen, trips: u32 }
 
 // The fares that are charged at each distance. Only repeats that come one after another are merged,
 // which takes no search and catches most, so a fare can have several tallies.
-pub type Tallies { by_distance: List<List<Tally>> = [] }
+pub type Tallies {
+  by_distance: List<List<Tally>> = [],
+  list_limit: Size,
+  far: Map<u32, List<Tally>> = Map(),  // The distances from that limit on.
+}
 
-pub fn Tallies.new() -> Tallies { Tallies {} }
+// The trips to each region are tallied side by side. Their lists share the room that the longest
+// route would take, so that more regions don't multiply it.
+pub fn Tallies.new(region_count: RegionCount = 1) -> Tallies {
+  Tallies { list_limit: (max_distance + 1) / region_count }
+}
 
 pub inline fn Tallies.add(edit self, distance: u32, fare: u32, trips: u32) {
-  if distance >= @by_distance.size { @by_distance.grow_to(Int(distance) + 1, []) }
-  edit seen = @by_distance[distance]
+  if distance >= @by_distance.size {
+    if distance >= @list_limit {
+      return add_trips(edit @far.get_or_insert(distance, []), fare, trips)
+    }
+
+    @by_distance.grow_to(Int(distance) + 1, [])
+  }
+
+  add_trips(edit @by_distance[distance], fare, trips)
+}
+
+inline fn add_trips(edit seen: List<Tally>, fare: u32, trips: u32) {
   if not seen.is_empty() and seen[seen.size - 1].fare == fare {
     seen[seen.size - 1].trips += trips
   } else {

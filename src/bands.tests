@@ -50,7 +50,7 @@ test "a tariff is recovered from its fares" {
 
   rows[3][17] = 120
   table = FareTable { names: List.filled_by(30, number => "{number}"), rows }
-  expect samples.packed(table, line).tariff == Tariff {
+  expect samples.packed(table, line).tariffs[0] == Tariff {
     bands: [
       Band { start: 0, fare: 140 },
       Band { start: 100, fare: 190 },
@@ -73,6 +73,19 @@ test "the other fares at a distance change nothing once one outweighs them" (
   alone = [(fare, u32(trips))]
   expect bands_around(nearer, others.map(x => (x.0, u32(x.1))) + alone, farther)
     == bands_around(nearer, alone, farther)
+}
+
+test "far distances give the same bands as listed ones" (
+  trips: List<(samples.Length, Fare)>,
+  list_limit: samples.Length,
+) {
+  var listed = Tallies.new(), split = Tallies { list_limit }
+  for (distance, fare) in trips {
+    listed.add(u32(distance), fare, 1)
+    split.add(u32(distance), fare, 1)
+  }
+
+  expect learn(split) == learn(listed)
 }
 
 fn bands_around(

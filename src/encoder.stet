@@ -14,7 +14,7 @@ import ./units { no_route }
 
 // The image is written where it stays, since a second copy would be much of a build's memory.
 pub fn encode(table: PackedTable) -> List<u8> {
-  (railway, tariff) = (table.railway, table.tariff)
+  (railway, tariff) = (table.railway, table.tariffs[0])
   numbering = Numbering.of(table)
   width = junction_width(railway)
   var codes = List<u8>(), index_at = 0

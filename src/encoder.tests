@@ -74,7 +74,7 @@ fn plain_blocks(table: FareTable, railway: Railway, tariff: Tariff) -> List<Plai
 
 fn expect_plain_blocks(table: FareTable, map: [Track]) {
   packed = samples.packed(table, map)
-  blocks = plain_blocks(table, packed.railway, packed.tariff)
+  blocks = plain_blocks(table, packed.railway, packed.tariffs[0])
   fares = Set.of(blocks.flat_map(block => block.fares)).keys().sorted()
   var records = List<u8>(), bits = low_bits.Writer.new()
   for block in blocks {

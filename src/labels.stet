@@ -5,15 +5,18 @@
 // leaves it by one of its ends, so two labels and four entries of the table give any distance.
 import ./all_pairs
 import ./layout { End, Label, distance_along_line }
+import ./regions { Regions }
 import ./tracks { Track }
-import ./units { Distance, max_stations, no_route }
+import ./units { Distance, Pair, RegionCount, max_stations, no_route, pair_of }
 
 pub type Railway {
   pub readonly labels: List<Label>,  // Indexed by station.
   pub readonly junction_stations: List<Size>,
   pub readonly junction_distances: List<List<u32>>,
   pub readonly longest_between_junctions: u32,  // Leaving out those that have no route.
+  pub readonly region_count: RegionCount,
 }
+  claim every label in @labels { label.region < @region_count }
   claim @labels.size <= max_stations and @longest_between_junctions < no_route
   claim @junction_distances.size <= max_stations
   claim every label in @labels { label.has_junctions_below(@junction_distances.size) }
@@ -24,7 +27,7 @@ pub type Railway {
     }
   }
 
-pub fn Railway.new(station_count: Size, tracks: [Track]) -> Railway {
+pub fn Railway.new(station_count: Size, tracks: [Track], regions: Regions? = none) -> Railway {
   claim result.labels.size == station_count
 
   var survey = Survey.new(station_count, tracks)
@@ -35,20 +38,27 @@ pub fn Railway.new(station_count: Size, tracks: [Track]) -> Railway {
   // What's left are plain lines and rings that meet nothing, where any one station will do.
   for station in 0..station_count { survey.explore_from(station) }
 
-  labels = survey.labels.map(label => label else panic("every station has been explored"))
+  var labels = survey.labels.map(label => label else panic("every station has been explored"))
+  if regions is some(given) {
+    for station, region in given.by_station { labels[station].region = region }
+  }
+
   distances = all_pairs.distances(survey.junction_stations.size, survey.links)
-  Railway.of(labels, survey.junction_stations, distances)
+  Railway.of(labels, survey.junction_stations, distances, regions?.names.size else 1)
 }
 
 pub fn Railway.of(
   take labels: List<Label>,
   take junction_stations: List<Size>,
   take junction_distances: List<List<u32>>,
+  region_count: RegionCount,
 ) -> Railway {
   require labels.size <= max_stations, junction_distances.size <= max_stations
   require labels.all(label => label.has_junctions_below(junction_distances.size))
+  require labels.all(label => label.region < region_count)
   require junction_distances.all(row => row.size == junction_distances.size)
   claim result.labels == labels and result.junction_distances == junction_distances
+  claim result.region_count == region_count
 
   var longest_between_junctions = u32(0)
   for row in junction_distances {
@@ -56,7 +66,7 @@ pub fn Railway.of(
   }
 
   if longest_between_junctions >= no_route { panic("no distance is above `no_route`") }
-  Railway { labels, junction_stations, junction_distances, longest_between_junctions }
+  Railway { labels, junction_stations, junction_distances, longest_between_junctions, region_count }
 }
 
 simd fn longest_route(distances: [u32]) -> u32 {
@@ -69,6 +79,16 @@ simd fn longest_route(distances: [u32]) -> u32 {
   }
 
   longest
+}
+
+pub fn Railway.pair_count(self) -> Size { @region_count * @region_count }
+
+// The pair of regions that a trip between two stations belongs to.
+pub spec fn Railway.pair(self, from: Int, to: Int) -> Pair {
+  require 0 <= from < @labels.size, 0 <= to < @labels.size
+  claim result < @pair_count()
+
+  pair_of(@labels[from].region, @labels[to].region, @region_count)
 }
 
 // The shortest distance between two stations, or `no_route`.

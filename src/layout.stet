@@ -1,5 +1,5 @@
 // What the builder and the gate agree on: the image's sections and records, as in FORMAT.md.
-import ./units { Distance }
+import ./units { Distance, Region }
 
 pub const magic = "FAREIMG1"
 pub const section_count = 10
@@ -41,6 +41,7 @@ pub data Label {
   // The station's position when all are listed line by line, which keeps neighbors together.
   slot: u16,
   line: u16,
+  region: Region = 0,
 
   // A junction is a line of its own, and is at both of its ends. On a line that has a dead end, the
   // second end repeats the first, which keeps terminals out of the junction table.

@@ -3,13 +3,15 @@
 // The best bands aren't known until the last row has been read. So they're guessed from the first
 // rows, and each row is packed against that guess as it comes. A poor guess costs time and memory,
 // but loses nothing, and the rows are packed again once the best bands are known.
-import ./bands { Tallies, Tariff }
+//
+// Each pair of regions has its own bands, so each region's rows are guessed at by themselves.
+import ./bands { Tallies, Tariff, steps_of }
 import ./census { Census, avoids, counts_every_trip }
 import ./exceptions { Exceptions, Workspace }
 import ./labels { Railway }
 import ./predictor { Predictor, predicted_row, step_fare }
 import ./ruler { Ruler }
-import ./units { max_yen }
+import ./units { Region, max_yen, pair_of }
 import ./vectors { padded }
 
 const sample_size = 32
@@ -20,8 +22,8 @@ const usual_fares_per_exception = 16
 pub type PackedTable {
   pub readonly names: List<Text>,
   pub readonly railway: Frozen<Railway>,
-  pub readonly tariff: Tariff,
-  pub readonly specials: List<Exceptions>,            // Indexed by origin.
+  pub readonly tariffs: List<Tariff>,  // Indexed by pair. They all have one `distance_count`.
+  pub readonly specials: List<Exceptions>,  // Indexed by origin.
   pub readonly supplied: ProofOnly<List<List<u32>>>,  // The rows as they came.
 }
   // Packing has lost no fare.
@@ -30,7 +32,7 @@ pub type PackedTable {
     and @supplied.size == @names.size
   claim are_all_yen(@supplied)
   claim every origin, row in @specials {
-    row.are_between(@supplied[origin], predicted_row(@railway, @tariff.steps(), origin))
+    row.are_between(@supplied[origin], predicted_row(@railway, steps_of(@tariffs), origin))
   }
 
 spec fn are_all_yen(rows: [List<u32>]) -> Bool {
@@ -41,10 +43,14 @@ spec fn are_all_yen(rows: [List<u32>]) -> Bool {
 
 // Says what the table holds, with no vectors or caches. It's for tests.
 pub fn PackedTable.plain_row(self, origin: Size) -> List<u32> {
-  steps = @tariff.steps()
-  var fares = @railway.distances_from(origin).map(distance => {
-    steps.last_where(step => step.start <= distance)?.fare else panic("a step starts at 0")
-  })
+  (steps, labels) = (steps_of(@tariffs), @railway.labels[..])
+  var fares = List<u32>()
+  for to, distance in @railway.distances_from(origin) {
+    own = steps[pair_of(labels[origin].region, labels[to].region, @railway.region_count)]
+    fares.push(
+      own.last_where(step => step.start <= distance)?.fare else panic("a step starts at 0")
+    )
+  }
 
   for (to, fare) in @specials[origin].plain_list() { fares[to] = fare }
   fares
@@ -52,14 +58,14 @@ pub fn PackedTable.plain_row(self, origin: Size) -> List<u32> {
 
 // Unpacks a table's rows.
 pub type Rows { pub readonly table: read PackedTable, predictor: Predictor, workspace: Workspace }
-  claim @predictor.railway == @table.railway and @predictor.steps == @table.tariff.steps()
+  claim @predictor.railway == @table.railway and @predictor.steps == steps_of(@table.tariffs)
 
 pub fn PackedTable.rows(self) -> Rows {
   claim result.table == self
 
   Rows {
     table: self,
-    predictor: Predictor.new(@railway, @tariff.steps()),
+    predictor: Predictor.new(@railway, steps_of(@tariffs)),
     workspace: Workspace.new(@names.size),
   }
 }
@@ -76,16 +82,18 @@ pub fn Rows.from(edit self, origin: Size) -> List<u32> {
   fares
 }
 
+// The origins of one region's rows that have come, and how many there will be at its next guess.
+data Arrivals { origins: List<Size> = [], next_guess: Size = sample_size }
+
 pub type Packer {
   pub readonly supplied: ProofOnly<List<List<u32>>>,  // The rows as they came.
   pub readonly has_row: List<Bool>,
   railway: Frozen<Railway>,
   predictor: Predictor,
   workspace: Workspace,
-  census: Census,  // It's only taken if the predictor has a ruler.
+  census: Census,  // It's only taken of one region, and if the predictor has a ruler.
   rows: List<Exceptions>,
-  origins: List<Size> = [],  // Those of the rows that have come.
-  next_guess: Size = sample_size,
+  arrivals: List<Arrivals>,  // Indexed by region.
 }
   claim @rows.size == @railway.labels.size
     and @has_row.size == @rows.size
@@ -98,7 +106,9 @@ pub type Packer {
     }
   }
   claim every origin, has_come in @has_row {
-    if has_come and @predictor.ruler is not none { @census.has_counted(@railway, origin) }
+    if has_come and @predictor.ruler is not none and @railway.region_count == 1 {
+      @census.has_counted(@railway, origin)
+    }
   }
   claim every method except [add_row] {
     @supplied == old @supplied and @has_row == old @has_row and @railway == old @railway
@@ -109,14 +119,16 @@ pub fn Packer.new(take railway: Railway) -> Packer {
 
   count = railway.labels.size
   shared = Frozen.of(railway)
+  no_bands = Tariff { bands: [], distance_count: 0 }
   Packer {
     supplied: proof_only(range_list(0, count).map(_ => List<u32>())),
     has_row: List.filled(count, false),
     railway: shared,
-    predictor: Predictor.new(shared, Tariff { bands: [], distance_count: 0 }.steps()),
+    predictor: Predictor.new(shared, List.filled(shared.pair_count(), no_bands.steps())),
     workspace: Workspace.new(count),
     census: Census.new(count),
     rows: List.filled(count, Exceptions.none_at_all()),
+    arrivals: List.filled(shared.region_count, Arrivals {}),
   }
 }
 
@@ -129,15 +141,16 @@ pub fn Packer.add_row(edit self, origin: Size, fares: [u32]) {
 
   @workspace.find(origin, fares, edit @predictor)
   @rows[origin] = @workspace.pack()
-  if @predictor.ruler is some(ruler) {
+  if @predictor.ruler is some(ruler) and @railway.region_count == 1 {
     @census.add_trips(origin, ruler)
     @census.add_misses(ruler, @workspace.destinations())
   }
 
   @supplied = proof_only(@supplied.with_item_at(origin, fares))
   @has_row[origin] = true
-  @origins.push(origin)
-  if @origins.size == @next_guess { @guess_again() }
+  region = @railway.labels[origin].region
+  @arrivals[region].origins.push(origin)
+  if @arrivals[region].origins.size == @arrivals[region].next_guess { @guess_again(region) }
 }
 
 pub fn Packer.finish(take self, take names: List<Text>) -> PackedTable {
@@ -145,37 +158,53 @@ pub fn Packer.finish(take self, take names: List<Text>) -> PackedTable {
   claim result.names == names and result.supplied == @supplied
 
   if @has_row.has(false) { panic("every row has come") }
-  tariff = match @predictor.ruler {
-    some(ruler) => @learn_from_census(ruler)
-    none => @learn_from_every_trip()
+  tariffs = match @predictor.ruler {
+    some(ruler) if @railway.region_count == 1 => @learn_from_census(ruler)
+    else => @learn_from_every_trip()
   }
 
-  PackedTable { names, railway: @railway, tariff, supplied: @supplied, specials: take @rows }
+  PackedTable { names, railway: @railway, tariffs, supplied: @supplied, specials: take @rows }
 }
 
-fn Packer.learn_from_every_trip(edit self) -> Tariff {
-  claim @predictor.steps == result.steps()
+fn Packer.learn_from_every_trip(edit self) -> List<Tariff> {
+  claim @predictor.steps == steps_of(result)
 
-  var tallies = Tallies.new()
-  @tally(List.filled_by(@rows.size, origin => Size(origin)), edit tallies, _ => true)
-  tariff = bands.learn(tallies)
-  @repack(@has_row, Predictor.new(@railway, tariff.steps()))
-  tariff
+  var tariffs = List<Tariff>()
+  for region in 0..@railway.region_count {
+    // Ties go by the order of the trips, which mustn't depend on that of the rows.
+    tariffs.append(@learn_from(@arrivals[region].origins.sorted()))
+  }
+
+  distance_count = tariffs.map(tariff => tariff.distance_count).max() else panic("there's a pair")
+  for edit tariff in tariffs { tariff.distance_count = distance_count }
+  @repack(@has_row, Predictor.new(@railway, steps_of(tariffs)))
+  tariffs
+}
+
+// Returns the bands to each region, from all the trips in some of one region's rows.
+fn Packer.learn_from(edit self, origins: [Size]) -> List<Tariff> {
+  var tallies = List.filled(@railway.region_count, Tallies.new(@railway.region_count))
+  @tally(origins, edit tallies, _ => true)
+  var tariffs = List<Tariff>()
+  for own in take tallies { tariffs.push(bands.learn(own)) }
+  tariffs
 }
 
 // The best bands can differ from the guess only at the doubtful distances, which few rows have.
-fn Packer.learn_from_census(edit self, take ruler: Ruler) -> Tariff {
+fn Packer.learn_from_census(edit self, take ruler: Ruler) -> List<Tariff> {
+  proved require @railway.region_count == 1
   proved require @predictor.ruler is not none and ruler.railway == @railway
   proved require every has_come in @has_row { has_come }
-  claim @predictor.steps == result.steps()
+  claim @predictor.steps == steps_of(result)
 
   if not @railway.has_symmetric_table() { panic("a distance is the same both ways") }
-  var (tallies, is_doubtful) = @census.settle(distance => @predictor.fare_at(distance))
+  (settled, is_doubtful) = @census.settle(distance => @predictor.fare_at(0, distance))
   is_in_doubt = @census.rows_in_doubt(is_doubtful, edit ruler)
   origins = List.filled_by(@rows.size, origin => Size(origin)).filter(origin => is_in_doubt[origin])
+  var tallies: List<Tallies> = [settled]
   @tally(origins, edit tallies, distance => is_doubtful[distance])
-  tariff = bands.learn(tallies)
-  best = Predictor.new(@railway, tariff.steps())
+  tariffs: List<Tariff> = [bands.learn(tallies.remove(0))]
+  best = Predictor.new(@railway, steps_of(tariffs))
 
   // The other rows stay as they are, so their fares would change if this weren't so.
   if not @agrees_where_settled(best, is_doubtful) {
@@ -183,10 +212,11 @@ fn Packer.learn_from_census(edit self, take ruler: Ruler) -> Tariff {
   }
 
   @repack(is_in_doubt, best)
-  tariff
+  tariffs
 }
 
 fn Packer.agrees_where_settled(self, best: Predictor, is_doubtful: [Bool]) -> Bool {
+  proved require @railway.region_count == 1 and best.railway == @railway
   proved require @railway.is_two_way() and is_doubtful.size == @census.distance_count()
   proved require every origin in 0..@rows.size { @census.has_counted(@railway, origin) }
   claim every origin in 0..@rows.size {
@@ -201,11 +231,11 @@ fn Packer.agrees_where_settled(self, best: Predictor, is_doubtful: [Bool]) -> Bo
     invariant every shorter in 0..distance {
       is_doubtful[shorter]
         or @census.trips_at(shorter) == 0
-        or step_fare(best.steps, shorter) == step_fare(@predictor.steps, shorter)
+        or step_fare(best.steps[0], shorter) == step_fare(@predictor.steps[0], shorter)
     }
 
     if is_in_doubt or @census.trips_at(distance) == 0 { continue }
-    if best.fare_at(u32(distance)) != @predictor.fare_at(u32(distance)) { return false }
+    if best.fare_at(0, u32(distance)) != @predictor.fare_at(0, u32(distance)) { return false }
   }
 
   // The distances that were skipped for having no trips are in no row, since the census missed
@@ -214,7 +244,7 @@ fn Packer.agrees_where_settled(self, best: Predictor, is_doubtful: [Bool]) -> Bo
     every to in 0..@rows.size {
       distance = @railway.distance(origin, to)
       if avoids(is_doubtful, @railway, origin) {
-        step_fare(best.steps, distance) == step_fare(@predictor.steps, distance)
+        step_fare(best.steps[0], distance) == step_fare(@predictor.steps[0], distance)
       }
     }
   } by {
@@ -225,27 +255,34 @@ fn Packer.agrees_where_settled(self, best: Predictor, is_doubtful: [Bool]) -> Bo
 }
 
 // Guesses come ever further apart, and end while it's still cheap to pack the rows again.
-fn Packer.guess_again(edit self) {
-  exception_count = @origins.sum(origin => @rows[origin].size())
-  if exception_count * usual_fares_per_exception > @origins.size * @rows.size {
-    var tallies = Tallies.new()
-    sample = List.filled_by(sample_size, at => @origins[at * @origins.size / sample_size])
-    @tally(sample, edit tallies, _ => true)
-    @repack(@has_row, Predictor.new(@railway, bands.learn(tallies).steps()))
+fn Packer.guess_again(edit self, region: Region) {
+  (origins, count) = (@arrivals[region].origins, @railway.region_count)
+  exception_count = origins.sum(origin => @rows[origin].size())
+  if exception_count * usual_fares_per_exception > origins.size * @rows.size {
+    sample = List.filled_by(sample_size, at => origins[at * origins.size / sample_size])
+    var steps = @predictor.steps
+    for to, tariff in @learn_from(sample) { steps[pair_of(region, u8(to), count)] = tariff.steps() }
+    is_chosen = List.filled_by(@rows.size, origin => {
+      @has_row[origin] and @railway.labels[origin].region == region
+    })
+
+    @repack(is_chosen, Predictor.new(@railway, steps))
   }
 
-  if 8 * @origins.size <= @rows.size { @next_guess = 4 * @origins.size }
+  if 8 * origins.size * count <= @rows.size { @arrivals[region].next_guess = 4 * origins.size }
 }
 
-fn Packer.tally(edit self, origins: [Size], edit tallies: Tallies, is_wanted: fn(u32) -> Bool) {
+// Adds each trip to the tallies of its destination's region.
+fn Packer.tally(edit self, origins: [Size], edit tallies: [Tallies], is_wanted: fn(u32) -> Bool) {
   claim @census == old @census and (@predictor.ruler is none) == (old @predictor.ruler is none)
 
   var fares = List.filled(padded(@rows.size), u32(0))
   for origin in origins {
     @predictor.predict(origin, edit fares)
     @workspace.restore(@rows[origin], edit fares)
-    @predictor.each_trip(fares, (distance, fare) => {
-      if is_wanted(distance) { tallies.add(distance, fare, 1) }
+    labels = @railway.labels[..]
+    @predictor.each_trip((to, distance) => {
+      if is_wanted(distance) { tallies[labels[to].region].add(distance, fares[to], 1) }
     })
   }
 }

@@ -2,7 +2,7 @@
 import cpu/simd512
 import ./labels { Railway }
 import ./ruler { Ruler, unreachable }
-import ./units { no_route }
+import ./units { no_route, pair_of }
 import ./vectors { Bytes64, bytes_by, from_bytes, join_bytes, padded, split_bytes, words_by }
 
 // Stands for the fare of a trip that no band covers. It's more than any real fare.
@@ -28,29 +28,38 @@ pub spec fn step_fare(steps: [Step], distance: Int) -> u32 {
   if last.start <= distance { last.fare } else { step_fare(steps[..steps.size - 1], distance) }
 }
 
+// What the steps of a trip's own pair of regions charge for it.
+pub spec fn trip_fare(railway: Railway, steps: [List<Step>], from: Int, to: Int) -> u32 {
+  require 0 <= from < railway.labels.size, 0 <= to < railway.labels.size
+
+  step_fare(steps.get(railway.pair(from, to)) else [], railway.distance(from, to))
+}
+
 // What the steps charge from the origin to each station.
-pub spec fn predicted_row(railway: Railway, steps: [Step], origin: Int) -> [u32] {
+pub spec fn predicted_row(railway: Railway, steps: [List<Step>], origin: Int) -> [u32] {
   opaque
 
   require 0 <= origin < railway.labels.size
   claim result.size == railway.labels.size
-  claim every to, fare in result { fare == step_fare(steps, railway.distance(origin, to)) }
+  claim every to, fare in result { fare == trip_fare(railway, steps, origin, to) }
 
-  range_list(0, railway.labels.size).map(to => step_fare(steps, railway.distance(origin, to)))
+  range_list(0, railway.labels.size).map(to => trip_fare(railway, steps, origin, to))
 }
 
 pub type Predictor {
   pub readonly railway: Frozen<Railway>,
   pub readonly origin: Size? = none,  // That of the latest row.
   pub readonly ruler: Ruler?,
-  long_distances: List<u32> = [],  // From that origin, if there's no ruler.
-  pub readonly steps: List<Step>,
-  by_distance: List<u32>,  // The fares at the shorter distances.
-  buckets: Buckets?,
+  long_distances: List<u32> = [],        // From that origin, if there's no ruler.
+  pub readonly steps: List<List<Step>>,  // Indexed by pair.
+  by_distance: List<List<u32>>,          // Each pair's fares at the shorter distances.
+  buckets: Buckets?,                     // They're only for a railway of one region.
 }
-  claim is_staircase(@steps)
-  claim every distance, fare in @by_distance { fare == step_fare(@steps, distance) }
-  claim if @buckets is some(buckets) { buckets.has_steps(@steps) }
+  claim @steps.size == @railway.pair_count() and @by_distance.size == @steps.size
+  claim every pair, steps in @steps {
+    is_staircase(steps) and are_fares_of(steps, @by_distance[pair])
+  }
+  claim if @buckets is some(buckets) { buckets.has_steps(@steps[0]) }
   claim if @ruler is some(ruler) { ruler.railway == @railway }
   claim if @origin is some(from) {
     from < @railway.labels.size and match @ruler {
@@ -67,30 +76,42 @@ pub spec fn Predictor.is_like(self, other: Predictor) -> Bool {
   @railway == other.railway and @steps == other.steps and (@ruler is none) == (other.ruler is none)
 }
 
-pub fn Predictor.new(railway: Frozen<Railway>, take steps: List<Step>) -> Predictor {
-  require is_staircase(steps)
+pub fn Predictor.new(railway: Frozen<Railway>, take steps: List<List<Step>>) -> Predictor {
+  require steps.size == railway.pair_count(), steps.all(own => is_staircase(own))
   claim result.railway == railway and result.steps == steps
   claim never panics
 
   // It isn't worth listing more distances than there are trips.
-  count = railway.labels.size
+  limit = railway.labels.size * railway.labels.size / steps.size
+  by_distance = steps.map(own => fares_by_distance(own, limit))
+  Predictor {
+    ruler: Ruler.new(railway),
+    railway,
+    buckets: if steps.size == 1 { Buckets.of(steps[0], by_distance[0]) } else { none },
+    steps,
+    by_distance,
+  }
+}
+
+spec fn are_fares_of(steps: [Step], by_distance: [u32]) -> Bool {
+  every distance, fare in by_distance { fare == step_fare(steps, distance) }
+}
+
+fn fares_by_distance(steps: [Step], limit: Size) -> List<u32> {
+  require is_staircase(steps)
+  claim are_fares_of(steps, result)
+
   var by_distance = List<u32>()
   for index in 1..steps.size {
-    invariant by_distance.size == min(Int(steps[index - 1].start), count * count)
+    invariant by_distance.size == min(Int(steps[index - 1].start), limit)
 
-    by_distance.grow_to(min(Int(steps[index].start), count * count), steps[index - 1].fare)
+    by_distance.grow_to(min(Int(steps[index].start), limit), steps[index - 1].fare)
     prove every distance in Int(steps[index - 1].start)..Int(steps[index].start) {
       step_fare(steps, distance) == steps[index - 1].fare
     }
   }
 
-  Predictor {
-    ruler: Ruler.new(railway),
-    railway,
-    buckets: Buckets.of(steps, by_distance),
-    steps,
-    by_distance,
-  }
+  by_distance
 }
 
 // Writes the fares from the origin, padded with `no_fare`.
@@ -124,46 +145,74 @@ pub fn Predictor.predict_part(self, origin: Size, first: Size, edit fares: [u32]
     first + fares.size <= padded(@railway.labels.size),
     fares.size % 64 == 0
   claim every at in 0..min(fares.size, @railway.labels.size - first) {
-    fares[at] == step_fare(@steps, @railway.distance(origin, first + at))
+    fares[at] == trip_fare(@railway, @steps, origin, first + at)
   }
 
   claim never panics
 
+  if @railway.region_count > 1 { return @predict_by_region(origin, first, edit fares) }
+
+  (steps, by_distance) = (@steps[0][..], @by_distance[0][..])
   if @ruler is some(ruler) {
     distances = ruler.distances[first..first + fares.size]
     if @buckets is some(buckets) { return buckets.look_up(distances, edit fares) }
     for at, distance in distances {
-      fares[at] = if distance == unreachable { no_fare } else { @fare_at(distance) }
+      fares[at] = if distance == unreachable {
+        no_fare
+      } else {
+        fare_at(distance, by_distance, steps)
+      }
     }
   } else {
     for at, distance in @long_distances[first..first + fares.size] {
-      fares[at] = @fare_at(distance)
+      fares[at] = fare_at(distance, by_distance, steps)
     }
   }
 }
 
-pub inline fn Predictor.fare_at(self, distance: u32) -> u32 {
-  claim result == step_fare(@steps, distance)
+// Neighbors in a row may be in any regions, so each trip is looked up by itself.
+fn Predictor.predict_by_region(self, origin: Size, first: Size, edit fares: [u32]) {
+  require @origin == origin
+  claim every at in 0..min(fares.size, @railway.labels.size - first) {
+    fares[at] == trip_fare(@railway, @steps, origin, first + at)
+  }
 
-  fare_at(distance, @by_distance, @steps)
+  (labels, count) = (@railway.labels[..], @railway.region_count)
+  from = labels[origin].region
+  fares.fill(no_fare)
+  for at in 0..min(fares.size, labels.size - first) {
+    to = first + at
+    fares[at] = @fare_at(pair_of(from, labels[to].region, count), @distance_to(to))
+  }
 }
 
-// Passes on the distance and the fare of each trip in the latest row that has a route.
-pub inline fn Predictor.each_trip(self, fares: [u32], handle: fn(u32, u32)) {
+inline fn Predictor.distance_to(self, to: Size) -> u32 {
+  some(ruler) = @ruler else return @long_distances[to]
+  if ruler.distances[to] == unreachable { no_route } else { ruler.distances[to] }
+}
+
+pub inline fn Predictor.fare_at(self, pair: Size, distance: u32) -> u32 {
+  require pair < @steps.size
+  claim result == step_fare(@steps[pair], distance)
+
+  fare_at(distance, @by_distance[pair], @steps[pair])
+}
+
+// Passes on the destination and the distance of each trip in the latest row that has a route.
+pub inline fn Predictor.each_trip(self, handle: fn(Size, u32)) {
   if @ruler is some(ruler) {
     for to, distance in ruler.distances {
-      if distance != unreachable { handle(distance, fares[to]) }
+      if distance != unreachable { handle(to, distance) }
     }
   } else {
     for to, distance in @long_distances {
-      if distance != no_route { handle(distance, fares[to]) }
+      if distance != no_route { handle(to, distance) }
     }
   }
 }
 
 inline fn fare_at(distance: u32, by_distance: [u32], steps: [Step]) -> u32 {
-  proved require is_staircase(steps)
-  proved require every listed, fare in by_distance { fare == step_fare(steps, listed) }
+  proved require is_staircase(steps) and are_fares_of(steps, by_distance)
   claim result == step_fare(steps, distance)
 
   if by_distance.get(distance) is some(fare) { return fare }
@@ -231,8 +280,7 @@ spec fn Buckets.has_steps(self, steps: [Step]) -> Bool {
 //
 // Nothing is proved of how the tables are laid out, so they're tried at every distance.
 fn Buckets.of(steps: [Step], by_distance: [u32]) -> Buckets? {
-  proved require is_staircase(steps)
-  proved require every listed, fare in by_distance { fare == step_fare(steps, listed) }
+  proved require is_staircase(steps) and are_fares_of(steps, by_distance)
   claim if result is some(buckets) { buckets.has_steps(steps) }
 
   buckets = try Buckets.lay_out(steps)

@@ -21,7 +21,7 @@ fn any_steps(count: Size, widest: Int, edit rng: random.Rng) -> List<Step> {
 
 fn expect_plain_fares(count: Size, tracks: [Track], steps: [Step], origins: [Int]) {
   railway = Frozen.of(Railway.new(count, tracks))
-  var predictor = Predictor.new(railway, steps)
+  var predictor = Predictor.new(railway, [copy steps])
   for origin in origins {
     var fares = List.filled(padded(count), u32(0))
     predictor.predict(origin, edit fares)

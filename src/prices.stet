@@ -3,6 +3,7 @@
 // The gate's own functions decode the labels, the junction table and the bands, once. A row is then
 // right if the fares that differ from the bands' are exactly the image's special fares.
 import masks
+import ./bands
 import ./exceptions { Workspace }
 import ./format
 import ./gate
@@ -31,7 +32,7 @@ pub type Prices {
   claim @specials.railway == @predictor.railway
     and @workspace.station_count == @predictor.railway.labels.size
   claim is_railway_of(@specials.image, @predictor.railway)
-    and are_steps_of(@specials.image, @predictor.steps)
+    and are_steps_of(@specials.image, @predictor.steps[0])
 
 // Returns none if the image isn't laid out as a build does it, so that only the gate can price it.
 pub fn Prices.new(image: Image) -> Prices? {
@@ -40,7 +41,7 @@ pub fn Prices.new(image: Image) -> Prices? {
 
   railway = Frozen.of(read_railway(image) catch _ { return none })
   Prices {
-    predictor: Predictor.new(railway, try read_steps(image)),
+    predictor: Predictor.new(railway, [try read_steps(image)]),
     specials: try StoredSpecials.new(image, railway),
     workspace: Workspace.new(railway.labels.size),
   }
@@ -65,8 +66,8 @@ pub fn match_table(image: Image, table: PackedTable) -> Bool {
   }
 
   is_same_railway = has_railway(image, table.railway) catch _ { false }
-  steps = table.tariff.steps()
-  if not is_same_railway or read_steps(image) != steps { return false }
+  steps = bands.steps_of(table.tariffs)
+  if not is_same_railway or read_steps(image) != steps[0] { return false }
 
   var specials = StoredSpecials.new(image, table.railway) else return false
   var workspace = Workspace.new(table.names.size)
@@ -91,11 +92,11 @@ fn has_row(
   from: Size,
   row: Workspace,
   supplied: ProofOnly<List<u32>>,
-  steps: ProofOnly<List<Step>>,
+  steps: ProofOnly<List<List<Step>>>,
 ) -> Bool {
   require from < specials.railway.labels.size
   proved require is_railway_of(specials.image, specials.railway)
-    and are_steps_of(specials.image, steps)
+    and are_steps_of(specials.image, steps[0])
   proved require row.holds(supplied, predicted_row(specials.railway, steps, from))
   proved require every fare in supplied { fare <= max_yen }
   claim specials.image == old specials.image and specials.railway == old specials.railway
@@ -104,7 +105,7 @@ fn has_row(
   predicted: ProofOnly<List<u32>> = proof_only(predicted_row(specials.railway, steps, from))
   if not specials.are(from, row, supplied, predicted) { return false }
   prove every to, fare in supplied { gate.fare(specials.image, from, to) == fare } by {
-    trip_is_charged(specials.image, specials.railway, steps, from, to, fare)
+    trip_is_charged(specials.image, specials.railway, steps[0], from, to, fare)
   }
 
   true
@@ -162,7 +163,7 @@ fn read_railway(image: Image) -> Railway fails Damaged {
   if count > labels.size { fail :inconsistent }
   _ = gate.junction_distance(image, u16(count - 1), u16(max(count - 2, 0)), _ => {})
 
-  Railway.of(labels, [], read_junction_distances(image, count))
+  Railway.of(labels, [], read_junction_distances(image, count), 1)
 }
 
 fn read_junction_distances(image: Image, count: Size) -> List<List<u32>> fails Damaged {

@@ -4,8 +4,9 @@ import ./fares
 import ./invent { Invention }
 import ./labels { Railway }
 import ./packed { PackedTable, Packer }
+import ./regions { Regions }
 import ./tracks { Track }
-import ./units { Yen }
+import ./units { Region, Yen }
 
 // A table that's kept in the plain way.
 pub data FareTable {
@@ -26,8 +27,8 @@ pub fn parse(text: [u8]) -> FareTable {
   FareTable { names: reader.finish().names, rows }
 }
 
-pub fn packed(table: FareTable, map: [Track]) -> PackedTable {
-  var packer = Packer.new(Railway.new(table.names.size, map))
+pub fn packed(table: FareTable, map: [Track], regions: Regions? = none) -> PackedTable {
+  var packer = Packer.new(Railway.new(table.names.size, map, regions))
   for origin, row in table.rows { packer.add_row(origin, row.map(fare => u32(fare))) }
   packer.finish(table.names)
 }
@@ -89,6 +90,29 @@ pub fn table_of(tracks: [Track], specials: [Special]) -> FareTable {
 
   for special in specials { rows[special.from][special.to] = special.fare }
   FareTable { names: List.filled_by(station_count, number => "S{number}"), rows }
+}
+
+// Gives stations that have the same choice one region.
+pub fn regions_of(choices: [Region]) -> Regions {
+  used = Set.of(choices).keys()
+  Regions {
+    names: used.map(choice => "R{choice}"),
+    by_station: choices.map(choice => Region(used.find(choice) else panic("it's used"))),
+  }
+}
+
+pub type FewRegions = Region where it < 4
+
+// Adds a charge to each fare, which differs for each pair of regions.
+pub fn with_crossing_charges(take table: FareTable, regions: Regions) -> FareTable {
+  for from, origin in regions.by_station {
+    for to, destination in regions.by_station {
+      charge = 160 * u32(origin) + 10 * u32(destination)
+      table.rows[from][to] = (table.rows[from][to] + charge) % (units.max_yen + 1)
+    }
+  }
+
+  table
 }
 
 // Two lines run between S0 and S3, and two more between S6 and S9. Those pairs are joined at both

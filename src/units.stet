@@ -7,6 +7,18 @@ pub const max_regions = 16
 
 pub type Region = u8 where it < max_regions
 
+// A railway that has no regions counts as having one.
+pub type RegionCount = Int where 1 <= it <= max_regions
+
+// An origin's region and a destination's, which have bands of their own.
+pub type Pair = Int where 0 <= it < max_regions * max_regions
+
+pub inline fn pair_of(from: Region, to: Region, count: RegionCount) -> Pair {
+  claim if from < count and to < count { result < count * count }
+
+  Int(from) * count + Int(to)
+}
+
 pub type Yen = u32 where it <= max_yen
 
 // A length of track in tenths of a kilometer, which is the unit of Japanese tariffs.
