@@ -2,10 +2,11 @@
 import crc
 import cursor/low_bits
 import ./bands { Tariff }
+import ./image { NamedRegions }
 import ./labels { Railway }
 import ./layout {
-  JunctionWidth, Label, Section, checksum_size, code_width_bits, lowest_code_bits, magic,
-  section_count, tile_side, trailer_size,
+  JunctionWidth, Label, Section, checksum_size, code_width_bits, distance_bits, lowest_code_bits,
+  magic, regional_magic, section_count, tile_side, trailer_size,
 }
 import ./packed { PackedTable }
 import ./rank_writer
@@ -14,12 +15,12 @@ import ./units { no_route }
 
 // The image is written where it stays, since a second copy would be much of a build's memory.
 pub fn encode(table: PackedTable) -> List<u8> {
-  (railway, tariff) = (table.railway, table.tariffs[0])
+  railway = table.railway
   numbering = Numbering.of(table)
   width = junction_width(railway)
   var codes = List<u8>(), index_at = 0
 
-  assemble(width, (section, edit bytes) => match section {
+  assemble(width, railway.region_names.size, (section, edit bytes) => match section {
     :labels => write_labels(railway.labels, edit bytes)
     :tile_index => {
       index_at = bytes.size
@@ -29,14 +30,10 @@ pub fn encode(table: PackedTable) -> List<u8> {
     :codes => bytes.append(replace(edit codes, []))
     :special_fares => for fare in numbering.fares { bytes.put_le32(fare) }
     :junction_distances => bytes.append(encode_junction_distances(railway, width))
-    :band_index => {
-      bytes.append(
-        rank_writer.encode(tariff.bands.map(band => Size(band.start)), tariff.distance_count)
-      )
-    }
-    :bands => write_bands(tariff, edit bytes)
+    :band_index => write_band_index(table.tariffs, edit bytes)
+    :bands => write_bands(table.tariffs, edit bytes)
     :junction_stations => for station in railway.junction_stations { bytes.put_le16(u16(station)) }
-    :names => for name in table.names {
+    :names => for name in table.names + railway.region_names {
       bytes.extend(name)
       bytes.push('\n')
     }
@@ -44,9 +41,15 @@ pub fn encode(table: PackedTable) -> List<u8> {
 }
 
 // `write` adds a section to the end of the bytes.
-pub fn assemble(junction_width: JunctionWidth, write: fn(Section, edit List<u8>)) -> List<u8> {
-  var bytes = copy magic.bytes
-  bytes.put_le64(u64(junction_width))
+pub fn assemble(
+  junction_width: JunctionWidth,
+  named_regions: NamedRegions,
+  write: fn(Section, edit List<u8>),
+) -> List<u8> {
+  var bytes = List<u8>()
+  bytes.extend(if named_regions > 0 { regional_magic } else { magic })
+  bytes.put_le32(u32(junction_width))
+  bytes.put_le32(u32(named_regions))
   sizes_at = bytes.size
   bytes.grow_by(8 * section_count, 0)
   for index, section in Section.all {
@@ -66,15 +69,30 @@ fn write_labels(all: [Label], edit bytes: List<u8>) {
     bytes.put_le16(label.line)
     bytes.put_le16(label.first.junction)
     bytes.put_le16(label.second.junction)
-    bytes.put_le32(label.first.distance)
+    bytes.put_le32((u32(label.region) << distance_bits) | label.first.distance)
     bytes.put_le32(label.second.distance)
   }
 }
 
-fn write_bands(tariff: Tariff, edit bytes: List<u8>) {
-  for band in tariff.bands {
-    bytes.put_le32(band.start)
-    bytes.put_le32(band.fare)
+// It's one index, in which each pair has the same number of entries.
+fn write_band_index(tariffs: [Tariff], edit bytes: List<u8>) {
+  (start, span) = (bytes.size, tariffs[0].distance_count.round_up(64))
+  bytes.grow_by(rank_writer.size_for(tariffs.size * span), 0)
+  for pair, tariff in tariffs {
+    for band in tariff.bands {
+      rank_writer.add_member(edit bytes[start..], pair * span + Int(band.start))
+    }
+  }
+
+  rank_writer.count_members(edit bytes[start..])
+}
+
+fn write_bands(tariffs: [Tariff], edit bytes: List<u8>) {
+  for pair, tariff in tariffs {
+    for band in tariff.bands {
+      bytes.put_le32((u32(pair) << distance_bits) | band.start)
+      bytes.put_le32(band.fare)
+    }
   }
 }
 

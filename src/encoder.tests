@@ -43,6 +43,28 @@ test "the format, worked by hand" {
   expect section_hex(bytes, :names) == "410a420a430a"
 }
 
+test "the format with regions, worked by hand" {
+  // A is in region R0, and B is 7 km away in R1. So each pair has two entries of the band index.
+  table = samples.parse(",A,B\nA,1,2\nB,3,4")
+  map = [Track { from: 0, to: 1, length: 70 }]
+  bytes = encode(samples.packed(table, map, samples.regions_of([0, 1])))
+  expect bytes[..16] == "FAREIMG2\u{1}\0\0\0\u{2}\0\0\0".bytes
+  expect section_hex(bytes, :labels)
+    == ["00000000000000000000000000000000", "01000100000000004600000146000000"].join("")
+  expect section_hex(bytes, :blocks) == ""
+  expect section_hex(bytes, :band_index)
+    == [
+      "010000000000000000000000000000000000000001000000",
+      "000000000000000001000000400000000000000001000000",
+      "000000000000000002000000400000000000000002000000",
+      "010000000000000003000000000000000000000004000000",
+    ].join("")
+
+  expect section_hex(bytes, :bands)
+    == ["0000000001000000", "4600000102000000", "4600000203000000", "0000000304000000"].join("")
+  expect section_hex(bytes, :names) == "410a420a52300a52310a"
+}
+
 data PlainBlock { tile: Size, mask: u64, fares: List<u32> }
 
 // Looks at every trip of every tile.

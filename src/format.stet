@@ -5,7 +5,7 @@
 import ./image { Image }
 import ./layout { End, Label, Section, distance_along_line, read_size }
 import ./ones
-import ./units { max_distance, max_yen, no_route }
+import ./units { Pair, max_distance, max_yen, no_route }
 
 part proofs/format
 
@@ -14,7 +14,8 @@ pub spec fn fare(image: Image, from: Size, to: Size) -> u32? {
   (origin, destination) = (try label(image, from), try label(image, to))
   match try special(image, origin.slot, destination.slot) {
     :code(code) => coded_fare(image, code)
-    :no_special => band_fare(image, try distance(image, origin, destination))
+    :no_special =>
+      band_fare(image, pair(image, origin, destination), try distance(image, origin, destination))
   }
 }
 
@@ -30,12 +31,17 @@ pub spec fn record(image: Image, section: Section, offset: Int) -> [u8]? {
 
 pub spec fn label(image: Image, station: Int) -> Label? {
   opaque
+
+  claim if result is some(found) { found.region < image.header.region_count() }
+
   bytes = try record(image, :labels, 16 * station)
-  if bytes.load_le32(8) > max_distance or bytes.load_le32(12) > max_distance { return none }
+  (region, to_first) = (bytes.load_le32(8) / (1 << 24), bytes.load_le32(8) % (1 << 24))
+  if region >= image.header.region_count() or bytes.load_le32(12) > max_distance { return none }
   Label {
     slot: bytes.load_le16(0),
     line: bytes.load_le16(2),
-    first: End { junction: bytes.load_le16(4), distance: bytes.load_le32(8) },
+    region: u8(region),
+    first: End { junction: bytes.load_le16(4), distance: to_first },
     second: End { junction: bytes.load_le16(6), distance: bytes.load_le32(12) },
   }
 }
@@ -127,14 +133,21 @@ pub spec fn between(image: Image, a: Int, b: Int) -> Int? {
   if entry == (1 << width) - 1 { Int(no_route) } else { Int(entry) }
 }
 
-pub spec fn band_fare(image: Image, distance: Int) -> u32? {
+pub spec fn pair(image: Image, from: Label, to: Label) -> Pair {
+  Int(from.region) * image.header.region_count() + to.region
+}
+
+pub spec fn band_fare(image: Image, pair: Pair, distance: Int) -> u32? {
   opaque
 
-  claim if result is some(fare) { fare <= max_yen }
+  claim if result is some(fare) { fare <= max_yen and 0 <= distance < image.header.band_span() }
 
-  if not (0 <= distance < no_route) { return none }
-  (is_start, earlier) = try in_index(image, :band_index, distance)
-  yen((try record(image, :bands, 8 * (earlier + Int(is_start) - 1))).load_le32(4))
+  if not (0 <= distance < image.header.band_span()) { return none }
+  key = 64 * (pair * image.header.band_entries) + distance
+  (is_start, earlier) = try in_index(image, :band_index, key)
+  band = try record(image, :bands, 8 * (earlier + Int(is_start) - 1))
+  if band.load_le32(0) / (1 << 24) != pair { return none }
+  yen(band.load_le32(4))
 }
 
 spec fn yen(number: u32) -> u32? {

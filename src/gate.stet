@@ -5,12 +5,12 @@
 import ./format
 import ./image { Damaged, Image }
 import ./layout {
-  End, Label, Section, band_size, block_size, code_width_bits, label_size, lowest_code_bits,
-  special_fare_size, tile_side,
+  End, Label, Section, band_size, block_size, code_width_bits, distance_bits, label_size,
+  lowest_code_bits, special_fare_size, tile_side,
 }
 import ./ones
 import ./rank { Rank }
-import ./units { Distance, Yen, no_route }
+import ./units { Distance, Pair, Yen, no_route, pair_of }
 
 pub const max_reads = 10
 
@@ -25,7 +25,7 @@ pub type Step =
   | along_line(Distance)
   | by_junctions(from: End, to: End, between: Size?)
   | band_number(distance: Size, band: Int)
-  | band(start: u32, next_start: u32?, fare: Yen)
+  | band(start: Distance, next_start: Distance?, fare: Yen)
 
 // Returns the fare between two stations, or none if the image doesn't have it.
 pub fn fare(image: Image, from: Size, to: Size) -> Yen? {
@@ -121,27 +121,44 @@ pub fn read_code(image: Image, word: u64, position: Size, watch: fn(Step)) -> Si
 }
 
 fn band_fare(image: Image, from: Label, to: Label, watch: fn(Step)) -> Yen fails Damaged {
-  spec meant = format.band_fare(image, format.distance(image, from, to) else no_route)
+  spec meant = format.band_fare(
+    image,
+    format.pair(image, from, to),
+    format.distance(image, from, to) else no_route,
+  )
   claim if succeeds { meant is some(value) and value == result } else { meant is none }
 
   // A trip with no route always has a special fare.
   distance = shortest_distance(image, from, to, watch) else fail :inconsistent
-  fare_at_distance(image, distance, watch)
+  pair = pair_of(from.region, to.region, image.header.region_count())
+  fare_at_distance(image, pair, distance, watch)
 }
 
-pub fn fare_at_distance(image: Image, distance: Size, watch: fn(Step)) -> Yen fails Damaged {
-  spec meant = format.band_fare(image, distance)
-  claim if succeeds { distance >= no_route or meant == u32(result) } else { meant is none }
+pub fn fare_at_distance(image: Image, pair: Pair, distance: Size, watch: fn(Step)) -> Yen
+    fails Damaged {
+  spec meant = format.band_fare(image, pair, distance)
+  claim if succeeds { meant == u32(result) } else { meant is none }
 
-  in_index = read_rank(image, :band_index, distance, watch)
+  if distance >= image.header.band_span() { fail :inconsistent }
+  in_index = read_rank(image, :band_index, image.header.band_key(pair, distance), watch)
   band = in_index.members_below + Int(in_index.is_member) - 1
   watch(:band_number(distance, band))
 
+  // Below a pair's first band, the index leads to the last of an earlier pair.
   record = fetch(image, :bands, band * band_size, watch)
+  (owner, start) = split_distance(record.load_le32(0))
+  if owner != pair { fail :inconsistent }
+
   charged = Yen.of(record.load_le32(4)) else fail :inconsistent
-  has_next = (band + 1) * band_size < image.extent(:bands).size
-  watch(:band(record.load_le32(0), if has_next { record.load_le32(8) } else { none }, charged))
+  (next_owner, next_start) = split_distance(record.load_le32(8))
+  has_next = (band + 1) * band_size < image.extent(:bands).size and next_owner == pair
+  watch(:band(start, if has_next { next_start } else { none }, charged))
   charged
+}
+
+// Returns the region or the pair in a word's high byte, and the distance below it.
+pub inline fn split_distance(word: u32) -> (u8, Distance) {
+  (u8(word / (1 << distance_bits)), word % (1 << distance_bits))
 }
 
 fn shortest_distance(image: Image, from: Label, to: Label, watch: fn(Step)) -> Size? fails Damaged {
@@ -226,11 +243,13 @@ pub fn read_label(image: Image, station: Size, watch: fn(Step)) -> Label fails D
   claim if succeeds { meant is some(value) and value == result } else { meant is none }
 
   record = fetch(image, :labels, station * label_size, watch)
-  to_first = Distance.of(record.load_le32(8)) else fail :inconsistent
+  (region, to_first) = split_distance(record.load_le32(8))
+  if region >= image.header.region_count() { fail :inconsistent }
   to_second = Distance.of(record.load_le32(12)) else fail :inconsistent
   label = Label {
     slot: record.load_le16(0),
     line: record.load_le16(2),
+    region,
     first: End { junction: record.load_le16(4), distance: to_first },
     second: End { junction: record.load_le16(6), distance: to_second },
   }

@@ -1,6 +1,7 @@
 import crc
 import ./image as images
 import ./samples { Link, Special, station_count }
+import ./units { Region }
 
 const ladder_specials: List<Special> = [
   Special { from: 1, to: 2, fare: 90 },
@@ -40,6 +41,41 @@ test "every fare is the table's" (links: List<Link>, specials: List<Special>, is
   }
 }
 
+test "so it is with any regions" (
+  links: List<Link>,
+  specials: List<Special>,
+  choices: [Region; station_count],
+  is_ladder: Bool,
+) {
+  map = samples.tracks_of(links) + if is_ladder { samples.ladder() } else { [] }
+  regions = samples.regions_of(choices)
+  table = samples.with_crossing_charges(samples.table_of(map, specials), regions)
+  bytes = samples.image_of(table, map, regions)
+  image = images.open(bytes)
+  for from, row in table.rows {
+    for to, expected in row {
+      expect fare(image, from, to) == expected
+      expect reads_of(image, from, to).size <= 10
+    }
+  }
+}
+
+test "a distance outside a pair's bands is never priced by those of the pair beside it" {
+  // The second pair's only trip is of 7 km, and its part of the index ends at 12.8 km.
+  map = samples.tracks_of([Link { from: 0, to: 1, length: 70 }])
+  bytes = samples.image_of(samples.parse(",A,B\nA,1,2\nB,3,4"), map, samples.regions_of([0, 1]))
+  image = images.open(bytes)
+  expect fare_at_distance(image, 1, each(70, 127), _ => {}) == 2
+  expect fare_at_distance(image, 1, each(0, 69, 128, 198), _ => {}) fails :inconsistent
+}
+
+test "a station in a region that the image doesn't have has no fare" {
+  var (forged, region) = each((ladder_image(), 1), (samples.regional_ladder_image(), 3))
+  forged[images.header_size + 11] = u8(region)
+  bytes = resealed(forged)
+  expect fare(images.open(bytes), 0, 1) is none and fare(images.open(bytes), 1, 0) is none
+}
+
 test "a special fare is found without the bands, and applies in its own direction" {
   bytes = ladder_image()
   image = images.open(bytes)
@@ -54,7 +90,7 @@ test "the longest lookup takes all ten reads" {
 }
 
 test "a fare depends only on the reads that are reported" {
-  whole = ladder_image()
+  whole = each(ladder_image(), samples.regional_ladder_image())
   image = images.open(whole)
   (from, to) = (each(0..station_count), each(0..station_count))
   var erased = copy whole

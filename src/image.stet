@@ -5,11 +5,14 @@ must not panic
 
 import crc
 import ./layout {
-  JunctionWidth, Section, checksum_size, label_size, magic, read_size, section_count, trailer_size,
+  JunctionWidth, Section, checksum_size, label_size, magic, read_size, regional_magic,
+  section_count, trailer_size,
 }
 import ./name_lines
-import ./units { max_stations }
+import ./rank
+import ./units { Pair, RegionCount, max_regions, max_stations, no_route }
 
+const named_regions_at = 12
 const sizes_at = 16
 pub const header_size = sizes_at + 8 * section_count
 
@@ -22,12 +25,16 @@ pub table Damaged | message: Str {
 pub data Extent { start: Size, size: Size }
 
 pub type StationCount = Int where 0 <= it <= max_stations
+pub type NamedRegions = Int where 0 <= it <= max_regions
+type BandEntries = Int where 0 <= it <= no_route / 64
 
 // What a gate keeps from the start of an image.
 pub data Header {
   extents: [Extent; section_count],
   junction_width: JunctionWidth,
   station_count: StationCount,
+  named_regions: NamedRegions,  // It's 0 in an image without regions.
+  band_entries: BandEntries,    // How many entries of the band index each pair of regions has.
 }
 
 // What one read gives, and where that is in the image.
@@ -42,9 +49,12 @@ pub type Image {
   // These are for people. A gate knows stations only by their numbers, so an excerpt has none.
   pub readonly names: List<Str>,
   pub readonly junction_names: List<Str>,
+  pub readonly region_names: List<Str>,
 } where names.size <= max_stations
   claim if @contents is :whole(bytes) {
-    @header.fits(bytes.size) and @names.size == @header.station_count
+    @header.fits(bytes.size)
+      and @names.size == @header.station_count
+      and @region_names.size == @header.named_regions
   }
 
 pub spec fn Extent.end(self) -> Int { @start + @size }
@@ -69,14 +79,18 @@ pub fn open(bytes: [u8]) -> Image fails Damaged {
     succeeds and result.has_names(section_of(bytes, result.extent(:names)).line_list())
   }
 
-  if not bytes.starts_with(magic) { fail :not_an_image }
+  if not has_magic(bytes) { fail :not_an_image }
   if not has_right_checksum(bytes) { fail :bad_checksum }
   parse(bytes) else fail :inconsistent
 }
 
+pub fn has_magic(bytes: [u8]) -> Bool {
+  bytes.starts_with(magic) or bytes.starts_with(regional_magic)
+}
+
 // Returns an image in which only these records can be read. The caller has checked the whole of it.
 pub fn excerpt(header: Header, records: [Record]) -> Image {
-  Image { contents: :excerpt(records), header, names: [], junction_names: [] }
+  Image { contents: :excerpt(records), header, names: [], junction_names: [], region_names: [] }
 }
 
 // Fetches 16 bytes, starting inside the section. This is what counts as one read.
@@ -103,6 +117,21 @@ pub fn Image.extent(self, section: Section) -> Extent { @header.extent(section) 
 
 pub fn Header.extent(self, section: Section) -> Extent { @extents[Int(section)] }
 
+pub fn Header.region_count(self) -> RegionCount { max(@named_regions, 1) }
+
+pub fn Header.pair_count(self) -> Size { @region_count() * @region_count() }
+
+// The band index has this many distances for each pair.
+pub fn Header.band_span(self) -> Size { 64 * @band_entries }
+
+// Returns the number in the band index that stands for a distance in a pair's bands.
+pub fn Header.band_key(self, pair: Pair, distance: Size) -> Size {
+  require distance < @band_span()
+  claim result % 64 == distance % 64 and result / 64 == pair * @band_entries + distance / 64
+
+  64 * (pair * @band_entries) + distance
+}
+
 // Returns where an offset in a section is in the image, or none if it's outside the section.
 pub inline fn Header.position(self, section: Section, offset: Int) -> Int? {
   extent = @extent(section)
@@ -115,7 +144,10 @@ pub fn Header.parse(bytes: [u8], image_size: Size) -> Header? {
   claim if result is some(header) { header.ends_with_names(image_size) }
   claim if result is some(header) { header.extent(:junction_stations).start >= header_size }
 
-  junction_width = try JunctionWidth.of(try bytes.le64(magic.size))
+  junction_width = try JunctionWidth.of(try bytes.le32(magic.size))
+  named_regions = try NamedRegions.of(try bytes.le32(named_regions_at))
+  if (named_regions > 0) != bytes.starts_with(regional_magic) { return none }
+
   var extents = [Extent { start: 0, size: 0 }; section_count], end: Size = header_size
   for index in 0..section_count {
     invariant every extent in extents { extent.start + extent.size <= end }
@@ -127,7 +159,11 @@ pub fn Header.parse(bytes: [u8], image_size: Size) -> Header? {
 
   labels_size = extents[Int(Section.labels)].size
   if end != image_size - trailer_size or labels_size % label_size != 0 { return none }
-  Header { extents, junction_width, station_count: try StationCount.of(labels_size / label_size) }
+  station_count = try StationCount.of(labels_size / label_size)
+
+  entries = extents[Int(Section.band_index)].size.ceil_div(rank.entry_size)
+  band_entries = try BandEntries.of(entries / max(named_regions * named_regions, 1))
+  Header { extents, junction_width, station_count, named_regions, band_entries }
 }
 
 pub fn has_right_checksum(bytes: [u8]) -> Bool {
@@ -145,11 +181,11 @@ pub fn header_of(bytes: [u8]) -> Header? {
 pub spec fn is_plainly_sound(bytes: [u8]) -> Bool {
   header = header_of(bytes) else return false
   names = section_of(bytes, header.extent(:names))
-  bytes.starts_with(magic)
+  has_magic(bytes)
     and has_right_checksum(bytes)
     and name_lines.are_names(names)
     and not name_lines.starts_with_mark(names)
-    and names.line_list().size == header.station_count
+    and names.line_list().size == header.station_count + header.named_regions
     and are_stations(section_of(bytes, header.extent(:junction_stations)), header.station_count)
 }
 
@@ -169,8 +205,10 @@ pub spec fn are_stations(bytes: [u8], station_count: Int) -> Bool {
 
 pub spec fn Image.has_bytes(self, bytes: [u8]) -> Bool { @contents is :whole(own) and own == bytes }
 
+// The stations' names come first, and any other lines are the regions'.
 pub spec fn Image.has_names(self, lines: [List<u8>]) -> Bool {
-  @names.size == lines.size and every number, name in @names { name.bytes == lines[number] }
+  @names.size + @header.named_regions == lines.size
+    and every number, name in @names { name.bytes == lines[number] }
 }
 
 pub spec fn are_records_of(bytes: [u8], records: [Record]) -> Bool {
@@ -197,12 +235,13 @@ fn parse(bytes: [u8]) -> Image? {
   }
 
   header = try header_of(bytes)
-  names = try parse_names(try contents_of(bytes, header.extent(:names)))
-  if names.size != header.station_count { return none }
+  var names = try parse_names(try contents_of(bytes, header.extent(:names)))
+  if names.size != header.station_count + header.named_regions { return none }
+  region_names = names.split_off(header.station_count)
 
   junction_stations = try contents_of(bytes, header.extent(:junction_stations))
   junction_names = try names_of(junction_stations, names)
-  Image { contents: :whole(bytes), header, names, junction_names }
+  Image { contents: :whole(bytes), header, names, junction_names, region_names }
 }
 
 fn names_of(stations: [u8], names: [Str]) -> List<Str>? {

@@ -1,7 +1,7 @@
 import ./encoder
 
-fn sample(names: Str = "Aoi\n東\n", junction: u8 = 1) -> List<u8> {
-  encoder.assemble(9, (section, edit bytes) => bytes.append(match section {
+fn sample(names: Str = "Aoi\n東\n", junction: u8 = 1, regions: NamedRegions = 0) -> List<u8> {
+  encoder.assemble(9, regions, (section, edit bytes) => bytes.append(match section {
     :labels => List.filled_by(32, at => u8(at))
     :bands => [7, 8, 9]
     :junction_stations => [junction, 0]
@@ -27,7 +27,7 @@ test "a read has to start inside its section" {
 }
 
 test "an image with any bit flipped, or cut short anywhere, is refused" {
-  whole = sample()
+  whole = each(sample(), sample(names: "Aoi\n東\nEast\n", regions: 1))
   for at in 0..whole.size {
     expected: Damaged = if at < magic.size { :not_an_image } else { :bad_checksum }
     expect refusal(whole[..at]) == expected
@@ -42,6 +42,22 @@ test "an image with any bit flipped, or cut short anywhere, is refused" {
 test "an image whose parts disagree is refused, though its checksum is right" {
   expect refusal(sample(names: each("Aoi\n", "A\nB\nC\n", "A\n\u{1b}\n"))) == :inconsistent
   expect refusal(sample(junction: 2)) == :inconsistent
+}
+
+test "the regions' names follow the stations', and are as many as the header says" {
+  bytes = sample(names: "Aoi\n東\nEast\nAoi\n", regions: 2)
+  expect open(bytes).names == ["Aoi", "東"] and open(bytes).region_names == ["East", "Aoi"]
+  expect refusal(sample(names: "Aoi\n東\nEast\nWest\n", regions: each(0, 1, 3))) == :inconsistent
+  expect refusal(sample(names: "Aoi\n東\n\u{1b}\n", regions: 1)) == :inconsistent
+}
+
+test "an image has regions just if it's of the second kind, and no more than sixteen" {
+  (kind, regions) = each((1, 1), (2, 0), (2, 17))
+  var bytes = sample(names: "Aoi\n東\n{"East\n".repeat(regions)}")
+  bytes[7] = '0' + u8(kind)
+  bytes[named_regions_at] = u8(regions)
+  bytes.store_le32(bytes.size - 4, crc.crc32(0, bytes[..bytes.size - 4]))
+  expect refusal(bytes) == :inconsistent
 }
 
 fn refusal(bytes: [u8]) -> Damaged? {

@@ -15,6 +15,7 @@ pub type Railway {
   pub readonly junction_distances: List<List<u32>>,
   pub readonly longest_between_junctions: u32,  // Leaving out those that have no route.
   pub readonly region_count: RegionCount,
+  pub readonly region_names: List<Text> = [],  // Empty if no regions were given.
 }
   claim every label in @labels { label.region < @region_count }
   claim @labels.size <= max_stations and @longest_between_junctions < no_route
@@ -44,7 +45,9 @@ pub fn Railway.new(station_count: Size, tracks: [Track], regions: Regions? = non
   }
 
   distances = all_pairs.distances(survey.junction_stations.size, survey.links)
-  Railway.of(labels, survey.junction_stations, distances, regions?.names.size else 1)
+  var railway = Railway.of(labels, survey.junction_stations, distances, regions?.names.size else 1)
+  if regions is some(given) { railway.region_names = given.names }
+  railway
 }
 
 pub fn Railway.of(

@@ -2,6 +2,7 @@
 import ./units { Distance, Region }
 
 pub const magic = "FAREIMG1"
+pub const regional_magic = "FAREIMG2"  // For an image with regions, which older gates can't price.
 pub const section_count = 10
 pub const read_size = 16
 
@@ -14,6 +15,9 @@ pub const block_size = 16
 pub const band_size = 8
 pub const special_fare_size = 4
 pub const tile_side = 8
+
+// A label's first distance has the station's region above it, and a band's start has its pair.
+pub const distance_bits = 24
 
 // A block's second word has its lowest code, then its codes' width, and then their byte offset.
 pub const lowest_code_bits = 24

@@ -12,10 +12,10 @@ import ./labels { Railway }
 import ./layout { Label }
 import ./ones
 import ./packed { PackedTable }
-import ./predictor { Predictor, Step, is_staircase, no_fare, predicted_row, step_fare }
+import ./predictor { Predictor, Step, is_staircase, no_fare, predicted_row, step_fare, trip_fare }
 import ./rank
 import ./stored_specials { StoredSpecials, is_stored }
-import ./units { max_stations, max_yen, no_route }
+import ./units { Pair, max_stations, max_yen, no_route }
 
 part proofs/prices
 
@@ -32,7 +32,7 @@ pub type Prices {
   claim @specials.railway == @predictor.railway
     and @workspace.station_count == @predictor.railway.labels.size
   claim is_railway_of(@specials.image, @predictor.railway)
-    and are_steps_of(@specials.image, @predictor.steps[0])
+    and are_all_steps_of(@specials.image, @predictor.steps)
 
 // Returns none if the image isn't laid out as a build does it, so that only the gate can price it.
 pub fn Prices.new(image: Image) -> Prices? {
@@ -41,7 +41,7 @@ pub fn Prices.new(image: Image) -> Prices? {
 
   railway = Frozen.of(read_railway(image) catch _ { return none })
   Prices {
-    predictor: Predictor.new(railway, [try read_steps(image)]),
+    predictor: Predictor.new(railway, try read_all_steps(image)),
     specials: try StoredSpecials.new(image, railway),
     workspace: Workspace.new(railway.labels.size),
   }
@@ -67,7 +67,7 @@ pub fn match_table(image: Image, table: PackedTable) -> Bool {
 
   is_same_railway = has_railway(image, table.railway) catch _ { false }
   steps = bands.steps_of(table.tariffs)
-  if not is_same_railway or read_steps(image) != steps[0] { return false }
+  if not is_same_railway or read_all_steps(image) != steps { return false }
 
   var specials = StoredSpecials.new(image, table.railway) else return false
   var workspace = Workspace.new(table.names.size)
@@ -96,7 +96,7 @@ fn has_row(
 ) -> Bool {
   require from < specials.railway.labels.size
   proved require is_railway_of(specials.image, specials.railway)
-    and are_steps_of(specials.image, steps[0])
+    and are_all_steps_of(specials.image, steps)
   proved require row.holds(supplied, predicted_row(specials.railway, steps, from))
   proved require every fare in supplied { fare <= max_yen }
   claim specials.image == old specials.image and specials.railway == old specials.railway
@@ -105,7 +105,7 @@ fn has_row(
   predicted: ProofOnly<List<u32>> = proof_only(predicted_row(specials.railway, steps, from))
   if not specials.are(from, row, supplied, predicted) { return false }
   prove every to, fare in supplied { gate.fare(specials.image, from, to) == fare } by {
-    trip_is_charged(specials.image, specials.railway, steps[0], from, to, fare)
+    trip_is_charged(specials.image, specials.railway, steps, from, to, fare)
   }
 
   true
@@ -114,6 +114,7 @@ fn has_row(
 fn has_railway(image: Image, railway: Railway) -> Bool fails Damaged {
   claim if succeeds and result { is_railway_of(image, railway) }
 
+  if image.header.region_count() != railway.region_count { return false }
   if read_labels(image) != railway.labels { return false }
   for from, row in railway.junction_distances {
     invariant every a in 0..from {
@@ -163,7 +164,7 @@ fn read_railway(image: Image) -> Railway fails Damaged {
   if count > labels.size { fail :inconsistent }
   _ = gate.junction_distance(image, u16(count - 1), u16(max(count - 2, 0)), _ => {})
 
-  Railway.of(labels, [], read_junction_distances(image, count), 1)
+  Railway.of(labels, [], read_junction_distances(image, count), image.header.region_count())
 }
 
 fn read_junction_distances(image: Image, count: Size) -> List<List<u32>> fails Damaged {
@@ -187,20 +188,30 @@ fn read_junction_distances(image: Image, count: Size) -> List<List<u32>> fails D
   distances
 }
 
-// A fare can only change where an entry of the index begins, or at one of its members.
-fn read_steps(image: Image) -> List<Step>? {
-  claim if result is some(steps) { is_staircase(steps) and are_steps_of(image, steps) }
+fn read_all_steps(image: Image) -> List<List<Step>>? {
+  claim if result is some(all) {
+    are_all_steps_of(image, all) and every steps in all { is_staircase(steps) }
+  }
+
   claim never panics
 
-  end = (image.extent(:band_index).size + rank.entry_size - 1) / rank.entry_size * 64
-  if end > no_route { return none }
+  var all = List<List<Step>>()
+  for pair in 0..image.header.pair_count() { all.push(try read_steps(image, pair)) }
+  all
+}
 
+// A fare can only change where an entry of the index begins, or at one of its members.
+fn read_steps(image: Image, pair: Pair) -> List<Step>? {
+  claim if result is some(steps) { is_staircase(steps) and are_steps_of(image, pair, steps) }
+  claim never panics
+
+  end = image.header.band_span()
   var steps = List<Step>(), start: Size = 0
   while start < end {
-    invariant start <= end and has_steps_below(image, steps, start)
+    invariant start <= end and has_steps_below(image, pair, steps, start)
 
-    fare: u32 = gate.fare_at_distance(image, start, _ => {}) catch _ { no_fare }
-    next = next_change(image, start) catch _ { return none }
+    fare: u32 = gate.fare_at_distance(image, pair, start, _ => {}) catch _ { no_fare }
+    next = next_change(image, pair, start) catch _ { return none }
     if steps.last()?.fare != fare { steps.push(Step { start: u32(start), fare }) }
     start = next
   }
@@ -209,20 +220,21 @@ fn read_steps(image: Image) -> List<Step>? {
 }
 
 // Returns the next distance at which the fare may change.
-fn next_change(image: Image, start: Size) -> Size fails Damaged {
-  require start < no_route
+fn next_change(image: Image, pair: Pair, start: Size) -> Size fails Damaged {
+  require start < image.header.band_span()
   claim if succeeds {
     start < result <= start / 64 * 64 + 64 and every distance in start..result {
-      format.band_fare(image, distance) == format.band_fare(image, start)
+      format.band_fare(image, pair, distance) == format.band_fare(image, pair, start)
     }
   }
 
-  entry = gate.fetch(image, :band_index, rank.entry_offset(start), _ => {})
+  entry =
+    gate.fetch(image, :band_index, rank.entry_offset(image.header.band_key(pair, start)), _ => {})
   end = start / 64 * 64 + first_bit_above(entry.load_le64(0), start % 64)
   prove every distance in start..end {
-    format.band_fare(image, distance) == format.band_fare(image, start)
+    format.band_fare(image, pair, distance) == format.band_fare(image, pair, start)
   } by {
-    same_band(image, entry, start, distance)
+    same_band(image, pair, entry, start, distance)
   }
 
   end

@@ -1,18 +1,19 @@
 import crc
 import random
 import ./image as images
+import ./regions { Regions }
 import ./samples { FareTable, Link, Special, Station, station_count }
 import ./tracks { Track }
-import ./units { Yen }
+import ./units { Region, Yen }
 
 fn as_u32(row: [Yen]) -> List<u32> { row.map(fare => u32(fare)) }
 
 // The audit would still be right if this always said no, but it would be slow.
-fn expect_only_its_rows(table: FareTable, map: [Track], changed: Size) {
-  bytes = samples.image_of(table, map)
+fn expect_only_its_rows(table: FareTable, map: [Track], changed: Size, regions: Regions? = none) {
+  bytes = samples.image_of(table, map, regions)
   image = images.open(bytes)
   var prices = Prices.new(image) else panic("a build's image is laid out in the usual way")
-  expect match_table(image, samples.packed(table, map))
+  expect match_table(image, samples.packed(table, map, regions))
   for from, row in table.rows {
     var fares = as_u32(row)
     expect prices.match_row(from, fares)
@@ -24,6 +25,17 @@ fn expect_only_its_rows(table: FareTable, map: [Track], changed: Size) {
 test "a table's rows match its image" (links: List<Link>, specials: List<Special>, to: Station) {
   map = samples.tracks_of(links)
   expect_only_its_rows(samples.table_of(map, specials), map, to)
+}
+
+test "so do those of a table with regions" (
+  links: List<Link>,
+  specials: List<Special>,
+  choices: [Region; station_count],
+  to: Station,
+) {
+  (map, regions) = (samples.tracks_of(links), samples.regions_of(choices))
+  table = samples.with_crossing_charges(samples.table_of(map, specials), regions)
+  expect_only_its_rows(table, map, to, regions)
 }
 
 test "rows match when their tiles span several entries of the index" {
@@ -43,8 +55,12 @@ test "rows match when their tiles span several entries of the index" {
 test "a row of a forged image is priced as the gate prices it, or not at all" {
   set_time_limit(120s)
   specials = [Special { from: 1, to: 8, fare: 300 }, Special { from: 2, to: 8, fare: 1200 }]
-  table = samples.table_of(samples.ladder(), specials)
-  whole = samples.image_of(table, samples.ladder())
+  plain = samples.table_of(samples.ladder(), specials)
+  (table, whole) = each(
+    (plain, samples.image_of(plain, samples.ladder())),
+    (samples.regional_ladder().0, samples.regional_ladder_image()),
+  )
+
   byte = u8(each(0, 1, 3, 0x80, 0xff))
   var priced = 0
   for at in 0..whole.size - 4 {

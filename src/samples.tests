@@ -33,7 +33,9 @@ pub fn packed(table: FareTable, map: [Track], regions: Regions? = none) -> Packe
   packer.finish(table.names)
 }
 
-pub fn image_of(table: FareTable, map: [Track]) -> List<u8> { exact.build(packed(table, map)) }
+pub fn image_of(table: FareTable, map: [Track], regions: Regions? = none) -> List<u8> {
+  exact.build(packed(table, map, regions))
+}
 
 pub fn invented(count: Size, seed: Int) -> (FareTable, List<Track>) {
   railway = Invention.new(count, seed)
@@ -123,4 +125,16 @@ pub fn ladder() -> List<Track> {
       ((from, to)) => Link { from, to, length: 20 + from }
     ) + [(5, 6), (3, 9), (9, 11)].map(((from, to)) => Link { from, to, length: 45 })
   )
+}
+
+// The ladder with three regions that aren't connected, and two special fares.
+pub fn regional_ladder() -> (FareTable, Regions) {
+  regions = regions_of([0, 0, 1, 1, 0, 2, 2, 1, 0, 2, 2, 1])
+  specials = [Special { from: 1, to: 8, fare: 300 }, Special { from: 2, to: 8, fare: 1200 }]
+  (with_crossing_charges(table_of(ladder(), specials), regions), regions)
+}
+
+pub fn regional_ladder_image() -> List<u8> {
+  (table, regions) = regional_ladder()
+  image_of(table, ladder(), regions)
 }

@@ -16,7 +16,12 @@ pub proof fn same_fare(part: Image, whole: Image, from: Size, to: Size) {
   if label(part, from) is some(origin) and label(part, to) is some(destination) {
     same_special(part, whole, origin.slot, destination.slot)
     same_distance(part, whole, origin, destination)
-    same_band_fare(part, whole, distance(part, origin, destination) else 0)
+    same_band_fare(
+      part,
+      whole,
+      pair(part, origin, destination),
+      distance(part, origin, destination) else 0,
+    )
     if special(part, origin.slot, destination.slot) is some(:code(number)) {
       same_record(part, whole, :special_fares, 4 * number)
     }
@@ -63,7 +68,8 @@ proof fn same_distance(part: Image, whole: Image, from: Label, to: Label) {
   same_between(part, whole, from.first.junction, to.first.junction)
 }
 
-proof fn same_band_fare(part: Image, whole: Image, tenths: Int) {
+proof fn same_band_fare(part: Image, whole: Image, regions: Pair, tenths: Int) {
   require is_part_of(part, whole)
-  claim band_fare(part, tenths) is none or band_fare(part, tenths) == band_fare(whole, tenths)
+  claim band_fare(part, regions, tenths) is none
+    or band_fare(part, regions, tenths) == band_fare(whole, regions, tenths)
 }

@@ -6,6 +6,7 @@ spec fn are_labels_of(image: Image, labels: [Label]) -> Bool {
 
 spec fn is_railway_of(image: Image, railway: Railway) -> Bool {
   railway.labels.size == image.header.station_count
+    and railway.region_count == image.header.region_count()
     and are_labels_of(image, railway.labels)
     and every a, row in railway.junction_distances {
       every b, distance in row { format.between(image, a, b) == Int(distance) }
@@ -23,26 +24,32 @@ spec fn has_distances(image: Image, table: [List<u32>], high: Int, low: Int) -> 
   }
 }
 
-spec fn are_steps_of(image: Image, steps: [Step]) -> Bool {
+spec fn are_all_steps_of(image: Image, all: [List<Step>]) -> Bool {
+  all.size == image.header.pair_count()
+    and every pair, steps in all { are_steps_of(image, pair, steps) }
+}
+
+spec fn are_steps_of(image: Image, pair: Pair, steps: [Step]) -> Bool {
   every distance in 0..no_route + 1 {
-    step_fare(steps, distance) == (format.band_fare(image, distance) else no_fare)
+    step_fare(steps, distance) == (format.band_fare(image, pair, distance) else no_fare)
   }
 }
 
-spec fn has_steps_below(image: Image, steps: [Step], end: Int) -> Bool {
+spec fn has_steps_below(image: Image, pair: Pair, steps: [Step], end: Int) -> Bool {
   steps.size <= end
     and (end == 0 or (steps.size > 0 and steps[0].start == 0 and steps[steps.size - 1].start < end))
     and (every at in 1..steps.size { steps[at - 1].start <= steps[at].start })
     and every distance in 0..end {
-      step_fare(steps, distance) == (format.band_fare(image, distance) else no_fare)
+      step_fare(steps, distance) == (format.band_fare(image, pair, distance) else no_fare)
     }
 }
 
-proof fn same_band(image: Image, entry: [u8], start: Int, distance: Int) {
-  require 0 <= start <= distance < no_route, distance / 64 == start / 64
-  require entry.size == 16, format.record(image, :band_index, start / 64 * 12) == entry
+proof fn same_band(image: Image, pair: Pair, entry: [u8], start: Int, distance: Int) {
+  require 0 <= start <= distance < image.header.band_span(), distance / 64 == start / 64
+  require entry.size == 16,
+    format.record(image, :band_index, image.header.band_key(pair, start) / 64 * 12) == entry
   require every bit in start % 64 + 1..distance % 64 + 1 { not has_bit(entry.load_le64(0), bit) }
-  claim format.band_fare(image, distance) == format.band_fare(image, start)
+  claim format.band_fare(image, pair, distance) == format.band_fare(image, pair, start)
 
   ones.count_grows(entry.load_le64(0), start % 64 + 1, distance % 64 + 1)
 }
@@ -50,19 +57,19 @@ proof fn same_band(image: Image, entry: [u8], start: Int, distance: Int) {
 proof fn trip_is_charged(
   image: Image,
   railway: Railway,
-  steps: [Step],
+  steps: [List<Step>],
   from: Size,
   to: Size,
   supplied: u32,
 ) {
-  require is_railway_of(image, railway), are_steps_of(image, steps)
+  require is_railway_of(image, railway), are_all_steps_of(image, steps)
   require from < railway.labels.size, to < railway.labels.size, supplied <= max_yen
   require is_stored(
     image,
     railway.labels[from].slot,
     railway.labels[to].slot,
     supplied,
-    step_fare(steps, railway.distance(from, to)),
+    trip_fare(railway, steps, from, to),
   )
   claim format.fare(image, from, to) == supplied
 }
