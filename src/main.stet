@@ -13,6 +13,7 @@ import ./invent { Invention, StationCount }
 import ./labels { Railway }
 import ./packed { PackedTable, Packer }
 import ./prices { charges }
+import ./regions
 import ./skim
 import ./summary
 import ./tracks
@@ -27,8 +28,9 @@ type Command =
   | invent(Invent)                                  // make up a railway's map.csv and fares.csv
 
 data Build {
-  out: cli.File,  // where to write the image
-  quiet: Bool,    // print no summary
+  out: cli.File,       // where to write the image
+  regions: cli.File?,  // each station's fare region, so that each pair of regions has its own bands
+  quiet: Bool,         // print no summary
 }
 
 data Invent {
@@ -38,7 +40,7 @@ data Invent {
 }
 
 Command is cli.Cli
-Build is cli.Cli { out as "--out IMAGE" }
+Build is cli.Cli { out as "--out IMAGE", regions as "--regions REGIONS" }
 Invent is cli.Cli { out as "--out FOLDER" }
 
 // The command understood its files, and can't do what was asked.
@@ -87,7 +89,7 @@ fn build(map_file: cli.File, fares_file: cli.File, options: Build) {
     }
   }
 
-  // The only write is one atomic save, to a path that was found to be neither of the inputs.
+  // The only write is one atomic save, to a path that was found to be none of the inputs.
   claim never uses files except [files.read, io.save]
   claim io.save.calls.size <= 1
   claim before io.save(path, _, durable) {
@@ -95,6 +97,7 @@ fn build(map_file: cli.File, fares_file: cli.File, options: Build) {
       and durable
       and io.is_same_file(path, map_file.path()) returned false
       and io.is_same_file(path, fares_file.path()) returned false
+      and if options.regions is some(file) { io.is_same_file(path, file.path()) returned false }
   }
 
   claim if options.quiet { print_summary never called }
@@ -103,11 +106,13 @@ fn build(map_file: cli.File, fares_file: cli.File, options: Build) {
   claim if succeeds { io.save returned _ } else { io.save never returned _ }
 
   out = options.out.path()
-  if io.is_same_file(out, map_file.path()) or io.is_same_file(out, fares_file.path()) {
+  if io.is_same_file(out, map_file.path())
+      or io.is_same_file(out, fares_file.path())
+      or (options.regions is some(file) and io.is_same_file(out, file.path())) {
     fail Refusal { message: "{options.out.text()}: the image would overwrite an input" }
   }
 
-  table = read_table(map_file, fares_file)
+  table = read_table(map_file, fares_file, options.regions)
   bytes = exact.build(table)
   if not options.quiet {
     image = images.open(bytes) catch _ { panic("a new image can be opened") }
@@ -317,18 +322,19 @@ fn station_number(image: Image, name: Str) -> Size {
   image.names.find(name) else fail Refusal { message: "the image has no station \"{name}\"" }
 }
 
-// The map is needed as soon as the header has named the stations, but a mistake in it is reported
-// only if the fares have none.
-fn read_table(map_file: cli.File, fares_file: cli.File) -> PackedTable {
+// The map and the regions are needed as soon as the header has named the stations, but a mistake in
+// those is reported only if the fares have none.
+fn read_table(map_file: cli.File, fares_file: cli.File, regions_file: cli.File?) -> PackedTable {
   claim if succeeds {
     any fares.Reader.finish returned table {
       result.names == table.names and result.supplied == table.rows
     }
   }
 
-  map_text = io.reader(map_file.path()).read_all()
+  map = read_input(map_file)
+  regions_input: Input? = if regions_file is some(file) { read_input(file) } else { none }
   var source = io.reader(fares_file.path()), reader = fares.Reader.new()
-  var packer: Packer? = none, map_error: InputError? = none
+  var packer: Packer? = none, railway_error: Refusal? = none
   loop {
     invariant if packer is some(packing) {
       not reader.names.is_empty()
@@ -341,17 +347,28 @@ fn read_table(map_file: cli.File, fares_file: cli.File) -> PackedTable {
     match next_line(fares_file, edit source, edit reader) else break {
       :blank => {}
       :header => {
-        packer = Packer.new(Railway.new(reader.names.size, tracks.parse(map_text, reader.names)))
+        packer = Packer.new(parse_railway(reader.names, map, regions_input))
       } catch e {
-        map_error = e
+        railway_error = e
       }
       :row(origin) => if edit packer is some(rows) { rows.add_row(origin, reader.fares) }
     }
   }
 
   table = reader.finish() catch e { fail input_refusal(fares_file, e) }
-  if map_error is some(error) { fail input_refusal(map_file, error) }
+  if railway_error is some(refusal) { fail refusal }
   (packer else panic("a table has a header")).finish(table.names)
+}
+
+data Input { file: cli.File, text: List<u8> }
+
+fn read_input(file: cli.File) -> Input { Input { file, text: io.reader(file.path()).read_all() } }
+
+fn parse_railway(names: [Text], map: Input, regions_input: Input?) -> Railway {
+  all_tracks = tracks.parse(map.text, names) catch e { fail input_refusal(map.file, e) }
+  given = regions_input else return Railway.new(names.size, all_tracks)
+  found = regions.parse(given.text, names) catch e { fail input_refusal(given.file, e) }
+  Railway.new(names.size, all_tracks, found)
 }
 
 // Gives the reader the next line of a fare table, or returns none at its end.

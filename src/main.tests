@@ -442,3 +442,108 @@ test "invent writes the same files on a memory card or a shared disk" with scena
     expect railway_in("rail") == railway_in("plain")
   })
 }
+
+const regional_map = """
+  from,to,km
+  Aoi,Kita,2.5
+  Kita,Yama,2.5
+  Yama,Sato,4.0
+  Sato,Umi,3.0
+  Umi,Hama,3.0
+  Oki,Saki,1.2
+  """
+
+const regional_fares = """
+  from,Aoi,Kita,Yama,Sato,Umi,Hama,Oki,Saki
+  Aoi,140,190,240,380,200,380,900,900
+  Kita,190,140,190,300,380,380,900,900
+  Yama,240,190,140,300,300,380,900,900
+  Sato,320,320,320,150,150,210,900,900
+  Umi,1400,320,320,150,150,150,900,900
+  Hama,1400,1400,1400,210,150,150,900,900
+  Oki,900,900,900,900,900,900,100,120
+  Saki,900,900,900,900,900,900,120,100
+  """
+
+const regions_csv = """
+  station,region
+  Hama,West
+  Aoi,East
+  Oki,"Isles, North"
+  Yama,East
+  Sato,West
+  Saki,"Isles, North"
+  Kita,East
+  Umi,West
+  """
+
+const regional_build = "build map.csv fares.csv --regions regions.csv --out gate.img"
+
+fn with_regional_image(scene: fn()) {
+  scenarios.run(main, autostart: false, () => {
+    write_file("map.csv", regional_map)
+    write_file("fares.csv", regional_fares)
+    write_file("regions.csv", regions_csv)
+    expect run_command("{regional_build} --quiet") == CommandResult {}
+    scene()
+  })
+}
+
+test "a build with regions counts them and every pair's bands, and keeps each fare" with scenarios {
+  with_regional_image(() => {
+    expect run_command(regional_build).stdout.lines()[..2] == [
+      "8 stations and 2 junctions, in 3 regions",
+      "64 fares: 39 from 11 bands, and 25 special in 1 block",
+    ]
+
+    expect read_file_bytes("gate.img") is some(bytes) and bytes.starts_with("FAREIMG2")
+    expect run_command("fare gate.img Aoi Umi") == CommandResult { stdout: "200\n" }
+    expect run_command("fare gate.img Umi Aoi") == CommandResult { stdout: "1400\n" }
+    expect run_command("fare gate.img Aoi West") == refused("the image has no station \"West\"")
+    expect run_command("verify gate.img fares.csv")
+      == CommandResult { stdout: "All 64 fares match.\n" }
+
+    write_file("other.csv", regional_fares.replace("Umi,1400,320", "Umi,1400,380"))
+    expect run_command("verify gate.img other.csv")
+      == refused("from Umi to Kita, the image has ¥320 and the table has ¥380")
+  })
+}
+
+test "one region is still a region" with scenarios {
+  with_built_image(() => {
+    write_file("regions.csv", "station,region\nA,All\nB,All\nC,All")
+    expect run_command(regional_build).stdout
+      .starts_with("3 stations and 1 junction, in 1 region\n9 fares: 7 from 2 bands, and 2 special")
+    expect read_file_bytes("gate.img") is some(bytes) and bytes.starts_with("FAREIMG2")
+  })
+}
+
+test "a mistake in the regions comes after any in the table or the map" with scenarios {
+  with_built_image(() => {
+    built = read_file_bytes("gate.img")
+    expect run_command(regional_build) == CommandResult {
+      exit_code: 2,
+      stderr: "faregate: \"regions.csv\": no such file or folder\n",
+    }
+
+    write_file("map.csv", own_map)
+    write_file("fares.csv", own_fares)
+    write_file("regions.csv", "station,region\nAoi,East\n")
+    expect run_command(regional_build) == refused("regions.csv: there's no row for Kita")
+    write_file("regions.csv", "station,region\nAoi,East\nAoi,West\n")
+    expect run_command(regional_build) == refused("regions.csv:3: there are two rows for Aoi")
+    write_file("map.csv", "{own_map}Aoi,Aoi,1")
+    expect run_command(regional_build) == refused("map.csv:4: the track joins Aoi to itself")
+    write_file("fares.csv", "{own_fares}\nAoi,1,2,3")
+    expect run_command(regional_build) == refused("fares.csv:5: there are two rows for Aoi")
+    expect read_file_bytes("gate.img") == built
+  })
+}
+
+test "the regions are never overwritten" with scenarios {
+  with_regional_image(() => {
+    expect run_command("build map.csv fares.csv --regions regions.csv --out ./regions.csv")
+      == refused("./regions.csv: the image would overwrite an input")
+    expect read_file("regions.csv") == regions_csv
+  })
+}

@@ -10,7 +10,12 @@ pub fn describe(image: Image, byte_count: Size) -> Text {
   blocks = image.extent(:blocks).size / block_size
   bands = image.extent(:bands).size / band_size
 
-  var text = "{counted(stations, "station")} and {counted(image.junction_names.size, "junction")}\n"
+  var text = "{counted(stations, "station")} and {counted(image.junction_names.size, "junction")}"
+  if not image.region_names.is_empty() {
+    text.add(", in {counted(image.region_names.size, "region")}")
+  }
+
+  text.push('\n')
   text.add("{counted(trips, "fare")}: {(trips - specials).with_commas()} from ")
   text.add("{counted(bands, "band")}, and {specials.with_commas()} special ")
   text.add("in {counted(blocks, "block")}\n")

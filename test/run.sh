@@ -35,6 +35,11 @@ for link in link.csv hard-link.csv; do
   expect_text err 'would overwrite an input'
 done
 
+printf 'station,region\nAoi,East\nKita,West\n' > regions.csv
+ln -s regions.csv regions-link.csv
+expect_exit 1 "$PROGRAM" build map.csv fares.csv --regions regions.csv --out regions-link.csv
+expect_text err 'would overwrite an input'
+
 expect_exit 2 "$PROGRAM" fare missing.img Aoi Kita
 expect_text err 'no such file or folder'
 
