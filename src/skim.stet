@@ -10,12 +10,10 @@ import crc
 import ./checksum
 import ./format
 import ./gate
-import ./image as images {
-  Header, Record, StationCount, are_records_of, are_stations, header_size, section_of,
-}
-import ./layout { Section, checksum_size, magic, read_size, trailer_size }
+import ./image as images { Header, Record, are_records_of, are_stations, header_size, section_of }
+import ./layout { Section, checksum_size, read_size, trailer_size }
 import ./name_lines
-import ./units { Yen }
+import ./units { Yen, max_regions, max_stations }
 
 part proofs/skim
 
@@ -67,7 +65,7 @@ pub fn fare<E>(
   if not (header_size <= size <= Size.max_items()) or from.has('\n') or to.has('\n') { return none }
   var start = [u8(0); header_size]
   fetch(0, edit start, read_at)
-  if not start.starts_with(magic) { return none }
+  if not images.has_magic(start) { return none }
   header = try Header.parse(start, size)
 
   var buffer = List.filled(piece_size, u8(0))
@@ -180,7 +178,9 @@ fn read_through<E>(
     pass.add(lines)
   }
 
-  if search.count != header.station_count { return none }
+  // The last names are those of the regions.
+  if search.count != header.station_count + header.named_regions { return none }
+  if max(trip.origin, trip.destination) >= header.station_count { return none }
   if search.origin != trip.origin or search.destination != trip.destination { return none }
 
   var trailer = [u8(0); trailer_size]
@@ -275,13 +275,15 @@ fn lists_stations(bytes: [u8], station_count: Int) -> Bool {
   bytes.size % 2 == 0
 }
 
-// Checks and counts the stations' names, and looks for two of them.
+type NameCount = Int where 0 <= it <= max_stations + max_regions
+
+// Checks and counts the names, and looks for two of them.
 type NameSearch {
   from: Str,
   to: Str,
-  count: StationCount = 0,
-  origin: StationCount? = none,
-  destination: StationCount? = none,
+  count: NameCount = 0,
+  origin: NameCount? = none,
+  destination: NameCount? = none,
   lines: ProofOnly<List<u8>> = proof_only([]),
 }
   claim not @from.has('\n') and not @to.has('\n')
@@ -296,7 +298,7 @@ fn NameSearch.add_lines(edit self, lines: [u8]) -> Bool {
   claim if result { @lines == old @lines + lines }
 
   if not name_lines.check(lines) { return false }
-  count = StationCount.of(@count + name_lines.count(lines)) else return false
+  count = NameCount.of(@count + name_lines.count(lines)) else return false
   proof { name_lines.names_join(@lines, lines) }
 
   if @origin is none and name_lines.find(lines, @from) is some(line) { @origin = @count + line }

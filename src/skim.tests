@@ -1,5 +1,6 @@
 import crc
 import ./encoder
+import ./regions { Regions }
 import ./samples { Link, Special, station_count }
 import ./tracks
 
@@ -18,11 +19,11 @@ fn from_whole(bytes: [u8], from: Str, to: Str) -> Yen? {
   gate.fare(image, try image.names.find(from), try image.names.find(to))
 }
 
-fn ladder_image(names: [Text]) -> List<u8> {
+fn ladder_image(names: [Text], regions: Regions? = none) -> List<u8> {
   specials = [Special { from: 1, to: 8, fare: 300 }, Special { from: 2, to: 8, fare: 1200 }]
   var table = samples.table_of(samples.ladder(), specials)
   table.names = copy names
-  encoder.encode(samples.packed(table, samples.ladder()))
+  encoder.encode(samples.packed(table, samples.ladder(), regions))
 }
 
 // They fill several pieces, and some are the start or the end of others.
@@ -41,6 +42,17 @@ test "every fare is the table's" (links: List<Link>, specials: List<Special>) {
   }
 }
 
+test "so it is with regions, whose names aren't taken for stations'" {
+  var (table, regions) = samples.regional_ladder()
+  regions.names = ["S3", "East", "West"]
+  bytes = samples.image_of(table, samples.ladder(), regions)
+  for from, row in table.rows {
+    for to, expected in row { expect skimmed(bytes, "S{from}", "S{to}") == expected }
+  }
+
+  expect skimmed(bytes, "S0", "East") is none and skimmed(bytes, "West", "S0") is none
+}
+
 test "names are found in any piece, and only as whole lines" {
   stem = each("Aoi", "東京", " a")
   names = long_names(stem)
@@ -55,7 +67,8 @@ test "names are found in any piece, and only as whole lines" {
 }
 
 test "an image with any bit flipped, or cut short anywhere, gives no fare" {
-  whole = ladder_image(long_names("A"))
+  whole =
+    each(ladder_image(long_names("A")), ladder_image(long_names("A"), samples.regional_ladder().1))
   expect skimmed(whole, "A", "AA") is not none
   for at in 0..whole.size {
     expect skimmed(whole[..at], "A", "AA") is none
@@ -79,7 +92,7 @@ test "a name that the image can't have, or has in another form, is left to image
 
 test "a forged image with a right checksum gives the whole image's fare, or none" {
   names = long_names("A")
-  whole = ladder_image(names)
+  whole = each(ladder_image(names), ladder_image(names, samples.regional_ladder().1))
   byte = u8(each(0, 1, 0x0a, 0x41, 0x80, 0xff))
   var priced = 0
   for at in 0..whole.size - 4 {

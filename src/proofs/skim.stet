@@ -7,7 +7,8 @@ spec fn is_sound_with(bytes: [u8], header: Header, trip: Trip) -> Bool {
     and are_stations(section_of(bytes, header.extent(:junction_stations)), header.station_count)
     and name_lines.are_names(names)
     and not name_lines.starts_with_mark(names)
-    and names.line_list().size == header.station_count
+    and names.line_list().size == header.station_count + header.named_regions
+    and max(trip.origin, trip.destination) < header.station_count
     and names.line_list().find(trip.from.bytes) == trip.origin
     and names.line_list().find(trip.to.bytes) == trip.destination
 }
@@ -34,7 +35,7 @@ proof fn excerpt_has_same_fare(
   trip: Trip,
   found: Yen,
 ) {
-  require bytes.starts_with(magic), images.header_of(bytes) == header
+  require images.has_magic(bytes), images.header_of(bytes) == header
   require is_sound_with(bytes, header, trip), are_records_of(bytes, records)
   require format.fare(images.excerpt(header, records), trip.origin, trip.destination) == u32(found)
   claim is_fare_in(bytes, trip.from, trip.to, found)
