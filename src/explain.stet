@@ -2,7 +2,7 @@
 import ./gate { Step }
 import ./image { Damaged, Image }
 import ./layout { End, Label, Section }
-import ./units { Yen, km_text, yen_text }
+import ./units { Pair, Yen, km_text, yen_text }
 
 pub fn trip(image: Image, from: Size, to: Size) -> Text fails Damaged {
   require from < image.names.size, to < image.names.size
@@ -119,7 +119,8 @@ fn finding(image: Image, step: Step) -> Text? fails Damaged {
     :read(_, _) => none
     :label(station, label) => {
       name = image.names.get(station) else fail :inconsistent
-      "{name} (station {station}) is {place(image, label)}"
+      region = image.region_names.get(label.region).map(own => ", region {own}") else ""
+      "{name} (station {station}{region}) is {place(image, label)}"
     }
     :tile(true) => "some trips between these neighborhoods have special fares"
     :tile(false) => "no trip between these neighborhoods has a special fare"
@@ -129,12 +130,20 @@ fn finding(image: Image, step: Step) -> Text? fails Damaged {
     :special_fare(fare) => "the special fare is {yen_text(fare)}"
     :along_line(distance) => "along their own line: {km_text(distance)} km"
     :by_junctions(from, to, between) => route(image, from, to, between)
-    :band_number(distance, band) => "the shortest, {km_text(distance)} km, is in band {band}"
+    :band_number(pair, distance, band) => {
+      "the shortest, {km_text(distance)} km, is in {band_name(image, pair, band)}"
+    }
     :band(start, some(next), fare) => {
       "from {km_text(start)} km to under {km_text(next)} km costs {yen_text(fare)}"
     }
     :band(start, none, fare) => "{km_text(start)} km or more costs {yen_text(fare)}"
   }
+}
+
+fn band_name(image: Image, pair: Pair, band: Int) -> Text fails Damaged {
+  (from, to) = image.names_of_pair(pair) else return "band {band}"
+  number = band.checked_sub(gate.bands_before(image, pair)) else fail :inconsistent
+  "band {number} for {from} to {to}"
 }
 
 fn place(image: Image, label: Label) -> Text fails Damaged {

@@ -69,7 +69,7 @@ test "an explanation has the table's fare, and a row for each read" (
 }
 
 test "the bytes that an explanation names are all that its fare depends on" {
-  whole = ladder_image()
+  whole = each(ladder_image(), samples.regional_ladder_image())
   image = images.open(whole)
   (from, to) = (each(0..samples.station_count), each(0..samples.station_count))
   var erased = copy whole, count = 0
@@ -89,7 +89,7 @@ test "the bytes that an explanation names are all that its fare depends on" {
 }
 
 test "a forged image with a right checksum is explained or refused, without a panic" {
-  whole = ladder_image()
+  whole = each(ladder_image(), samples.regional_ladder_image())
   byte = u8(each(0, 1, 0x80, 0xff))
   var explained = 0, refused = 0
   for at in 0..whole.size - 4 {

@@ -24,7 +24,7 @@ pub type Step =
   | special_fare(Yen)
   | along_line(Distance)
   | by_junctions(from: End, to: End, between: Size?)
-  | band_number(distance: Size, band: Int)
+  | band_number(pair: Pair, distance: Size, band: Int)  // It counts the earlier pairs' bands too.
   | band(start: Distance, next_start: Distance?, fare: Yen)
 
 // Returns the fare between two stations, or none if the image doesn't have it.
@@ -66,6 +66,12 @@ pub fn overridden_fare(image: Image, from: Size, to: Size) -> Yen? fails Damaged
   destination = read_label(image, to, _ => {})
   if shortest_distance(image, origin, destination, _ => {}) is none { return none }
   band_fare(image, origin, destination, _ => {})
+}
+
+// Returns how many bands come before a pair's. A gate never asks this either.
+pub fn bands_before(image: Image, pair: Pair) -> Size fails Damaged {
+  if image.header.band_span() == 0 { fail :inconsistent }
+  read_rank(image, :band_index, image.header.band_key(pair, 0), _ => {}).members_below
 }
 
 fn special_fare(image: Image, from: Label, to: Label, watch: fn(Step)) -> Yen? fails Damaged {
@@ -142,7 +148,7 @@ pub fn fare_at_distance(image: Image, pair: Pair, distance: Size, watch: fn(Step
   if distance >= image.header.band_span() { fail :inconsistent }
   in_index = read_rank(image, :band_index, image.header.band_key(pair, distance), watch)
   band = in_index.members_below + Int(in_index.is_member) - 1
-  watch(:band_number(distance, band))
+  watch(:band_number(pair, distance, band))
 
   // Below a pair's first band, the index leads to the last of an earlier pair.
   record = fetch(image, :bands, band * band_size, watch)

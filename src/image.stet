@@ -115,6 +115,12 @@ pub proof fn reads_overlap(image: Image, section: Section, offset: Size, step: S
 
 pub fn Image.extent(self, section: Section) -> Extent { @header.extent(section) }
 
+// Returns the names of the origin's region and the destination's, if the image has regions.
+pub fn Image.names_of_pair(self, pair: Pair) -> (Str, Str)? {
+  count = @header.region_count()
+  (try @region_names.get(pair / count), try @region_names.get(pair % count))
+}
+
 pub fn Header.extent(self, section: Section) -> Extent { @extents[Int(section)] }
 
 pub fn Header.region_count(self) -> RegionCount { max(@named_regions, 1) }
