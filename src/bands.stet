@@ -1,6 +1,6 @@
 // Learns the distance bands that predict the most fares. A poor choice makes the image larger, but
 // never wrong, since every fare that the bands miss is stored as a special fare.
-import ./predictor { Step, no_fare }
+import ./predictor { Step, no_fare, step_fare }
 import ./units { Distance, RegionCount, Yen, max_distance }
 
 // A band has to predict more than a fare and a half to be worth having. So the two trips between
@@ -10,6 +10,18 @@ const points_per_band = 3
 
 // A band covers the distances from its start up to the next band's.
 pub data Band { start: Distance, fare: Yen }
+
+// The fare of the last band that starts at or below the distance.
+pub spec fn fare_in(bands: [Band], distance: Int) -> Yen? {
+  decreases bands.size
+
+  last = try bands.last()
+  if last.start <= distance { last.fare } else { fare_in(bands[..bands.size - 1], distance) }
+}
+
+pub fn are_in_order(bands: [Band]) -> Bool {
+  every at in 1..bands.size { bands[at - 1].start < bands[at].start }
+}
 
 // The bands of one pair of regions.
 pub data Tariff {
@@ -40,9 +52,18 @@ pub fn outweighs(trips: Int, other_trips: Int) -> Bool {
 
 // Returns the bands as a predictor's steps. They end where an image's index of them does.
 pub fn Tariff.steps(self) -> List<Step> {
+  claim if are_in_order(@bands) {
+    every distance in 0..@distance_count {
+      step_fare(result, distance) == (fare_in(@bands, distance) else no_fare)
+    }
+  }
+
   var steps = List<Step>()
   if @bands.first()?.start != 0 { steps.push(Step { start: 0, fare: no_fare }) }
-  for band in @bands { steps.push(Step { start: band.start, fare: band.fare }) }
+  for band in @bands {
+    if steps.last()?.fare != band.fare { steps.push(Step { start: band.start, fare: band.fare }) }
+  }
+
   steps + [Step { start: u32(@distance_count.round_up(64)), fare: no_fare }]
 }
 

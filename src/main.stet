@@ -11,6 +11,7 @@ import ./image as images { Damaged, Image }
 import ./input { InputError }
 import ./invent { Invention, StationCount }
 import ./labels { Railway }
+import ./listing
 import ./packed { PackedTable, Packer }
 import ./prices { charges }
 import ./regions
@@ -25,6 +26,7 @@ type Command =
   | fare(image: cli.File, from: Text, to: Text)     // print a trip's fare in yen
   | explain(image: cli.File, from: Text, to: Text)  // show each read of a trip's lookup
   | verify(image: cli.File, fares: cli.File)        // compare every fare in an image with a table
+  | bands(image: cli.File)                          // list an image's distance bands as CSV
   | invent(Invent)                                  // make up a railway's map.csv and fares.csv
 
 data Build {
@@ -70,6 +72,7 @@ fn run(command: Command) {
     :fare(file, from, to) => print_fare(file, from, to)
     :explain(file, from, to) => with_image(file, image => print_explanation(image, from, to))
     :verify(file, table) => with_image(file, image => verify(image, table))
+    :bands(file) => with_image(file, image => io.write_stdout(listing.csv(image)))
     :invent(options) => write_invention(options)
   }
 }

@@ -163,7 +163,12 @@ test "each command refuses a forged label, though the checksum is right" with sc
     bytes[images.header_size + each(5, 11)] = 0xff
     bytes.store_le32(bytes.size - 4, crc.crc32(0, bytes[..bytes.size - 4]))
     write_file("gate.img", bytes)
-    for arguments in ["fare gate.img A B", "explain gate.img A B", "verify gate.img fares.csv"] {
+    for arguments in [
+      "fare gate.img A B",
+      "explain gate.img A B",
+      "verify gate.img fares.csv",
+      "bands gate.img",
+    ] {
       expect run_command(arguments)
         == refused("gate.img: the image is damaged: its parts don't agree")
     }
@@ -572,5 +577,60 @@ test "the regions are never overwritten" with scenarios {
     expect run_command("build map.csv fares.csv --regions regions.csv --out ./regions.csv")
       == refused("./regions.csv: the image would overwrite an input")
     expect read_file("regions.csv") == regions_csv
+  })
+}
+
+test "bands lists each pair's, with the regions in their file's order" with scenarios {
+  with_regional_image(() => {
+    listed = """
+      from_region,to_region,km,fare
+      West,West,0.0,150
+      West,West,6.0,210
+      West,East,4.0,320
+      West,East,10.0,1400
+      East,West,4.0,300
+      East,West,9.0,380
+      East,East,0.0,140
+      East,East,2.5,190
+      East,East,5.0,240
+      "Isles, North","Isles, North",0.0,100
+      "Isles, North","Isles, North",1.2,120
+
+      """
+
+    expect run_command("bands gate.img") == CommandResult { stdout: listed }
+  })
+}
+
+test "bands leaves the regions empty if the image has none" with scenarios {
+  scenarios.run(main, autostart: false, () => {
+    write_file("map.csv", own_map)
+    write_file("fares.csv", own_fares)
+    expect run_command("build map.csv fares.csv --quiet --out gate.img") == CommandResult {}
+    expect run_command("bands gate.img")
+      == CommandResult { stdout: "from_region,to_region,km,fare\n,,0.0,140\n,,2.5,190\n" }
+  })
+}
+
+test "every command refuses a damaged image with regions" with scenarios {
+  with_regional_image(() => {
+    whole = read_file_bytes("gate.img") else panic("it was built")
+    var flipped = copy whole
+    flipped[600] ^= 1
+
+    // This puts the first station in a fourth region.
+    var forged = copy whole
+    forged[images.header_size + 11] = 3
+    forged.store_le32(forged.size - 4, crc.crc32(0, forged[..forged.size - 4]))
+    (bytes, message) = each(
+      (flipped, "the image is damaged: its checksum is wrong"),
+      (forged, "the image is damaged: its parts don't agree"),
+      (copy whole[..7], "it isn't a fare image"),
+    )
+
+    write_file("x", bytes)
+    for arguments in ["fare x Aoi Umi", "explain x Aoi Umi", "verify x fares.csv", "bands x"] {
+      expect run_command(arguments) == refused("x: {message}")
+    }
   })
 }

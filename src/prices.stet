@@ -201,7 +201,7 @@ fn read_all_steps(image: Image) -> List<List<Step>>? {
 }
 
 // A fare can only change where an entry of the index begins, or at one of its members.
-fn read_steps(image: Image, pair: Pair) -> List<Step>? {
+pub fn read_steps(image: Image, pair: Pair) -> List<Step>? {
   claim if result is some(steps) { is_staircase(steps) and are_steps_of(image, pair, steps) }
   claim never panics
 

@@ -73,7 +73,8 @@ test ! -s err
 test "$(cat out)" = 190
 
 # An answer that can't be written is an error like that of any other file, and not a panic's 101.
-for arguments in 'fare gate.img Aoi Kita' 'explain gate.img Aoi Kita' 'verify gate.img fares.csv'; do
+for arguments in 'fare gate.img Aoi Kita' 'explain gate.img Aoi Kita' 'verify gate.img fares.csv' \
+  'bands gate.img'; do
   expect_exit 2 sh -c "\"\$PROGRAM\" $arguments > /dev/full"
   expect_text err 'the disk is full'
 done

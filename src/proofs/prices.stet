@@ -29,7 +29,7 @@ spec fn are_all_steps_of(image: Image, all: [List<Step>]) -> Bool {
     and every pair, steps in all { are_steps_of(image, pair, steps) }
 }
 
-spec fn are_steps_of(image: Image, pair: Pair, steps: [Step]) -> Bool {
+pub spec fn are_steps_of(image: Image, pair: Pair, steps: [Step]) -> Bool {
   every distance in 0..no_route + 1 {
     step_fare(steps, distance) == (format.band_fare(image, pair, distance) else no_fare)
   }
