@@ -33,9 +33,9 @@ pub fn encode(table: PackedTable) -> List<u8> {
     :band_index => write_band_index(table.tariffs, edit bytes)
     :bands => write_bands(table.tariffs, edit bytes)
     :junction_stations => for station in railway.junction_stations { bytes.put_le16(u16(station)) }
-    :names => for name in table.names + railway.region_names {
-      bytes.extend(name)
-      bytes.push('\n')
+    :names => {
+      write_names(table.names, edit bytes)
+      write_names(railway.region_names, edit bytes)
     }
   })
 }
@@ -71,6 +71,13 @@ fn write_labels(all: [Label], edit bytes: List<u8>) {
     bytes.put_le16(label.second.junction)
     bytes.put_le32((u32(label.region) << distance_bits) | label.first.distance)
     bytes.put_le32(label.second.distance)
+  }
+}
+
+fn write_names(names: [Text], edit bytes: List<u8>) {
+  for name in names {
+    bytes.extend(name)
+    bytes.push('\n')
   }
 }
 

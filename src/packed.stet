@@ -280,10 +280,19 @@ fn Packer.tally(edit self, origins: [Size], edit tallies: [Tallies], is_wanted: 
   for origin in origins {
     @predictor.predict(origin, edit fares)
     @workspace.restore(@rows[origin], edit fares)
-    labels = @railway.labels[..]
-    @predictor.each_trip((to, distance) => {
-      if is_wanted(distance) { tallies[labels[to].region].add(distance, fares[to], 1) }
-    })
+
+    // It's a tenth quicker not to look up the regions if there's only one.
+    if tallies.size == 1 {
+      edit only = tallies[0]
+      @predictor.each_trip((to, distance) => {
+        if is_wanted(distance) { only.add(distance, fares[to], 1) }
+      })
+    } else {
+      labels = @railway.labels[..]
+      @predictor.each_trip((to, distance) => {
+        if is_wanted(distance) { tallies[labels[to].region].add(distance, fares[to], 1) }
+      })
+    }
   }
 }
 
