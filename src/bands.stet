@@ -1,7 +1,7 @@
 // Learns the distance bands that predict the most fares. A poor choice makes the image larger, but
 // never wrong, since every fare that the bands miss is stored as a special fare.
 import ./predictor { Step, no_fare, step_fare }
-import ./units { Distance, RegionCount, Yen, max_distance }
+import ./units { Distance, RegionCount, Yen, max_distance, no_route }
 
 // A band has to predict more than a fare and a half to be worth having. So the two trips between
 // one pair of stations can add a band at the end, but can't split a band in two.
@@ -25,8 +25,8 @@ pub fn are_in_order(bands: [Band]) -> Bool {
 
 // The bands of one pair of regions.
 pub data Tariff {
-  bands: List<Band>,     // In order, starting at the pair's shortest trip.
-  distance_count: Size,  // More than the longest trip's distance.
+  bands: List<Band>,                              // In order, starting at the pair's shortest trip.
+  distance_count: Int where 0 <= it <= no_route,  // More than the longest trip's distance.
 }
 
 pub fn learn(take tallies: Tallies) -> Tariff {
@@ -60,7 +60,14 @@ pub fn Tariff.steps(self) -> List<Step> {
 
   var steps = List<Step>()
   if @bands.first()?.start != 0 { steps.push(Step { start: 0, fare: no_fare }) }
-  for band in @bands {
+  for at, band in @bands {
+    invariant if are_in_order(@bands) {
+      (at == @bands.size or (steps.last()?.start else 0) <= @bands[at].start)
+        and every distance in 0..no_route {
+          step_fare(steps, distance) == (fare_in(@bands[..at], distance) else no_fare)
+        }
+    }
+
     if steps.last()?.fare != band.fare { steps.push(Step { start: band.start, fare: band.fare }) }
   }
 

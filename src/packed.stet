@@ -9,7 +9,7 @@ import ./bands { Tallies, Tariff, steps_of }
 import ./census { Census, avoids, counts_every_trip }
 import ./exceptions { Exceptions, Workspace }
 import ./labels { Railway }
-import ./predictor { Predictor, predicted_row, step_fare }
+import ./predictor { Predictor, Step, predicted_row, step_fare }
 import ./ruler { Ruler }
 import ./units { Region, max_yen, pair_of }
 import ./vectors { padded }
@@ -256,12 +256,12 @@ fn Packer.agrees_where_settled(self, best: Predictor, is_doubtful: [Bool]) -> Bo
 
 // Guesses come ever further apart, and end while it's still cheap to pack the rows again.
 fn Packer.guess_again(edit self, region: Region) {
-  (origins, count) = (@arrivals[region].origins, @railway.region_count)
+  origins = @arrivals[region].origins
   exception_count = origins.sum(origin => @rows[origin].size())
   if exception_count * usual_fares_per_exception > origins.size * @rows.size {
     sample = List.filled_by(sample_size, at => origins[at * origins.size / sample_size])
-    var steps = @predictor.steps
-    for to, tariff in @learn_from(sample) { steps[pair_of(region, u8(to), count)] = tariff.steps() }
+    tariffs = @learn_from(sample)
+    steps = with_tariffs_from(region, tariffs, @predictor.steps, @railway)
     is_chosen = List.filled_by(@rows.size, origin => {
       @has_row[origin] and @railway.labels[origin].region == region
     })
@@ -269,7 +269,27 @@ fn Packer.guess_again(edit self, region: Region) {
     @repack(is_chosen, Predictor.new(@railway, steps))
   }
 
-  if 8 * origins.size * count <= @rows.size { @arrivals[region].next_guess = 4 * origins.size }
+  if 8 * origins.size * @railway.region_count <= @rows.size {
+    @arrivals[region].next_guess = 4 * origins.size
+  }
+}
+
+// Replaces the steps from one region to each of the regions.
+fn with_tariffs_from(
+  region: Region,
+  tariffs: [Tariff],
+  take steps: List<List<Step>>,
+  railway: Railway,
+) -> List<List<Step>> {
+  require steps.size == railway.pair_count(), tariffs.size == railway.region_count
+  claim every origin, label in railway.labels {
+    label.region == region
+      or predicted_row(railway, result, origin) == predicted_row(railway, old steps, origin)
+  }
+
+  first = pair_of(region, 0, railway.region_count)
+  for to, tariff in tariffs { steps[first + to] = tariff.steps() }
+  steps
 }
 
 // Adds each trip to the tallies of its destination's region.
