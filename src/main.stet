@@ -224,7 +224,6 @@ fn verify(image: Image, fares_file: cli.File) {
   var audit = exact.Audit.new(image), has_same_stations = false
   var source = io.reader(fares_file.path()), reader = fares.Reader.new()
   loop {
-    invariant audit.image == image
     invariant if has_same_stations {
       not reader.names.is_empty() and exact.has_same_stations(image, reader.names)
     }

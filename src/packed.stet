@@ -333,16 +333,9 @@ fn Packer.repack(edit self, is_chosen: [Bool], take predictor: Predictor) {
 
   claim @predictor.steps == predictor.steps
 
-  spec given = predictor
   @census.forget_misses()
   var all_fares = List.filled(padded(@rows.size), u32(0))
   for origin, is_due in is_chosen {
-    invariant every other in 0..origin {
-      if @has_row[other] {
-        @rows[other].are_between(@supplied[other], predicted_row(@railway, given.steps, other))
-      }
-    }
-
     if not is_due { continue }
     @predictor.predict(origin, edit all_fares)
     edit fares = all_fares[..is_chosen.size]

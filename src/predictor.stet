@@ -106,9 +106,6 @@ fn fares_by_distance(steps: [Step], limit: Size) -> List<u32> {
     invariant by_distance.size == min(Int(steps[index - 1].start), limit)
 
     by_distance.grow_to(min(Int(steps[index].start), limit), steps[index - 1].fare)
-    prove every distance in Int(steps[index - 1].start)..Int(steps[index].start) {
-      step_fare(steps, distance) == steps[index - 1].fare
-    }
   }
 
   by_distance

@@ -117,12 +117,6 @@ fn has_railway(image: Image, railway: Railway) -> Bool fails Damaged {
   if image.header.region_count() != railway.region_count { return false }
   if read_labels(image) != railway.labels { return false }
   for from, row in railway.junction_distances {
-    invariant every a in 0..from {
-      every b, distance in railway.junction_distances[a] {
-        format.between(image, a, b) == Int(distance)
-      }
-    }
-
     for to, distance in row {
       if distance != (gate.junction_distance(image, u16(from), u16(to), _ => {}) else no_route) {
         return false

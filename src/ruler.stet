@@ -226,8 +226,6 @@ fn Spreader.new(railway: Railway) -> Spreader {
 
   var groups = List<Group>(), sources = List<u16>()
   for number in 0..padded(railway.labels.size) / group_size {
-    invariant groups.size == number
-
     // Each station so far has its label in its group's lane.
     invariant every station in 0..min(number * group_size, railway.labels.size) {
       groups[station / group_size].has_label(station % group_size, railway.labels[station], sources)

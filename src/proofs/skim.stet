@@ -45,6 +45,8 @@ proof fn excerpt_has_same_fare(
   (whole, excerpt) = (images.open(bytes), images.excerpt(header, records))
 
   format.same_fare(excerpt, whole, trip.origin, trip.destination)
+
+  // The regions' names come last, so both stations have the numbers that the pass found.
   prove whole.names.find(trip.from) == trip.origin
   prove whole.names.find(trip.to) == trip.destination
 }
