@@ -31,7 +31,7 @@ file, a folder, a link or what an earlier `invent` wrote, it refuses and writes 
 again, remove them or choose another folder.
 
 ## Your own railway
-Both inputs are CSV in UTF-8. The map has a row for each track between neighboring stations, with
+The inputs are CSV in UTF-8. The map has a row for each track between neighboring stations, with
 its length to a tenth of a kilometer:
 
     from,to,km
@@ -48,12 +48,41 @@ knows a station by the position of its column, from 0.
 
 The exit code is 1 for a mistake in an input, a damaged image, an unknown station, a fare that
 differs or a file that's in `invent`'s way, and 2 for a wrong command line or a file that can't be
-read or written.
+read or written. `build --quiet` prints no summary, but still prints errors.
+
+## Fare regions
+If the railway has regional tariffs, or charges to cross a border or reach an airport, give `build`
+each station's region with `--regions regions.csv`. There may be 1 to 16, the rows may come in any
+order, and a region needn't be connected.
+
+    station,region
+    Aoi,East
+    Kita,East
+    Yama,West
+
+A trip belongs to the pair of its origin's and its destination's regions, and each pair learns its
+own bands, so East to West may differ from West to East. On 2,000 invented stations with four
+tariffs and a crossing charge, that takes the image from 4.4 MB to 122 KB, and its special fares
+from 3.6 million to 871. The image begins `FAREIMG2`, so older gates refuse it. The other commands
+take either kind.
+
+`bands gate.img` lists the bands as CSV, to check against the published tariff. A pair's first band
+starts at its shortest trip, and each later one at the shortest trip that pays its fare. An image
+without regions has the first two cells empty.
+
+    from_region,to_region,km,fare
+    East,East,0.0,140
+    East,East,2.5,190
+    East,West,4.0,340
+    West,East,4.0,190
+    West,West,0.0,140
 
 ## Limits
-- An image holds up to 65,535 stations, 1,677,721.5 km of track and fares of ¥16,777,215.
+- An image holds up to 65,535 stations, 16 regions, 1,677,721.5 km of track and fares of ¥16,777,215.
 - Any fare that differs from its distance band is a special fare. So fares that have nothing to do
   with distance stay exact, but don't shrink.
+- Each pair of regions adds about 1.9 bytes to the image for each kilometer of the railway's longest
+  route. With 16 regions that's 480 KB for 1,000 km, and 805 MB for the longest that an image holds.
 - The 10 reads start from two station numbers. They don't count finding a station by its name, or
   loading the header and checking the checksum, which a gate does once, when it starts.
 - A table's last line needs no line ending. So a file that's cut off inside its very last fare can't
@@ -64,13 +93,13 @@ read or written.
 - An `invent` that's killed, even by Ctrl-C, leaves its unfinished files in a folder named `tmp-…~`
   inside `--out`. No later run removes that, so remove it yourself. One that's killed or fails at
   the very end can leave map.csv without fares.csv.
-- A build has no limit on memory. It takes 17 MB for an invented railway of 9,000 stations, and
-  110 MB for one of 30,000. It grows with three things:
+- A build has no limit on memory. It takes 18 MB for an invented railway of 9,000 stations, and
+  110 MB for one of 30,000, or 55 MB and 170 MB with 16 regions. It grows with three things:
 
 | | Memory | For example |
 |-|-|-|
 | The square of the number of junctions | about 6 bytes for each ordered pair | 2.3 GB for 20,000 junctions |
-| The longest route | about 480 bytes a kilometer | 800 MB for the longest that an image holds |
+| The longest route | about 480 bytes a kilometer | 800 MB for the longest that an image holds, or 1.6 GB with 9,000 stations in 16 regions |
 | The number of special fares | about 15 to 25 bytes each, if most are special | 450 MB for 25 million random fares |
 
 ## Speed
@@ -78,9 +107,11 @@ On `invent --stations 9000`, which has 81 million fares in 417 MB of CSV, with t
 
 | | Time | Without AVX-512 | Memory |
 |-|-|-|-|
-| `build` | 0.14 s | 0.38 s | 17 MB |
+| `build` | 0.14 s | 0.38 s | 18 MB |
 | `verify` | 0.09 s | 0.32 s | 9 MB |
 | `fare`, 1,000 runs | 0.6 s | 0.8 s | 1 MB |
+
+With 16 regions, `build` takes about 2 s and `verify` 0.3 s, and on 30,000 stations 38 s and 6 s.
 
 It uses one core on purpose. A Stet program that has any parallel loop takes 0.2 ms longer to start,
 and on this load that costs more than four cores save. Tables take longer if their fares are quoted
@@ -93,9 +124,10 @@ claims, and the longer proofs are in src/proofs/.
 **Proved, and where each proof stops:**
 
 1. **Exact fares.** An image that `build` saves has the stations that were read, and the gate charges
-   each fare that was read, for every trip and in each direction. `verify` reports a match only if
-   it has read a row for every station, and the same is true of those. That covers all the vector
-   code on the way: packing the table, predicting its rows and comparing them with the image.
+   each fare that was read, for every trip and in each direction, with any regions or none. `verify`
+   reports a match only if it has read a row for every station, and the same is true of those. That
+   covers all the vector code on the way: packing the table, predicting its rows and comparing them
+   with the image.
    - Both start from what the CSV reader hands over. Its fast path is proved to give a row's own
      origin, and the same fares as a plain parser. The rest of it is only tested: splitting the file
      into lines, the header, and any row that the fast path declines.
@@ -107,15 +139,15 @@ claims, and the longer proofs are in src/proofs/.
 4. **Damage.** An image opens only if its checksum is right. `fare`, which skims an image and doesn't
    load it, prints a fare only if the whole image would open, and then it's the gate's fare between
    the stations with those names. Even if the file changes meanwhile, the fare comes from the bytes
-   whose checksum was checked. No image can make `fare`, `explain` or `verify` panic, even with a
-   right checksum.
+   whose checksum was checked. No image can make `fare`, `explain`, `verify` or `bands` panic, even
+   with a right checksum.
    - Running out of memory isn't covered, and a checksum doesn't stop a forger.
 5. **Explanations.** `explain` prints the gate's fare for the stations that were named. The lookup
    notes each read just before it makes it, and none that it doesn't make, and the text has the
    number, byte and section of each one that was noted.
    - The layout of the rows and the words of each finding are only tested.
 6. **Inputs.** A build's only write is one atomic, durable save, to the path after `--out`, and only
-   once that was found to be neither input. Once the save has succeeded, the build can't fail.
+   once that was found to be none of its inputs. Once the save has succeeded, the build can't fail.
    - A link that another program changes while the build runs isn't noticed.
    - A device, such as /dev/stdout, is written directly, and so may get part of an image.
 7. **Existing files.** `invent` writes only by making new folders and files, and by moving the files
@@ -125,6 +157,14 @@ claims, and the longer proofs are in src/proofs/.
      that very instant could be replaced.
 8. **Refusals.** `invent` refuses just when it finds a name taken, and then it has written nothing.
    - Which names it looks for, and that a folder or a link counts as taking one, is only tested.
+9. **Pairs.** The gate charges a band's fare only if the image marks that band as belonging to the
+   pair of regions in the two stations' labels.
+   - That the labels have the regions that the file gave, and that each pair's bands come from its
+     own fares alone, is only tested.
+10. **Listed bands.** If `bands` accepts an image, any fare of the gate's that isn't special is that
+    of the last band, among those that `bands` found for its pair, that starts at or below its
+    distance.
+    - Writing those bands as CSV, with their regions' names, is only tested.
 
 **Checked on every build:** the encoder isn't proved. So the new image is opened and compared with
 the table, and it's that comparison which is proved to pass just the exact images. It's also checked
@@ -133,8 +173,9 @@ wherever a row isn't packed again. If any of those failed, the build would panic
 
 **Only tested:**
 - That valid input is accepted, so that those checks do pass: on generated railways, at the largest
-  fare and distance, and on 5,000 stations.
-- Reading the map and the command line, and the words of each refusal.
+  fare and distance, on 5,000 stations, and on 9,000 in 16 regions.
+- That `bands` accepts every image that's built.
+- Reading the map, the regions and the command line, and the words of each refusal.
 - That labels give the shortest distances, and that the bands are the best. A slip there would make
   the image larger, and couldn't change a fare.
 - That the fast paths are taken on usual input.
