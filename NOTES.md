@@ -1,7 +1,11 @@
 # Notes
 
 ## Open questions about the spec
-None.
+- Should a build always refuse a `--backup` that is one of its inputs? The ticket replaces any FILE,
+  and rule 6 forbids that here. For now it's refused only when there's an image to keep, since the
+  ticket says that the build goes ahead otherwise.
+- Should `--out` take a named pipe? The backup ticket says that a build to a pipe goes ahead. One to
+  /dev/stdout does, but a named pipe or `>(cmd)` has always exited with 2, and does with `--backup`.
 
 ## Rules that must always hold
 1. The gate charges exactly the fare in the table, to the yen, for every trip and in each direction,
@@ -10,13 +14,17 @@ None.
 3. No lookup takes more than 10 reads, including those that find its regions and their bands.
 4. A damaged image is refused, and no image can crash the gate.
 5. An explanation shows the reads that the gate really makes, and the fare that it really charges.
-6. A build that fails or is interrupted leaves the old image, and never overwrites its inputs.
+6. A build that fails or is interrupted leaves the old image, and never overwrites its inputs, with
+   the image or with the backup.
 7. `invent` never changes or removes a file that was there when it started.
 8. A refused `invent` leaves the folder just as it found it.
 9. No trip is priced by the bands of another pair of regions, and changing one pair's fares never
    changes another pair's bands.
 10. `bands` lists just what the gate uses: a fare that isn't special is that of its pair's last
     listed band starting at or below its distance.
+11. Once a build with `--backup FILE` has succeeded in replacing an image with a different one, FILE
+    holds exactly the bytes that the image held before.
+12. Repeating a build that succeeded never changes its backup.
 
 ## Other rules
 - A special fare is any fare that differs from its own pair's distance band.
@@ -60,6 +68,16 @@ None.
 - A build prints its summary just before it saves, so only the exit code says that it succeeded.
   If `--out` is where standard output goes, the summary goes to standard error. With `--quiet` it
   goes nowhere, and errors still print.
+- A backup that is the image, by any spelling or link, is refused with 1 before any input is read,
+  even if that file doesn't exist yet. One that would overwrite an input is refused with 1 once the
+  new image is ready, and before the summary.
+- Any regular file at `--out` counts as an old image, even an empty one. /dev/stdout and /dev/fd/N
+  count as devices, even if they're redirected to a file.
+- A backup that is a device or a pipe couldn't hold the old image, so it can't be written, and the
+  build exits with 2. If there's nothing to keep, it doesn't matter whether FILE could be written.
+- The backup is saved as the image is: whole or not at all, through a link, and with the permissions
+  of the file that it replaces. It's saved after the summary is printed and the new image is on the
+  disk, and just before that takes the old one's place.
 - `verify` wants the table's columns in the image's order, and names the first fare that differs.
 - `invent` gives the same railway for the same size and seed.
 - `invent` refuses a folder that has anything named map.csv or fares.csv, and can't be forced. It
