@@ -32,6 +32,7 @@ type Command =
 data Build {
   out: cli.File,       // where to write the image
   regions: cli.File?,  // each station's fare region, so that each pair of regions has its own bands
+  backup: cli.File?,   // where to keep the old image, if the new one differs
   quiet: Bool,         // print no summary
 }
 
@@ -42,7 +43,11 @@ data Invent {
 }
 
 Command is cli.Cli
-Build is cli.Cli { out as "--out IMAGE", regions as "--regions REGIONS" }
+
+Build is cli.Cli {
+  out as "--out IMAGE", regions as "--regions REGIONS", backup as "--backup FILE"
+}
+
 Invent is cli.Cli { out as "--out FOLDER" }
 
 // The command understood its files, and can't do what was asked.
@@ -79,50 +84,88 @@ fn run(command: Command) {
 
 fn build(map_file: cli.File, fares_file: cli.File, options: Build) {
   // What's saved is an image that has been checked against the table that was read.
-  claim before io.save(_, saved, _) {
+  claim before save_image(_, saved, _) {
     any read_table returned table {
       any exact.build(checked) returned bytes { checked == table and saved == bytes }
     }
   }
 
   // So it has the stations that were read, and charges each fare that was read.
-  claim before io.save(_, saved, _) {
+  claim before save_image(_, saved, _) {
     any fares.Reader.finish returned table {
       images.open(saved) returns image and is_image_of(image, table)
     }
   }
 
-  // The only write is one atomic save, to a path that was found to be none of the inputs.
-  claim never uses files except [files.read, io.save]
-  claim io.save.calls.size <= 1
-  claim before io.save(path, _, durable) {
+  // It writes only by saving the image once, with any backup, to paths that were found to be none
+  // of the inputs.
+  claim never uses files except [files.read, save_image]
+  claim save_image.calls.size <= 1
+  claim before save_image(path, _, backup) {
     path == options.out.path()
-      and durable
-      and io.is_same_file(path, map_file.path()) returned false
-      and io.is_same_file(path, fares_file.path()) returned false
-      and if options.regions is some(file) { io.is_same_file(path, file.path()) returned false }
+      and is_no_input(path, map_file, fares_file, options.regions)
+      and if backup is some(kept) {
+        is_no_input(kept.path, map_file, fares_file, options.regions)
+      }
   }
 
   claim if options.quiet { print_summary never called }
 
   // It fails only before the image has been replaced, or in saving it.
-  claim if succeeds { io.save returned _ } else { io.save never returned _ }
+  claim if succeeds { save_image returned _ } else { save_image never returned _ }
 
   out = options.out.path()
-  if io.is_same_file(out, map_file.path())
-      or io.is_same_file(out, fares_file.path())
-      or (options.regions is some(file) and io.is_same_file(out, file.path())) {
+  if is_input(out, map_file, fares_file, options.regions) {
     fail Refusal { message: "{options.out.text()}: the image would overwrite an input" }
+  }
+
+  if options.backup is some(file) and io.is_same_file(file.path(), out) {
+    fail Refusal { message: "{file.text()}: the backup and the image are the same file" }
   }
 
   table = read_table(map_file, fares_file, options.regions)
   bytes = exact.build(table)
+  backup = plan_backup(options, bytes)
+  if backup is some(kept) and is_input(kept.path, map_file, fares_file, options.regions) {
+    fail Refusal { message: "{kept.path.display()}: the backup would overwrite an input" }
+  }
+
   if not options.quiet {
     image = images.open(bytes) catch _ { panic("a new image can be opened") }
     print_summary(summary.describe(image, bytes.size), out)
   }
 
-  io.save(out, bytes)
+  save_image(out, bytes, backup)
+}
+
+fn is_input(path: Path, map_file: cli.File, fares_file: cli.File, regions_file: cli.File?) -> Bool {
+  io.is_same_file(path, map_file.path())
+    or io.is_same_file(path, fares_file.path())
+    or (regions_file is some(file) and io.is_same_file(path, file.path()))
+}
+
+spec fn is_no_input(path: Path, map: cli.File, table: cli.File, regions_file: cli.File?) -> Bool {
+  io.is_same_file(path, map.path()) returned false
+    and io.is_same_file(path, table.path()) returned false
+    and if regions_file is some(file) { io.is_same_file(path, file.path()) returned false }
+}
+
+// An old image, and where to keep it.
+data Backup { path: Path, bytes: List<u8> }
+
+// Returns none if no backup was asked for, or there's nothing to keep.
+fn plan_backup(options: Build, new_image: [u8]) -> Backup? {
+  file = try options.backup
+  out = options.out.path()
+  if io.stat(out)?.kind is not some(:file) { return none }
+  old_image = io.read(out)
+  if old_image == new_image { return none }
+  Backup { path: file.path(), bytes: old_image }
+}
+
+fn save_image(out: Path, image: [u8], backup: Backup?) {
+  if backup is some(kept) { io.save(kept.path, kept.bytes) }
+  io.save(out, image)
 }
 
 // If the image goes to standard output, the summary has to stay out of it.

@@ -634,3 +634,134 @@ test "every command refuses a damaged image with regions" with scenarios {
     }
   })
 }
+
+const autumn_fares = "from,Aoi,Kita,Yama\nAoi,150,200,400\nKita,200,150,350\nYama,250,200,150\n"
+const autumn_build = "build map.csv autumn.csv --out gate.img"
+const keeping = "--backup previous.img --quiet"
+const earlier_backup = "An earlier backup, which isn't even an image."
+
+// Runs a test's commands on a machine that has two seasons' fares, and no image yet.
+fn with_seasons(scene: fn()) {
+  scenarios.run(main, autostart: false, () => {
+    write_file("map.csv", own_map)
+    write_file("spring.csv", own_fares)
+    write_file("autumn.csv", autumn_fares)
+    write_file("regions.csv", "station,region\nAoi,East\nKita,East\nYama,West\n")
+    scene()
+  })
+}
+
+// The same, with an image of the spring's fares and an earlier backup.
+fn with_spring_image(scene: fn()) {
+  with_seasons(() => {
+    expect run_command("build map.csv spring.csv --out gate.img --quiet") == CommandResult {}
+    write_file("previous.img", earlier_backup)
+    scene()
+  })
+}
+
+test "a backup has the previous fares, even if a build is repeated" with scenarios {
+  with_seasons(() => {
+    expect run_command("build map.csv spring.csv --out gate.img {keeping}") == CommandResult {}
+    expect run_command("fare previous.img Aoi Kita") == CommandResult {
+      exit_code: 2,
+      stderr: "faregate: \"previous.img\": no such file or folder\n",
+    }
+
+    // The summary and the new image are those of a build without the option.
+    plain = run_command("build map.csv autumn.csv --out plain.img")
+    expect plain.stdout.ends_with("228.44 bits a fare. No lookup takes more than 10 reads.\n")
+    expect run_command("{autumn_build} --backup previous.img") == plain
+    expect read_file_bytes("gate.img") == read_file_bytes("plain.img")
+
+    expect run_command("{autumn_build} {keeping}") == CommandResult {}
+    expect run_command("verify previous.img spring.csv")
+      == CommandResult { stdout: "All 9 fares match.\n" }
+
+    expect run_command("build map.csv spring.csv --regions regions.csv --out gate.img {keeping}")
+      == CommandResult {}
+    expect run_command("fare previous.img Aoi Yama") == CommandResult { stdout: "400\n" }
+    expect run_command("explain previous.img Aoi Yama") == run_command("explain plain.img Aoi Yama")
+    expect run_command("bands previous.img") == run_command("bands plain.img")
+    expect run_command("{autumn_build} --backup ./gate.img")
+      == refused("./gate.img: the backup and the image are the same file")
+  })
+}
+
+test "an old image is kept byte for byte, whichever kind it is and however damaged" with scenarios {
+  with_spring_image(() => {
+    expect run_command("{autumn_build} {each("", "--regions regions.csv")}").exit_code == 0
+    whole = read_file_bytes("gate.img") else panic("it was built")
+    var flipped = copy whole
+    flipped[whole.size - 1] ^= 1
+    for bytes in [flipped, copy whole[..100], concat([whole, "\n"]), []] {
+      write_file("gate.img", bytes)
+      expect run_command("{autumn_build} {keeping}") == CommandResult {}
+      expect read_file_bytes("previous.img") == bytes
+    }
+  })
+}
+
+test "with nothing to keep, a backup is left alone, whatever it names" with scenarios {
+  with_spring_image(() => {
+    (out, backup) = (each("gate.img", "new.img"), each("previous.img", "missing/x", "map.csv"))
+    expect run_command("build map.csv spring.csv --out {out} --backup {backup} --quiet")
+      == CommandResult {}
+    expect read_file("previous.img") == earlier_backup and read_file("map.csv") == own_map
+    expect not everything().any(entry => entry.0 == "missing")
+  })
+}
+
+// Checks how a command fails, and that it leaves every file as it was.
+fn expect_failure(arguments: Str, expected: CommandResult) {
+  found = everything()
+  expect run_command(arguments) == expected
+  expect everything() == found
+}
+
+fn file_error(path: Str, reason: Str) -> CommandResult {
+  CommandResult { exit_code: 2, stderr: "faregate: \"{path}\": {reason}\n" }
+}
+
+test "a mistake in any input leaves an earlier backup" with scenarios {
+  with_spring_image(() => {
+    (name, text, message) = each(
+      ("autumn.csv", "from,Aoi,Kita,Yama\n", "autumn.csv: there's no row of fares from Aoi"),
+      ("map.csv", "{own_map}Aoi,Aoi,1", "map.csv:4: the track joins Aoi to itself"),
+      ("regions.csv", "station,region\nAoi,East\n", "regions.csv: there's no row for Kita"),
+    )
+
+    write_file(name, text)
+    expect_failure("{autumn_build} --regions regions.csv {keeping}", refused(message))
+  })
+}
+
+test "a backup never overwrites an input" with scenarios {
+  with_spring_image(() => {
+    for name in ["map.csv", "./autumn.csv", "regions.csv"] {
+      expect_failure(
+        "{autumn_build} --regions regions.csv --backup {name}",
+        refused("{name}: the backup would overwrite an input"),
+      )
+    }
+  })
+}
+
+test "an image stays if it can't be read, or its backup can't be written" with scenarios {
+  with_spring_image(() => {
+    write_file("folder/notes.txt", "")
+    for (name, reason) in [("missing/x", "no such file or folder"), ("folder", "it's a folder")] {
+      expect_failure("{autumn_build} --backup {name} --quiet", file_error(name, reason))
+    }
+
+    found = everything()
+    set_mode("gate.img", 0o200)
+    expect run_command("{autumn_build} {keeping}") == file_error("gate.img", "access is denied")
+    set_mode("gate.img", 0o644)
+    expect everything() == found
+  })
+}
+
+fn set_mode(path: Path, mode: Int) {
+  main_host().run_function(() => file_details.chmod(path, mode) catch e { panic("{e}") })
+}
