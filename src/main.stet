@@ -1,6 +1,7 @@
 // The faregate command. Only this module touches files, and the others take and return values.
 import cli
 import file_changes
+import file_details
 import io
 import system
 import ./exact
@@ -119,7 +120,7 @@ fn build(map_file: cli.File, fares_file: cli.File, options: Build) {
     fail Refusal { message: "{options.out.text()}: the image would overwrite an input" }
   }
 
-  if options.backup is some(file) and io.is_same_file(file.path(), out) {
+  if options.backup is some(file) and is_one_file(file.path(), out) {
     fail Refusal { message: "{file.text()}: the backup and the image are the same file" }
   }
 
@@ -150,6 +151,23 @@ spec fn is_no_input(path: Path, map: cli.File, table: cli.File, regions_file: cl
     and if regions_file is some(file) { io.is_same_file(path, file.path()) returned false }
 }
 
+// Unlike `io.is_same_file`, it's also true of two ways to name a file that doesn't exist yet.
+fn is_one_file(first: Path, second: Path) -> Bool {
+  {
+    if io.is_same_file(first, second) { return true }
+    (a, b) = (file_details.resolve_link(first), file_details.resolve_link(second))
+    io.is_within(a, b) and io.is_within(b, a)
+  } catch io.Error { reason: :missing | :not_folder | :invalid | :denied, .. } {
+    false  // Nothing can be saved by such a path, and a save that tries will say why.
+  }
+}
+
+// What a save to this path would write, if anything is there. Unlike `io.stat`, it never takes a
+// stream such as /dev/stdout for the file that it's redirected to.
+fn kind_at(path: Path) -> system.FileKind? {
+  io.stat_no_follow(file_details.resolve_link(path))?.kind
+}
+
 // An old image, and where to keep it.
 data Backup { path: Path, bytes: List<u8> }
 
@@ -157,9 +175,15 @@ data Backup { path: Path, bytes: List<u8> }
 fn plan_backup(options: Build, new_image: [u8]) -> Backup? {
   file = try options.backup
   out = options.out.path()
-  if io.stat(out)?.kind is not some(:file) { return none }
+  if kind_at(out) is not some(:file) { return none }
   old_image = io.read(out)
   if old_image == new_image { return none }
+
+  // A save to a device would succeed, and keep nothing.
+  if kind_at(file.path()) is some(kind) and kind is not (:file | :folder) {
+    fail io.error(file.path(), :not_file)
+  }
+
   Backup { path: file.path(), bytes: old_image }
 }
 
