@@ -188,8 +188,15 @@ fn plan_backup(options: Build, new_image: [u8]) -> Backup? {
 }
 
 fn save_image(out: Path, image: [u8], backup: Backup?) {
-  if backup is some(kept) { io.save(kept.path, kept.bytes) }
-  io.save(out, image)
+  kept = backup else return io.save(out, image)
+
+  // The new image is on the disk before the backup is touched, so that an image that can't be
+  // written doesn't cost the earlier backup. It replaces the old one only once that has been kept.
+  file_changes.save_by_writer(out, (edit draft) => {
+    draft.add(image)
+    draft.sync()
+    io.save(kept.path, kept.bytes)
+  })
 }
 
 // If the image goes to standard output, the summary has to stay out of it.

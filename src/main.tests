@@ -369,7 +369,7 @@ test "whatever has either name, invent refuses and leaves everything as it was" 
   })
 }
 
-// It's more than a run of invent makes.
+// It's more than a run of invent or build makes.
 const file_operation_limit = 100
 
 test "invent keeps every file that it finds, even what a killed invent left" with scenarios {
@@ -432,17 +432,20 @@ test "an invent that fills the disk leaves nothing in the way of the next" with 
 
 type OddDisk = ignores_modes | maps_user | has_no_links | has_only_plain_renames
 
+fn make_disk_odd(odd: OddDisk) {
+  main_host().edit_disk(disk => match odd {
+    :ignores_modes => disk.fixed_mode = 0o777
+    :maps_user => disk.mapped_user = 65534
+    :has_no_links => disk.supports_links = false
+    :has_only_plain_renames => disk.supports_new_renames = false
+  })
+}
+
 test "invent writes the same files on a memory card or a shared disk" with scenarios {
   odd = each(OddDisk.all)
   scenarios.run(main, autostart: false, () => {
     expect run_command("invent --stations 5 --out plain") == CommandResult {}
-    main_host().edit_disk(disk => match odd {
-      :ignores_modes => disk.fixed_mode = 0o777
-      :maps_user => disk.mapped_user = 65534
-      :has_no_links => disk.supports_links = false
-      :has_only_plain_renames => disk.supports_new_renames = false
-    })
-
+    make_disk_odd(odd)
     expect run_command("invent --stations 5 --out rail") == CommandResult {}
     expect railway_in("rail") == railway_in("plain")
   })
@@ -764,4 +767,69 @@ test "an image stays if it can't be read, or its backup can't be written" with s
 
 fn set_mode(path: Path, mode: Int) {
   main_host().run_function(() => file_details.chmod(path, mode) catch e { panic("{e}") })
+}
+
+test "an image that's read-only doesn't cost the earlier backup" with scenarios {
+  with_spring_image(() => {
+    set_mode("gate.img", 0o444)
+    expect_failure("{autumn_build} {keeping}", file_error("gate.img", "access is denied"))
+  })
+}
+
+test "nor does a disk that has room for only one of the two" with scenarios {
+  // Each image takes 257 bytes.
+  (room, name) = each((256, "gate.img"), (257, "previous.img"), (2 * 257 - 1, "previous.img"))
+  with_spring_image(() => {
+    main_host().edit_disk(disk => { disk.free_bytes = room })
+    expect_failure("{autumn_build} {keeping}", file_error(name, "the disk is full"))
+  })
+}
+
+test "whatever fails, running the build again ends with the same backup" with scenarios {
+  set_time_limit(120s)
+  with_spring_image(() => {
+    check_all_or_nothing("{autumn_build} {keeping}", reads: ["fare gate.img Aoi Yama"])
+  })
+}
+
+test "a killed build never loses the old image, or leaves part of a backup" with scenarios {
+  operation = each(1..=file_operation_limit)
+  with_spring_image(() => {
+    spring = read_file_bytes("gate.img")
+    running = scenarios.start_command("{autumn_build} {keeping}")
+    (_, killed) = sim.pause_at_file_operation(
+      operation,
+      1m,
+      () => running.wait_for_exit(1m),
+      _ => running.signal(:kill),
+    )
+
+    if operation == file_operation_limit { expect killed is none }
+    expect read_file_bytes("previous.img") == spring
+      or (read_file_bytes("gate.img") == spring and read_file("previous.img") == earlier_backup)
+  })
+}
+
+test "a script that runs twice at once still keeps the previous fares" with scenarios {
+  with_spring_image(() => check_concurrent("{autumn_build} {keeping}", "{autumn_build} {keeping}"))
+}
+
+test "a backup can be read while a build replaces it" with scenarios {
+  with_spring_image(
+    () => check_concurrent("{autumn_build} {keeping}", "fare previous.img Aoi Yama")
+  )
+}
+
+test "a backup is kept on a memory card or a shared disk" with scenarios {
+  (odd, has_locks) = (each(OddDisk.all), each(true, false))
+  with_seasons(() => {
+    make_disk_odd(odd)
+    main_host().edit_disk(disk => { disk.has_flock = has_locks })
+    for season in ["spring", "autumn", "spring"] {
+      old_image = read_file_bytes("gate.img")
+      expect run_command("build map.csv {season}.csv --out gate.img {keeping}") == CommandResult {}
+      expect run_command("verify gate.img {season}.csv").exit_code == 0
+      expect read_file_bytes("previous.img") == old_image
+    }
+  })
 }
