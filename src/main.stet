@@ -110,6 +110,26 @@ fn build(map_file: cli.File, fares_file: cli.File, options: Build) {
       }
   }
 
+  // A backup is the old image as it was read, and goes to the file that was asked for. It's never
+  // the new image, so a build that's repeated leaves it alone.
+  claim before save_image(path, saved, backup) {
+    if backup is some(kept) {
+      options.backup is some(file)
+        and kept.path == file.path()
+        and is_one_file(kept.path, path) returned false
+        and was_read_from(path, kept.bytes)
+        and kept.bytes != saved
+    }
+  }
+
+  // If one was asked for, it's left out only if there's no old image, or that's the new one.
+  claim before save_image(path, saved, backup) {
+    if options.backup is not none and backup is none {
+      was_read_from(path, saved)
+        or any kind_at(asked) returned kind { asked == path and kind is not some(:file) }
+    }
+  }
+
   claim if options.quiet { print_summary never called }
 
   // It fails only before the image has been replaced, or in saving it.
@@ -151,6 +171,10 @@ spec fn is_no_input(path: Path, map: cli.File, table: cli.File, regions_file: cl
     and if regions_file is some(file) { io.is_same_file(path, file.path()) returned false }
 }
 
+spec fn was_read_from(path: Path, bytes: [u8]) -> Bool {
+  any io.read(from, _) returned contents { from == path and contents == bytes }
+}
+
 // Unlike `io.is_same_file`, it's also true of two ways to name a file that doesn't exist yet.
 fn is_one_file(first: Path, second: Path) -> Bool {
   {
@@ -188,11 +212,42 @@ fn plan_backup(options: Build, new_image: [u8]) -> Backup? {
 }
 
 fn save_image(out: Path, image: [u8], backup: Backup?) {
+  claim never uses files except [
+    io.save,
+    file_changes.save_by_writer,
+    file_changes.Writer.add,
+    file_changes.Writer.sync,
+  ]
+
+  // Each file gets its own bytes, by an atomic and durable save.
+  claim before io.save(path, saved, durable) {
+    durable and match backup {
+      some(kept) => path == kept.path and saved == kept.bytes
+      none => path == out and saved == image
+    }
+  }
+
+  claim before file_changes.save_by_writer(path, durable, _) {
+    backup is not none and path == out and durable
+  }
+
+  claim before file_changes.Writer.add(_, added) { added == image }
+  claim io.save.calls.size <= 1 and file_changes.save_by_writer.calls.size <= 1
+  claim file_changes.Writer.add.calls.size <= 1
+
+  // It succeeds just when the image has been saved, and then so has any backup.
+  claim if backup is none { succeeds == (io.save returned _) }
+  claim if backup is not none { succeeds == (file_changes.save_by_writer returned _) }
+  claim if succeeds { io.save returned _ }
+
   kept = backup else return io.save(out, image)
 
   // The new image is on the disk before the backup is touched, so that an image that can't be
   // written doesn't cost the earlier backup. It replaces the old one only once that has been kept.
   file_changes.save_by_writer(out, (edit draft) => {
+    claim if succeeds { file_changes.Writer.add returned _ and io.save returned _ }
+    claim before io.save(_, _, _) { file_changes.Writer.sync returned _ }
+
     draft.add(image)
     draft.sync()
     io.save(kept.path, kept.bytes)
