@@ -36,7 +36,8 @@
   inside its very last fare can't be told from a whole one.
 - No command has to notice another program changing its files while it runs, except that `fare` has
   to keep its answer to the bytes that it checked, and `invent` never replaces a file that has
-  appeared meanwhile. If a table may have changed during a build, `verify` is the check.
+  appeared meanwhile. If a table may have changed during a build, `verify` is the check. That goes
+  for another build too, so a backup is the image as its own build read it.
 - A build has no limit on memory. It grows with the square of the number of junctions, with the
   longest route and with the number of special fares, and README.md says by how much.
 - The table needs a fare for every trip, including from a station to itself. Its rows may come in

@@ -77,6 +77,25 @@ without regions has the first two cells empty.
     West,East,4.0,190
     West,West,0.0,140
 
+## Going back to the previous fares
+With `--backup FILE`, a build keeps the image that it replaces, byte for byte, even if it's damaged.
+
+    ./faregate build map.csv autumn.csv --out gate.img --backup previous.img
+
+The other commands read a backup like any image. So if the new fares are wrong, try the old ones,
+and then put them back. The `mv` is there so that no gate can read half of a copy.
+
+    ./faregate fare previous.img Aoi Yama
+    cp previous.img gate.img.new && mv gate.img.new gate.img
+
+Only one backup is kept, and the next different image replaces it. It's left alone if there's no old
+image, if `--out` is a device or a pipe, if an input has a mistake, or if the new image is the same
+as the old, so running a script twice doesn't lose it.
+
+The build exits with 1 if FILE is the image itself or would overwrite an input. It exits with 2 if
+the old image can't be read or FILE can't be written, as when its folder is missing or it's a device.
+The old image then stays where it is.
+
 ## Limits
 - An image holds up to 65,535 stations, 16 regions, 1,677,721.5 km of track and fares of ¥16,777,215.
 - Any fare that differs from its distance band is a special fare. So fares that have nothing to do
@@ -89,12 +108,17 @@ without regions has the first two cells empty.
   be told from a whole one: it builds, with ¥15 for ¥150, and verifies against itself.
 - Don't count on a command to notice another program changing its files while it runs. A table
   that's edited during a build can give an image with some old fares and some new, so if it may have
-  changed, run `verify`. If `--out` becomes a link to an input during a build, that's overwritten.
+  changed, run `verify`. If `--out` or `--backup` becomes a link to an input during a build, that's
+  overwritten. If two builds of different fares overlap, the backup may have the image from before
+  both.
+- A build that's killed or fails at the very end, between saving the backup and replacing the image,
+  leaves the old image in both files, and the earlier backup is gone.
 - An `invent` that's killed, even by Ctrl-C, leaves its unfinished files in a folder named `tmp-…~`
   inside `--out`. No later run removes that, so remove it yourself. One that's killed or fails at
   the very end can leave map.csv without fares.csv.
 - A build has no limit on memory. It takes 18 MB for an invented railway of 9,000 stations, and
-  110 MB for one of 30,000, or 55 MB and 170 MB with 16 regions. It grows with three things:
+  110 MB for one of 30,000, or 55 MB and 170 MB with 16 regions. `--backup` adds the size of the old
+  image. Otherwise it grows with three things:
 
 | | Memory | For example |
 |-|-|-|
@@ -146,8 +170,9 @@ claims, and the longer proofs are in src/proofs/.
    notes each read just before it makes it, and none that it doesn't make, and the text has the
    number, byte and section of each one that was noted.
    - The layout of the rows and the words of each finding are only tested.
-6. **Inputs.** A build's only write is one atomic, durable save, to the path after `--out`, and only
-   once that was found to be none of its inputs. Once the save has succeeded, the build can't fail.
+6. **Inputs.** A build's only writes are one atomic, durable save to the path after `--out`, and at
+   most one to the path after `--backup`. Each is made only once its path was found to be none of the
+   inputs. Once the image's save has succeeded, the build can't fail.
    - A link that another program changes while the build runs isn't noticed.
    - A device, such as /dev/stdout, is written directly, and so may get part of an image.
 7. **Existing files.** `invent` writes only by making new folders and files, and by moving the files
@@ -165,6 +190,11 @@ claims, and the longer proofs are in src/proofs/.
     of the last band, among those that `bands` found for its pair, that starts at or below its
     distance.
     - Writing those bands as CSV, with their regions' names, is only tested.
+11. **Backups.** If a build with `--backup` succeeds, it has saved there just the bytes that it read
+    from `--out`, unless it found no regular file to read, or those bytes are the new image.
+    - Telling a regular file from a device, and whether two paths name one file, is only tested.
+12. **Repeats.** A build never writes a backup if the image that it read is the same as the new one.
+    - That the same inputs always give the same image is only tested.
 
 **Checked on every build:** the encoder isn't proved. So the new image is opened and compared with
 the table, and it's that comparison which is proved to pass just the exact images. It's also checked
@@ -183,3 +213,5 @@ wherever a row isn't packed again. If any of those failed, the build would panic
   don't mix their files.
 - That a killed build, a power cut or a failing disk leaves the old image or the new one. It can be
   the new one only if that happens at the very end of the save, even though the build fails.
+- That a killed build leaves a whole backup and never loses the old image, and that a read-only
+  image or a full disk leaves the earlier backup.
