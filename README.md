@@ -93,8 +93,8 @@ image, if `--out` is a device or a pipe, if an input has a mistake, or if the ne
 as the old, so running a script twice doesn't lose it.
 
 The build exits with 1 if FILE is the image itself or would overwrite an input. It exits with 2 if
-the old image can't be read or FILE can't be written, as when its folder is missing or it's a device.
-The old image then stays where it is.
+the old image can't be read or FILE can't be written, as when its folder is missing or it's a
+device. The old image then stays where it is.
 
 ## Limits
 - An image holds up to 65,535 stations, 16 regions, 1,677,721.5 km of track and fares of ¥16,777,215.
@@ -171,8 +171,8 @@ claims, and the longer proofs are in src/proofs/.
    number, byte and section of each one that was noted.
    - The layout of the rows and the words of each finding are only tested.
 6. **Inputs.** A build's only writes are one atomic, durable save to the path after `--out`, and at
-   most one to the path after `--backup`. Each is made only once its path was found to be none of the
-   inputs. Once the image's save has succeeded, the build can't fail.
+   most one to the path after `--backup`. Each is made only once its path was found to be none of
+   the inputs. Once the image's save has succeeded, the build can't fail.
    - A link that another program changes while the build runs isn't noticed.
    - A device, such as /dev/stdout, is written directly, and so may get part of an image.
 7. **Existing files.** `invent` writes only by making new folders and files, and by moving the files

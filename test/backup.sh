@@ -56,7 +56,8 @@ done
 
 # A build that can't print its summary has failed, so it has nothing to keep.
 code=0
-"$PROGRAM" build map.csv autumn.csv --out gate.img --backup previous.img > /dev/full 2> err || code=$?
+"$PROGRAM" build map.csv autumn.csv --out gate.img --backup previous.img > /dev/full 2> err ||
+  code=$?
 test "$code" = 2
 cmp spring.img gate.img
 
