@@ -147,67 +147,65 @@ claims, and the longer proofs are in src/proofs/.
 
 **Proved, and where each proof stops:**
 
+"The gate" here is this program's own lookup. It's proved to follow src/format.stet, which is
+FORMAT.md written out by hand for the prover. Unless a rule says otherwise, its proof doesn't cover
+another program, or another build, changing the files while a command runs.
+
 1. **Exact fares.** An image that `build` saves has the stations that were read, and the gate charges
    each fare that was read, for every trip and in each direction, with any regions or none. `verify`
-   reports a match only if it has read a row for every station, and the same is true of those. That
-   covers all the vector code on the way: packing the table, predicting its rows and comparing them
-   with the image.
-   - Both start from what the CSV reader hands over. Its fast path is proved to give a row's own
-     origin, and the same fares as a plain parser. The rest of it is only tested: splitting the file
-     into lines, the header, and any row that the fast path declines.
+   reports a match only if it has read a row for every station, and the gate charges all their fares.
+   - This is checked on every build. Writing the image isn't proved, so the build compares the new
+     image with the table, and panics and saves nothing if they differ. What's proved is that the
+     comparison passes just the exact images.
+   - Reading the table is only partly proved. A plain row, with no quotes, fares of up to seven
+     digits and a line ending, is proved to give its own origin and fares when the fast reader takes
+     it. Reading other rows and the header, and splitting the file into lines, is only tested.
 2. **Special fares.** Once a lookup finds a special fare, that's its answer, and it uses a band only
-   after finding none. The lookup gives just the fare that src/format.stet defines, which is
-   FORMAT.md written out for the prover.
+   after finding none.
 3. **Ten reads.** No lookup makes more, whatever the image holds. It always ends, and allocates no
    memory.
-4. **Damage.** An image opens only if its checksum is right. `fare`, which skims an image and doesn't
-   load it, prints a fare only if the whole image would open, and then it's the gate's fare between
-   the stations with those names. Even if the file changes meanwhile, the fare comes from the bytes
-   whose checksum was checked. No image can make `fare`, `explain`, `verify` or `bands` panic, even
-   with a right checksum.
+4. **Damage.** An image opens only if its checksum is right. `fare` prints a fare only if the whole
+   image would open, and then it's the gate's fare between the stations with those names. Even if
+   the file changes meanwhile, the fare comes from the bytes whose checksum was checked. No image can
+   make `fare`, `explain`, `verify` or `bands` panic, even with a right checksum.
    - Running out of memory isn't covered, and a checksum doesn't stop a forger.
-5. **Explanations.** `explain` prints the gate's fare for the stations that were named. The lookup
-   notes each read just before it makes it, and none that it doesn't make, and the text has the
-   number, byte and section of each one that was noted.
-   - The layout of the rows and the words of each finding are only tested.
+5. **Explanations.** `explain` finds the gate's fare for the stations that were named. It records
+   just the reads that the lookup makes, and prints a row for each.
+   - Putting those into words and figures is only tested. That includes the fare in the first line,
+     each row's byte and finding, and the band that a special fare is said to override.
 6. **Inputs.** A build's only writes are one atomic, durable save to the path after `--out`, and at
    most one to the path after `--backup`. Each is made only once its path was found to be none of
    the inputs. Once the image's save has succeeded, the build can't fail.
-   - A link that another program changes while the build runs isn't noticed.
    - A device, such as /dev/stdout, is written directly, and so may get part of an image.
-7. **Existing files.** `invent` writes only by making new folders and files, and by moving the files
-   that it made to names that it found free, with a rename that replaces nothing. It removes only
-   its own temporary folder.
-   - On a disk that has neither such a rename nor hard links, a file that another program makes at
-     that very instant could be replaced.
+7. **Existing files.** `invent` never replaces a file, even one that appears while it runs. It only
+   makes new files and folders, and removes only its own temporary folder.
+   - On a disk that has neither hard links nor a rename that refuses to replace, a file that another
+     program makes at that very instant could be replaced.
 8. **Refusals.** `invent` refuses just when it finds a name taken, and then it has written nothing.
    - Which names it looks for, and that a folder or a link counts as taking one, is only tested.
 9. **Pairs.** The gate charges a band's fare only if the image marks that band as belonging to the
    pair of regions in the two stations' labels.
    - That the labels have the regions that the file gave, and that each pair's bands come from its
      own fares alone, is only tested.
-10. **Listed bands.** If `bands` accepts an image, any fare of the gate's that isn't special is that
-    of the last band, among those that `bands` found for its pair, that starts at or below its
-    distance.
+10. **Listed bands.** `bands` finds the bands that the gate uses, or else refuses the image. A fare
+    that isn't special is that of its pair's last band that starts at or below the trip's distance.
     - Writing those bands as CSV, with their regions' names, is only tested.
 11. **Backups.** If a build with `--backup` succeeds, it has saved there just the bytes that it read
     from `--out`, unless it found no regular file to read, or those bytes are the new image.
-    - Telling a regular file from a device, and whether two paths name one file, is only tested.
+    - Telling a regular file from a device, and whether the backup and the image are one file, is
+      only tested.
 12. **Repeats.** A build never writes a backup if the image that it read is the same as the new one.
     - That the same inputs always give the same image is only tested.
 
-**Checked on every build:** the encoder isn't proved. So the new image is opened and compared with
-the table, and it's that comparison which is proved to pass just the exact images. It's also checked
-that distances are the same both ways, and that the final bands charge what the first guess did
-wherever a row isn't packed again. If any of those failed, the build would panic and save nothing.
-
 **Only tested:**
-- That valid input is accepted, so that those checks do pass: on generated railways, at the largest
-  fare and distance, on 5,000 stations, and on 9,000 in 16 regions.
+- That valid input is accepted, and passes a build's checks of its own work without a panic: on
+  generated railways, at the largest fare and distance, on 5,000 stations, and on 9,000 in 16
+  regions.
 - That `bands` accepts every image that's built.
 - Reading the map, the regions and the command line, and the words of each refusal.
-- That labels give the shortest distances, and that the bands are the best. A slip there would make
-  the image larger, and couldn't change a fare.
+- That the image's distances are the map's shortest, and that its bands are the best. A slip there
+  couldn't change a fare. But it would make the image larger, and could put wrong kilometers in what
+  `explain` and `bands` print.
 - That the fast paths are taken on usual input.
 - That `invent` leaves neither file if the disk fills as it writes them, and that two runs at once
   don't mix their files.
