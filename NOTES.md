@@ -25,6 +25,8 @@
 11. Once a build with `--backup FILE` has succeeded in replacing an image with a different one, FILE
     holds exactly the bytes that the image held before.
 12. Repeating a build that succeeded never changes its backup.
+13. After going back as README.md shows, the file that the build replaced holds exactly its previous
+    bytes. It keeps its permissions, a link to it stays a link, and no gate can read half a copy.
 
 ## Other rules
 - A special fare is any fare that differs from its own pair's distance band.

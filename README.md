@@ -83,10 +83,16 @@ With `--backup FILE`, a build keeps the image that it replaces, byte for byte, e
     ./faregate build map.csv autumn.csv --out gate.img --backup previous.img
 
 The other commands read a backup like any image. So if the new fares are wrong, try the old ones,
-and then put them back. The `mv` is there so that no gate can read half of a copy.
+and then put them back:
 
     ./faregate fare previous.img Aoi Yama
-    cp previous.img gate.img.new && mv gate.img.new gate.img
+    image=$(realpath gate.img) && draft=$(mktemp "$image.XXXXXX") &&
+      cp -p "$image" "$draft" && cat previous.img > "$draft" && sync "$draft" &&
+      mv "$draft" "$image"
+
+`realpath` finds the file that the build replaced, so a link to it stays a link. `cp -p` gives the
+draft that file's permissions, and `mv` puts it in place whole, so that no gate can read half of a
+copy. If a step fails, the image stays as it is, and you can remove the draft beside it.
 
 Only one backup is kept, and the next different image replaces it. It's left alone if there's no old
 image, if `--out` is a device or a pipe, if an input has a mistake, or if the new image is the same
@@ -213,3 +219,5 @@ another program, or another build, changing the files while a command runs.
   the new one only if that happens at the very end of the save, even though the build fails.
 - That a killed build leaves a whole backup and never loses the old image, and that a read-only
   image or a full disk leaves the earlier backup.
+- That the way back above restores the file that the build replaced, with its permissions and any
+  links to it (rule 13).
