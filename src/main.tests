@@ -833,3 +833,33 @@ test "a backup is kept on a memory card or a shared disk" with scenarios {
     }
   })
 }
+
+// Runs a test's commands on a machine that has a railway with a branch, and no image yet.
+fn with_branch(scene: fn()) {
+  scenarios.run(main, autostart: false, () => {
+    write_file("map.csv", "{own_map}Kita,Umi,3\n")
+    write_file("spring.csv", "from{branch_fares}")
+    write_file("autumn.csv", "from{branch_fares.replace("190", "200")}")
+    scene()
+  })
+}
+
+// A table without its first cell.
+const branch_fares = """
+  ,Aoi,Kita,Yama,Umi
+  Aoi,140,190,390,340
+  Kita,190,140,340,190
+  Yama,390,340,140,390
+  Umi,340,190,390,140
+
+  """
+
+test "sorting the map doesn't lose the previous fares" with scenarios {
+  with_branch(() => {
+    write_file("sorted.csv", "from,to,km\nKita,Umi,3\nKita,Yama,4\nAoi,Kita,2.5\n")
+    expect run_command("build map.csv spring.csv --out gate.img --quiet") == CommandResult {}
+    expect run_command("{autumn_build} {keeping}") == CommandResult {}
+    expect run_command("build sorted.csv autumn.csv --out gate.img {keeping}") == CommandResult {}
+    expect run_command("fare previous.img Aoi Kita") == CommandResult { stdout: "190\n" }
+  })
+}
