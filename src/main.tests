@@ -1,11 +1,14 @@
 // These tests run the real main on a simulated machine.
 import crc
 import file_details
+import random
 import server/scenarios {
   CommandResult, check_all_or_nothing, check_concurrent, main_host, read_file, read_file_bytes,
   run_command, write_file,
 }
 import sim
+import ./samples { FewRegions, Link, Special, station_count }
+import ./units
 
 const map_csv = "from,to,km\nA,B,2.5\nB,C,2.5\n"
 const fares_csv = "\u{feff},A,B,C\r\nA,140,190,400\r\nB,190,140,190\r\nC,240,190,140\r\n"
@@ -861,5 +864,53 @@ test "sorting the map doesn't lose the previous fares" with scenarios {
     expect run_command("{autumn_build} {keeping}") == CommandResult {}
     expect run_command("build sorted.csv autumn.csv --out gate.img {keeping}") == CommandResult {}
     expect run_command("fare previous.img Aoi Kita") == CommandResult { stdout: "190\n" }
+  })
+}
+
+fn map_text(all: [tracks.Track]) -> Text {
+  rows = all.map(track => "S{track.from},S{track.to},{units.km_text(track.length)}\n")
+  "from,to,km\n{rows.join("")}"
+}
+
+fn table_text(table: samples.FareTable) -> Text {
+  var text = ",{table.names.join(",")}\n"
+  for from, row in table.rows {
+    text.add("{table.names[from]},{row.map(fare => "{fare}").join(",")}\n")
+  }
+
+  text
+}
+
+test "the same tracks give the same image, however the map lists them" (
+  links: List<Link>,
+  specials: List<Special>,
+  choices: [FewRegions; station_count],
+  seed: Int,
+) with scenarios {
+  set_time_limit(120s)
+  var all = samples.tracks_of(links), rng = random.new(seed)
+  for from in 0..station_count {
+    if not all.any(track => track.from == from or track.to == from) {
+      to = (from + 1 + rng.below(station_count - 1)) % station_count
+      all.push(tracks.Track { from, to, length: u32(rng.below(50)) })
+    }
+  }
+
+  var relisted = all.map(track => {
+    if rng.chance(0.5) { tracks.Track { ..track, from: track.to, to: track.from } } else { track }
+  })
+
+  rng.shuffle(edit relisted)
+  regions_rows = List.filled_by(station_count, station => "S{station},R{choices[station]}\n")
+  scenarios.run(main, autostart: false, () => {
+    write_file("map.csv", map_text(all))
+    write_file("relisted.csv", map_text(relisted))
+    write_file("fares.csv", table_text(samples.table_of(all, specials)))
+    write_file("regions.csv", "station,region\n{regions_rows.join("")}")
+    for options in ["--quiet", "--quiet --regions regions.csv"] {
+      expect run_command("build map.csv fares.csv --out a.img {options}") == CommandResult {}
+      expect run_command("build relisted.csv fares.csv --out b.img {options}") == CommandResult {}
+      expect read_file_bytes("a.img") == read_file_bytes("b.img")
+    }
   })
 }
