@@ -32,7 +32,8 @@ again, remove them or choose another folder.
 
 ## Your own railway
 The inputs are CSV in UTF-8. The map has a row for each track between neighboring stations, with
-its length to a tenth of a kilometer:
+its length to a tenth of a kilometer. Neither the order of the rows, nor which end of a track comes
+first, changes a byte of the image.
 
     from,to,km
     Aoi,Kita,2.5
@@ -201,7 +202,8 @@ another program, or another build, changing the files while a command runs.
     - Telling a regular file from a device, and whether the backup and the image are one file, is
       only tested.
 12. **Repeats.** A build never writes a backup if the image that it read is the same as the new one.
-    - That the same inputs always give the same image is only tested.
+    - That the same inputs always give the same image, however the map lists its tracks (rule 14), is
+      only tested.
 
 **Only tested:**
 - That valid input is accepted, and passes a build's checks of its own work without a panic: on

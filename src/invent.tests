@@ -13,7 +13,12 @@ test "an invented railway has the size asked for, and can be built" (count: Smal
   railway = Invention.new(count, seed)
   table = table_of(railway)
   expect table.names.size == count
-  expect tracks.parse(railway.map_csv(), table.names) == railway.tracks
+  written = railway.tracks.map(track => {
+    Track { ..track, from: min(track.from, track.to), to: max(track.from, track.to) }
+  })
+
+  expect tracks.parse(railway.map_csv(), table.names)
+    == written.sorted_by(track => (track.from, track.to))
   expect image.open(samples.image_of(table, railway.tracks)).names.size == count
 }
 

@@ -13,6 +13,9 @@ pub data Track { from: Size, to: Size, length: Distance }
 // Reads the tracks between the named stations, each of which has to be on one. Their total length
 // is at most `max_distance`, so no shortest route is longer than that. Of several tracks between
 // the same two stations, only the shortest is kept.
+//
+// Each runs from its lower station, and they're sorted. Their order decides how an image numbers
+// its lines and junctions, so nothing of how the file lists them may be left in it.
 pub fn parse(text: [u8], names: [Text]) -> List<Track> {
   numbers = Map.of_pairs(List.filled_by(names.size, number => (names[number], number)))
   var tracks = List<Track>(), total_length = 0
@@ -27,15 +30,15 @@ pub fn parse(text: [u8], names: [Text]) -> List<Track> {
     fail InputError { line: none, message: "no track reaches {names[station]}" }
   }
 
-  shortest_of_each_pair(tracks)
+  shortest_of_each_pair(tracks).sorted_by(track => (track.from, track.to))
 }
 
 // No shortest route takes the others, and they would make junctions of a double line's stations.
 fn shortest_of_each_pair(tracks: [Track]) -> List<Track> {
   var shortest = Map<(Size, Size), Track>()
   for track in tracks {
-    ends = (min(track.from, track.to), max(track.from, track.to))
-    edit kept = shortest.get_or_insert(ends, track)
+    (from, to) = (min(track.from, track.to), max(track.from, track.to))
+    edit kept = shortest.get_or_insert((from, to), Track { ..track, from, to })
     kept.length = min(kept.length, track.length)
   }
 

@@ -7,15 +7,15 @@ fn refusal(text: Str) -> Text {
 
 test "tracks are read in tenths of a kilometer" {
   expect parse("from,to,km\r\nB,A,2.4\r\n\r\nB,\"C, Old\",7\nA,\"C, Old\",0", names) == [
-    Track { from: 1, to: 0, length: 24 },
-    Track { from: 1, to: 2, length: 70 },
+    Track { from: 0, to: 1, length: 24 },
     Track { from: 0, to: 2, length: 0 },
+    Track { from: 1, to: 2, length: 70 },
   ]
 }
 
 test "the shortest of several tracks between two stations is kept" {
   expect parse("from,to,km\nB,A,2.4\nB,\"C, Old\",7\nA,B,0\nB,A,1", names)
-    == [Track { from: 1, to: 0, length: 0 }, Track { from: 1, to: 2, length: 70 }]
+    == [Track { from: 0, to: 1, length: 0 }, Track { from: 1, to: 2, length: 70 }]
 }
 
 test "the map and the fare table have to name the same stations" {
