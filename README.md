@@ -148,6 +148,9 @@ It uses one core on purpose. A Stet program that has any parallel loop takes 0.2
 and on this load that costs more than four cores save. Tables take longer if their fares are quoted
 or have eight digits, if routes may pass 6,500 km, or if most fares don't follow distance.
 
+A map on which all 9,000 stations are junctions, such as a distance chart, takes 2 to 3 s, in any
+order of its rows and the table's columns. A random tangle with 40 tracks at each takes about 10 s.
+
 ## What's proved, checked and tested
 The numbers are those of the rules in [NOTES.md](NOTES.md). `stet prove --list-claims` lists the
 claims, and the longer proofs are in src/proofs/.

@@ -5,7 +5,9 @@
 // sweep up and one down find them all, and each step works on a whole row of the table.
 //
 // In a tangled network the shortcuts would multiply. So the busiest junctions stay in, as a core,
-// and between the two sweeps those pass their rows to each other until none gets shorter.
+// and between the two sweeps each of those is searched from. A search follows each link at most
+// once, however the junctions are numbered.
+import random
 import cpu/simd512
 import ./tracks { Track }
 import ./units { no_route }
@@ -25,42 +27,96 @@ pub fn distances(count: Size, links: [Track], most_neighbors: Size = 32) -> List
   }
 
   for node in removed {
-    for (neighbor, length) in node.neighbors {
-      _ = relax(edit table, neighbor, node.junction, length)
-    }
+    for (neighbor, length) in node.neighbors { relax(edit table, neighbor, node.junction, length) }
   }
 
-  settle(core, edit table)
+  settle(core, removed, edit table)
   for node in reverse removed {
-    for (neighbor, length) in node.neighbors {
-      _ = relax(edit table, node.junction, neighbor, length)
-    }
+    for (neighbor, length) in node.neighbors { relax(edit table, node.junction, neighbor, length) }
   }
 
   table
 }
 
-// The Bellman-Ford algorithm, going through the core forward and backward in turn.
-fn settle(core: [Node], edit table: [List<u32>]) {
-  var has_news = List.filled(table.size, true), order = List.filled_by(core.size, at => at)
-  while core.any(node => has_news[node.junction]) {
-    for at in order {
-      node = core[at]
-      if not replace(edit has_news[node.junction], false) { continue }
+// Finishes the core's rows, with one search from each of its junctions.
+fn settle(core: [Node], removed: [Node], edit table: [List<u32>]) {
+  // Searches end sooner if the finished junctions are busy ones, and are scattered. Their order
+  // changes no distance.
+  var order = copy core, rng = random.new(0)
+  rng.shuffle(edit order)
+  order.sort_by(node => -node.neighbors.size)
+
+  var network = Core {
+    junctions: core.map(node => node.junction),
+    neighbors: List.filled(table.size, []),
+    is_finished: List.filled(table.size, false),
+  }
+
+  for node in core {
+    network.neighbors[node.junction] = node.neighbors.sorted_by(link => link.1)
+  }
+
+  for origin in order.map(node => node.junction) {
+    var row = replace(edit table[origin], [])
+    network.search(origin, table, edit row)
+
+    // From the core, a route only goes down.
+    for node in reverse removed {
       for (neighbor, length) in node.neighbors {
-        if relax(edit table, neighbor, node.junction, length) { has_news[neighbor] = true }
+        row[node.junction] = min(row[node.junction], row[neighbor] + length)
       }
     }
 
-    order.reverse()
+    table[origin] = row
+    network.is_finished[origin] = true
   }
 }
 
-// Tries the routes from a junction that go by way of another, and returns true if any is shorter.
-fn relax(edit table: [List<u32>], junction: Size, via: Size, length: u32) -> Bool {
-  var is_shorter = false
-  table.edit_two(junction, via, (row, other) => is_shorter = shorten(edit row, other, length))
-  is_shorter
+data Core {
+  junctions: List<Size>,
+  neighbors: List<List<(Size, u32)>>,  // Indexed by junction, with the nearest first.
+  is_finished: List<Bool>,             // Whether a junction's row has all of its distances.
+}
+
+// Finds the distances from one of the core's junctions to the others, by Dijkstra's algorithm.
+fn Core.search(self, origin: Size, table: [List<u32>], edit row: [u32]) {
+  var queue = Heap<(u32, Size)>(), rows_left = @neighbors[origin].size
+  var furthest = no_route, links_tried = 0
+  queue.push((0, origin), is_nearer)
+  while queue.pop(is_nearer) is some((distance, junction)) {
+    if distance > row[junction] { continue }
+
+    // A finished row has every route by way of its junction, so the search needn't go on from
+    // there. But it takes much longer to read than the junction's links, so only a few are used.
+    if @is_finished[junction] and rows_left > 0 {
+      shorten(edit row, table[junction], distance)
+      rows_left -= 1
+      continue
+    }
+
+    for (neighbor, length) in @neighbors[junction] {
+      onward = distance + length
+      if onward >= furthest { break }
+      links_tried += 1
+      if onward < row[neighbor] {
+        row[neighbor] = onward
+        queue.push((onward, neighbor), is_nearer)
+      }
+    }
+
+    // In a dense core, most links lead further than any junction is already known to be.
+    if links_tried >= 4 * @junctions.size {
+      furthest = @junctions.map(other => row[other]).max() else panic("the origin is one")
+      links_tried = 0
+    }
+  }
+}
+
+fn is_nearer(first: (u32, Size), second: (u32, Size)) -> Bool { first.0 < second.0 }
+
+// Tries the routes from a junction that go by way of another.
+fn relax(edit table: [List<u32>], junction: Size, via: Size, length: u32) {
+  table.edit_two(junction, via, (row, other) => shorten(edit row, other, length))
 }
 
 // Returns the junctions that were taken out, in order, and the core.
@@ -118,16 +174,9 @@ simd fn position_of_least(numbers: [u32]) -> Size {
 }
 
 // Nothing is longer than `no_route`, so the sums fit.
-simd fn shorten(edit row: [u32], via: [u32], length: u32) -> Bool {
+simd fn shorten(edit row: [u32], via: [u32], length: u32) {
   require via.size == row.size
 
   simd512.enable()
-  var changes = u32(0)
-  for at in 0..row.size {
-    shorter = min(row[at], via[at] +% length)
-    changes |= shorter ^ row[at]
-    row[at] = shorter
-  }
-
-  changes != 0
+  for at in 0..row.size { row[at] = min(row[at], via[at] +% length) }
 }

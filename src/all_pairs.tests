@@ -7,7 +7,7 @@ test "distances are those of the Floyd-Warshall algorithm" (seed: Int) {
   longest = each(1, 3, 100_000)
 
   // A link may join a junction to itself, as a loop line does.
-  links = List.filled_by(rng.below(4 * count), _ => {
+  links = List.filled_by(rng.below(each(4, 30) * count), _ => {
     Track { from: rng.below(count), to: rng.below(count), length: u32(rng.below(longest)) }
   })
 

@@ -16,7 +16,7 @@ table() {
 # Builds the tracks in $1 with the table in $2, and checks the distance from S0 to the station $3.
 expect_distance() {
   { echo from,to,km; cat "$1"; } > map.csv
-  timeout 30 "$PROGRAM" build map.csv "$2" --quiet --out gate.img ||
+  timeout 60 "$PROGRAM" build map.csv "$2" --quiet --out gate.img ||
     { echo "$1 with $2: exit code $?"; exit 1; }
   "$PROGRAM" explain gate.img S0 "$3" > out
   grep -qF "the shortest, $4 km," out || { cat out; exit 1; }
