@@ -914,3 +914,18 @@ test "the same tracks give the same image, however the map lists them" (
     }
   })
 }
+
+test "a table's first cell may have line breaks, which count as lines" with scenarios {
+  with_branch(() => {
+    table = branch_fares.replace("190", "200")
+    write_file("corner.csv", "\"to\nfrom\"{table}")
+    write_file("windows.csv", "\"to, \"\"yen\"\"\n\nfrom\"{table}".replace("\n", "\r\n"))
+    write_file("bad.csv", "\"to\nfrom\"{table.replace("Kita,200,140", "Kita,200,x")}")
+    expect run_command("build map.csv corner.csv --out corner.img --quiet") == CommandResult {}
+    expect run_command("verify corner.img windows.csv")
+      == CommandResult { stdout: "All 16 fares match.\n" }
+    expect run_command("build map.csv bad.csv --out corner.img") == refused(
+      "bad.csv:4: the fare from Kita to Kita isn't a whole number of yen from 0 to 16,777,215"
+    )
+  })
+}
