@@ -929,3 +929,46 @@ test "a table's first cell may have line breaks, which count as lines" with scen
     )
   })
 }
+
+table CornerPiece | text: Str {
+  word            | "to 東"
+  comma           | ","
+  quote           | "\""
+  line_feed       | "\n"
+  windows_break   | "\r\n"
+  carriage_return | "\r"
+  line_separator  | "\u{2028}"
+  byte_order_mark | "\u{feff}"
+  row             | "\nAoi,1,2,3,4\n"
+}
+
+test "whatever a quoted first cell holds, it only moves the later lines down" (
+  pieces: List<CornerPiece>,
+  has_mark: Bool,
+  has_blank_line: Bool,
+) with scenarios {
+  set_time_limit(120s)
+  start = "{if has_mark { "\u{feff}" } else { "" }}{if has_blank_line { "\n" } else { "" }}"
+  corner = "{start}{quoted(pieces.map(piece => piece.text).join(""))}"
+  (first_line, last_line) = (1 + start.count("\n"), 1 + corner.count("\n"))
+  with_branch(() => {
+    write_file("t.csv", "{corner}{branch_fares}")
+    expect run_command("build map.csv spring.csv --out plain.img --quiet") == CommandResult {}
+    expect run_command("build map.csv t.csv --out gate.img --quiet") == CommandResult {}
+    expect read_file_bytes("gate.img") == read_file_bytes("plain.img")
+    expect run_command("verify gate.img t.csv") == CommandResult { stdout: "All 16 fares match.\n" }
+
+    for (text, line, message) in [
+      ("{corner}{branch_fares}Umi,1,2,3,4", last_line + 5, "there are two rows for Umi"),
+      ("{corner},Aoi,Aoi\n", last_line, "there are two columns for Aoi"),
+      ("{corner}\n", last_line, "the header names no stations"),
+      ("{corner},\"A\noi\"\n\"A\noi\",140\n", last_line, "a quote isn't closed"),
+      ("{corner[..corner.size - 1]}{branch_fares}", first_line, "a quote isn't closed"),
+    ] {
+      write_file("t.csv", text)
+      for arguments in ["build map.csv t.csv --out gate.img", "verify gate.img t.csv"] {
+        expect run_command(arguments) == refused("t.csv:{line}: {message}")
+      }
+    }
+  })
+}
