@@ -46,6 +46,9 @@
   longest route and with the number of special fares, and README.md says by how much.
 - The table needs a fare for every trip, including from a station to itself. Its rows may come in
   any order, its first cell is ignored, and blank lines are skipped in every file.
+- The table's first cell may hold line breaks if it's quoted, and no other cell may. Messages count
+  the file's own lines, so a mistake among the header's names is on that cell's last line. If its
+  quote never closes, the message names the line where it opened.
 - The map and the table have to name the same stations, spelled exactly alike, with no trimming. A
   name can't be blank, have a control character or start with a byte-order mark.
 - A track runs both ways and can't join a station to itself. It may have no length, as a transfer

@@ -40,7 +40,8 @@ first, changes a byte of the image.
     Kita,Yama,4
 
 The fare table has a row for each origin and a column for each destination, in whole yen. A gate
-knows a station by the position of its column, from 0.
+knows a station by the position of its column, from 0. The first cell is ignored, and may have line
+breaks if it's quoted.
 
     from,Aoi,Kita,Yama
     Aoi,140,190,390

@@ -2,7 +2,7 @@
 //
 // The file is CSV. Its header names the destinations, after one cell that's ignored. Each later row
 // has an origin and then its fares, and the rows may come in any order. A station's number is the
-// position of its column, from 0.
+// position of its column, from 0. Only the ignored cell may have line breaks.
 import ./fare_cells
 import ./input { InputError }
 import ./units { Yen, max_stations, max_yen }
@@ -16,6 +16,7 @@ pub type Reader {
   pub readonly has_row: List<Bool> = [],
   pub readonly rows: ProofOnly<List<List<u32>>> = proof_only([]),  // Each as it was read.
   line_number: Size = 0,
+  open_quote: Size? = none,  // The line where the first cell began, while its quote is open.
   numbers: Map<Text, Size> = Map(),
   next_origin: Size = 0,  // Rows usually come in order, which saves looking up their names.
   longest_row: Size = 0,
@@ -33,6 +34,7 @@ pub type Table { pub readonly names: List<Text>, pub readonly rows: ProofOnly<Li
   claim 0 < @names.size <= max_stations and @rows.size == @names.size
   claim every row in @rows { row.size == @names.size }
 
+// A line that's all inside the first cell counts as blank.
 pub type Line = blank | header | row(origin: Size)
 
 spec fn Reader.has_yen(self) -> Bool {
@@ -66,7 +68,15 @@ pub fn Reader.add_line(edit self, line: [u8]) -> Line {
   @count_line()
   if line.is_empty() { return :blank }
   if @names.is_empty() {
-    @add_header(input.cells(line, @line_number))
+    // The first cell's earlier lines are ignored with it, so only its opening quote is put back.
+    header = concat([if @open_quote is none { "" } else { "\"" }, line])
+    if input.ends_inside_first_cell(header) {
+      @open_quote = @open_quote else @line_number
+      return :blank
+    }
+
+    @open_quote = none
+    @add_header(input.cells(header, @line_number))
     return :header
   }
 
@@ -115,6 +125,7 @@ pub fn Reader.finish(take self) -> Table {
     result.names == @names and result.rows == @rows and not @has_row.has(false)
   }
 
+  if @open_quote is some(line) { fail InputError { line, message: "a quote isn't closed" } }
   if @names.is_empty() {
     fail InputError { line: none, message: "the fare table is empty" }
   }

@@ -52,3 +52,10 @@ test "a long row is read alike, however its cells are written" {
   expect parse(",{names.join(",")}\n{rows.join("")}").rows
     == List.filled(60, List.filled(59, Yen(140)) + [last_fare])
 }
+
+test "each line of the first cell has to be UTF-8" {
+  expect parse(concat(["\"to\n", [u8(0xff)], "\nfrom\",A\nA,0"])) fails InputError {
+    line: some(2),
+    message: "the line isn't UTF-8",
+  }
+}

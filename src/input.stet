@@ -36,7 +36,14 @@ pub fn unknown_station(name: Str, line: Int) -> InputError {
   InputError { line, message: "the fare table has no station \"{name}\"" }
 }
 
-// Splits one line of CSV into its cells. No cell of ours can have a line break.
+// Returns true if a line of CSV opens a quote in its first cell, and doesn't close it.
+pub fn ends_inside_first_cell(line: [u8]) -> Bool {
+  text = line.utf8() else return false
+  quoted = text.trim_prefix(byte_order_mark).strip_prefix("\"") else return false
+  not quoted.replace("\"\"", "").has('"')
+}
+
+// Splits one line of CSV into its cells, and refuses one that goes on to the next line.
 pub fn cells(line: [u8], line_number: Int) -> List<Text> {
   text = line.utf8() else fail InputError { line: line_number, message: "the line isn't UTF-8" }
   rows = csv.rows(text, ',') catch e {
