@@ -972,3 +972,12 @@ test "whatever a quoted first cell holds, it only moves the later lines down" (
     }
   })
 }
+
+test "a first build refuses a backup that is its map" with scenarios {
+  with_branch(
+    () => expect_failure(
+      "build map.csv spring.csv --out first.img --backup ./map.csv",
+      refused("./map.csv: the backup would overwrite an input"),
+    )
+  )
+}
