@@ -110,6 +110,17 @@ fn build(map_file: cli.File, fares_file: cli.File, options: Build) {
       }
   }
 
+  // Even with nothing to keep, it saves nothing until it has compared the backup with each input.
+  claim before save_image(_, _, _) {
+    if options.backup is some(file) {
+      is_one_file(file.path(), map_file.path()) returned false
+        and is_one_file(file.path(), fares_file.path()) returned false
+        and if options.regions is some(given) {
+          is_one_file(file.path(), given.path()) returned false
+        }
+    }
+  }
+
   // A backup is the old image as it was read, and goes to the file that was asked for. It's never
   // the new image, so a build that's repeated leaves it alone.
   claim before save_image(path, saved, backup) {

@@ -742,15 +742,35 @@ test "a mistake in any input leaves an earlier backup" with scenarios {
   })
 }
 
-test "a backup never overwrites an input" with scenarios {
+type Situation = new_fares | repeat | first_build | bad_table | missing_input
+
+test "a backup that is an input is always refused, and no file changes" with scenarios {
+  situation = each(Situation.all)
+  input: Path = each("map.csv", "autumn.csv", "regions.csv")
+  building = "{autumn_build} --regions regions.csv"
   with_spring_image(() => {
-    for name in ["map.csv", "./autumn.csv", "regions.csv"] {
+    write_file("folder/notes.txt", "")
+    main_host()
+      .run_function(() => file_details.make_symlink(input, "link") catch e { panic("{e}") })
+    match situation {
+      :new_fares => {}
+      :repeat => expect run_command(building).exit_code == 0
+      :first_build => remove_file("gate.img")
+      :bad_table => write_file("autumn.csv", "from,Aoi\n")
+      :missing_input => remove_file(input)
+    }
+
+    for name in ["", "./", "folder/../"].map(way => "{way}{input.display()}") + ["link"] {
       expect_failure(
-        "{autumn_build} --regions regions.csv --backup {name}",
+        "{building} --backup {name}",
         refused("{name}: the backup would overwrite an input"),
       )
     }
   })
+}
+
+fn remove_file(path: Path) {
+  main_host().run_function(() => io.remove(path) catch e { panic("{e}") })
 }
 
 test "an image stays if it can't be read, or its backup can't be written" with scenarios {

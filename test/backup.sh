@@ -38,12 +38,28 @@ expect_build gate.img hard.img 1 'hard.img: the backup and the image are the sam
 rm hard.img
 test ! -e new.img
 
-# Nor can an input be the backup.
-ln -s autumn.csv link.csv
-ln map.csv hard.csv
-for link in link.csv hard.csv; do
-  expect_build gate.img "$link" 1 "$link: the backup would overwrite an input"
+# Nor can an input be the backup, whether or not there's an image to keep.
+for input in map.csv autumn.csv; do
+  ln -s "$input" "link-$input"
+  ln -s "../link-$input" "folder/link-$input"
+  ln "$input" "hard-$input"
+  for name in "$input" "$PWD/$input" "folder/../$input" "here/$input" "link-$input" \
+    "folder/link-$input" "hard-$input"; do
+    for image in gate.img autumn.img new.img /dev/null /dev/stdout missing/x map.csv/x; do
+      expect_build "$image" "$name" 1 "$name: the backup would overwrite an input" > out
+      test ! -s out
+    done
+  done
 done
+
+test ! -e new.img
+
+# An input may be a stream, which is the file that it's redirected from.
+code=0
+"$PROGRAM" build /dev/stdin autumn.csv --out new.img --backup map.csv < map.csv 2> err || code=$?
+test "$code $(cat err)" = '1 faregate: map.csv: the backup would overwrite an input'
+cat map.csv | "$PROGRAM" build /dev/stdin link-autumn.csv --quiet --out piped.img --backup kept.img
+cmp autumn.img piped.img
 
 # Nor can anything that wouldn't hold it.
 mkfifo pipe
