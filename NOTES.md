@@ -1,11 +1,7 @@
 # Notes
 
 ## Open questions about the spec
-- Should a build always refuse a `--backup` that is one of its inputs? The ticket replaces any FILE,
-  and rule 6 forbids that here. For now it's refused only when there's an image to keep, since the
-  ticket says that the build goes ahead otherwise.
-- Should `--out` take a named pipe? The backup ticket says that a build to a pipe goes ahead. One to
-  /dev/stdout does, but a named pipe or `>(cmd)` has always exited with 2, and does with `--backup`.
+None.
 
 ## Rules that must always hold
 1. The gate charges exactly the fare in the table, to the yen, for every trip and in each direction,
@@ -29,6 +25,7 @@
     bytes. It keeps its permissions, a link to it stays a link, and no gate can read half a copy.
 14. The same tracks, table and regions give the same image, whatever the order of the map's rows, and
     whichever end of a track is named first.
+15. A build whose backup is one of its inputs never succeeds, and changes no file.
 
 ## Other rules
 - A special fare is any fare that differs from its own pair's distance band.
@@ -76,9 +73,10 @@
 - A build prints its summary just before it saves, so only the exit code says that it succeeded.
   If `--out` is where standard output goes, the summary goes to standard error. With `--quiet` it
   goes nowhere, and errors still print.
-- A backup that is the image, by any spelling or link, is refused with 1 before any input is read,
-  even if that file doesn't exist yet. One that would overwrite an input is refused with 1 once the
-  new image is ready, and before the summary.
+- A backup that is the map, the table, the regions file or the image, by any spelling or link, is
+  refused with 1 before any input is read, even if there's nothing to keep or that file doesn't
+  exist. A backup that is an input is reported before anything that's wrong with `--out`.
+- A build to a named pipe, or to `>(cmd)`, exits with 2 and leaves the backup alone.
 - Any regular file at `--out` counts as an old image, even an empty one. /dev/stdout and /dev/fd/N
   count as devices, even if they're redirected to a file.
 - A backup that is a device or a pipe couldn't hold the old image, so it can't be written, and the

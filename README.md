@@ -100,9 +100,10 @@ Only one backup is kept, and the next different image replaces it. It's left alo
 image, if `--out` is a device or a pipe, if an input has a mistake, or if the new image is the same
 as the old, so running a script twice doesn't lose it.
 
-The build exits with 1 if FILE is the image itself or would overwrite an input. It exits with 2 if
-the old image can't be read or FILE can't be written, as when its folder is missing or it's a
-device. The old image then stays where it is.
+The build exits with 1 and writes nothing if FILE is the image itself or one of the inputs, even
+when there's nothing to keep. It exits with 2 if the old image can't be read or FILE can't be
+written, as when its folder is missing or it's a device. The old image then stays where it is. A
+named pipe at `--out` exits with 2 as well, so use /dev/stdout to send an image down a pipe.
 
 ## Limits
 - An image holds up to 65,535 stations, 16 regions, 1,677,721.5 km of track and fares of ¥16,777,215.
@@ -208,6 +209,10 @@ another program, or another build, changing the files while a command runs.
 12. **Repeats.** A build never writes a backup if the image that it read is the same as the new one.
     - That the same inputs always give the same image, however the map lists its tracks (rule 14), is
       only tested.
+
+Of rule 15, it's proved that a build saves nothing until it has compared its backup with each input,
+and found no match. That the comparison knows every spelling and link is only tested. It passes a
+path that it may not look at, though rule 6 then stops any write to it.
 
 **Only tested:**
 - That valid input is accepted, and passes a build's checks of its own work without a panic: on

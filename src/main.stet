@@ -146,6 +146,11 @@ fn build(map_file: cli.File, fares_file: cli.File, options: Build) {
   // It fails only before the image has been replaced, or in saving it.
   claim if succeeds { save_image returned _ } else { save_image never returned _ }
 
+  if options.backup is some(file)
+      and names_input(file.path(), map_file, fares_file, options.regions) {
+    fail backup_refusal(file.path())
+  }
+
   out = options.out.path()
   if is_input(out, map_file, fares_file, options.regions) {
     fail Refusal { message: "{options.out.text()}: the image would overwrite an input" }
@@ -158,8 +163,10 @@ fn build(map_file: cli.File, fares_file: cli.File, options: Build) {
   table = read_table(map_file, fares_file, options.regions)
   bytes = exact.build(table)
   backup = plan_backup(options, bytes)
+
+  // The first check passes a path that it can't look at, which won't do for one that's written.
   if backup is some(kept) and is_input(kept.path, map_file, fares_file, options.regions) {
-    fail Refusal { message: "{kept.path.display()}: the backup would overwrite an input" }
+    fail backup_refusal(kept.path)
   }
 
   if not options.quiet {
@@ -174,6 +181,17 @@ fn is_input(path: Path, map_file: cli.File, fares_file: cli.File, regions_file: 
   io.is_same_file(path, map_file.path())
     or io.is_same_file(path, fares_file.path())
     or (regions_file is some(file) and io.is_same_file(path, file.path()))
+}
+
+// Unlike `is_input`, it needs neither file to exist, nor the path to lead anywhere.
+fn names_input(path: Path, map: cli.File, table: cli.File, regions_file: cli.File?) -> Bool {
+  is_one_file(path, map.path())
+    or is_one_file(path, table.path())
+    or (regions_file is some(file) and is_one_file(path, file.path()))
+}
+
+fn backup_refusal(path: Path) -> Refusal {
+  Refusal { message: "{path.display()}: the backup would overwrite an input" }
 }
 
 spec fn is_no_input(path: Path, map: cli.File, table: cli.File, regions_file: cli.File?) -> Bool {

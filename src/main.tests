@@ -708,12 +708,12 @@ test "an old image is kept byte for byte, whichever kind it is and however damag
   })
 }
 
-test "with nothing to keep, a backup is left alone, whatever it names" with scenarios {
+test "with nothing to keep, a backup is left alone, even if it couldn't be written" with scenarios {
   with_spring_image(() => {
-    (out, backup) = (each("gate.img", "new.img"), each("previous.img", "missing/x", "map.csv"))
+    (out, backup) = (each("gate.img", "new.img"), each("previous.img", "missing/x", "autumn.csv"))
     expect run_command("build map.csv spring.csv --out {out} --backup {backup} --quiet")
       == CommandResult {}
-    expect read_file("previous.img") == earlier_backup and read_file("map.csv") == own_map
+    expect read_file("previous.img") == earlier_backup and read_file("autumn.csv") == autumn_fares
     expect not everything().any(entry => entry.0 == "missing")
   })
 }
