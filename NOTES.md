@@ -23,8 +23,8 @@ None.
 12. Repeating a build that succeeded never changes its backup.
 13. After going back as README.md shows, the file that the build replaced holds exactly its previous
     bytes. It keeps its permissions, a link to it stays a link, and no gate can read half a copy.
-14. The same tracks, table and regions give the same image, whatever the order of the map's rows, and
-    whichever end of a track is named first.
+14. The same tracks, table and regions give the same image, whatever the order of the map's rows,
+    and whichever end of a track is named first.
 15. A build whose backup is one of its inputs never succeeds, and changes no file.
 
 ## Other rules

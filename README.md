@@ -98,7 +98,8 @@ copy. If a step fails, the image stays as it is, and you can remove the draft be
 
 Only one backup is kept, and the next different image replaces it. It's left alone if there's no old
 image, if `--out` is a device or a pipe, if an input has a mistake, or if the new image is the same
-as the old, so running a script twice doesn't lose it.
+as the old, so running a script twice doesn't lose it. Nor does sorting the map. But the order of
+the table's columns, and the order in which the regions are first named, are part of the image.
 
 The build exits with 1 and writes nothing if FILE is the image itself or one of the inputs, even
 when there's nothing to keep. It exits with 2 if the old image can't be read or FILE can't be
@@ -207,8 +208,8 @@ another program, or another build, changing the files while a command runs.
     - Telling a regular file from a device, and whether the backup and the image are one file, is
       only tested.
 12. **Repeats.** A build never writes a backup if the image that it read is the same as the new one.
-    - That the same inputs always give the same image, however the map lists its tracks (rule 14), is
-      only tested.
+    - That the same inputs always give the same image, however the map lists its tracks (rule 14),
+      is only tested.
 
 Of rule 15, it's proved that a build saves nothing until it has compared its backup with each input,
 and found no match. That the comparison knows every spelling and link is only tested. It passes a
@@ -223,7 +224,7 @@ path that it may not look at, though rule 6 then stops any write to it.
 - That the image's distances are the map's shortest, and that its bands are the best. A slip there
   couldn't change a fare. But it would make the image larger, and could put wrong kilometers in what
   `explain` and `bands` print.
-- That the fast paths are taken on usual input.
+- That the fast paths are taken on usual input, and that a distance chart builds quickly.
 - That `invent` leaves neither file if the disk fills as it writes them, and that two runs at once
   don't mix their files.
 - That a killed build, a power cut or a failing disk leaves the old image or the new one. It can be

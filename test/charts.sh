@@ -7,7 +7,7 @@ shuffled() {
   awk -v seed="$1" 'BEGIN { srand(seed) } { print rand() "\t" $0 }' | sort | cut -f 2
 }
 
-# Prints a table with every fare at 140 yen, given the stations' numbers in the order of its columns.
+# Prints a table with every fare at 140 yen, given the number of each column's station.
 table() {
   awk '{ names[NR] = "S" $0; header = header ",S" $0; fares = fares ",140" }
     END { print header; for (row = 1; row <= NR; row++) print names[row] fares }'
