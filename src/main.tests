@@ -1001,3 +1001,87 @@ test "a first build refuses a backup that is its map" with scenarios {
     )
   )
 }
+
+test "a band that only one of a pair's trips pays is left out, and that trip is special"
+    with scenarios {
+  with_seasons(() => {
+    write_file("spring.csv", own_fares.replace("Yama,240,190", "Yama,390,340"))
+    expect run_command("build map.csv spring.csv --regions regions.csv --out gate.img --quiet")
+      == CommandResult {}
+    expect run_command("bands gate.img").stdout == """
+      from_region,to_region,km,fare
+      East,East,0.0,140
+      East,East,2.5,190
+      East,West,4.0,340
+      West,East,4.0,340
+      West,West,0.0,140
+
+      """
+
+    expect run_command("explain gate.img Aoi Yama").stdout == """
+      Aoi to Yama costs ¥390, in 5 reads.
+
+      read      byte  section           finding
+         1        96  station labels    Aoi (station 0, region East) is at the junction Aoi
+         2       128  station labels    Yama (station 2, region West) is 6.5 km from Aoi
+         3       144  tile index        some trips between these neighborhoods have special fares
+         4       156  exception blocks  this trip has one
+         5       172  special fares     the special fare is ¥390
+
+      This overrides the distance band's ¥340.
+
+      """
+
+    expect run_command("explain gate.img Yama Kita").stdout == """
+      Yama to Kita costs ¥340, in 6 reads.
+
+      read      byte  section           finding
+         1       128  station labels    Yama (station 2, region West) is 6.5 km from Aoi
+         2       112  station labels    Kita (station 1, region East) is 2.5 km from Aoi
+         3       144  tile index        some trips between these neighborhoods have special fares
+         4       156  exception blocks  this trip has none
+                                        by Aoi: 6.5 + 2.5 = 9.0 km
+                                        along their own line: 4.0 km
+         5       224  band index        the shortest, 4.0 km, is in band 0 for West to East
+         6       296  bands             4.0 km or more costs ¥340
+
+      """
+  })
+}
+
+test "after a backup that couldn't be written, verify finds the old fares" with scenarios {
+  with_seasons(() => {
+    write_file("spring.csv", own_fares.replace("Yama,240,190", "Yama,390,340"))
+    write_file(
+      "autumn.csv",
+      "from,Aoi,Kita,Yama\nYama,400,340,140\nKita,190,140,350\nAoi,140,190,390\n",
+    )
+    expect run_command("build map.csv spring.csv --regions regions.csv --out gate.img --quiet")
+      == CommandResult {}
+    expect_failure(
+      "{autumn_build} --backup missing/previous.img --quiet",
+      file_error("missing/previous.img", "no such file or folder"),
+    )
+
+    expect run_command("verify gate.img autumn.csv")
+      == refused("from Kita to Yama, the image has ¥340 and the table has ¥350")
+    expect run_command("fare gate.img Aoi West") == refused("the image has no station \"West\"")
+    expect run_command("bands map.csv") == refused("map.csv: it isn't a fare image")
+  })
+}
+
+test "a refusal spells a path as it was typed, but for two that leave out a /./" with scenarios {
+  with_seasons(() => {
+    expect run_command("build map.csv spring.csv --out ././map.csv")
+      == refused("././map.csv: the image would overwrite an input")
+    expect run_command("{autumn_build} --backup ././gate.img")
+      == refused("././gate.img: the backup and the image are the same file")
+    expect run_command("bands ././map.csv") == refused("././map.csv: it isn't a fare image")
+    expect run_command("build ././autumn.csv autumn.csv --out gate.img")
+      == refused("././autumn.csv:1: expected the header from,to,km")
+
+    expect run_command("{autumn_build} --backup ././map.csv")
+      == refused("./map.csv: the backup would overwrite an input")
+    expect run_command("invent --stations 5 --out ././.") == refused("./map.csv: it already exists")
+  })
+}

@@ -61,6 +61,14 @@ test "$code $(cat err)" = '1 faregate: map.csv: the backup would overwrite an in
 cat map.csv | "$PROGRAM" build /dev/stdin link-autumn.csv --quiet --out piped.img --backup kept.img
 cmp autumn.img piped.img
 
+# Nor can a name that becomes a link to an input while the table is being read.
+mkfifo slow.csv
+timeout 10 sh -c 'exec > slow.csv; ln -s map.csv late-link; cat autumn.csv' &
+code=0
+timeout 10 "$PROGRAM" build map.csv slow.csv --out gate.img --backup late-link 2> err || code=$?
+wait
+test "$code $(cat err)" = '1 faregate: late-link: the backup would overwrite an input'
+
 # Nor can anything that wouldn't hold it.
 mkfifo pipe
 ln -s /dev/null null-link
