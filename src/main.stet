@@ -4,12 +4,12 @@ import file_changes
 import file_details
 import io
 import system
+import ./commands/refusal { Refusal }
 import ./exact
 import ./explain
 import ./fares
 import ./gate
 import ./image as images { Damaged, Image }
-import ./input { InputError }
 import ./invent { Invention, StationCount }
 import ./labels { Railway }
 import ./listing
@@ -50,9 +50,6 @@ Build is cli.Cli {
 }
 
 Invent is cli.Cli { out as "--out FOLDER" }
-
-// The command understood its files, and can't do what was asked.
-type Refusal { message: Text }
 
 // No other command changes a file.
 claim never uses files except [files.read, build, write_invention]
@@ -153,11 +150,11 @@ fn build(map_file: cli.File, fares_file: cli.File, options: Build) {
 
   out = options.out.path()
   if is_input(out, map_file, fares_file, options.regions) {
-    fail Refusal { message: "{options.out.text()}: the image would overwrite an input" }
+    fail Refusal.of_file(options.out, "the image would overwrite an input")
   }
 
   if options.backup is some(file) and is_one_file(file.path(), out) {
-    fail Refusal { message: "{file.text()}: the backup and the image are the same file" }
+    fail Refusal.of_file(file, "the backup and the image are the same file")
   }
 
   table = read_table(map_file, fares_file, options.regions)
@@ -191,7 +188,7 @@ fn names_input(path: Path, map: cli.File, table: cli.File, regions_file: cli.Fil
 }
 
 fn backup_refusal(path: Path) -> Refusal {
-  Refusal { message: "{path.display()}: the backup would overwrite an input" }
+  Refusal.of_path(path, "the backup would overwrite an input")
 }
 
 spec fn is_no_input(path: Path, map: cli.File, table: cli.File, regions_file: cli.File?) -> Bool {
@@ -330,7 +327,7 @@ fn find_fare(image_file: cli.File, from: Str, to: Str) -> Yen {
     gate.fare(image, station_number(image, from), station_number(image, to))
       else fail Damaged.inconsistent
   } catch Damaged(reason) {
-    fail image_refusal(image_file, reason)
+    fail Refusal.of_image(image_file, reason)
   }
 }
 
@@ -400,7 +397,7 @@ fn verify(image: Image, fares_file: cli.File) {
     }
   }
 
-  _ = reader.finish() catch e { fail input_refusal(fares_file, e) }
+  _ = reader.finish() catch e { fail Refusal.of_input(fares_file, e) }
   if not has_same_stations {
     fail Refusal { message: "the image and the table don't list the same stations in one order" }
   }
@@ -447,9 +444,7 @@ fn write_invention(options: Invent) {
   map: Path = "{folder}/map.csv"
   table: Path = "{folder}/fares.csv"
   for path in [map, table] {
-    if io.exists(path) {
-      fail Refusal { message: "{path.display()}: it already exists" }
-    }
+    if io.exists(path) { fail Refusal.of_path(path, "it already exists") }
   }
 
   railway = Invention.new(options.stations, options.seed)
@@ -471,11 +466,7 @@ fn with_image(file: cli.File, work: fn(Image) fails Damaged | Refusal | io.Error
   claim never panics except [fares.Reader.count_line]
 
   bytes = io.open(file.path()).read_all()
-  work(images.open(bytes)) catch Damaged(reason) { fail image_refusal(file, reason) }
-}
-
-fn image_refusal(file: cli.File, reason: Damaged) -> Refusal {
-  Refusal { message: "{file.text()}: {reason.message}" }
+  work(images.open(bytes)) catch Damaged(reason) { fail Refusal.of_image(file, reason) }
 }
 
 fn station_number(image: Image, name: Str) -> Size {
@@ -515,7 +506,7 @@ fn read_table(map_file: cli.File, fares_file: cli.File, regions_file: cli.File?)
     }
   }
 
-  table = reader.finish() catch e { fail input_refusal(fares_file, e) }
+  table = reader.finish() catch e { fail Refusal.of_input(fares_file, e) }
   if railway_error is some(refusal) { fail refusal }
   (packer else panic("a table has a header")).finish(table.names)
 }
@@ -525,9 +516,9 @@ data Input { file: cli.File, text: List<u8> }
 fn read_input(file: cli.File) -> Input { Input { file, text: io.reader(file.path()).read_all() } }
 
 fn parse_railway(names: [Text], map: Input, regions_input: Input?) -> Railway {
-  all_tracks = tracks.parse(map.text, names) catch e { fail input_refusal(map.file, e) }
+  all_tracks = tracks.parse(map.text, names) catch e { fail Refusal.of_input(map.file, e) }
   given = regions_input else return Railway.new(names.size, all_tracks)
-  found = regions.parse(given.text, names) catch e { fail input_refusal(given.file, e) }
+  found = regions.parse(given.text, names) catch e { fail Refusal.of_input(given.file, e) }
   Railway.new(names.size, all_tracks, found)
 }
 
@@ -542,10 +533,5 @@ fn next_line(file: cli.File, edit source: io.Reader, edit reader: fares.Reader) 
   }
 
   line = try source.read_line()
-  reader.add_line(line) catch e { fail input_refusal(file, e) }
-}
-
-fn input_refusal(file: cli.File, error: InputError) -> Refusal {
-  line = error.line.map(number => ":{number}") else ""
-  Refusal { message: "{file.text()}{line}: {error.message}" }
+  reader.add_line(line) catch e { fail Refusal.of_input(file, e) }
 }
