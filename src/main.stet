@@ -4,6 +4,7 @@ import file_changes
 import file_details
 import io
 import system
+import ./commands/input_files { InputFiles, next_line }
 import ./commands/refusal { Refusal }
 import ./exact
 import ./explain
@@ -11,11 +12,9 @@ import ./fares
 import ./gate
 import ./image as images { Damaged, Image }
 import ./invent { Invention, StationCount }
-import ./labels { Railway }
 import ./listing
 import ./packed { PackedTable, Packer }
 import ./prices { charges }
-import ./regions
 import ./skim
 import ./summary
 import ./tracks
@@ -81,9 +80,11 @@ fn run(command: Command) {
 }
 
 fn build(map_file: cli.File, fares_file: cli.File, options: Build) {
+  spec named = InputFiles { map: map_file, fares: fares_file, regions: options.regions }
+
   // What's saved is an image that has been checked against the table that was read.
   claim before save_image(_, saved, _) {
-    any read_table returned table {
+    any InputFiles.read_table returned table {
       any exact.build(checked) returned bytes { checked == table and saved == bytes }
     }
   }
@@ -101,10 +102,8 @@ fn build(map_file: cli.File, fares_file: cli.File, options: Build) {
   claim save_image.calls.size <= 1
   claim before save_image(path, _, backup) {
     path == options.out.path()
-      and is_no_input(path, map_file, fares_file, options.regions)
-      and if backup is some(kept) {
-        is_no_input(kept.path, map_file, fares_file, options.regions)
-      }
+      and is_no_input(path, named)
+      and if backup is some(kept) { is_no_input(kept.path, named) }
   }
 
   // Even with nothing to keep, it saves nothing until it has compared the backup with each input.
@@ -143,13 +142,13 @@ fn build(map_file: cli.File, fares_file: cli.File, options: Build) {
   // It fails only before the image has been replaced, or in saving it.
   claim if succeeds { save_image returned _ } else { save_image never returned _ }
 
-  if options.backup is some(file)
-      and names_input(file.path(), map_file, fares_file, options.regions) {
+  inputs = InputFiles { map: map_file, fares: fares_file, regions: options.regions }
+  if options.backup is some(file) and inputs.any_path(input => is_one_file(file.path(), input)) {
     fail backup_refusal(file.path())
   }
 
   out = options.out.path()
-  if is_input(out, map_file, fares_file, options.regions) {
+  if inputs.any_path(input => io.is_same_file(out, input)) {
     fail Refusal.of_file(options.out, "the image would overwrite an input")
   }
 
@@ -157,12 +156,12 @@ fn build(map_file: cli.File, fares_file: cli.File, options: Build) {
     fail Refusal.of_file(file, "the backup and the image are the same file")
   }
 
-  table = read_table(map_file, fares_file, options.regions)
+  table = inputs.read_table()
   bytes = exact.build(table)
   backup = plan_backup(options, bytes)
 
   // The first check passes a path that it can't look at, which won't do for one that's written.
-  if backup is some(kept) and is_input(kept.path, map_file, fares_file, options.regions) {
+  if backup is some(kept) and inputs.any_path(input => io.is_same_file(kept.path, input)) {
     fail backup_refusal(kept.path)
   }
 
@@ -174,27 +173,15 @@ fn build(map_file: cli.File, fares_file: cli.File, options: Build) {
   save_image(out, bytes, backup)
 }
 
-fn is_input(path: Path, map_file: cli.File, fares_file: cli.File, regions_file: cli.File?) -> Bool {
-  io.is_same_file(path, map_file.path())
-    or io.is_same_file(path, fares_file.path())
-    or (regions_file is some(file) and io.is_same_file(path, file.path()))
-}
-
-// Unlike `is_input`, it needs neither file to exist, nor the path to lead anywhere.
-fn names_input(path: Path, map: cli.File, table: cli.File, regions_file: cli.File?) -> Bool {
-  is_one_file(path, map.path())
-    or is_one_file(path, table.path())
-    or (regions_file is some(file) and is_one_file(path, file.path()))
-}
-
 fn backup_refusal(path: Path) -> Refusal {
   Refusal.of_path(path, "the backup would overwrite an input")
 }
 
-spec fn is_no_input(path: Path, map: cli.File, table: cli.File, regions_file: cli.File?) -> Bool {
-  io.is_same_file(path, map.path()) returned false
-    and io.is_same_file(path, table.path()) returned false
-    and if regions_file is some(file) { io.is_same_file(path, file.path()) returned false }
+// It lists the inputs for itself, so that the claims would fail if `any_path` left one out.
+spec fn is_no_input(path: Path, inputs: InputFiles) -> Bool {
+  io.is_same_file(path, inputs.map.path()) returned false
+    and io.is_same_file(path, inputs.fares.path()) returned false
+    and if inputs.regions is some(file) { io.is_same_file(path, file.path()) returned false }
 }
 
 spec fn was_read_from(path: Path, bytes: [u8]) -> Bool {
@@ -471,67 +458,4 @@ fn with_image(file: cli.File, work: fn(Image) fails Damaged | Refusal | io.Error
 
 fn station_number(image: Image, name: Str) -> Size {
   image.names.find(name) else fail Refusal { message: "the image has no station \"{name}\"" }
-}
-
-// The map and the regions are needed as soon as the header has named the stations, but a mistake in
-// those is reported only if the fares have none.
-fn read_table(map_file: cli.File, fares_file: cli.File, regions_file: cli.File?) -> PackedTable {
-  claim if succeeds {
-    any fares.Reader.finish returned table {
-      result.names == table.names and result.supplied == table.rows
-    }
-  }
-
-  map = read_input(map_file)
-  regions_input: Input? = if regions_file is some(file) { read_input(file) } else { none }
-  var source = io.reader(fares_file.path()), reader = fares.Reader.new()
-  var packer: Packer? = none, railway_error: Refusal? = none
-  loop {
-    invariant if packer is some(packing) {
-      not reader.names.is_empty()
-        and packing.supplied.size == reader.rows.size
-        and every from, row in reader.rows {
-          if reader.has_row[from] { packing.supplied[from] == row }
-        }
-    }
-
-    match next_line(fares_file, edit source, edit reader) else break {
-      :blank => {}
-      :header => {
-        packer = Packer.new(parse_railway(reader.names, map, regions_input))
-      } catch e {
-        railway_error = e
-      }
-      :row(origin) => if edit packer is some(rows) { rows.add_row(origin, reader.fares) }
-    }
-  }
-
-  table = reader.finish() catch e { fail Refusal.of_input(fares_file, e) }
-  if railway_error is some(refusal) { fail refusal }
-  (packer else panic("a table has a header")).finish(table.names)
-}
-
-data Input { file: cli.File, text: List<u8> }
-
-fn read_input(file: cli.File) -> Input { Input { file, text: io.reader(file.path()).read_all() } }
-
-fn parse_railway(names: [Text], map: Input, regions_input: Input?) -> Railway {
-  all_tracks = tracks.parse(map.text, names) catch e { fail Refusal.of_input(map.file, e) }
-  given = regions_input else return Railway.new(names.size, all_tracks)
-  found = regions.parse(given.text, names) catch e { fail Refusal.of_input(given.file, e) }
-  Railway.new(names.size, all_tracks, found)
-}
-
-// Gives the reader the next line of a fare table, or returns none at its end.
-fn next_line(file: cli.File, edit source: io.Reader, edit reader: fares.Reader) -> fares.Line? {
-  claim if succeeds { reader.follows(old reader, result else :blank) }
-
-  _ = source.fill(reader.likely_row_size())
-  if reader.add_row_from(source.buffered()) is some((row, size)) {
-    source.skip(size)
-    return row
-  }
-
-  line = try source.read_line()
-  reader.add_line(line) catch e { fail Refusal.of_input(file, e) }
 }
