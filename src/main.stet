@@ -4,8 +4,11 @@ import file_changes
 import file_details
 import io
 import system
+import ./commands/backup { Backup, kind_at }
+import ./commands/clashes { is_same_place }
 import ./commands/input_files { InputFiles, next_line }
 import ./commands/refusal { Refusal }
+import ./commands/save { save_image }
 import ./exact
 import ./explain
 import ./fares
@@ -109,10 +112,10 @@ fn build(map_file: cli.File, fares_file: cli.File, options: Build) {
   // Even with nothing to keep, it saves nothing until it has compared the backup with each input.
   claim before save_image(_, _, _) {
     if options.backup is some(file) {
-      is_one_file(file.path(), map_file.path()) returned false
-        and is_one_file(file.path(), fares_file.path()) returned false
+      is_same_place(file.path(), map_file.path()) returned false
+        and is_same_place(file.path(), fares_file.path()) returned false
         and if options.regions is some(given) {
-          is_one_file(file.path(), given.path()) returned false
+          is_same_place(file.path(), given.path()) returned false
         }
     }
   }
@@ -123,7 +126,7 @@ fn build(map_file: cli.File, fares_file: cli.File, options: Build) {
     if backup is some(kept) {
       options.backup is some(file)
         and kept.path == file.path()
-        and is_one_file(kept.path, path) returned false
+        and is_same_place(kept.path, path) returned false
         and was_read_from(path, kept.bytes)
         and kept.bytes != saved
     }
@@ -143,27 +146,12 @@ fn build(map_file: cli.File, fares_file: cli.File, options: Build) {
   claim if succeeds { save_image returned _ } else { save_image never returned _ }
 
   inputs = InputFiles { map: map_file, fares: fares_file, regions: options.regions }
-  if options.backup is some(file) and inputs.any_path(input => is_one_file(file.path(), input)) {
-    fail backup_refusal(file.path())
-  }
-
   out = options.out.path()
-  if inputs.any_path(input => io.is_same_file(out, input)) {
-    fail Refusal.of_file(options.out, "the image would overwrite an input")
-  }
+  clashes.refuse_at_start(inputs, options.out, options.backup)
 
-  if options.backup is some(file) and is_one_file(file.path(), out) {
-    fail Refusal.of_file(file, "the backup and the image are the same file")
-  }
-
-  table = inputs.read_table()
-  bytes = exact.build(table)
-  backup = plan_backup(options, bytes)
-
-  // The first check passes a path that it can't look at, which won't do for one that's written.
-  if backup is some(kept) and inputs.any_path(input => io.is_same_file(kept.path, input)) {
-    fail backup_refusal(kept.path)
-  }
+  bytes = exact.build(inputs.read_table())
+  backup = if options.backup is some(file) { Backup.plan(file.path(), out, bytes) } else { none }
+  if backup is some(kept) { clashes.refuse_before_keeping(inputs, kept.path) }
 
   if not options.quiet {
     image = images.open(bytes) catch _ { panic("a new image can be opened") }
@@ -171,10 +159,6 @@ fn build(map_file: cli.File, fares_file: cli.File, options: Build) {
   }
 
   save_image(out, bytes, backup)
-}
-
-fn backup_refusal(path: Path) -> Refusal {
-  Refusal.of_path(path, "the backup would overwrite an input")
 }
 
 // It lists the inputs for itself, so that the claims would fail if `any_path` left one out.
@@ -186,85 +170,6 @@ spec fn is_no_input(path: Path, inputs: InputFiles) -> Bool {
 
 spec fn was_read_from(path: Path, bytes: [u8]) -> Bool {
   any io.read(from, _) returned contents { from == path and contents == bytes }
-}
-
-// Unlike `io.is_same_file`, it's also true of two ways to name a file that doesn't exist yet.
-fn is_one_file(first: Path, second: Path) -> Bool {
-  {
-    if io.is_same_file(first, second) { return true }
-    (a, b) = (file_details.resolve_link(first), file_details.resolve_link(second))
-    io.is_within(a, b) and io.is_within(b, a)
-  } catch io.Error { reason: :missing | :not_folder | :invalid | :denied, .. } {
-    false  // Nothing can be saved by such a path, and a save that tries will say why.
-  }
-}
-
-// What a save to this path would write, if anything is there. Unlike `io.stat`, it never takes a
-// stream such as /dev/stdout for the file that it's redirected to.
-fn kind_at(path: Path) -> system.FileKind? {
-  io.stat_no_follow(file_details.resolve_link(path))?.kind
-}
-
-// An old image, and where to keep it.
-data Backup { path: Path, bytes: List<u8> }
-
-// Returns none if no backup was asked for, or there's nothing to keep.
-fn plan_backup(options: Build, new_image: [u8]) -> Backup? {
-  file = try options.backup
-  out = options.out.path()
-  if kind_at(out) is not some(:file) { return none }
-  old_image = io.read(out)
-  if old_image == new_image { return none }
-
-  // A save to a device would succeed, and keep nothing.
-  if kind_at(file.path()) is some(kind) and kind is not (:file | :folder) {
-    fail io.error(file.path(), :not_file)
-  }
-
-  Backup { path: file.path(), bytes: old_image }
-}
-
-fn save_image(out: Path, image: [u8], backup: Backup?) {
-  claim never uses files except [
-    io.save,
-    file_changes.save_by_writer,
-    file_changes.Writer.add,
-    file_changes.Writer.sync,
-  ]
-
-  // Each file gets its own bytes, by an atomic and durable save.
-  claim before io.save(path, saved, durable) {
-    durable and match backup {
-      some(kept) => path == kept.path and saved == kept.bytes
-      none => path == out and saved == image
-    }
-  }
-
-  claim before file_changes.save_by_writer(path, durable, _) {
-    backup is not none and path == out and durable
-  }
-
-  claim before file_changes.Writer.add(_, added) { added == image }
-  claim io.save.calls.size <= 1 and file_changes.save_by_writer.calls.size <= 1
-  claim file_changes.Writer.add.calls.size <= 1
-
-  // It succeeds just when the image has been saved, and then so has any backup.
-  claim if backup is none { succeeds == (io.save returned _) }
-  claim if backup is not none { succeeds == (file_changes.save_by_writer returned _) }
-  claim if succeeds { io.save returned _ }
-
-  kept = backup else return io.save(out, image)
-
-  // The new image is on the disk before the backup is touched, so that an image that can't be
-  // written doesn't cost the earlier backup. It replaces the old one only once that has been kept.
-  file_changes.save_by_writer(out, (edit draft) => {
-    claim if succeeds { file_changes.Writer.add returned _ and io.save returned _ }
-    claim before io.save(_, _, _) { file_changes.Writer.sync returned _ }
-
-    draft.add(image)
-    draft.sync()
-    io.save(kept.path, kept.bytes)
-  })
 }
 
 // If the image goes to standard output, the summary has to stay out of it.
