@@ -1,5 +1,6 @@
 // Makes sure that an image charges exactly what a fare table says, on every trip.
 import ./encoder
+import ./fares
 import ./gate
 import ./image as images { Image }
 import ./packed { PackedTable }
@@ -32,6 +33,12 @@ pub fn has_same_stations(image: Image, names: [Text]) -> Bool {
 
 pub spec fn is_exact(image: Image, table: PackedTable) -> Bool {
   every from, row in table.supplied { charges(image, from, row) }
+}
+
+// The image has the stations of a table that was read, and charges each of its fares.
+pub spec fn is_image_of(image: Image, table: fares.Table) -> Bool {
+  has_same_stations(image, table.names)
+    and every from, row in table.rows { charges(image, from, row) }
 }
 
 pub fn first_wrong_trip(image: Image, table: PackedTable) -> Trip? {

@@ -7,7 +7,9 @@ import server/scenarios {
   run_command, write_file,
 }
 import sim
+import ./image as images
 import ./samples { FewRegions, Link, Special, station_count }
+import ./tracks
 import ./units
 
 const map_csv = "from,to,km\nA,B,2.5\nB,C,2.5\n"
