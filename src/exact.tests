@@ -1,4 +1,3 @@
-import crc
 import random
 import ./samples { FareTable, Special, Station }
 import ./tracks { Track }
@@ -61,9 +60,7 @@ test "a change to any byte that the gate reads is found, if it changes a fare" {
   flip = u8(each(1, 2, 0x40))
   (labels, bands) = (images.open(whole).extent(:labels), images.open(whole).extent(:bands))
   for at in labels.start..bands.start + bands.size {
-    var forged = copy whole
-    forged[at] ^= flip
-    forged.store_le32(forged.size - 4, crc.crc32(0, forged[..forged.size - 4]))
+    forged = samples.forged(whole, at, whole[at] ^ flip)
     image = images.open(forged)
     expect first_wrong_trip(image, packed) == plain_first_wrong_trip(image, table)
   }

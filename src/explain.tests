@@ -1,4 +1,3 @@
-import crc
 import ./image as images
 import ./samples { Link, Special, Station }
 
@@ -83,8 +82,8 @@ test "the bytes that an explanation names are all that its fare depends on" {
     erased[at..at + 16].copy_from(whole[at..at + 16])
   }
 
-  erased.store_le32(erased.size - 4, crc.crc32(0, erased[..erased.size - 4]))
-  expect gate.fare(images.open(erased), from, to) is some(fare)
+  bytes = samples.resealed(erased)
+  expect gate.fare(images.open(bytes), from, to) is some(fare)
     and fare == gate.fare(image, from, to)
 }
 
@@ -93,9 +92,7 @@ test "a forged image with a right checksum is explained or refused, without a pa
   byte = u8(each(0, 1, 0x80, 0xff))
   var explained = 0, refused = 0
   for at in 0..whole.size - 4 {
-    var forged = copy whole
-    forged[at] = byte
-    forged.store_le32(forged.size - 4, crc.crc32(0, forged[..forged.size - 4]))
+    forged = samples.forged(whole, at, byte)
     for (from, to) in [(1, 7), (2, 8), (1, 2)] {
       text = trip(images.open(forged), from, to) catch _ { "" }
       if text.is_empty() { refused += 1 } else { explained += 1 }

@@ -1,4 +1,3 @@
-import crc
 import ./image as images
 import ./samples { Link, Special, station_count }
 import ./units { Region }
@@ -21,11 +20,6 @@ fn reads_of(image: Image, from: Size, to: Size) -> List<(Section, Int)> {
   })
 
   reads
-}
-
-fn resealed(take bytes: List<u8>) -> List<u8> {
-  bytes.store_le32(bytes.size - 4, crc.crc32(0, bytes[..bytes.size - 4]))
-  bytes
 }
 
 test "every fare is the table's" (links: List<Link>, specials: List<Special>, is_ladder: Bool) {
@@ -70,9 +64,8 @@ test "a distance outside a pair's bands is never priced by those of the pair bes
 }
 
 test "a station in a region that the image doesn't have has no fare" {
-  var (forged, region) = each((ladder_image(), 1), (samples.regional_ladder_image(), 3))
-  forged[images.header_size + 11] = u8(region)
-  bytes = resealed(forged)
+  (whole, region) = each((ladder_image(), 1), (samples.regional_ladder_image(), 3))
+  bytes = samples.forged(whole, images.header_size + 11, u8(region))
   expect fare(images.open(bytes), 0, 1) is none and fare(images.open(bytes), 1, 0) is none
 }
 
@@ -100,7 +93,7 @@ test "a fare depends only on the reads that are reported" {
     erased[at..at + 16].copy_from(whole[at..at + 16])
   }
 
-  bytes = resealed(erased)
+  bytes = samples.resealed(erased)
   expect fare(images.open(bytes), from, to) == fare(image, from, to)
 }
 

@@ -1,4 +1,5 @@
 import ./encoder
+import ./samples
 
 fn sample(names: Str = "Aoi\n東\n", junction: u8 = 1, regions: NamedRegions = 0) -> List<u8> {
   encoder.assemble(9, regions, (section, edit bytes) => bytes.append(match section {
@@ -56,8 +57,7 @@ test "an image has regions just if it's of the second kind, and no more than six
   var bytes = sample(names: "Aoi\n東\n{"East\n".repeat(regions)}")
   bytes[7] = '0' + u8(kind)
   bytes[named_regions_at] = u8(regions)
-  bytes.store_le32(bytes.size - 4, crc.crc32(0, bytes[..bytes.size - 4]))
-  expect refusal(bytes) == :inconsistent
+  expect refusal(samples.resealed(bytes)) == :inconsistent
 }
 
 fn refusal(bytes: [u8]) -> Damaged? {

@@ -1,4 +1,3 @@
-import crc
 import ./image as images
 import ./samples { Link, Special, station_count }
 import ./units { Region }
@@ -60,9 +59,7 @@ test "a forged image's bands are those that its gate uses, or it's refused" {
   var listed = 0, refused = 0
   sound = images.open(whole)
   for at in sound.extent(:band_index).start..sound.extent(:junction_stations).start {
-    var forged = copy whole
-    forged[at] ^= flip
-    forged.store_le32(forged.size - 4, crc.crc32(0, forged[..forged.size - 4]))
+    forged = samples.forged(whole, at, whole[at] ^ flip)
     image = images.open(forged)
     all = read_bands(image) catch _ {
       refused += 1

@@ -1,5 +1,4 @@
 // These tests run the real main on a simulated machine.
-import crc
 import file_details
 import random
 import server/scenarios {
@@ -164,10 +163,8 @@ test "verify doesn't pass a table that's cut short" with scenarios {
 test "each command refuses a forged label, though the checksum is right" with scenarios {
   with_built_image(() => {
     // These are the high bytes of the first station's first junction, and of its distance to that.
-    var bytes = read_file_bytes("gate.img") else panic("it was built")
-    bytes[images.header_size + each(5, 11)] = 0xff
-    bytes.store_le32(bytes.size - 4, crc.crc32(0, bytes[..bytes.size - 4]))
-    write_file("gate.img", bytes)
+    whole = read_file_bytes("gate.img") else panic("it was built")
+    write_file("gate.img", samples.forged(whole, images.header_size + each(5, 11), 0xff))
     for arguments in [
       "fare gate.img A B",
       "explain gate.img A B",
@@ -627,9 +624,7 @@ test "every command refuses a damaged image with regions" with scenarios {
     flipped[600] ^= 1
 
     // This puts the first station in a fourth region.
-    var forged = copy whole
-    forged[images.header_size + 11] = 3
-    forged.store_le32(forged.size - 4, crc.crc32(0, forged[..forged.size - 4]))
+    forged = samples.forged(whole, images.header_size + 11, 3)
     (bytes, message) = each(
       (flipped, "the image is damaged: its checksum is wrong"),
       (forged, "the image is damaged: its parts don't agree"),

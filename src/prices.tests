@@ -1,4 +1,3 @@
-import crc
 import random
 import ./image as images
 import ./regions { Regions }
@@ -64,9 +63,7 @@ test "a row of a forged image is priced as the gate prices it, or not at all" {
   byte = u8(each(0, 1, 3, 0x80, 0xff))
   var priced = 0
   for at in 0..whole.size - 4 {
-    var forged = copy whole
-    forged[at] = byte
-    forged.store_le32(forged.size - 4, crc.crc32(0, forged[..forged.size - 4]))
+    forged = samples.forged(whole, at, byte)
     image = images.open(forged) catch _ { continue }
     var prices = Prices.new(image) else continue
     for from in 0..station_count {

@@ -1,4 +1,5 @@
 // Small railways for the tests of several modules, and a plain way to measure them.
+import crc
 import ./exact
 import ./fares
 import ./invent { Invention }
@@ -35,6 +36,18 @@ pub fn packed(table: FareTable, map: [Track], regions: Regions? = none) -> Packe
 
 pub fn image_of(table: FareTable, map: [Track], regions: Regions? = none) -> List<u8> {
   exact.build(packed(table, map, regions))
+}
+
+// Mends the checksum of an image that has been changed, as a forger would.
+pub fn resealed(take bytes: List<u8>) -> List<u8> {
+  bytes.store_le32(bytes.size - 4, crc.crc32(0, bytes[..bytes.size - 4]))
+  bytes
+}
+
+// Returns an image with one byte replaced, and a right checksum.
+pub fn forged(take bytes: List<u8>, at: Int, byte: u8) -> List<u8> {
+  bytes[at] = byte
+  resealed(bytes)
 }
 
 pub fn invented(count: Size, seed: Int) -> (FareTable, List<Track>) {

@@ -1,4 +1,3 @@
-import crc
 import ./encoder
 import ./regions { Regions }
 import ./samples { Link, Special, station_count }
@@ -96,9 +95,7 @@ test "a forged image with a right checksum gives the whole image's fare, or none
   byte = u8(each(0, 1, 0x0a, 0x41, 0x80, 0xff))
   var priced = 0
   for at in 0..whole.size - 4 {
-    var forged = copy whole
-    forged[at] = byte
-    forged.store_le32(forged.size - 4, crc.crc32(0, forged[..forged.size - 4]))
+    forged = samples.forged(whole, at, byte)
     for (from, to) in [(1, 7), (2, 8), (11, 0)] {
       found = skimmed(forged, names[from], names[to]) else continue
       expect found == from_whole(forged, names[from], names[to])
