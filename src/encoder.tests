@@ -157,6 +157,5 @@ test "more tracks between neighbors change nothing, unless they're shorter" (
 }
 
 fn as_read(map: [Track], names: [Text]) -> List<Track> {
-  rows = map.map(track => "{names[track.from]},{names[track.to]},{units.km_text(track.length)}\n")
-  tracks.parse("from,to,km\n{rows.join("")}", names)
+  tracks.parse(samples.map_text(map, names), names)
 }

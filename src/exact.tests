@@ -1,10 +1,10 @@
 import random
-import ./samples { FareTable, Special, Station }
+import ./samples { FareTable, Station }
 import ./tracks { Track }
 import ./units { Yen, max_distance, max_yen }
 
 test "a fare that's one yen off is found, in its own direction" (from: Station, to: Station) {
-  var table = samples.table_of(samples.ladder(), [])
+  var table = samples.ladder_table([])
   bytes = samples.image_of(table, samples.ladder())
   expect first_wrong_trip(images.open(bytes), samples.packed(table, samples.ladder())) is none
 
@@ -14,7 +14,7 @@ test "a fare that's one yen off is found, in its own direction" (from: Station, 
 }
 
 test "stations in another order aren't the same" {
-  var table = samples.table_of(samples.ladder(), [])
+  var table = samples.ladder_table([])
   bytes = samples.image_of(table, samples.ladder())
   expect has_same_stations(images.open(bytes), table.names)
 
@@ -53,8 +53,7 @@ test "the largest fare and the longest distance are kept" {
 
 test "a change to any byte that the gate reads is found, if it changes a fare" {
   set_time_limit(120s)
-  specials = [Special { from: 1, to: 8, fare: 300 }, Special { from: 2, to: 8, fare: 1200 }]
-  table = samples.table_of(samples.ladder(), specials)
+  table = samples.ladder_table()
   packed = samples.packed(table, samples.ladder())
   whole = build(packed)
   flip = u8(each(1, 2, 0x40))

@@ -1,10 +1,5 @@
 import ./image as images
-import ./samples { Link, Special, Station }
-
-fn ladder_image() -> List<u8> {
-  specials = [Special { from: 1, to: 8, fare: 300 }, Special { from: 2, to: 8, fare: 1200 }]
-  samples.image_of(samples.table_of(samples.ladder(), specials), samples.ladder())
-}
+import ./samples { Link, Special, Station, ladder_image }
 
 test "a band's fare is explained" {
   expect trip(images.open(ladder_image()), 1, 7) == """

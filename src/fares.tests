@@ -1,9 +1,6 @@
 import ./samples { parse }
 
-fn refusal(text: Str) -> Text {
-  _ = parse(text) catch e { return "{e.line else 0}: {e.message}" }
-  "accepted"
-}
+fn refusal(text: Str) -> Text { samples.verdict(() => parse(text)) }
 
 test "rows are origins, in any order, and columns are destinations" {
   table = parse("from,Aoi,\"Kita, Old\"\r\n\"Kita, Old\",\"210\",0\r\n\r\nAoi,140,16777215")

@@ -1,16 +1,13 @@
 import ./image as images
-import ./samples { Link, Special, station_count }
+import ./samples { Link, Special, ladder_image, station_count }
 import ./units { Region }
 
-const ladder_specials: List<Special> = [
+// The first two are the same trip in its two directions.
+const both_ways: List<Special> = [
   Special { from: 1, to: 2, fare: 90 },
   Special { from: 2, to: 1, fare: 555 },
   Special { from: 1, to: 8, fare: 300 },
 ]
-
-fn ladder_image() -> List<u8> {
-  samples.image_of(samples.table_of(samples.ladder(), ladder_specials), samples.ladder())
-}
 
 // Returns the section and offset of each read.
 fn reads_of(image: Image, from: Size, to: Size) -> List<(Section, Int)> {
@@ -64,13 +61,13 @@ test "a distance outside a pair's bands is never priced by those of the pair bes
 }
 
 test "a station in a region that the image doesn't have has no fare" {
-  (whole, region) = each((ladder_image(), 1), (samples.regional_ladder_image(), 3))
+  (whole, region) = each((ladder_image(both_ways), 1), (samples.regional_ladder_image(), 3))
   bytes = samples.forged(whole, images.header_size + 11, u8(region))
   expect fare(images.open(bytes), 0, 1) is none and fare(images.open(bytes), 1, 0) is none
 }
 
 test "a special fare is found without the bands, and applies in its own direction" {
-  bytes = ladder_image()
+  bytes = ladder_image(both_ways)
   image = images.open(bytes)
   expect fare(image, 1, 2) == 90 and fare(image, 2, 1) == 555 and fare(image, 2, 3) == 140
   expect reads_of(image, 1, 2).map(read => read.0)
@@ -78,12 +75,12 @@ test "a special fare is found without the bands, and applies in its own directio
 }
 
 test "the longest lookup takes all ten reads" {
-  bytes = ladder_image()
+  bytes = ladder_image(both_ways)
   expect reads_of(images.open(bytes), 1, 7).size == max_reads
 }
 
 test "a fare depends only on the reads that are reported" {
-  whole = each(ladder_image(), samples.regional_ladder_image())
+  whole = each(ladder_image(both_ways), samples.regional_ladder_image())
   image = images.open(whole)
   (from, to) = (each(0..station_count), each(0..station_count))
   var erased = copy whole
@@ -98,7 +95,7 @@ test "a fare depends only on the reads that are reported" {
 }
 
 test "a station that the image doesn't have has no fare" {
-  bytes = ladder_image()
+  bytes = ladder_image(both_ways)
   expect fare(images.open(bytes), 0, station_count) is none
   expect fare(images.open(bytes), 65_535, 0) is none
 }

@@ -1,29 +1,22 @@
 import ./image
-import ./samples { FareTable }
+import ./samples
 
 type SmallCount = Int where 2 <= it <= 70
 
-fn table_of(railway: Invention) -> FareTable {
-  var text = List<u8>()
-  railway.write_fares_csv(line => text.extend(line))
-  samples.parse(text)
-}
-
 test "an invented railway has the size asked for, and can be built" (count: SmallCount, seed: Int) {
   railway = Invention.new(count, seed)
-  table = table_of(railway)
+  (table, map) = samples.invented(count, seed)
   expect table.names.size == count
   written = railway.tracks.map(track => {
     Track { ..track, from: min(track.from, track.to), to: max(track.from, track.to) }
   })
 
-  expect tracks.parse(railway.map_csv(), table.names)
-    == written.sorted_by(track => (track.from, track.to))
+  expect map == written.sorted_by(track => (track.from, track.to))
   expect image.open(samples.image_of(table, railway.tracks)).names.size == count
 }
 
 test "some invented fares differ by direction" {
-  rows = table_of(Invention.new(100, 1)).rows
+  rows = samples.invented(100, 1).0.rows
   expect List.filled_by(100, from => rows.map(row => row[from])) != rows
 }
 

@@ -9,7 +9,6 @@ import sim
 import ./image as images
 import ./samples { FewRegions, Link, Special, station_count }
 import ./tracks
-import ./units
 
 const map_csv = "from,to,km\nA,B,2.5\nB,C,2.5\n"
 const fares_csv = "\u{feff},A,B,C\r\nA,140,190,400\r\nB,190,140,190\r\nC,240,190,140\r\n"
@@ -884,11 +883,6 @@ test "sorting the map doesn't lose the previous fares" with scenarios {
   })
 }
 
-fn map_text(all: [tracks.Track]) -> Text {
-  rows = all.map(track => "S{track.from},S{track.to},{units.km_text(track.length)}\n")
-  "from,to,km\n{rows.join("")}"
-}
-
 fn table_text(table: samples.FareTable) -> Text {
   var text = ",{table.names.join(",")}\n"
   for from, row in table.rows {
@@ -918,11 +912,12 @@ test "the same tracks give the same image, however the map lists them" (
   })
 
   rng.shuffle(edit relisted)
+  table = samples.table_of(all, specials)
   regions_rows = List.filled_by(station_count, station => "S{station},R{choices[station]}\n")
   scenarios.run(main, autostart: false, () => {
-    write_file("map.csv", map_text(all))
-    write_file("relisted.csv", map_text(relisted))
-    write_file("fares.csv", table_text(samples.table_of(all, specials)))
+    write_file("map.csv", samples.map_text(all, table.names))
+    write_file("relisted.csv", samples.map_text(relisted, table.names))
+    write_file("fares.csv", table_text(table))
     write_file("regions.csv", "station,region\n{regions_rows.join("")}")
     for options in ["--quiet", "--quiet --regions regions.csv"] {
       expect run_command("build map.csv fares.csv --out a.img {options}") == CommandResult {}

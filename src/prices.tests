@@ -53,10 +53,8 @@ test "rows match when their tiles span several entries of the index" {
 
 test "a row of a forged image is priced as the gate prices it, or not at all" {
   set_time_limit(120s)
-  specials = [Special { from: 1, to: 8, fare: 300 }, Special { from: 2, to: 8, fare: 1200 }]
-  plain = samples.table_of(samples.ladder(), specials)
   (table, whole) = each(
-    (plain, samples.image_of(plain, samples.ladder())),
+    (samples.ladder_table(), samples.ladder_image()),
     (samples.regional_ladder().0, samples.regional_ladder_image()),
   )
 

@@ -1,9 +1,8 @@
+import ./samples
+
 const stations: List<Text> = ["A", "B", "C, Old"]
 
-fn refusal(text: [u8]) -> Text {
-  _ = parse(text, stations) catch e { return "{e.line else 0}: {e.message}" }
-  "accepted"
-}
+fn refusal(text: [u8]) -> Text { samples.verdict(() => parse(text, stations)) }
 
 test "regions are numbered in the order that the file first names them" {
   expect parse("station,region\n\"C, Old\",West\nA,\"Isles, North\"\nB,West", stations)

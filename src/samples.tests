@@ -2,12 +2,13 @@
 import crc
 import ./exact
 import ./fares
+import ./input { InputError }
 import ./invent { Invention }
 import ./labels { Railway }
 import ./packed { PackedTable, Packer }
 import ./regions { Regions }
 import ./tracks { Track }
-import ./units { Region, Yen }
+import ./units { Region, Yen, km_text }
 
 // A table that's kept in the plain way.
 pub data FareTable {
@@ -26,6 +27,17 @@ pub fn parse(text: [u8]) -> FareTable {
   }
 
   FareTable { names: reader.finish().names, rows }
+}
+
+// Returns the line and the message of the mistake that a reader finds, or else "accepted".
+pub fn verdict<T>(read: fn() -> T fails InputError) -> Text {
+  _ = read() catch e { return "{e.line else 0}: {e.message}" }
+  "accepted"
+}
+
+pub fn map_text(map: [Track], names: [Text]) -> Text {
+  rows = map.map(track => "{names[track.from]},{names[track.to]},{km_text(track.length)}\n")
+  "from,to,km\n{rows.join("")}"
 }
 
 pub fn packed(table: FareTable, map: [Track], regions: Regions? = none) -> PackedTable {
@@ -140,11 +152,24 @@ pub fn ladder() -> List<Track> {
   )
 }
 
-// The ladder with three regions that aren't connected, and two special fares.
+// They share a block and differ, so a lookup of either has to read its code.
+const ladder_specials: List<Special> = [
+  Special { from: 1, to: 8, fare: 300 },
+  Special { from: 2, to: 8, fare: 1200 },
+]
+
+pub fn ladder_table(specials: [Special] = ladder_specials) -> FareTable {
+  table_of(ladder(), specials)
+}
+
+pub fn ladder_image(specials: [Special] = ladder_specials) -> List<u8> {
+  image_of(ladder_table(specials), ladder())
+}
+
+// The same, with three regions that aren't connected.
 pub fn regional_ladder() -> (FareTable, Regions) {
   regions = regions_of([0, 0, 1, 1, 0, 2, 2, 1, 0, 2, 2, 1])
-  specials = [Special { from: 1, to: 8, fare: 300 }, Special { from: 2, to: 8, fare: 1200 }]
-  (with_crossing_charges(table_of(ladder(), specials), regions), regions)
+  (with_crossing_charges(ladder_table(), regions), regions)
 }
 
 pub fn regional_ladder_image() -> List<u8> {

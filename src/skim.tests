@@ -18,9 +18,9 @@ fn from_whole(bytes: [u8], from: Str, to: Str) -> Yen? {
   gate.fare(image, try image.names.find(from), try image.names.find(to))
 }
 
-fn ladder_image(names: [Text], regions: Regions? = none) -> List<u8> {
-  specials = [Special { from: 1, to: 8, fare: 300 }, Special { from: 2, to: 8, fare: 1200 }]
-  var table = samples.table_of(samples.ladder(), specials)
+// The ladder's image, with names that a build might refuse.
+fn image_named(names: [Text], regions: Regions? = none) -> List<u8> {
+  var table = samples.ladder_table()
   table.names = copy names
   encoder.encode(samples.packed(table, samples.ladder(), regions))
 }
@@ -55,7 +55,7 @@ test "so it is with regions, whose names aren't taken for stations'" {
 test "names are found in any piece, and only as whole lines" {
   stem = each("Aoi", "東京", " a")
   names = long_names(stem)
-  bytes = ladder_image(names)
+  bytes = image_named(names)
   for from in names {
     for to in names {
       expect skimmed(bytes, from, to) is some(found) and found == from_whole(bytes, from, to)
@@ -67,7 +67,7 @@ test "names are found in any piece, and only as whole lines" {
 
 test "an image with any bit flipped, or cut short anywhere, gives no fare" {
   whole =
-    each(ladder_image(long_names("A")), ladder_image(long_names("A"), samples.regional_ladder().1))
+    each(image_named(long_names("A")), image_named(long_names("A"), samples.regional_ladder().1))
   expect skimmed(whole, "A", "AA") is not none
   for at in 0..whole.size {
     expect skimmed(whole[..at], "A", "AA") is none
@@ -83,15 +83,15 @@ test "a name that the image can't have, or has in another form, is left to image
   var names = long_names("A")
   names[each(0, 5, 11)] =
     each("", " ", "\u{3000}", "B\u{7f}", "B\r", "B\nC", "B\u{202e}", "B".repeat(99))
-  expect skimmed(ladder_image(names), names[1], names[2]) is none
+  expect skimmed(image_named(names), names[1], names[2]) is none
 
   names = ["\u{feff}B"] + long_names("A")[1..]
-  expect skimmed(ladder_image(names), names[0], names[2]) is none
+  expect skimmed(image_named(names), names[0], names[2]) is none
 }
 
 test "a forged image with a right checksum gives the whole image's fare, or none" {
   names = long_names("A")
-  whole = each(ladder_image(names), ladder_image(names, samples.regional_ladder().1))
+  whole = each(image_named(names), image_named(names, samples.regional_ladder().1))
   byte = u8(each(0, 1, 0x0a, 0x41, 0x80, 0xff))
   var priced = 0
   for at in 0..whole.size - 4 {
@@ -128,7 +128,7 @@ test "an image that's rewritten in place gives no fare that neither version has"
 
 test "whichever byte of whichever read has changed, the fare is the image's or there's none" {
   names = long_names("A")
-  bytes = ladder_image(names)
+  bytes = image_named(names)
   (from, to) = each((1, 7), (2, 8), (11, 0))
   var sizes = List<Size>()
   right = fare(bytes.size, names[from], names[to], (at, edit into) => {

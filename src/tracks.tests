@@ -1,9 +1,8 @@
+import ./samples
+
 const names: List<Text> = ["A", "B", "C, Old"]
 
-fn refusal(text: Str) -> Text {
-  _ = parse(text, names) catch e { return "{e.line else 0}: {e.message}" }
-  "accepted"
-}
+fn refusal(text: Str) -> Text { samples.verdict(() => parse(text, names)) }
 
 test "tracks are read in tenths of a kilometer" {
   expect parse("from,to,km\r\nB,A,2.4\r\n\r\nB,\"C, Old\",7\nA,\"C, Old\",0", names) == [
