@@ -1,5 +1,5 @@
 #!/bin/sh
-# Builds an image of 5,000 stations, and compares it with its 25 million fares.
+# Builds large railways that have no regions, and compares one with its 25 million fares.
 set -eu
 
 "$PROGRAM" invent --stations 5000 --out .
@@ -38,3 +38,10 @@ for at in 96 65535 65536 600000 $((size - 5)) $((size - 1)); do
   "$PROGRAM" fare damaged.img Akabashi Kita-Aodai > out 2>&1 || code=$?
   test "$code $(cat out)" = '1 faregate: damaged.img: the image is damaged: its checksum is wrong'
 done
+
+# The order of the tracks decides which special fares share a block. This is 1% more than the image
+# takes with its tracks in the order that they were invented.
+"$PROGRAM" invent --stations 9000 --out larger
+"$PROGRAM" build larger/map.csv larger/fares.csv --quiet --out gate.img
+size=$(wc -c < gate.img)
+[ "$size" -le 3307682 ] || { echo "the image has $size bytes"; exit 1; }

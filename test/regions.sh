@@ -42,9 +42,3 @@ regions_of sixteen/fares.csv 16 1 > regions.csv
 timeout 50 "$PROGRAM" build sixteen/map.csv sixteen/fares.csv --regions regions.csv --out gate.img
 test "$(timeout 20 "$PROGRAM" verify gate.img sixteen/fares.csv)" = 'All 81,000,000 fares match.'
 test "$("$PROGRAM" bands gate.img | tail -n +2 | cut -d, -f1,2 | uniq | wc -l)" -eq 256
-
-# The order of the tracks decides which special fares share a block. Without regions, this is 1%
-# more than the image takes with its tracks in the order that they were invented.
-"$PROGRAM" build sixteen/map.csv sixteen/fares.csv --quiet --out gate.img
-size=$(wc -c < gate.img)
-[ "$size" -le 3307682 ] || { echo "the image has $size bytes"; exit 1; }
