@@ -25,7 +25,7 @@ Command is cli.Cli
 // No other command changes a file.
 claim never uses files except [files.read, build.run, invent.run]
 
-fn main() -> u8 {
+pub fn main() -> u8 {
   command = cli.read<Command>("faregate") catch e { return cli.report(e) }
   run(command) catch e {
     return match e {

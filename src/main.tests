@@ -6,29 +6,18 @@ import server/scenarios {
   run_command, write_file,
 }
 import sim
+import ./commands/railways { branched, branched_columns, lettered, regional, straight }
+import ./commands/scenes {
+  OddDisk, earlier_backup, everything, expect_failure, file_error, file_operation_limit, keeping,
+  make_disk_odd, on_host, raised_build, refused, regional_build, with_empty_disk, with_image,
+  with_inputs,
+}
 import ./image as images
 import ./samples { FewRegions, Link, Special, station_count }
 import ./tracks
 
-const map_csv = "from,to,km\nA,B,2.5\nB,C,2.5\n"
-const fares_csv = "\u{feff},A,B,C\r\nA,140,190,400\r\nB,190,140,190\r\nC,240,190,140\r\n"
-const raised_csv = ",A,B,C\nA,140,190,400\nB,190,140,190\nC,241,190,140\n"
-
-// Runs a test's commands on a machine that has an image, and the files that it was built from.
-fn with_built_image(scene: fn()) {
-  files = [("map.csv", map_csv), ("fares.csv", fares_csv), ("raised.csv", raised_csv)]
-  scenarios.run(main, autostart: false, files: files.map(x => (x.0, x.1.bytes)), () => {
-    expect run_command("build map.csv fares.csv --out gate.img").exit_code == 0
-    scene()
-  })
-}
-
-fn refused(message: Str) -> CommandResult {
-  CommandResult { exit_code: 1, stderr: "faregate: {message}\n" }
-}
-
 test "a build says what the image holds" with scenarios {
-  with_built_image(() => {
+  with_image(lettered, () => {
     expect run_command("build map.csv fares.csv --out gate.img").stdout.lines() == [
       "3 stations and 1 junction",
       "9 fares: 7 from 2 bands, and 2 special in 1 block",
@@ -49,7 +38,7 @@ test "a build says what the image holds" with scenarios {
 }
 
 test "a quiet build writes the same image, and prints only errors" with scenarios {
-  with_built_image(() => {
+  with_image(lettered, () => {
     expect run_command("build map.csv fares.csv --quiet --out quiet.img") == CommandResult {}
     expect read_file_bytes("quiet.img") == read_file_bytes("gate.img")
     expect run_command("build fares.csv fares.csv --quiet --out quiet.img")
@@ -58,7 +47,7 @@ test "a quiet build writes the same image, and prints only errors" with scenario
 }
 
 test "fares are looked up by name, in each direction" with scenarios {
-  with_built_image(() => {
+  with_image(lettered, () => {
     expect run_command("fare gate.img A B") == CommandResult { stdout: "190\n" }
     expect run_command("fare gate.img A C") == CommandResult { stdout: "400\n" }
     expect run_command("fare gate.img C A") == CommandResult { stdout: "240\n" }
@@ -67,14 +56,14 @@ test "fares are looked up by name, in each direction" with scenarios {
 }
 
 test "explain takes the same stations as fare" with scenarios {
-  with_built_image(() => {
+  with_image(lettered, () => {
     expect run_command("explain gate.img A C").stdout.starts_with("A to C costs ¥400, in 6 reads.")
     expect run_command("explain gate.img Z A") == refused("the image has no station \"Z\"")
   })
 }
 
 test "verify names a fare that differs" with scenarios {
-  with_built_image(() => {
+  with_image(lettered, () => {
     expect run_command("verify gate.img fares.csv")
       == CommandResult { stdout: "All 9 fares match.\n" }
     expect run_command("verify gate.img raised.csv")
@@ -97,7 +86,7 @@ test "verify names a fare that differs" with scenarios {
 
 test "lines may end either way, be blank or be quoted, and the last needs no ending"
     with scenarios {
-  with_built_image(() => {
+  with_image(lettered, () => {
     ending = each("\n", "\r\n", "\n\r\n")
     lines = [",A,B,C", "B,190,140,190", each("A,140,190,400", `"A",140,"190",400`), "C,240,190,140"]
     write_file("other.csv", lines.join(ending))
@@ -110,7 +99,7 @@ test "lines may end either way, be blank or be quoted, and the last needs no end
 }
 
 test "an invented railway goes through build and verify" with scenarios {
-  with_built_image(() => {
+  with_image(lettered, () => {
     expect run_command("invent --stations 30 --out new") == CommandResult {}
     expect run_command("build new/map.csv new/fares.csv --out gate.img").exit_code == 0
     expect run_command("verify gate.img new/fares.csv").stdout == "All 900 fares match.\n"
@@ -119,20 +108,19 @@ test "an invented railway goes through build and verify" with scenarios {
 }
 
 test "a damaged image gives no fare" with scenarios {
-  with_built_image(() => {
+  with_image(lettered, () => {
     var bytes = read_file_bytes("gate.img") else panic("it was built")
     bytes[100] ^= 1
     write_file("gate.img", bytes)
     expect run_command("fare gate.img A B")
       == refused("gate.img: the image is damaged: its checksum is wrong")
     expect run_command("fare map.csv A B") == refused("map.csv: it isn't a fare image")
-    expect run_command("fare x A B")
-      == CommandResult { exit_code: 2, stderr: "faregate: \"x\": no such file or folder\n" }
+    expect run_command("fare x A B") == file_error("x", "no such file or folder")
   })
 }
 
 test "verify finds a wrong fare on any trip, in whichever line it is" with scenarios {
-  with_built_image(() => {
+  with_image(lettered, () => {
     names = ["A", "B", "C"]
     right = [[140, 190, 400], [190, 140, 190], [240, 190, 140]]
     (from, to, first) = (each(0..3), each(0..3), each(0..3))
@@ -152,7 +140,7 @@ test "verify finds a wrong fare on any trip, in whichever line it is" with scena
 }
 
 test "verify doesn't pass a table that's cut short" with scenarios {
-  with_built_image(() => {
+  with_image(lettered, () => {
     write_file("short.csv", ",A,B,C\nA,140,190,400\nB,190,140,190\n")
     expect run_command("verify gate.img short.csv")
       == refused("short.csv: there's no row of fares from C")
@@ -160,7 +148,7 @@ test "verify doesn't pass a table that's cut short" with scenarios {
 }
 
 test "each command refuses a forged label, though the checksum is right" with scenarios {
-  with_built_image(() => {
+  with_image(lettered, () => {
     // These are the high bytes of the first station's first junction, and of its distance to that.
     whole = read_file_bytes("gate.img") else panic("it was built")
     write_file("gate.img", samples.forged(whole, images.header_size + each(5, 11), 0xff))
@@ -177,7 +165,7 @@ test "each command refuses a forged label, though the checksum is right" with sc
 }
 
 test "a refused build leaves the image and the inputs alone" with scenarios {
-  with_built_image(() => {
+  with_image(lettered, () => {
     built = read_file_bytes("gate.img")
     write_file("bad.csv", ",A,B,C\n")
     expect run_command("build map.csv bad.csv --out gate.img")
@@ -192,13 +180,13 @@ test "a refused build leaves the image and the inputs alone" with scenarios {
     }
 
     expect read_file_bytes("gate.img") == built
-    expect read_file("map.csv") == map_csv and read_file("fares.csv") == fares_csv
+    expect read_file("map.csv") == lettered.map and read_file("fares.csv") == lettered.fares
   })
 }
 
 test "whatever fails, the image is the old one or the new one" with scenarios {
-  with_built_image(() => {
-    check_all_or_nothing("build map.csv raised.csv --out gate.img", reads: ["fare gate.img C A"])
+  with_image(lettered, () => {
+    check_all_or_nothing(raised_build, reads: ["fare gate.img C A"])
   })
 }
 
@@ -212,7 +200,7 @@ test "two commands at once act as if one ran after the other" (
   first: Concurrent,
   second: Concurrent,
 ) with scenarios {
-  with_built_image(() => check_concurrent(first.arguments, second.arguments))
+  with_image(lettered, () => check_concurrent(first.arguments, second.arguments))
 }
 
 // Saves a railway of two stations, with every name in quotes, and builds its image.
@@ -226,7 +214,7 @@ fn build_with_names(first: Str, second: Str) -> CommandResult {
 fn quoted(name: Str) -> Text { "\"{name.replace("\"", "\"\"")}\"" }
 
 test "a name that starts with a byte-order mark is refused" with scenarios {
-  with_built_image(() => {
+  with_image(lettered, () => {
     expect build_with_names("\u{feff}A", "B")
       == refused("fares.csv:1: the name in column 2 starts with a byte-order mark")
   })
@@ -254,7 +242,7 @@ const odd_chars: List<Text> = [
 test "any name is refused in the header, or else finds its own fares" with scenarios {
   set_time_limit(120s)
   odd = each(odd_chars)
-  with_built_image(() => {
+  with_image(lettered, () => {
     for name in ["{odd}B", "B{odd}", "{odd}{odd}A{odd}A"] {
       for (first, second) in [(name[..], "A"), ("A", name[..])] {
         built = build_with_names(first, second)
@@ -274,24 +262,22 @@ test "any name is refused in the header, or else finds its own fares" with scena
 }
 
 test "a double track doesn't make junctions of its stations" with scenarios {
-  with_built_image(() => {
-    write_file("longer.csv", "{map_csv}C,D,1\nD,C,1\nB,A,2.5\nC,B,2.5\n")
+  with_image(lettered, () => {
+    write_file("longer.csv", "{lettered.map}C,D,1\nD,C,1\nB,A,2.5\nC,B,2.5\n")
     write_file("fares.csv", ",A,B,C,D\nA,1,2,2,2\nB,2,1,2,2\nC,2,2,1,2\nD,2,2,2,1\n")
     expect run_command("build longer.csv fares.csv --out gate.img").stdout
       .starts_with("4 stations and 1 junction\n")
   })
 }
 
-const own_map = "from,to,km\nAoi,Kita,2.5\nKita,Yama,4\n"
-const own_fares = "from,Aoi,Kita,Yama\nAoi,140,190,390\nKita,190,140,340\nYama,240,190,140"
-
 test "invent refuses a folder that has a railway's own files" with scenarios {
-  scenarios.run(main, autostart: false, () => {
-    write_file("rail/map.csv", own_map)
-    write_file("rail/fares.csv", own_fares)
+  with_empty_disk(() => {
+    write_file("rail/map.csv", straight.map)
+    write_file("rail/fares.csv", straight.fares)
     expect run_command("invent --stations 5 --out rail")
       == refused("rail/map.csv: it already exists")
-    expect read_file("rail/map.csv") == own_map and read_file("rail/fares.csv") == own_fares
+    expect read_file("rail/map.csv") == straight.map
+      and read_file("rail/fares.csv") == straight.fares
 
     // The fare table has no ending on its last line, and its last fare is still whole.
     expect run_command("build rail/map.csv rail/fares.csv --out gate.img").stdout
@@ -301,11 +287,11 @@ test "invent refuses a folder that has a railway's own files" with scenarios {
 }
 
 test "invent makes neither file if one name is taken" with scenarios {
-  scenarios.run(main, autostart: false, () => {
-    write_file("fares.csv", own_fares)
+  with_empty_disk(() => {
+    write_file("fares.csv", straight.fares)
     expect run_command("invent --stations 5 --out .") == refused("./fares.csv: it already exists")
     expect run_command("build map.csv fares.csv --out gate.img")
-      == CommandResult { exit_code: 2, stderr: "faregate: \"map.csv\": no such file or folder\n" }
+      == file_error("map.csv", "no such file or folder")
 
     write_file("rail/map.csv", "")
     expect run_command("invent --stations 5 --out rail")
@@ -315,9 +301,9 @@ test "invent makes neither file if one name is taken" with scenarios {
 }
 
 test "invent writes beside other files, but only once" with scenarios {
-  scenarios.run(main, autostart: false, () => {
+  with_empty_disk(() => {
     write_file("trial/notes.txt", "Trial data.\n")
-    write_file("trial/old/fares.csv", own_fares)
+    write_file("trial/old/fares.csv", straight.fares)
     expect run_command("invent --stations 5 --out trial") == CommandResult {}
     expect run_command("invent --stations 5 --seed 2 --out trial")
       == refused("trial/map.csv: it already exists")
@@ -325,18 +311,12 @@ test "invent writes beside other files, but only once" with scenarios {
   })
 }
 
-// All that's in the working folder and below it, with the bytes of each file.
-fn everything() -> List<(Text, io.Stat, List<u8>?)> {
-  entries = main_host().run_function(() => io.walk(".", _ => true) catch e { panic("{e}") })
-  entries.map(entry => (entry.name, entry.stat, read_file_bytes(entry.name)))
-}
-
 type Occupant = nothing | file | empty_file | folder | link | link_out_of_folder | link_to_nowhere
 
 fn occupy(path: Path, occupant: Occupant) {
   match occupant {
     :nothing => {}
-    :file => io.save(path, own_map)
+    :file => io.save(path, straight.map)
     :empty_file => io.save(path, "")
     :folder => io.make_folders(path)
     :link => file_details.make_symlink("notes.txt", path)
@@ -348,18 +328,13 @@ fn occupy(path: Path, occupant: Occupant) {
 test "whatever has either name, invent refuses and leaves everything as it was" with scenarios {
   (as_map, as_fares) = (each(Occupant.all), each(Occupant.all))
   if as_map is :nothing and as_fares is :nothing { return }
-  scenarios.run(main, autostart: false, () => {
+  with_empty_disk(() => {
     write_file("rail/notes.txt", "Our own railway.\n")
-    write_file("elsewhere.csv", own_fares)
-    main_host()
-      .run_function(
-        () => {
-          occupy("rail/map.csv", as_map)
-          occupy("rail/fares.csv", as_fares)
-        } catch e {
-          panic("{e}")
-        }
-      )
+    write_file("elsewhere.csv", straight.fares)
+    on_host(() => {
+      occupy("rail/map.csv", as_map)
+      occupy("rail/fares.csv", as_fares)
+    })
 
     found = everything()
     in_the_way = if as_map is :nothing { "fares.csv" } else { "map.csv" }
@@ -370,12 +345,9 @@ test "whatever has either name, invent refuses and leaves everything as it was" 
   })
 }
 
-// It's more than a run of invent or build makes.
-const file_operation_limit = 100
-
 test "invent keeps every file that it finds, even what a killed invent left" with scenarios {
   operation = each(1..=file_operation_limit)
-  scenarios.run(main, autostart: false, () => {
+  with_empty_disk(() => {
     write_file("rail/notes.txt", "Trial data.\n")
     first = scenarios.start_command("invent --stations 5 --out rail")
     (_, killed) = sim.pause_at_file_operation(
@@ -403,7 +375,7 @@ fn railway_in(folder: Str) -> (Text?, Text?) {
 
 test "of two invents at once, just one succeeds, and both files are its own" with scenarios {
   operation = each(1..=file_operation_limit)
-  scenarios.run(main, autostart: false, () => {
+  with_empty_disk(() => {
     (first, second) = sim.pause_at_file_operation(
       operation,
       1m,
@@ -423,7 +395,7 @@ test "of two invents at once, just one succeeds, and both files are its own" wit
 test "an invent that fills the disk leaves nothing in the way of the next" with scenarios {
   // The map takes 93 bytes, and the fare table 189.
   room = each(0, 93, 189, 93 + 188)
-  scenarios.run(main, autostart: false, () => {
+  with_empty_disk(() => {
     main_host().edit_disk(disk => { disk.free_bytes = room })
     failed = run_command("invent --stations 5 --out rail")
     expect failed.exit_code == 2 and failed.stderr.ends_with("the disk is full\n")
@@ -431,20 +403,9 @@ test "an invent that fills the disk leaves nothing in the way of the next" with 
   })
 }
 
-type OddDisk = ignores_modes | maps_user | has_no_links | has_only_plain_renames
-
-fn make_disk_odd(odd: OddDisk) {
-  main_host().edit_disk(disk => match odd {
-    :ignores_modes => disk.fixed_mode = 0o777
-    :maps_user => disk.mapped_user = 65534
-    :has_no_links => disk.supports_links = false
-    :has_only_plain_renames => disk.supports_new_renames = false
-  })
-}
-
 test "invent writes the same files on a memory card or a shared disk" with scenarios {
   odd = each(OddDisk.all)
-  scenarios.run(main, autostart: false, () => {
+  with_empty_disk(() => {
     expect run_command("invent --stations 5 --out plain") == CommandResult {}
     make_disk_odd(odd)
     expect run_command("invent --stations 5 --out rail") == CommandResult {}
@@ -452,54 +413,8 @@ test "invent writes the same files on a memory card or a shared disk" with scena
   })
 }
 
-const regional_map = """
-  from,to,km
-  Aoi,Kita,2.5
-  Kita,Yama,2.5
-  Yama,Sato,4.0
-  Sato,Umi,3.0
-  Umi,Hama,3.0
-  Oki,Saki,1.2
-  """
-
-const regional_fares = """
-  from,Aoi,Kita,Yama,Sato,Umi,Hama,Oki,Saki
-  Aoi,140,190,240,380,200,380,900,900
-  Kita,190,140,190,300,380,380,900,900
-  Yama,240,190,140,300,300,380,900,900
-  Sato,320,320,320,150,150,210,900,900
-  Umi,1400,320,320,150,150,150,900,900
-  Hama,1400,1400,1400,210,150,150,900,900
-  Oki,900,900,900,900,900,900,100,120
-  Saki,900,900,900,900,900,900,120,100
-  """
-
-const regions_csv = """
-  station,region
-  Hama,West
-  Aoi,East
-  Oki,"Isles, North"
-  Yama,East
-  Sato,West
-  Saki,"Isles, North"
-  Kita,East
-  Umi,West
-  """
-
-const regional_build = "build map.csv fares.csv --regions regions.csv --out gate.img"
-
-fn with_regional_image(scene: fn()) {
-  scenarios.run(main, autostart: false, () => {
-    write_file("map.csv", regional_map)
-    write_file("fares.csv", regional_fares)
-    write_file("regions.csv", regions_csv)
-    expect run_command("{regional_build} --quiet") == CommandResult {}
-    scene()
-  })
-}
-
 test "a build with regions counts them and every pair's bands, and keeps each fare" with scenarios {
-  with_regional_image(() => {
+  with_image(regional, () => {
     expect run_command(regional_build).stdout.lines()[..2] == [
       "8 stations and 2 junctions, in 3 regions",
       "64 fares: 39 from 11 bands, and 25 special in 1 block",
@@ -512,14 +427,14 @@ test "a build with regions counts them and every pair's bands, and keeps each fa
     expect run_command("verify gate.img fares.csv")
       == CommandResult { stdout: "All 64 fares match.\n" }
 
-    write_file("other.csv", regional_fares.replace("Umi,1400,320", "Umi,1400,380"))
+    write_file("other.csv", regional.fares.replace("Umi,1400,320", "Umi,1400,380"))
     expect run_command("verify gate.img other.csv")
       == refused("from Umi to Kita, the image has ¥320 and the table has ¥380")
   })
 }
 
 test "explain names the regions, and numbers a band within its pair" with scenarios {
-  with_regional_image(() => {
+  with_image(regional, () => {
     // The next band in the image is another pair's, and so doesn't end this one.
     expect run_command("explain gate.img Aoi Hama").stdout == """
       Aoi to Hama costs ¥380, in 6 reads.
@@ -546,7 +461,7 @@ test "explain names the regions, and numbers a band within its pair" with scenar
 }
 
 test "one region is still a region" with scenarios {
-  with_built_image(() => {
+  with_image(lettered, () => {
     write_file("regions.csv", "station,region\nA,All\nB,All\nC,All")
     expect run_command(regional_build).stdout
       .starts_with("3 stations and 1 junction, in 1 region\n9 fares: 7 from 2 bands, and 2 special")
@@ -555,37 +470,34 @@ test "one region is still a region" with scenarios {
 }
 
 test "a mistake in the regions comes after any in the table or the map" with scenarios {
-  with_built_image(() => {
+  with_image(lettered, () => {
     built = read_file_bytes("gate.img")
-    expect run_command(regional_build) == CommandResult {
-      exit_code: 2,
-      stderr: "faregate: \"regions.csv\": no such file or folder\n",
-    }
+    expect run_command(regional_build) == file_error("regions.csv", "no such file or folder")
 
-    write_file("map.csv", own_map)
-    write_file("fares.csv", own_fares)
+    write_file("map.csv", straight.map)
+    write_file("fares.csv", straight.fares)
     write_file("regions.csv", "station,region\nAoi,East\n")
     expect run_command(regional_build) == refused("regions.csv: there's no row for Kita")
     write_file("regions.csv", "station,region\nAoi,East\nAoi,West\n")
     expect run_command(regional_build) == refused("regions.csv:3: there are two rows for Aoi")
-    write_file("map.csv", "{own_map}Aoi,Aoi,1")
+    write_file("map.csv", "{straight.map}Aoi,Aoi,1")
     expect run_command(regional_build) == refused("map.csv:4: the track joins Aoi to itself")
-    write_file("fares.csv", "{own_fares}\nAoi,1,2,3")
+    write_file("fares.csv", "{straight.fares}\nAoi,1,2,3")
     expect run_command(regional_build) == refused("fares.csv:5: there are two rows for Aoi")
     expect read_file_bytes("gate.img") == built
   })
 }
 
 test "the regions are never overwritten" with scenarios {
-  with_regional_image(() => {
+  with_image(regional, () => {
     expect run_command("build map.csv fares.csv --regions regions.csv --out ./regions.csv")
       == refused("./regions.csv: the image would overwrite an input")
-    expect read_file("regions.csv") == regions_csv
+    expect read_file("regions.csv") == regional.regions
   })
 }
 
 test "bands lists each pair's, with the regions in their file's order" with scenarios {
-  with_regional_image(() => {
+  with_image(regional, () => {
     listed = """
       from_region,to_region,km,fare
       West,West,0.0,150
@@ -607,17 +519,14 @@ test "bands lists each pair's, with the regions in their file's order" with scen
 }
 
 test "bands leaves the regions empty if the image has none" with scenarios {
-  scenarios.run(main, autostart: false, () => {
-    write_file("map.csv", own_map)
-    write_file("fares.csv", own_fares)
-    expect run_command("build map.csv fares.csv --quiet --out gate.img") == CommandResult {}
+  with_image(straight, () => {
     expect run_command("bands gate.img")
       == CommandResult { stdout: "from_region,to_region,km,fare\n,,0.0,140\n,,2.5,190\n" }
   })
 }
 
 test "every command refuses a damaged image with regions" with scenarios {
-  with_regional_image(() => {
+  with_image(regional, () => {
     whole = read_file_bytes("gate.img") else panic("it was built")
     var flipped = copy whole
     flipped[600] ^= 1
@@ -637,104 +546,67 @@ test "every command refuses a damaged image with regions" with scenarios {
   })
 }
 
-const autumn_fares = "from,Aoi,Kita,Yama\nAoi,150,200,400\nKita,200,150,350\nYama,250,200,150\n"
-const autumn_build = "build map.csv autumn.csv --out gate.img"
-const keeping = "--backup previous.img --quiet"
-const earlier_backup = "An earlier backup, which isn't even an image."
-
-// Runs a test's commands on a machine that has two seasons' fares, and no image yet.
-fn with_seasons(scene: fn()) {
-  scenarios.run(main, autostart: false, () => {
-    write_file("map.csv", own_map)
-    write_file("spring.csv", own_fares)
-    write_file("autumn.csv", autumn_fares)
-    write_file("regions.csv", "station,region\nAoi,East\nKita,East\nYama,West\n")
-    scene()
-  })
-}
-
-// The same, with an image of the spring's fares and an earlier backup.
-fn with_spring_image(scene: fn()) {
-  with_seasons(() => {
-    expect run_command("build map.csv spring.csv --out gate.img --quiet") == CommandResult {}
-    write_file("previous.img", earlier_backup)
-    scene()
-  })
-}
-
 test "a backup has the previous fares, even if a build is repeated" with scenarios {
-  with_seasons(() => {
-    expect run_command("build map.csv spring.csv --out gate.img {keeping}") == CommandResult {}
-    expect run_command("fare previous.img Aoi Kita") == CommandResult {
-      exit_code: 2,
-      stderr: "faregate: \"previous.img\": no such file or folder\n",
-    }
+  with_inputs(straight, () => {
+    expect run_command("build map.csv fares.csv --out gate.img {keeping}") == CommandResult {}
+    expect run_command("fare previous.img Aoi Kita")
+      == file_error("previous.img", "no such file or folder")
 
     // The summary and the new image are those of a build without the option.
-    plain = run_command("build map.csv autumn.csv --out plain.img")
+    plain = run_command("build map.csv raised.csv --out plain.img")
     expect plain.stdout.ends_with("228.44 bits a fare. No lookup takes more than 10 reads.\n")
-    expect run_command("{autumn_build} --backup previous.img") == plain
+    expect run_command("{raised_build} --backup previous.img") == plain
     expect read_file_bytes("gate.img") == read_file_bytes("plain.img")
 
-    expect run_command("{autumn_build} {keeping}") == CommandResult {}
-    expect run_command("verify previous.img spring.csv")
+    expect run_command("{raised_build} {keeping}") == CommandResult {}
+    expect run_command("verify previous.img fares.csv")
       == CommandResult { stdout: "All 9 fares match.\n" }
 
-    expect run_command("build map.csv spring.csv --regions regions.csv --out gate.img {keeping}")
+    expect run_command("build map.csv fares.csv --regions regions.csv --out gate.img {keeping}")
       == CommandResult {}
     expect run_command("fare previous.img Aoi Yama") == CommandResult { stdout: "400\n" }
     expect run_command("explain previous.img Aoi Yama") == run_command("explain plain.img Aoi Yama")
     expect run_command("bands previous.img") == run_command("bands plain.img")
-    expect run_command("{autumn_build} --backup ./gate.img")
+    expect run_command("{raised_build} --backup ./gate.img")
       == refused("./gate.img: the backup and the image are the same file")
   })
 }
 
 test "an old image is kept byte for byte, whichever kind it is and however damaged" with scenarios {
-  with_spring_image(() => {
-    expect run_command("{autumn_build} {each("", "--regions regions.csv")}").exit_code == 0
+  with_image(straight, () => {
+    expect run_command("{raised_build} {each("", "--regions regions.csv")}").exit_code == 0
     whole = read_file_bytes("gate.img") else panic("it was built")
     var flipped = copy whole
     flipped[whole.size - 1] ^= 1
     for bytes in [flipped, copy whole[..100], concat([whole, "\n"]), []] {
       write_file("gate.img", bytes)
-      expect run_command("{autumn_build} {keeping}") == CommandResult {}
+      expect run_command("{raised_build} {keeping}") == CommandResult {}
       expect read_file_bytes("previous.img") == bytes
     }
   })
 }
 
 test "with nothing to keep, a backup is left alone, even if it couldn't be written" with scenarios {
-  with_spring_image(() => {
-    (out, backup) = (each("gate.img", "new.img"), each("previous.img", "missing/x", "autumn.csv"))
-    expect run_command("build map.csv spring.csv --out {out} --backup {backup} --quiet")
+  with_image(straight, () => {
+    (out, backup) = (each("gate.img", "new.img"), each("previous.img", "missing/x", "raised.csv"))
+    expect run_command("build map.csv fares.csv --out {out} --backup {backup} --quiet")
       == CommandResult {}
-    expect read_file("previous.img") == earlier_backup and read_file("autumn.csv") == autumn_fares
+    expect read_file("previous.img") == earlier_backup
+      and read_file("raised.csv") == straight.raised
     expect not everything().any(entry => entry.0 == "missing")
   })
 }
 
-// Checks how a command fails, and that it leaves every file as it was.
-fn expect_failure(arguments: Str, expected: CommandResult) {
-  found = everything()
-  expect run_command(arguments) == expected
-  expect everything() == found
-}
-
-fn file_error(path: Str, reason: Str) -> CommandResult {
-  CommandResult { exit_code: 2, stderr: "faregate: \"{path}\": {reason}\n" }
-}
-
 test "a mistake in any input leaves an earlier backup" with scenarios {
-  with_spring_image(() => {
+  with_image(straight, () => {
     (name, text, message) = each(
-      ("autumn.csv", "from,Aoi,Kita,Yama\n", "autumn.csv: there's no row of fares from Aoi"),
-      ("map.csv", "{own_map}Aoi,Aoi,1", "map.csv:4: the track joins Aoi to itself"),
+      ("raised.csv", "from,Aoi,Kita,Yama\n", "raised.csv: there's no row of fares from Aoi"),
+      ("map.csv", "{straight.map}Aoi,Aoi,1", "map.csv:4: the track joins Aoi to itself"),
       ("regions.csv", "station,region\nAoi,East\n", "regions.csv: there's no row for Kita"),
     )
 
     write_file(name, text)
-    expect_failure("{autumn_build} --regions regions.csv {keeping}", refused(message))
+    expect_failure("{raised_build} --regions regions.csv {keeping}", refused(message))
   })
 }
 
@@ -742,18 +614,17 @@ type Situation = new_fares | repeat | first_build | bad_table | missing_input
 
 test "a backup that is an input is always refused, and no file changes" with scenarios {
   situation = each(Situation.all)
-  input: Path = each("map.csv", "autumn.csv", "regions.csv")
-  building = "{autumn_build} --regions regions.csv"
-  with_spring_image(() => {
+  input: Path = each("map.csv", "raised.csv", "regions.csv")
+  building = "{raised_build} --regions regions.csv"
+  with_image(straight, () => {
     write_file("folder/notes.txt", "")
-    main_host()
-      .run_function(() => file_details.make_symlink(input, "link") catch e { panic("{e}") })
+    on_host(() => file_details.make_symlink(input, "link"))
     match situation {
       :new_fares => {}
       :repeat => expect run_command(building).exit_code == 0
-      :first_build => remove_file("gate.img")
-      :bad_table => write_file("autumn.csv", "from,Aoi\n")
-      :missing_input => remove_file(input)
+      :first_build => on_host(() => io.remove("gate.img"))
+      :bad_table => write_file("raised.csv", "from,Aoi\n")
+      :missing_input => on_host(() => io.remove(input))
     }
 
     for name in ["", "./", "folder/../"].map(way => "{way}{input.display()}") + ["link"] {
@@ -765,57 +636,49 @@ test "a backup that is an input is always refused, and no file changes" with sce
   })
 }
 
-fn remove_file(path: Path) {
-  main_host().run_function(() => io.remove(path) catch e { panic("{e}") })
-}
-
 test "an image stays if it can't be read, or its backup can't be written" with scenarios {
-  with_spring_image(() => {
+  with_image(straight, () => {
     write_file("folder/notes.txt", "")
     for (name, reason) in [("missing/x", "no such file or folder"), ("folder", "it's a folder")] {
-      expect_failure("{autumn_build} --backup {name} --quiet", file_error(name, reason))
+      expect_failure("{raised_build} --backup {name} --quiet", file_error(name, reason))
     }
 
     found = everything()
-    set_mode("gate.img", 0o200)
-    expect run_command("{autumn_build} {keeping}") == file_error("gate.img", "access is denied")
-    set_mode("gate.img", 0o644)
+    on_host(() => file_details.chmod("gate.img", 0o200))
+    expect run_command("{raised_build} {keeping}") == file_error("gate.img", "access is denied")
+    on_host(() => file_details.chmod("gate.img", 0o644))
     expect everything() == found
   })
 }
 
-fn set_mode(path: Path, mode: Int) {
-  main_host().run_function(() => file_details.chmod(path, mode) catch e { panic("{e}") })
-}
-
 test "an image that's read-only doesn't cost the earlier backup" with scenarios {
-  with_spring_image(() => {
-    set_mode("gate.img", 0o444)
-    expect_failure("{autumn_build} {keeping}", file_error("gate.img", "access is denied"))
+  with_image(straight, () => {
+    on_host(() => file_details.chmod("gate.img", 0o444))
+    expect_failure("{raised_build} {keeping}", file_error("gate.img", "access is denied"))
   })
 }
 
 test "nor does a disk that has room for only one of the two" with scenarios {
   // Each image takes 257 bytes.
   (room, name) = each((256, "gate.img"), (257, "previous.img"), (2 * 257 - 1, "previous.img"))
-  with_spring_image(() => {
+  with_image(straight, () => {
     main_host().edit_disk(disk => { disk.free_bytes = room })
-    expect_failure("{autumn_build} {keeping}", file_error(name, "the disk is full"))
+    expect_failure("{raised_build} {keeping}", file_error(name, "the disk is full"))
   })
 }
 
 test "whatever fails, running the build again ends with the same backup" with scenarios {
   set_time_limit(120s)
-  with_spring_image(() => {
-    check_all_or_nothing("{autumn_build} {keeping}", reads: ["fare gate.img Aoi Yama"])
+  with_image(straight, () => {
+    check_all_or_nothing("{raised_build} {keeping}", reads: ["fare gate.img Aoi Yama"])
   })
 }
 
 test "a killed build never loses the old image, or leaves part of a backup" with scenarios {
   operation = each(1..=file_operation_limit)
-  with_spring_image(() => {
-    spring = read_file_bytes("gate.img")
-    running = scenarios.start_command("{autumn_build} {keeping}")
+  with_image(straight, () => {
+    before = read_file_bytes("gate.img")
+    running = scenarios.start_command("{raised_build} {keeping}")
     (_, killed) = sim.pause_at_file_operation(
       operation,
       1m,
@@ -824,61 +687,45 @@ test "a killed build never loses the old image, or leaves part of a backup" with
     )
 
     if operation == file_operation_limit { expect killed is none }
-    expect read_file_bytes("previous.img") == spring
-      or (read_file_bytes("gate.img") == spring and read_file("previous.img") == earlier_backup)
+    expect read_file_bytes("previous.img") == before
+      or (read_file_bytes("gate.img") == before and read_file("previous.img") == earlier_backup)
   })
 }
 
 test "a script that runs twice at once still keeps the previous fares" with scenarios {
-  with_spring_image(() => check_concurrent("{autumn_build} {keeping}", "{autumn_build} {keeping}"))
+  with_image(
+    straight,
+    () => check_concurrent("{raised_build} {keeping}", "{raised_build} {keeping}"),
+  )
 }
 
 test "a backup can be read while a build replaces it" with scenarios {
-  with_spring_image(
-    () => check_concurrent("{autumn_build} {keeping}", "fare previous.img Aoi Yama")
+  with_image(
+    straight,
+    () => check_concurrent("{raised_build} {keeping}", "fare previous.img Aoi Yama"),
   )
 }
 
 test "a backup is kept on a memory card or a shared disk" with scenarios {
   (odd, has_locks) = (each(OddDisk.all), each(true, false))
-  with_seasons(() => {
+  with_inputs(straight, () => {
     make_disk_odd(odd)
     main_host().edit_disk(disk => { disk.has_flock = has_locks })
-    for season in ["spring", "autumn", "spring"] {
+    for table in ["fares.csv", "raised.csv", "fares.csv"] {
       old_image = read_file_bytes("gate.img")
-      expect run_command("build map.csv {season}.csv --out gate.img {keeping}") == CommandResult {}
-      expect run_command("verify gate.img {season}.csv").exit_code == 0
+      expect run_command("build map.csv {table} --out gate.img {keeping}") == CommandResult {}
+      expect run_command("verify gate.img {table}").exit_code == 0
       expect read_file_bytes("previous.img") == old_image
     }
   })
 }
 
-// Runs a test's commands on a machine that has a railway with a branch, and no image yet.
-fn with_branch(scene: fn()) {
-  scenarios.run(main, autostart: false, () => {
-    write_file("map.csv", "{own_map}Kita,Umi,3\n")
-    write_file("spring.csv", "from{branch_fares}")
-    write_file("autumn.csv", "from{branch_fares.replace("190", "200")}")
-    scene()
-  })
-}
-
-// A table without its first cell.
-const branch_fares = """
-  ,Aoi,Kita,Yama,Umi
-  Aoi,140,190,390,340
-  Kita,190,140,340,190
-  Yama,390,340,140,390
-  Umi,340,190,390,140
-
-  """
-
 test "sorting the map doesn't lose the previous fares" with scenarios {
-  with_branch(() => {
+  with_inputs(branched, () => {
     write_file("sorted.csv", "from,to,km\nKita,Umi,3\nKita,Yama,4\nAoi,Kita,2.5\n")
-    expect run_command("build map.csv spring.csv --out gate.img --quiet") == CommandResult {}
-    expect run_command("{autumn_build} {keeping}") == CommandResult {}
-    expect run_command("build sorted.csv autumn.csv --out gate.img {keeping}") == CommandResult {}
+    expect run_command("build map.csv fares.csv --out gate.img --quiet") == CommandResult {}
+    expect run_command("{raised_build} {keeping}") == CommandResult {}
+    expect run_command("build sorted.csv raised.csv --out gate.img {keeping}") == CommandResult {}
     expect run_command("fare previous.img Aoi Kita") == CommandResult { stdout: "190\n" }
   })
 }
@@ -914,7 +761,7 @@ test "the same tracks give the same image, however the map lists them" (
   rng.shuffle(edit relisted)
   table = samples.table_of(all, specials)
   regions_rows = List.filled_by(station_count, station => "S{station},R{choices[station]}\n")
-  scenarios.run(main, autostart: false, () => {
+  with_empty_disk(() => {
     write_file("map.csv", samples.map_text(all, table.names))
     write_file("relisted.csv", samples.map_text(relisted, table.names))
     write_file("fares.csv", table_text(table))
@@ -928,8 +775,8 @@ test "the same tracks give the same image, however the map lists them" (
 }
 
 test "a table's first cell may have line breaks, which count as lines" with scenarios {
-  with_branch(() => {
-    table = branch_fares.replace("190", "200")
+  with_inputs(branched, () => {
+    table = branched_columns.replace("190", "200")
     write_file("corner.csv", "\"to\nfrom\"{table}")
     write_file("windows.csv", "\"to, \"\"yen\"\"\n\nfrom\"{table}".replace("\n", "\r\n"))
     write_file("bad.csv", "\"to\nfrom\"{table.replace("Kita,200,140", "Kita,200,x")}")
@@ -963,19 +810,19 @@ test "whatever a quoted first cell holds, it only moves the later lines down" (
   start = "{if has_mark { "\u{feff}" } else { "" }}{if has_blank_line { "\n" } else { "" }}"
   corner = "{start}{quoted(pieces.map(piece => piece.text).join(""))}"
   (first_line, last_line) = (1 + start.count("\n"), 1 + corner.count("\n"))
-  with_branch(() => {
-    write_file("t.csv", "{corner}{branch_fares}")
-    expect run_command("build map.csv spring.csv --out plain.img --quiet") == CommandResult {}
+  with_inputs(branched, () => {
+    write_file("t.csv", "{corner}{branched_columns}")
+    expect run_command("build map.csv fares.csv --out plain.img --quiet") == CommandResult {}
     expect run_command("build map.csv t.csv --out gate.img --quiet") == CommandResult {}
     expect read_file_bytes("gate.img") == read_file_bytes("plain.img")
     expect run_command("verify gate.img t.csv") == CommandResult { stdout: "All 16 fares match.\n" }
 
     for (text, line, message) in [
-      ("{corner}{branch_fares}Umi,1,2,3,4", last_line + 5, "there are two rows for Umi"),
+      ("{corner}{branched_columns}Umi,1,2,3,4", last_line + 5, "there are two rows for Umi"),
       ("{corner},Aoi,Aoi\n", last_line, "there are two columns for Aoi"),
       ("{corner}\n", last_line, "the header names no stations"),
       ("{corner},\"A\noi\"\n\"A\noi\",140\n", last_line, "a quote isn't closed"),
-      ("{corner[..corner.size - 1]}{branch_fares}", first_line, "a quote isn't closed"),
+      ("{corner[..corner.size - 1]}{branched_columns}", first_line, "a quote isn't closed"),
     ] {
       write_file("t.csv", text)
       for arguments in ["build map.csv t.csv --out gate.img", "verify gate.img t.csv"] {
@@ -986,19 +833,20 @@ test "whatever a quoted first cell holds, it only moves the later lines down" (
 }
 
 test "a first build refuses a backup that is its map" with scenarios {
-  with_branch(
+  with_inputs(
+    branched,
     () => expect_failure(
-      "build map.csv spring.csv --out first.img --backup ./map.csv",
+      "build map.csv fares.csv --out first.img --backup ./map.csv",
       refused("./map.csv: the backup would overwrite an input"),
-    )
+    ),
   )
 }
 
 test "a band that only one of a pair's trips pays is left out, and that trip is special"
     with scenarios {
-  with_seasons(() => {
-    write_file("spring.csv", own_fares.replace("Yama,240,190", "Yama,390,340"))
-    expect run_command("build map.csv spring.csv --regions regions.csv --out gate.img --quiet")
+  with_inputs(straight, () => {
+    write_file("fares.csv", straight.fares.replace("Yama,240,190", "Yama,390,340"))
+    expect run_command("build map.csv fares.csv --regions regions.csv --out gate.img --quiet")
       == CommandResult {}
     expect run_command("bands gate.img").stdout == """
       from_region,to_region,km,fare
@@ -1042,20 +890,20 @@ test "a band that only one of a pair's trips pays is left out, and that trip is 
 }
 
 test "after a backup that couldn't be written, verify finds the old fares" with scenarios {
-  with_seasons(() => {
-    write_file("spring.csv", own_fares.replace("Yama,240,190", "Yama,390,340"))
+  with_inputs(straight, () => {
+    write_file("fares.csv", straight.fares.replace("Yama,240,190", "Yama,390,340"))
     write_file(
-      "autumn.csv",
+      "raised.csv",
       "from,Aoi,Kita,Yama\nYama,400,340,140\nKita,190,140,350\nAoi,140,190,390\n",
     )
-    expect run_command("build map.csv spring.csv --regions regions.csv --out gate.img --quiet")
+    expect run_command("build map.csv fares.csv --regions regions.csv --out gate.img --quiet")
       == CommandResult {}
     expect_failure(
-      "{autumn_build} --backup missing/previous.img --quiet",
+      "{raised_build} --backup missing/previous.img --quiet",
       file_error("missing/previous.img", "no such file or folder"),
     )
 
-    expect run_command("verify gate.img autumn.csv")
+    expect run_command("verify gate.img raised.csv")
       == refused("from Kita to Yama, the image has ¥340 and the table has ¥350")
     expect run_command("fare gate.img Aoi West") == refused("the image has no station \"West\"")
     expect run_command("bands map.csv") == refused("map.csv: it isn't a fare image")
@@ -1063,16 +911,16 @@ test "after a backup that couldn't be written, verify finds the old fares" with 
 }
 
 test "a refusal spells a path as it was typed, but for two that leave out a /./" with scenarios {
-  with_seasons(() => {
-    expect run_command("build map.csv spring.csv --out ././map.csv")
+  with_inputs(straight, () => {
+    expect run_command("build map.csv fares.csv --out ././map.csv")
       == refused("././map.csv: the image would overwrite an input")
-    expect run_command("{autumn_build} --backup ././gate.img")
+    expect run_command("{raised_build} --backup ././gate.img")
       == refused("././gate.img: the backup and the image are the same file")
     expect run_command("bands ././map.csv") == refused("././map.csv: it isn't a fare image")
-    expect run_command("build ././autumn.csv autumn.csv --out gate.img")
-      == refused("././autumn.csv:1: expected the header from,to,km")
+    expect run_command("build ././raised.csv raised.csv --out gate.img")
+      == refused("././raised.csv:1: expected the header from,to,km")
 
-    expect run_command("{autumn_build} --backup ././map.csv")
+    expect run_command("{raised_build} --backup ././map.csv")
       == refused("./map.csv: the backup would overwrite an input")
     expect run_command("invent --stations 5 --out ././.") == refused("./map.csv: it already exists")
   })
