@@ -24,6 +24,14 @@ pub const straight = Sample {
   regions: "station,region\nAoi,East\nKita,East\nYama,West\n",
 }
 
+// The same line, in regions, with fares that all follow distance.
+pub const by_distance = Sample {
+  ..straight,
+  fares: "from,Aoi,Kita,Yama\nAoi,140,190,390\nKita,190,140,340\nYama,390,340,140\n",
+  raised: "from,Aoi,Kita,Yama\nYama,400,340,140\nKita,190,140,350\nAoi,140,190,390\n",
+  options: "--regions regions.csv",
+}
+
 // The same line with a branch, so that the order of its tracks could change its image.
 pub const branched = Sample {
   map: "{straight.map}Kita,Umi,3\n",

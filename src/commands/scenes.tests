@@ -26,7 +26,7 @@ pub fn with_inputs(railway: Sample, scene: fn()) {
 }
 
 // It also has their image in gate.img, and an earlier backup in previous.img.
-pub fn with_image(railway: Sample, scene: fn()) {
+pub fn with_built_image(railway: Sample, scene: fn()) {
   with_inputs(railway, () => {
     expect run_command("build map.csv fares.csv --out gate.img --quiet {railway.options}")
       == CommandResult {}
