@@ -1,6 +1,6 @@
 // Learns the distance bands that predict the most fares. A poor choice makes the image larger, but
 // never wrong, since every fare that the bands miss is stored as a special fare.
-import ./predictor { Step, no_fare, step_fare }
+import ./predictor { FareStep, no_fare, step_fare }
 import ./units { Distance, RegionCount, Yen, max_distance, no_route }
 
 // A band has to predict more than a fare and a half to be worth having. So the two trips between
@@ -51,15 +51,15 @@ pub fn outweighs(trips: Int, other_trips: Int) -> Bool {
 }
 
 // Returns the bands as a predictor's steps. They end where an image's index of them does.
-pub fn Tariff.steps(self) -> List<Step> {
+pub fn Tariff.steps(self) -> List<FareStep> {
   claim if are_in_order(@bands) {
     every distance in 0..@distance_count {
       step_fare(result, distance) == (fare_in(@bands, distance) else no_fare)
     }
   }
 
-  var steps = List<Step>()
-  if @bands.first()?.start != 0 { steps.push(Step { start: 0, fare: no_fare }) }
+  var steps = List<FareStep>()
+  if @bands.first()?.start != 0 { steps.push(FareStep { start: 0, fare: no_fare }) }
   for at, band in @bands {
     invariant if are_in_order(@bands) {
       (at == @bands.size or (steps.last()?.start else 0) <= @bands[at].start)
@@ -68,13 +68,15 @@ pub fn Tariff.steps(self) -> List<Step> {
         }
     }
 
-    if steps.last()?.fare != band.fare { steps.push(Step { start: band.start, fare: band.fare }) }
+    if steps.last()?.fare != band.fare {
+      steps.push(FareStep { start: band.start, fare: band.fare })
+    }
   }
 
-  steps + [Step { start: u32(@distance_count.round_up(64)), fare: no_fare }]
+  steps + [FareStep { start: u32(@distance_count.round_up(64)), fare: no_fare }]
 }
 
-pub fn steps_of(tariffs: [Tariff]) -> List<List<Step>> { tariffs.map(tariff => tariff.steps()) }
+pub fn steps_of(tariffs: [Tariff]) -> List<List<FareStep>> { tariffs.map(tariff => tariff.steps()) }
 
 data Tally { fare: Yen, trips: u32 }
 

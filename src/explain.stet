@@ -1,5 +1,5 @@
-// Explains a lookup by running the gate's own code, and putting each of its steps into words.
-import ./gate { Step }
+// Explains a lookup by running the gate's own code, and putting each of its events into words.
+import ./gate { Event }
 import ./image { Damaged, Image }
 import ./layout { End, Label, Section }
 import ./units { Pair, Yen, km_text, yen_text }
@@ -14,7 +14,7 @@ pub fn trip(image: Image, from: Size, to: Size) -> Text fails Damaged {
         and destination == to
         and gate.fare(image, from, to) == lookup.fare
         and result.starts_with(heading(image.names[from], image.names[to], lookup))
-        and shows_reads(result, image, lookup.steps, lookup.steps.size)
+        and shows_reads(result, image, lookup.events, lookup.events.size)
     }
   }
 
@@ -22,8 +22,8 @@ pub fn trip(image: Image, from: Size, to: Size) -> Text fails Damaged {
 
   lookup = watch_lookup(image, from, to)
   var text = heading(image.names[from], image.names[to], lookup)
-  add_rows(image, lookup.steps, edit text)
-  if lookup.steps.last() is some(:special_fare(_)) {
+  add_rows(image, lookup.events, edit text)
+  if lookup.events.last() is some(:special_fare(_)) {
     text.add(match gate.overridden_fare(image, from, to) {
       some(banded) => "\nThis overrides the distance band's {yen_text(banded)}.\n"
       none => "\nNo track connects these stations, so no band applies.\n"
@@ -33,7 +33,7 @@ pub fn trip(image: Image, from: Size, to: Size) -> Text fails Damaged {
   text
 }
 
-data Lookup { fare: Yen, steps: List<Step> }
+data Lookup { fare: Yen, events: List<Event> }
 
 fn watch_lookup(image: Image, from: Size, to: Size) -> Lookup fails Damaged {
   claim if succeeds {
@@ -45,64 +45,64 @@ fn watch_lookup(image: Image, from: Size, to: Size) -> Lookup fails Damaged {
   // Each read of the image has just been noted, for itself alone, and each read that's noted is
   // made.
   claim before Image.read(_, section, offset) {
-    last note(_, step) returned _ and step == :read(section, offset)
+    last note(_, event) returned _ and event == :read(section, offset)
   }
 
   claim before Image.read(_, _, _) {
     after Image.read(_, _, _) returned _ { note called }
   }
 
-  claim after note(_, step) returned _ {
-    if step is :read(section, offset) { Image.read(section: section, offset: offset) called }
+  claim after note(_, event) returned _ {
+    if event is :read(section, offset) { Image.read(section: section, offset: offset) called }
   }
 
-  claim if succeeds { last note(noted, _) returned _ and noted == result.steps }
+  claim if succeeds { last note(noted, _) returned _ and noted == result.events }
 
-  var steps = List<Step>()
-  fare = gate.look_up(image, from, to, step => note(edit steps, step))
-  Lookup { fare, steps }
+  var events = List<Event>()
+  fare = gate.look_up(image, from, to, event => note(edit events, event))
+  Lookup { fare, events }
 }
 
-fn note(edit steps: List<Step>, step: Step) {
-  claim steps == old steps + [step]
+fn note(edit events: List<Event>, event: Event) {
+  claim events == old events + [event]
 
-  steps.push(step)
+  events.push(event)
 }
 
-fn read_count(steps: [Step]) -> Int { steps.count(step => step is :read(_, _)) }
+fn read_count(events: [Event]) -> Int { events.count(event => event is :read(_, _)) }
 
 fn heading(from: Str, to: Str, lookup: Lookup) -> Text {
-  "{from} to {to} costs {yen_text(lookup.fare)}, in {read_count(lookup.steps)} reads.\n\n"
+  "{from} to {to} costs {yen_text(lookup.fare)}, in {read_count(lookup.events)} reads.\n\n"
     + "{margin("read", "byte", "section")}finding\n"
 }
 
-// Each read among the first few steps has its number, byte and section in the text.
-spec fn shows_reads(text: [u8], image: Image, steps: [Step], count: Int) -> Bool {
-  require count <= steps.size
+// Each read among the first few events has its number, byte and section in the text.
+spec fn shows_reads(text: [u8], image: Image, events: [Event], count: Int) -> Bool {
+  require count <= events.size
 
   every at in 0..count {
-    if steps[at] is :read(section, offset) {
+    if events[at] is :read(section, offset) {
       image.header.position(section, offset) is some(byte)
-        and text.contains(read_margin(read_count(steps[..at + 1]), byte, section))
+        and text.contains(read_margin(read_count(events[..at + 1]), byte, section))
     }
   }
 }
 
 // A finding shares a row with the read before it, if it needed one.
-fn add_rows(image: Image, steps: [Step], edit text: Text) fails Damaged {
+fn add_rows(image: Image, events: [Event], edit text: Text) fails Damaged {
   claim if succeeds {
-    (old text).bytes.is_prefix_of(text) and shows_reads(text, image, steps, steps.size)
+    (old text).bytes.is_prefix_of(text) and shows_reads(text, image, events, events.size)
   }
 
-  for at, step in steps {
-    if step is :read(section, offset) {
+  for at, event in events {
+    if event is :read(section, offset) {
       byte = image.header.position(section, offset) else fail :inconsistent
-      text.add(read_margin(read_count(steps[..at + 1]), byte, section))
+      text.add(read_margin(read_count(events[..at + 1]), byte, section))
     } else if text.ends_with("\n") {
       text.add(margin("", "", ""))
     }
 
-    if finding(image, step) is some(words) { text.add("{words}\n") }
+    if finding(image, event) is some(words) { text.add("{words}\n") }
   }
 }
 
@@ -114,8 +114,8 @@ fn margin(number: Str, byte: Str, section: Str) -> Text {
   "{number.pad_start(4)}  {byte.pad_start(8)}  {section.pad_end(16)}  "
 }
 
-fn finding(image: Image, step: Step) -> Text? fails Damaged {
-  match step {
+fn finding(image: Image, event: Event) -> Text? fails Damaged {
+  match event {
     :read(_, _) => none
     :label(station, label) => {
       name = image.names.get(station) else fail :inconsistent

@@ -30,7 +30,7 @@ test "a special fare is explained, with the band that it overrides" {
   ]
 }
 
-test "steps that need no read are shown without one" {
+test "events that need no read are shown without one" {
   // The next band starts at the shortest trip that pays its fare, which is S7 to S10.
   expect trip(images.open(ladder_image()), 1, 2).lines()[6..] == [
     "                                  by S0: 2.0 + 4.1 = 6.1 km",

@@ -15,7 +15,7 @@ import ./units { Distance, Pair, Yen, no_route, pair_of }
 pub const max_reads = 10
 
 // What a lookup does, in order. Each read is followed by what was found there.
-pub type Step =
+pub type Event =
   | read(section: Section, offset: Int)
   | label(station: Size, Label)
   | tile(has_block: Bool)
@@ -38,8 +38,8 @@ pub fn fare(image: Image, from: Size, to: Size) -> Yen? {
   look_up(image, from, to, _ => {}) catch _ { return none }
 }
 
-// Returns the fare, and passes each step to `watch`.
-pub fn look_up(image: Image, from: Size, to: Size, watch: fn(Step)) -> Yen fails Damaged {
+// Returns the fare, and passes each event to `watch`.
+pub fn look_up(image: Image, from: Size, to: Size, watch: fn(Event)) -> Yen fails Damaged {
   spec meant = format.fare(image, from, to)
   claim if succeeds { meant is some(value) and value == result } else { meant is none }
   claim Image.read.calls.size <= max_reads except [watch]
@@ -74,7 +74,7 @@ pub fn bands_before(image: Image, pair: Pair) -> Size fails Damaged {
   read_rank(image, :band_index, image.header.band_key(pair, 0), _ => {}).members_below
 }
 
-fn special_fare(image: Image, from: Label, to: Label, watch: fn(Step)) -> Yen? fails Damaged {
+fn special_fare(image: Image, from: Label, to: Label, watch: fn(Event)) -> Yen? fails Damaged {
   claim match format.special(image, from.slot, to.slot) {
     none => fails
     some(:no_special) => succeeds and result is none
@@ -99,7 +99,7 @@ fn special_fare(image: Image, from: Label, to: Label, watch: fn(Step)) -> Yen? f
   fare_of_code(image, read_code(image, block.load_le64(8), in_block.members_below, watch), watch)
 }
 
-pub fn fare_of_code(image: Image, code: Size, watch: fn(Step)) -> Yen fails Damaged {
+pub fn fare_of_code(image: Image, code: Size, watch: fn(Event)) -> Yen fails Damaged {
   spec meant = format.coded_fare(image, code)
   claim if succeeds { meant is some(value) and value == result } else { meant is none }
 
@@ -110,7 +110,7 @@ pub fn fare_of_code(image: Image, code: Size, watch: fn(Step)) -> Yen fails Dama
 }
 
 // Returns the code at a position in a block, given the block's second word.
-pub fn read_code(image: Image, word: u64, position: Size, watch: fn(Step)) -> Size fails Damaged {
+pub fn read_code(image: Image, word: u64, position: Size, watch: fn(Event)) -> Size fails Damaged {
   require position <= 64
   claim if succeeds { result < 1 << 32 }
   spec meant = format.code(image, word, position)
@@ -126,7 +126,7 @@ pub fn read_code(image: Image, word: u64, position: Size, watch: fn(Step)) -> Si
   code
 }
 
-fn band_fare(image: Image, from: Label, to: Label, watch: fn(Step)) -> Yen fails Damaged {
+fn band_fare(image: Image, from: Label, to: Label, watch: fn(Event)) -> Yen fails Damaged {
   spec meant = format.band_fare(
     image,
     format.pair(image, from, to),
@@ -140,7 +140,7 @@ fn band_fare(image: Image, from: Label, to: Label, watch: fn(Step)) -> Yen fails
   fare_at_distance(image, pair, distance, watch)
 }
 
-pub fn fare_at_distance(image: Image, pair: Pair, distance: Size, watch: fn(Step)) -> Yen
+pub fn fare_at_distance(image: Image, pair: Pair, distance: Size, watch: fn(Event)) -> Yen
     fails Damaged {
   spec meant = format.band_fare(image, pair, distance)
   claim if succeeds { meant == u32(result) } else { meant is none }
@@ -167,7 +167,8 @@ pub inline fn split_distance(word: u32) -> (u8, Distance) {
   (u8(word / (1 << distance_bits)), word % (1 << distance_bits))
 }
 
-fn shortest_distance(image: Image, from: Label, to: Label, watch: fn(Step)) -> Size? fails Damaged {
+fn shortest_distance(image: Image, from: Label, to: Label, watch: fn(Event)) -> Size?
+    fails Damaged {
   spec meant = format.distance(image, from, to)
   claim if succeeds {
     meant == (result else no_route) and (result else 0) < no_route
@@ -188,7 +189,7 @@ fn shortest_distance(image: Image, from: Label, to: Label, watch: fn(Step)) -> S
   shorter(best, Size(direct))
 }
 
-fn distance_from_end(image: Image, exit: End, to: Label, watch: fn(Step)) -> Size? fails Damaged {
+fn distance_from_end(image: Image, exit: End, to: Label, watch: fn(Event)) -> Size? fails Damaged {
   claim if format.way(image, exit, to.first) is some(first)
       and format.way(image, exit, to.second) is some(second) {
     succeeds
@@ -204,7 +205,8 @@ fn distance_from_end(image: Image, exit: End, to: Label, watch: fn(Step)) -> Siz
   shorter(best, distance_by_junctions(image, exit, end, watch))
 }
 
-fn distance_by_junctions(image: Image, from: End, to: End, watch: fn(Step)) -> Size? fails Damaged {
+fn distance_by_junctions(image: Image, from: End, to: End, watch: fn(Event)) -> Size?
+    fails Damaged {
   claim if format.way(image, from, to) is some(way) {
     succeeds and (result else no_route) == min(way, no_route) and (result else 0) < no_route
   } else {
@@ -217,7 +219,7 @@ fn distance_by_junctions(image: Image, from: End, to: End, watch: fn(Step)) -> S
 }
 
 // Returns none if there's no route between the two junctions.
-pub inline fn junction_distance(image: Image, a: u16, b: u16, watch: fn(Step)) -> u32?
+pub inline fn junction_distance(image: Image, a: u16, b: u16, watch: fn(Event)) -> u32?
     fails Damaged {
   spec meant = format.between(image, a, b)
   claim if succeeds {
@@ -244,7 +246,7 @@ fn shorter(a: Size?, b: Size?) -> Size? {
   if a is some(x) and b is some(y) { min(x, y) } else { a else b }
 }
 
-pub fn read_label(image: Image, station: Size, watch: fn(Step)) -> Label fails Damaged {
+pub fn read_label(image: Image, station: Size, watch: fn(Event)) -> Label fails Damaged {
   spec meant = format.label(image, station)
   claim if succeeds { meant is some(value) and value == result } else { meant is none }
 
@@ -264,7 +266,7 @@ pub fn read_label(image: Image, station: Size, watch: fn(Step)) -> Label fails D
   label
 }
 
-fn read_rank(image: Image, index: Section, number: Size, watch: fn(Step)) -> Rank fails Damaged {
+fn read_rank(image: Image, index: Section, number: Size, watch: fn(Event)) -> Rank fails Damaged {
   spec meant = format.in_index(image, index, number)
   claim if succeeds { meant == (result.is_member, result.members_below) } else { meant is none }
 
@@ -276,7 +278,7 @@ inline fn read_bits(
   section: Section,
   first_bit: Size,
   width: Int,
-  watch: fn(Step),
+  watch: fn(Event),
 ) -> u32 fails Damaged {
   require 0 <= width < 32
   spec meant = format.field(image, section, first_bit, width)
@@ -286,7 +288,7 @@ inline fn read_bits(
   u32(ones.low_bits(word >> (first_bit % 8), width))
 }
 
-pub inline fn fetch(image: Image, section: Section, offset: Int, watch: fn(Step)) -> [u8]
+pub inline fn fetch(image: Image, section: Section, offset: Int, watch: fn(Event)) -> [u8]
     fails Damaged {
   spec meant = format.record(image, section, offset)
   claim if succeeds { meant is some(value) and value == result } else { meant is none }

@@ -12,8 +12,8 @@ const both_ways: List<Special> = [
 // Returns the section and offset of each read.
 fn reads_of(image: Image, from: Size, to: Size) -> List<(Section, Int)> {
   var reads = List<(Section, Int)>()
-  _ = look_up(image, from, to, step => {
-    if step is :read(section, offset) { reads.push((section, offset)) }
+  _ = look_up(image, from, to, event => {
+    if event is :read(section, offset) { reads.push((section, offset)) }
   })
 
   reads

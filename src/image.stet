@@ -271,5 +271,5 @@ fn parse_names(section: [u8]) -> List<Str>? {
 
   proof if name_lines.are_names(section) { name_lines.lines_are_names(section) }
   names = (try section.utf8()).lines()
-  if names.all(units.is_station_name) { names } else { none }
+  if names.all(units.is_printable_name) { names } else { none }
 }

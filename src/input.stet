@@ -25,7 +25,7 @@ pub fn each_row(text: [u8], header: [Text], handle: fn([Text], Int) fails InputE
 
 // Says why a station or a region can't have this name.
 pub fn fault_in_name(name: Str) -> Text? {
-  if not units.is_station_name(name) { return "is blank or has a control character" }
+  if not units.is_printable_name(name) { return "is blank or has a control character" }
 
   // Readers of text drop it from the start of a line, so the name would have two spellings.
   if name.starts_with(byte_order_mark) { return "starts with a byte-order mark" }

@@ -16,8 +16,8 @@ fn listed_fare(text: Str, from: Str, to: Str, distance: Int) -> Int? {
 
 fn is_special(image: Image, from: Size, to: Size) -> Bool {
   var found = false
-  _ = gate.look_up(image, from, to, step => {
-    if step is :special_fare(_) { found = true }
+  _ = gate.look_up(image, from, to, event => {
+    if event is :special_fare(_) { found = true }
   })
 
   found

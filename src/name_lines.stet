@@ -24,7 +24,7 @@ pub spec fn is_name(line: [u8]) -> Bool {
   0 < line.size <= 1 << 48
     and line[line.size - 1] != '\r'
     and line.utf8() is some(name)
-    and units.is_station_name(name)
+    and units.is_printable_name(name)
 }
 
 // A byte-order mark at the start of the section isn't part of the first name.
@@ -48,7 +48,7 @@ pub fn check(lines: [u8]) -> Bool {
 
     end = rest.find('\n') else return false
     name = rest[..end].utf8() else return false
-    if end == 0 or rest[end - 1] == '\r' or not units.is_station_name(name) { return false }
+    if end == 0 or rest[end - 1] == '\r' or not units.is_printable_name(name) { return false }
     prove is_name(rest[..end])
     rest = rest[end + 1..]
   }

@@ -9,7 +9,7 @@ import ./bands { Tallies, Tariff, steps_of }
 import ./census { Census, avoids, counts_every_trip }
 import ./exceptions { Exceptions, Workspace }
 import ./labels { Railway }
-import ./predictor { Predictor, Step, predicted_row, step_fare }
+import ./predictor { Predictor, FareStep, predicted_row, step_fare }
 import ./ruler { Ruler }
 import ./units { Region, max_yen, pair_of }
 import ./vectors { padded }
@@ -278,9 +278,9 @@ fn Packer.guess_again(edit self, region: Region) {
 fn with_tariffs_from(
   region: Region,
   tariffs: [Tariff],
-  take steps: List<List<Step>>,
+  take steps: List<List<FareStep>>,
   railway: Railway,
-) -> List<List<Step>> {
+) -> List<List<FareStep>> {
   require steps.size == railway.pair_count(), tariffs.size == railway.region_count
   claim every origin, label in railway.labels {
     label.region == region

@@ -8,11 +8,12 @@ import ./vectors { Bytes64, bytes_by, from_bytes, join_bytes, padded, split_byte
 // Stands for the fare of a trip that no band covers. It's more than any real fare.
 pub const no_fare: u32 = 0xffff_ffff
 
-// A fare, or `no_fare`, that's charged from this distance up to the next step's.
-pub data Step { start: u32, fare: u32 }
+// A fare that's charged from this distance up to the next step's. Steps are bands made ready for
+// lookup: they cover every distance, with `no_fare` where no band does.
+pub data FareStep { start: u32, fare: u32 }
 
 // The steps are in order from 0. The last has `no_fare`, and so covers trips that have no route.
-pub fn is_staircase(steps: [Step]) -> Bool {
+pub fn is_staircase(steps: [FareStep]) -> Bool {
   steps.size > 0
     and steps[0].start == 0
     and steps[steps.size - 1].start <= no_route
@@ -21,7 +22,7 @@ pub fn is_staircase(steps: [Step]) -> Bool {
 }
 
 // The fare of the last step that starts at or below the distance.
-pub spec fn step_fare(steps: [Step], distance: Int) -> u32 {
+pub spec fn step_fare(steps: [FareStep], distance: Int) -> u32 {
   decreases steps.size
 
   last = steps.last() else return no_fare
@@ -29,14 +30,14 @@ pub spec fn step_fare(steps: [Step], distance: Int) -> u32 {
 }
 
 // What the steps of a trip's own pair of regions charge for it.
-pub spec fn trip_fare(railway: Railway, steps: [List<Step>], from: Int, to: Int) -> u32 {
+pub spec fn trip_fare(railway: Railway, steps: [List<FareStep>], from: Int, to: Int) -> u32 {
   require 0 <= from < railway.labels.size, 0 <= to < railway.labels.size
 
   step_fare(steps.get(railway.pair(from, to)) else [], railway.distance(from, to))
 }
 
 // What the steps charge from the origin to each station.
-pub spec fn predicted_row(railway: Railway, steps: [List<Step>], origin: Int) -> [u32] {
+pub spec fn predicted_row(railway: Railway, steps: [List<FareStep>], origin: Int) -> [u32] {
   opaque
 
   require 0 <= origin < railway.labels.size
@@ -50,10 +51,10 @@ pub type Predictor {
   pub readonly railway: Frozen<Railway>,
   pub readonly origin: Size? = none,  // That of the latest row.
   pub readonly ruler: Ruler?,
-  long_distances: List<u32> = [],        // From that origin, if there's no ruler.
-  pub readonly steps: List<List<Step>>,  // Indexed by pair.
-  by_distance: List<List<u32>>,          // Each pair's fares at the shorter distances.
-  buckets: Buckets?,                     // They're only for a railway of one region.
+  long_distances: List<u32> = [],            // From that origin, if there's no ruler.
+  pub readonly steps: List<List<FareStep>>,  // Indexed by pair.
+  by_distance: List<List<u32>>,              // Each pair's fares at the shorter distances.
+  buckets: Buckets?,                         // They're only for a railway of one region.
 }
   claim @steps.size == @railway.pair_count() and @by_distance.size == @steps.size
   claim every pair, steps in @steps {
@@ -76,7 +77,7 @@ pub spec fn Predictor.is_like(self, other: Predictor) -> Bool {
   @railway == other.railway and @steps == other.steps and (@ruler is none) == (other.ruler is none)
 }
 
-pub fn Predictor.new(railway: Frozen<Railway>, take steps: List<List<Step>>) -> Predictor {
+pub fn Predictor.new(railway: Frozen<Railway>, take steps: List<List<FareStep>>) -> Predictor {
   require steps.size == railway.pair_count(), steps.all(own => is_staircase(own))
   claim result.railway == railway and result.steps == steps
   claim never panics
@@ -93,11 +94,11 @@ pub fn Predictor.new(railway: Frozen<Railway>, take steps: List<List<Step>>) -> 
   }
 }
 
-spec fn are_fares_of(steps: [Step], by_distance: [u32]) -> Bool {
+spec fn are_fares_of(steps: [FareStep], by_distance: [u32]) -> Bool {
   every distance, fare in by_distance { fare == step_fare(steps, distance) }
 }
 
-fn fares_by_distance(steps: [Step], limit: Size) -> List<u32> {
+fn fares_by_distance(steps: [FareStep], limit: Size) -> List<u32> {
   require is_staircase(steps)
   claim are_fares_of(steps, result)
 
@@ -208,7 +209,7 @@ pub inline fn Predictor.each_trip(self, handle: fn(Size, u32)) {
   }
 }
 
-inline fn fare_at(distance: u32, by_distance: [u32], steps: [Step]) -> u32 {
+inline fn fare_at(distance: u32, by_distance: [u32], steps: [FareStep]) -> u32 {
   proved require is_staircase(steps) and are_fares_of(steps, by_distance)
   claim result == step_fare(steps, distance)
 
@@ -268,7 +269,7 @@ inline fn Buckets.fare_of_step(self, step: u8) -> u32 {
   )
 }
 
-spec fn Buckets.has_steps(self, steps: [Step]) -> Bool {
+spec fn Buckets.has_steps(self, steps: [FareStep]) -> Bool {
   step_fare(steps, unreachable) == step_fare(steps, no_route)
     and every distance: u16 { @fare_at(distance) == step_fare(steps, distance) }
 }
@@ -276,7 +277,7 @@ spec fn Buckets.has_steps(self, steps: [Step]) -> Bool {
 // Returns none if there are too many steps, or they're too far apart or too close together.
 //
 // Nothing is proved of how the tables are laid out, so they're tried at every distance.
-fn Buckets.of(steps: [Step], by_distance: [u32]) -> Buckets? {
+fn Buckets.of(steps: [FareStep], by_distance: [u32]) -> Buckets? {
   proved require is_staircase(steps) and are_fares_of(steps, by_distance)
   claim if result is some(buckets) { buckets.has_steps(steps) }
 
@@ -289,7 +290,7 @@ fn Buckets.of(steps: [Step], by_distance: [u32]) -> Buckets? {
   buckets
 }
 
-fn Buckets.lay_out(steps: [Step]) -> Buckets? {
+fn Buckets.lay_out(steps: [FareStep]) -> Buckets? {
   claim if result is some(buckets) { steps.last()?.start == u32(buckets.last_start) }
 
   last_start = (try steps.last()).start

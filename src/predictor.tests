@@ -3,23 +3,23 @@ import ./exceptions { part_size }
 import ./samples { Link, station_count }
 import ./tracks { Track }
 
-fn plain_fares(railway: Railway, steps: [Step], origin: Size) -> List<u32> {
+fn plain_fares(railway: Railway, steps: [FareStep], origin: Size) -> List<u32> {
   railway.distances_from(origin).map(distance => {
     steps.last_where(step => step.start <= distance)?.fare else panic("a step starts at 0")
   })
 }
 
-fn any_steps(count: Size, widest: Int, edit rng: random.Rng) -> List<Step> {
-  var steps = List<Step>(), start = u32(0)
+fn any_steps(count: Size, widest: Int, edit rng: random.Rng) -> List<FareStep> {
+  var steps = List<FareStep>(), start = u32(0)
   for _ in 0..count {
-    steps.push(Step { start, fare: u32(rng.below(1 << 24)) })
+    steps.push(FareStep { start, fare: u32(rng.below(1 << 24)) })
     start += u32(1 + rng.below(widest))
   }
 
-  steps + [Step { start, fare: no_fare }]
+  steps + [FareStep { start, fare: no_fare }]
 }
 
-fn expect_plain_fares(count: Size, tracks: [Track], steps: [Step], origins: [Int]) {
+fn expect_plain_fares(count: Size, tracks: [Track], steps: [FareStep], origins: [Int]) {
   railway = Frozen.of(Railway.new(count, tracks))
   var predictor = Predictor.new(railway, [copy steps])
   for origin in origins {
@@ -71,7 +71,7 @@ test "every distance is in its step, up to the most that buckets hold" {
   var rng = random.new(1)
   last_start = u32(each(1, 127, 128, 1000, 16_383, 16_384, 32_767))
   starts = [0] + List.filled_by(90, _ => u32(rng.below(last_start))) + [last_start]
-  steps = Set.of(starts).keys().sorted().map(start => Step { start, fare: start * 500 })
+  steps = Set.of(starts).keys().sorted().map(start => FareStep { start, fare: start * 500 })
   buckets = Buckets.lay_out(steps) else panic("they fit")
   var fares = List.filled(1 << 16, u32(0))
   buckets.look_up(List.filled_by(1 << 16, distance => u16(distance)), edit fares)
@@ -85,8 +85,8 @@ test "a route is measured exactly on either side of the ruler's limit" {
   length = u32(each(65_534, 65_535, 65_536))
   tracks = [(0, 2), (0, 2), (1, 3), (1, 3)].map(((from, to)) => Track { from, to, length: 0 })
     + [Track { from: 0, to: 1, length }]
-  steps = [Step { start: 0, fare: 1 }, Step { start: length, fare: 2 }][..]
-    + [Step { start: length + 9, fare: no_fare }]
+  steps = [FareStep { start: 0, fare: 1 }, FareStep { start: length, fare: 2 }][..]
+    + [FareStep { start: length + 9, fare: no_fare }]
   expect Railway.new(5, tracks).distances_from(2) == [0, length, 0, length, no_route]
   expect_plain_fares(5, tracks, steps, [0, 1, 2, 3, 4])
 }

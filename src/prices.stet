@@ -12,7 +12,9 @@ import ./labels { Railway }
 import ./layout { Label }
 import ./ones
 import ./packed { PackedTable }
-import ./predictor { Predictor, Step, is_staircase, no_fare, predicted_row, step_fare, trip_fare }
+import ./predictor {
+  Predictor, FareStep, is_staircase, no_fare, predicted_row, step_fare, trip_fare,
+}
 import ./rank
 import ./stored_specials { StoredSpecials, is_stored }
 import ./units { Pair, max_stations, max_yen, no_route }
@@ -92,7 +94,7 @@ fn has_row(
   from: Size,
   row: Workspace,
   supplied: ProofOnly<List<u32>>,
-  steps: ProofOnly<List<List<Step>>>,
+  steps: ProofOnly<List<List<FareStep>>>,
 ) -> Bool {
   require from < specials.railway.labels.size
   proved require is_railway_of(specials.image, specials.railway)
@@ -182,35 +184,35 @@ fn read_junction_distances(image: Image, count: Size) -> List<List<u32>> fails D
   distances
 }
 
-fn read_all_steps(image: Image) -> List<List<Step>>? {
+fn read_all_steps(image: Image) -> List<List<FareStep>>? {
   claim if result is some(all) {
     are_all_steps_of(image, all) and every steps in all { is_staircase(steps) }
   }
 
   claim never panics
 
-  var all = List<List<Step>>()
+  var all = List<List<FareStep>>()
   for pair in 0..image.header.pair_count() { all.push(try read_steps(image, pair)) }
   all
 }
 
 // A fare can only change where an entry of the index begins, or at one of its members.
-pub fn read_steps(image: Image, pair: Pair) -> List<Step>? {
+pub fn read_steps(image: Image, pair: Pair) -> List<FareStep>? {
   claim if result is some(steps) { is_staircase(steps) and are_steps_of(image, pair, steps) }
   claim never panics
 
   end = image.header.band_span()
-  var steps = List<Step>(), start: Size = 0
+  var steps = List<FareStep>(), start: Size = 0
   while start < end {
     invariant start <= end and has_steps_below(image, pair, steps, start)
 
     fare: u32 = gate.fare_at_distance(image, pair, start, _ => {}) catch _ { no_fare }
     next = next_change(image, pair, start) catch _ { return none }
-    if steps.last()?.fare != fare { steps.push(Step { start: u32(start), fare }) }
+    if steps.last()?.fare != fare { steps.push(FareStep { start: u32(start), fare }) }
     start = next
   }
 
-  steps + [Step { start: u32(end), fare: no_fare }]
+  steps + [FareStep { start: u32(end), fare: no_fare }]
 }
 
 // Returns the next distance at which the fare may change.

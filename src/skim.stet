@@ -326,8 +326,8 @@ fn look_up<E>(
   loop {
     var last_read: Int? = none
     {
-      return gate.look_up(images.excerpt(header, records), from, to, step => {
-        if step is :read(section, offset) { last_read = header.position(section, offset) }
+      return gate.look_up(images.excerpt(header, records), from, to, event => {
+        if event is :read(section, offset) { last_read = header.position(section, offset) }
       })
     } catch _ {}
 

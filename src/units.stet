@@ -36,6 +36,6 @@ expect yen_text(12_340) == "¥12,340"
 expect km_text(5) == "0.5" and km_text(1230) == "123.0"
 
 // Names are printed on terminals, and an image keeps one on each line.
-pub fn is_station_name(name: Str) -> Bool {
+pub fn is_printable_name(name: Str) -> Bool {
   not name.is_blank() and not name.chars.any(char => char.is_unsafe_to_print())
 }

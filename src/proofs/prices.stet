@@ -24,18 +24,18 @@ spec fn has_distances(image: Image, table: [List<u32>], high: Int, low: Int) -> 
   }
 }
 
-spec fn are_all_steps_of(image: Image, all: [List<Step>]) -> Bool {
+spec fn are_all_steps_of(image: Image, all: [List<FareStep>]) -> Bool {
   all.size == image.header.pair_count()
     and every pair, steps in all { are_steps_of(image, pair, steps) }
 }
 
-pub spec fn are_steps_of(image: Image, pair: Pair, steps: [Step]) -> Bool {
+pub spec fn are_steps_of(image: Image, pair: Pair, steps: [FareStep]) -> Bool {
   every distance in 0..no_route + 1 {
     step_fare(steps, distance) == (format.band_fare(image, pair, distance) else no_fare)
   }
 }
 
-spec fn has_steps_below(image: Image, pair: Pair, steps: [Step], end: Int) -> Bool {
+spec fn has_steps_below(image: Image, pair: Pair, steps: [FareStep], end: Int) -> Bool {
   steps.size <= end
     and (end == 0 or (steps.size > 0 and steps[0].start == 0 and steps[steps.size - 1].start < end))
     and (every at in 1..steps.size { steps[at - 1].start <= steps[at].start })
@@ -57,7 +57,7 @@ proof fn same_band(image: Image, pair: Pair, entry: [u8], start: Int, distance: 
 proof fn trip_is_charged(
   image: Image,
   railway: Railway,
-  steps: [List<Step>],
+  steps: [List<FareStep>],
   from: Size,
   to: Size,
   supplied: u32,
