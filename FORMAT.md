@@ -25,6 +25,9 @@ Regions are numbered from 0, in the order that the regions file first names them
 `from.region * R + to.region`, and each of the R × R pairs has bands of its own. Each also has an
 equal share of the band index, which covers S distances: `S = 64 * (its size / 12 / (R * R))`.
 
+A *special fare* is one that differs from its trip's band, or whose trip has no band. The exception
+blocks say which trips have one, and the exception codes say which fare it is.
+
 | Section | Contents |
 |-|-|
 | Station labels | For each station: u16 slot, u16 line, u16 first junction, u16 second junction, u24 distance to the first, u8 region, u32 distance to the second |

@@ -1,4 +1,7 @@
 // The fares in one row that differ from a prediction.
+//
+// Those are its exceptions, whatever made the prediction, which during a build may be only a guess
+// at the bands. A special fare is an exception to the final bands, and an image stores just those.
 import masks
 import ./ones
 import ./predictor { Predictor, predicted_row }

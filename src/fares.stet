@@ -34,8 +34,8 @@ pub type Table { pub readonly names: List<Text>, pub readonly rows: ProofOnly<Li
   claim 0 < @names.size <= max_stations and @rows.size == @names.size
   claim every row in @rows { row.size == @names.size }
 
-// A line that's all inside the first cell counts as blank.
-pub type Line = blank | header | row(origin: Size)
+// A line is ignored if it's blank, or all inside the first cell.
+pub type Line = ignored | header | row(origin: Size)
 
 spec fn Reader.has_yen(self) -> Bool {
   every fare in @fares { fare <= max_yen }
@@ -44,7 +44,7 @@ spec fn Reader.has_yen(self) -> Bool {
 // The reader is the earlier one after one more line.
 pub spec fn Reader.follows(self, earlier: Reader, line: Line) -> Bool {
   match line {
-    :blank => @has_table_of(earlier)
+    :ignored => @has_table_of(earlier)
     :header => earlier.names.is_empty() and not @names.is_empty() and not @has_row.has(true)
     :row(origin) => {
       @names == earlier.names
@@ -66,13 +66,13 @@ pub fn Reader.add_line(edit self, line: [u8]) -> Line {
   claim if succeeds { @follows(old self, result) }
 
   @count_line()
-  if line.is_empty() { return :blank }
+  if line.is_empty() { return :ignored }
   if @names.is_empty() {
     // The first cell's earlier lines are ignored with it, so only its opening quote is put back.
     header = concat([if @open_quote is none { "" } else { "\"" }, line])
     if input.ends_inside_first_cell(header) {
       @open_quote = @open_quote else @line_number
-      return :blank
+      return :ignored
     }
 
     @open_quote = none

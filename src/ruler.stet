@@ -121,6 +121,8 @@ pub fn Ruler.measure(edit self, origin: Size) {
   claim never panics
   claim @has_measured(origin)
 
+  // Reach 0 is for the first junction, and reach 1 for the second. The last line often shares a
+  // junction with this one, but at its other end, and a swap saves working that reach out again.
   from = @railway.labels[origin]
   if @reaches[1].junction == from.first.junction or @reaches[0].junction == from.second.junction {
     if @reaches[0].junction != from.first.junction { @reaches.swap(0, 1) }

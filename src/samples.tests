@@ -20,7 +20,7 @@ pub fn parse(text: [u8]) -> FareTable {
   var reader = fares.Reader.new(), rows = List<List<Yen>>()
   for line in text.lines() {
     match reader.add_line(line) {
-      :blank => {}
+      :ignored => {}
       :header => rows = List.filled(reader.names.size, List<Yen>())
       :row(origin) => rows[origin] = reader.fares.map(fare => Yen(fare))
     }

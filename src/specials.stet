@@ -1,4 +1,4 @@
-// Gathers the special fares, which are those that the bands don't predict, into blocks.
+// Gathers the special fares, which are the exceptions to the final bands, into blocks.
 //
 // With the stations in slot order, the fare table is cut into tiles of 8 by 8 trips. Special fares
 // tend to join one neighborhood to another, so they crowd into a few tiles, and only those tiles

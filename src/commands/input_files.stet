@@ -39,7 +39,7 @@ pub fn InputFiles.read_table(self) -> PackedTable {
     }
 
     match next_line(@fares, edit source, edit reader) else break {
-      :blank => {}
+      :ignored => {}
       :header => {
         packer = Packer.new(parse_railway(reader.names, map, regions_input))
       } catch e {
@@ -67,7 +67,7 @@ fn parse_railway(names: [Text], map: Input, regions_input: Input?) -> Railway {
 
 // Gives the reader the next line of a fare table, or returns none at its end.
 pub fn next_line(file: cli.File, edit source: io.Reader, edit reader: fares.Reader) -> fares.Line? {
-  claim if succeeds { reader.follows(old reader, result else :blank) }
+  claim if succeeds { reader.follows(old reader, result else :ignored) }
 
   _ = source.fill(reader.likely_row_size())
   if reader.add_row_from(source.buffered()) is some((row, size)) {

@@ -40,7 +40,7 @@ fn compare(image: Image, fares_file: cli.File) {
     }
 
     match next_line(fares_file, edit source, edit reader) else break {
-      :blank => {}
+      :ignored => {}
       :header => has_same_stations = exact.has_same_stations(image, reader.names)
       :row(origin) => if has_same_stations { audit.add_row(origin, reader.fares) }
     }
