@@ -79,20 +79,6 @@ pub fn Exceptions.none_at_all() -> Exceptions { Exceptions {} }
 
 pub fn Exceptions.size(self) -> Size { @low_bits.size }
 
-// Returns each exception's destination and fare. It's for tests.
-pub fn Exceptions.plain_list(self) -> List<(Int, u32)> {
-  var list = List<(Int, u32)>()
-  for group in @groups {
-    for bit in 0..group_size {
-      if (group.members >> bit) & 1 == 0 { continue }
-      high = if @high_bits.is_empty() { 0 } else { u32(@high_bits[list.size]) << 16 }
-      list.push((Int(group.first) + bit, high | @low_bits[list.size]))
-    }
-  }
-
-  list
-}
-
 // Passes on each fare. This is quicker than unpacking the row.
 pub inline fn Exceptions.each_fare(self, handle: fn(u32)) {
   if @high_bits.is_empty() {

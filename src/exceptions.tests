@@ -1,5 +1,19 @@
 import random
 
+// Returns each exception's destination and fare, with no vectors.
+pub fn plain_list(row: Exceptions) -> List<(Int, u32)> {
+  var list = List<(Int, u32)>()
+  for group in row.groups {
+    for bit in 0..group_size {
+      if (group.members >> bit) & 1 == 0 { continue }
+      high = if row.high_bits.is_empty() { 0 } else { u32(row.high_bits[list.size]) << 16 }
+      list.push((Int(group.first) + bit, high | row.low_bits[list.size]))
+    }
+  }
+
+  list
+}
+
 test "a row is restored from its exceptions, and only differences are kept" (size: u8, seed: Int) {
   var rng = random.new(seed)
   fare_limit = each(3, 1 << 16, 1 << 24)
@@ -17,7 +31,7 @@ test "a row is restored from its exceptions, and only differences are kept" (siz
     row = workspace.pack()
     different = List.filled_by(size, to => u16(to)).filter(to => supplied[to] != predicted[to])
     expect workspace.destinations() == different and row.size() == different.size
-    expect row.plain_list() == different.map(to => (Int(to), supplied[to]))
+    expect plain_list(row) == different.map(to => (Int(to), supplied[to]))
 
     var other = Workspace.new(size)
     other.restore(row, edit predicted)

@@ -41,21 +41,6 @@ spec fn are_all_yen(rows: [List<u32>]) -> Bool {
   }
 }
 
-// Says what the table holds, with no vectors or caches. It's for tests.
-pub fn PackedTable.plain_row(self, origin: Size) -> List<u32> {
-  (steps, labels) = (steps_of(@tariffs), @railway.labels[..])
-  var fares = List<u32>()
-  for to, distance in @railway.distances_from(origin) {
-    own = steps[pair_of(labels[origin].region, labels[to].region, @railway.region_count)]
-    fares.push(
-      own.last_where(step => step.start <= distance)?.fare else panic("a step starts at 0")
-    )
-  }
-
-  for (to, fare) in @specials[origin].plain_list() { fares[to] = fare }
-  fares
-}
-
 // Unpacks a table's rows.
 pub type Rows { pub readonly table: read PackedTable, predictor: Predictor, workspace: Workspace }
   claim @predictor.railway == @table.railway and @predictor.steps == steps_of(@table.tariffs)

@@ -5,6 +5,21 @@ import ./samples { FareTable, FewRegions, Link, Special, Station, station_count 
 import ./tracks { Track }
 import ./units { Yen, max_distance, no_route }
 
+// Says what the table holds, with no vectors or caches.
+fn plain_row(table: PackedTable, origin: Size) -> List<u32> {
+  (steps, labels) = (steps_of(table.tariffs), table.railway.labels[..])
+  var fares = List<u32>()
+  for to, distance in table.railway.distances_from(origin) {
+    own = steps[pair_of(labels[origin].region, labels[to].region, table.railway.region_count)]
+    fares.push(
+      own.last_where(step => step.start <= distance)?.fare else panic("a step starts at 0")
+    )
+  }
+
+  for (to, fare) in exceptions.plain_list(table.specials[origin]) { fares[to] = fare }
+  fares
+}
+
 // Tallies every trip of one pair at a time, in the order of the stations.
 fn plain_tariffs(table: FareTable, map: [Track], regions: Regions?) -> List<Tariff> {
   railway = Railway.new(table.names.size, map)
@@ -46,7 +61,7 @@ fn expect_same_as_plain(table: FareTable, map: [Track], seed: Int, regions: Regi
   var rows = packed.rows()
   for origin, row in table.rows {
     supplied = row.map(fare => u32(fare))
-    expect rows.from(origin) == supplied and packed.plain_row(origin) == supplied
+    expect rows.from(origin) == supplied and plain_row(packed, origin) == supplied
 
     var special_count = 0
     for to, distance in packed.railway.distances_from(origin) {

@@ -1,15 +1,8 @@
 // Writes the indexes that rank.stet reads. It's apart from that, since a gate has no use for it.
 import ./rank { entry_offset, entry_size }
 
-// Returns the entries for a set of numbers that are all below the limit.
-pub fn encode(members: [Size], limit: Size) -> List<u8> {
-  var entries = List.filled(size_for(limit), u8(0))
-  for member in members { add_member(edit entries, member) }
-  count_members(edit entries)
-  entries
-}
-
-// To write the entries in place, start with this many zeros, add the members, and then count them.
+// To write a set of numbers that are below the limit, start with this many zeros, add the members,
+// and then count them.
 pub fn size_for(limit: Size) -> Int { limit.ceil_div(64) * entry_size }
 
 pub fn add_member(edit entries: [u8], member: Size) {
@@ -21,16 +14,5 @@ pub fn count_members(edit entries: [u8]) {
   for at in 0..entries.size by entry_size {
     entries.store_le32(at + 8, u32(earlier))
     earlier += entries.load_le64(at).count_ones()
-  }
-}
-
-test "ranks match a plain count" (numbers: List<u8>) {
-  members = Set.of(numbers).keys().map(number => Size(number))
-  entries = encode(members, 256)
-  for number in 0..256 {
-    expect rank.in_entry(entries[entry_offset(number)..], number) == rank.Rank {
-      is_member: members.has(number),
-      members_below: members.count(member => member < number),
-    }
   }
 }

@@ -79,13 +79,6 @@ proof fn first_such_line(lines: [u8], name: [u8], start: Int) {
   }
 }
 
-pub proof fn find_in_joined(first: [List<u8>], second: [List<u8>], name: [u8]) {
-  claim ((first + second).find(name) else -1) == match first.find(name) {
-    some(at) => at
-    none => if second.find(name) is some(at) { first.size + at } else { -1 }
-  }
-}
-
 proof fn mask_counts_feeds(lines: [u8], at: Int, mask: u64, size: Int) {
   require at >= 0, size >= 0, at + size <= lines.size
   require every k in 0..size { has_bit(mask, k) == (lines[at + k] == '\n') }
