@@ -5,8 +5,8 @@ import ./bands { Tariff }
 import ./image { NamedRegions }
 import ./labels { Railway }
 import ./layout {
-  JunctionWidth, Label, Section, checksum_size, code_width_bits, distance_bits, lowest_code_bits,
-  magic, regional_magic, section_count, tile_side, trailer_size,
+  BlockCodes, JunctionWidth, Label, Section, checksum_size, distance_bits, magic, regional_magic,
+  section_count, tile_side, trailer_size,
 }
 import ./packed { PackedTable }
 import ./rank_writer
@@ -136,10 +136,9 @@ fn write_blocks(
     lowest = numbering.code(block.fares.min() else panic("no block is empty"))
     highest = numbering.code(block.fares.max() else panic("no block is empty"))
     width = (highest - lowest).bit_width()
-    offset = u64(bits.bytes().size)
     rank_writer.add_member(edit bytes[index_at..index_end], block.tile)
     bytes.put_le64(block.mask)
-    bytes.put_le64((((offset << code_width_bits) | u64(width)) << lowest_code_bits) | u64(lowest))
+    bytes.put_le64(BlockCodes { lowest, width, offset: bits.bytes().size }.word())
     if width > 0 {
       for fare in block.fares { bits.put(numbering.code(fare) - lowest, width) }
       bits.align()

@@ -5,8 +5,8 @@
 import ./format
 import ./image { Damaged, Image }
 import ./layout {
-  End, Label, Section, band_size, block_size, code_width_bits, distance_bits, label_size,
-  lowest_code_bits, special_fare_size, tile_side,
+  BlockCodes, End, Label, Section, band_size, block_size, distance_bits, label_size,
+  special_fare_size, tile_side,
 }
 import ./ones
 import ./rank { Rank }
@@ -116,12 +116,11 @@ pub fn read_code(image: Image, word: u64, position: Size, watch: fn(Event)) -> S
   spec meant = format.code(image, word, position)
   claim if succeeds { meant is some(value) and value == result } else { meant is none }
 
-  lowest = Int(word % (1 << lowest_code_bits))
-  width = Int((word >> lowest_code_bits) % (1 << code_width_bits))
-  if width == 0 { return lowest }
+  stored = BlockCodes.of_word(word)
+  if stored.width == 0 { return stored.lowest }
 
-  offset = Int(word >> (lowest_code_bits + code_width_bits))
-  code = lowest + Int(read_bits(image, :codes, 8 * offset + position * width, width, watch))
+  excess = read_bits(image, :codes, stored.first_bit(position), stored.width, watch)
+  code = Int(stored.lowest) + Int(excess)
   watch(:code(code))
   code
 }

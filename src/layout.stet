@@ -19,10 +19,6 @@ pub const tile_side = 8
 // A label's first distance has the station's region above it, and a band's start has its pair.
 pub const distance_bits = 24
 
-// A block's second word has its lowest code, then its codes' width, and then their byte offset.
-pub const lowest_code_bits = 24
-pub const code_width_bits = 5
-
 // The number of bits in an entry of the junction table.
 pub type JunctionWidth = Int where 1 <= it <= 25
 
@@ -59,4 +55,39 @@ pub fn Label.has_junctions_below(self, count: Int) -> Bool {
 
 pub fn distance_along_line(a: Label, b: Label) -> Distance {
   max(a.first.distance, b.first.distance) - min(a.first.distance, b.first.distance)
+}
+
+const lowest_code_bits = 24
+const code_width_bits = 5
+const code_offset_bits = 64 - lowest_code_bits - code_width_bits
+
+// A block's second word, from its lowest bits up. Each code is stored as its excess over the
+// lowest.
+pub data BlockCodes {
+  lowest: u32 where it < 1 << lowest_code_bits,
+  width: Int where 0 <= it < 1 << code_width_bits,
+  offset: Int where 0 <= it < 1 << code_offset_bits,  // In bytes, from the start of their section.
+}
+
+pub fn BlockCodes.word(self) -> u64 {
+  (((u64(@offset) << code_width_bits) | u64(@width)) << lowest_code_bits) | u64(@lowest)
+}
+
+pub inline fn BlockCodes.of_word(word: u64) -> BlockCodes {
+  BlockCodes {
+    lowest: u32(word % (1 << lowest_code_bits)),
+    width: Int((word >> lowest_code_bits) % (1 << code_width_bits)),
+    offset: Int(word >> (lowest_code_bits + code_width_bits)),
+  }
+}
+
+// Returns where the code at a position in the block starts.
+pub inline fn BlockCodes.first_bit(self, position: Size) -> Size {
+  require position <= tile_side * tile_side
+
+  8 * @offset + position * @width
+}
+
+test "a block's codes are read as they were written" (codes: BlockCodes) {
+  expect BlockCodes.of_word(codes.word()) == codes
 }

@@ -6,7 +6,7 @@ import ./format
 import ./gate
 import ./image as images { Damaged, Image }
 import ./labels { Railway }
-import ./layout { block_size, code_width_bits, lowest_code_bits, special_fare_size, tile_side }
+import ./layout { BlockCodes, block_size, special_fare_size, tile_side }
 import ./ones
 import ./predictor { no_fare }
 import ./rank
@@ -333,9 +333,8 @@ inline fn read_codes(image: Image, word: u64, position: Size, trips: u8, edit co
     every k in 0..ones.count(trips, 8) { format.code(image, word, position + k) == Int(codes[k]) }
   }
 
-  lowest = u32(word % (1 << lowest_code_bits))
-  width = Int((word >> lowest_code_bits) % (1 << code_width_bits))
-  first_bit = 8 * Int(word >> (lowest_code_bits + code_width_bits)) + position * width
+  stored = BlockCodes.of_word(word)
+  (lowest, width, first_bit) = (stored.lowest, stored.width, stored.first_bit(position))
 
   // Eight codes of up to a byte each are all in one u64, wherever in its first byte they start.
   is_inside = image.is_whole() and first_bit / 8 + 8 <= image.extent(:codes).size
