@@ -150,19 +150,27 @@ pub fn fare_at_distance(image: Image, pair: Pair, distance: Size, watch: fn(Even
   watch(:band_number(pair, distance, band))
 
   // Below a pair's first band, the index leads to the last of an earlier pair.
-  record = fetch(image, :bands, band * band_size, watch)
-  (owner, start) = split_distance(record.load_le32(0))
-  if owner != pair { fail :inconsistent }
+  stored = read_band(image, band, watch)
+  if stored.pair != pair { fail :inconsistent }
 
-  charged = Yen.of(record.load_le32(4)) else fail :inconsistent
-  (next_owner, next_start) = split_distance(record.load_le32(8))
-  has_next = (band + 1) * band_size < image.extent(:bands).size and next_owner == pair
-  watch(:band(start, if has_next { next_start } else { none }, charged))
-  charged
+  watch(:band(stored.start, stored.next_start, stored.fare))
+  stored.fare
+}
+
+// Its read holds the next band too, whose start is given if that's of the same pair.
+pub data StoredBand { pair: Pair, start: Distance, next_start: Distance?, fare: Yen }
+
+pub inline fn read_band(image: Image, number: Int, watch: fn(Event)) -> StoredBand fails Damaged {
+  record = fetch(image, :bands, number * band_size, watch)
+  (pair, start) = split_distance(record.load_le32(0))
+  fare = Yen.of(record.load_le32(4)) else fail :inconsistent
+  (next_pair, next_start) = split_distance(record.load_le32(band_size))
+  has_next = (number + 1) * band_size < image.extent(:bands).size and next_pair == pair
+  StoredBand { pair, start, next_start: if has_next { next_start } else { none }, fare }
 }
 
 // Returns the region or the pair in a word's high byte, and the distance below it.
-pub inline fn split_distance(word: u32) -> (u8, Distance) {
+inline fn split_distance(word: u32) -> (u8, Distance) {
   (u8(word / (1 << distance_bits)), word % (1 << distance_bits))
 }
 

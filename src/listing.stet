@@ -5,7 +5,7 @@ import ./gate
 import ./image { Damaged, Image }
 import ./layout { band_size }
 import ./prices
-import ./units { Yen, km_text }
+import ./units { km_text }
 
 pub fn csv(image: Image) -> Text fails Damaged {
   claim never panics
@@ -60,12 +60,10 @@ fn read_records(image: Image) -> List<List<Band>> fails Damaged {
   claim if succeeds { result.size == image.header.pair_count() }
 
   var listed = List.filled(image.header.pair_count(), List<Band>())
-  for offset in 0..image.extent(:bands).size by band_size {
-    record = gate.fetch(image, :bands, offset, _ => {})
-    (pair, start) = gate.split_distance(record.load_le32(0))
-    fare = Yen.of(record.load_le32(4)) else fail :inconsistent
-    edit own = listed.get(pair) else fail :inconsistent
-    own.push(Band { start, fare })
+  for number in 0..image.extent(:bands).size.ceil_div(band_size) {
+    stored = gate.read_band(image, number, _ => {})
+    edit own = listed.get(stored.pair) else fail :inconsistent
+    own.push(Band { start: stored.start, fare: stored.fare })
   }
 
   listed

@@ -1,6 +1,6 @@
 import ./image as images
 import ./samples { Link, Special, station_count }
-import ./units { Region }
+import ./units { Region, Yen }
 
 // Finds a trip's band in the printed rows, as a person would.
 fn listed_fare(text: Str, from: Str, to: Str, distance: Int) -> Int? {
