@@ -1,5 +1,6 @@
 // Learns the distance bands that predict the most fares. A poor choice makes the image larger, but
 // never wrong, since every fare that the bands miss is stored as a special fare.
+import ./layout { BandEntries, band_entries_for, band_span }
 import ./predictor { FareStep, no_fare, step_fare }
 import ./units { Distance, RegionCount, Yen, max_distance, no_route }
 
@@ -50,6 +51,9 @@ pub fn outweighs(trips: Int, other_trips: Int) -> Bool {
   (trips - other_trips) * points_per_fare > 2 * points_per_band
 }
 
+// The pair's share of an image's band index.
+pub fn Tariff.band_entries(self) -> BandEntries { band_entries_for(@distance_count) }
+
 // Returns the bands as a predictor's steps. They end where an image's index of them does.
 pub fn Tariff.steps(self) -> List<FareStep> {
   claim if are_in_order(@bands) {
@@ -73,7 +77,7 @@ pub fn Tariff.steps(self) -> List<FareStep> {
     }
   }
 
-  steps + [FareStep { start: u32(@distance_count.round_up(64)), fare: no_fare }]
+  steps + [FareStep { start: u32(band_span(@band_entries())), fare: no_fare }]
 }
 
 pub fn steps_of(tariffs: [Tariff]) -> List<List<FareStep>> { tariffs.map(tariff => tariff.steps()) }

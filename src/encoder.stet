@@ -6,7 +6,7 @@ import ./image { NamedRegions }
 import ./labels { Railway }
 import ./layout {
   BlockCodes, JunctionWidth, Label, Section, checksum_size, distance_bits, magic, regional_magic,
-  section_count, tile_side, trailer_size,
+  section_count, trailer_size,
 }
 import ./packed { PackedTable }
 import ./rank_writer
@@ -24,7 +24,7 @@ pub fn encode(table: PackedTable) -> List<u8> {
     :labels => write_labels(railway.labels, edit bytes)
     :tile_index => {
       index_at = bytes.size
-      bytes.grow_by(rank_writer.size_for(table.names.size.ceil_div(tile_side).pow(2)), 0)
+      bytes.grow_by(rank_writer.size_for(layout.tiles_across(table.names.size).pow(2)), 0)
     }
     :blocks => codes = write_blocks(table, numbering, index_at, edit bytes)
     :codes => bytes.append(replace(edit codes, []))
@@ -83,11 +83,11 @@ fn write_names(names: [Text], edit bytes: List<u8>) {
 
 // It's one index, in which each pair has the same number of entries.
 fn write_band_index(tariffs: [Tariff], edit bytes: List<u8>) {
-  (start, span) = (bytes.size, tariffs[0].distance_count.round_up(64))
-  bytes.grow_by(rank_writer.size_for(tariffs.size * span), 0)
+  (start, entries) = (bytes.size, tariffs[0].band_entries())
+  bytes.grow_by(rank_writer.size_for(tariffs.size * layout.band_span(entries)), 0)
   for pair, tariff in tariffs {
     for band in tariff.bands {
-      rank_writer.add_member(edit bytes[start..], pair * span + Int(band.start))
+      rank_writer.add_member(edit bytes[start..], layout.band_key(entries, pair, band.start))
     }
   }
 

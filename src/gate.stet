@@ -84,8 +84,7 @@ fn special_fare(image: Image, from: Label, to: Label, watch: fn(Event)) -> Yen? 
     }
   }
 
-  tiles_across = image.header.station_count.ceil_div(tile_side)
-  tile = Int(from.slot) / tile_side * tiles_across + Int(to.slot) / tile_side
+  tile = Int(from.slot) / tile_side * image.header.tiles_across() + Int(to.slot) / tile_side
   in_index = read_rank(image, :tile_index, tile, watch)
   watch(:tile(in_index.is_member))
   if not in_index.is_member { return none }

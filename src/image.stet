@@ -5,12 +5,12 @@ must not panic
 
 import crc
 import ./layout {
-  JunctionWidth, Section, checksum_size, label_size, magic, read_size, regional_magic,
+  BandEntries, JunctionWidth, Section, checksum_size, label_size, magic, read_size, regional_magic,
   section_count, trailer_size,
 }
 import ./name_lines
 import ./rank
-import ./units { Pair, RegionCount, max_regions, max_stations, no_route }
+import ./units { Pair, RegionCount, max_regions, max_stations }
 
 const named_regions_at = 12
 const sizes_at = 16
@@ -26,7 +26,6 @@ pub data Extent { start: Size, size: Size }
 
 pub type StationCount = Int where 0 <= it <= max_stations
 pub type NamedRegions = Int where 0 <= it <= max_regions
-type BandEntries = Int where 0 <= it <= no_route / 64
 
 // What a gate keeps from the start of an image.
 pub data Header {
@@ -34,7 +33,7 @@ pub data Header {
   junction_width: JunctionWidth,
   station_count: StationCount,
   named_regions: NamedRegions,  // It's 0 in an image without regions.
-  band_entries: BandEntries,    // How many entries of the band index each pair of regions has.
+  band_entries: BandEntries,
 }
 
 // What one read gives, and where that is in the image.
@@ -127,15 +126,16 @@ pub fn Header.region_count(self) -> RegionCount { max(@named_regions, 1) }
 
 pub fn Header.pair_count(self) -> Size { @region_count() * @region_count() }
 
-// The band index has this many distances for each pair.
-pub fn Header.band_span(self) -> Size { 64 * @band_entries }
+pub inline fn Header.tiles_across(self) -> Size { layout.tiles_across(@station_count) }
 
-// Returns the number in the band index that stands for a distance in a pair's bands.
+// The band index has this many distances for each pair.
+pub fn Header.band_span(self) -> Size { layout.band_span(@band_entries) }
+
 pub fn Header.band_key(self, pair: Pair, distance: Size) -> Size {
   require distance < @band_span()
   claim result % 64 == distance % 64 and result / 64 == pair * @band_entries + distance / 64
 
-  64 * (pair * @band_entries) + distance
+  layout.band_key(@band_entries, pair, distance)
 }
 
 // Returns where an offset in a section is in the image, or none if it's outside the section.

@@ -1,5 +1,6 @@
 // What the builder and the gate agree on: the image's sections and records, as in FORMAT.md.
-import ./units { Distance, Region }
+import ./rank { entry_span }
+import ./units { Distance, Pair, Region, no_route }
 
 pub const magic = "FAREIMG1"
 pub const regional_magic = "FAREIMG2"  // For an image with regions, which older gates can't price.
@@ -55,6 +56,30 @@ pub fn Label.has_junctions_below(self, count: Int) -> Bool {
 
 pub fn distance_along_line(a: Label, b: Label) -> Distance {
   max(a.first.distance, b.first.distance) - min(a.first.distance, b.first.distance)
+}
+
+// The fare table is cut into this many tiles each way.
+pub inline fn tiles_across(station_count: Size) -> Size {
+  (station_count + tile_side - 1) / tile_side
+}
+
+// A pair's share of the band index. Each pair of regions has the same number of whole entries.
+pub type BandEntries = Int where 0 <= it <= no_route / entry_span
+
+pub fn band_entries_for(distance_count: Size) -> BandEntries {
+  require distance_count <= no_route
+
+  distance_count.ceil_div(entry_span)
+}
+
+// Returns how many distances a share covers.
+pub fn band_span(entries: BandEntries) -> Size { entry_span * entries }
+
+// Returns the number in the band index that stands for a distance in a pair's bands.
+pub fn band_key(entries: BandEntries, pair: Pair, distance: Size) -> Size {
+  require distance < band_span(entries)
+
+  entry_span * (pair * entries) + distance
 }
 
 const lowest_code_bits = 24

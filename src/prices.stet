@@ -15,7 +15,7 @@ import ./packed { PackedTable }
 import ./predictor {
   Predictor, FareStep, is_staircase, no_fare, predicted_row, step_fare, trip_fare,
 }
-import ./rank
+import ./rank { entry_span }
 import ./stored_specials { StoredSpecials, is_stored }
 import ./units { Pair, max_stations, max_yen, no_route }
 
@@ -226,7 +226,7 @@ fn next_change(image: Image, pair: Pair, start: Size) -> Size fails Damaged {
 
   entry =
     gate.fetch(image, :band_index, rank.entry_offset(image.header.band_key(pair, start)), _ => {})
-  end = start / 64 * 64 + first_bit_above(entry.load_le64(0), start % 64)
+  end = start / entry_span * entry_span + first_bit_above(entry.load_le64(0), start % entry_span)
   prove every distance in start..end {
     format.band_fare(image, pair, distance) == format.band_fare(image, pair, start)
   } by {

@@ -3,20 +3,21 @@
 // Each entry covers 64 numbers, with a u64 mask of its members and a u32 count of all earlier ones.
 import ./ones
 
-pub const entry_size = 12
+pub const entry_span = 64  // In numbers.
+pub const entry_size = 12  // In bytes.
 
-pub type Bit = Int where 0 <= it < 64
+pub type Bit = Int where 0 <= it < entry_span
 
 pub data Rank { is_member: Bool, members_below: Size }
 
-pub fn entry_offset(number: Size) -> Int { number / 64 * entry_size }
+pub fn entry_offset(number: Size) -> Int { number / entry_span * entry_size }
 
 pub fn in_entry(entry: [u8], number: Size) -> Rank {
   require entry.size >= entry_size
   claim result.is_member == has_bit(entry.load_le64(0), number % 64)
   claim result.members_below == entry.load_le32(8) + ones.count(entry.load_le64(0), number % 64)
 
-  rank = in_mask(entry.load_le64(0), number % 64)
+  rank = in_mask(entry.load_le64(0), number % entry_span)
   Rank { ..rank, members_below: rank.members_below + Int(entry.load_le32(8)) }
 }
 

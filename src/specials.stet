@@ -19,7 +19,7 @@ pub data Block { tile: Size, mask: u64, fares: [u32] }
 // Passes on the blocks in the order of their tiles.
 pub fn each_block(table: PackedTable, handle: fn(Block)) {
   by_slot = labels.stations_by_slot(table.railway.labels) else panic("each slot has a station")
-  tiles_across = by_slot.size.ceil_div(tile_side)
+  tiles_across = layout.tiles_across(by_slot.size)
 
   // Where the trip to each station is in a row of tiles, if its origin is the first of the eight.
   places =

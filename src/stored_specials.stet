@@ -9,7 +9,7 @@ import ./labels { Railway }
 import ./layout { BlockCodes, block_size, special_fare_size, tile_side }
 import ./ones
 import ./predictor { no_fare }
-import ./rank
+import ./rank { entry_span }
 import ./units { max_yen }
 import ./vectors
 
@@ -48,7 +48,7 @@ pub fn StoredSpecials.new(image: Image, take railway: Frozen<Railway>) -> Stored
 
   count = railway.labels.size
   var stations_by_slot = try labels.stations_by_slot(railway.labels)
-  room = (tiles_across(image) + 1) * tile_side
+  room = (image.header.tiles_across() + 1) * tile_side
   stations_by_slot.grow_to(room, u16(count))
 
   var fares_by_code = List<u32>()
@@ -67,8 +67,6 @@ pub fn StoredSpecials.new(image: Image, take railway: Frozen<Railway>) -> Stored
     stations_by_slot,
   }
 }
-
-inline fn tiles_across(image: Image) -> Int { (image.header.station_count + 7) / tile_side }
 
 // Returns true only if the gate finds the row's exceptions from the station, and no other special
 // fares.
@@ -190,15 +188,15 @@ simd fn Found.read_row(edit self, image: Image, slot: u16, stations: [u16]) -> S
   proved require @has_room(image, stations)
   claim @has_room(image, stations)
   claim if succeeds {
-    @has_trips(image, slot, stations, tiles_across(image), result)
+    @has_trips(image, slot, stations, image.header.tiles_across(), result)
   }
 
-  first_tile = Int(slot) / tile_side * tiles_across(image)
+  first_tile = Int(slot) / tile_side * image.header.tiles_across()
   var count: Size = 0, column: Size = 0
-  while column < tiles_across(image) {
+  while column < image.header.tiles_across() {
     // Each pass takes the tiles that are in one entry of the index.
     tile = first_tile + column
-    size = min(64 - tile % 64, tiles_across(image) - column)
+    size = min(entry_span - tile % entry_span, image.header.tiles_across() - column)
     count = @read_tiles(image, slot, stations, column, tile, size, count)
     column += size
   }
@@ -218,7 +216,7 @@ inline fn Found.read_tiles(
 ) -> Size fails Damaged {
   require size > 0, tile % 64 + size <= 64
   proved require tile == format.first_tile(image, slot) + first_column
-    and first_column + size <= tiles_across(image)
+    and first_column + size <= image.header.tiles_across()
   proved require @has_room(image, stations)
     and @has_trips(image, slot, stations, first_column, earlier)
   claim @has_room(image, stations)
@@ -227,7 +225,7 @@ inline fn Found.read_tiles(
   }
 
   entry = gate.fetch(image, :tile_index, rank.entry_offset(tile), _ => {})
-  (members, start) = (entry.load_le64(0), tile % 64)
+  (members, start) = (entry.load_le64(0), tile % entry_span)
   var tiles = bits_between(members, start, start + size), count = earlier
   var number = rank.in_entry(entry, tile).members_below
   spec var next = start
@@ -290,7 +288,7 @@ inline fn Found.read_block(
   count: Size,
 ) -> Size fails Damaged {
   require block.size == block_size
-  proved require column < tiles_across(image) and is_block(image, slot, column, block)
+  proved require column < image.header.tiles_across() and is_block(image, slot, column, block)
   proved require @has_room(image, stations) and @has_trips(image, slot, stations, column, count)
   claim @has_room(image, stations)
   claim if succeeds { @has_trips(image, slot, stations, column + 1, result) }

@@ -1,7 +1,7 @@
 part of stored_specials
 
 spec fn Found.has_room(self, image: Image, stations: [u16]) -> Bool {
-  stations.size == (tiles_across(image) + 1) * tile_side
+  stations.size == (image.header.tiles_across() + 1) * tile_side
     and @destinations.size == stations.size
     and @codes.size == stations.size
 }
@@ -59,7 +59,7 @@ spec fn Found.has_trips(
 
 proof fn found_or_not(found: Found, image: Image, from: u16, stations: [u16], count: Int, to: Int) {
   require found.has_room(image, stations),
-    found.has_trips(image, from, stations, tiles_across(image), count)
+    found.has_trips(image, from, stations, image.header.tiles_across(), count)
   require 0 <= to < image.header.station_count,
     every slot, station in stations { station != stations[to] or slot == to }
   claim match format.special(image, from, to) {
@@ -121,7 +121,9 @@ proof fn add_block(
   trips: u8,
   count: Int,
 ) {
-  require block.size == 16, is_block(image, from, column, block), column < tiles_across(image)
+  require block.size == 16,
+    is_block(image, from, column, block),
+    column < image.header.tiles_across()
   require was.has_room(image, stations),
     now.has_room(image, stations),
     was.has_trips(image, from, stations, column, count)
