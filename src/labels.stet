@@ -84,6 +84,9 @@ simd fn longest_route(distances: [u32]) -> u32 {
   longest
 }
 
+// So it is if no regions were given. Every trip is then in one pair, which allows faster ways.
+pub inline fn Railway.has_one_region(self) -> Bool { @region_count == 1 }
+
 pub fn Railway.pair_count(self) -> Size { @region_count * @region_count }
 
 // The pair of regions that a trip between two stations belongs to.

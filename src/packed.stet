@@ -91,7 +91,7 @@ pub type Packer {
     }
   }
   claim every origin, has_come in @has_row {
-    if has_come and @predictor.ruler is not none and @railway.region_count == 1 {
+    if has_come and @predictor.distances is :short(_) and @railway.has_one_region() {
       @census.has_counted(@railway, origin)
     }
   }
@@ -126,7 +126,7 @@ pub fn Packer.add_row(edit self, origin: Size, fares: [u32]) {
 
   @workspace.find(origin, fares, edit @predictor)
   @rows[origin] = @workspace.pack()
-  if @predictor.ruler is some(ruler) and @railway.region_count == 1 {
+  if @predictor.distances is :short(ruler) and @railway.has_one_region() {
     @census.add_trips(origin, ruler)
     @census.add_misses(ruler, @workspace.destinations())
   }
@@ -143,8 +143,8 @@ pub fn Packer.finish(take self, take names: List<Text>) -> PackedTable {
   claim result.names == names and result.supplied == @supplied
 
   if @has_row.has(false) { panic("every row has come") }
-  tariffs = match @predictor.ruler {
-    some(ruler) if @railway.region_count == 1 => @learn_from_census(ruler)
+  tariffs = match @predictor.distances {
+    :short(ruler) if @railway.has_one_region() => @learn_from_census(ruler)
     else => @learn_from_every_trip()
   }
 
@@ -177,8 +177,8 @@ fn Packer.learn_from(edit self, origins: [Size]) -> List<Tariff> {
 
 // The best bands can differ from the guess only at the doubtful distances, which few rows have.
 fn Packer.learn_from_census(edit self, take ruler: Ruler) -> List<Tariff> {
-  proved require @railway.region_count == 1
-  proved require @predictor.ruler is not none and ruler.railway == @railway
+  proved require @railway.has_one_region()
+  proved require @predictor.distances is :short(_) and ruler.railway == @railway
   proved require every has_come in @has_row { has_come }
   claim @predictor.steps == steps_of(result)
 
@@ -201,7 +201,7 @@ fn Packer.learn_from_census(edit self, take ruler: Ruler) -> List<Tariff> {
 }
 
 fn Packer.agrees_where_settled(self, best: Predictor, is_doubtful: [Bool]) -> Bool {
-  proved require @railway.region_count == 1 and best.railway == @railway
+  proved require @railway.has_one_region() and best.railway == @railway
   proved require @railway.is_two_way() and is_doubtful.size == @census.distance_count()
   proved require every origin in 0..@rows.size { @census.has_counted(@railway, origin) }
   claim every origin in 0..@rows.size {
@@ -279,7 +279,7 @@ fn with_tariffs_from(
 
 // Adds each trip to the tallies of its destination's region.
 fn Packer.tally(edit self, origins: [Size], edit tallies: [Tallies], is_wanted: fn(u32) -> Bool) {
-  claim @census == old @census and (@predictor.ruler is none) == (old @predictor.ruler is none)
+  claim @census == old @census
 
   var fares = List.filled(padded(@rows.size), u32(0))
   for origin in origins {
@@ -287,7 +287,7 @@ fn Packer.tally(edit self, origins: [Size], edit tallies: [Tallies], is_wanted: 
     @workspace.restore(@rows[origin], edit fares)
 
     // It's a tenth quicker not to look up the regions if there's only one.
-    if tallies.size == 1 {
+    if @railway.has_one_region() {
       edit only = tallies[0]
       @predictor.each_trip((to, distance) => {
         if is_wanted(distance) { only.add(distance, fares[to], 1) }
@@ -304,7 +304,7 @@ fn Packer.tally(edit self, origins: [Size], edit tallies: [Tallies], is_wanted: 
 // Changes to another predictor, and packs the chosen rows again. The census is left with the misses
 // in those rows alone.
 fn Packer.repack(edit self, is_chosen: [Bool], take predictor: Predictor) {
-  require is_chosen.size == @rows.size, (predictor.ruler is none) == (@predictor.ruler is none)
+  require is_chosen.size == @rows.size
   proved require predictor.railway == @railway
   proved require every origin, has_come in @has_row {
     if is_chosen[origin] {
@@ -327,7 +327,7 @@ fn Packer.repack(edit self, is_chosen: [Bool], take predictor: Predictor) {
     @workspace.restore(@rows[origin], edit fares)
     @workspace.find(origin, fares, edit predictor)
     @rows[origin] = @workspace.pack()
-    if predictor.ruler is some(ruler) { @census.add_misses(ruler, @workspace.destinations()) }
+    if predictor.distances is :short(ruler) { @census.add_misses(ruler, @workspace.destinations()) }
   }
 
   @predictor = predictor

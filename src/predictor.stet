@@ -1,7 +1,8 @@
 // Works out what the bands charge from one station to all the others.
 import cpu/simd512
+import ./distances { Distances }
 import ./labels { Railway }
-import ./ruler { Ruler, unreachable }
+import ./ruler { unreachable }
 import ./units { no_route, pair_of }
 import ./vectors { Bytes64, bytes_by, from_bytes, join_bytes, padded, split_bytes, words_by }
 
@@ -49,9 +50,8 @@ pub spec fn predicted_row(railway: Railway, steps: [List<FareStep>], origin: Int
 
 pub type Predictor {
   pub readonly railway: Frozen<Railway>,
-  pub readonly origin: Size? = none,  // That of the latest row.
-  pub readonly ruler: Ruler?,
-  long_distances: List<u32> = [],            // From that origin, if there's no ruler.
+  pub readonly origin: Size? = none,         // That of the latest row.
+  pub readonly distances: Distances,         // From that origin.
   pub readonly steps: List<List<FareStep>>,  // Indexed by pair.
   by_distance: List<List<u32>>,              // Each pair's fares at the shorter distances.
   buckets: Buckets?,                         // They're only for a railway of one region.
@@ -61,20 +61,12 @@ pub type Predictor {
     is_staircase(steps) and are_fares_of(steps, @by_distance[pair])
   }
   claim if @buckets is some(buckets) { buckets.has_steps(@steps[0]) }
-  claim if @ruler is some(ruler) { ruler.railway == @railway }
-  claim if @origin is some(from) {
-    from < @railway.labels.size and match @ruler {
-      some(ruler) => ruler.has_measured(from)
-      none => @long_distances.size == padded(@railway.labels.size)
-        and every to in 0..@railway.labels.size {
-          @long_distances[to] == @railway.distance(from, to)
-        }
-    }
-  }
+  claim @distances.are_for(@railway)
+  claim if @origin is some(from) { @distances.are_from(@railway, from) }
 
 // They differ at most in which row they've started.
 pub spec fn Predictor.is_like(self, other: Predictor) -> Bool {
-  @railway == other.railway and @steps == other.steps and (@ruler is none) == (other.ruler is none)
+  @railway == other.railway and @steps == other.steps
 }
 
 pub fn Predictor.new(railway: Frozen<Railway>, take steps: List<List<FareStep>>) -> Predictor {
@@ -86,9 +78,9 @@ pub fn Predictor.new(railway: Frozen<Railway>, take steps: List<List<FareStep>>)
   limit = railway.labels.size * railway.labels.size / steps.size
   by_distance = steps.map(own => fares_by_distance(own, limit))
   Predictor {
-    ruler: Ruler.new(railway),
+    distances: Distances.new(railway),
     railway,
-    buckets: if steps.size == 1 { Buckets.of(steps[0], by_distance[0]) } else { none },
+    buckets: if railway.has_one_region() { Buckets.of(steps[0], by_distance[0]) } else { none },
     steps,
     by_distance,
   }
@@ -127,13 +119,7 @@ pub fn Predictor.start_row(edit self, origin: Size) {
   claim @is_like(old self) and @origin == origin
   claim never panics
 
-  if edit @ruler is some(ruler) {
-    ruler.measure(origin)
-  } else {
-    @long_distances = @railway.distances_from(origin)
-    @long_distances.grow_to(padded(@railway.labels.size), no_route)
-  }
-
+  @distances.measure(@railway, origin)
   @origin = origin
 }
 
@@ -148,24 +134,17 @@ pub fn Predictor.predict_part(self, origin: Size, first: Size, edit fares: [u32]
 
   claim never panics
 
-  if @railway.region_count > 1 { return @predict_by_region(origin, first, edit fares) }
+  if not @railway.has_one_region() { return @predict_by_region(origin, first, edit fares) }
+
+  // Vectors can look up only a ruler's distances.
+  if @buckets is some(buckets) and @distances is :short(ruler) {
+    return buckets.look_up(ruler.distances[first..first + fares.size], edit fares)
+  }
 
   (steps, by_distance) = (@steps[0][..], @by_distance[0][..])
-  if @ruler is some(ruler) {
-    distances = ruler.distances[first..first + fares.size]
-    if @buckets is some(buckets) { return buckets.look_up(distances, edit fares) }
-    for at, distance in distances {
-      fares[at] = if distance == unreachable {
-        no_fare
-      } else {
-        fare_at(distance, by_distance, steps)
-      }
-    }
-  } else {
-    for at, distance in @long_distances[first..first + fares.size] {
-      fares[at] = fare_at(distance, by_distance, steps)
-    }
-  }
+  @distances.each_of(first, fares.size, (at, distance) => {
+    fares[at] = if distance == no_route { no_fare } else { fare_at(distance, by_distance, steps) }
+  })
 }
 
 // Neighbors in a row may be in any regions, so each trip is looked up by itself.
@@ -178,15 +157,9 @@ fn Predictor.predict_by_region(self, origin: Size, first: Size, edit fares: [u32
   (labels, count) = (@railway.labels[..], @railway.region_count)
   from = labels[origin].region
   fares.fill(no_fare)
-  for at in 0..min(fares.size, labels.size - first) {
-    to = first + at
-    fares[at] = @fare_at(pair_of(from, labels[to].region, count), @distance_to(to))
-  }
-}
-
-inline fn Predictor.distance_to(self, to: Size) -> u32 {
-  some(ruler) = @ruler else return @long_distances[to]
-  if ruler.distances[to] == unreachable { no_route } else { ruler.distances[to] }
+  @distances.each_of(first, max(min(fares.size, labels.size - first), 0), (at, distance) => {
+    fares[at] = @fare_at(pair_of(from, labels[first + at].region, count), distance)
+  })
 }
 
 pub inline fn Predictor.fare_at(self, pair: Size, distance: u32) -> u32 {
@@ -198,15 +171,9 @@ pub inline fn Predictor.fare_at(self, pair: Size, distance: u32) -> u32 {
 
 // Passes on the destination and the distance of each trip in the latest row that has a route.
 pub inline fn Predictor.each_trip(self, handle: fn(Size, u32)) {
-  if @ruler is some(ruler) {
-    for to, distance in ruler.distances {
-      if distance != unreachable { handle(to, distance) }
-    }
-  } else {
-    for to, distance in @long_distances {
-      if distance != no_route { handle(to, distance) }
-    }
-  }
+  @distances.each_of(0, @railway.labels.size, (to, distance) => {
+    if distance != no_route { handle(to, distance) }
+  })
 }
 
 inline fn fare_at(distance: u32, by_distance: [u32], steps: [FareStep]) -> u32 {

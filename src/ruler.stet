@@ -50,13 +50,17 @@ spec fn Reach.is_right(self, railway: Railway) -> Bool {
     }
 }
 
-// Returns none if some route might be too long for 16 bits, which is over 6,500 km.
+// Returns false if some route might be too long for 16 bits, which is over 6,500 km.
+pub fn can_measure(railway: Railway) -> Bool {
+  Int(railway.longest_between_junctions) + 2 * Int(longest_leg(railway.labels)) < unreachable
+}
+
 pub fn Ruler.new(railway: Frozen<Railway>) -> Ruler? {
+  claim (result is not none) == can_measure(railway)
   claim if result is some(ruler) { ruler.railway == railway }
   claim never panics
 
-  leg = longest_leg(railway.labels)
-  if Int(railway.longest_between_junctions) + 2 * Int(leg) >= unreachable { return none }
+  if not can_measure(railway) { return none }
 
   size = padded(railway.labels.size)
   nowhere = Reach { junction: none, distances: List.filled(size, unreachable) }
