@@ -4,7 +4,7 @@
 // that the search for bands needs, so only the other distances have to be tallied trip by trip.
 import ./bands { Tallies }
 import ./labels { Railway }
-import ./ruler { Ruler }
+import ./ruler { Ruler, can_measure }
 import ./units { no_route }
 
 const distance_limit = 1 << 16
@@ -15,6 +15,10 @@ pub type Census {
   pub readonly longest: List<u16>,  // Each origin's longest trip.
 }
   claim @pairs.size == distance_limit
+
+pub spec fn Census.is_for(self, railway: Railway) -> Bool {
+  railway.has_one_region() and can_measure(railway) and @longest.size == railway.labels.size
+}
 
 pub spec fn Census.has_counted(self, railway: Railway, origin: Int) -> Bool {
   0 <= origin < railway.labels.size
@@ -30,11 +34,15 @@ pub spec fn Census.has_trips_of(self, other: Census) -> Bool {
   @pairs == other.pairs and @longest == other.longest
 }
 
-pub fn Census.new(station_count: Size) -> Census {
+// Returns none unless every trip is in one pair of regions, and its distance fits a ruler.
+pub fn Census.new(railway: Railway) -> Census? {
+  claim if result is some(census) { census.is_for(railway) }
+
+  if not (railway.has_one_region() and can_measure(railway)) { return none }
   Census {
     pairs: List.filled(distance_limit, 0),
     missed: List.filled(distance_limit, 0),
-    longest: List.filled(station_count, 0),
+    longest: List.filled(railway.labels.size, 0),
   }
 }
 

@@ -28,6 +28,13 @@ pub fn Distances.new(railway: Frozen<Railway>) -> Distances {
   if Ruler.new(railway) is some(ruler) { :short(ruler) } else { :long([]) }
 }
 
+pub inline fn Distances.ruler(self) -> read Ruler {
+  proved require self is :short(_)
+
+  :short(ruler) = self else panic("the distances are short")
+  ruler
+}
+
 pub fn Distances.measure(edit self, railway: Railway, origin: Size) {
   require origin < railway.labels.size
   proved require @are_for(railway)

@@ -10,7 +10,6 @@ import ./census { Census, avoids, counts_every_trip }
 import ./exceptions { Exceptions, Workspace }
 import ./labels { Railway }
 import ./predictor { Predictor, FareStep, predicted_row, step_fare }
-import ./ruler { Ruler }
 import ./units { Region, max_yen, pair_of }
 import ./vectors { padded }
 
@@ -76,23 +75,23 @@ pub type Packer {
   railway: Frozen<Railway>,
   predictor: Predictor,
   workspace: Workspace,
-  census: Census,  // It's only taken of one region, and if the predictor has a ruler.
+  census: Census?,  // It's a quicker way to the best bands, if the railway allows one.
   rows: List<Exceptions>,
   arrivals: List<Arrivals>,  // Indexed by region.
 }
   claim @rows.size == @railway.labels.size
     and @has_row.size == @rows.size
     and @supplied.size == @rows.size
-  claim @predictor.railway == @railway and @census.longest.size == @rows.size
+  claim @predictor.railway == @railway
   claim are_all_yen(@supplied)
   claim every origin, row in @rows {
     if @has_row[origin] {
       row.are_between(@supplied[origin], predicted_row(@railway, @predictor.steps, origin))
     }
   }
-  claim every origin, has_come in @has_row {
-    if has_come and @predictor.distances is :short(_) and @railway.has_one_region() {
-      @census.has_counted(@railway, origin)
+  claim if @census is some(census) {
+    census.is_for(@railway) and every origin, has_come in @has_row {
+      if has_come { census.has_counted(@railway, origin) }
     }
   }
   claim every method except [add_row] {
@@ -111,7 +110,7 @@ pub fn Packer.new(take railway: Railway) -> Packer {
     railway: shared,
     predictor: Predictor.new(shared, List.filled(shared.pair_count(), no_bands.steps())),
     workspace: Workspace.new(count),
-    census: Census.new(count),
+    census: Census.new(shared),
     rows: List.filled(count, Exceptions.none_at_all()),
     arrivals: List.filled(shared.region_count, Arrivals {}),
   }
@@ -126,9 +125,9 @@ pub fn Packer.add_row(edit self, origin: Size, fares: [u32]) {
 
   @workspace.find(origin, fares, edit @predictor)
   @rows[origin] = @workspace.pack()
-  if @predictor.distances is :short(ruler) and @railway.has_one_region() {
-    @census.add_trips(origin, ruler)
-    @census.add_misses(ruler, @workspace.destinations())
+  if edit @census is some(census) {
+    census.add_trips(origin, @predictor.distances.ruler())
+    census.add_misses(@predictor.distances.ruler(), @workspace.destinations())
   }
 
   @supplied = proof_only(@supplied.with_item_at(origin, fares))
@@ -143,9 +142,9 @@ pub fn Packer.finish(take self, take names: List<Text>) -> PackedTable {
   claim result.names == names and result.supplied == @supplied
 
   if @has_row.has(false) { panic("every row has come") }
-  tariffs = match @predictor.distances {
-    :short(ruler) if @railway.has_one_region() => @learn_from_census(ruler)
-    else => @learn_from_every_trip()
+  tariffs = match @census.take() {
+    some(census) => @learn_from_census(census)
+    none => @learn_from_every_trip()
   }
 
   PackedTable { names, railway: @railway, tariffs, supplied: @supplied, specials: take @rows }
@@ -176,15 +175,18 @@ fn Packer.learn_from(edit self, origins: [Size]) -> List<Tariff> {
 }
 
 // The best bands can differ from the guess only at the doubtful distances, which few rows have.
-fn Packer.learn_from_census(edit self, take ruler: Ruler) -> List<Tariff> {
-  proved require @railway.has_one_region()
-  proved require @predictor.distances is :short(_) and ruler.railway == @railway
-  proved require every has_come in @has_row { has_come }
+fn Packer.learn_from_census(edit self, census: Census) -> List<Tariff> {
+  proved require census.is_for(@railway)
+  proved require every origin, has_come in @has_row {
+    has_come and census.has_counted(@railway, origin)
+  }
+
   claim @predictor.steps == steps_of(result)
 
   if not @railway.has_symmetric_table() { panic("a distance is the same both ways") }
-  (settled, is_doubtful) = @census.settle(distance => @predictor.fare_at(0, distance))
-  is_in_doubt = @census.rows_in_doubt(is_doubtful, edit ruler)
+  (settled, is_doubtful) = census.settle(distance => @predictor.fare_at(0, distance))
+  var ruler = copy @predictor.distances.ruler()
+  is_in_doubt = census.rows_in_doubt(is_doubtful, edit ruler)
   origins = List.filled_by(@rows.size, origin => Size(origin)).filter(origin => is_in_doubt[origin])
   var tallies: List<Tallies> = [settled]
   @tally(origins, edit tallies, distance => is_doubtful[distance])
@@ -192,7 +194,7 @@ fn Packer.learn_from_census(edit self, take ruler: Ruler) -> List<Tariff> {
   best = Predictor.new(@railway, steps_of(tariffs))
 
   // The other rows stay as they are, so their fares would change if this weren't so.
-  if not @agrees_where_settled(best, is_doubtful) {
+  if not @agrees_where_settled(census, best, is_doubtful) {
     panic("the best bands charge what was guessed at each settled distance")
   }
 
@@ -200,10 +202,10 @@ fn Packer.learn_from_census(edit self, take ruler: Ruler) -> List<Tariff> {
   tariffs
 }
 
-fn Packer.agrees_where_settled(self, best: Predictor, is_doubtful: [Bool]) -> Bool {
+fn Packer.agrees_where_settled(self, census: Census, best: Predictor, is_doubtful: [Bool]) -> Bool {
   proved require @railway.has_one_region() and best.railway == @railway
-  proved require @railway.is_two_way() and is_doubtful.size == @census.distance_count()
-  proved require every origin in 0..@rows.size { @census.has_counted(@railway, origin) }
+  proved require @railway.is_two_way() and is_doubtful.size == census.distance_count()
+  proved require every origin in 0..@rows.size { census.has_counted(@railway, origin) }
   claim every origin in 0..@rows.size {
     if result and avoids(is_doubtful, @railway, origin) {
       predicted_row(@railway, best.steps, origin)
@@ -215,11 +217,11 @@ fn Packer.agrees_where_settled(self, best: Predictor, is_doubtful: [Bool]) -> Bo
     // The two agree at each settled distance so far that has a trip.
     invariant every shorter in 0..distance {
       is_doubtful[shorter]
-        or @census.trips_at(shorter) == 0
+        or census.trips_at(shorter) == 0
         or step_fare(best.steps[0], shorter) == step_fare(@predictor.steps[0], shorter)
     }
 
-    if is_in_doubt or @census.trips_at(distance) == 0 { continue }
+    if is_in_doubt or census.trips_at(distance) == 0 { continue }
     if best.fare_at(0, u32(distance)) != @predictor.fare_at(0, u32(distance)) { return false }
   }
 
@@ -233,7 +235,7 @@ fn Packer.agrees_where_settled(self, best: Predictor, is_doubtful: [Bool]) -> Bo
       }
     }
   } by {
-    counts_every_trip(@census, @railway, origin, to)
+    counts_every_trip(census, @railway, origin, to)
   }
 
   true
@@ -279,8 +281,6 @@ fn with_tariffs_from(
 
 // Adds each trip to the tallies of its destination's region.
 fn Packer.tally(edit self, origins: [Size], edit tallies: [Tallies], is_wanted: fn(u32) -> Bool) {
-  claim @census == old @census
-
   var fares = List.filled(padded(@rows.size), u32(0))
   for origin in origins {
     @predictor.predict(origin, edit fares)
@@ -301,7 +301,7 @@ fn Packer.tally(edit self, origins: [Size], edit tallies: [Tallies], is_wanted: 
   }
 }
 
-// Changes to another predictor, and packs the chosen rows again. The census is left with the misses
+// Changes to another predictor, and packs the chosen rows again. Any census is left with the misses
 // in those rows alone.
 fn Packer.repack(edit self, is_chosen: [Bool], take predictor: Predictor) {
   require is_chosen.size == @rows.size
@@ -318,7 +318,7 @@ fn Packer.repack(edit self, is_chosen: [Bool], take predictor: Predictor) {
 
   claim @predictor.steps == predictor.steps
 
-  @census.forget_misses()
+  if edit @census is some(census) { census.forget_misses() }
   var all_fares = List.filled(padded(@rows.size), u32(0))
   for origin, is_due in is_chosen {
     if not is_due { continue }
@@ -327,7 +327,9 @@ fn Packer.repack(edit self, is_chosen: [Bool], take predictor: Predictor) {
     @workspace.restore(@rows[origin], edit fares)
     @workspace.find(origin, fares, edit predictor)
     @rows[origin] = @workspace.pack()
-    if predictor.distances is :short(ruler) { @census.add_misses(ruler, @workspace.destinations()) }
+    if edit @census is some(census) {
+      census.add_misses(predictor.distances.ruler(), @workspace.destinations())
+    }
   }
 
   @predictor = predictor
